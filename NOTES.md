@@ -1,0 +1,33 @@
+# Notes
+
+## Open questions about the spec
+- **Should a tiny loss carry a whole month's purchases?** By the spec it does: if one lab loses 0.1 L and the others lose nothing, that lab pays for all the new helium. The app follows the spec, and warns the facility manager before closing a month in which over twice as much was bought as was lost.
+- **Who pays in a month when no lab took any liquid?** There's neither loss nor use to share by. Such a month closes only if it has no costs, so the facility manager has to move them to another month.
+- **Does gas beyond what a lab took count later?** A magnet that's filled in March still boils off in April. The app applies the limit to each month by itself, and carries nothing over.
+- **May labs see each other's charges?** Here they may, since nobody can check their share without the others'.
+
+## Rules that always hold
+### Who may see and do what
+- A visitor sees nothing. Nor does a lab manager who hasn't been given a lab.
+- A lab manager sees each month's costs, and every lab's monthly totals, recovery rate and charge.
+- A lab's logbook, with its single fills, notes and meter readings, is seen only by its own managers and by facility managers.
+- A lab manager changes only their own labs' fills and readings, and only in open months.
+- A facility manager may enter fills and readings for any lab, also only in open months.
+- Only a facility manager sets up the books, labs, meters and people, enters costs and the conversion factor, and closes or reopens a month.
+
+### The bill
+- A lab is never credited with more helium than it took.
+- New helium is charged by what each lab lost. If nothing was lost, it's charged by what each took.
+- Recycling is charged by what each lab took.
+- The charges add up to the month's costs, to the cent, and each is within a cent of its exact share.
+- Nobody is charged less than nothing, and a lab that took nothing pays nothing.
+- A lab that returned everything pays nothing for new helium, as long as some other lab lost any.
+
+### Months and meters
+- A month can't close with a reading missing, or without its recycling cost and conversion factor.
+- A month closes with the bill that its entries give, which is the one that the facility manager was looking at.
+- Nothing in a closed month changes: not its fills, readings, costs or bill.
+- Months close in order. Only the latest closed month can be reopened, and the reason stays on record.
+- A meter never runs backward, and its readings skip no month.
+
+## Other rules that a user would notice
