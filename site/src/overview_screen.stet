@@ -1,0 +1,6 @@
+// The first screen.
+import ./layout { Shell }
+
+view OverviewScreen() at "/" in Shell {
+  <h1>"Overview"</h1>
+}
