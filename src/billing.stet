@@ -1,0 +1,69 @@
+// Shares a month's costs among the labs.
+import ../share/bill { Charge, Recovery }
+import ../share/units { Money }
+
+// Returns each lab's charge, in the labs' order. It's none if there are costs and no lab took any
+// liquid, since there's then nothing to share them by.
+pub fn share_out(costs: Charge, labs: [Recovery]) -> List<Charge>? {
+  require costs.helium >= 0 and costs.recycling >= 0
+
+  spec all_taken = labs.sum(lab => lab.taken.units)
+  spec all_lost = labs.sum(lab => lab.taken.units - lab.credited.units)
+  claim (result is none) == (all_taken == 0 and (costs.helium > 0 or costs.recycling > 0))
+  claim if result is some(charges) { charges.size == labs.size }
+
+  // Every cent is charged, and just once.
+  claim if result is some(charges) {
+    charges.sum(charge => charge.helium.units) == costs.helium.units
+      and charges.sum(charge => charge.recycling.units) == costs.recycling.units
+  }
+
+  // New helium goes by loss, or by use if nothing was lost. Recycling goes by use.
+  claim if result is some(charges) {
+    every i in 0..labs.size {
+      if all_lost > 0 {
+        is_share(
+          charges[i].helium,
+          costs.helium,
+          labs[i].taken.units - labs[i].credited.units,
+          all_lost,
+        )
+      } else if all_taken > 0 {
+        is_share(charges[i].helium, costs.helium, labs[i].taken.units, all_taken)
+      }
+    }
+  }
+
+  claim if result is some(charges) and all_taken > 0 {
+    every i in 0..labs.size {
+      is_share(charges[i].recycling, costs.recycling, labs[i].taken.units, all_taken)
+    }
+  }
+
+  // No lab is paid, none pays without having taken anything, and none pays for another's loss.
+  claim if result is some(charges) {
+    every i in 0..labs.size {
+      charges[i].helium >= 0
+        and charges[i].recycling >= 0
+        and (labs[i].taken > 0 or (charges[i].helium == 0 and charges[i].recycling == 0))
+        and (labs[i].credited < labs[i].taken or all_lost == 0 or charges[i].helium == 0)
+    }
+  }
+
+  by_use = labs.map(lab => lab.taken.units)
+  by_loss = labs.map(lab => lab.lost().units)
+  helium = try split(costs.helium, if by_loss.sum() > 0 { by_loss } else { by_use })
+  recycling = try split(costs.recycling, by_use)
+  List.filled_by(labs.size, i => Charge { helium: helium[i], recycling: recycling[i] })
+}
+
+// Whether `share` is less than a cent away from `part / whole` of `amount`.
+spec fn is_share(share: Money, amount: Money, part: Int, whole: Int) -> Bool {
+  -whole < share.units * whole - amount.units * part < whole
+}
+
+// Leftover cents go to the shares that lost the most by rounding down.
+fn split(amount: Money, weights: [Int]) -> List<Money>? {
+  if amount == 0 { return List.filled(weights.size, Money(0)) }
+  amount.split_by_weights(weights)
+}
