@@ -1,6 +1,6 @@
 // The quantities that the app deals in. Each is an exact decimal of its own type, so gas can't be
 // added to liquid by mistake.
-pub type Liters = Decimal(1)  // of liquid helium
+pub type Liters = Decimal(1)       // of liquid helium
 pub type CubicMeters = Decimal(2)  // of helium gas
 pub type Money = Decimal(2)
 pub type GasPerLiter = Decimal(4)

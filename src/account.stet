@@ -1,5 +1,6 @@
 // Signing in, and a user's own account.
 import server/backend { Password, Session, User }
+import ./access
 import ./roles { Role }
 import ./state { database, State }
 
@@ -7,10 +8,12 @@ pub type UserName = state.UserName
 
 pub fn name_of(db: State, user_id: Str) -> Text { db.names.get(user_id) else "" }
 
-pub data Me { name: Text, role: Role }
+pub data LabLink { key id: Text, name: Text }
+pub data Me { name: Text, role: Role, labs: List<LabLink> }
 
 export query me(user: User, db: State) -> Me {
-  Me { name: name_of(db, user.id), role: roles.with_rank(user.role) }
+  labs = access.own_labs(db, user).map(((id, lab)) => LabLink { id, name: lab.name })
+  Me { name: name_of(db, user.id), role: roles.with_rank(user.role), labs }
 }
 
 export mutation sign_in(edit session: Session, email: Text, password: Password) by anyone {

@@ -1,19 +1,19 @@
-// The labs that share the bill.
-import calls
+// The labs that share the bill, as a facility manager sets them up.
+import calls { Edit, Seen }
 import fields
 import unicode
 import server/backend { Staff, Tx }
+import ./account
 import ./state { AccountCode, Lab, Name, State }
 
-pub data LabDetails { name: Name, account_code: AccountCode = "" }
-pub data ListedLab { key id: Text, details: LabDetails }
+pub data LabDetails { name: Name, account_code: AccountCode = "", manager_ids: List<Text> = [] }
+pub data ListedLab { key id: Text, details: LabDetails, managers: Text }
 
 pub LabDetails is fields.Fields
 pub ListedLab is fields.Fields
 
 export query list(_: Staff, db: State) -> List<ListedLab> {
-  listed = db.labs.all().to_list().map(((id, lab)) => ListedLab { id, details: details_of(lab) })
-  listed.sorted_by(lab => unicode.name_key(lab.details.name))
+  db.labs_by_name().map(((id, lab)) => listed(db, id, lab))
 }
 
 export mutation add(_: Staff, edit db: State, edit tx: Tx, details: LabDetails) -> Text {
@@ -22,17 +22,38 @@ export mutation add(_: Staff, edit db: State, edit tx: Tx, details: LabDetails) 
   id
 }
 
+export mutation update(_: Staff, edit db: State, id: Text, change: Edit<LabDetails>) -> LabDetails {
+  details = change.over(details_of(db.lab(id)))
+  save(edit db, id, details)
+  details
+}
+
+export mutation delete(_: Staff, edit db: State, seen: Seen<ListedLab>) {
+  id = seen.value.id
+  seen.check_unchanged(listed(db, id, db.lab(id)))
+  db.labs.remove(id)
+}
+
 fn details_of(lab: Lab) -> LabDetails {
-  LabDetails { name: lab.name, account_code: lab.account_code }
+  LabDetails { name: lab.name, account_code: lab.account_code, manager_ids: lab.manager_ids }
+}
+
+fn listed(db: State, id: Str, lab: Lab) -> ListedLab {
+  managers = lab.manager_ids.map(manager_id => account.name_of(db, manager_id))
+  ListedLab { id, details: details_of(lab), managers: managers.join(", ") }
 }
 
 fn save(edit db: State, id: Str, details: LabDetails) {
-  LabDetails { name, account_code } = details
+  LabDetails { name, account_code, manager_ids } = details
   for (other_id, other) in db.labs.all().to_list() {
     if other_id != id and unicode.name_key(other.name) == unicode.name_key(name) {
       fail calls.invalid("There's already a lab with that name.", field: "name")
     }
   }
 
-  db.labs.put(id, Lab { name, account_code })
+  if not manager_ids.all(manager_id => db.names.has(manager_id)) {
+    fail calls.invalid("One of those managers no longer has an account.")
+  }
+
+  db.labs.put(id, Lab { name, account_code, manager_ids })
 }

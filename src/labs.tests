@@ -1,6 +1,7 @@
-import test_tabs { css }
+import test_tabs { css, role }
 import server/scenarios
 import ./account { signed_in }
+import ./institute { Institute }
 import ./main { play }
 
 with scenarios
@@ -13,11 +14,31 @@ test "labs are listed by name, and no two share one" with test_tabs {
       tab.click("Add a lab")
       tab.type("Name", name)
       tab.type("Account code", "K-{name}")
-      tab.click("Add lab")
+      tab.click("Save lab")
     }
 
     expect tab.is_visible("There's already a lab with that name.")
     tab.click("Cancel")
-    expect tab.texts(css("tbody tr")) == ["EPR K-EPR", "NMR K-NMR"]
+    expect tab.texts(css("tbody tr")) == ["EPR K-EPR Nobody yet", "NMR K-NMR Nobody yet"]
+  })
+}
+
+test "a lab is given a second manager, and another lab is deleted" with test_tabs {
+  play(() => {
+    Institute { facility, epr, .. } = Institute()
+    tab = facility.open_tab("/labs")
+    tab.click("Edit NMR")
+    tab.type(css("#managers"), "b")
+    tab.click(role(:option, "bo"))
+    tab.click("Save lab")
+    expect tab.texts(css("tbody tr")) == ["EPR K-EPR bo", "NMR K-NMR ann, bo"]
+    expect epr.manager.send(Server.account.me()).labs.map(lab => lab.name) == ["EPR", "NMR"]
+
+    tab.click("Add a lab")
+    tab.type("Name", "Typo")
+    tab.click("Save lab")
+    tab.click("Delete Typo")
+    tab.click(role(:button, "Delete"))
+    expect tab.texts(css("tbody tr")).size == 2
   })
 }

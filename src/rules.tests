@@ -6,7 +6,7 @@ import ./state { Lab }
 
 fn sample_state() -> State {
   var sample = State {}
-  sample.labs.put("nmr", Lab { name: "NMR", account_code: "" })
+  sample.labs.put("nmr", Lab { name: "NMR", account_code: "", manager_ids: ["ann"] })
   sample
 }
 

@@ -1,4 +1,6 @@
 // What the server saves. rules.stet says how it may change, and access.stet who may see it.
+import calls
+import unicode
 import server/members
 import server/saved_state
 import server/store
@@ -14,7 +16,7 @@ pub type Name = Text
 
 pub type AccountCode = Text where it.char_count() <= 30, "Keep the code to 30 characters."
 
-pub data Lab { name: Name, account_code: AccountCode }
+pub data Lab { name: Name, account_code: AccountCode, manager_ids: List<Text> }
 
 pub type State {
   pub names: store.Table<Text, UserName> = store.Table(),  // by user id
@@ -22,6 +24,14 @@ pub type State {
 }
 
 pub State is store.Tables
+
+pub fn State.lab(self, id: Str) -> Lab {
+  @labs.get(id) else fail calls.not_found("There's no such lab. It may have been deleted.")
+}
+
+pub fn State.labs_by_name(self) -> List<(Text, Lab)> {
+  @labs.all().to_list().sorted_by(((_, lab)) => unicode.name_key(lab.name))
+}
 
 pub const database = saved_state.Database<State>.new()
 

@@ -1,41 +1,61 @@
 // The facility manager's list of labs.
+import calls
 import icons { Icon }
 import extra/data_table
+import widgets/dialog
+import ../../src/labs { ListedLab }
+import ./lab_form { LabDialog }
 import ./layout { Shell }
-import ./parts { Field, FormButtons, FormDialog }
-import ../../src/labs
+import ./parts { DeleteButton, EditButton }
 
 view LabsScreen() at "/labs" in Shell {
-  live labs = await Server.labs.list()
+  live all_labs = await Server.labs.list()
   live columns = [
     data_table.column("details.name", "Lab"),
     data_table.column("details.account_code", "Account"),
+    data_table.column("managers", "Managers", cell_class: "wrap"),
+    data_table.actions_column("Actions", width: 96),
   ]
-  live table = data_table.table(@labs, lab => lab.id, @columns, is_paged: false)
+  live table = data_table.table(@all_labs, lab => lab.id, @columns, is_paged: false)
   var is_adding = false
+  var edited_id: Text? = none
 
   <title>"Labs"</title>
   <header>
     <hgroup><h1>"Labs"</h1><p>"Everyone who shares the helium bill."</p></hgroup>
     <button class="primary" on.click={@is_adding = true}>
-      <Icon name={icons.plus}/>"Add a lab"
+      <Icon name={icons.plus}/> "Add a lab"
     </button>
   </header>
-  <data_table.Table table={@table} label="Labs" empty="There are no labs yet."/>
-  if @is_adding { <NewLabDialog on.close={@is_adding = false}/> }
+  <data_table.Table table={@table} label="Labs" empty="There are no labs yet.">
+    view cell(lab, field) {
+      match field {
+        "managers" if lab.managers.is_empty() => <span class="muted">"Nobody yet"</span>
+        "actions" => <LabButtons lab={lab} on.edit={@edited_id = lab.id}/>
+        else => "{@table.cell_text(lab, field)}"
+      }
+    }
+  </data_table.Table>
+  if @is_adding { <LabDialog lab={none} on.close={@is_adding = false}/> }
+  if @all_labs.first_where(lab => lab.id == @edited_id) is some(edited) {
+    <LabDialog lab={edited} on.close={@edited_id = none}/>
+  }
 }
 
-view NewLabDialog(on.close) {
-  <FormDialog title="New lab" on.close={on.close()}>
-    <form
-      on.submit={
-        _ = await Server.labs.add(form)
-        on.close()
+view LabButtons(lab: ListedLab, on.edit) {
+  live decision = calls.deciding_on(lab)
+
+  <EditButton what={lab.details.name} on.click={on.edit()}/>
+  <DeleteButton
+    what={lab.details.name}
+    on.click={
+      if await dialog.confirm(
+        "Delete {lab.details.name}?",
+        accept: "Delete",
+        is_destructive: true,
+      ) {
+        await Server.labs.delete(@decision.seen)
       }
-    >
-      <Field label="Name" name="name" required/>
-      <Field label="Account code" name="account_code"/>
-      <FormButtons submit="Add lab" on.cancel={on.close()}/>
-    </form>
-  </FormDialog>
+    }
+  />
 }

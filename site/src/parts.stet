@@ -1,4 +1,5 @@
 // Small views that several screens use.
+import icons { Icon }
 import widgets/dialog
 
 // An input and its label. If what's typed is refused, Stet puts the reason after the label, inside
@@ -24,4 +25,16 @@ pub view FormButtons(submit: Str, on.cancel) {
     <button class="primary">{submit}</button>
     <button type="button" on.click={on.cancel()}>"Cancel"</button>
   </footer>
+}
+
+pub view EditButton(what: Str, ...button) {
+  <button class="ghost icon small" aria-label="Edit {what}" data-tip="Edit" ...>
+    <Icon name={icons.pencil}/>
+  </button>
+}
+
+pub view DeleteButton(what: Str, ...button) {
+  <button class="ghost icon small" aria-label="Delete {what}" data-tip="Delete" ...>
+    <Icon name={icons.trash_2}/>
+  </button>
 }
