@@ -34,3 +34,4 @@
 - Liquid is in liters to one decimal place, and gas in m³ to two. The conversion factor is m³ of gas per liter of liquid, from 0.5 to 1.2. A lab's gas is added up over its meters, converted, and rounded to the nearest 0.1 L.
 - Cents that are left by rounding go to the labs whose shares were rounded down the most, and in a tie to the one that's first by name.
 - No two labs have the same name.
+- People come in by invitation only. A lab may have several managers, and a person several labs.

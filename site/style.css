@@ -31,3 +31,6 @@
 /* Forms */
 .field { display: grid; gap: 0.25rem; align-content: start }
 .short-form { max-width: 30rem }
+
+/* Tables */
+.named { display: inline-flex; align-items: center; gap: 0.5rem }

@@ -1,6 +1,6 @@
 // Signing in, and a user's own account.
+import calls { Edit }
 import server/backend { Password, Session, User }
-import ./access
 import ./roles { Role }
 import ./state { database, State }
 
@@ -12,8 +12,14 @@ pub data LabLink { key id: Text, name: Text }
 pub data Me { name: Text, role: Role, labs: List<LabLink> }
 
 export query me(user: User, db: State) -> Me {
-  labs = access.own_labs(db, user).map(((id, lab)) => LabLink { id, name: lab.name })
+  labs = db.labs_of(user.id).map(((id, lab)) => LabLink { id, name: lab.name })
   Me { name: name_of(db, user.id), role: roles.with_rank(user.role), labs }
+}
+
+export mutation rename(user: User, edit db: State, change: Edit<UserName>) -> UserName {
+  name = change.over(db.names.get(user.id) else panic("every account has a name"))
+  db.names.put(user.id, name)
+  name
 }
 
 export mutation sign_in(edit session: Session, email: Text, password: Password) by anyone {

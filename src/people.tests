@@ -1,6 +1,8 @@
 import test_tabs { open_tab }
 import server/scenarios { TestClient, anonymous, checkpoint }
 import ./account { mailed_code, signed_in }
+import ./institute { Institute }
+import ./labs
 import ./main { play }
 import ./people
 import ./reset
@@ -24,17 +26,20 @@ test "a facility manager invites another, demotes them, and disables them"
   play(() => {
     (office, since) = (signed_in("admin").open_tab("/account"), checkpoint())
     office.click("People")
+    office.click("Invite someone")
     office.type("Their name", "ann")
     office.type("Their email", "ann@example.com")
-    office.type("Their role", "facility_manager")
+    office.type("Their role", "Facility manager")
     office.click("Invite")
     anonymous().send(Server.reset.set_password(mailed_code("ann", since), "a-password"))
 
     ann = signed_in("ann")
     expect ann.send(Server.people.list()).size == 2
-    office.click("Make ann@example.com lab_manager")
+    office.click("Change ann@example.com")
+    office.click("Make lab manager")
     expect ann.send(Server.people.list()) fails e and e.kind is :forbidden
-    office.click("Disable ann@example.com")
+    office.click("Change ann@example.com")
+    office.click("Disable")
     expect ann.send(Server.people.list()) fails e and e.kind is :signed_out
   })
 }
@@ -56,5 +61,22 @@ test "a facility manager can disable another, even the first, but not themselves
     ann.send(Server.people.set_disabled(id_of(ann, "admin"), true))
     expect first.send(Server.people.list()) fails e and e.kind is :signed_out
     expect ann.send(Server.people.set_disabled(ann_id, true)) fails e and e.kind is :forbidden
+  })
+}
+
+test "an invitation gives someone a lab, until it's withdrawn" with scenarios, test_tabs {
+  play(() => {
+    Institute { facility, .. } = Institute()
+    tab = facility.open_tab("/people")
+    tab.click("Invite someone")
+    tab.type("Their name", "cy")
+    tab.type("Their email", "cy@example.com")
+    tab.type("Their lab", "NMR")
+    tab.click("Invite")
+    expect facility.send(Server.labs.list())[1].managers == "ann, cy"
+
+    tab.click("Change cy@example.com")
+    tab.click("Withdraw invitation")
+    expect facility.send(Server.labs.list())[1].managers == "ann"
   })
 }

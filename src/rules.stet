@@ -2,7 +2,8 @@
 // after it, and state.stet enforces them.
 import ./state { State }
 
-pub fn leaves_facility_alone(before: State, after: State) -> Bool {
-  after.names.all_changes(before.names, (_, _, _) => false)
+// Anyone may change their own name.
+pub fn leaves_facility_alone(before: State, after: State, user_id: Str) -> Bool {
+  after.names.all_changes(before.names, (id, _, _) => id == user_id)
     and after.labs.all_changes(before.labs, (_, _, _) => false)
 }

@@ -25,4 +25,5 @@ test "only a facility manager changes the facility's own records" {
   expect broken_rule("fay", db => db.labs.remove("nmr")) == ""
   expect broken_rule("ann", db => db.labs.remove("nmr")) == rule
   expect broken_rule("ann", db => db.names.put("bo", "Bo")) == rule
+  expect broken_rule("ann", db => db.names.put("ann", "Ann")) == ""
 }

@@ -33,6 +33,11 @@ pub fn State.labs_by_name(self) -> List<(Text, Lab)> {
   @labs.all().to_list().sorted_by(((_, lab)) => unicode.name_key(lab.name))
 }
 
+// The labs that this person manages, with their ids.
+pub fn State.labs_of(self, user_id: Str) -> List<(Text, Lab)> {
+  @labs_by_name().filter(((_, lab)) => lab.manager_ids.has(user_id))
+}
+
 pub const database = saved_state.Database<State>.new()
 
 // Users sign in with an email address that they've shown is theirs. Their session is in a cookie.
@@ -58,7 +63,7 @@ pub State is saved_state.Stored {
 
     kept_facility = tx.keeps_rule(
       "only a facility manager changes the facility's own records",
-      runs_facility or rules.leaves_facility_alone(before, after),
+      runs_facility or rules.leaves_facility_alone(before, after, tx.user_id),
     )
     proved require kept_facility
   }
