@@ -35,3 +35,4 @@
 - Cents that are left by rounding go to the labs whose shares were rounded down the most, and in a tie to the one that's first by name.
 - No two labs have the same name.
 - People come in by invitation only. A lab may have several managers, and a person several labs.
+- The books have a first month, at most ten years back, a currency and a time zone. Every month from the first to the present one is open until it's closed.

@@ -9,11 +9,16 @@ pub type UserName = state.UserName
 pub fn name_of(db: State, user_id: Str) -> Text { db.names.get(user_id) else "" }
 
 pub data LabLink { key id: Text, name: Text }
-pub data Me { name: Text, role: Role, labs: List<LabLink> }
+pub data Me { name: Text, role: Role, labs: List<LabLink>, has_books: Bool }
 
 export query me(user: User, db: State) -> Me {
   labs = db.labs_of(user.id).map(((id, lab)) => LabLink { id, name: lab.name })
-  Me { name: name_of(db, user.id), role: roles.with_rank(user.role), labs }
+  Me {
+    name: name_of(db, user.id),
+    role: roles.with_rank(user.role),
+    labs,
+    has_books: db.books is not none,
+  }
 }
 
 export mutation rename(user: User, edit db: State, change: Edit<UserName>) -> UserName {

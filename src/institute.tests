@@ -1,8 +1,15 @@
 // The small institute in which most scenes take place.
+import time { YearMonth }
 import server/scenarios { TestClient }
 import ./account { signed_in }
+import ./books { Settings }
 import ./labs { LabDetails }
 import ./people { invited }
+
+// A scene begins on March 1, 2027.
+pub const january = YearMonth { year: 2027, month: 1 }
+pub const february = YearMonth { year: 2027, month: 2 }
+pub const march = YearMonth { year: 2027, month: 3 }
 
 // A lab, and a client for its manager.
 pub data Team { id: Text, manager: TestClient }
@@ -12,11 +19,17 @@ pub data Institute { facility: TestClient, nmr: Team, epr: Team }
 // Ann manages the NMR lab, and Bo the EPR lab.
 pub fn Institute.new() -> Institute {
   facility = signed_in("admin")
+  start_books(facility)
   Institute {
     facility,
     nmr: add_team(facility, "NMR", "ann"),
     epr: add_team(facility, "EPR", "bo"),
   }
+}
+
+pub fn start_books(facility: TestClient) {
+  settings = Settings { first_month: january, currency: "EUR", time_zone: "UTC" }
+  facility.send(Server.books.start(settings))
 }
 
 pub fn add_team(facility: TestClient, name: Str, manager_name: Str) -> Team {

@@ -4,6 +4,7 @@ import ./state { State }
 
 // Anyone may change their own name.
 pub fn leaves_facility_alone(before: State, after: State, user_id: Str) -> Bool {
-  after.names.all_changes(before.names, (id, _, _) => id == user_id)
+  after.books == before.books
+    and after.names.all_changes(before.names, (id, _, _) => id == user_id)
     and after.labs.all_changes(before.labs, (_, _, _) => false)
 }

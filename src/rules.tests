@@ -1,11 +1,13 @@
 // These tests break each rule on purpose. The mutations never do, so nothing else would notice if
 // one were weakened.
 import server/saved_state
+import ./institute { january }
 import ./roles { Role }
-import ./state { Lab }
+import ./state { Books, Lab }
 
 fn sample_state() -> State {
   var sample = State {}
+  sample.books = Books { first_month: january, currency: "EUR", time_zone: "UTC" }
   sample.labs.put("nmr", Lab { name: "NMR", account_code: "", manager_ids: ["ann"] })
   sample
 }
@@ -25,5 +27,6 @@ test "only a facility manager changes the facility's own records" {
   expect broken_rule("fay", db => db.labs.remove("nmr")) == ""
   expect broken_rule("ann", db => db.labs.remove("nmr")) == rule
   expect broken_rule("ann", db => db.names.put("bo", "Bo")) == rule
+  expect broken_rule("ann", db => db.books = none) == rule
   expect broken_rule("ann", db => db.names.put("ann", "Ann")) == ""
 }

@@ -1,5 +1,6 @@
 // What the server saves. rules.stet says how it may change, and access.stet who may see it.
 import calls
+import time { YearMonth }
 import unicode
 import server/members
 import server/saved_state
@@ -16,9 +17,15 @@ pub type Name = Text
 
 pub type AccountCode = Text where it.char_count() <= 30, "Keep the code to 30 characters."
 
+pub type Currency = Text
+  where it.size == 3 and it.bytes.all(letter => letter is 'A'..='Z'), "Enter three capital letters."
+
+pub data Books { first_month: YearMonth, currency: Currency, time_zone: Text }
+
 pub data Lab { name: Name, account_code: AccountCode, manager_ids: List<Text> }
 
 pub type State {
+  pub books: Books? = none,
   pub names: store.Table<Text, UserName> = store.Table(),  // by user id
   pub labs: store.Table<Text, Lab> = store.Table(),        // by id
 }
@@ -58,7 +65,7 @@ pub State is saved_state.Stored {
   // These run after every change, and are proved for every mutation, even one that's added later.
   fn rules(before: State, after: State, edit tx: saved_state.Tx) {
     // A new table won't compile until it's listed here, as a reminder to give it a rule.
-    State { names: _, labs: _ } = after
+    State { books: _, names: _, labs: _ } = after
     runs_facility = tx.role >= Role.facility_manager.rank
 
     kept_facility = tx.keeps_rule(

@@ -37,16 +37,7 @@ pub view Shell(children: view()) in Layout {
   <div class="shell side">
     <header>
       <a class="brand" href="/"><Logo/>"Helium Credit"</a>
-      <nav>
-        if @me.role is :facility_manager {
-          <a href="/labs" aria-current={current(["labs"])}>
-            <Icon name={icons.flask_conical}/>"Labs"
-          </a>
-          <a href="/people" aria-current={current(["people"])}>
-            <Icon name={icons.users}/>"People"
-          </a>
-        }
-      </nav>
+      <Navigation me={@me}/>
       <div class="row whoami">
         <a href="/account" aria-label="Your account">
           <Avatar name={@me.name}/>
@@ -64,6 +55,21 @@ pub view Shell(children: view()) in Layout {
     </header>
     <main class="flow">children()</main>
   </div>
+}
+
+view Navigation(me: account.Me) {
+  <nav>
+    <a href="/" aria-current={current([])}><Icon name={icons.chart_line}/>"Overview"</a>
+    if me.role is :facility_manager {
+      <a href="/labs" aria-current={current(["labs"])}><Icon name={icons.flask_conical}/>"Labs"</a>
+      <a href="/people" aria-current={current(["people"])}><Icon name={icons.users}/>"People"</a>
+      if me.has_books {
+        <a href="/settings" aria-current={current(["settings"])}>
+          <Icon name={icons.settings}/>"Settings"
+        </a>
+      }
+    }
+  </nav>
 }
 
 // The `aria-current` of a link to the part of the app whose addresses begin with `path`.

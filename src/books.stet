@@ -1,0 +1,44 @@
+// Starting the books, and changing their settings.
+import calls { Edit }
+import time { YearMonth }
+import server/backend { Now, Staff }
+import ./calendar
+import ./state { Books, Currency, State }
+
+pub data Settings { first_month: YearMonth, currency: Currency, time_zone: Text }
+
+// This stops a mistyped year from opening centuries of months.
+const max_months_back = 120
+
+export query settings(_: Staff, db: State) -> Settings { saved_settings(db) }
+
+export mutation start(_: Staff, edit db: State, now: Now, chosen: Settings) {
+  if db.books is not none { fail calls.invalid("The books have already been started.") }
+  save(edit db, now, chosen)
+}
+
+export mutation update(_: Staff, edit db: State, now: Now, change: Edit<Settings>) -> Settings {
+  chosen = change.over(saved_settings(db))
+  save(edit db, now, chosen)
+  chosen
+}
+
+fn saved_settings(db: State) -> Settings {
+  Books { first_month, currency, time_zone } = calendar.started_books(db)
+  Settings { first_month, currency, time_zone }
+}
+
+fn save(edit db: State, now: Moment, chosen: Settings) {
+  Settings { first_month, currency, time_zone } = chosen
+  today = calendar.date_in(time_zone, now)
+    else fail calls.invalid("Enter a time zone such as Europe/Berlin.", field: "time_zone")
+  if first_month != db.books?.first_month { check_first_month(first_month, today.year_month()) }
+
+  db.books = Books { first_month, currency, time_zone }
+}
+
+fn check_first_month(first: YearMonth, present: YearMonth) {
+  if not (0 <= first.months_until(present) <= max_months_back) {
+    fail calls.invalid("Choose this month, or one in the last ten years.", field: "first_month")
+  }
+}
