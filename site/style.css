@@ -30,6 +30,7 @@
 
 /* Forms */
 .field { display: grid; gap: 0.25rem; align-content: start }
+.pair { display: grid; grid-template-columns: 1fr 1fr; gap: 1rem }
 .short-form { max-width: 30rem }
 
 /* Tables */

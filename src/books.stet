@@ -32,13 +32,21 @@ fn save(edit db: State, now: Moment, chosen: Settings) {
   Settings { first_month, currency, time_zone } = chosen
   today = calendar.date_in(time_zone, now)
     else fail calls.invalid("Enter a time zone such as Europe/Berlin.", field: "time_zone")
-  if first_month != db.books?.first_month { check_first_month(first_month, today.year_month()) }
+  if first_month != db.books?.first_month { check_first_month(db, first_month, today.year_month()) }
 
   db.books = Books { first_month, currency, time_zone }
 }
 
-fn check_first_month(first: YearMonth, present: YearMonth) {
+fn check_first_month(db: State, first: YearMonth, present: YearMonth) {
   if not (0 <= first.months_until(present) <= max_months_back) {
     fail calls.invalid("Choose this month, or one in the last ten years.", field: "first_month")
   }
+
+  if has_entries_before(db, first) {
+    fail calls.invalid("There are meters or entries from before that month.", field: "first_month")
+  }
+}
+
+fn has_entries_before(db: State, month: YearMonth) -> Bool {
+  db.meters.all().values().any(meter => meter.first_month < month)
 }

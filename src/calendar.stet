@@ -2,6 +2,7 @@
 import calls
 import time { Date, YearMonth }
 import tzdata
+import ../share/months { month_name }
 import ./state { Books, State }
 
 pub fn started_books(db: State) -> Books {
@@ -15,11 +16,24 @@ pub fn today(db: State, now: Moment) -> Date {
   date_in(started_books(db).time_zone, now) else panic("the zone was tested when it was saved")
 }
 
-// Every month from the first to the present one.
-pub fn months(db: State, now: Moment) -> List<YearMonth> {
-  first = started_books(db).first_month
+pub fn present_month(db: State, now: Moment) -> YearMonth {
+  (first, present) = (started_books(db).first_month, today(db, now).year_month())
 
   // A change of time zone can put today before the first month, for a few hours.
-  present = today(db, now).year_month()
-  if present < first { [first] } else { first.through(present) }
+  if present < first { first } else { present }
+}
+
+pub fn all_months(db: State, now: Moment) -> List<YearMonth> {
+  started_books(db).first_month.through(present_month(db, now))
+}
+
+pub fn check_in_books(db: State, now: Moment, month: YearMonth) {
+  first = started_books(db).first_month
+  if month < first {
+    fail calls.not_found("The books begin in {month_name(first)}.")
+  }
+
+  if month > present_month(db, now) {
+    fail calls.not_found("{month_name(month)} hasn't begun yet.")
+  }
 }

@@ -4,6 +4,6 @@ test "a month begins at the institute's midnight" {
   var db = State {}
   for (time_zone, count) in [("Europe/Berlin", 3), ("UTC", 2)] {
     db.books = Books { first_month: january, currency: "EUR", time_zone }
-    expect months(db, now).size == count
+    expect all_months(db, now).size == count
   }
 }

@@ -4,6 +4,7 @@ import server/scenarios { TestClient }
 import ./account { signed_in }
 import ./books { Settings }
 import ./labs { LabDetails }
+import ./meters { MeterDetails }
 import ./people { invited }
 
 // A scene begins on March 1, 2027.
@@ -11,8 +12,8 @@ pub const january = YearMonth { year: 2027, month: 1 }
 pub const february = YearMonth { year: 2027, month: 2 }
 pub const march = YearMonth { year: 2027, month: 3 }
 
-// A lab, and a client for its manager.
-pub data Team { id: Text, manager: TestClient }
+// A lab, its meter, which starts January at 1,000 m³, and a client for its manager.
+pub data Team { id: Text, meter_id: Text, manager: TestClient }
 
 pub data Institute { facility: TestClient, nmr: Team, epr: Team }
 
@@ -35,5 +36,7 @@ pub fn start_books(facility: TestClient) {
 pub fn add_team(facility: TestClient, name: Str, manager_name: Str) -> Team {
   (manager, manager_id) = invited(manager_name)
   details = LabDetails { name, account_code: "K-{name}", manager_ids: [manager_id] }
-  Team { id: facility.send(Server.labs.add(details)), manager }
+  id = facility.send(Server.labs.add(details))
+  meter = MeterDetails { name: "{name} hall", start: 1_000, first_month: january }
+  Team { id, meter_id: facility.send(Server.meters.add(id, meter)), manager }
 }

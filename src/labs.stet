@@ -7,7 +7,7 @@ import ./account
 import ./state { AccountCode, Lab, Name, State }
 
 pub data LabDetails { name: Name, account_code: AccountCode = "", manager_ids: List<Text> = [] }
-pub data ListedLab { key id: Text, details: LabDetails, managers: Text }
+pub data ListedLab { key id: Text, details: LabDetails, managers: Text, meter_count: Int }
 
 pub LabDetails is fields.Fields
 pub ListedLab is fields.Fields
@@ -31,6 +31,12 @@ export mutation update(_: Staff, edit db: State, id: Text, change: Edit<LabDetai
 export mutation delete(_: Staff, edit db: State, seen: Seen<ListedLab>) {
   id = seen.value.id
   seen.check_unchanged(listed(db, id, db.lab(id)))
+  if db.meters.count_under(id) > 0 {
+    fail calls.invalid(
+      "A lab that has meters or fills can't be deleted. If it has left, give each of its meters a last month."
+    )
+  }
+
   db.labs.remove(id)
 }
 
@@ -40,7 +46,8 @@ fn details_of(lab: Lab) -> LabDetails {
 
 fn listed(db: State, id: Str, lab: Lab) -> ListedLab {
   managers = lab.manager_ids.map(manager_id => account.name_of(db, manager_id))
-  ListedLab { id, details: details_of(lab), managers: managers.join(", ") }
+  meter_count = db.meters_of(id).count(((_, meter)) => meter.last_month is none)
+  ListedLab { id, details: details_of(lab), managers: managers.join(", "), meter_count }
 }
 
 fn save(edit db: State, id: Str, details: LabDetails) {

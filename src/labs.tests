@@ -19,7 +19,8 @@ test "labs are listed by name, and no two share one" with test_tabs {
 
     expect tab.is_visible("There's already a lab with that name.")
     tab.click("Cancel")
-    expect tab.texts(css("tbody tr")) == ["EPR K-EPR Nobody yet", "NMR K-NMR Nobody yet"]
+    expect tab.texts(css("tbody tr"))
+      == ["EPR K-EPR Nobody yet Add a meter", "NMR K-NMR Nobody yet Add a meter"]
   })
 }
 
@@ -31,7 +32,7 @@ test "a lab is given a second manager, and another lab is deleted" with test_tab
     tab.type(css("#managers"), "b")
     tab.click(role(:option, "bo"))
     tab.click("Save lab")
-    expect tab.texts(css("tbody tr")) == ["EPR K-EPR bo", "NMR K-NMR ann, bo"]
+    expect tab.texts(css("tbody tr")) == ["EPR K-EPR bo 1 meter", "NMR K-NMR ann, bo 1 meter"]
     expect epr.manager.send(Server.account.me()).labs.map(lab => lab.name) == ["EPR", "NMR"]
 
     tab.click("Add a lab")
@@ -40,5 +41,9 @@ test "a lab is given a second manager, and another lab is deleted" with test_tab
     tab.click("Delete Typo")
     tab.click(role(:button, "Delete"))
     expect tab.texts(css("tbody tr")).size == 2
+
+    tab.click("Delete NMR")
+    tab.click(role(:button, "Delete"))
+    expect tab.has_text(css("body"), "A lab that has meters or fills can't be deleted.")
   })
 }

@@ -5,6 +5,8 @@ import ./account
 import ./account_mail
 import ./books
 import ./labs
+import ./logbook
+import ./meters
 import ./people
 import ./reset
 import ./state { database }
@@ -21,6 +23,8 @@ pub fn add(edit router: backend.Router) {
   account.add_routes(edit router)
   books.add_routes(edit router)
   labs.add_routes(edit router)
+  logbook.add_routes(edit router)
+  meters.add_routes(edit router)
   people.add_routes(edit router)
   reset.add_routes(edit router)
   backend.add_sign_out(edit router, database)

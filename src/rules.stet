@@ -7,4 +7,5 @@ pub fn leaves_facility_alone(before: State, after: State, user_id: Str) -> Bool 
   after.books == before.books
     and after.names.all_changes(before.names, (id, _, _) => id == user_id)
     and after.labs.all_changes(before.labs, (_, _, _) => false)
+    and after.meters.all_changes(before.meters, (_, _, _) => false)
 }

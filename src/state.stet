@@ -5,6 +5,7 @@ import unicode
 import server/members
 import server/saved_state
 import server/store
+import ../share/units { CubicMeters }
 import ./roles { Role }
 import ./rules
 
@@ -24,10 +25,17 @@ pub data Books { first_month: YearMonth, currency: Currency, time_zone: Text }
 
 pub data Lab { name: Name, account_code: AccountCode, manager_ids: List<Text> }
 
+// What a meter shows, which is all the gas that has ever gone through it.
+pub type Dial = CubicMeters where 0 <= it < 100_000_000, "Enter the m³ that the meter shows."
+
+// `start` is what it showed at the beginning of its first month.
+pub data Meter { name: Name, start: Dial, first_month: YearMonth, last_month: YearMonth? }
+
 pub type State {
   pub books: Books? = none,
-  pub names: store.Table<Text, UserName> = store.Table(),  // by user id
-  pub labs: store.Table<Text, Lab> = store.Table(),        // by id
+  pub names: store.Table<Text, UserName> = store.Table(),        // by user id
+  pub labs: store.Table<Text, Lab> = store.Table(),              // by id
+  pub meters: store.Table<(Text, Text), Meter> = store.Table(),  // by lab and id
 }
 
 pub State is store.Tables
@@ -43,6 +51,14 @@ pub fn State.labs_by_name(self) -> List<(Text, Lab)> {
 // The labs that this person manages, with their ids.
 pub fn State.labs_of(self, user_id: Str) -> List<(Text, Lab)> {
   @labs_by_name().filter(((_, lab)) => lab.manager_ids.has(user_id))
+}
+
+pub fn State.meter(self, lab_id: Str, id: Str) -> Meter {
+  @meters.get((lab_id, id)) else fail calls.not_found("That meter has been deleted.")
+}
+
+pub fn State.meters_of(self, lab_id: Str) -> List<(Text, Meter)> {
+  @meters.all().under(lab_id).to_list().map(((key, meter)) => (key.1, meter))
 }
 
 pub const database = saved_state.Database<State>.new()
@@ -65,7 +81,7 @@ pub State is saved_state.Stored {
   // These run after every change, and are proved for every mutation, even one that's added later.
   fn rules(before: State, after: State, edit tx: saved_state.Tx) {
     // A new table won't compile until it's listed here, as a reminder to give it a rule.
-    State { books: _, names: _, labs: _ } = after
+    State { books: _, names: _, labs: _, meters: _ } = after
     runs_facility = tx.role >= Role.facility_manager.rank
 
     kept_facility = tx.keeps_rule(

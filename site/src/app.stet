@@ -4,6 +4,7 @@ import calls { CallError }
 import site
 import ./layout { Doorway }
 import ./account_screen
+import ./lab_screen
 import ./labs_screen
 import ./overview_screen
 import ./people_screen

@@ -2,7 +2,6 @@
 import calls
 import icons { Icon }
 import extra/data_table
-import widgets/dialog
 import ../../src/labs { ListedLab }
 import ./lab_form { LabDialog }
 import ./layout { Shell }
@@ -14,6 +13,7 @@ view LabsScreen() at "/labs" in Shell {
     data_table.column("details.name", "Lab"),
     data_table.column("details.account_code", "Account"),
     data_table.column("managers", "Managers", cell_class: "wrap"),
+    data_table.column("meter_count", "Meters in use"),
     data_table.actions_column("Actions", width: 96),
   ]
   live table = data_table.table(@all_labs, lab => lab.id, @columns, is_paged: false)
@@ -30,6 +30,8 @@ view LabsScreen() at "/labs" in Shell {
   <data_table.Table table={@table} label="Labs" empty="There are no labs yet.">
     view cell(lab, field) {
       match field {
+        "details.name" => <a href="/labs/{lab.id}">{lab.details.name}</a>
+        "meter_count" => <MetersLink lab={lab}/>
         "managers" if lab.managers.is_empty() => <span class="muted">"Nobody yet"</span>
         "actions" => <LabButtons lab={lab} on.edit={@edited_id = lab.id}/>
         else => "{@table.cell_text(lab, field)}"
@@ -42,20 +44,19 @@ view LabsScreen() at "/labs" in Shell {
   }
 }
 
+view MetersLink(lab: ListedLab) {
+  <a href="/labs/{lab.id}?tab=meters">
+    if lab.meter_count == 0 {
+      "Add a meter"
+    } else {
+      "{lab.meter_count.with_noun("meter", "meters")}"
+    }
+  </a>
+}
+
 view LabButtons(lab: ListedLab, on.edit) {
   live decision = calls.deciding_on(lab)
 
   <EditButton what={lab.details.name} on.click={on.edit()}/>
-  <DeleteButton
-    what={lab.details.name}
-    on.click={
-      if await dialog.confirm(
-        "Delete {lab.details.name}?",
-        accept: "Delete",
-        is_destructive: true,
-      ) {
-        await Server.labs.delete(@decision.seen)
-      }
-    }
-  />
+  <DeleteButton what={lab.details.name} on.confirm={await Server.labs.delete(@decision.seen)}/>
 }

@@ -60,6 +60,11 @@ pub view Shell(children: view()) in Layout {
 view Navigation(me: account.Me) {
   <nav>
     <a href="/" aria-current={current([])}><Icon name={icons.chart_line}/>"Overview"</a>
+    for lab in me.labs {
+      <a href="/labs/{lab.id}" aria-current={current(["labs", lab.id])}>
+        <Icon name={icons.magnet}/>{lab.name}
+      </a>
+    }
     if me.role is :facility_manager {
       <a href="/labs" aria-current={current(["labs"])}><Icon name={icons.flask_conical}/>"Labs"</a>
       <a href="/people" aria-current={current(["people"])}><Icon name={icons.users}/>"People"</a>

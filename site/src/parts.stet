@@ -1,6 +1,8 @@
 // Small views that several screens use.
 import icons { Icon }
+import time { YearMonth }
 import widgets/dialog
+import ../../share/months { month_name }
 
 // An input and its label. If what's typed is refused, Stet puts the reason after the label, inside
 // the div.
@@ -33,8 +35,24 @@ pub view EditButton(what: Str, ...button) {
   </button>
 }
 
-pub view DeleteButton(what: Str, ...button) {
-  <button class="ghost icon small" aria-label="Delete {what}" data-tip="Delete" ...>
+pub view DeleteButton(what: Str, on.confirm) {
+  <button
+    class="ghost icon small"
+    aria-label="Delete {what}"
+    data-tip="Delete"
+    on.click={
+      if await dialog.confirm("Delete {what}?", accept: "Delete", is_destructive: true) {
+        await on.confirm()
+      }
+    }
+  >
     <Icon name={icons.trash_2}/>
   </button>
+}
+
+// The options of a select, newest first.
+pub view MonthOptions(choices: List<YearMonth>) {
+  for month in choices.reversed() key "{month}" {
+    <option value="{month}">{month_name(month)}</option>
+  }
 }

@@ -1,0 +1,11 @@
+// Months, as the server's refusals and the page both name them.
+import time { YearMonth }
+
+const names: List<Text> = [
+  "January", "February", "March", "April", "May", "June", "July", "August", "September", "October",
+  "November", "December",
+]
+
+pub fn month_name(month: YearMonth) -> Text { "{names[month.month - 1]} {month.year}" }
+
+expect month_name(YearMonth { year: 2027, month: 12 }) == "December 2027"

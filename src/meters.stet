@@ -1,0 +1,75 @@
+// Each lab's gas return meters.
+import calls { Edit, Seen }
+import fields
+import time { YearMonth }
+import server/backend { Now, Staff, Tx, User }
+import ./access
+import ./calendar
+import ./state { Dial, Meter, Name, State }
+
+pub data MeterDetails {
+  name: Name,
+  start: Dial,
+  first_month: YearMonth,
+  last_month: YearMonth? = none,
+}
+
+pub data ListedMeter { key id: Text, lab_id: Text, details: MeterDetails }
+
+pub MeterDetails is fields.Fields
+pub ListedMeter is fields.Fields
+
+export query list(user: User, db: State, lab_id: Text) -> List<ListedMeter> {
+  lab = access.lab(db, user, lab_id)
+  db.meters_of(lab.id).map(((id, meter)) => ListedMeter { id, lab_id, details: details_of(meter) })
+}
+
+export mutation add(
+  _: Staff,
+  edit db: State,
+  edit tx: Tx,
+  lab_id: Text,
+  details: MeterDetails,
+) -> Text {
+  _ = db.lab(lab_id)
+  id = tx.new_id()
+  save(edit db, tx.now, lab_id, id, details)
+  id
+}
+
+export mutation update(
+  _: Staff,
+  edit db: State,
+  now: Now,
+  lab_id: Text,
+  id: Text,
+  change: Edit<MeterDetails>,
+) -> MeterDetails {
+  details = change.over(details_of(db.meter(lab_id, id)))
+  save(edit db, now, lab_id, id, details)
+  details
+}
+
+export mutation delete(_: Staff, edit db: State, seen: Seen<ListedMeter>) {
+  ListedMeter { id, lab_id, .. } = seen.value
+  seen.check_unchanged(ListedMeter { id, lab_id, details: details_of(db.meter(lab_id, id)) })
+  db.meters.remove((lab_id, id))
+}
+
+fn details_of(meter: Meter) -> MeterDetails {
+  Meter { name, start, first_month, last_month } = meter
+  MeterDetails { name, start, first_month, last_month }
+}
+
+fn save(edit db: State, now: Moment, lab_id: Str, id: Str, details: MeterDetails) {
+  MeterDetails { name, start, first_month, last_month } = details
+  calendar.check_in_books(db, now, first_month)
+  if last_month is some(last) {
+    calendar.check_in_books(db, now, last)
+    if last < first_month {
+      fail calls.invalid("The last month can't be before the first.", field: "last_month")
+    }
+  }
+
+  db.meters.put((lab_id, id), Meter { name, start, first_month, last_month })
+}
