@@ -8,4 +8,12 @@ const names: List<Text> = [
 
 pub fn month_name(month: YearMonth) -> Text { "{names[month.month - 1]} {month.year}" }
 
+pub fn month_after(month: YearMonth) -> YearMonth {
+  month.plus_months(1) else panic("the books don't reach the year 9999")
+}
+
+pub fn month_before(month: YearMonth) -> YearMonth {
+  month.plus_months(-1) else panic("the books don't reach the year 0")
+}
+
 expect month_name(YearMonth { year: 2027, month: 12 }) == "December 2027"

@@ -14,6 +14,13 @@
 .whoami { flex-wrap: nowrap; justify-content: space-between }
 .whoami a { display: flex; align-items: center; gap: 0.5rem; min-width: 0; color: inherit; text-decoration: none }
 
+/* Screens */
+.main-and-aside { display: grid; grid-template-columns: minmax(0, 1fr); gap: 1.25rem; align-items: start }
+.main-and-aside > .stack { --gap: 1.25rem }
+@media (min-width: 72rem) { .main-and-aside { grid-template-columns: minmax(0, 1fr) 21rem } }
+.month-switcher { display: flex; gap: 0.375rem }
+.month-switcher select { width: 11rem; font-weight: 550 }
+
 /* Signing in */
 .doorway {
   display: grid; place-items: center; min-height: 100dvh; padding: 1rem;
@@ -35,3 +42,15 @@
 
 /* Tables */
 .named { display: inline-flex; align-items: center; gap: 0.5rem }
+
+/* Meter readings */
+.meter { display: grid; gap: 0.75rem; padding-top: 1rem; border-top: 1px solid var(--border) }
+.meter-figures { display: flex; flex-wrap: wrap; gap: 0.75rem 1.5rem; justify-content: space-between }
+.meter-figures dl { display: grid; gap: 0.75rem; align-content: start; margin: 0 }
+.meter-figures dt { color: var(--muted-foreground) }
+.meter-figures dd { margin: 0; font-size: 1.0625rem; font-variant-numeric: tabular-nums }
+.meter-figures .returned dd { font-weight: 650; color: var(--primary-text) }
+.reading-form { display: grid; grid-template-columns: 11rem auto; gap: 0.5rem; align-items: start }
+.reading-form > button { margin-top: 1.65rem }
+.reading-form > :nth-child(n + 3) { grid-column: 1 / -1; contain: inline-size }
+.dial { font-family: ui-monospace, monospace; letter-spacing: 0.06em }

@@ -8,6 +8,13 @@ pub type UserName = state.UserName
 
 pub fn name_of(db: State, user_id: Str) -> Text { db.names.get(user_id) else "" }
 
+// A Stamp as the page shows it.
+pub data Signature { name: Text, at: Moment }
+
+pub fn signature(db: State, stamp: state.Stamp) -> Signature {
+  Signature { name: name_of(db, stamp.user_id), at: stamp.at }
+}
+
 pub data LabLink { key id: Text, name: Text }
 pub data Me { name: Text, role: Role, labs: List<LabLink>, has_books: Bool }
 

@@ -1,11 +1,15 @@
 // The small institute in which most scenes take place.
+import calls { Edit, ExportCall }
 import time { YearMonth }
 import server/scenarios { TestClient }
 import ./account { signed_in }
 import ./books { Settings }
 import ./labs { LabDetails }
+import ./logbook { Logbook }
 import ./meters { MeterDetails }
 import ./people { invited }
+import ./readings { ReadingEntry }
+import ./state { Dial }
 
 // A scene begins on March 1, 2027.
 pub const january = YearMonth { year: 2027, month: 1 }
@@ -39,4 +43,24 @@ pub fn add_team(facility: TestClient, name: Str, manager_name: Str) -> Team {
   id = facility.send(Server.labs.add(details))
   meter = MeterDetails { name: "{name} hall", start: 1_000, first_month: january }
   Team { id, meter_id: facility.send(Server.meters.add(id, meter)), manager }
+}
+
+pub fn Team.logbook(self, month: YearMonth) -> Logbook {
+  @manager.send(Server.logbook.read(@id, month))
+}
+
+// The call from a screen that shows no reading yet.
+pub fn Team.first_reading(self, month: YearMonth, dial: Dial) -> ExportCall<ReadingEntry> {
+  Server.readings.enter(
+    @id,
+    @meter_id,
+    month,
+    Edit.of(ReadingEntry { dial: none }, ReadingEntry { dial }),
+  )
+}
+
+// Replaces whatever reading there is.
+pub fn Team.enter_reading(self, month: YearMonth, dial: Dial?) {
+  change = Edit.of(@logbook(month).meters[0].entry, ReadingEntry { dial })
+  _ = @manager.send(Server.readings.enter(@id, @meter_id, month, change))
 }

@@ -1,9 +1,20 @@
 // One lab's entries for one month.
 import time { Date, YearMonth }
 import server/backend { Now, User }
-import ./access
+import ./access { OwnLab }
+import ./account { Signature }
 import ./calendar
-import ./state { State }
+import ./readings { ReadingEntry }
+import ./state { Dial, State }
+
+// One meter in one month. `start` is none until the month before has been read.
+pub data MeterMonth {
+  key id: Text,
+  name: Text,
+  start: Dial?,
+  entry: ReadingEntry,
+  entered: Signature?,
+}
 
 pub data Logbook {
   lab_id: Text,
@@ -11,6 +22,8 @@ pub data Logbook {
   month: YearMonth,
   months: List<YearMonth>,
   today: Date,
+  overdue: YearMonth?,
+  meters: List<MeterMonth>,
   may_set_up_meters: Bool,
 }
 
@@ -25,6 +38,30 @@ export query read(user: User, db: State, now: Now, lab_id: Text, wanted: YearMon
     month,
     months: calendar.all_months(db, now),
     today: calendar.today(db, now),
+    overdue: overdue_month(db, lab, now),
+    meters: meter_months(db, lab, month),
     may_set_up_meters: access.runs_facility(user),
   }
+}
+
+fn meter_months(db: State, lab: OwnLab, month: YearMonth) -> List<MeterMonth> {
+  in_use = db.meters_of(lab.id).filter(((_, meter)) => meter.is_in_use(month))
+  in_use.map(((id, meter)) => {
+    reading = db.readings.get((lab.id, id, month))
+    MeterMonth {
+      id,
+      name: meter.name,
+      start: db.dial_at_start((lab.id, id, month)),
+      entry: ReadingEntry { dial: reading?.dial },
+      entered: reading.map(found => account.signature(db, found.entered)),
+    }
+  })
+}
+
+// The first month that has ended without all of its readings.
+fn overdue_month(db: State, lab: OwnLab, now: Moment) -> YearMonth? {
+  present = calendar.present_month(db, now)
+  calendar.all_months(db, now).first_where(month => {
+    month < present and meter_months(db, lab, month).any(meter => meter.entered is none)
+  })
 }

@@ -3,9 +3,10 @@ import calls { Edit, Seen }
 import fields
 import time { YearMonth }
 import server/backend { Now, Staff, Tx, User }
+import ../share/months { month_name }
 import ./access
 import ./calendar
-import ./state { Dial, Meter, Name, State }
+import ./state { Dial, Meter, Name, Reading, ReadingKey, State }
 
 pub data MeterDetails {
   name: Name,
@@ -53,6 +54,10 @@ export mutation update(
 export mutation delete(_: Staff, edit db: State, seen: Seen<ListedMeter>) {
   ListedMeter { id, lab_id, .. } = seen.value
   seen.check_unchanged(ListedMeter { id, lab_id, details: details_of(db.meter(lab_id, id)) })
+  if db.readings.count_under((lab_id, id)) > 0 {
+    fail calls.invalid("A meter that has readings can't be deleted. Give it a last month instead.")
+  }
+
   db.meters.remove((lab_id, id))
 }
 
@@ -71,5 +76,22 @@ fn save(edit db: State, now: Moment, lab_id: Str, id: Str, details: MeterDetails
     }
   }
 
-  db.meters.put((lab_id, id), Meter { name, start, first_month, last_month })
+  meter = Meter { name, start, first_month, last_month }
+  check_fits_readings(meter, db.readings.all().under((lab_id, id)).to_list())
+  db.meters.put((lab_id, id), meter)
+}
+
+fn check_fits_readings(meter: Meter, readings: [(ReadingKey, Reading)]) {
+  ((_, _, first_month), first) = readings.first() else return
+  if meter.first_month != first_month {
+    fail calls.invalid("Its readings begin in {month_name(first_month)}.", field: "first_month")
+  }
+
+  if meter.start > first.dial {
+    fail calls.invalid("That's more than its first reading, of {first.dial} m³.", field: "start")
+  }
+
+  if not readings.all(((key, _)) => meter.is_in_use(key.2)) {
+    fail calls.invalid("It has a reading from after that month.", field: "last_month")
+  }
 }

@@ -8,6 +8,7 @@ import ./labs
 import ./logbook
 import ./meters
 import ./people
+import ./readings
 import ./reset
 import ./state { database }
 
@@ -26,6 +27,7 @@ pub fn add(edit router: backend.Router) {
   logbook.add_routes(edit router)
   meters.add_routes(edit router)
   people.add_routes(edit router)
+  readings.add_routes(edit router)
   reset.add_routes(edit router)
   backend.add_sign_out(edit router, database)
   router.background(() => account_mail.send_links(database))

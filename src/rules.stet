@@ -1,6 +1,7 @@
 // The rules that every change has to follow. Each compares the State before a change with the one
 // after it, and state.stet enforces them.
-import ./state { State }
+import ../share/months { month_after }
+import ./state { ReadingKey, State }
 
 // Anyone may change their own name.
 pub fn leaves_facility_alone(before: State, after: State, user_id: Str) -> Bool {
@@ -8,4 +9,28 @@ pub fn leaves_facility_alone(before: State, after: State, user_id: Str) -> Bool 
     and after.names.all_changes(before.names, (id, _, _) => id == user_id)
     and after.labs.all_changes(before.labs, (_, _, _) => false)
     and after.meters.all_changes(before.meters, (_, _, _) => false)
+}
+
+pub fn changes_only_own_labs(before: State, after: State, user_id: Str) -> Bool {
+  after.readings.all_changes(before.readings, (key, _, _) => manages(before, user_id, key.0))
+}
+
+fn manages(db: State, user_id: Str, lab_id: Str) -> Bool {
+  db.labs.get(lab_id) is some(lab) and lab.manager_ids.has(user_id)
+}
+
+// A reading can be put out of step by a change to itself, to the one before it or to its meter.
+pub fn keeps_meters_in_step(before: State, after: State) -> Bool {
+  after.readings.all_changes(before.readings, (key, _, _) => {
+    is_in_step(after, key) and is_in_step(after, (key.0, key.1, month_after(key.2)))
+  })
+    and after.meters.all_changes(before.meters, (meter_key, _, _) => {
+      after.readings.all().under(meter_key).keys().all(key => is_in_step(after, key))
+    })
+}
+
+fn is_in_step(db: State, key: ReadingKey) -> Bool {
+  reading = db.readings.get(key) else return true
+  meter = db.meters.get((key.0, key.1)) else return false
+  meter.is_in_use(key.2) and db.dial_at_start(key) is some(start) and start <= reading.dial
 }

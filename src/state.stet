@@ -5,6 +5,7 @@ import unicode
 import server/members
 import server/saved_state
 import server/store
+import ../share/months { month_before }
 import ../share/units { CubicMeters }
 import ./roles { Role }
 import ./rules
@@ -31,11 +32,25 @@ pub type Dial = CubicMeters where 0 <= it < 100_000_000, "Enter the m³ that the
 // `start` is what it showed at the beginning of its first month.
 pub data Meter { name: Name, start: Dial, first_month: YearMonth, last_month: YearMonth? }
 
+pub fn Meter.is_in_use(self, month: YearMonth) -> Bool {
+  @first_month <= month and (if @last_month is some(last) { month <= last } else { true })
+}
+
+// Who did something, and when.
+pub data Stamp { user_id: Text, at: Moment }
+
+// What a meter showed at the end of a month.
+pub data Reading { dial: Dial, entered: Stamp }
+
+// A lab, one of its meters, and a month.
+pub type ReadingKey = (Text, Text, YearMonth)
+
 pub type State {
   pub books: Books? = none,
   pub names: store.Table<Text, UserName> = store.Table(),        // by user id
   pub labs: store.Table<Text, Lab> = store.Table(),              // by id
   pub meters: store.Table<(Text, Text), Meter> = store.Table(),  // by lab and id
+  pub readings: store.Table<ReadingKey, Reading> = store.Table(),
 }
 
 pub State is store.Tables
@@ -61,6 +76,14 @@ pub fn State.meters_of(self, lab_id: Str) -> List<(Text, Meter)> {
   @meters.all().under(lab_id).to_list().map(((key, meter)) => (key.1, meter))
 }
 
+// What a meter showed as a month began. It's none until the month before has been read.
+pub fn State.dial_at_start(self, key: ReadingKey) -> Dial? {
+  (lab_id, meter_id, month) = key
+  meter = try @meters.get((lab_id, meter_id))
+  if month == meter.first_month { return meter.start }
+  @readings.get((lab_id, meter_id, month_before(month)))?.dial
+}
+
 pub const database = saved_state.Database<State>.new()
 
 // Users sign in with an email address that they've shown is theirs. Their session is in a cookie.
@@ -81,7 +104,7 @@ pub State is saved_state.Stored {
   // These run after every change, and are proved for every mutation, even one that's added later.
   fn rules(before: State, after: State, edit tx: saved_state.Tx) {
     // A new table won't compile until it's listed here, as a reminder to give it a rule.
-    State { books: _, names: _, labs: _, meters: _ } = after
+    State { books: _, names: _, labs: _, meters: _, readings: _ } = after
     runs_facility = tx.role >= Role.facility_manager.rank
 
     kept_facility = tx.keeps_rule(
@@ -89,5 +112,19 @@ pub State is saved_state.Stored {
       runs_facility or rules.leaves_facility_alone(before, after, tx.user_id),
     )
     proved require kept_facility
+
+    kept_own_labs = tx.keeps_rule(
+      "a lab manager changes only their own labs' entries",
+      runs_facility or rules.changes_only_own_labs(before, after, tx.user_id),
+    )
+    proved require kept_own_labs
+  }
+
+  // These run after every change too, and on all the rows when a new release starts.
+  fn invariants(before: State, after: State, edit checks: saved_state.Checks) {
+    checks.guard_rule(
+      "a meter never runs backward or skips a month",
+      rules.keeps_meters_in_step(before, after),
+    )
   }
 }

@@ -1,13 +1,66 @@
 // One lab, as its managers and the facility manager see it.
+import router
 import time { YearMonth }
-import ../../src/logbook
+import widgets/tabs
+import ../../share/months { month_name }
+import ../../src/logbook { Logbook }
 import ./lab_meters { Meters }
+import ./lab_readings { Readings }
 import ./layout { Shell }
+import ./month_switcher { MonthSwitcher }
 
-view LabScreen(id: Text, month: YearMonth? = none) at "/labs/{id}" in Shell {
+table LabTab | label: Str {
+  logbook    | "Logbook"
+  meters     | "Meters"
+}
+
+view LabScreen(
+  id: Text,
+  month: YearMonth? = none,
+  edit tab: LabTab = :logbook,
+) at "/labs/{id}" in Shell {
   live book = await Server.logbook.read(id, month)
 
   <title>{@book.lab_name}</title>
-  <header><h1>{@book.lab_name}</h1></header>
-  <Meters book={@book}/>
+  <header>
+    <h1>{@book.lab_name}</h1>
+    if @tab is :logbook {
+      <MonthSwitcher
+        month={@book.month}
+        choices={@book.months}
+        on.pick={router.push("/labs/{id}?month={value}")}
+      />
+    }
+  </header>
+  <tabs.Tabs
+    id="lab"
+    aria-label="This lab"
+    items={LabTab.all}
+    selected={@tab}
+    on.select={@tab = value}
+  >
+    view label(item) { {item.label} }
+  </tabs.Tabs>
+  <tabs.Panel id="lab" class="stack">
+    match @tab {
+      :logbook => <MonthEntries book={@book} key="{@book.month}"/>
+      :meters => <Meters book={@book}/>
+    }
+  </tabs.Panel>
+}
+
+view MonthEntries(book: Logbook) {
+  if book.overdue is some(overdue) and overdue != book.month {
+    <p class="alert warning">
+      <span>
+        "A reading for {month_name(overdue)} is missing. "
+        <a href="/labs/{book.lab_id}?month={overdue}">"Enter it now"</a>
+      </span>
+    </p>
+  }
+  <div class="main-and-aside">
+    <div class="stack">
+      <Readings book={book}/>
+    </div>
+  </div>
 }

@@ -1,0 +1,65 @@
+// What each meter showed at the end of each month.
+import calls { Edit }
+import time { YearMonth }
+import server/backend { Tx, User }
+import ../share/months { month_after, month_before, month_name }
+import ./access
+import ./calendar
+import ./state { Dial, Reading, ReadingKey, Stamp, State }
+
+pub data ReadingEntry { dial: Dial? }
+
+// Enters a reading or corrects it. A blank one takes it back.
+export mutation enter(
+  user: User,
+  edit db: State,
+  edit tx: Tx,
+  lab_id: Text,
+  meter_id: Text,
+  month: YearMonth,
+  change: Edit<ReadingEntry>,
+) -> ReadingEntry {
+  lab = access.lab(db, user, lab_id)
+  calendar.check_in_books(db, tx.now, month)
+  if not db.meter(lab.id, meter_id).is_in_use(month) {
+    fail calls.invalid("That meter wasn't in use in {month_name(month)}.")
+  }
+
+  key: ReadingKey = (lab.id, meter_id, month)
+  saved = ReadingEntry { dial: db.readings.get(key)?.dial }
+  entry = change.over(saved)
+  if entry == saved { return entry }
+
+  if entry.dial is some(dial) {
+    check_fits(db, key, dial)
+    db.readings.put(key, Reading { dial, entered: Stamp { user_id: user.id, at: tx.now } })
+  } else {
+    check_is_latest(db, key)
+    db.readings.remove(key)
+  }
+
+  entry
+}
+
+// A reading has to lie between the ones on each side of it.
+fn check_fits(db: State, key: ReadingKey, dial: Dial) {
+  (lab_id, meter_id, month) = key
+  start = db.dial_at_start(key)
+    else fail refusal("Enter the reading for {month_name(month_before(month))} first.")
+  if dial < start {
+    fail refusal("A meter can't run backward, and this one began the month at {start} m³.")
+  }
+
+  if db.readings.get((lab_id, meter_id, month_after(month))) is some(next) and dial > next.dial {
+    fail refusal("That's more than the next month's reading, which is {next.dial} m³.")
+  }
+}
+
+fn check_is_latest(db: State, key: ReadingKey) {
+  (lab_id, meter_id, month) = key
+  if db.readings.has((lab_id, meter_id, month_after(month))) {
+    fail refusal("The next month starts from this reading, so it can't be left blank.")
+  }
+}
+
+fn refusal(message: Str) -> calls.CallError { calls.invalid(message, field: "dial") }

@@ -1,0 +1,80 @@
+import calls { Seen }
+import test_tabs { css }
+import server/scenarios
+import ./institute { Institute, Team, february, january, march }
+import ./main { play }
+import ./meters { MeterDetails }
+
+with scenarios
+
+test "a lab manager is led to each missing reading, and sees the gas that it adds" with test_tabs {
+  play(() => {
+    tab = Institute().nmr.manager.open_tab("/")
+    tab.click(css("nav a", text: "NMR"))
+    tab.click("Enter it now")
+    expect tab.value("Month") == "2027-01" and tab.is_visible("Reading missing")
+    tab.type("At the end (m³)", "1210.5")
+    tab.click("Save NMR hall")
+    expect tab.texts(css(".meter dd")) == ["1,000.00 m³", "210.50 m³"]
+    expect tab.is_visible("Entered by ann on Mar 1, 2027")
+
+    tab.click("Enter it now")
+    expect tab.value("Month") == "2027-02" and tab.value("At the end (m³)") == ""
+    tab.type("At the end (m³)", "1210")
+    tab.click("Save NMR hall")
+    expect tab.is_visible("A meter can't run backward, and this one began the month at 1210.50 m³.")
+    tab.type("At the end (m³)", "1300")
+    tab.click("Save NMR hall")
+    expect tab.texts(css(".meter dd")) == ["1,210.50 m³", "89.50 m³"]
+    expect not tab.is_visible("Enter it now")
+  })
+}
+
+test "readings go in order, and only the latest can be taken back" {
+  play(() => {
+    Institute { nmr, .. } = Institute()
+    expect nmr.enter_reading(february, 1_200) fails e
+      and e.message == "Enter the reading for January 2027 first."
+    nmr.enter_reading(january, 1_000)
+    nmr.enter_reading(february, 1_200)
+    expect nmr.enter_reading(january, 1_200.01) fails e and e.message.contains("more than the next")
+    expect nmr.enter_reading(january, none) fails e and e.message.contains("can't be left blank")
+    expect nmr.manager.send(nmr.first_reading(month_after(march), 1_300)) fails e
+      and e.message == "April 2027 hasn't begun yet."
+    nmr.enter_reading(february, none)
+    nmr.enter_reading(january, none)
+  })
+}
+
+test "a lab manager can't read another lab's meter, even through their own lab" {
+  play(() => {
+    Institute { facility, nmr, epr } = Institute()
+    expect epr.manager.send(nmr.first_reading(january, 1_100)) fails e
+      and e.message == "That isn't one of your labs."
+    mixed = Team { ..epr, meter_id: nmr.meter_id }
+    expect mixed.manager.send(mixed.first_reading(january, 1_100)) fails e and e.kind is :not_found
+    _ = facility.send(nmr.first_reading(january, 1_100))
+  })
+}
+
+test "a meter can't be changed or deleted from under its readings" {
+  play(() => {
+    Institute { facility, nmr, .. } = Institute()
+    nmr.enter_reading(january, 1_100)
+    nmr.enter_reading(february, 1_200)
+    meter = copy facility.send(Server.meters.list(nmr.id))[0]
+    for misfit in [
+      MeterDetails { ..meter.details, start: 1_101 },
+      MeterDetails { ..meter.details, first_month: february },
+      MeterDetails { ..meter.details, last_month: january },
+    ] {
+      updating = Server.meters.update(nmr.id, meter.id, Edit.of(meter.details, misfit))
+      expect facility.send(updating) fails e
+        and e.kind is :invalid
+        and e.message.contains("reading")
+    }
+
+    expect facility.send(Server.meters.delete(Seen.of(meter))) fails e
+      and e.message.contains("has readings")
+  })
+}
