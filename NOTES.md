@@ -39,3 +39,4 @@
 - A lab may have any number of meters. With none, it owes no reading, and all that it takes counts as lost. A meter that's replaced or reset is given a last month, and a new one is added.
 - A lab that has meters or fills can't be deleted.
 - A reading is what the meter shows at the month's end, and the month's gas is the difference from the one before. Readings are entered in order, and only the latest can be taken back, by saving it blank.
+- A fill counts in the month of its date, which can't be in the future. A month with no fills means that the lab took nothing.

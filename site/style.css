@@ -38,9 +38,15 @@
 /* Forms */
 .field { display: grid; gap: 0.25rem; align-content: start }
 .pair { display: grid; grid-template-columns: 1fr 1fr; gap: 1rem }
+.entry-form { display: flex; flex-flow: row wrap; gap: 0.5rem; align-items: start }
+.entry-form > .field { flex: 3 1 9rem }
+.entry-form > .field:has([inputmode]) { flex: 1 1 6rem }
+.entry-form > button { margin-top: 1.65rem }
+.entry-form > :not(.field, button) { flex-basis: 100% }
 .short-form { max-width: 30rem }
 
 /* Tables */
+.sum { font-size: 1.25rem; font-variant-numeric: tabular-nums }
 .named { display: inline-flex; align-items: center; gap: 0.5rem }
 
 /* Meter readings */

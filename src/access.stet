@@ -1,25 +1,35 @@
 // Who may see and do what. An export that's only for facility managers takes `Staff`. Every other
 // one asks this module, and doesn't test the user itself.
 import calls
+import time { YearMonth }
 import server/backend { User }
+import server/private_rows { Reader }
 import ./roles { Role }
-import ./state { Lab, State }
+import ./state { Fill, Lab, State }
 
 pub fn runs_facility(user: User) -> Bool { user.role >= Role.facility_manager.rank }
 
 // A lab whose logbook the caller may read and write. Only `lab` can make one.
-pub check OwnLab { pub readonly id: Text, pub readonly saved: Lab }
+pub check OwnLab { pub readonly id: Text, pub readonly saved: Lab, reader: Reader }
 
 pub fn lab(db: State, user: User, id: Str) -> OwnLab {
   claim succeeds
     == (db.labs.get(id) is some(found)
       and (user.role >= Role.facility_manager.rank or found.manager_ids.has(user.id)))
-  claim if succeeds { result.id == id }
+  claim if succeeds { result.id == id and result.reader.owner == id }
 
-  if db.labs.get(id) is some(saved) and may_open(user, saved) { return OwnLab { id, saved } }
+  if db.labs.get(id) is some(saved) and may_open(user, saved) {
+    return OwnLab { id, saved, reader: private_rows.read_as(id) }
+  }
+
   fail calls.not_found("That isn't one of your labs.")
 }
 
 pub fn may_open(user: User, saved: Lab) -> Bool {
   runs_facility(user) or saved.manager_ids.has(user.id)
+}
+
+pub fn OwnLab.fill(self, db: State, month: YearMonth, id: Str) -> Fill? {
+  stored = try db.fills.get((@id, month, id))
+  stored.read(@reader)
 }

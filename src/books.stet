@@ -49,4 +49,5 @@ fn check_first_month(db: State, first: YearMonth, present: YearMonth) {
 
 fn has_entries_before(db: State, month: YearMonth) -> Bool {
   db.meters.all().values().any(meter => meter.first_month < month)
+    or db.fills.all().keys().any(key => key.1 < month)
 }

@@ -4,12 +4,13 @@ import time { YearMonth }
 import server/scenarios { TestClient }
 import ./account { signed_in }
 import ./books { Settings }
+import ./fills { FillDetails }
 import ./labs { LabDetails }
 import ./logbook { Logbook }
 import ./meters { MeterDetails }
 import ./people { invited }
 import ./readings { ReadingEntry }
-import ./state { Dial }
+import ./state { Dial, Volume }
 
 // A scene begins on March 1, 2027.
 pub const january = YearMonth { year: 2027, month: 1 }
@@ -63,4 +64,8 @@ pub fn Team.first_reading(self, month: YearMonth, dial: Dial) -> ExportCall<Read
 pub fn Team.enter_reading(self, month: YearMonth, dial: Dial?) {
   change = Edit.of(@logbook(month).meters[0].entry, ReadingEntry { dial })
   _ = @manager.send(Server.readings.enter(@id, @meter_id, month, change))
+}
+
+pub fn Team.add_fill(self, month: YearMonth, liters: Volume) {
+  @manager.send(Server.fills.add(@id, FillDetails { date: month.first_day(), liters }))
 }

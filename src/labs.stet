@@ -31,7 +31,7 @@ export mutation update(_: Staff, edit db: State, id: Text, change: Edit<LabDetai
 export mutation delete(_: Staff, edit db: State, seen: Seen<ListedLab>) {
   id = seen.value.id
   seen.check_unchanged(listed(db, id, db.lab(id)))
-  if db.meters.count_under(id) > 0 {
+  if db.meters.count_under(id) > 0 or db.fills.count_under(id) > 0 {
     fail calls.invalid(
       "A lab that has meters or fills can't be deleted. If it has left, give each of its meters a last month."
     )

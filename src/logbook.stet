@@ -4,6 +4,7 @@ import server/backend { Now, User }
 import ./access { OwnLab }
 import ./account { Signature }
 import ./calendar
+import ./fills { ListedFill }
 import ./readings { ReadingEntry }
 import ./state { Dial, State }
 
@@ -23,6 +24,7 @@ pub data Logbook {
   months: List<YearMonth>,
   today: Date,
   overdue: YearMonth?,
+  fills: List<ListedFill>,
   meters: List<MeterMonth>,
   may_set_up_meters: Bool,
 }
@@ -39,6 +41,7 @@ export query read(user: User, db: State, now: Now, lab_id: Text, wanted: YearMon
     months: calendar.all_months(db, now),
     today: calendar.today(db, now),
     overdue: overdue_month(db, lab, now),
+    fills: fills.list(db, lab, month),
     meters: meter_months(db, lab, month),
     may_set_up_meters: access.runs_facility(user),
   }

@@ -4,6 +4,7 @@ import server/http
 import ./account
 import ./account_mail
 import ./books
+import ./fills
 import ./labs
 import ./logbook
 import ./meters
@@ -23,6 +24,7 @@ pub fn config() -> http.Config {
 pub fn add(edit router: backend.Router) {
   account.add_routes(edit router)
   books.add_routes(edit router)
+  fills.add_routes(edit router)
   labs.add_routes(edit router)
   logbook.add_routes(edit router)
   meters.add_routes(edit router)

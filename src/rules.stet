@@ -13,6 +13,7 @@ pub fn leaves_facility_alone(before: State, after: State, user_id: Str) -> Bool 
 
 pub fn changes_only_own_labs(before: State, after: State, user_id: Str) -> Bool {
   after.readings.all_changes(before.readings, (key, _, _) => manages(before, user_id, key.0))
+    and after.fills.all_changes(before.fills, (key, _, _) => manages(before, user_id, key.0))
 }
 
 fn manages(db: State, user_id: Str, lab_id: Str) -> Bool {

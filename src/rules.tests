@@ -1,10 +1,11 @@
 // These tests break each rule on purpose. The mutations never do, so nothing else would notice if
 // one were weakened.
 import time { YearMonth }
+import server/private_rows { Private }
 import server/saved_state
 import ./institute { february, january, march }
 import ./roles { Role }
-import ./state { Books, Dial, Lab, Meter, Reading, Stamp }
+import ./state { Books, Dial, Fill, Lab, Meter, Reading, Stamp }
 
 const stamp = Stamp { user_id: "ann", at: Moment.epoch() }
 const hall = Meter { name: "Hall", start: 100, first_month: january, last_month: none }
@@ -19,6 +20,11 @@ fn sample_state() -> State {
   put_reading(edit sample, february, 300)
   put_reading(edit sample, march, 400)
   sample
+}
+
+fn put_fill(edit db: State, month: YearMonth) {
+  fill = Fill { date: month.first_day(), liters: 200, note: "", entered: stamp }
+  db.fills.put(("nmr", month, "1"), Private("nmr", fill))
 }
 
 fn put_reading(edit db: State, month: YearMonth, dial: Dial) {
@@ -51,6 +57,8 @@ test "a lab manager changes only their own labs' entries" {
   expect broken_rule(each("ann", "fay"), db => put_reading(edit db, march, 450)) == ""
   expect broken_rule(each("bo", ""), db => put_reading(edit db, march, 450)) == rule
   expect broken_rule("bo", db => db.readings.remove(("nmr", "hall", march))) == rule
+  expect broken_rule("ann", db => put_fill(edit db, march)) == ""
+  expect broken_rule("bo", db => put_fill(edit db, march)) == rule
 }
 
 test "a meter never runs backward or skips a month" {

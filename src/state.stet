@@ -1,12 +1,13 @@
 // What the server saves. rules.stet says how it may change, and access.stet who may see it.
 import calls
-import time { YearMonth }
+import time { Date, YearMonth }
 import unicode
 import server/members
+import server/private_rows { Private }
 import server/saved_state
 import server/store
 import ../share/months { month_before }
-import ../share/units { CubicMeters }
+import ../share/units { CubicMeters, Liters }
 import ./roles { Role }
 import ./rules
 
@@ -45,12 +46,22 @@ pub data Reading { dial: Dial, entered: Stamp }
 // A lab, one of its meters, and a month.
 pub type ReadingKey = (Text, Text, YearMonth)
 
+pub type Volume = Liters where 0 < it <= 100_000, "Enter from 0.1 to 100,000 liters."
+pub type Note = Text where it.char_count() <= 200, "Keep this to 200 characters."
+
+// Some liquid that a lab took.
+pub data Fill { date: Date, liters: Volume, note: Note, entered: Stamp }
+
+// A lab, a month, and an id.
+pub type FillKey = (Text, YearMonth, Text)
+
 pub type State {
   pub books: Books? = none,
   pub names: store.Table<Text, UserName> = store.Table(),        // by user id
   pub labs: store.Table<Text, Lab> = store.Table(),              // by id
   pub meters: store.Table<(Text, Text), Meter> = store.Table(),  // by lab and id
   pub readings: store.Table<ReadingKey, Reading> = store.Table(),
+  pub fills: store.Table<FillKey, Private<Fill>> = store.Table(),
 }
 
 pub State is store.Tables
@@ -104,7 +115,7 @@ pub State is saved_state.Stored {
   // These run after every change, and are proved for every mutation, even one that's added later.
   fn rules(before: State, after: State, edit tx: saved_state.Tx) {
     // A new table won't compile until it's listed here, as a reminder to give it a rule.
-    State { books: _, names: _, labs: _, meters: _, readings: _ } = after
+    State { books: _, names: _, labs: _, meters: _, readings: _, fills: _ } = after
     runs_facility = tx.role >= Role.facility_manager.rank
 
     kept_facility = tx.keeps_rule(

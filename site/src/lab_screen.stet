@@ -4,6 +4,7 @@ import time { YearMonth }
 import widgets/tabs
 import ../../share/months { month_name }
 import ../../src/logbook { Logbook }
+import ./lab_fills { Fills }
 import ./lab_meters { Meters }
 import ./lab_readings { Readings }
 import ./layout { Shell }
@@ -60,6 +61,7 @@ view MonthEntries(book: Logbook) {
   }
   <div class="main-and-aside">
     <div class="stack">
+      <Fills book={book}/>
       <Readings book={book}/>
     </div>
   </div>

@@ -1,9 +1,10 @@
 // How the page writes each kind of figure.
 import locale
 import time
-import ../../share/units { CubicMeters }
+import ../../share/units { CubicMeters, Liters }
 import ../../src/account { Signature }
 
+pub fn liters(amount: Liters) -> Text { "{locale.number(amount, decimals: 1)} L" }
 pub fn gas(amount: CubicMeters) -> Text { "{locale.number(amount, decimals: 2)} m³" }
 
 pub fn day(date: time.Date) -> Text { locale.date(date, :month_and_day) }

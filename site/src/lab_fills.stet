@@ -1,0 +1,105 @@
+// Where a lab enters the liquid that it took in one month.
+import calls
+import editing { Draft }
+import extra/data_table
+import widgets/toasts
+import ../../share/months { month_name }
+import ../../src/fills { FillDetails, ListedFill }
+import ../../src/logbook { Logbook }
+import ./parts { DeleteButton, EditButton, Field, FormButtons, FormDialog }
+import ./show
+
+pub view Fills(book: Logbook) {
+  live columns = [
+    data_table.column("details.date", "Date"),
+    data_table.column("details.liters", "Amount"),
+    data_table.column("details.note", "For", cell_class: "wrap"),
+    data_table.column("entered_by", "Entered by", cell_class: "wrap"),
+    data_table.actions_column("Actions", width: 96),
+  ]
+  live table = data_table.table(book.fills, fill => fill.id, @columns, is_paged: false)
+  var edited_id: Text? = none
+
+  <section class="card stack" aria-label="Liquid taken">
+    <header class="row">
+      <h2>"Liquid taken"</h2>
+      <strong class="sum end">{show.liters(book.fills.sum(fill => fill.details.liters))}</strong>
+    </header>
+    if book.fills.is_empty() {
+      <p class="muted">"No fills have been entered for {month_name(book.month)}."</p>
+    } else {
+      <data_table.Table table={@table} label="Fills">
+        view cell(fill, field) {
+          match field {
+            "details.date" => "{show.day(fill.details.date)}"
+            "details.liters" => "{show.liters(fill.details.liters)}"
+            "actions" => <FillButtons fill={fill} on.edit={@edited_id = fill.id}/>
+            else => "{@table.cell_text(fill, field)}"
+          }
+        }
+      </data_table.Table>
+    }
+    <NewFillForm book={book}/>
+  </section>
+  if book.fills.first_where(fill => fill.id == @edited_id) is some(edited) {
+    <FillDialog fill={edited} on.close={@edited_id = none}/>
+  }
+}
+
+view FillButtons(fill: ListedFill, on.edit) {
+  live decision = calls.deciding_on(fill)
+  live what = "the {show.liters(fill.details.liters)} of {show.day(fill.details.date)}"
+
+  <EditButton what={@what} on.click={on.edit()}/>
+  <DeleteButton what={@what} on.confirm={await Server.fills.delete(@decision.seen)}/>
+}
+
+view NewFillForm(book: Logbook) {
+  // The toast names the month, since a fill that's dated in another won't appear on this screen.
+  fn add(details: FillDetails) {
+    await Server.fills.add(book.lab_id, details)
+    month = month_name(details.date.year_month())
+    toasts.show("Added {show.liters(details.liters)} to {month}.", kind: :success)
+  }
+
+  <form
+    class="entry-form"
+    on.submit={
+      await add(form)
+      form.reset()
+    }
+  >
+    <Field
+      label="Taken on"
+      name="date"
+      type="date"
+      value={if book.today.year_month() == book.month { "{book.today}" } else { "" }}
+      required
+    />
+    <Field label="Liters" name="liters" inputmode="decimal" autocomplete="off" required/>
+    <Field label="Instrument or note" name="note"/>
+    <button class="primary">"Add fill"</button>
+  </form>
+}
+
+view FillDialog(fill: ListedFill, on.close) {
+  var draft = Draft.of(fill.details)
+
+  <FormDialog title="Edit fill" on.close={on.close()}>
+    <form
+      edits={edit @draft}
+      key={fill.id}
+      on.submit={
+        await Server.fills.update(fill.lab_id, fill.details.date.year_month(), fill.id, form)
+        on.close()
+      }
+    >
+      <div class="pair">
+        <Field label="Day" type="date" value={edit @draft.date} required/>
+        <Field label="Liters taken" inputmode="decimal" value={edit @draft.liters} required/>
+      </div>
+      <Field label="Note" value={edit @draft.note}/>
+      <FormButtons submit="Save fill" on.cancel={on.close()}/>
+    </form>
+  </FormDialog>
+}

@@ -1,0 +1,73 @@
+// The liquid that labs take, one fill at a time.
+import calls { Edit, Seen }
+import fields
+import time { Date, YearMonth }
+import server/backend { Tx, User }
+import server/private_rows { Private }
+import ./access { OwnLab }
+import ./account
+import ./calendar
+import ./state { Fill, Note, Stamp, State, Volume }
+
+pub data FillDetails { date: Date, liters: Volume, note: Note = "" }
+pub data ListedFill { key id: Text, lab_id: Text, details: FillDetails, entered_by: Text }
+
+pub FillDetails is fields.Fields
+pub ListedFill is fields.Fields
+
+pub fn list(db: State, lab: OwnLab, month: YearMonth) -> List<ListedFill> {
+  keys = db.fills.all().under((lab.id, month)).keys()
+  keys.map(key => listed(db, lab, month, key.2)).sorted_by(fill => fill.details.date)
+}
+
+export mutation add(user: User, edit db: State, edit tx: Tx, lab_id: Text, details: FillDetails) {
+  lab = access.lab(db, user, lab_id)
+  save(edit db, lab, tx.new_id(), details, Stamp { user_id: user.id, at: tx.now })
+}
+
+// `month` is the one that the fill is in now. A new date may move it to another.
+export mutation update(
+  user: User,
+  edit db: State,
+  edit tx: Tx,
+  lab_id: Text,
+  month: YearMonth,
+  id: Text,
+  change: Edit<FillDetails>,
+) -> FillDetails {
+  lab = access.lab(db, user, lab_id)
+  details = change.over(listed(db, lab, month, id).details)
+  remove(edit db, lab, month, id)
+  save(edit db, lab, id, details, Stamp { user_id: user.id, at: tx.now })
+  details
+}
+
+export mutation delete(user: User, edit db: State, seen: Seen<ListedFill>) {
+  ListedFill { id, lab_id, details, .. } = seen.value
+  lab = access.lab(db, user, lab_id)
+  month = details.date.year_month()
+  seen.check_unchanged(listed(db, lab, month, id))
+  remove(edit db, lab, month, id)
+}
+
+fn listed(db: State, lab: OwnLab, month: YearMonth, id: Str) -> ListedFill {
+  Fill { date, liters, note, entered } = lab.fill(db, month, id)
+    else fail calls.not_found("That fill has been deleted, or moved to another month.")
+  entered_by = account.name_of(db, entered.user_id)
+  ListedFill { id, lab_id: lab.id, details: FillDetails { date, liters, note }, entered_by }
+}
+
+fn save(edit db: State, lab: OwnLab, id: Str, details: FillDetails, entered: Stamp) {
+  FillDetails { date, liters, note } = details
+  if date > calendar.today(db, entered.at) {
+    fail calls.invalid("That day hasn't come yet.", field: "date")
+  }
+
+  month = date.year_month()
+  calendar.check_in_books(db, entered.at, month)
+  db.fills.put((lab.id, month, id), Private(lab.id, Fill { date, liters, note, entered }))
+}
+
+fn remove(edit db: State, lab: OwnLab, month: YearMonth, id: Str) {
+  db.fills.remove((lab.id, month, id))
+}
