@@ -40,3 +40,5 @@
 - A lab that has meters or fills can't be deleted.
 - A reading is what the meter shows at the month's end, and the month's gas is the difference from the one before. Readings are entered in order, and only the latest can be taken back, by saving it blank.
 - A fill counts in the month of its date, which can't be in the future. A month with no fills means that the lab took nothing.
+- A month may have any number of purchases, or none. Its recycling cost has to be entered, even if it's 0.
+- To catch slips, one fill or purchase is at most 100,000 L, and one cost at most 1,000,000,000.

@@ -49,6 +49,13 @@
 .sum { font-size: 1.25rem; font-variant-numeric: tabular-nums }
 .named { display: inline-flex; align-items: center; gap: 0.5rem }
 
+/* Figures, each with its name on the left */
+.ledger { display: grid; gap: 0.625rem; margin: 0 }
+.ledger > div { display: flex; justify-content: space-between; gap: 1rem }
+.ledger dt { color: inherit; font-weight: inherit }
+.ledger small { display: block; color: var(--muted-foreground); font-weight: 400 }
+.ledger dd { margin: 0; white-space: nowrap; font-variant-numeric: tabular-nums }
+
 /* Meter readings */
 .meter { display: grid; gap: 0.75rem; padding-top: 1rem; border-top: 1px solid var(--border) }
 .meter-figures { display: flex; flex-wrap: wrap; gap: 0.75rem 1.5rem; justify-content: space-between }

@@ -9,6 +9,17 @@ import ./state { Fill, Lab, State }
 
 pub fn runs_facility(user: User) -> Bool { user.role >= Role.facility_manager.rank }
 
+// Those who share the bill may see all of it: the costs, and every lab's totals and charge.
+pub fn check_shares_bill(db: State, user: User) {
+  if not shares_bill(db, user) {
+    fail calls.forbidden("You haven't been given a lab yet. Ask the facility manager.")
+  }
+}
+
+pub fn shares_bill(db: State, user: User) -> Bool {
+  runs_facility(user) or not db.labs_of(user.id).is_empty()
+}
+
 // A lab whose logbook the caller may read and write. Only `lab` can make one.
 pub check OwnLab { pub readonly id: Text, pub readonly saved: Lab, reader: Reader }
 

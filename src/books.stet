@@ -50,4 +50,6 @@ fn check_first_month(db: State, first: YearMonth, present: YearMonth) {
 fn has_entries_before(db: State, month: YearMonth) -> Bool {
   db.meters.all().values().any(meter => meter.first_month < month)
     or db.fills.all().keys().any(key => key.1 < month)
+    or db.purchases.all().keys().any(key => key.0 < month)
+    or db.terms.all().keys().any(key => key < month)
 }

@@ -4,13 +4,14 @@ import time { YearMonth }
 import server/scenarios { TestClient }
 import ./account { signed_in }
 import ./books { Settings }
+import ./costs { PurchaseDetails, TermsEntry }
 import ./fills { FillDetails }
 import ./labs { LabDetails }
 import ./logbook { Logbook }
 import ./meters { MeterDetails }
 import ./people { invited }
 import ./readings { ReadingEntry }
-import ./state { Dial, Volume }
+import ./state { Cost, Dial, Volume }
 
 // A scene begins on March 1, 2027.
 pub const january = YearMonth { year: 2027, month: 1 }
@@ -31,6 +32,15 @@ pub fn Institute.new() -> Institute {
     nmr: add_team(facility, "NMR", "ann"),
     epr: add_team(facility, "EPR", "bo"),
   }
+}
+
+// The factor is 0.75 m³ per liter.
+pub fn Institute.enter_costs(self, month: YearMonth, helium: Cost, recycling: Cost) {
+  purchase = PurchaseDetails { supplier: "Boreal", liters: 100, cost: helium }
+  @facility.send(Server.costs.add_purchase(month, purchase))
+  blank = TermsEntry { recycling_cost: none, factor: none }
+  terms = TermsEntry { recycling_cost: recycling, factor: 0.75 }
+  _ = @facility.send(Server.costs.set_terms(month, Edit.of(blank, terms)))
 }
 
 pub fn start_books(facility: TestClient) {

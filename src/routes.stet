@@ -4,6 +4,7 @@ import server/http
 import ./account
 import ./account_mail
 import ./books
+import ./costs
 import ./fills
 import ./labs
 import ./logbook
@@ -24,6 +25,7 @@ pub fn config() -> http.Config {
 pub fn add(edit router: backend.Router) {
   account.add_routes(edit router)
   books.add_routes(edit router)
+  costs.add_routes(edit router)
   fills.add_routes(edit router)
   labs.add_routes(edit router)
   logbook.add_routes(edit router)

@@ -9,6 +9,8 @@ pub fn leaves_facility_alone(before: State, after: State, user_id: Str) -> Bool 
     and after.names.all_changes(before.names, (id, _, _) => id == user_id)
     and after.labs.all_changes(before.labs, (_, _, _) => false)
     and after.meters.all_changes(before.meters, (_, _, _) => false)
+    and after.purchases.all_changes(before.purchases, (_, _, _) => false)
+    and after.terms.all_changes(before.terms, (_, _, _) => false)
 }
 
 pub fn changes_only_own_labs(before: State, after: State, user_id: Str) -> Bool {

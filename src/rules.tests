@@ -5,10 +5,12 @@ import server/private_rows { Private }
 import server/saved_state
 import ./institute { february, january, march }
 import ./roles { Role }
-import ./state { Books, Dial, Fill, Lab, Meter, Reading, Stamp }
+import ./state { Books, Dial, Fill, Lab, Meter, Purchase, Reading, Stamp, Terms }
 
 const stamp = Stamp { user_id: "ann", at: Moment.epoch() }
 const hall = Meter { name: "Hall", start: 100, first_month: january, last_month: none }
+const dewar = Purchase { supplier: "Boreal", liters: 100, cost: 3_000 }
+const usual_terms = Terms { recycling_cost: 500, factor: 0.75 }
 
 fn sample_state() -> State {
   var sample = State {}
@@ -47,6 +49,8 @@ test "only a facility manager changes the facility's own records" {
   expect broken_rule("ann", db => db.labs.remove("nmr")) == rule
   expect broken_rule("ann", db => db.names.put("bo", "Bo")) == rule
   expect broken_rule("ann", db => db.books = none) == rule
+  expect broken_rule("ann", db => db.purchases.put((march, "1"), dewar)) == rule
+  expect broken_rule("ann", db => db.terms.put(march, usual_terms)) == rule
   expect broken_rule("ann", db => db.meters.put(("nmr", "hall"), Meter { ..hall, start: 0 }))
     == rule
   expect broken_rule("ann", db => db.names.put("ann", "Ann")) == ""

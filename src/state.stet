@@ -7,7 +7,7 @@ import server/private_rows { Private }
 import server/saved_state
 import server/store
 import ../share/months { month_before }
-import ../share/units { CubicMeters, Liters }
+import ../share/units { CubicMeters, Factor, Liters, Money }
 import ./roles { Role }
 import ./rules
 
@@ -55,6 +55,13 @@ pub data Fill { date: Date, liters: Volume, note: Note, entered: Stamp }
 // A lab, a month, and an id.
 pub type FillKey = (Text, YearMonth, Text)
 
+pub type Cost = Money where 0 <= it <= 1_000_000_000, "Enter an amount from 0 to 1,000,000,000."
+
+pub data Purchase { supplier: Name, liters: Volume, cost: Cost }
+
+// A month can't close until it has both of these.
+pub data Terms { recycling_cost: Cost?, factor: Factor? }
+
 pub type State {
   pub books: Books? = none,
   pub names: store.Table<Text, UserName> = store.Table(),        // by user id
@@ -62,6 +69,8 @@ pub type State {
   pub meters: store.Table<(Text, Text), Meter> = store.Table(),  // by lab and id
   pub readings: store.Table<ReadingKey, Reading> = store.Table(),
   pub fills: store.Table<FillKey, Private<Fill>> = store.Table(),
+  pub purchases: store.Table<(YearMonth, Text), Purchase> = store.Table(),  // by month and id
+  pub terms: store.Table<YearMonth, Terms> = store.Table(),
 }
 
 pub State is store.Tables
@@ -115,7 +124,17 @@ pub State is saved_state.Stored {
   // These run after every change, and are proved for every mutation, even one that's added later.
   fn rules(before: State, after: State, edit tx: saved_state.Tx) {
     // A new table won't compile until it's listed here, as a reminder to give it a rule.
-    State { books: _, names: _, labs: _, meters: _, readings: _, fills: _ } = after
+    State {
+      books: _,
+      names: _,
+      labs: _,
+      meters: _,
+      readings: _,
+      fills: _,
+      purchases: _,
+      terms: _,
+    } = after
+
     runs_facility = tx.role >= Role.facility_manager.rank
 
     kept_facility = tx.keeps_rule(

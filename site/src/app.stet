@@ -6,6 +6,7 @@ import ./layout { Doorway }
 import ./account_screen
 import ./lab_screen
 import ./labs_screen
+import ./month_screen
 import ./overview_screen
 import ./people_screen
 import ./reset_screens

@@ -65,6 +65,7 @@ view NewFillForm(book: Logbook) {
   <form
     class="entry-form"
     on.submit={
+      // allow(unchecked-edit): This form only adds, and suggests today's date.
       await add(form)
       form.reset()
     }

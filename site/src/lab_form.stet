@@ -7,7 +7,7 @@ import ../../src/people
 import ./parts { Field, FormButtons, FormDialog }
 
 pub view LabDialog(lab: ListedLab?, on.close) {
-  var draft = Draft.of(lab?.details)
+  var draft = Draft.of(copy lab?.details)
 
   <FormDialog title={if lab is none { "New lab" } else { "Edit lab" }} on.close={on.close()}>
     <form

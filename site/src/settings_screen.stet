@@ -38,7 +38,7 @@ pub view StartForm() {
     time_zone: locale.zone_name() else "UTC",
   }
 
-  var draft = Draft.of(@suggested)
+  var draft = Draft<Settings>.blank().preset((edit new) => new.set(@suggested))
 
   <form
     class="card"

@@ -1,11 +1,21 @@
 // How the page writes each kind of figure.
 import locale
 import time
-import ../../share/units { CubicMeters, Liters }
+import ../../share/units { CubicMeters, Factor, Liters, Money }
 import ../../src/account { Signature }
 
 pub fn liters(amount: Liters) -> Text { "{locale.number(amount, decimals: 1)} L" }
 pub fn gas(amount: CubicMeters) -> Text { "{locale.number(amount, decimals: 2)} m³" }
+
+pub fn factor(amount: Factor) -> Text { "{locale.number(amount, max_decimals: 4)} m³/L" }
+
+pub fn money(amount: Money, currency: Str) -> Text { locale.money(amount, currency, decimals: 2) }
+
+// What `amount` comes to for each liter.
+pub fn price(amount: Money, volume: Liters, currency: Str) -> Text {
+  each_liter = amount.mul_div_decimal(Liters(1), volume, :half_up) else return "–"
+  "{money(each_liter, currency)}/L"
+}
 
 pub fn day(date: time.Date) -> Text { locale.date(date, :month_and_day) }
 
