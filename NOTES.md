@@ -42,3 +42,5 @@
 - A fill counts in the month of its date, which can't be in the future. A month with no fills means that the lab took nothing.
 - A month may have any number of purchases, or none. Its recycling cost has to be entered, even if it's 0.
 - To catch slips, one fill or purchase is at most 100,000 L, and one cost at most 1,000,000,000.
+- A recovery rate is what was credited over what was taken, so a lab that took nothing has none.
+- An open month shows no charges until it has every reading, its recycling cost and its factor. Until then its rates use the latest earlier factor, or else 0.757.

@@ -2,6 +2,8 @@
 
 @palette { color: #0b6bb5; gray: cool }
 
+:root { --recovered: light-dark(#1a86c9, #4db1ee); --lost: light-dark(#f2b179, #b8712f) }
+
 /* The frame */
 .logo {
   display: inline-grid; place-items: center; position: relative; flex: none;
@@ -47,6 +49,12 @@
 
 /* Tables */
 .sum { font-size: 1.25rem; font-variant-numeric: tabular-nums }
+.totals { font-weight: 650 }
+.totals tr { --row-background: var(--muted) }
+.rate { display: inline-flex; align-items: center; gap: 0.375rem }
+.rate-figure { min-width: 3.4em; text-align: end }
+.rate-bar { display: flex; width: 3.5rem; height: 0.5rem; border-radius: 1rem; overflow: hidden; background: var(--lost) }
+.rate-bar > span { background: var(--recovered) }
 .named { display: inline-flex; align-items: center; gap: 0.5rem }
 
 /* Figures, each with its name on the left */

@@ -4,6 +4,7 @@ import calls
 import time { YearMonth }
 import server/backend { User }
 import server/private_rows { Reader }
+import ../share/units { Liters }
 import ./roles { Role }
 import ./state { Fill, Lab, State }
 
@@ -36,11 +37,26 @@ pub fn lab(db: State, user: User, id: Str) -> OwnLab {
   fail calls.not_found("That isn't one of your labs.")
 }
 
-pub fn may_open(user: User, saved: Lab) -> Bool {
+pub fn openable_lab_ids(db: State, user: User) -> List<Text> {
+  db.labs.all().to_list().filter(((_, saved)) => may_open(user, saved)).map(((id, _)) => copy id)
+}
+
+fn may_open(user: User, saved: Lab) -> Bool {
   runs_facility(user) or saved.manager_ids.has(user.id)
 }
 
 pub fn OwnLab.fill(self, db: State, month: YearMonth, id: Str) -> Fill? {
   stored = try db.fills.get((@id, month, id))
   stored.read(@reader)
+}
+
+// The bill needs each lab's total, and this gives away nothing else about its fills.
+pub fn total_taken(db: State, lab_id: Str, month: YearMonth) -> Liters {
+  var total = Liters(0)
+  for stored in db.fills.all().under((lab_id, month)).values() {
+    fill = stored.read(private_rows.read_as(lab_id)) else panic("a fill is saved under its owner")
+    total += fill.liters
+  }
+
+  total
 }

@@ -1,6 +1,7 @@
 // Signing in, and a user's own account.
 import calls { Edit }
 import server/backend { Password, Session, User }
+import ./access
 import ./roles { Role }
 import ./state { database, State }
 
@@ -16,7 +17,14 @@ pub fn signature(db: State, stamp: state.Stamp) -> Signature {
 }
 
 pub data LabLink { key id: Text, name: Text }
-pub data Me { name: Text, role: Role, labs: List<LabLink>, has_books: Bool }
+
+pub data Me {
+  name: Text,
+  role: Role,
+  labs: List<LabLink>,
+  openable_lab_ids: List<Text>,
+  has_books: Bool,
+}
 
 export query me(user: User, db: State) -> Me {
   labs = db.labs_of(user.id).map(((id, lab)) => LabLink { id, name: lab.name })
@@ -24,6 +32,7 @@ export query me(user: User, db: State) -> Me {
     name: name_of(db, user.id),
     role: roles.with_rank(user.role),
     labs,
+    openable_lab_ids: access.openable_lab_ids(db, user),
     has_books: db.books is not none,
   }
 }

@@ -34,6 +34,22 @@ pub fn Institute.new() -> Institute {
   }
 }
 
+// NMR takes 300 L and loses 20, so it owes €1,600. EPR takes 100 L and loses 60, and owes €3,200.
+pub fn Institute.complete_january(self) {
+  @nmr.add_fill(january, 180)
+  @nmr.add_fill(january, 120)
+  @nmr.enter_reading(january, 1_210)
+  @epr.add_fill(january, 100)
+  @epr.enter_reading(january, 1_030)
+  @enter_costs(january, helium: 4_000, recycling: 800)
+}
+
+pub fn Institute.retire_meter(self, team: Team, last_month: YearMonth?) {
+  saved = copy @facility.send(Server.meters.list(team.id))[0].details
+  change = Edit.of(saved, MeterDetails { ..saved, last_month })
+  _ = @facility.send(Server.meters.update(team.id, team.meter_id, change))
+}
+
 // The factor is 0.75 m³ per liter.
 pub fn Institute.enter_costs(self, month: YearMonth, helium: Cost, recycling: Cost) {
   purchase = PurchaseDetails { supplier: "Boreal", liters: 100, cost: helium }

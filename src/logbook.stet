@@ -48,8 +48,7 @@ export query read(user: User, db: State, now: Now, lab_id: Text, wanted: YearMon
 }
 
 fn meter_months(db: State, lab: OwnLab, month: YearMonth) -> List<MeterMonth> {
-  in_use = db.meters_of(lab.id).filter(((_, meter)) => meter.is_in_use(month))
-  in_use.map(((id, meter)) => {
+  db.meters_in_use(lab.id, month).map(((id, meter)) => {
     reading = db.readings.get((lab.id, id, month))
     MeterMonth {
       id,

@@ -17,8 +17,9 @@ import ./people
 import ./routes
 import ./state { database }
 
-// Only a lab's own managers and the facility managers can look inside its fills.
-claim never uses private_rows.read_as except [access.lab]
+// Only a lab's own managers and the facility managers can look inside its fills. Others get
+// just their total.
+claim never uses private_rows.read_as except [access.lab, access.total_taken]
 
 fn main() {
   system.private_file_modes()  // so that this machine's other users can't read what it saves

@@ -96,6 +96,10 @@ pub fn State.meters_of(self, lab_id: Str) -> List<(Text, Meter)> {
   @meters.all().under(lab_id).to_list().map(((key, meter)) => (key.1, meter))
 }
 
+pub fn State.meters_in_use(self, lab_id: Str, month: YearMonth) -> List<(Text, Meter)> {
+  @meters_of(lab_id).filter(((_, meter)) => meter.is_in_use(month))
+}
+
 // What a meter showed as a month began. It's none until the month before has been read.
 pub fn State.dial_at_start(self, key: ReadingKey) -> Dial? {
   (lab_id, meter_id, month) = key

@@ -3,6 +3,8 @@ import icons { Icon }
 import time { YearMonth }
 import widgets/dialog
 import ../../share/months { month_name }
+import ../../share/report { Stage }
+import ./show
 
 // An input and its label. If what's typed is refused, Stet puts the reason after the label, inside
 // the div.
@@ -55,4 +57,30 @@ pub view MonthOptions(choices: List<YearMonth>) {
   for month in choices.reversed() key "{month}" {
     <option value="{month}">{month_name(month)}</option>
   }
+}
+
+// One of the figures in a `<dl class="stats">`.
+pub view Stat(label: Str, figure: Str, note: Str) {
+  <div><dt>{label}</dt><dd>{figure}</dd><dd>{note}</dd></div>
+}
+
+pub view StageBadge(stage: Stage) {
+  <span
+    class="badge"
+    class.primary={stage is :running}
+    class.warning={stage is :waiting}
+    class.success={stage is :ready}
+  >
+    if stage is :closed { <Icon name={icons.lock}/> }
+    {stage.label}
+  </span>
+}
+
+pub view RateBar(rate: F64?) {
+  <span class="rate">
+    if rate is some(known) {
+      <span class="rate-bar"><span style.width="{100.0 * known}%"></span></span>
+    }
+    <span class="rate-figure">{show.percent(rate)}</span>
+  </span>
 }

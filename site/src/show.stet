@@ -4,16 +4,27 @@ import time
 import ../../share/units { CubicMeters, Factor, Liters, Money }
 import ../../src/account { Signature }
 
-pub fn liters(amount: Liters) -> Text { "{locale.number(amount, decimals: 1)} L" }
+// This stands for a figure that isn't known yet.
+const unknown = "–"
+
+pub fn percent(fraction: F64?) -> Text { locale.percent(fraction else return unknown, decimals: 1) }
+
+pub fn liters(amount: Liters?) -> Text {
+  known = amount else return unknown
+  "{locale.number(known, decimals: 1)} L"
+}
+
 pub fn gas(amount: CubicMeters) -> Text { "{locale.number(amount, decimals: 2)} m³" }
 
 pub fn factor(amount: Factor) -> Text { "{locale.number(amount, max_decimals: 4)} m³/L" }
 
-pub fn money(amount: Money, currency: Str) -> Text { locale.money(amount, currency, decimals: 2) }
+pub fn money(amount: Money?, currency: Str) -> Text {
+  locale.money(amount else return unknown, currency, decimals: 2)
+}
 
 // What `amount` comes to for each liter.
 pub fn price(amount: Money, volume: Liters, currency: Str) -> Text {
-  each_liter = amount.mul_div_decimal(Liters(1), volume, :half_up) else return "–"
+  each_liter = amount.mul_div_decimal(Liters(1), volume, :half_up) else return unknown
   "{money(each_liter, currency)}/L"
 }
 

@@ -1,0 +1,44 @@
+// The figures that everyone who shares the bill may see.
+import time { YearMonth }
+import server/backend { Now, User }
+import ../share/bill { Line }
+import ../share/report { Report, Row, Stage }
+import ./access
+import ./calendar
+import ./costs
+import ./state { State }
+import ./tally
+
+export query month_list(user: User, db: State, now: Now) -> List<YearMonth> {
+  access.check_shares_bill(db, user)
+  calendar.all_months(db, now)
+}
+
+export query one(user: User, db: State, now: Now, month: YearMonth) -> Report {
+  access.check_shares_bill(db, user)
+  calendar.check_in_books(db, now, month)
+  report_for(db, now, month)
+}
+
+pub fn report_for(db: State, now: Moment, month: YearMonth) -> Report {
+  complete = tally.complete_bill(db, month)
+  Report {
+    month,
+    stage: stage_of(db, now, month, is_complete: complete is not none),
+    currency: calendar.started_books(db).currency,
+    costs: complete?.costs else tally.costs_so_far(db, month),
+    bought: complete?.bought else tally.bought(db, month),
+    factor: complete?.factor else costs.working_factor(db, month),
+    rows: complete?.lines.map(billed_row) else tally.rows(db, month),
+  }
+}
+
+fn stage_of(db: State, now: Moment, month: YearMonth, is_complete: Bool) -> Stage {
+  if month == calendar.present_month(db, now) { return :running }
+  if is_complete { :ready } else { :waiting }
+}
+
+fn billed_row(line: Line) -> Row {
+  Line { lab_id, lab_name, account_code, recovery, charge } = line
+  Row { lab_id, lab_name, account_code, taken: recovery.taken, recovery, charge }
+}

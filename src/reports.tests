@@ -1,0 +1,80 @@
+import calls { Edit }
+import test_tabs { css }
+import server/scenarios
+import ./institute { Institute, Team, february, january }
+import ./main { play }
+import ./meters { MeterDetails }
+
+with scenarios
+
+test "a month's screen shows each lab's figures, and their totals" with test_tabs {
+  play(() => {
+    institute = Institute()
+    institute.complete_january()
+    tab = institute.epr.manager.open_tab("/months/2027-01")
+    expect tab.texts(css(".bill tbody tr")) == [
+      "EPR 100.0 L 40.0 L 60.0 L 40.0% €3,000.00 €200.00 €3,200.00",
+      "NMR 300.0 L 280.0 L 20.0 L 93.3% €1,000.00 €600.00 €1,600.00",
+      "All labs 400.0 L 320.0 L 80.0 L 80.0% €4,000.00 €800.00 €4,800.00",
+    ]
+    expect tab.texts(css(".stats > div")) == [
+      "Liquid taken 400.0 L by 2 labs",
+      "Recovered 80.0% 320.0 L credited",
+      "Lost 80.0 L 100.0 L bought",
+      "To share €4,800.00 New helium and recycling",
+    ]
+    expect tab.texts(css(".basis"))
+      == ["New helium comes to €50.00/L lost. Recycling comes to €2.00/L taken."]
+    expect tab.texts(css(".bill a")) == ["EPR"] and tab.is_visible("Ready to close")
+  })
+}
+
+test "credit stops at what was taken, and with no loss the purchases go by use" with test_tabs {
+  play(() => {
+    institute = Institute()
+    institute.complete_january()
+    institute.nmr.enter_reading(january, 1_225)
+    institute.epr.enter_reading(january, 1_150)
+    tab = institute.facility.open_tab("/months/2027-01")
+    expect tab.texts(css(".bill tbody tr"))[..2] == [
+      "EPR 100.0 L Capped 100.0 L 0.0 L 100.0% €1,000.00 €200.00 €1,200.00",
+      "NMR 300.0 L 300.0 L 0.0 L 100.0% €3,000.00 €600.00 €3,600.00",
+    ]
+    expect tab.has_text(css(".basis"), "Nothing was lost")
+  })
+}
+
+test "nobody is shown a charge while a reading is missing" with test_tabs {
+  play(() => {
+    institute = Institute()
+    institute.complete_january()
+    institute.epr.enter_reading(january, none)
+    tab = institute.facility.open_tab("/months/2027-01")
+    expect tab.texts(css(".bill tbody tr")) == [
+      "EPR 100.0 L – – – – – –",
+      "NMR 300.0 L 280.0 L 20.0 L 93.3% – – –",
+      "All labs 400.0 L – – – €4,000.00 €800.00 €4,800.00",
+    ]
+  })
+}
+
+test "when a meter is replaced both count, and later only the new one is asked for" {
+  play(() => {
+    institute = Institute()
+    institute.complete_january()
+    Institute { facility, nmr, epr } = institute
+    for team in [nmr, epr] { institute.retire_meter(team, january) }
+    spare = MeterDetails { name: "Spare", start: 5, first_month: january }
+    refitted = Team { ..nmr, meter_id: facility.send(Server.meters.add(nmr.id, spare)) }
+    expect facility.send(Server.reports.one(january)).rows[1].recovery is none
+    _ = nmr.manager.send(refitted.first_reading(january, 12.5))
+    expect facility.send(Server.reports.one(january)).rows[1].recovery?.credited == some(290)
+
+    // EPR has no meter now, so it's only listed once it takes something, and then loses it all.
+    _ = nmr.manager.send(refitted.first_reading(february, 87.5))
+    expect facility.send(Server.reports.one(february)).rows.map(row => row.recovery?.returned)
+      == [some(100)]
+    epr.add_fill(february, 30)
+    expect facility.send(Server.reports.one(february)).lost() == some(30)
+  })
+}
