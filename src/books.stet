@@ -32,6 +32,11 @@ fn save(edit db: State, now: Moment, chosen: Settings) {
   Settings { first_month, currency, time_zone } = chosen
   today = calendar.date_in(time_zone, now)
     else fail calls.invalid("Enter a time zone such as Europe/Berlin.", field: "time_zone")
+  is_same_basis = first_month == db.books?.first_month and currency == db.books?.currency
+  if db.closings.size() > 0 and not is_same_basis {
+    fail calls.invalid("The first month and the currency can't change once a month is closed.")
+  }
+
   if first_month != db.books?.first_month { check_first_month(db, first_month, today.year_month()) }
 
   db.books = Books { first_month, currency, time_zone }

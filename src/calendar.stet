@@ -37,3 +37,12 @@ pub fn check_in_books(db: State, now: Moment, month: YearMonth) {
     fail calls.not_found("{month_name(month)} hasn't begun yet.")
   }
 }
+
+pub fn check_open(db: State, now: Moment, month: YearMonth) {
+  check_in_books(db, now, month)
+  if db.is_closed(month) { fail closed_refusal(month) }
+}
+
+pub fn closed_refusal(month: YearMonth) -> calls.CallError {
+  calls.invalid("{month_name(month)} is closed. A facility manager would have to reopen it first.")
+}

@@ -52,14 +52,14 @@ export mutation add_purchase(
   month: YearMonth,
   details: PurchaseDetails,
 ) {
-  calendar.check_in_books(db, tx.now, month)
+  calendar.check_open(db, tx.now, month)
   PurchaseDetails { supplier, liters, cost } = details
   db.purchases.insert((month, tx.new_id()), Purchase { supplier, liters, cost })
 }
 
 export mutation delete_purchase(_: Staff, edit db: State, edit tx: Tx, seen: Seen<ListedPurchase>) {
   ListedPurchase { id, month, .. } = seen.value
-  calendar.check_in_books(db, tx.now, month)
+  calendar.check_open(db, tx.now, month)
   seen.check_unchanged(listed(db, month, id))
   db.purchases.remove((month, id))
 }
@@ -71,7 +71,7 @@ export mutation set_terms(
   month: YearMonth,
   change: Edit<TermsEntry>,
 ) -> TermsEntry {
-  calendar.check_in_books(db, tx.now, month)
+  calendar.check_open(db, tx.now, month)
   entry = change.over(saved_terms(db, month))
   if entry.recycling_cost is none and entry.factor is none {
     db.terms.remove(month)

@@ -2,7 +2,7 @@
 import calls { Edit, Seen }
 import fields
 import time { Date, YearMonth }
-import server/backend { Tx, User }
+import server/backend { Now, Tx, User }
 import server/private_rows { Private }
 import ./access { OwnLab }
 import ./account
@@ -37,17 +37,17 @@ export mutation update(
 ) -> FillDetails {
   lab = access.lab(db, user, lab_id)
   details = change.over(listed(db, lab, month, id).details)
-  remove(edit db, lab, month, id)
+  remove(edit db, tx.now, lab, month, id)
   save(edit db, lab, id, details, Stamp { user_id: user.id, at: tx.now })
   details
 }
 
-export mutation delete(user: User, edit db: State, seen: Seen<ListedFill>) {
+export mutation delete(user: User, edit db: State, now: Now, seen: Seen<ListedFill>) {
   ListedFill { id, lab_id, details, .. } = seen.value
   lab = access.lab(db, user, lab_id)
   month = details.date.year_month()
   seen.check_unchanged(listed(db, lab, month, id))
-  remove(edit db, lab, month, id)
+  remove(edit db, now, lab, month, id)
 }
 
 fn listed(db: State, lab: OwnLab, month: YearMonth, id: Str) -> ListedFill {
@@ -64,10 +64,11 @@ fn save(edit db: State, lab: OwnLab, id: Str, details: FillDetails, entered: Sta
   }
 
   month = date.year_month()
-  calendar.check_in_books(db, entered.at, month)
+  calendar.check_open(db, entered.at, month)
   db.fills.put((lab.id, month, id), Private(lab.id, Fill { date, liters, note, entered }))
 }
 
-fn remove(edit db: State, lab: OwnLab, month: YearMonth, id: Str) {
+fn remove(edit db: State, now: Moment, lab: OwnLab, month: YearMonth, id: Str) {
+  calendar.check_open(db, now, month)
   db.fills.remove((lab.id, month, id))
 }

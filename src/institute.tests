@@ -1,5 +1,5 @@
 // The small institute in which most scenes take place.
-import calls { Edit, ExportCall }
+import calls { Edit, ExportCall, Seen }
 import time { YearMonth }
 import server/scenarios { TestClient }
 import ./account { signed_in }
@@ -12,6 +12,8 @@ import ./meters { MeterDetails }
 import ./people { invited }
 import ./readings { ReadingEntry }
 import ./state { Cost, Dial, Volume }
+import ./closing
+import ./reports
 
 // A scene begins on March 1, 2027.
 pub const january = YearMonth { year: 2027, month: 1 }
@@ -43,6 +45,13 @@ pub fn Institute.complete_january(self) {
   @epr.enter_reading(january, 1_030)
   @enter_costs(january, helium: 4_000, recycling: 800)
 }
+
+// The call from a screen that shows the month as it is now.
+pub fn Institute.close_call(self, month: YearMonth) -> ExportCall<()> {
+  Server.closing.close(Seen.of(@facility.send(Server.reports.one(month))))
+}
+
+pub fn Institute.close(self, month: YearMonth) { @facility.send(@close_call(month)) }
 
 pub fn Institute.retire_meter(self, team: Team, last_month: YearMonth?) {
   saved = copy @facility.send(Server.meters.list(team.id))[0].details

@@ -58,6 +58,7 @@ export mutation delete(_: Staff, edit db: State, seen: Seen<ListedMeter>) {
     fail calls.invalid("A meter that has readings can't be deleted. Give it a last month instead.")
   }
 
+  check_spares_closed_months(db, lab_id, id, none)
   db.meters.remove((lab_id, id))
 }
 
@@ -77,8 +78,15 @@ fn save(edit db: State, now: Moment, lab_id: Str, id: Str, details: MeterDetails
   }
 
   meter = Meter { name, start, first_month, last_month }
+  check_spares_closed_months(db, lab_id, id, meter)
   check_fits_readings(meter, db.readings.all().under((lab_id, id)).to_list())
   db.meters.put((lab_id, id), meter)
+}
+
+fn check_spares_closed_months(db: State, lab_id: Str, id: Str, changed: Meter?) {
+  if db.closed_month_upset_by(db.meters.get((lab_id, id)), changed) is some(month) {
+    fail calendar.closed_refusal(month)
+  }
 }
 
 fn check_fits_readings(meter: Meter, readings: [(ReadingKey, Reading)]) {

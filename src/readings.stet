@@ -20,7 +20,7 @@ export mutation enter(
   change: Edit<ReadingEntry>,
 ) -> ReadingEntry {
   lab = access.lab(db, user, lab_id)
-  calendar.check_in_books(db, tx.now, month)
+  calendar.check_open(db, tx.now, month)
   if not db.meter(lab.id, meter_id).is_in_use(month) {
     fail calls.invalid("That meter wasn't in use in {month_name(month)}.")
   }

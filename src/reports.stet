@@ -21,7 +21,12 @@ export query one(user: User, db: State, now: Now, month: YearMonth) -> Report {
 }
 
 pub fn report_for(db: State, now: Moment, month: YearMonth) -> Report {
-  complete = tally.complete_bill(db, month)
+  complete = if db.is_closed(month) {
+    db.closings.get(month)?.bill
+  } else {
+    tally.complete_bill(db, month)
+  }
+
   Report {
     month,
     stage: stage_of(db, now, month, is_complete: complete is not none),
@@ -34,8 +39,9 @@ pub fn report_for(db: State, now: Moment, month: YearMonth) -> Report {
 }
 
 fn stage_of(db: State, now: Moment, month: YearMonth, is_complete: Bool) -> Stage {
+  if db.is_closed(month) { return :closed }
   if month == calendar.present_month(db, now) { return :running }
-  if is_complete { :ready } else { :waiting }
+  if is_complete and db.follows_closed_months(month) { :ready } else { :waiting }
 }
 
 fn billed_row(line: Line) -> Row {

@@ -4,6 +4,7 @@ import server/http
 import ./account
 import ./account_mail
 import ./books
+import ./closing
 import ./costs
 import ./fills
 import ./labs
@@ -26,6 +27,7 @@ pub fn config() -> http.Config {
 pub fn add(edit router: backend.Router) {
   account.add_routes(edit router)
   books.add_routes(edit router)
+  closing.add_routes(edit router)
   costs.add_routes(edit router)
   fills.add_routes(edit router)
   labs.add_routes(edit router)

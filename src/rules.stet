@@ -2,6 +2,7 @@
 // after it, and state.stet enforces them.
 import ../share/months { month_after }
 import ./state { ReadingKey, State }
+import ./tally
 
 // Anyone may change their own name.
 pub fn leaves_facility_alone(before: State, after: State, user_id: Str) -> Bool {
@@ -11,6 +12,8 @@ pub fn leaves_facility_alone(before: State, after: State, user_id: Str) -> Bool 
     and after.meters.all_changes(before.meters, (_, _, _) => false)
     and after.purchases.all_changes(before.purchases, (_, _, _) => false)
     and after.terms.all_changes(before.terms, (_, _, _) => false)
+    and after.closings.all_changes(before.closings, (_, _, _) => false)
+    and after.reopenings.all_changes(before.reopenings, (_, _, _) => false)
 }
 
 pub fn changes_only_own_labs(before: State, after: State, user_id: Str) -> Bool {
@@ -20,6 +23,51 @@ pub fn changes_only_own_labs(before: State, after: State, user_id: Str) -> Bool 
 
 fn manages(db: State, user_id: Str, lab_id: Str) -> Bool {
   db.labs.get(lab_id) is some(lab) and lab.manager_ids.has(user_id)
+}
+
+pub fn leaves_closed_months_alone(before: State, after: State) -> Bool {
+  after.readings.all_changes(before.readings, (key, _, _) => not before.is_closed(key.2))
+    and after.fills.all_changes(before.fills, (key, _, _) => not before.is_closed(key.1))
+    and after.purchases.all_changes(before.purchases, (key, _, _) => not before.is_closed(key.0))
+    and after.terms.all_changes(before.terms, (month, _, _) => not before.is_closed(month))
+    and after.meters.all_changes(
+      before.meters,
+      (_, was, now) => before.closed_month_upset_by(was, now) is none,
+    )
+    and after.closings.all_changes(before.closings, (_, was, now) => was is none or now is none)
+    and (before.closings.size() == 0
+      or (after.books?.currency == before.books?.currency
+        and after.books?.first_month == before.books?.first_month))
+}
+
+pub fn closes_with_every_reading(before: State, after: State) -> Bool {
+  after.closings.all_changes(before.closings, (month, _, closing) => {
+    closing is none or after.unread_meters(month).is_empty()
+  })
+}
+
+pub fn closes_with_right_bill(before: State, after: State) -> Bool {
+  after.closings.all_changes(before.closings, (month, _, closing) => {
+    closing is none or closing?.bill == tally.complete_bill(after, month)
+  })
+}
+
+pub fn closes_in_order(before: State, after: State) -> Bool {
+  after.closings.all_changes(before.closings, (month, _, closing) => {
+    if closing is none {
+      not after.is_closed(month_after(month))
+    } else {
+      after.follows_closed_months(month)
+    }
+  })
+}
+
+pub fn records_reopenings(before: State, after: State) -> Bool {
+  after.reopenings.all_old_rows(before.reopenings, _ => false)
+    and after.closings.all_changes(before.closings, (month, _, closing) => {
+      closing is not none
+        or after.reopenings.count_under(month) > before.reopenings.count_under(month)
+    })
 }
 
 // A reading can be put out of step by a change to itself, to the one before it or to its meter.

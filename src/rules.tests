@@ -3,15 +3,26 @@
 import time { YearMonth }
 import server/private_rows { Private }
 import server/saved_state
+import ../share/bill { Bill, Charge }
 import ./institute { february, january, march }
 import ./roles { Role }
-import ./state { Books, Dial, Fill, Lab, Meter, Purchase, Reading, Stamp, Terms }
+import ./state {
+  Books, Closing, Dial, Fill, Lab, Meter, Purchase, Reading, Reopening, Stamp, Terms,
+}
 
 const stamp = Stamp { user_id: "ann", at: Moment.epoch() }
 const hall = Meter { name: "Hall", start: 100, first_month: january, last_month: none }
 const dewar = Purchase { supplier: "Boreal", liters: 100, cost: 3_000 }
 const usual_terms = Terms { recycling_cost: 500, factor: 0.75 }
 
+const empty_bill = Bill {
+  costs: Charge { helium: 0, recycling: 0 },
+  bought: 0,
+  factor: 0.75,
+  lines: [],
+}
+
+// Ann's lab has readings for three months, of which January is closed.
 fn sample_state() -> State {
   var sample = State {}
   sample.books = Books { first_month: january, currency: "EUR", time_zone: "UTC" }
@@ -21,7 +32,20 @@ fn sample_state() -> State {
   put_reading(edit sample, january, 200)
   put_reading(edit sample, february, 300)
   put_reading(edit sample, march, 400)
+  for month in [january, february, march] {
+    sample.terms.put(month, Terms { ..usual_terms, recycling_cost: 0 })
+  }
+
+  force_closing(edit sample, january)
   sample
+}
+
+// Closes a month with no checks, and with an empty bill if it has no true one.
+fn force_closing(edit db: State, month: YearMonth) {
+  db.closings.put(month, Closing {
+    bill: tally.complete_bill(db, month) else empty_bill,
+    closed: stamp,
+  })
 }
 
 fn put_fill(edit db: State, month: YearMonth) {
@@ -35,7 +59,10 @@ fn put_reading(edit db: State, month: YearMonth, dial: Dial) {
 
 // Returns the name of the rule that an edit breaks, or "" if it's allowed. Fay runs the facility.
 fn broken_rule(user_id: Str, make_edit: fn(edit State)) -> Text {
-  before = sample_state()
+  broken_from(sample_state(), user_id, make_edit)
+}
+
+fn broken_from(before: State, user_id: Str, make_edit: fn(edit State)) -> Text {
   role = if user_id == "fay" { Role.facility_manager } else { Role.lab_manager }
   var after = copy before, tx = saved_state.fake_tx(user_id, Moment.epoch(), role.rank)
   make_edit(edit after)
@@ -72,4 +99,66 @@ test "a meter never runs backward or skips a month" {
   expect broken_rule("ann", db => db.readings.remove(("nmr", "hall", february))) == rule
   retired = Meter { ..hall, last_month: february }
   expect broken_rule("fay", db => db.meters.put(("nmr", "hall"), retired)) == rule
+}
+
+test "nothing in a closed month changes" {
+  rule = "nothing in a closed month changes"
+  in_dollars = Books { first_month: january, currency: "USD", time_zone: "UTC" }
+  expect broken_rule(each("ann", "fay"), db => put_reading(edit db, january, 250)) == rule
+  expect broken_rule("fay", db => put_fill(edit db, january)) == rule
+  expect broken_rule("fay", db => db.purchases.put((january, "1"), dewar)) == rule
+  expect broken_rule("fay", db => db.terms.put(january, usual_terms)) == rule
+  expect broken_rule("fay", db => db.meters.put(("epr", "new"), hall)) == rule
+  expect broken_rule("fay", db => db.meters.put(("nmr", "hall"), Meter { ..hall, start: 0 }))
+    == rule
+  expect broken_rule("fay", db => db.closings.put(january, Closing {
+    bill: empty_bill,
+    closed: stamp,
+  })) == rule
+
+  expect broken_rule("fay", db => db.books = in_dollars) == rule
+}
+
+test "a month closes with every reading, and with the bill that they give" {
+  expect broken_rule("fay", db => force_closing(edit db, february)) == ""
+  expect broken_rule("ann", db => force_closing(edit db, february))
+    .contains("only a facility manager")
+
+  unread = broken_rule("fay", db => {
+    db.meters.put(("epr", "new"), Meter { ..hall, first_month: february })
+    force_closing(edit db, february)
+  })
+
+  expect unread == "a month can't close with a reading missing"
+
+  outdated = broken_rule("fay", db => {
+    force_closing(edit db, february)
+    put_fill(edit db, february)
+  })
+
+  expect outdated == "a month closes with the bill that its entries give"
+}
+
+test "months close in order, and reopen in reverse" {
+  rule = "months close in order, and reopen in reverse"
+  expect broken_rule("fay", db => force_closing(edit db, march)) == rule
+
+  var two_closed = sample_state()
+  force_closing(edit two_closed, february)
+  expect broken_from(two_closed, "fay", db => force_reopening(edit db, february)) == ""
+  expect broken_from(two_closed, "fay", db => force_reopening(edit db, january)) == rule
+}
+
+test "every reopening stays on record" {
+  rule = "every reopening stays on record"
+  expect broken_rule("fay", db => db.closings.remove(january)) == rule
+
+  var reopened = sample_state()
+  force_reopening(edit reopened, january)
+  expect broken_from(reopened, "fay", db => db.reopenings.remove((january, "1"))) == rule
+}
+
+fn force_reopening(edit db: State, month: YearMonth) {
+  db.closings.remove(month)
+  db.reopenings.put((month, "1"), Reopening { reason: "A typo", reopened: stamp })
 }

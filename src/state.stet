@@ -6,6 +6,7 @@ import server/members
 import server/private_rows { Private }
 import server/saved_state
 import server/store
+import ../share/bill { Bill }
 import ../share/months { month_before }
 import ../share/units { CubicMeters, Factor, Liters, Money }
 import ./roles { Role }
@@ -62,6 +63,14 @@ pub data Purchase { supplier: Name, liters: Volume, cost: Cost }
 // A month can't close until it has both of these.
 pub data Terms { recycling_cost: Cost?, factor: Factor? }
 
+// A closed month keeps its bill, so that no later release can work it out differently.
+pub data Closing { bill: Bill, closed: Stamp }
+
+pub type Reason = Text
+  where not it.is_blank() and it.char_count() <= 200, "Say why, in up to 200 characters."
+
+pub data Reopening { reason: Reason, reopened: Stamp }
+
 pub type State {
   pub books: Books? = none,
   pub names: store.Table<Text, UserName> = store.Table(),        // by user id
@@ -71,6 +80,8 @@ pub type State {
   pub fills: store.Table<FillKey, Private<Fill>> = store.Table(),
   pub purchases: store.Table<(YearMonth, Text), Purchase> = store.Table(),  // by month and id
   pub terms: store.Table<YearMonth, Terms> = store.Table(),
+  pub closings: store.Table<YearMonth, Closing> = store.Table(),
+  pub reopenings: store.Table<(YearMonth, Text), Reopening> = store.Table(),  // by month and id
 }
 
 pub State is store.Tables
@@ -108,6 +119,36 @@ pub fn State.dial_at_start(self, key: ReadingKey) -> Dial? {
   @readings.get((lab_id, meter_id, month_before(month)))?.dial
 }
 
+// The lab and the id of each meter that still needs its reading for this month.
+pub fn State.unread_meters(self, month: YearMonth) -> List<(Text, Text)> {
+  unread = @meters.all().to_list().filter(((key, meter)) => {
+    meter.is_in_use(month) and not @readings.has((key.0, key.1, month))
+  })
+
+  unread.map(((key, _)) => copy key)
+}
+
+pub fn State.has_terms(self, month: YearMonth) -> Bool {
+  @terms.get(month) is some(entered)
+    and entered.recycling_cost is not none
+    and entered.factor is not none
+}
+
+pub fn State.is_closed(self, month: YearMonth) -> Bool { @closings.has(month) }
+
+// Whether no month before this one is still open.
+pub fn State.follows_closed_months(self, month: YearMonth) -> Bool {
+  month == @books?.first_month or @is_closed(month_before(month))
+}
+
+// The first closed month that would differ if a meter were added, edited or removed in this way.
+pub fn State.closed_month_upset_by(self, was: Meter?, now: Meter?) -> YearMonth? {
+  @closings.all().keys().first_where(month => {
+    (was?.is_in_use(month) else false) != (now?.is_in_use(month) else false)
+      or (was?.first_month == month and was?.start != now?.start)
+  })
+}
+
 pub const database = saved_state.Database<State>.new()
 
 // Users sign in with an email address that they've shown is theirs. Their session is in a cookie.
@@ -137,6 +178,8 @@ pub State is saved_state.Stored {
       fills: _,
       purchases: _,
       terms: _,
+      closings: _,
+      reopenings: _,
     } = after
 
     runs_facility = tx.role >= Role.facility_manager.rank
@@ -152,6 +195,34 @@ pub State is saved_state.Stored {
       runs_facility or rules.changes_only_own_labs(before, after, tx.user_id),
     )
     proved require kept_own_labs
+
+    kept_closed = tx.keeps_rule(
+      "nothing in a closed month changes",
+      rules.leaves_closed_months_alone(before, after),
+    )
+    proved require kept_closed
+
+    kept_readings = tx.keeps_rule(
+      "a month can't close with a reading missing",
+      rules.closes_with_every_reading(before, after),
+    )
+    proved require kept_readings
+
+    kept_order = tx.keeps_rule(
+      "months close in order, and reopen in reverse",
+      rules.closes_in_order(before, after),
+    )
+    proved require kept_order
+
+    kept_record =
+      tx.keeps_rule("every reopening stays on record", rules.records_reopenings(before, after))
+    proved require kept_record
+
+    // This one is only checked as each change is made.
+    tx.guard_rule(
+      "a month closes with the bill that its entries give",
+      rules.closes_with_right_bill(before, after),
+    )
   }
 
   // These run after every change too, and on all the rows when a new release starts.

@@ -1,0 +1,68 @@
+// Closing a month, which fixes its bill, and reopening one to correct it.
+import calls { Seen }
+import time { YearMonth }
+import server/backend { Staff, Tx }
+import ../share/months { month_after, month_before, month_name }
+import ../share/report { Report }
+import ./account { Signature }
+import ./calendar
+import ./reports
+import ./state { Closing, Reason, Reopening, Stamp, State }
+import ./tally
+
+// This takes the report that was on the screen, so nobody closes a bill that they haven't seen.
+export mutation close(staff: Staff, edit db: State, edit tx: Tx, seen: Seen<Report>) {
+  month = seen.value.month
+  calendar.check_in_books(db, tx.now, month)
+  if obstacle(db, month) is some(reason) { fail calls.invalid(reason) }
+  seen.check_unchanged(
+    reports.report_for(db, tx.now, month),
+    message: "The figures have just changed. Look them over, and close the month again.",
+  )
+  fix_bill(edit db, month, Stamp { user_id: staff.id, at: tx.now })
+}
+
+pub fn fix_bill(edit db: State, month: YearMonth, closed: Stamp) {
+  require obstacle(db, month) is none
+
+  bill = tally.complete_bill(db, month) else panic("nothing stands in its way")
+  db.closings.insert(month, Closing { bill, closed })
+}
+
+// Returns why a month can't be closed, or none if it can.
+pub fn obstacle(db: State, month: YearMonth) -> Text? {
+  name = month_name(month)
+  if db.is_closed(month) { return "{name} has already been closed." }
+  if not db.follows_closed_months(month) { return "Close {month_name(month_before(month))} first." }
+  if not db.unread_meters(month).is_empty() { return "{name} can't close with a reading missing." }
+  if not db.has_terms(month) {
+    return "Enter the recycling cost and the conversion factor first."
+  }
+
+  if tally.complete_bill(db, month) is none {
+    return "No lab took any liquid in {name}, so move its costs to another month."
+  }
+
+  none
+}
+
+// `seen` says which closing is meant, so that a late request can't undo a newer one.
+export mutation reopen(
+  staff: Staff,
+  edit db: State,
+  edit tx: Tx,
+  month: YearMonth,
+  seen: Seen<Signature>,
+  reason: Reason,
+) {
+  Closing { closed, .. } =
+    db.closings.get(month) else fail calls.invalid("{month_name(month)} is already open.")
+  seen.check_unchanged(account.signature(db, closed))
+  if db.is_closed(month_after(month)) {
+    fail calls.invalid("Only the latest closed month can be reopened.")
+  }
+
+  db.closings.remove(month)
+  reopened = Stamp { user_id: staff.id, at: tx.now }
+  db.reopenings.insert((month, tx.new_id()), Reopening { reason, reopened })
+}

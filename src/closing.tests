@@ -1,0 +1,134 @@
+import calls { Edit }
+import tasks
+import server/scenarios { kill, start }
+import ./books { Settings }
+import ./costs { TermsEntry }
+import ./fills { FillDetails }
+import ./institute { Institute, february, january }
+import ./labs { LabDetails }
+import ./main { play }
+import ./meters { MeterDetails }
+
+with scenarios
+
+const is_closed = "January 2027 is closed. A facility manager would have to reopen it first."
+
+test "a month closes only in its turn, with every reading and figure in" {
+  play(() => {
+    institute = Institute()
+    Institute { nmr, epr, .. } = institute
+    nmr.enter_reading(january, 1_000)
+    expect institute.close(january) fails e
+      and e.message == "January 2027 can't close with a reading missing."
+    epr.enter_reading(january, 1_000)
+    expect institute.close(january) fails e and e.message.contains("Enter the recycling cost")
+    institute.enter_costs(january, helium: 100, recycling: 0)
+    expect institute.close(january) fails e and e.message.contains("No lab took any liquid")
+    nmr.add_fill(january, 10)
+    expect institute.close(february) fails e and e.message == "Close January 2027 first."
+    expect nmr.manager.send(institute.close_call(january)) fails e and e.kind is :forbidden
+    institute.close(january)
+    expect institute.close(january) fails e and e.message == "January 2027 has already been closed."
+  })
+}
+
+test "nobody can change a closed month's fills or readings" {
+  play(() => {
+    institute = Institute()
+    institute.complete_january()
+    Institute { facility, nmr, .. } = institute
+    nmr.add_fill(february, 50)
+    institute.close(january)
+
+    (fixed, later) = (copy nmr.logbook(january).fills[0], copy nmr.logbook(february).fills[0])
+    moving_out = Edit.of(fixed.details, FillDetails { ..fixed.details, date: later.details.date })
+    moving_in = Edit.of(later.details, fixed.details)
+    for person in [nmr.manager, facility] {
+      expect person.send(nmr.first_reading(january, 1_300)) fails e and e.message == is_closed
+      expect person.send(Server.fills.add(nmr.id, fixed.details)) fails e and e.message == is_closed
+      expect person.send(Server.fills.delete(Seen.of(fixed))) fails e and e.message == is_closed
+      expect person.send(Server.fills.update(nmr.id, january, fixed.id, moving_out)) fails e
+        and e.message == is_closed
+      expect person.send(Server.fills.update(nmr.id, february, later.id, moving_in)) fails e
+        and e.message == is_closed
+    }
+  })
+}
+
+test "the facility manager can't change a closed month's costs, meters or currency" {
+  play(() => {
+    institute = Institute()
+    institute.complete_january()
+    institute.close(january)
+    Institute { facility, nmr, .. } = institute
+
+    entered = facility.send(Server.costs.read(january))
+    purchase = entered.purchases[0]
+    terms = Edit.of(entered.terms, TermsEntry { recycling_cost: 1, factor: 1 })
+    expect facility.send(Server.costs.set_terms(january, terms)) fails e and e.message == is_closed
+    expect facility.send(Server.costs.add_purchase(january, purchase.details)) fails e
+      and e.message == is_closed
+    expect facility.send(Server.costs.delete_purchase(Seen.of(purchase))) fails e
+      and e.message == is_closed
+
+    meter = copy facility.send(Server.meters.list(nmr.id))[0].details
+    wound_back = Edit.of(meter, MeterDetails { ..meter, start: 900 })
+    expect facility.send(Server.meters.add(nmr.id, meter)) fails e and e.message == is_closed
+    expect facility.send(Server.meters.update(nmr.id, nmr.meter_id, wound_back)) fails e
+      and e.message == is_closed
+    institute.retire_meter(nmr, january)
+
+    settings = facility.send(Server.books.settings())
+    in_dollars = Edit.of(settings, Settings { ..settings, currency: "USD" })
+    expect facility.send(Server.books.update(in_dollars)) fails e and e.message.contains("closed")
+  })
+}
+
+test "a closed bill stays as it was through a lab's renaming and a restart" {
+  play(() => {
+    institute = Institute()
+    institute.complete_january()
+    Institute { facility, epr, .. } = institute
+    approved = facility.send(Server.reports.one(january))
+    institute.close(january)
+    details = copy facility.send(Server.labs.list())[0].details
+    _ = facility.send(Server.labs.update(epr.id, Edit.of(details, LabDetails {
+      ..details,
+      name: "Spin",
+    })))
+
+    kill()
+    start([])
+    expect epr.manager.send(Server.reports.one(january)) == Report { ..approved, stage: :closed }
+  })
+}
+
+test "if a lab adds a fill as the month is closed, exactly one of them succeeds" {
+  play(() => {
+    institute = Institute()
+    institute.complete_january()
+    Institute { facility, nmr, .. } = institute
+    closing = institute.close_call(january)
+    adding = Server.fills.add(nmr.id, FillDetails { date: january.last_day(), liters: 50 })
+    replies = simulate(only: [], () => tasks.map_index(2, i => {
+      if i == 0 { facility.post_call(closing) } else { nmr.manager.post_call(adding) }
+    }))
+
+    expect replies.count(reply => reply.status() == 200) == 1
+    after = facility.send(Server.reports.one(january))
+    expect after.taken() == (if after.stage is :closed { 400 } else { 450 })
+  })
+}
+
+test "a month is closed once, even if the server crashes or its disk fails" {
+  play(() => {
+    institute = Institute()
+    institute.complete_january()
+    closing = institute.close_call(january)
+    same_call = institute.facility.with_header("idempotency-key", "closing")
+    _ = simulate(() => same_call.post_call(closing))
+    same_call.send(closing)
+    after = institute.facility.send(Server.reports.one(january))
+    expect after.stage is :closed and after.rows[0].charge?.total() == some(3_200)
+  })
+}
