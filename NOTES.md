@@ -44,3 +44,4 @@
 - To catch slips, one fill or purchase is at most 100,000 L, and one cost at most 1,000,000,000.
 - A recovery rate is what was credited over what was taken, so a lab that took nothing has none.
 - An open month shows no charges until it has every reading, its recycling cost and its factor. Until then its rates use the latest earlier factor, or else 0.757.
+- The present month can be closed before it's over, after a warning, as before a holiday shutdown.

@@ -75,3 +75,10 @@
 .reading-form > button { margin-top: 1.65rem }
 .reading-form > :nth-child(n + 3) { grid-column: 1 / -1; contain: inline-size }
 .dial { font-family: ui-monospace, monospace; letter-spacing: 0.06em }
+
+/* The steps to closing a month */
+.steps { flex: 1 1 30rem; display: flex; flex-wrap: wrap; gap: 1rem 1.5rem; margin: 0; padding: 0; list-style: none }
+.steps li { flex: 1 1 12rem; display: flex; gap: 0.625rem; margin: 0 }
+.steps svg { flex: none; width: 1.375rem; height: 1.375rem; color: var(--warning) }
+.steps .done svg { color: var(--success) }
+.steps small { display: block }

@@ -41,7 +41,7 @@ export query read(user: User, db: State, now: Now, month: YearMonth) -> MonthCos
     purchases: db.purchases.all().under(month).keys().map(key => listed(db, month, key.1)),
     terms: saved_terms(db, month),
     working_factor: working_factor(db, month),
-    may_edit: access.runs_facility(user),
+    may_edit: access.runs_facility(user) and not db.is_closed(month),
   }
 }
 

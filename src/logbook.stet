@@ -23,6 +23,7 @@ pub data Logbook {
   month: YearMonth,
   months: List<YearMonth>,
   today: Date,
+  is_open: Bool,
   overdue: YearMonth?,
   fills: List<ListedFill>,
   meters: List<MeterMonth>,
@@ -40,6 +41,7 @@ export query read(user: User, db: State, now: Now, lab_id: Text, wanted: YearMon
     month,
     months: calendar.all_months(db, now),
     today: calendar.today(db, now),
+    is_open: not db.is_closed(month),
     overdue: overdue_month(db, lab, now),
     fills: fills.list(db, lab, month),
     meters: meter_months(db, lab, month),

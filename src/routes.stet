@@ -4,6 +4,7 @@ import server/http
 import ./account
 import ./account_mail
 import ./books
+import ./checklist
 import ./closing
 import ./costs
 import ./fills
@@ -27,6 +28,7 @@ pub fn config() -> http.Config {
 pub fn add(edit router: backend.Router) {
   account.add_routes(edit router)
   books.add_routes(edit router)
+  checklist.add_routes(edit router)
   closing.add_routes(edit router)
   costs.add_routes(edit router)
   fills.add_routes(edit router)

@@ -33,13 +33,13 @@ pub view Fills(book: Logbook) {
           match field {
             "details.date" => "{show.day(fill.details.date)}"
             "details.liters" => "{show.liters(fill.details.liters)}"
-            "actions" => <FillButtons fill={fill} on.edit={@edited_id = fill.id}/>
+            "actions" => if book.is_open { <FillButtons fill={fill} on.edit={@edited_id = fill.id}/> }
             else => "{@table.cell_text(fill, field)}"
           }
         }
       </data_table.Table>
     }
-    <NewFillForm book={book}/>
+    if book.is_open { <NewFillForm book={book}/> }
   </section>
   if book.fills.first_where(fill => fill.id == @edited_id) is some(edited) {
     <FillDialog fill={edited} on.close={@edited_id = none}/>

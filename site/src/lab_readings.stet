@@ -33,7 +33,11 @@ view MeterReading(book: Logbook, meter: MeterMonth) {
     if meter.start is some(start) {
       <div class="meter-figures">
         <dl><dt>"At the start"</dt><dd>{show.gas(start)}</dd></dl>
-        <ReadingForm book={book} meter={meter}/>
+        if book.is_open {
+          <ReadingForm book={book} meter={meter}/>
+        } else if meter.entry.dial is some(dial) {
+          <dl><dt>"At the end"</dt><dd>{show.gas(dial)}</dd></dl>
+        }
         <dl class="returned">
           <dt>"Returned"</dt>
           <dd>

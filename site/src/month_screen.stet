@@ -4,10 +4,12 @@ import time { YearMonth }
 import ../../share/months { month_name }
 import ../../share/report { Report }
 import ../../src/account
+import ../../src/checklist
 import ../../src/costs
 import ../../src/reports
 import ./bill_table { BillTable }
 import ./layout { Shell }
+import ./month_closing { Closing }
 import ./month_costs { Purchases, Terms }
 import ./month_switcher { MonthSwitcher }
 import ./parts { StageBadge, Stat }
@@ -18,6 +20,7 @@ view MonthScreen(month: YearMonth) at "/months/{month}" in Shell {
   live choices = await Server.reports.month_list()
   live shown = await Server.reports.one(month)
   live entered = await Server.costs.read(month)
+  live list = await Server.checklist.read(month)
 
   <title>{month_name(month)}</title>
   <header>
@@ -25,6 +28,7 @@ view MonthScreen(month: YearMonth) at "/months/{month}" in Shell {
     <MonthSwitcher month={month} choices={@choices} on.pick={router.push("/months/{value}")}/>
   </header>
   <Totals shown={@shown}/>
+  <Closing shown={@shown} list={@list}/>
   <section class="card stack" aria-label="Who pays what">
     <header class="row">
       <hgroup><h2>"Who pays what"</h2><p class="basis">{basis(@shown)}</p></hgroup>
