@@ -14,7 +14,9 @@ import ./tally
 export mutation close(staff: Staff, edit db: State, edit tx: Tx, seen: Seen<Report>) {
   month = seen.value.month
   calendar.check_in_books(db, tx.now, month)
-  if obstacle(db, month) is some(reason) { fail calls.invalid(reason) }
+
+  // This comes before the comparison, since it has more to tell than that something changed.
+  check_can_close(db, month)
   seen.check_unchanged(
     reports.report_for(db, tx.now, month),
     message: "The figures have just changed. Look them over, and close the month again.",
@@ -23,10 +25,13 @@ export mutation close(staff: Staff, edit db: State, edit tx: Tx, seen: Seen<Repo
 }
 
 pub fn fix_bill(edit db: State, month: YearMonth, closed: Stamp) {
-  require obstacle(db, month) is none
-
+  check_can_close(db, month)
   bill = tally.complete_bill(db, month) else panic("nothing stands in its way")
   db.closings.insert(month, Closing { bill, closed })
+}
+
+fn check_can_close(db: State, month: YearMonth) {
+  if obstacle(db, month) is some(reason) { fail calls.invalid(reason) }
 }
 
 // Returns why a month can't be closed, or none if it can.

@@ -31,6 +31,12 @@ export mutation load(staff: Staff, edit db: State, edit tx: Tx) {
   for lab in SampleLab.all { add_lab(edit db, edit tx, lab, first.through(last)) }
   for month in first.through(last) { add_costs(edit db, edit tx, month) }
   for month in first.through(month_before(last)) {
+    invariant every closed: YearMonth {
+      if db.is_closed(closed) {
+        db.follows_closed_months(closed) and db.unread_meters(closed).is_empty()
+      }
+    }
+
     closing.fix_bill(edit db, month, stamp_at_end(month, staff.id))
   }
 }

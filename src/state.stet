@@ -121,6 +121,13 @@ pub fn State.dial_at_start(self, key: ReadingKey) -> Dial? {
 
 // The lab and the id of each meter that still needs its reading for this month.
 pub fn State.unread_meters(self, month: YearMonth) -> List<(Text, Text)> {
+  // A rule and the code that keeps it both call this, so only this claim would notice a slip in it.
+  claim result.is_empty() == every key: (Text, Text) {
+    if @meters.row(key) is some(meter) and meter.is_in_use(month) {
+      @readings.row((key.0, key.1, month)) is not none
+    }
+  }
+
   unread = @meters.all().to_list().filter(((key, meter)) => {
     meter.is_in_use(month) and not @readings.has((key.0, key.1, month))
   })

@@ -33,7 +33,9 @@ pub view Fills(book: Logbook) {
           match field {
             "details.date" => "{show.day(fill.details.date)}"
             "details.liters" => "{show.liters(fill.details.liters)}"
-            "actions" => if book.is_open { <FillButtons fill={fill} on.edit={@edited_id = fill.id}/> }
+            "actions" => if book.is_open {
+              <FillButtons fill={fill} on.edit={@edited_id = fill.id}/>
+            }
             else => "{@table.cell_text(fill, field)}"
           }
         }

@@ -23,7 +23,9 @@ pub view Closing(shown: Report, list: Checklist) {
       if list.may_close and list.steps.all(step => step.is_done) { <Warnings list={list}/> }
     }
     for i, reopened in list.reopenings key i {
-      <small class="muted">"Reopened by {show.signature(reopened.signed)}: {reopened.reason}"</small>
+      <small class="muted">
+        "Reopened by {show.signature(reopened.signed)}: {reopened.reason}"
+      </small>
     }
   </section>
 }
@@ -53,7 +55,11 @@ view CloseButton(shown: Report, list: Checklist) {
   fn close() {
     total = show.money(shown.costs.total(), shown.currency)
     detail = "The labs will be charged {total} in all, and the month's entries will be locked."
-    if await dialog.confirm("Close {month_name(shown.month)}?", detail, accept: "Close and charge") {
+    if await dialog.confirm(
+      "Close {month_name(shown.month)}?",
+      detail,
+      accept: "Close and charge",
+    ) {
       await Server.closing.close(@decision.seen)
     }
   }
@@ -70,7 +76,9 @@ view ClosedNotice(month: YearMonth, closed: Signature, may_reopen: Bool) {
   <div class="row">
     <p>"Closed by {show.signature(closed)}. These charges are final."</p>
     if may_reopen {
-      <button class="end" on.click={@is_asking = true}><Icon name={icons.lock_open}/> "Reopen"</button>
+      <button class="end" on.click={@is_asking = true}>
+        <Icon name={icons.lock_open}/> "Reopen"
+      </button>
     }
   </div>
   if @is_asking {

@@ -16,7 +16,11 @@ pub view Welcome(me: Me) {
     <div class="empty">
       <Icon name={icons.hourglass}/>
       <p>
-        if me.has_books { "The facility manager hasn't given you a lab yet." } else { "The facility manager is still setting things up." }
+        if me.has_books {
+          "The facility manager hasn't given you a lab yet."
+        } else {
+          "The facility manager is still setting things up."
+        }
       </p>
     </div>
   }
@@ -24,13 +28,18 @@ pub view Welcome(me: Me) {
 
 view SampleOffer() {
   fn load() {
-    detail = "It can't be removed. For real books, start the server again with an empty data folder."
-    if await dialog.confirm("Load the sample?", detail, accept: "Load it") { await Server.sample.load() }
+    detail =
+      "It can't be removed. For real books, start the server again with an empty data folder."
+    if await dialog.confirm("Load the sample?", detail, accept: "Load it") {
+      await Server.sample.load()
+    }
   }
 
   <section class="card stack">
     <h2>"Just looking?"</h2>
-    <p class="muted">"Fill this server with a made-up year for five labs. Last month is left for you to finish and close."</p>
+    <p class="muted">
+      "Fill this server with a made-up year for five labs. Last month is left for you to finish and close."
+    </p>
     <button on.click={await load()}>"Load a sample institute"</button>
   </section>
 }
