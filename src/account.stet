@@ -24,7 +24,6 @@ pub data Me {
   labs: List<LabLink>,
   openable_lab_ids: List<Text>,
   has_books: Bool,
-  sees_bill: Bool,
 }
 
 export query me(user: User, db: State) -> Me {
@@ -35,7 +34,6 @@ export query me(user: User, db: State) -> Me {
     labs,
     openable_lab_ids: access.openable_lab_ids(db, user),
     has_books: db.books is not none,
-    sees_bill: db.books is not none and access.shares_bill(db, user),
   }
 }
 

@@ -20,6 +20,14 @@ export query one(user: User, db: State, now: Now, month: YearMonth) -> Report {
   report_for(db, now, month)
 }
 
+// The present month and the twelve before it, oldest first. It's empty if there's nothing that this
+// user may see yet.
+export query past_year(user: User, db: State, now: Now) -> List<Report> {
+  if db.books is none or not access.shares_bill(db, user) { return [] }
+  all_months = calendar.all_months(db, now)
+  all_months[max(0, all_months.size - 13)..].map(month => report_for(db, now, month))
+}
+
 pub fn report_for(db: State, now: Moment, month: YearMonth) -> Report {
   complete = if db.is_closed(month) {
     db.closings.get(month)?.bill

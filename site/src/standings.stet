@@ -1,0 +1,61 @@
+// How each lab has done over several months.
+import fields
+import locale
+import extra/data_table
+import ../../share/report { Report, Row, fraction }
+import ../../share/units { Liters, Money }
+import ./parts { RateBar }
+import ./show
+
+// This counts only the months for which the lab's readings are in, and only closed months' charges.
+pub data Standing { lab_id: Text, name: Text, taken: Liters, lost: Liters, rate: F64?, charged: Money }
+
+pub Standing is fields.Fields
+
+pub fn by_lab(year: [Report]) -> List<Standing> {
+  // A lab that has been renamed goes by its latest name.
+  var names = Map<Text, Text>()
+  for month in year {
+    for row in month.rows { names[row.lab_id] = row.lab_name }
+  }
+
+  var labs = names.map((lab_id, name) => standing_of(year, lab_id, name))
+  locale.sort_by(edit labs, lab => lab.name)
+  labs
+}
+
+fn standing_of(year: [Report], lab_id: Str, name: Str) -> Standing {
+  var taken = Liters(0), credited = Liters(0), charged = Money(0)
+  for month in year {
+    Row { recovery: some(recovery), charge, .. } = month.row_of(lab_id) else continue
+    taken += recovery.taken
+    credited += recovery.credited
+    if month.stage is :closed and charge is some(final) { charged += final.total() }
+  }
+
+  Standing { lab_id, name, taken, lost: taken - credited, rate: fraction(credited, taken), charged }
+}
+
+pub view StandingsTable(labs: List<Standing>, currency: Str, linked_ids: List<Text>) {
+  live columns = [
+    data_table.column("name", "Lab"),
+    data_table.column("taken", "Taken"),
+    data_table.column("lost", "Lost"),
+    data_table.column("rate", "Recovery"),
+    data_table.column("charged", "Charged"),
+  ]
+  live table = data_table.table(labs, lab => lab.lab_id, @columns, default_sort: "-rate", is_paged: false)
+
+  <data_table.Table table={@table} label="Labs by recovery">
+    view cell(lab, field) {
+      match field {
+        "taken" => "{show.liters(lab.taken)}"
+        "lost" => "{show.liters(lab.lost)}"
+        "rate" => <RateBar rate={lab.rate}/>
+        "charged" => "{show.money(lab.charged, currency)}"
+        "name" if linked_ids.has(lab.lab_id) => <a href="/labs/{lab.lab_id}?tab=history">{lab.name}</a>
+        else => "{lab.name}"
+      }
+    }
+  </data_table.Table>
+}

@@ -1,0 +1,81 @@
+// The first screen, with its reminders and its chart.
+import test_tabs { css, role }
+import server/scenarios
+import ./institute { Institute, february, january }
+import ./main { play }
+import ./people { invited }
+
+with scenarios
+
+// In February, which is open, NMR recovers half of 200 L, and EPR hasn't read its meter.
+fn two_months() -> Institute {
+  institute = Institute()
+  institute.complete_january()
+  institute.close(january)
+  institute.nmr.add_fill(february, 200)
+  institute.nmr.enter_reading(february, 1_285)
+  institute.epr.add_fill(february, 70)
+  institute
+}
+
+test "the chart has a point for each rate that's known, at the right height" with test_tabs {
+  play(() => {
+    tab = two_months().nmr.manager.open_tab("/")
+    expect tab.texts(css(".legend button")) == ["EPR", "NMR", "All labs"]
+    expect tab.texts(css(".month-axis > span")) == ["Jan 2027", "Feb"]
+    expect tab.count(css(".dot")) == 4
+    plot = tab.bounding_box(css(".plot"))
+    for (label, across, height) in [
+      ("EPR, January 2027: 40.0%", 0.25, 0.4),
+      ("NMR, January 2027: 93.3%", 0.25, 0.933),
+      ("NMR, February 2027: 50.0%", 0.75, 0.5),
+      ("All labs, January 2027: 80.0%", 0.25, 0.8),
+    ] {
+      dot = tab.bounding_box(role(:img, label))
+      expect (dot.x + dot.width / 2.0 - (plot.x + across * plot.width)).abs() < 1.0
+      expect (dot.y + dot.height / 2.0 - (plot.y + (1.0 - height) * plot.height)).abs() < 1.0
+    }
+
+    // Ann's own lab is picked out until she chooses another.
+    expect tab.attribute(css(".picked path"), "d") == "M25.0,6.7L75.0,50.0"
+    tab.click(css(".legend button", text: "EPR"))
+    expect tab.name_of(css(".picked .dot")) == "EPR, January 2027: 40.0%"
+  })
+}
+
+test "the totals count only months that are read, and only closed months' charges" with test_tabs {
+  play(() => {
+    institute = two_months()
+    tab = institute.facility.open_tab("/")
+    tab.resize(1_280, 1_400)
+    expect tab.texts(css(".stats > div")) == [
+      "Recovery rate 70.0% of 600.0 L taken",
+      "Recovered 420.0 L came back for reuse",
+      "Lost 180.0 L had to be replaced",
+      "Charged €4,800.00 in 1 closed month",
+    ]
+
+    institute.epr.enter_reading(february, 1_030)
+    institute.enter_costs(february, helium: 900, recycling: 100)
+    tab.reload()
+    expect tab.texts(css("tbody tr"))
+      == ["NMR 500.0 L 120.0 L 76.0% €1,600.00", "EPR 170.0 L 130.0 L 23.5% €3,200.00"]
+    expect tab.is_visible("February 2027 is ready to close.")
+  })
+}
+
+test "each person is told just what they have to do" with test_tabs {
+  play(() => {
+    Institute { facility, nmr, epr } = two_months()
+    reminders = css(".reminder span")
+    expect nmr.manager.open_tab("/").count(reminders) == 0
+    expect epr.manager.open_tab("/").texts(reminders)
+      == ["EPR still owes a meter reading for February 2027."]
+    expect facility.open_tab("/").texts(reminders)
+      == ["February 2027 has ended, and isn't complete yet."]
+
+    newcomer = invited("cy").0.open_tab("/")
+    expect newcomer.is_visible("The facility manager hasn't given you a lab yet.")
+    expect not newcomer.received_text().contains("K-NMR")
+  })
+}
