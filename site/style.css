@@ -17,10 +17,16 @@
 .whoami a { display: flex; align-items: center; gap: 0.5rem; min-width: 0; color: inherit; text-decoration: none }
 
 /* Screens */
+main.flow { display: grid; grid-template-columns: minmax(0, 1fr); gap: 1.25rem; align-content: start }
+main.flow > *, .card.stack > * { margin-block: 0 }
+.alert { max-width: none }
+.reminder { justify-content: space-between; flex-wrap: wrap }
+.stats { gap: 1.25rem }
+.stats > div { padding: 1rem 1.25rem; border: 1px solid var(--border); border-radius: 0.625rem; background: var(--card) }
 .main-and-aside { display: grid; grid-template-columns: minmax(0, 1fr); gap: 1.25rem; align-items: start }
 .main-and-aside > .stack { --gap: 1.25rem }
 @media (min-width: 72rem) { .main-and-aside { grid-template-columns: minmax(0, 1fr) 21rem } }
-.month-switcher { display: flex; gap: 0.375rem }
+.month-switcher { display: flex; gap: 0.375rem; margin-inline-start: auto }
 .month-switcher select { width: 11rem; font-weight: 550 }
 
 /* Signing in */
@@ -40,10 +46,10 @@
 /* Forms */
 .field { display: grid; gap: 0.25rem; align-content: start }
 .pair { display: grid; grid-template-columns: 1fr 1fr; gap: 1rem }
-.entry-form { display: flex; flex-flow: row wrap; gap: 0.5rem; align-items: start }
+.entry-form { display: flex; flex-flow: row wrap; gap: 0.5rem; align-items: start; max-width: none }
 .entry-form > .field { flex: 3 1 9rem }
 .entry-form > .field:has([inputmode]) { flex: 1 1 6rem }
-.entry-form > button { margin-top: 1.65rem }
+.entry-form > button { margin-top: 1.6rem }
 .entry-form > :not(.field, button) { flex-basis: 100% }
 .short-form { max-width: 30rem }
 
@@ -72,7 +78,7 @@
 .meter-figures dd { margin: 0; font-size: 1.0625rem; font-variant-numeric: tabular-nums }
 .meter-figures .returned dd { font-weight: 650; color: var(--primary-text) }
 .reading-form { display: grid; grid-template-columns: 11rem auto; gap: 0.5rem; align-items: start }
-.reading-form > button { margin-top: 1.65rem }
+.reading-form > button { margin-top: 1.6rem }
 .reading-form > :nth-child(n + 3) { grid-column: 1 / -1; contain: inline-size }
 .dial { font-family: ui-monospace, monospace; letter-spacing: 0.06em }
 

@@ -83,3 +83,12 @@ test "a fill is added once, whatever the network does, and outlasts a restart" w
     expect nmr.logbook(march).fills.size == 1
   })
 }
+
+test "a busy month's fills are all listed" with test_tabs {
+  play(() => {
+    Institute { nmr, .. } = Institute()
+    for _ in 0..110 { nmr.add_fill(march, 2) }
+    tab = nmr.manager.open_tab("/labs/{nmr.id}")
+    expect tab.count(css("tbody tr")) == 110 and tab.texts(css(".sum")) == ["220.0 L"]
+  })
+}

@@ -3,7 +3,7 @@ import fields
 import extra/data_table
 import ../../share/report { Report, Row }
 import ../../share/units { Liters, Money }
-import ./parts { RateBar }
+import ./parts { RateBar, one_page }
 import ./show
 
 // A Row with a field for each column, so that the table can sort by it.
@@ -63,8 +63,14 @@ pub view BillTable(shown: Report, linked_ids: List<Text>) {
     data_table.column("recycling", "Recycling"),
     data_table.column("total", "Total"),
   ]
-  live table =
-    data_table.table(shown.rows.map(lab_figures), lab => lab.lab_id, @columns, is_paged: false)
+  var query = one_page
+  live table = data_table.table(
+    shown.rows.map(lab_figures),
+    lab => lab.lab_id,
+    @columns,
+    @query,
+    on.query: @query = value,
+  )
 
   <data_table.Table
     table={@table}
@@ -74,7 +80,7 @@ pub view BillTable(shown: Report, linked_ids: List<Text>) {
   >
     view body() {
       <tbody>
-        for index, row in @table.positions.filter_map(at => @table.row_at(at)) key row.id {
+        for index, row in @table.page key row.id {
           <data_table.TableRow table={@table} index={index} row={row}>
             view cell(lab, field) {
               if field == "name" and linked_ids.has(lab.lab_id) {

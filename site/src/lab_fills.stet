@@ -6,7 +6,7 @@ import widgets/toasts
 import ../../share/months { month_name }
 import ../../src/fills { FillDetails, ListedFill }
 import ../../src/logbook { Logbook }
-import ./parts { DeleteButton, EditButton, Field, FormButtons, FormDialog }
+import ./parts { DeleteButton, EditButton, Field, FormButtons, FormDialog, one_page }
 import ./show
 
 pub view Fills(book: Logbook) {
@@ -17,7 +17,9 @@ pub view Fills(book: Logbook) {
     data_table.column("entered_by", "Entered by", cell_class: "wrap"),
     data_table.actions_column("Actions", width: 96),
   ]
-  live table = data_table.table(book.fills, fill => fill.id, @columns, is_paged: false)
+  var query = one_page
+  live table =
+    data_table.table(book.fills, fill => fill.id, @columns, @query, on.query: @query = value)
   var edited_id: Text? = none
 
   <section class="card stack" aria-label="Liquid taken">

@@ -6,7 +6,7 @@ import extra/data_table
 import ../../share/months { month_name }
 import ../../src/logbook { Logbook }
 import ../../src/meters { ListedMeter }
-import ./parts { DeleteButton, EditButton, Field, FormButtons, FormDialog, MonthOptions }
+import ./parts { DeleteButton, EditButton, Field, FormButtons, FormDialog, MonthOptions, one_page }
 import ./show
 
 pub view Meters(book: Logbook) {
@@ -18,7 +18,9 @@ pub view Meters(book: Logbook) {
     data_table.column("details.start", "Starting reading"),
     data_table.actions_column("Actions", width: 96),
   ]
-  live table = data_table.table(@listed, meter => meter.id, @columns, is_paged: false)
+  var query = one_page
+  live table =
+    data_table.table(@listed, meter => meter.id, @columns, @query, on.query: @query = value)
   var is_adding = false
   var edited_id: Text? = none
 

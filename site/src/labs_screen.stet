@@ -5,7 +5,7 @@ import extra/data_table
 import ../../src/labs { ListedLab }
 import ./lab_form { LabDialog }
 import ./layout { Shell }
-import ./parts { DeleteButton, EditButton }
+import ./parts { DeleteButton, EditButton, one_page }
 
 view LabsScreen() at "/labs" in Shell {
   live all_labs = await Server.labs.list()
@@ -16,7 +16,9 @@ view LabsScreen() at "/labs" in Shell {
     data_table.column("meter_count", "Meters in use"),
     data_table.actions_column("Actions", width: 96),
   ]
-  live table = data_table.table(@all_labs, lab => lab.id, @columns, is_paged: false)
+  var query = one_page
+  live table =
+    data_table.table(@all_labs, lab => lab.id, @columns, @query, on.query: @query = value)
   var is_adding = false
   var edited_id: Text? = none
 

@@ -21,21 +21,30 @@ view Overview(me: Me, year: List<Report>) {
   live labs = standings.by_lab(year)
 
   first = year.first() else return
+
   <header>
     <hgroup><h1>"Helium recovery"</h1><p>"All labs, since {month_name(first.month)}"</p></hgroup>
-    if me.labs is [only] { <a class="button primary" href="/labs/{only.id}">"Log a fill"</a> }
+    if me.labs is [only] {
+      <a class="button primary" href="/labs/{only.id}">"Log a fill"</a>
+    }
   </header>
   <Reminders me={me} year={year}/>
   <YearTotals labs={@labs} year={year} currency={first.currency}/>
   <section class="card stack" aria-label="Recovery rate">
     <hgroup>
       <h2>"Recovery rate"</h2>
-      <p>"The share of each lab's liquid that came back as gas. Choose a lab to pick out its line."</p>
+      <p>
+        "The share of each lab's liquid that came back as gas. Choose a lab to pick out its line."
+      </p>
     </hgroup>
     if @labs.all(lab => lab.rate is none) {
       <p class="empty">"The chart begins once a lab has entered a month's fills and readings."</p>
     } else {
-      <RecoveryChart year={year} labs={@labs.map(lab => LabLink { id: lab.lab_id, name: lab.name })} first_pick={me.labs.first()?.id}/>
+      <RecoveryChart
+        year={year}
+        labs={@labs.map(lab => LabLink { id: lab.lab_id, name: lab.name })}
+        first_pick={me.labs.first()?.id}
+      />
       <StandingsTable labs={@labs} currency={first.currency} linked_ids={me.openable_lab_ids}/>
     }
   </section>
@@ -51,8 +60,13 @@ view Reminders(me: Me, year: List<Report>) {
       <a href="/labs/{lab.id}?month={late.month}">"Enter the reading"</a>
     </p>
   }
-  if me.role is :facility_manager and year.first_where(month => month.stage is :waiting | :ready) is some(due) {
-    state = if due.stage is :ready { "is ready to close" } else { "has ended, and isn't complete yet" }
+  if me.role is :facility_manager
+      and year.first_where(month => month.stage is :waiting | :ready) is some(due) {
+    state = if due.stage is :ready {
+      "is ready to close"
+    } else {
+      "has ended, and isn't complete yet"
+    }
     <p class="alert primary reminder">
       <span>"{month_name(due.month)} {state}."</span>
       <a href="/months/{due.month}">"Go to the month"</a>
@@ -66,9 +80,17 @@ view YearTotals(labs: List<Standing>, year: List<Report>, currency: Str) {
   live closed_count = year.count(month => month.stage is :closed)
 
   <dl class="stats">
-    <Stat label="Recovery rate" figure={show.percent(fraction(@taken - @lost, @taken))} note="of {show.liters(@taken)} taken"/>
+    <Stat
+      label="Recovery rate"
+      figure={show.percent(fraction(@taken - @lost, @taken))}
+      note="of {show.liters(@taken)} taken"
+    />
     <Stat label="Recovered" figure={show.liters(@taken - @lost)} note="came back for reuse"/>
     <Stat label="Lost" figure={show.liters(@lost)} note="had to be replaced"/>
-    <Stat label="Charged" figure={show.money(labs.sum(lab => lab.charged), currency)} note="in {@closed_count.with_noun("closed month", "closed months")}"/>
+    <Stat
+      label="Charged"
+      figure={show.money(labs.sum(lab => lab.charged), currency)}
+      note="in {@closed_count.with_noun("closed month", "closed months")}"
+    />
   </dl>
 }

@@ -1,10 +1,14 @@
 // Small views that several screens use.
 import icons { Icon }
 import time { YearMonth }
+import extra/data_table
 import widgets/dialog
 import ../../share/months { month_name }
 import ../../share/report { Stage }
 import ./show
+
+// A table that starts from this has all its rows on one page.
+pub const one_page = data_table.Query { page_size: 1_000_000 }
 
 // An input and its label. If what's typed is refused, Stet puts the reason after the label, inside
 // the div.

@@ -6,8 +6,8 @@ import ../../share/report { Report }
 import ../../src/account { LabLink }
 import ./show
 
-// `rates` has an item for each month, and the line has a gap wherever that's none. `color` picks one
-// of the style sheet's, where 0 is the dashed line for all the labs together.
+// `rates` has an item for each month, and the line has a gap wherever that's none. `color` picks
+// one of the style sheet's, where 0 is the dashed line for all the labs together.
 data Series { key id: Text, name: Text, color: Int, rates: List<F64?> }
 
 const color_count = 10
@@ -28,12 +28,14 @@ fn through_last_rate(year: [Report]) -> List<Report> {
   year[..last + 1]
 }
 
-// One line can be picked out, which fades the rest. `first_pick` is the id of the one to begin with.
+// One line can be picked out, which fades the rest. `first_pick` is the id of the one to begin
+// with.
 pub view RecoveryChart(year: List<Report>, labs: List<LabLink>, first_pick: Text? = none) {
   var picked_id: Text? = first_pick
   live charted = through_last_rate(year)
   live shown_months = @charted.map(month => month.month)
-  live lines = List.filled_by(labs.size, i => lab_series(@charted, labs[i], i)) + [overall_series(@charted)]
+  live lines =
+    List.filled_by(labs.size, i => lab_series(@charted, labs[i], i)) + [overall_series(@charted)]
   live has_pick = @lines.any(line => line.id == @picked_id)
 
   <figure class="chart" class.has-pick={@has_pick}>
@@ -41,7 +43,9 @@ pub view RecoveryChart(year: List<Report>, labs: List<LabLink>, first_pick: Text
       for percent in [0, 25, 50, 75, 100] {
         <div class="gridline" style.bottom="{percent}%"><span>"{percent}%"</span></div>
       }
-      for line in @lines { <Line line={line} shown_months={@shown_months} is_picked={line.id == @picked_id}/> }
+      for line in @lines {
+        <Line line={line} shown_months={@shown_months} is_picked={line.id == @picked_id}/>
+      }
     </div>
     <MonthAxis shown_months={@shown_months}/>
     <figcaption class="legend">
@@ -66,7 +70,14 @@ view Line(line: Series, shown_months: List<YearMonth>, is_picked: Bool) {
     for i, month in shown_months key i {
       some(some(rate)) = line.rates.get(i) else continue
       label = "{line.name}, {month_name(month)}: {show.percent(rate)}"
-      <span class="dot" role="img" aria-label={label} data-tip={label} style.left="{across(i, line.rates.size)}%" style.top="{down(rate)}%"></span>
+      <span
+        class="dot"
+        role="img"
+        aria-label={label}
+        data-tip={label}
+        style.left="{across(i, line.rates.size)}%"
+        style.top="{down(rate)}%"
+      ></span>
     }
   </div>
 }

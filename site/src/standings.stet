@@ -4,11 +4,18 @@ import locale
 import extra/data_table
 import ../../share/report { Report, Row, fraction }
 import ../../share/units { Liters, Money }
-import ./parts { RateBar }
+import ./parts { RateBar, one_page }
 import ./show
 
 // This counts only the months for which the lab's readings are in, and only closed months' charges.
-pub data Standing { lab_id: Text, name: Text, taken: Liters, lost: Liters, rate: F64?, charged: Money }
+pub data Standing {
+  lab_id: Text,
+  name: Text,
+  taken: Liters,
+  lost: Liters,
+  rate: F64?,
+  charged: Money,
+}
 
 pub Standing is fields.Fields
 
@@ -44,7 +51,15 @@ pub view StandingsTable(labs: List<Standing>, currency: Str, linked_ids: List<Te
     data_table.column("rate", "Recovery"),
     data_table.column("charged", "Charged"),
   ]
-  live table = data_table.table(labs, lab => lab.lab_id, @columns, default_sort: "-rate", is_paged: false)
+  var query = one_page
+  live table = data_table.table(
+    labs,
+    lab => lab.lab_id,
+    @columns,
+    @query,
+    default_sort: "-rate",
+    on.query: @query = value,
+  )
 
   <data_table.Table table={@table} label="Labs by recovery">
     view cell(lab, field) {
@@ -53,7 +68,9 @@ pub view StandingsTable(labs: List<Standing>, currency: Str, linked_ids: List<Te
         "lost" => "{show.liters(lab.lost)}"
         "rate" => <RateBar rate={lab.rate}/>
         "charged" => "{show.money(lab.charged, currency)}"
-        "name" if linked_ids.has(lab.lab_id) => <a href="/labs/{lab.lab_id}?tab=history">{lab.name}</a>
+        "name" if linked_ids.has(lab.lab_id) => <a href="/labs/{lab.lab_id}?tab=history">
+          {lab.name}
+        </a>
         else => "{lab.name}"
       }
     }
