@@ -65,10 +65,11 @@ main.flow > *, .card.stack > * { margin-block: 0 }
 
 /* Figures, each with its name on the left */
 .ledger { display: grid; gap: 0.625rem; margin: 0 }
-.ledger > div { display: flex; justify-content: space-between; gap: 1rem }
-.ledger dt { color: inherit; font-weight: inherit }
-.ledger small { display: block; color: var(--muted-foreground); font-weight: 400 }
-.ledger dd { margin: 0; white-space: nowrap; font-variant-numeric: tabular-nums }
+.ledger > div { display: grid; grid-template-columns: 1fr auto; gap: 0 1rem }
+.ledger dt { color: inherit; font: inherit }
+.ledger dd { margin: 0; font-variant-numeric: tabular-nums }
+.ledger .working { grid-column: 1 / -1; color: var(--muted-foreground); font-size: 0.8125rem }
+.ledger .total { padding-block: 0.5rem; border-top: 1px solid var(--border); font-weight: 650; font-size: 1rem }
 
 /* Meter readings */
 .meter { display: grid; gap: 0.75rem; padding-top: 1rem; border-top: 1px solid var(--border) }
@@ -88,3 +89,5 @@ main.flow > *, .card.stack > * { margin-block: 0 }
 .steps svg { flex: none; width: 1.375rem; height: 1.375rem; color: var(--warning) }
 .steps .done svg { color: var(--success) }
 .steps small { display: block }
+
+@media print { .screen-only, .entry-form, .month-switcher, [role=tablist] { display: none } }

@@ -7,6 +7,7 @@ import ../../src/logbook { Logbook }
 import ./lab_fills { Fills }
 import ./lab_meters { Meters }
 import ./lab_readings { Readings }
+import ./lab_statement { Statement }
 import ./layout { Shell }
 import ./month_switcher { MonthSwitcher }
 
@@ -64,5 +65,6 @@ view MonthEntries(book: Logbook) {
       <Fills book={book}/>
       <Readings book={book}/>
     </div>
+    <Statement month={book.report} lab_id={book.lab_id}/>
   </div>
 }

@@ -2,8 +2,8 @@
 import calls
 import editing { Draft }
 import widgets/toasts
-import ../../src/costs { ListedPurchase, MonthCosts }
-import ./parts { DeleteButton, Field }
+import ../../src/costs { ListedPurchase, MonthCosts, TermsEntry }
+import ./parts { DeleteButton, Entry, Field }
 import ./show
 
 pub view Purchases(entered: MonthCosts) {
@@ -73,19 +73,9 @@ pub view Terms(entered: MonthCosts) {
       <TermsForm entered={entered}/>
     } else {
       <dl class="ledger">
-        <div>
-          <dt>"Cost"</dt>
-          <dd>
-            {
-              entered.terms.recycling_cost.map(cost => show.money(cost, entered.currency))
-                else "Not yet entered"
-            }
-          </dd>
-        </div>
-        <div>
-          <dt>"Conversion factor"</dt>
-          <dd>{entered.terms.factor.map(factor => show.factor(factor)) else "Not yet entered"}</dd>
-        </div>
+        TermsEntry { recycling_cost, factor } = entered.terms
+        <Entry label="Cost" figure={show.money(recycling_cost, entered.currency)}/>
+        <Entry label="Conversion factor" figure={show.factor(factor)}/>
       </dl>
     }
   </section>

@@ -88,3 +88,12 @@ pub view RateBar(rate: F64?) {
     <span class="rate-figure">{show.percent(rate)}</span>
   </span>
 }
+
+// One of the figures in a `<dl class="ledger">`. `working` says how it comes about.
+pub view Entry(label: Str, figure: Str, working: Str = "", ...div) {
+  <div ...>
+    <dt>{label}</dt>
+    <dd>{figure}</dd>
+    if not working.is_empty() { <dd class="working">{working}</dd> }
+  </div>
+}

@@ -16,7 +16,10 @@ pub fn liters(amount: Liters?) -> Text {
 
 pub fn gas(amount: CubicMeters) -> Text { "{locale.number(amount, decimals: 2)} m³" }
 
-pub fn factor(amount: Factor) -> Text { "{locale.number(amount, max_decimals: 4)} m³/L" }
+pub fn factor(amount: Factor?) -> Text {
+  known = amount else return unknown
+  "{locale.number(known, max_decimals: 4)} m³/L"
+}
 
 pub fn money(amount: Money?, currency: Str) -> Text {
   locale.money(amount else return unknown, currency, decimals: 2)

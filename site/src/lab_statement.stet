@@ -1,0 +1,114 @@
+// A lab's charge for one month, with each step that leads to it.
+import ../../share/bill { Charge, Recovery }
+import ../../share/months { month_name }
+import ../../share/report { Report }
+import ../../share/units { Liters, Money }
+import ./parts { Entry, StageBadge }
+import ./show
+
+pub view Statement(month: Report, lab_id: Str) {
+  live row = month.row_of(lab_id)
+
+  <section class="card stack statement" aria-label="Statement">
+    <header class="row">
+      <hgroup>
+        <h2>"Statement"</h2>
+        <p>
+          {month_name(month.month)}
+          if @row?.account_code is some(code) and not code.is_blank() { " · {code}" }
+        </p>
+      </hgroup>
+      <span class="end"><StageBadge stage={month.stage}/></span>
+    </header>
+    <Gauge rate={@row?.rate()}/>
+    if @row?.recovery is some(recovery) {
+      <Balance month={month} recovery={recovery}/>
+      if @row?.charge is some(charge) {
+        <Charges month={month} recovery={recovery} charge={charge}/>
+      } else {
+        <p class="muted">
+          "The charge appears once every lab's readings and the month's costs are in."
+        </p>
+      }
+    } else if @row is none {
+      <p class="muted">"This lab has no part in this month's bill."</p>
+    } else {
+      <p class="muted">"Enter this month's readings to see how much came back."</p>
+    }
+    <a class="screen-only" href="/months/{month.month}">"See the whole bill"</a>
+  </section>
+}
+
+// Half a ring, in which the part that was recovered is drawn over the part that was lost.
+view Gauge(rate: F64?) {
+  <div class="gauge" class.unknown={rate is none}>
+    <svg viewBox="0 0 100 52" aria-hidden="true">
+      <path class="lost" d="M6,51A44,44 0 0 1 94,51"/>
+      <path
+        class="recovered"
+        d="M6,51A44,44 0 0 1 94,51"
+        pathLength="100"
+        stroke-dasharray="{(100.0 * (rate else 0.0)).to_fixed(1)} 100"
+      />
+    </svg>
+    <p><strong>{show.percent(rate)}</strong><small class="muted">"recovered"</small></p>
+  </div>
+}
+
+view Balance(month: Report, recovery: Recovery) {
+  <dl class="ledger">
+    <Entry label="Taken" figure={show.liters(recovery.taken)}/>
+    <Entry
+      label="Returned"
+      working="{show.gas(recovery.gas)} ÷ {show.factor(month.factor)}"
+      figure={show.liters(recovery.returned)}
+    />
+    if recovery.excess() > 0 {
+      <Entry
+        label="Credited"
+        working="No more than was taken"
+        figure={show.liters(recovery.credited)}
+      />
+    }
+    <Entry class="total" label="Lost" figure={show.liters(recovery.lost())}/>
+  </dl>
+}
+
+view Charges(month: Report, recovery: Recovery, charge: Charge) {
+  live by_use = "{show.liters(recovery.taken)} of {show.liters(month.taken())} taken"
+  live by_loss = "{show.liters(recovery.lost())} of {show.liters(month.lost())} lost"
+
+  currency = month.currency
+
+  <dl class="ledger">
+    <Entry
+      label="New helium"
+      working="{show.money(month.costs.helium, currency)} × {if month.lost() == some(0) { @by_use } else { @by_loss }}"
+      figure={show.money(charge.helium, currency)}
+    />
+    <Entry
+      label="Recycling"
+      working="{show.money(month.costs.recycling, currency)} × {@by_use}"
+      figure={show.money(charge.recycling, currency)}
+    />
+    <Entry
+      class="total"
+      label={if month.stage is :closed { "Charge" } else { "Charge so far" }}
+      figure={show.money(charge.total(), currency)}
+    />
+  </dl>
+  <Saving month={month} taken={recovery.taken} paid={charge.helium}/>
+}
+
+// Compares what the lab pays for new helium with what it would if that were shared by use.
+view Saving(month: Report, taken: Liters, paid: Money) {
+  by_use = month.costs.helium.mul_div_decimal(taken, month.taken(), :half_up) else return
+  difference = show.money((by_use - paid).abs(), month.currency)
+
+  // A difference of one cent can come from rounding alone.
+  if by_use - paid > 0.01 {
+    <p class="alert success saving">"That's {difference} less than if labs paid by use alone."</p>
+  } else if paid - by_use > 0.01 {
+    <p class="alert saving">"That's {difference} more than if labs paid by use alone."</p>
+  }
+}
