@@ -8,6 +8,7 @@ import ./checklist
 import ./closing
 import ./costs
 import ./fills
+import ./history
 import ./labs
 import ./logbook
 import ./meters
@@ -33,6 +34,7 @@ pub fn add(edit router: backend.Router) {
   closing.add_routes(edit router)
   costs.add_routes(edit router)
   fills.add_routes(edit router)
+  history.add_routes(edit router)
   labs.add_routes(edit router)
   logbook.add_routes(edit router)
   meters.add_routes(edit router)

@@ -7,6 +7,7 @@ import ./account_screen
 import ./lab_screen
 import ./labs_screen
 import ./month_screen
+import ./months_screen
 import ./overview_screen
 import ./people_screen
 import ./reset_screens

@@ -3,16 +3,22 @@ import router
 import time { YearMonth }
 import widgets/tabs
 import ../../share/months { month_name }
+import ../../src/account { LabLink }
+import ../../src/history
 import ../../src/logbook { Logbook }
+import ../../src/reports
+import ./history_table { HistoryTable }
 import ./lab_fills { Fills }
 import ./lab_meters { Meters }
 import ./lab_readings { Readings }
 import ./lab_statement { Statement }
 import ./layout { Shell }
 import ./month_switcher { MonthSwitcher }
+import ./recovery_chart { RecoveryChart }
 
 table LabTab | label: Str {
   logbook    | "Logbook"
+  history    | "History"
   meters     | "Meters"
 }
 
@@ -46,6 +52,7 @@ view LabScreen(
   <tabs.Panel id="lab" class="stack">
     match @tab {
       :logbook => <MonthEntries book={@book} key="{@book.month}"/>
+      :history => <History lab={LabLink { id, name: @book.lab_name }}/>
       :meters => <Meters book={@book}/>
     }
   </tabs.Panel>
@@ -67,4 +74,17 @@ view MonthEntries(book: Logbook) {
     </div>
     <Statement month={book.report} lab_id={book.lab_id}/>
   </div>
+}
+
+view History(lab: LabLink) {
+  live past_year = Server.reports.past_year()
+  live summaries = Server.history.of_lab(lab.id)
+
+  if @past_year is some(year) and year.any(month => month.row_of(lab.id)?.rate() is not none) {
+    <section class="card stack" aria-label="Recovery rate">
+      <h2>"Recovery rate over the past year"</h2>
+      <RecoveryChart year={year} labs={[lab]}/>
+    </section>
+  }
+  <HistoryTable summaries={@summaries} lab_id={lab.id}/>
 }

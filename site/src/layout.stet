@@ -65,6 +65,11 @@ view Navigation(me: account.Me) {
         <Icon name={icons.magnet}/>{lab.name}
       </a>
     }
+    if me.has_books and (me.role is :facility_manager or not me.labs.is_empty()) {
+      <a href="/months" aria-current={current(["months"])}>
+        <Icon name={icons.receipt_text}/>"Bills"
+      </a>
+    }
     if me.role is :facility_manager {
       <a href="/labs" aria-current={current(["labs"])}><Icon name={icons.flask_conical}/>"Labs"</a>
       <a href="/people" aria-current={current(["people"])}><Icon name={icons.users}/>"People"</a>
