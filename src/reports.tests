@@ -1,4 +1,3 @@
-import calls { Edit }
 import test_tabs { css }
 import server/scenarios
 import ./institute { Institute, Team, february, january }
@@ -76,5 +75,23 @@ test "when a meter is replaced both count, and later only the new one is asked f
       == [some(100)]
     epr.add_fill(february, 30)
     expect facility.send(Server.reports.one(february)).lost() == some(30)
+  })
+}
+
+test "only a closed month can be downloaded" with test_tabs {
+  play(() => {
+    institute = Institute()
+    institute.complete_january()
+    tab = institute.facility.open_tab("/months/2027-01")
+    expect not tab.is_visible("Download CSV")
+    institute.close(january)
+    tab.reload()
+    tab.click("Download CSV")
+    file = copy tab.downloads()[0]
+    expect file.name == "helium-2027-01.csv"
+    expect file.text().replace(`"`, "").lines()[1..] == [
+      "2027-01,EPR,K-EPR,100.0,30.00,40.0,60.0,3000.00,200.00,3200.00,EUR",
+      "2027-01,NMR,K-NMR,300.0,210.00,280.0,20.0,1000.00,600.00,1600.00,EUR",
+    ]
   })
 }

@@ -1,4 +1,5 @@
 // One month: its costs, and how they're shared.
+import icons { Icon }
 import router
 import time { YearMonth }
 import ../../share/months { month_name }
@@ -7,6 +8,7 @@ import ../../src/account
 import ../../src/checklist
 import ../../src/costs
 import ../../src/reports
+import ./bill_sheet { DownloadButton }
 import ./bill_table { BillTable }
 import ./layout { Shell }
 import ./month_closing { Closing }
@@ -32,6 +34,13 @@ view MonthScreen(month: YearMonth) at "/months/{month}" in Shell {
   <section class="card stack" aria-label="Who pays what">
     <header class="row">
       <hgroup><h2>"Who pays what"</h2><p class="basis">{basis(@shown)}</p></hgroup>
+      // Only final charges can be sent on, so that nobody is billed from an estimate.
+      if @shown.stage is :closed {
+        <div class="row end screen-only">
+          <DownloadButton shown={@shown}/>
+          <button on.click={Window.print()}><Icon name={icons.printer}/> "Print"</button>
+        </div>
+      }
     </header>
     <BillTable shown={@shown} linked_ids={@me.openable_lab_ids}/>
   </section>
