@@ -1,42 +1,175 @@
+import calls { Edit, Seen }
 import server/access_test { Customer }
-import server/scenarios { anonymous }
+import server/request_search
+import server/scenarios { TestClient, anonymous }
 import server/two_worlds
 import ./account { signed_in }
+import ./costs { PurchaseDetails, TermsEntry }
+import ./fills { FillDetails }
+import ./institute { Institute, Team, add_team, january, start_books }
+import ./labs { LabDetails }
 import ./main { play }
 import ./people { invited }
+import ./reports
+import ./checklist
+import ./logbook
+import ./closing
+
+with scenarios
 
 // This fails if a lab manager can see or change what's another lab's, or use what's only for
 // facility managers. It finds each export by itself.
-test "each route keeps users apart" with scenarios {
-  set_time_limit(5m)
-  access_test.run(play, set_up_users, [:shared("/_calls/reset/*")])
+test "each route keeps labs apart" {
+  set_time_limit(10m)
+  access_test.run(play_with_books, set_up_lab, [
+    :shared("/_calls/reset/*"),
+    // Every lab sees the whole bill.
+    :shared("/_calls/reports/*"),
+    :shared("/_calls/checklist/read"),
+    :shared("/_calls/costs/read"),
+    :shared("/_calls/history/of_institute"),
+    // A lab's own charge depends on what the others took and lost.
+    :shared_reply("/_calls/history/of_lab"),
+  ])
 }
 
-// The test above lets a `:shared` route send anything. This one plays a scene twice, changing only
-// a secret, and fails if any route then sends an outsider something different.
-test "only staff can tell what a member's email address is" with scenarios {
+test "no request breaks a rule, or makes the server panic" (seed: request_search.Seed) {
+  set_time_limit(5m)
+  request_search.run(play_with_books, seed, set_up_lab)
+}
+
+// The first test lets a shared route send anything. These play a scene twice, changing only a
+// secret, and fail if any route then sends an outsider something different.
+test "another lab learns a lab's total, and nothing else about its fills" {
   set_time_limit(5m)
   two_worlds.run(play, worlds => {
-    (admin, (bo, _)) = (signed_in("admin"), invited("bo"))
+    Institute { nmr, epr, .. } = Institute()
+    one = FillDetails { date: january.first_day(), liters: 80, note: "Routine" }
+    another = FillDetails { date: january.last_day(), liters: 80, note: "After the quench" }
     _ = worlds.secretly_either(
-      owner: admin,
-      outsiders: [bo, anonymous()],
-      () => admin.post_call(Server.people.invite("Ann", "ann@example.com", :lab_manager)),
-      () => admin.post_call(Server.people.invite("Ann", "amy@example.com", :lab_manager)),
+      owner: nmr.manager,
+      outsiders: [epr.manager, anonymous()],
+      () => nmr.manager.post_call(Server.fills.add(nmr.id, one)),
+      () => nmr.manager.post_call(Server.fills.add(nmr.id, another)),
     )
+    for person in [nmr.manager, epr.manager] { read_january(person, [nmr, epr]) }
   })
 }
 
-// This is called for each of two users, on one server.
-fn set_up_users(name: Str) -> Customer {
-  ((user, _), (signed_out, _), admin) = (invited(name), invited("old-{name}"), signed_in("admin"))
+test "someone with no lab learns nothing about the helium" {
+  set_time_limit(5m)
+  two_worlds.run(play, worlds => {
+    Institute { nmr, .. } = Institute()
+    (newcomer, _) = invited("cy")
+    adding = Server.fills.add(nmr.id, FillDetails { date: january.first_day(), liters: 80 })
+    _ = worlds.secretly(owner: nmr.manager, outsiders: [newcomer, anonymous()], () => {
+      nmr.enter_reading(january, 1_030)
+      nmr.manager.post_call(adding)
+    })
+
+    for person in [nmr.manager, newcomer] { read_january(person, [nmr]) }
+  })
+}
+
+test "only a facility manager can tell what someone's email address is" {
+  set_time_limit(5m)
+  two_worlds.run(play, worlds => {
+    Institute { facility, nmr, epr } = Institute()
+    _ = worlds.secretly_either(
+      owner: facility,
+      outsiders: [epr.manager, anonymous()],
+      () => facility.post_call(Server.people.invite("Cy", "cy@example.com", :lab_manager, epr.id)),
+      () => facility.post_call(Server.people.invite("Cy", "di@example.com", :lab_manager, epr.id)),
+    )
+    read_january(epr.manager, [nmr, epr])
+  })
+}
+
+test "someone who is taken off a lab can no longer read it or add to it" {
+  play(() => {
+    Institute { facility, epr, .. } = Institute()
+    details = copy facility.send(Server.labs.list())[0].details
+    _ = facility.send(Server.labs.update(epr.id, Edit.of(details, LabDetails {
+      ..details,
+      manager_ids: [],
+    })))
+
+    expect epr.logbook(january) fails e and e.message == "That isn't one of your labs."
+    expect epr.add_fill(january, 5) fails e and e.message == "That isn't one of your labs."
+    expect epr.manager.send(Server.reports.one(january)) fails e and e.kind is :forbidden
+  })
+}
+
+// two_worlds can't make up a month, so the scenes send the queries that take one.
+fn read_january(person: TestClient, teams: [Team]) {
+  _ = person.post_call(Server.reports.one(january))
+  _ = person.post_call(Server.checklist.read(january))
+  _ = person.post_call(Server.costs.read(january))
+  for team in teams { _ = person.post_call(Server.logbook.read(team.id, january)) }
+}
+
+fn play_with_books(scene: fn()) {
+  play(() => {
+    facility = signed_in("admin")
+    start_books(facility)
+    close_and_reopen_january(facility)
+    scene()
+  })
+}
+
+// This is called for each of two labs, on one server.
+fn set_up_lab(name: Str) -> Customer {
+  facility = signed_in("admin")
+  team = add_team(facility, "Lab {name}", name)
+  team.enter_reading(january, 1_030)
+  team.manager.send(Server.fills.add(team.id, FillDetails {
+    date: january.first_day(),
+    liters: 80,
+    note: "For {name}",
+  }))
+
+  correct_fills(team)
+  facility.send(Server.costs.add_purchase(january, PurchaseDetails {
+    supplier: "Boreal",
+    liters: 50,
+    cost: 900,
+  }))
+
+  read_january(team.manager, [team])
+
+  (signed_out, _) = invited("old-{name}")
   expect signed_out.post("/_calls/sign_out", "").status() == 204
   (leaver, leaver_id) = invited("left-{name}", :facility_manager)
   Customer {
-    people: [user],
-    staff: [copy admin],
-    staff_only: ["/_calls/people/*", "/_calls/labs/*", "/_calls/books/*"],
+    people: [team.manager],
+    staff: [copy facility],
+    staff_only: [
+      "/_calls/books/*", "/_calls/closing/*", "/_calls/labs/*", "/_calls/people/*",
+      "/_calls/sample/*", "/_calls/costs/add_purchase", "/_calls/costs/delete_purchase",
+      "/_calls/costs/set_terms", "/_calls/meters/add", "/_calls/meters/update",
+      "/_calls/meters/delete",
+    ],
     refused: [(signed_out, "/_calls/account/me")],
-    leavers: [(leaver, admin.new_call(Server.people.set_disabled(leaver_id, true)))],
+    leavers: [(leaver, facility.new_call(Server.people.set_disabled(leaver_id, true)))],
   }
+}
+
+fn correct_fills(team: Team) {
+  fill = copy team.logbook(january).fills[0]
+  change = Edit.of(fill.details, FillDetails { ..fill.details, liters: 90 })
+  _ = team.manager.send(Server.fills.update(team.id, january, fill.id, change))
+  team.add_fill(january, 5)
+  team.manager.send(Server.fills.delete(Seen.of(team.logbook(january).fills[1])))
+}
+
+fn close_and_reopen_january(facility: TestClient) {
+  terms = Edit.of(facility.send(Server.costs.read(january)).terms, TermsEntry {
+    recycling_cost: 0,
+    factor: 0.75,
+  })
+
+  _ = facility.send(Server.costs.set_terms(january, terms))
+  facility.send(Server.closing.close(Seen.of(facility.send(Server.reports.one(january)))))
+  closed = facility.send(Server.checklist.read(january)).closed else panic("it was just closed")
+  facility.send(Server.closing.reopen(january, Seen.of(closed), "A typo"))
 }

@@ -1,13 +1,11 @@
 // One lab's entries for one month.
 import time { Date, YearMonth }
 import server/backend { Now, User }
-import ../share/report { Report }
 import ./access { OwnLab }
 import ./account { Signature }
 import ./calendar
 import ./fills { ListedFill }
 import ./readings { ReadingEntry }
-import ./reports
 import ./state { Dial, State }
 
 // One meter in one month. `start` is none until the month before has been read.
@@ -29,7 +27,6 @@ pub data Logbook {
   overdue: YearMonth?,
   fills: List<ListedFill>,
   meters: List<MeterMonth>,
-  report: Report,
   may_set_up_meters: Bool,
 }
 
@@ -48,7 +45,6 @@ export query read(user: User, db: State, now: Now, lab_id: Text, wanted: YearMon
     overdue: overdue_month(db, lab, now),
     fills: fills.list(db, lab, month),
     meters: meter_months(db, lab, month),
-    report: reports.report_for(db, now, month),
     may_set_up_meters: access.runs_facility(user),
   }
 }

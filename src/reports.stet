@@ -14,8 +14,10 @@ export query month_list(user: User, db: State, now: Now) -> List<YearMonth> {
   calendar.all_months(db, now)
 }
 
-export query one(user: User, db: State, now: Now, month: YearMonth) -> Report {
+// With no month, this gives the present one.
+export query one(user: User, db: State, now: Now, wanted: YearMonth?) -> Report {
   access.check_shares_bill(db, user)
+  month = wanted else calendar.present_month(db, now)
   calendar.check_in_books(db, now, month)
   report_for(db, now, month)
 }

@@ -3,6 +3,7 @@ import router
 import time { YearMonth }
 import widgets/tabs
 import ../../share/months { month_name }
+import ../../share/report { Report }
 import ../../src/account { LabLink }
 import ../../src/history
 import ../../src/logbook { Logbook }
@@ -28,6 +29,7 @@ view LabScreen(
   edit tab: LabTab = :logbook,
 ) at "/labs/{id}" in Shell {
   live book = await Server.logbook.read(id, month)
+  live whole_bill = await Server.reports.one(month)
 
   <title>{@book.lab_name}</title>
   <header>
@@ -51,14 +53,14 @@ view LabScreen(
   </tabs.Tabs>
   <tabs.Panel id="lab" class="stack">
     match @tab {
-      :logbook => <MonthEntries book={@book} key="{@book.month}"/>
+      :logbook => <MonthEntries book={@book} whole_bill={@whole_bill} key="{@book.month}"/>
       :history => <History lab={LabLink { id, name: @book.lab_name }}/>
       :meters => <Meters book={@book}/>
     }
   </tabs.Panel>
 }
 
-view MonthEntries(book: Logbook) {
+view MonthEntries(book: Logbook, whole_bill: Report) {
   if book.overdue is some(overdue) and overdue != book.month {
     <p class="alert warning">
       <span>
@@ -72,7 +74,7 @@ view MonthEntries(book: Logbook) {
       <Fills book={book}/>
       <Readings book={book}/>
     </div>
-    <Statement month={book.report} lab_id={book.lab_id}/>
+    <Statement month={whole_bill} lab_id={book.lab_id}/>
   </div>
 }
 
