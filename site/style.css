@@ -55,8 +55,7 @@ main.flow > *, .card.stack > * { margin-block: 0 }
 
 /* Tables */
 .sum { font-size: 1.25rem; font-variant-numeric: tabular-nums }
-.totals { font-weight: 650 }
-.totals tr { --row-background: var(--muted) }
+.totals { font-weight: 650; --row-background: var(--muted) }
 .rate { display: inline-flex; align-items: center; gap: 0.375rem }
 .rate-figure { min-width: 3.4em; text-align: end }
 .rate-bar { display: flex; width: 3.5rem; height: 0.5rem; border-radius: 1rem; overflow: hidden; background: var(--lost) }
@@ -75,7 +74,8 @@ main.flow > *, .card.stack > * { margin-block: 0 }
 .meter { display: grid; gap: 0.75rem; padding-top: 1rem; border-top: 1px solid var(--border) }
 .meter-figures { display: flex; flex-wrap: wrap; gap: 0.75rem 1.5rem; justify-content: space-between }
 .meter-figures dl { display: grid; gap: 0.75rem; align-content: start; margin: 0 }
-.meter-figures dt { color: var(--muted-foreground) }
+.meter > header { margin: 0 }
+.meter-figures dt { color: inherit; font: inherit }
 .meter-figures dd { margin: 0; font-size: 1.0625rem; font-variant-numeric: tabular-nums }
 .meter-figures .returned dd { font-weight: 650; color: var(--primary-text) }
 .reading-form { display: grid; grid-template-columns: 11rem auto; gap: 0.5rem; align-items: start }

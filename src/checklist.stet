@@ -89,7 +89,7 @@ fn warnings(month: Report) -> List<Text> {
   for row in month.rows {
     if row.recovery is some(recovery) and recovery.excess() > 0 {
       found.push(
-        "{row.lab_name} returned {recovery.excess()} L more than it took, which earns no credit."
+        "{row.lab_name} returned {recovery.excess()} L more than it took. The extra earns no credit."
       )
     }
   }

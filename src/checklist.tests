@@ -99,7 +99,7 @@ test "figures that look like a mistake get a warning" {
     epr.enter_reading(january, 1_090)
     expect facility.send(Server.checklist.read(january)).warnings == [
       "Only 20.0 L was lost, and the labs that lost it pay for all 100.0 L bought.",
-      "EPR returned 20.0 L more than it took, which earns no credit.",
+      "EPR returned 20.0 L more than it took. The extra earns no credit.",
     ]
     expect facility.send(Server.checklist.read(march)).warnings[0].contains("isn't over")
   })

@@ -25,6 +25,10 @@ test "a month's screen shows each lab's figures, and their totals" with test_tab
     expect tab.texts(css(".basis"))
       == ["New helium comes to €50.00/L lost. Recycling comes to €2.00/L taken."]
     expect tab.texts(css(".bill a")) == ["EPR"] and tab.is_visible("Ready to close")
+
+    // The figures are under their headings.
+    heading = tab.bounding_box(css(".bill thead th:last-child"))
+    expect tab.bounding_box(css(".totals > :last-child")).x == heading.x
   })
 }
 

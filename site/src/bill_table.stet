@@ -79,27 +79,23 @@ pub view BillTable(shown: Report, linked_ids: List<Text>) {
     empty="No lab has a meter or a fill this month."
   >
     view body() {
-      <tbody>
-        for index, row in @table.page key row.id {
-          <data_table.TableRow table={@table} index={index} row={row}>
-            view cell(lab, field) {
-              if field == "name" and linked_ids.has(lab.lab_id) {
-                <a href="/labs/{lab.lab_id}?month={shown.month}">{lab.name}</a>
-              } else {
-                <Figure figures={lab} field={field} currency={shown.currency}/>
-              }
+      for index, row in @table.page key row.id {
+        <data_table.TableRow table={@table} index={index} row={row}>
+          view cell(lab, field) {
+            if field == "name" and linked_ids.has(lab.lab_id) {
+              <a href="/labs/{lab.lab_id}?month={shown.month}">{lab.name}</a>
+            } else {
+              <Figure figures={lab} field={field} currency={shown.currency}/>
             }
-          </data_table.TableRow>
-        }
-      </tbody>
-      <tbody class="totals">
-        all_labs = data_table.Row { id: "totals", label: "All labs", record: totals(shown) }
-        <data_table.TableRow table={@table} index={shown.rows.size} row={all_labs}>
-          view cell(sums, field) {
-            <Figure figures={sums} field={field} currency={shown.currency}/>
           }
         </data_table.TableRow>
-      </tbody>
+      }
+      if not shown.rows.is_empty() {
+        all_labs = data_table.Row { id: "totals", label: "All labs", record: totals(shown) }
+        <data_table.TableRow table={@table} index={shown.rows.size} row={all_labs} class="totals">
+          view cell(sums, field) { <Figure figures={sums} field={field} currency={shown.currency}/> }
+        </data_table.TableRow>
+      }
     }
   </data_table.Table>
 }
