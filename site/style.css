@@ -18,11 +18,14 @@
 
 /* Screens */
 main.flow { display: grid; grid-template-columns: minmax(0, 1fr); gap: 1.25rem; align-content: start }
-main.flow > *, .card.stack > * { margin-block: 0 }
+:is(main.flow, .card.stack) > :not(dialog) { margin-block: 0 }
 .alert { max-width: none }
 .reminder { justify-content: space-between; flex-wrap: wrap }
 .stats { gap: 1.25rem }
 .stats > div { padding: 1rem 1.25rem; border: 1px solid var(--border); border-radius: 0.625rem; background: var(--card) }
+/* A long figure shrinks to fit its card. */
+.stats > div { container-type: inline-size }
+.stats dt + dd { font-size: min(1.875rem, 16cqi) }
 .main-and-aside { display: grid; grid-template-columns: minmax(0, 1fr); gap: 1.25rem; align-items: start }
 .main-and-aside > .stack { --gap: 1.25rem }
 @media (min-width: 72rem) { .main-and-aside { grid-template-columns: minmax(0, 1fr) 21rem } }
@@ -36,6 +39,7 @@ main.flow > *, .card.stack > * { margin-block: 0 }
 }
 .doorway > main { width: min(100%, 25rem) }
 .sign-in { padding: 2rem }
+.sign-in form > button { width: 100% }
 .sign-in .logo { font-size: 1.5rem }
 .signed-out { visibility: hidden }
 .sign-in-again { width: 28rem; border: 0; background: none; box-shadow: none }
@@ -54,12 +58,15 @@ main.flow > *, .card.stack > * { margin-block: 0 }
 .short-form { max-width: 30rem }
 
 /* Tables */
+@media (40rem < width < 72rem) { .bill .rate-bar { display: none } }
 .sum { font-size: 1.25rem; font-variant-numeric: tabular-nums }
 .totals { font-weight: 650; --row-background: var(--muted) }
 .rate { display: inline-flex; align-items: center; gap: 0.375rem }
 .rate-figure { min-width: 3.4em; text-align: end }
 .rate-bar { display: flex; width: 3.5rem; height: 0.5rem; border-radius: 1rem; overflow: hidden; background: var(--lost) }
 .rate-bar > span { background: var(--recovered) }
+.row-buttons { display: inline-flex; gap: 0.25rem; vertical-align: middle }
+.row-buttons button { margin: 0 }
 .named { display: inline-flex; align-items: center; gap: 0.5rem }
 
 /* Figures, each with its name on the left */
@@ -90,4 +97,7 @@ main.flow > *, .card.stack > * { margin-block: 0 }
 .steps .done svg { color: var(--success) }
 .steps small { display: block }
 
-@media print { .screen-only, .entry-form, .month-switcher, [role=tablist] { display: none } }
+@media print {
+  .screen-only, .whoami, .entry-form, .month-switcher, .rate-bar, [role=tablist] { display: none }
+  .card { padding-inline: 0; border: 0 }
+}

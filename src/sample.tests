@@ -1,4 +1,4 @@
-import test_tabs
+import test_tabs { css }
 import server/scenarios
 import ./account { signed_in }
 import ./institute { february, january }
@@ -6,6 +6,7 @@ import ./main { play }
 import ./people { invited }
 import ./reports
 import ./checklist
+import ./labs
 
 with scenarios
 
@@ -22,5 +23,24 @@ test "the sample loads once, only for a facility manager, and leaves last month 
       == "Waiting for EPR Spectroscopy."
     expect facility.send(Server.sample.load()) fails e
       and e.message.contains("only be loaded before")
+  })
+}
+
+test "no screen is wider than a phone" with test_tabs {
+  play(() => {
+    facility = signed_in("admin")
+    facility.send(Server.sample.load())
+    lab = "/labs/{facility.send(Server.labs.list())[0].id}"
+    tab = facility.open_tab("/account")
+    tab.resize(375, 800)
+    addresses: List<Text> = [
+      "/", "/months", "/months/2027-01", "/months/2027-02", "/labs", "{lab}?month=2027-02",
+      "{lab}?tab=history", "{lab}?tab=meters", "/people", "/settings",
+    ]
+
+    for address in addresses {
+      tab.visit(address)
+      expect not tab.overflows_horizontally(css("html, .stats dd"))
+    }
   })
 }

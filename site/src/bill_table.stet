@@ -93,7 +93,9 @@ pub view BillTable(shown: Report, linked_ids: List<Text>) {
       if not shown.rows.is_empty() {
         all_labs = data_table.Row { id: "totals", label: "All labs", record: totals(shown) }
         <data_table.TableRow table={@table} index={shown.rows.size} row={all_labs} class="totals">
-          view cell(sums, field) { <Figure figures={sums} field={field} currency={shown.currency}/> }
+          view cell(sums, field) {
+            <Figure figures={sums} field={field} currency={shown.currency}/>
+          }
         </data_table.TableRow>
       }
     }

@@ -54,8 +54,10 @@ view FillButtons(fill: ListedFill, on.edit) {
   live decision = calls.deciding_on(fill)
   live what = "the {show.liters(fill.details.liters)} of {show.day(fill.details.date)}"
 
-  <EditButton what={@what} on.click={on.edit()}/>
-  <DeleteButton what={@what} on.confirm={await Server.fills.delete(@decision.seen)}/>
+  <span class="row-buttons">
+    <EditButton what={@what} on.click={on.edit()}/>
+    <DeleteButton what={@what} on.confirm={await Server.fills.delete(@decision.seen)}/>
+  </span>
 }
 
 view NewFillForm(book: Logbook) {

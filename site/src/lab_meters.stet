@@ -67,8 +67,13 @@ pub view Meters(book: Logbook) {
 view MeterButtons(meter: ListedMeter, on.edit) {
   live decision = calls.deciding_on(meter)
 
-  <EditButton what={meter.details.name} on.click={on.edit()}/>
-  <DeleteButton what={meter.details.name} on.confirm={await Server.meters.delete(@decision.seen)}/>
+  <span class="row-buttons">
+    <EditButton what={meter.details.name} on.click={on.edit()}/>
+    <DeleteButton
+      what={meter.details.name}
+      on.confirm={await Server.meters.delete(@decision.seen)}
+    />
+  </span>
 }
 
 view MeterDialog(book: Logbook, meter: ListedMeter?, on.close) {

@@ -51,12 +51,14 @@ view LabScreen(
   >
     view label(item) { {item.label} }
   </tabs.Tabs>
-  <tabs.Panel id="lab" class="stack">
-    match @tab {
-      :logbook => <MonthEntries book={@book} whole_bill={@whole_bill} key="{@book.month}"/>
-      :history => <History lab={LabLink { id, name: @book.lab_name }}/>
-      :meters => <Meters book={@book}/>
-    }
+  <tabs.Panel id="lab">
+    <div class="stack">
+      match @tab {
+        :logbook => <MonthEntries book={@book} whole_bill={@whole_bill} key="{@book.month}"/>
+        :history => <History lab={LabLink { id, name: @book.lab_name }}/>
+        :meters => <Meters book={@book}/>
+      }
+    </div>
   </tabs.Panel>
 }
 

@@ -7,3 +7,4 @@
 .gauge .recovered { stroke: var(--recovered) }
 .gauge p { display: grid; justify-items: center; line-height: 1.2 }
 .gauge strong { font-size: 1.875rem; font-variant-numeric: tabular-nums }
+.statement > header { flex-wrap: nowrap }

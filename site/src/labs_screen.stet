@@ -29,17 +29,19 @@ view LabsScreen() at "/labs" in Shell {
       <Icon name={icons.plus}/> "Add a lab"
     </button>
   </header>
-  <data_table.Table table={@table} label="Labs" empty="There are no labs yet.">
-    view cell(lab, field) {
-      match field {
-        "details.name" => <a href="/labs/{lab.id}">{lab.details.name}</a>
-        "meter_count" => <MetersLink lab={lab}/>
-        "managers" if lab.managers.is_empty() => <span class="muted">"Nobody yet"</span>
-        "actions" => <LabButtons lab={lab} on.edit={@edited_id = lab.id}/>
-        else => "{@table.cell_text(lab, field)}"
+  <div class="card">
+    <data_table.Table table={@table} label="Labs" empty="There are no labs yet.">
+      view cell(lab, field) {
+        match field {
+          "details.name" => <a href="/labs/{lab.id}">{lab.details.name}</a>
+          "meter_count" => <MetersLink lab={lab}/>
+          "managers" if lab.managers.is_empty() => <span class="muted">"Nobody yet"</span>
+          "actions" => <LabButtons lab={lab} on.edit={@edited_id = lab.id}/>
+          else => "{@table.cell_text(lab, field)}"
+        }
       }
-    }
-  </data_table.Table>
+    </data_table.Table>
+  </div>
   if @is_adding { <LabDialog lab={none} on.close={@is_adding = false}/> }
   if @all_labs.first_where(lab => lab.id == @edited_id) is some(edited) {
     <LabDialog lab={edited} on.close={@edited_id = none}/>
@@ -59,6 +61,8 @@ view MetersLink(lab: ListedLab) {
 view LabButtons(lab: ListedLab, on.edit) {
   live decision = calls.deciding_on(lab)
 
-  <EditButton what={lab.details.name} on.click={on.edit()}/>
-  <DeleteButton what={lab.details.name} on.confirm={await Server.labs.delete(@decision.seen)}/>
+  <span class="row-buttons">
+    <EditButton what={lab.details.name} on.click={on.edit()}/>
+    <DeleteButton what={lab.details.name} on.confirm={await Server.labs.delete(@decision.seen)}/>
+  </span>
 }

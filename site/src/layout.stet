@@ -9,7 +9,7 @@ import ./sign_in { SignInAgain }
 import ../../src/account
 
 // Goes around every screen.
-view Layout(children: view()) {
+pub view Layout(children: view()) {
   <title>"Helium Credit"</title>
   if Server.session_ended { <SignInAgain/> }
 
@@ -25,6 +25,10 @@ view Layout(children: view()) {
 
 // Goes around the screens that a visitor can see.
 pub view Doorway(children: view()) in Layout {
+  <Centered>children()</Centered>
+}
+
+pub view Centered(children: view()) {
   <div class="doorway"><main class="stack">children()</main></div>
 }
 
@@ -71,7 +75,11 @@ view Navigation(me: account.Me) {
       </a>
     }
     if me.role is :facility_manager {
-      <a href="/labs" aria-current={current(["labs"])}><Icon name={icons.flask_conical}/>"Labs"</a>
+      if me.has_books {
+        <a href="/labs" aria-current={current(["labs"])}>
+          <Icon name={icons.flask_conical}/>"Labs"
+        </a>
+      }
       <a href="/people" aria-current={current(["people"])}><Icon name={icons.users}/>"People"</a>
       if me.has_books {
         <a href="/settings" aria-current={current(["settings"])}>

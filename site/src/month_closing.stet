@@ -76,7 +76,7 @@ view ClosedNotice(month: YearMonth, closed: Signature, may_reopen: Bool) {
   <div class="row">
     <p>"Closed by {show.signature(closed)}. These charges are final."</p>
     if may_reopen {
-      <button class="end" on.click={@is_asking = true}>
+      <button class="end screen-only" on.click={@is_asking = true}>
         <Icon name={icons.lock_open}/> "Reopen"
       </button>
     }

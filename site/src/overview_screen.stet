@@ -51,6 +51,12 @@ view Overview(me: Me, year: List<Report>) {
 }
 
 view Reminders(me: Me, year: List<Report>) {
+  if me.openable_lab_ids.is_empty() {
+    <p class="alert primary reminder">
+      <span>"Next, add each lab and its meters, and invite its manager."</span>
+      <a href="/labs">"Add the labs"</a>
+    </p>
+  }
   for lab in me.labs {
     late = year.first_where(month => {
       month.stage is :waiting and month.row_of(lab.id) is some(row) and row.recovery is none

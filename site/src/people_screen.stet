@@ -29,16 +29,18 @@ view PeopleScreen() at "/people" in Shell {
       <Icon name={icons.user_plus}/> "Invite someone"
     </button>
   </header>
-  <data_table.DataTable table={@table} label="People">
-    view cell(person, field) {
-      match field {
-        "name" => <PersonName person={person}/>
-        "role" => "{person.role.title}"
-        "actions" => if person.may_change { <PersonMenu person={person}/> }
-        else => "{@table.cell_text(person, field)}"
+  <div class="card stack">
+    <data_table.DataTable table={@table} label="People">
+      view cell(person, field) {
+        match field {
+          "name" => <PersonName person={person}/>
+          "role" => "{person.role.title}"
+          "actions" => if person.may_change { <PersonMenu person={person}/> }
+          else => "{@table.cell_text(person, field)}"
+        }
       }
-    }
-  </data_table.DataTable>
+    </data_table.DataTable>
+  </div>
   if @is_inviting { <InviteDialog on.close={@is_inviting = false}/> }
 }
 
