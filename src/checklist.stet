@@ -7,6 +7,7 @@ import ./access
 import ./account { Signature }
 import ./calendar
 import ./closing
+import ./readings
 import ./reports
 import ./state { State }
 
@@ -30,7 +31,7 @@ export query read(user: User, db: State, now: Now, month: YearMonth) -> Checklis
   Checklist {
     steps: [order_step(db, month), readings_step(db, month), terms_step(db, month)],
     obstacle: closing.obstacle(db, month),
-    warnings: warnings(reports.report_for(db, now, month)),
+    warnings: warnings(reports.report_for(db, now, month)) + early_readings(db, month),
     closed: db.closings.get(month).map(saved => account.signature(db, saved.closed)),
     reopenings: db.reopenings.all().under(month).values().map(saved => {
       Reopened { reason: saved.reason, signed: account.signature(db, saved.reopened) }
@@ -95,4 +96,12 @@ fn warnings(month: Report) -> List<Text> {
   }
 
   found
+}
+
+fn early_readings(db: State, month: YearMonth) -> List<Text> {
+  early_labs = db.labs_by_name().filter(((lab_id, _)) => {
+    db.meters_of(lab_id).any(((meter_id, _)) => readings.is_early(db, (lab_id, meter_id, month)))
+  })
+
+  early_labs.map(((_, lab)) => "{lab.name} read a meter well before the month's end.")
 }

@@ -15,6 +15,7 @@ pub data MeterMonth {
   start: Dial?,
   entry: ReadingEntry,
   entered: Signature?,
+  is_early: Bool,
 }
 
 pub data Logbook {
@@ -58,6 +59,7 @@ fn meter_months(db: State, lab: OwnLab, month: YearMonth) -> List<MeterMonth> {
       start: db.dial_at_start((lab.id, id, month)),
       entry: ReadingEntry { dial: reading?.dial },
       entered: reading.map(found => account.signature(db, found.entered)),
+      is_early: readings.is_early(db, (lab.id, id, month)),
     }
   })
 }

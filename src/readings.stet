@@ -26,10 +26,7 @@ export mutation enter(
   }
 
   key: ReadingKey = (lab.id, meter_id, month)
-  saved = ReadingEntry { dial: db.readings.get(key)?.dial }
-  entry = change.over(saved)
-  if entry == saved { return entry }
-
+  entry = change.over(ReadingEntry { dial: db.readings.get(key)?.dial })
   if entry.dial is some(dial) {
     check_fits(db, key, dial)
     db.readings.put(key, Reading { dial, entered: Stamp { user_id: user.id, at: tx.now } })
@@ -39,6 +36,15 @@ export mutation enter(
   }
 
   entry
+}
+
+// The last working day can be this long before a month's last day.
+const days_of_leeway = 3
+
+// A reading from well before its month's end leaves out gas that the lab should be credited with.
+pub fn is_early(db: State, key: ReadingKey) -> Bool {
+  reading = db.readings.get(key) else return false
+  time.days_between(calendar.today(db, reading.entered.at), key.2.last_day()) > days_of_leeway
 }
 
 // A reading has to lie between the ones on each side of it.

@@ -1,9 +1,10 @@
 import calls { Seen }
 import test_tabs { css }
-import server/scenarios
+import server/scenarios { wait }
 import ./institute { Institute, Team, february, january, march }
 import ./main { play }
 import ./meters { MeterDetails }
+import ./checklist
 
 with scenarios
 
@@ -76,5 +77,22 @@ test "a meter can't be changed or deleted from under its readings" {
 
     expect facility.send(Server.meters.delete(Seen.of(meter))) fails e
       and e.message.contains("has readings")
+  })
+}
+
+test "a reading from early in the month is flagged until it's saved again" with test_tabs {
+  play(() => {
+    Institute { nmr, .. } = Institute()
+    for month in january.through(march) { nmr.enter_reading(month, 1_100) }
+    tab = nmr.manager.open_tab("/labs/{nmr.id}")
+    expect tab.has_text(css(".meter"), "This was read before the month's end.")
+    tab.close()
+
+    // This goes to March 28.
+    wait(24h * 27)
+    warnings = nmr.manager.send(Server.checklist.read(march)).warnings
+    expect warnings.has("NMR read a meter well before the month's end.")
+    nmr.enter_reading(march, 1_100)
+    expect not nmr.logbook(march).meters[0].is_early
   })
 }

@@ -50,6 +50,9 @@ view MeterReading(book: Logbook, meter: MeterMonth) {
         "This follows on from the reading for {month_name(month_before(book.month))}."
       </p>
     }
+    if meter.is_early and book.is_open {
+      <p class="alert warning">"This was read before the month's end. Update it then, to be credited in full."</p>
+    }
   </article>
 }
 
