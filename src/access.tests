@@ -3,10 +3,11 @@ import server/access_test { Customer }
 import server/request_search
 import server/scenarios { TestClient, anonymous }
 import server/two_worlds
+import ../share/report { Report }
 import ./account { signed_in }
 import ./costs { PurchaseDetails, TermsEntry }
 import ./fills { FillDetails }
-import ./institute { Institute, Team, add_team, january, start_books }
+import ./institute { Institute, Team, add_team, february, january, start_books }
 import ./labs { LabDetails }
 import ./main { play }
 import ./people { invited }
@@ -128,7 +129,6 @@ fn set_up_lab(name: Str) -> Customer {
     note: "For {name}",
   }))
 
-  correct_fills(team)
   facility.send(Server.costs.add_purchase(january, PurchaseDetails {
     supplier: "Boreal",
     liters: 50,
@@ -137,9 +137,15 @@ fn set_up_lab(name: Str) -> Customer {
 
   read_january(team.manager, [team])
 
+  // The test can't make up a report, so this shows it one, for a month whose turn hasn't come.
+  too_soon = Report { ..facility.send(Server.reports.one(february)), rows: [] }
+  expect facility.send(Server.closing.close(Seen.of(too_soon))) fails e
+    and e.message == "Close January 2027 first."
+
   (signed_out, _) = invited("old-{name}")
   expect signed_out.post("/_calls/sign_out", "").status() == 204
   (leaver, leaver_id) = invited("left-{name}", :facility_manager)
+  correct_fills(team)
   Customer {
     people: [team.manager],
     staff: [copy facility],

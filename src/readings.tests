@@ -96,3 +96,21 @@ test "a reading from early in the month is flagged until it's saved again" with 
     expect not nmr.logbook(march).meters[0].is_early
   })
 }
+
+test "of two people who enter the same reading, the second is asked which to keep" with test_tabs {
+  play(() => {
+    Institute { facility, nmr, .. } = Institute()
+    address = "/labs/{nmr.id}?month=2027-01"
+    (anns_tab, office) = (nmr.manager.open_tab(address), facility.open_tab(address))
+    anns_tab.type("At the end (m³)", "1210")
+    office.type("At the end (m³)", "1200")
+    office.click("Save NMR hall")
+    anns_tab.click("Save NMR hall")
+    expect anns_tab.has_text(css(".meter"), "while you were editing")
+    expect nmr.logbook(january).meters[0].entry.dial == some(1_200)
+
+    anns_tab.click("Keep mine")
+    anns_tab.click("Save NMR hall")
+    expect nmr.logbook(january).meters[0].entry.dial == some(1_210)
+  })
+}

@@ -51,7 +51,9 @@ view MeterReading(book: Logbook, meter: MeterMonth) {
       </p>
     }
     if meter.is_early and book.is_open {
-      <p class="alert warning">"This was read before the month's end. Update it then, to be credited in full."</p>
+      <p class="alert warning">
+        "This was read before the month's end. Update it then, to be credited in full."
+      </p>
     }
   </article>
 }
