@@ -3,11 +3,10 @@ import server/access_test { Customer }
 import server/request_search
 import server/scenarios { TestClient, anonymous }
 import server/two_worlds
-import ../share/report { Report }
 import ./account { signed_in }
 import ./costs { PurchaseDetails, TermsEntry }
 import ./fills { FillDetails }
-import ./institute { Institute, Team, add_team, february, january, start_books }
+import ./institute { Institute, Team, add_team, january, start_books }
 import ./labs { LabDetails }
 import ./main { play }
 import ./people { invited }
@@ -31,6 +30,9 @@ test "each route keeps labs apart" {
     :shared("/_calls/history/of_institute"),
     // A lab's own charge depends on what the others took and lost.
     :shared_reply("/_calls/history/of_lab"),
+    // A closing covers every lab, so it can't be set up for each. closing.tests tries who may
+    // close.
+    :untested("/_calls/closing/close"),
   ])
 }
 
@@ -136,11 +138,6 @@ fn set_up_lab(name: Str) -> Customer {
   }))
 
   read_january(team.manager, [team])
-
-  // The test can't make up a report, so this shows it one, for a month whose turn hasn't come.
-  too_soon = Report { ..facility.send(Server.reports.one(february)), rows: [] }
-  expect facility.send(Server.closing.close(Seen.of(too_soon))) fails e
-    and e.message == "Close January 2027 first."
 
   (signed_out, _) = invited("old-{name}")
   expect signed_out.post("/_calls/sign_out", "").status() == 204
