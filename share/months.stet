@@ -9,10 +9,14 @@ const names: List<Text> = [
 pub fn month_name(month: YearMonth) -> Text { "{names[month.month - 1]} {month.year}" }
 
 pub fn month_after(month: YearMonth) -> YearMonth {
+  claim 12 * result.year + result.month == 12 * month.year + month.month + 1
+
   month.plus_months(1) else panic("the books don't reach the year 9999")
 }
 
 pub fn month_before(month: YearMonth) -> YearMonth {
+  claim 12 * result.year + result.month == 12 * month.year + month.month - 1
+
   month.plus_months(-1) else panic("the books don't reach the year 0")
 }
 

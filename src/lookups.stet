@@ -1,0 +1,76 @@
+// Questions about the saved rows. Where a rule and the code that keeps it both ask the same one,
+// only a claim here would notice a slip in the answer.
+part of state
+
+pub fn State.lab(self, id: Str) -> Lab {
+  @labs.get(id) else fail calls.not_found("There's no such lab. It may have been deleted.")
+}
+
+pub fn State.labs_by_name(self) -> List<(Text, Lab)> {
+  @labs.all().to_list().sorted_by(((_, lab)) => unicode.name_key(lab.name))
+}
+
+// The labs that this person manages, with their ids.
+pub fn State.labs_of(self, user_id: Str) -> List<(Text, Lab)> {
+  @labs_by_name().filter(((_, lab)) => lab.manager_ids.has(user_id))
+}
+
+pub fn State.meter(self, lab_id: Str, id: Str) -> Meter {
+  @meters.get((lab_id, id)) else fail calls.not_found("That meter has been deleted.")
+}
+
+pub fn State.meters_of(self, lab_id: Str) -> List<(Text, Meter)> {
+  @meters.all().under(lab_id).to_list().map(((key, meter)) => (key.1, meter))
+}
+
+pub fn State.meters_in_use(self, lab_id: Str, month: YearMonth) -> List<(Text, Meter)> {
+  @meters_of(lab_id).filter(((_, meter)) => meter.is_in_use(month))
+}
+
+// What a meter showed as a month began. It's none until the month before has been read.
+pub fn State.dial_at_start(self, key: ReadingKey) -> Dial? {
+  (lab_id, meter_id, month) = key
+  meter = try @meters.get((lab_id, meter_id))
+  if month == meter.first_month { return meter.start }
+  @readings.get((lab_id, meter_id, month_before(month)))?.dial
+}
+
+// The lab and the id of each meter that still needs its reading for this month.
+pub fn State.unread_meters(self, month: YearMonth) -> List<(Text, Text)> {
+  claim result.is_empty() == every key: (Text, Text) {
+    if @meters.row(key) is some(meter) and meter.is_in_use(month) {
+      @readings.row((key.0, key.1, month)) is not none
+    }
+  }
+
+  unread = @meters.all().to_list().filter(((key, meter)) => {
+    meter.is_in_use(month) and not @readings.has((key.0, key.1, month))
+  })
+
+  unread.map(((key, _)) => copy key)
+}
+
+pub fn State.has_terms(self, month: YearMonth) -> Bool {
+  @terms.get(month) is some(entered)
+    and entered.recycling_cost is not none
+    and entered.factor is not none
+}
+
+pub fn State.is_closed(self, month: YearMonth) -> Bool {
+  claim result == (@closings.row(month) is not none)
+
+  @closings.has(month)
+}
+
+// Whether no month before this one is still open.
+pub fn State.follows_closed_months(self, month: YearMonth) -> Bool {
+  month == @books?.first_month or @is_closed(month_before(month))
+}
+
+// The first closed month that would differ if a meter were added, edited or removed in this way.
+pub fn State.closed_month_upset_by(self, was: Meter?, now: Meter?) -> YearMonth? {
+  @closings.all().keys().first_where(month => {
+    (was?.is_in_use(month) else false) != (now?.is_in_use(month) else false)
+      or (was?.first_month == month and was?.start != now?.start)
+  })
+}

@@ -1,0 +1,63 @@
+// The rows that the server saves.
+part of state
+
+// A form shows the message that follows each `where`.
+pub type UserName = Text
+  where not it.is_blank() and it.char_count() <= 100, "Enter a name of up to 100 characters."
+
+pub type Name = Text
+  where not it.is_blank() and it.char_count() <= 60, "Enter a name of up to 60 characters."
+
+pub type AccountCode = Text where it.char_count() <= 30, "Keep the code to 30 characters."
+
+pub type Currency = Text
+  where it.size == 3 and it.bytes.all(letter => letter is 'A'..='Z'), "Enter three capital letters."
+
+pub data Books { first_month: YearMonth, currency: Currency, time_zone: Text }
+
+pub data Lab { name: Name, account_code: AccountCode, manager_ids: List<Text> }
+
+// What a meter shows, which is all the gas that has ever gone through it.
+pub type Dial = CubicMeters where 0 <= it < 100_000_000, "Enter the m³ that the meter shows."
+
+// `start` is what it showed at the beginning of its first month.
+pub data Meter { name: Name, start: Dial, first_month: YearMonth, last_month: YearMonth? }
+
+pub fn Meter.is_in_use(self, month: YearMonth) -> Bool {
+  claim result != (month < @first_month or (@last_month is some(final) and month > final))
+
+  @first_month <= month and (if @last_month is some(last) { month <= last } else { true })
+}
+
+// Who did something, and when.
+pub data Stamp { user_id: Text, at: Moment }
+
+// What a meter showed at the end of a month.
+pub data Reading { dial: Dial, entered: Stamp }
+
+// A lab, one of its meters, and a month.
+pub type ReadingKey = (Text, Text, YearMonth)
+
+pub type Volume = Liters where 0 < it <= 100_000, "Enter from 0.1 to 100,000 liters."
+pub type Note = Text where it.char_count() <= 200, "Keep this to 200 characters."
+
+// Some liquid that a lab took.
+pub data Fill { date: Date, liters: Volume, note: Note, entered: Stamp }
+
+// A lab, a month, and an id.
+pub type FillKey = (Text, YearMonth, Text)
+
+pub type Cost = Money where 0 <= it <= 1_000_000_000, "Enter an amount from 0 to 1,000,000,000."
+
+pub data Purchase { supplier: Name, liters: Volume, cost: Cost }
+
+// A month can't close until it has both of these.
+pub data Terms { recycling_cost: Cost?, factor: Factor? }
+
+// A closed month keeps its bill, so that no later release can work it out differently.
+pub data Closing { bill: Bill, closed: Stamp }
+
+pub type Reason = Text
+  where not it.is_blank() and it.char_count() <= 200, "Say why, in up to 200 characters."
+
+pub data Reopening { reason: Reason, reopened: Stamp }
