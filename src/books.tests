@@ -1,7 +1,9 @@
 import test_tabs
 import server/scenarios
 import ./account { signed_in }
+import ./institute { Institute, february }
 import ./main { play }
+import ./reports
 
 with scenarios
 
@@ -27,5 +29,20 @@ test "the books are started, after two mistakes, and their currency is changed" 
     expect "{saved.first_month} {saved.currency} {saved.time_zone}" == "2027-01 CHF Europe/Zurich"
     expect facility.send(Server.books.start(saved)) fails e
       and e.message == "The books have already been started."
+  })
+}
+
+test "the first month can move back, but not past a meter, and the overview keeps to a year" {
+  play(() => {
+    Institute { facility, .. } = Institute()
+    saved = facility.send(Server.books.settings())
+    later = Edit.of(saved, Settings { ..saved, first_month: february })
+    expect facility.send(Server.books.update(later)) fails e
+      and e.message == "There are meters or entries from before that month."
+
+    earlier = Settings { ..saved, first_month: YearMonth { year: 2025, month: 1 } }
+    _ = facility.send(Server.books.update(Edit.of(saved, earlier)))
+    year = facility.send(Server.reports.past_year())
+    expect year.size == 13 and "{year[0].month}" == "2026-03"
   })
 }

@@ -102,5 +102,11 @@ test "figures that look like a mistake get a warning" {
       "EPR returned 20.0 L more than it took. The extra earns no credit.",
     ]
     expect facility.send(Server.checklist.read(march)).warnings[0].contains("isn't over")
+
+    epr.add_fill(february, 10)
+    epr.enter_reading(february, 1_090)
+    institute.nmr.enter_reading(february, 1_210)
+    expect facility.send(Server.checklist.read(february)).warnings
+      == ["Helium was lost, but no purchases have been entered."]
   })
 }

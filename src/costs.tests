@@ -1,6 +1,6 @@
 import test_tabs { css, role }
 import server/scenarios
-import ./institute { Institute, february, january }
+import ./institute { Institute, february, january, march }
 import ./main { play }
 import ./people { invited }
 
@@ -57,4 +57,13 @@ test "a lab manager can't change costs, and someone with no lab can't see them" 
       and e.kind is :forbidden
     expect invited("cy").0.send(Server.costs.read(january)) fails e and e.kind is :forbidden
   })
+}
+
+test "a month with no factor yet uses the latest one before it" {
+  var db = State {}
+  db.terms.put(february, Terms { recycling_cost: none, factor: 0.7 })
+  db.terms.put(march, Terms { recycling_cost: none, factor: 0.8 })
+  expect working_factor(db, january) == 0.757
+  expect working_factor(db, february) == 0.7
+  expect working_factor(db, YearMonth { year: 2028, month: 1 }) == 0.8
 }

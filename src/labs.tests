@@ -1,7 +1,7 @@
 import test_tabs { css, role }
 import server/scenarios
 import ./account { signed_in }
-import ./institute { Institute }
+import ./institute { Institute, january }
 import ./main { play }
 
 with scenarios
@@ -45,5 +45,13 @@ test "a lab is given a second manager, and another lab is deleted" with test_tab
     tab.click("Delete NMR")
     tab.click(role(:button, "Delete"))
     expect tab.has_text(css("body"), "A lab that has meters or fills can't be deleted.")
+  })
+}
+
+test "a retired meter isn't counted as in use" {
+  play(() => {
+    institute = Institute()
+    institute.retire_meter(institute.epr, january)
+    expect institute.facility.send(Server.labs.list()).map(lab => lab.meter_count) == [0, 1]
   })
 }

@@ -1,4 +1,4 @@
-import test_tabs { open_tab }
+import test_tabs { css }
 import server/scenarios { TestClient, anonymous, checkpoint }
 import ./account { mailed_code, signed_in }
 import ./institute { Institute }
@@ -74,6 +74,11 @@ test "an invitation gives someone a lab, until it's withdrawn" with scenarios, t
     tab.type("Their lab", "NMR")
     tab.click("Invite")
     expect facility.send(Server.labs.list())[1].managers == "ann, cy"
+    rows = tab.texts(css("tbody tr"))
+    expect rows.size == 4
+    expect rows[1].ends_with(" bo bo@example.com Lab manager EPR")
+    expect rows[2].ends_with(" cy Invited cy@example.com Lab manager NMR")
+    expect rows[3].ends_with(" admin@example.com Facility manager")
 
     tab.click("Change cy@example.com")
     tab.click("Withdraw invitation")

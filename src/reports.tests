@@ -99,3 +99,15 @@ test "only a closed month can be downloaded" with test_tabs {
     ]
   })
 }
+
+test "a complete month isn't ready until the one before it is closed" {
+  play(() => {
+    institute = Institute()
+    institute.complete_january()
+    for team in [institute.nmr, institute.epr] { team.enter_reading(february, 1_300) }
+    institute.enter_costs(february, helium: 0, recycling: 0)
+    expect institute.facility.send(Server.reports.one(february)).stage is :waiting
+    institute.close(january)
+    expect institute.facility.send(Server.reports.one(february)).stage is :ready
+  })
+}
