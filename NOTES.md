@@ -45,5 +45,5 @@
 - A recovery rate is what was credited over what was taken, so a lab that took nothing has none.
 - An open month shows no charges until it has every reading, its recycling cost and its factor. Until then its rates use the latest earlier factor, or else 0.757.
 - The present month can be closed before it's over, after a warning, as before a holiday shutdown.
-- A reading that was saved over three days before its month's last day still counts, but the lab and the facility manager are warned.
+- A reading that was saved over three days before its month's last day still counts, but the lab and the facility manager are warned. Other labs aren't told.
 - The sample institute loads only before the books are started, and can't be removed.

@@ -37,8 +37,9 @@ pub fn lab(db: State, user: User, id: Str) -> OwnLab {
   fail calls.not_found("That isn't one of your labs.")
 }
 
+// By name.
 pub fn openable_lab_ids(db: State, user: User) -> List<Text> {
-  db.labs.all().to_list().filter(((_, saved)) => may_open(user, saved)).map(((id, _)) => copy id)
+  db.labs_by_name().filter(((_, saved)) => may_open(user, saved)).map(((id, _)) => copy id)
 }
 
 fn may_open(user: User, saved: Lab) -> Bool {

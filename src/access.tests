@@ -1,19 +1,23 @@
 import calls { Edit, Seen }
+import time { YearMonth }
 import server/access_test { Customer }
 import server/request_search
-import server/scenarios { TestClient, anonymous }
+import server/scenarios { Reply, TestClient, anonymous, wait }
 import server/two_worlds
 import ./account { signed_in }
 import ./costs { PurchaseDetails, TermsEntry }
 import ./fills { FillDetails }
-import ./institute { Institute, Team, add_team, january, start_books }
+import ./institute { Institute, Team, add_team, january, march, start_books }
 import ./labs { LabDetails }
 import ./main { play }
+import ./meters { MeterDetails }
 import ./people { invited }
+import ./state { Dial }
 import ./reports
 import ./checklist
 import ./logbook
 import ./closing
+import ./readings
 
 with scenarios
 
@@ -55,7 +59,61 @@ test "another lab learns a lab's total, and nothing else about its fills" {
       () => nmr.manager.post_call(Server.fills.add(nmr.id, one)),
       () => nmr.manager.post_call(Server.fills.add(nmr.id, another)),
     )
-    for person in [nmr.manager, epr.manager] { read_january(person, [nmr, epr]) }
+    for person in [nmr.manager, epr.manager] { read_month(person, [nmr, epr], january) }
+  })
+}
+
+test "another lab learns a lab's gas, and nothing else about its dials" {
+  set_time_limit(5m)
+  two_worlds.run(play, worlds => {
+    institute = Institute()
+    Institute { facility, nmr, epr } = institute
+    institute.complete_january()
+
+    // The lab's two meters pass 260 m³ in each world, but no dial is the same.
+    _ = worlds.secretly_either(
+      owner: nmr.manager,
+      outsiders: [epr.manager, anonymous()],
+      () => {
+        nmr.enter_reading(january, 1_220)
+        read_new_meter(facility, nmr, start: 300, end: 340)
+      },
+      () => {
+        nmr.enter_reading(january, 1_070)
+        read_new_meter(facility, nmr, start: 52_000, end: 52_190)
+      },
+    )
+    for person in [nmr.manager, epr.manager] { read_month(person, [nmr, epr], january) }
+    institute.close(january)
+    read_month(epr.manager, [nmr, epr], january)
+  })
+}
+
+fn read_new_meter(facility: TestClient, team: Team, start: Dial, end: Dial) -> Reply {
+  details = MeterDetails { name: "Cellar", start, first_month: january }
+  meter_id = facility.send(Server.meters.add(team.id, details))
+  team.manager.post_call(Team { ..team, meter_id }.first_reading(january, end))
+}
+
+test "another lab can't tell who read a lab's meter, or on what day" {
+  set_time_limit(5m)
+
+  // After the long wait, a sign-in that's slowed by wrong guesses draws another random token in
+  // each world. The other tests here still try that route.
+  except: [Str] = ["POST /_calls/account/sign_in"]
+  two_worlds.run(play, except: except, worlds => {
+    Institute { facility, nmr, epr } = Institute()
+    for month in january.through(march) { nmr.enter_reading(month, 1_100) }
+    wait(24h * 27)
+
+    // March's was read on the 1st, which is too early. In one world it's saved again on the 28th.
+    same = nmr.logbook(march).meters[0].entry
+    saving = Server.readings.enter(nmr.id, nmr.meter_id, march, Edit.of(same, same))
+    _ = worlds.secretly(owner: nmr.manager, outsiders: [epr.manager, anonymous()], () => {
+      facility.post_call(saving)
+    })
+
+    for person in [nmr.manager, epr.manager] { read_month(person, [nmr, epr], march) }
   })
 }
 
@@ -70,7 +128,7 @@ test "someone with no lab learns nothing about the helium" {
       nmr.manager.post_call(adding)
     })
 
-    for person in [nmr.manager, newcomer] { read_january(person, [nmr]) }
+    for person in [nmr.manager, newcomer] { read_month(person, [nmr], january) }
   })
 }
 
@@ -84,7 +142,7 @@ test "only a facility manager can tell what someone's email address is" {
       () => facility.post_call(Server.people.invite("Cy", "cy@example.com", :lab_manager, epr.id)),
       () => facility.post_call(Server.people.invite("Cy", "di@example.com", :lab_manager, epr.id)),
     )
-    read_january(epr.manager, [nmr, epr])
+    read_month(epr.manager, [nmr, epr], january)
   })
 }
 
@@ -104,11 +162,11 @@ test "someone who is taken off a lab can no longer read it or add to it" {
 }
 
 // two_worlds can't make up a month, so the scenes send the queries that take one.
-fn read_january(person: TestClient, teams: [Team]) {
-  _ = person.post_call(Server.reports.one(january))
-  _ = person.post_call(Server.checklist.read(january))
-  _ = person.post_call(Server.costs.read(january))
-  for team in teams { _ = person.post_call(Server.logbook.read(team.id, january)) }
+fn read_month(person: TestClient, teams: [Team], month: YearMonth) {
+  _ = person.post_call(Server.reports.one(month))
+  _ = person.post_call(Server.checklist.read(month))
+  _ = person.post_call(Server.costs.read(month))
+  for team in teams { _ = person.post_call(Server.logbook.read(team.id, month)) }
 }
 
 fn play_with_books(scene: fn()) {
@@ -137,7 +195,7 @@ fn set_up_lab(name: Str) -> Customer {
     cost: 900,
   }))
 
-  read_january(team.manager, [team])
+  read_month(team.manager, [team], january)
 
   (signed_out, _) = invited("old-{name}")
   expect signed_out.post("/_calls/sign_out", "").status() == 204

@@ -31,7 +31,7 @@ export query read(user: User, db: State, now: Now, month: YearMonth) -> Checklis
   Checklist {
     steps: [order_step(db, month), readings_step(db, month), terms_step(db, month)],
     obstacle: closing.obstacle(db, month),
-    warnings: warnings(reports.report_for(db, now, month)) + early_readings(db, month),
+    warnings: warnings(reports.report_for(db, now, month)) + early_readings(db, user, month),
     closed: db.closings.get(month).map(saved => account.signature(db, saved.closed)),
     reopenings: db.reopenings.all().under(month).values().map(saved => {
       Reopened { reason: saved.reason, signed: account.signature(db, saved.reopened) }
@@ -98,10 +98,15 @@ fn warnings(month: Report) -> List<Text> {
   found
 }
 
-fn early_readings(db: State, month: YearMonth) -> List<Text> {
-  early_labs = db.labs_by_name().filter(((lab_id, _)) => {
-    db.meters_of(lab_id).any(((meter_id, _)) => readings.is_early(db, (lab_id, meter_id, month)))
-  })
+// The day of a reading is part of its lab's logbook, so other labs aren't told.
+fn early_readings(db: State, user: User, month: YearMonth) -> List<Text> {
+  var found = List<Text>()
+  for lab_id in access.openable_lab_ids(db, user) {
+    lab = access.lab(db, user, lab_id)
+    if db.meters_of(lab.id).any(((id, _)) => readings.is_early(db, (lab.id, id, month))) {
+      found.push("{lab.saved.name} read a meter well before the month's end.")
+    }
+  }
 
-  early_labs.map(((_, lab)) => "{lab.name} read a meter well before the month's end.")
+  found
 }

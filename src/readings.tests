@@ -82,7 +82,7 @@ test "a meter can't be changed or deleted from under its readings" {
 
 test "a reading from early in the month is flagged until it's saved again" with test_tabs {
   play(() => {
-    Institute { nmr, .. } = Institute()
+    Institute { facility, nmr, epr } = Institute()
     for month in january.through(march) { nmr.enter_reading(month, 1_100) }
     tab = nmr.manager.open_tab("/labs/{nmr.id}")
     expect tab.has_text(css(".meter"), "This was read before the month's end.")
@@ -90,8 +90,10 @@ test "a reading from early in the month is flagged until it's saved again" with 
 
     // This goes to March 28.
     wait(24h * 27)
-    warnings = nmr.manager.send(Server.checklist.read(march)).warnings
-    expect warnings.has("NMR read a meter well before the month's end.")
+    (reading, warning) =
+      (Server.checklist.read(march), "NMR read a meter well before the month's end.")
+    for person in [nmr.manager, facility] { expect person.send(reading).warnings.has(warning) }
+    expect not epr.manager.send(reading).warnings.has(warning)
     nmr.enter_reading(march, 1_100)
     expect not nmr.logbook(march).meters[0].is_early
   })
