@@ -7,7 +7,7 @@ import server/two_worlds
 import ./account { signed_in }
 import ./costs { PurchaseDetails, TermsEntry }
 import ./fills { FillDetails }
-import ./institute { Institute, Team, add_team, january, march, start_books }
+import ./institute { Institute, Team, add_team, february, january, march, start_books }
 import ./labs { LabDetails }
 import ./main { play }
 import ./meters { MeterDetails }
@@ -20,6 +20,9 @@ import ./closing
 import ./readings
 
 with scenarios
+
+const november = YearMonth { year: 2026, month: 11 }
+const december = YearMonth { year: 2026, month: 12 }
 
 // This fails if a lab manager can see or change what's another lab's, or use what's only for
 // facility managers. It finds each export by itself.
@@ -34,15 +37,12 @@ test "each route keeps labs apart" {
     :shared("/_calls/history/of_institute"),
     // A lab's own charge depends on what the others took and lost.
     :shared_reply("/_calls/history/of_lab"),
-    // A closing covers every lab, so it can't be set up for each. closing.tests tries who may
-    // close.
-    :untested("/_calls/closing/close"),
   ])
 }
 
 test "no request breaks a rule, or makes the server panic" (seed: request_search.Seed) {
   set_time_limit(5m)
-  request_search.run(play_with_books, seed, set_up_lab)
+  request_search.run(play_with_books, seed, set_up_busy_lab)
 }
 
 // The first test lets a shared route send anything. These play a scene twice, changing only a
@@ -169,11 +169,14 @@ fn read_month(person: TestClient, teams: [Team], month: YearMonth) {
   for team in teams { _ = person.post_call(Server.logbook.read(team.id, month)) }
 }
 
+// No lab has a part in the first two months, so each one's set-up can close December in the same
+// way.
 fn play_with_books(scene: fn()) {
   play(() => {
     facility = signed_in("admin")
-    start_books(facility)
-    close_and_reopen_january(facility)
+    start_books(facility, first_month: november)
+    for month in [november, december, january] { enter_terms(facility, month) }
+    close(facility, november)
     scene()
   })
 }
@@ -200,7 +203,13 @@ fn set_up_lab(name: Str) -> Customer {
   (signed_out, _) = invited("old-{name}")
   expect signed_out.post("/_calls/sign_out", "").status() == 204
   (leaver, leaver_id) = invited("left-{name}", :facility_manager)
-  correct_fills(team)
+  correct_fills(facility, team)
+
+  // The tests copy what they decide on from these replies: a month to reopen, and one to close.
+  close(facility, december)
+  reopen(facility, december)
+  _ = facility.send(Server.checklist.read(november))
+  _ = facility.send(Server.reports.one(december))
   Customer {
     people: [team.manager],
     staff: [copy facility],
@@ -215,22 +224,75 @@ fn set_up_lab(name: Str) -> Customer {
   }
 }
 
-fn correct_fills(team: Team) {
-  fill = copy team.logbook(january).fills[0]
-  change = Edit.of(fill.details, FillDetails { ..fill.details, liters: 90 })
-  _ = team.manager.send(Server.fills.update(team.id, january, fill.id, change))
-  team.add_fill(january, 5)
-  team.manager.send(Server.fills.delete(Seen.of(team.logbook(january).fills[1])))
+// The search gets to save each kind of write that its set-up has sent.
+fn set_up_busy_lab(name: Str) -> Customer {
+  customer = set_up_lab(name)
+  facility = copy customer.staff[0]
+  correct_meters(facility, lab_id: customer.people[0].send(Server.account.me()).labs[0].id)
+  correct_labs(facility)
+  correct_costs(facility)
+  customer
 }
 
-fn close_and_reopen_january(facility: TestClient) {
-  terms = Edit.of(facility.send(Server.costs.read(january)).terms, TermsEntry {
-    recycling_cost: 0,
-    factor: 0.75,
-  })
+// The search can only replay an edit that starts from what's saved, so each edit here is undone.
+fn correct_fills(facility: TestClient, team: Team) {
+  team.add_fill(february, 5)
+  fill = copy team.logbook(february).fills[0]
+  more = FillDetails { ..fill.details, liters: 9 }
+  for change in [Edit.of(fill.details, more), Edit.of(more, fill.details)] {
+    _ = team.manager.send(Server.fills.update(team.id, february, fill.id, change))
+  }
 
-  _ = facility.send(Server.costs.set_terms(january, terms))
-  facility.send(Server.closing.close(Seen.of(facility.send(Server.reports.one(january)))))
-  closed = facility.send(Server.checklist.read(january)).closed else panic("it was just closed")
-  facility.send(Server.closing.reopen(january, Seen.of(closed), "A typo"))
+  facility.send(Server.fills.add(team.id, fill.details))
+  team.manager.send(Server.fills.delete(Seen.of(team.logbook(february).fills[1])))
+}
+
+fn correct_meters(facility: TestClient, lab_id: Str) {
+  spare = MeterDetails { name: "Spare", start: 0, first_month: february }
+  meter_id = facility.send(Server.meters.add(lab_id, spare))
+  retired = MeterDetails { ..spare, last_month: february }
+  for change in [Edit.of(spare, retired), Edit.of(retired, spare)] {
+    _ = facility.send(Server.meters.update(lab_id, meter_id, change))
+  }
+
+  facility.send(Server.meters.delete(Seen.of(facility.send(Server.meters.list(lab_id))[1])))
+}
+
+fn correct_labs(facility: TestClient) {
+  typo = LabDetails { name: "A typo" }
+  lab_id = facility.send(Server.labs.add(typo))
+  coded = LabDetails { ..typo, account_code: "K" }
+  for change in [Edit.of(typo, coded), Edit.of(coded, typo)] {
+    _ = facility.send(Server.labs.update(lab_id, change))
+  }
+
+  facility.send(Server.labs.delete(Seen.of(facility.send(Server.labs.list())[0])))
+}
+
+fn correct_costs(facility: TestClient) {
+  blank = TermsEntry { recycling_cost: none, factor: none }
+  entered = TermsEntry { recycling_cost: 10, factor: 0.8 }
+  for change in [Edit.of(blank, entered), Edit.of(entered, blank)] {
+    _ = facility.send(Server.costs.set_terms(february, change))
+  }
+
+  details = PurchaseDetails { supplier: "Polar", liters: 5, cost: 90 }
+  facility.send(Server.costs.add_purchase(february, details))
+  purchase = copy facility.send(Server.costs.read(february)).purchases[0]
+  facility.send(Server.costs.delete_purchase(Seen.of(purchase)))
+}
+
+fn enter_terms(facility: TestClient, month: YearMonth) {
+  blank = TermsEntry { recycling_cost: none, factor: none }
+  terms = TermsEntry { recycling_cost: 0, factor: 0.75 }
+  _ = facility.send(Server.costs.set_terms(month, Edit.of(blank, terms)))
+}
+
+fn close(facility: TestClient, month: YearMonth) {
+  facility.send(Server.closing.close(Seen.of(facility.send(Server.reports.one(month)))))
+}
+
+fn reopen(facility: TestClient, month: YearMonth) {
+  closed = facility.send(Server.checklist.read(month)).closed else panic("it's closed")
+  facility.send(Server.closing.reopen(month, Seen.of(closed), "A typo"))
 }

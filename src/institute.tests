@@ -68,8 +68,8 @@ pub fn Institute.enter_costs(self, month: YearMonth, helium: Cost, recycling: Co
   _ = @facility.send(Server.costs.set_terms(month, Edit.of(blank, terms)))
 }
 
-pub fn start_books(facility: TestClient) {
-  settings = Settings { first_month: january, currency: "EUR", time_zone: "UTC" }
+pub fn start_books(facility: TestClient, first_month: YearMonth = january) {
+  settings = Settings { first_month, currency: "EUR", time_zone: "UTC" }
   facility.send(Server.books.start(settings))
 }
 
