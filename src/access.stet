@@ -2,11 +2,12 @@
 // one asks this module, and doesn't test the user itself.
 import calls
 import time { YearMonth }
-import server/backend { User }
+import server/backend { Staff, User }
 import server/private_rows { Reader }
-import ../share/units { Liters }
+import ../share/units { CubicMeters, Liters }
+import ./dials
 import ./roles { Role }
-import ./state { Fill, Lab, State }
+import ./state { Dial, Fill, Lab, Stamp, State }
 
 pub fn runs_facility(user: User) -> Bool { user.role >= Role.facility_manager.rank }
 
@@ -21,7 +22,7 @@ pub fn shares_bill(db: State, user: User) -> Bool {
   runs_facility(user) or not db.labs_of(user.id).is_empty()
 }
 
-// A lab whose logbook the caller may read and write. Only `lab` can make one.
+// A lab whose logbook the caller may read and write. Only the next two functions can make one.
 pub check OwnLab { pub readonly id: Text, pub readonly saved: Lab, reader: Reader }
 
 pub fn lab(db: State, user: User, id: Str) -> OwnLab {
@@ -35,6 +36,12 @@ pub fn lab(db: State, user: User, id: Str) -> OwnLab {
   }
 
   fail calls.not_found("That isn't one of your labs.")
+}
+
+pub fn lab_for_staff(db: State, _: Staff, id: Str) -> OwnLab {
+  claim if succeeds { result.id == id and result.reader.owner == id }
+
+  OwnLab { id, saved: db.lab(id), reader: private_rows.read_as(id) }
 }
 
 // By name.
@@ -51,12 +58,42 @@ pub fn OwnLab.fill(self, db: State, month: YearMonth, id: Str) -> Fill? {
   stored.read(@reader)
 }
 
-// The bill needs each lab's total, and this gives away nothing else about its fills.
+// What a meter showed at the beginning of its first month.
+pub fn OwnLab.first_dial(self, db: State, meter_id: Str) -> Dial? {
+  dials.start_of(db, @reader, meter_id)
+}
+
+pub fn OwnLab.dial_at_start(self, db: State, meter_id: Str, month: YearMonth) -> Dial? {
+  dials.at_start(db, @reader, meter_id, month)
+}
+
+pub fn OwnLab.dial_at_end(self, db: State, meter_id: Str, month: YearMonth) -> Dial? {
+  dials.at_end(db, @reader, meter_id, month)
+}
+
+pub fn OwnLab.reading_stamp(self, db: State, meter_id: Str, month: YearMonth) -> Stamp? {
+  dials.entered(db, @reader, meter_id, month)
+}
+
+// The bill needs each lab's totals, and these two give away nothing else about its logbook.
 pub fn total_taken(db: State, lab_id: Str, month: YearMonth) -> Liters {
   var total = Liters(0)
   for stored in db.fills.all().under((lab_id, month)).values() {
     fill = stored.read(private_rows.read_as(lab_id)) else panic("a fill is saved under its owner")
     total += fill.liters
+  }
+
+  total
+}
+
+// This is none while a reading is missing.
+pub fn total_gas(db: State, lab_id: Str, month: YearMonth) -> CubicMeters? {
+  reader = private_rows.read_as(lab_id)
+  var total = CubicMeters(0)
+  for (meter_id, _) in db.meters_in_use(lab_id, month) {
+    start = try dials.at_start(db, reader, meter_id, month)
+    end = try dials.at_end(db, reader, meter_id, month)
+    total += end - start
   }
 
   total

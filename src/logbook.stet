@@ -52,14 +52,13 @@ export query read(user: User, db: State, now: Now, lab_id: Text, wanted: YearMon
 
 fn meter_months(db: State, lab: OwnLab, month: YearMonth) -> List<MeterMonth> {
   db.meters_in_use(lab.id, month).map(((id, meter)) => {
-    reading = db.readings.get((lab.id, id, month))
     MeterMonth {
       id,
       name: meter.name,
-      start: db.dial_at_start((lab.id, id, month)),
-      entry: ReadingEntry { dial: reading?.dial },
-      entered: reading.map(found => account.signature(db, found.entered)),
-      is_early: readings.is_early(db, (lab.id, id, month)),
+      start: lab.dial_at_start(db, id, month),
+      entry: ReadingEntry { dial: lab.dial_at_end(db, id, month) },
+      entered: lab.reading_stamp(db, id, month).map(stamp => account.signature(db, stamp)),
+      is_early: readings.is_early(db, lab, id, month),
     }
   })
 }

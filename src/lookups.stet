@@ -27,14 +27,6 @@ pub fn State.meters_in_use(self, lab_id: Str, month: YearMonth) -> List<(Text, M
   @meters_of(lab_id).filter(((_, meter)) => meter.is_in_use(month))
 }
 
-// What a meter showed as a month began. It's none until the month before has been read.
-pub fn State.dial_at_start(self, key: ReadingKey) -> Dial? {
-  (lab_id, meter_id, month) = key
-  meter = try @meters.get((lab_id, meter_id))
-  if month == meter.first_month { return meter.start }
-  @readings.get((lab_id, meter_id, month_before(month)))?.dial
-}
-
 // The lab and the id of each meter that still needs its reading for this month.
 pub fn State.unread_meters(self, month: YearMonth) -> List<(Text, Text)> {
   claim result.is_empty() == every key: (Text, Text) {
@@ -71,6 +63,6 @@ pub fn State.follows_closed_months(self, month: YearMonth) -> Bool {
 pub fn State.closed_month_upset_by(self, was: Meter?, now: Meter?) -> YearMonth? {
   @closings.all().keys().first_where(month => {
     (was?.is_in_use(month) else false) != (now?.is_in_use(month) else false)
-      or (was?.first_month == month and was?.start != now?.start)
+      or (was?.first_month == month and not dials.have_same_start(was, now))
   })
 }

@@ -17,9 +17,15 @@ import ./people
 import ./routes
 import ./state { database }
 
-// Only a lab's own managers and the facility managers can look inside its fills. Others get
-// just their total.
-claim never uses private_rows.read_as except [access.lab, access.total_taken]
+// Only a lab's own managers and the facility managers can look inside its fills and its dials.
+// Others get just each month's totals, and the rules only answer yes or no.
+claim never uses private_rows.read_as except [
+  access.lab,
+  access.lab_for_staff,
+  access.total_taken,
+  access.total_gas,
+  state.State.invariants,
+]
 
 fn main() {
   system.private_file_modes()  // so that this machine's other users can't read what it saves

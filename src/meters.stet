@@ -4,9 +4,10 @@ import fields
 import time { YearMonth }
 import server/backend { Now, Staff, Tx, User }
 import ../share/months { month_name }
-import ./access
+import ./access { OwnLab }
 import ./calendar
-import ./state { Dial, Meter, Name, Reading, ReadingKey, State }
+import ./dials { Meter }
+import ./state { Dial, Name, State }
 
 pub data MeterDetails {
   name: Name,
@@ -22,38 +23,39 @@ pub ListedMeter is fields.Fields
 
 export query list(user: User, db: State, lab_id: Text) -> List<ListedMeter> {
   lab = access.lab(db, user, lab_id)
-  db.meters_of(lab.id).map(((id, meter)) => ListedMeter { id, lab_id, details: details_of(meter) })
+  db.meters_of(lab.id).map(((id, _)) => listed(db, lab, id))
 }
 
 export mutation add(
-  _: Staff,
+  staff: Staff,
   edit db: State,
   edit tx: Tx,
   lab_id: Text,
   details: MeterDetails,
 ) -> Text {
-  _ = db.lab(lab_id)
+  lab = access.lab_for_staff(db, staff, lab_id)
   id = tx.new_id()
-  save(edit db, tx.now, lab_id, id, details)
+  save(edit db, tx.now, lab, id, details)
   id
 }
 
 export mutation update(
-  _: Staff,
+  staff: Staff,
   edit db: State,
   now: Now,
   lab_id: Text,
   id: Text,
   change: Edit<MeterDetails>,
 ) -> MeterDetails {
-  details = change.over(details_of(db.meter(lab_id, id)))
-  save(edit db, now, lab_id, id, details)
+  lab = access.lab_for_staff(db, staff, lab_id)
+  details = change.over(listed(db, lab, id).details)
+  save(edit db, now, lab, id, details)
   details
 }
 
-export mutation delete(_: Staff, edit db: State, seen: Seen<ListedMeter>) {
+export mutation delete(staff: Staff, edit db: State, seen: Seen<ListedMeter>) {
   ListedMeter { id, lab_id, .. } = seen.value
-  seen.check_unchanged(ListedMeter { id, lab_id, details: details_of(db.meter(lab_id, id)) })
+  seen.check_unchanged(listed(db, access.lab_for_staff(db, staff, lab_id), id))
   if db.readings.count_under((lab_id, id)) > 0 {
     fail calls.invalid("A meter that has readings can't be deleted. Give it a last month instead.")
   }
@@ -62,12 +64,14 @@ export mutation delete(_: Staff, edit db: State, seen: Seen<ListedMeter>) {
   db.meters.remove((lab_id, id))
 }
 
-fn details_of(meter: Meter) -> MeterDetails {
-  Meter { name, start, first_month, last_month } = meter
-  MeterDetails { name, start, first_month, last_month }
+fn listed(db: State, lab: OwnLab, id: Str) -> ListedMeter {
+  meter = db.meter(lab.id, id)
+  Meter { name, first_month, last_month, .. } = meter
+  start = lab.first_dial(db, id) else panic("the meter was just found")
+  ListedMeter { id, lab_id: lab.id, details: MeterDetails { name, start, first_month, last_month } }
 }
 
-fn save(edit db: State, now: Moment, lab_id: Str, id: Str, details: MeterDetails) {
+fn save(edit db: State, now: Moment, lab: OwnLab, id: Str, details: MeterDetails) {
   MeterDetails { name, start, first_month, last_month } = details
   calendar.check_in_books(db, now, first_month)
   if last_month is some(last) {
@@ -77,10 +81,10 @@ fn save(edit db: State, now: Moment, lab_id: Str, id: Str, details: MeterDetails
     }
   }
 
-  meter = Meter { name, start, first_month, last_month }
-  check_spares_closed_months(db, lab_id, id, meter)
-  check_fits_readings(meter, db.readings.all().under((lab_id, id)).to_list())
-  db.meters.put((lab_id, id), meter)
+  meter = Meter(name, start, first_month, last_month)
+  check_spares_closed_months(db, lab.id, id, meter)
+  check_fits_readings(db, lab, id, details)
+  db.meters.put((lab.id, id), meter)
 }
 
 fn check_spares_closed_months(db: State, lab_id: Str, id: Str, changed: Meter?) {
@@ -89,17 +93,18 @@ fn check_spares_closed_months(db: State, lab_id: Str, id: Str, changed: Meter?) 
   }
 }
 
-fn check_fits_readings(meter: Meter, readings: [(ReadingKey, Reading)]) {
-  ((_, _, first_month), first) = readings.first() else return
+fn check_fits_readings(db: State, lab: OwnLab, id: Str, meter: MeterDetails) {
+  keys = db.readings.all().under((lab.id, id)).keys()
+  (_, _, first_month) = keys.first() else return
   if meter.first_month != first_month {
     fail calls.invalid("Its readings begin in {month_name(first_month)}.", field: "first_month")
   }
 
-  if meter.start > first.dial {
-    fail calls.invalid("That's more than its first reading, of {first.dial} m³.", field: "start")
+  if lab.dial_at_end(db, id, first_month) is some(first) and meter.start > first {
+    fail calls.invalid("That's more than its first reading, of {first} m³.", field: "start")
   }
 
-  if not readings.all(((key, _)) => meter.is_in_use(key.2)) {
+  if meter.last_month is some(last) and keys.any(key => key.2 > last) {
     fail calls.invalid("It has a reading from after that month.", field: "last_month")
   }
 }

@@ -3,9 +3,10 @@ import calls { Edit }
 import time { YearMonth }
 import server/backend { Tx, User }
 import ../share/months { month_after, month_before, month_name }
-import ./access
+import ./access { OwnLab }
 import ./calendar
-import ./state { Dial, Reading, ReadingKey, Stamp, State }
+import ./dials { Reading }
+import ./state { Dial, ReadingKey, Stamp, State }
 
 pub data ReadingEntry { dial: Dial? }
 
@@ -26,10 +27,10 @@ export mutation enter(
   }
 
   key: ReadingKey = (lab.id, meter_id, month)
-  entry = change.over(ReadingEntry { dial: db.readings.get(key)?.dial })
+  entry = change.over(ReadingEntry { dial: lab.dial_at_end(db, meter_id, month) })
   if entry.dial is some(dial) {
-    check_fits(db, key, dial)
-    db.readings.put(key, Reading { dial, entered: Stamp { user_id: user.id, at: tx.now } })
+    check_fits(db, lab, meter_id, month, dial)
+    db.readings.put(key, Reading(dial, Stamp { user_id: user.id, at: tx.now }))
   } else {
     check_is_latest(db, key)
     db.readings.remove(key)
@@ -42,22 +43,21 @@ export mutation enter(
 const days_of_leeway = 3
 
 // A reading from well before its month's end leaves out gas that the lab should be credited with.
-pub fn is_early(db: State, key: ReadingKey) -> Bool {
-  reading = db.readings.get(key) else return false
-  time.days_between(calendar.today(db, reading.entered.at), key.2.last_day()) > days_of_leeway
+pub fn is_early(db: State, lab: OwnLab, meter_id: Str, month: YearMonth) -> Bool {
+  entered = lab.reading_stamp(db, meter_id, month) else return false
+  time.days_between(calendar.today(db, entered.at), month.last_day()) > days_of_leeway
 }
 
 // A reading has to lie between the ones on each side of it.
-fn check_fits(db: State, key: ReadingKey, dial: Dial) {
-  (lab_id, meter_id, month) = key
-  start = db.dial_at_start(key)
+fn check_fits(db: State, lab: OwnLab, meter_id: Str, month: YearMonth, dial: Dial) {
+  start = lab.dial_at_start(db, meter_id, month)
     else fail refusal("Enter the reading for {month_name(month_before(month))} first.")
   if dial < start {
     fail refusal("A meter can't run backward, and this one began the month at {start} m³.")
   }
 
-  if db.readings.get((lab_id, meter_id, month_after(month))) is some(next) and dial > next.dial {
-    fail refusal("That's more than the next month's reading, which is {next.dial} m³.")
+  if lab.dial_at_end(db, meter_id, month_after(month)) is some(next) and dial > next {
+    fail refusal("That's more than the next month's reading, which is {next} m³.")
   }
 }
 

@@ -1,4 +1,4 @@
-// The rows that the server saves.
+// The rows that the server saves, apart from meters and readings, which are in dials.stet.
 part of state
 
 // A form shows the message that follows each `where`.
@@ -20,20 +20,8 @@ pub data Lab { name: Name, account_code: AccountCode, manager_ids: List<Text> }
 // What a meter shows, which is all the gas that has ever gone through it.
 pub type Dial = CubicMeters where 0 <= it < 100_000_000, "Enter the m³ that the meter shows."
 
-// `start` is what it showed at the beginning of its first month.
-pub data Meter { name: Name, start: Dial, first_month: YearMonth, last_month: YearMonth? }
-
-pub fn Meter.is_in_use(self, month: YearMonth) -> Bool {
-  claim result != (month < @first_month or (@last_month is some(final) and month > final))
-
-  @first_month <= month and (if @last_month is some(last) { month <= last } else { true })
-}
-
 // Who did something, and when.
 pub data Stamp { user_id: Text, at: Moment }
-
-// What a meter showed at the end of a month.
-pub data Reading { dial: Dial, entered: Stamp }
 
 // A lab, one of its meters, and a month.
 pub type ReadingKey = (Text, Text, YearMonth)

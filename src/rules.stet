@@ -1,6 +1,8 @@
 // The rules that every change has to follow. Each compares the State before a change with the one
 // after it, and state.stet enforces them.
+import server/private_rows
 import ../share/months { month_after }
+import ./dials
 import ./state { ReadingKey, State }
 import ./tally
 
@@ -81,7 +83,10 @@ pub fn keeps_meters_in_step(before: State, after: State) -> Bool {
 }
 
 fn is_in_step(db: State, key: ReadingKey) -> Bool {
-  reading = db.readings.get(key) else return true
-  meter = db.meters.get((key.0, key.1)) else return false
-  meter.is_in_use(key.2) and db.dial_at_start(key) is some(start) and start <= reading.dial
+  (lab_id, meter_id, month) = key
+  reader = private_rows.read_as(lab_id)
+  end = dials.at_end(db, reader, meter_id, month) else return true
+  meter = db.meters.get((lab_id, meter_id)) else return false
+  start = dials.at_start(db, reader, meter_id, month) else return false
+  meter.is_in_use(month) and start <= end
 }

@@ -4,14 +4,14 @@ import time { YearMonth }
 import server/private_rows { Private }
 import server/saved_state
 import ../share/bill { Bill, Charge }
+import ./dials { Meter, Reading }
 import ./institute { february, january, march }
 import ./roles { Role }
-import ./state {
-  Books, Closing, Dial, Fill, Lab, Meter, Purchase, Reading, Reopening, Stamp, Terms,
-}
+import ./state { Books, Closing, Dial, Fill, Lab, Purchase, Reopening, Stamp, Terms }
 
 const stamp = Stamp { user_id: "ann", at: Moment.epoch() }
-const hall = Meter { name: "Hall", start: 100, first_month: january, last_month: none }
+const hall = Meter("Hall", 100, january, last_month: none)
+const wound_back = Meter("Hall", 0, january, last_month: none)
 const dewar = Purchase { supplier: "Boreal", liters: 100, cost: 3_000 }
 const usual_terms = Terms { recycling_cost: 500, factor: 0.75 }
 
@@ -54,7 +54,7 @@ fn put_fill(edit db: State, month: YearMonth) {
 }
 
 fn put_reading(edit db: State, month: YearMonth, dial: Dial) {
-  db.readings.put(("nmr", "hall", month), Reading { dial, entered: stamp })
+  db.readings.put(("nmr", "hall", month), Reading(dial, stamp))
 }
 
 // Returns the name of the rule that an edit breaks, or "" if it's allowed. Fay runs the facility.
@@ -78,8 +78,7 @@ test "only a facility manager changes the facility's own records" {
   expect broken_rule("ann", db => db.books = none) == rule
   expect broken_rule("ann", db => db.purchases.put((march, "1"), dewar)) == rule
   expect broken_rule("ann", db => db.terms.put(march, usual_terms)) == rule
-  expect broken_rule("ann", db => db.meters.put(("nmr", "hall"), Meter { ..hall, start: 0 }))
-    == rule
+  expect broken_rule("ann", db => db.meters.put(("nmr", "hall"), wound_back)) == rule
   expect broken_rule("ann", db => db.names.put("ann", "Ann")) == ""
 }
 
@@ -97,7 +96,7 @@ test "a meter never runs backward or skips a month" {
   expect broken_rule("ann", db => put_reading(edit db, february, each(200, 400))) == ""
   expect broken_rule("ann", db => put_reading(edit db, february, each(199, 401))) == rule
   expect broken_rule("ann", db => db.readings.remove(("nmr", "hall", february))) == rule
-  retired = Meter { ..hall, last_month: february }
+  retired = Meter("Hall", 100, january, last_month: february)
   expect broken_rule("fay", db => db.meters.put(("nmr", "hall"), retired)) == rule
 }
 
@@ -109,8 +108,7 @@ test "nothing in a closed month changes" {
   expect broken_rule("fay", db => db.purchases.put((january, "1"), dewar)) == rule
   expect broken_rule("fay", db => db.terms.put(january, usual_terms)) == rule
   expect broken_rule("fay", db => db.meters.put(("epr", "new"), hall)) == rule
-  expect broken_rule("fay", db => db.meters.put(("nmr", "hall"), Meter { ..hall, start: 0 }))
-    == rule
+  expect broken_rule("fay", db => db.meters.put(("nmr", "hall"), wound_back)) == rule
   expect broken_rule("fay", db => db.closings.put(january, Closing {
     bill: empty_bill,
     closed: stamp,
@@ -125,7 +123,7 @@ test "a month closes with every reading, and with the bill that they give" {
     .contains("only a facility manager")
 
   unread = broken_rule("fay", db => {
-    db.meters.put(("epr", "new"), Meter { ..hall, first_month: february })
+    db.meters.put(("epr", "new"), Meter("Hall", 100, february, last_month: none))
     force_closing(edit db, february)
   })
 

@@ -7,7 +7,8 @@ import server/private_rows { Private }
 import ../share/months { month_after, month_before }
 import ../share/units { CubicMeters, Liters, Money }
 import ./closing
-import ./state { Books, Dial, Fill, Lab, Meter, Purchase, Reading, Stamp, State, Terms }
+import ./dials { Meter, Reading }
+import ./state { Books, Dial, Fill, Lab, Purchase, Stamp, State, Terms }
 
 // Each lab's recovery drifts over the year, from `from_percent` to `to_percent`.
 table SampleLab | title: Str | instrument: Str | room: Str | fill_liters: Int | from_percent: Int
@@ -51,12 +52,7 @@ fn add_lab(edit db: State, edit tx: Tx, lab: SampleLab, year: [YearMonth]) {
     manager_ids: [],
   })
 
-  db.meters.insert((lab_id, meter_id), Meter {
-    name: lab.room,
-    start: dial,
-    first_month: year[0],
-    last_month: none,
-  })
+  db.meters.insert((lab_id, meter_id), Meter(lab.room, dial, year[0], last_month: none))
 
   for index, month in year {
     entered = stamp_at_end(month, tx.user_id)
@@ -78,7 +74,7 @@ fn add_lab(edit db: State, edit tx: Tx, lab: SampleLab, year: [YearMonth]) {
     drift = (lab.to_percent - lab.from_percent) * index / (year.size - 1)
     percent = lab.from_percent + drift + dice.below(7) - 3
     dial += CubicMeters.units(taken * percent * 757 / 1_000)
-    db.readings.insert((lab_id, meter_id, month), Reading { dial, entered })
+    db.readings.insert((lab_id, meter_id, month), Reading(dial, entered))
   }
 }
 

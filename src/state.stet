@@ -12,6 +12,7 @@ import server/store
 import ../share/bill { Bill }
 import ../share/months { month_before }
 import ../share/units { CubicMeters, Factor, Liters, Money }
+import ./dials { Meter, Reading }
 import ./roles { Role }
 import ./rules
 

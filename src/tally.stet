@@ -2,7 +2,7 @@
 import time { YearMonth }
 import ../share/bill { Bill, Charge, Line, Recovery }
 import ../share/report { Row }
-import ../share/units { CubicMeters, Liters }
+import ../share/units { Liters }
 import ./access
 import ./billing
 import ./costs
@@ -14,21 +14,9 @@ pub fn rows(db: State, month: YearMonth) -> List<Row> {
   db.labs_by_name().filter_map(((lab_id, lab)) => {
     taken = access.total_taken(db, lab_id, month)
     if taken == 0 and db.meters_in_use(lab_id, month).is_empty() { return none }
-    recovery = gas_returned(db, lab_id, month).map(gas => Recovery(taken, gas, factor))
+    recovery = access.total_gas(db, lab_id, month).map(gas => Recovery(taken, gas, factor))
     some(Row { lab_id, lab_name: lab.name, account_code: lab.account_code, taken, recovery })
   })
-}
-
-// This is none while a reading is missing.
-fn gas_returned(db: State, lab_id: Str, month: YearMonth) -> CubicMeters? {
-  var total = CubicMeters(0)
-  for (meter_id, _) in db.meters_in_use(lab_id, month) {
-    start = try db.dial_at_start((lab_id, meter_id, month))
-    reading = try db.readings.get((lab_id, meter_id, month))
-    total += reading.dial - start
-  }
-
-  total
 }
 
 pub fn bought(db: State, month: YearMonth) -> Liters {

@@ -1,8 +1,9 @@
 // Compares the bills of several labs and months with sums that are worked out plainly here.
 import server/private_rows { Private }
-import ../share/units { GasPerLiter, Money }
+import ../share/units { CubicMeters, GasPerLiter, Money }
+import ./dials { Meter, Reading }
 import ./institute { january, march }
-import ./state { Fill, Lab, Meter, Purchase, Reading, Stamp, Terms }
+import ./state { Fill, Lab, Purchase, Stamp, Terms }
 
 type Slot = Int where 0 <= it <= 2
 type Amount = Int where 1 <= it <= 900
@@ -53,16 +54,10 @@ fn state_after(events: [Event]) -> State {
 }
 
 fn add_meter(edit db: State, lab: Int, meter: Int, flows: [Event]) {
-  db.meters.put(("{lab}", "{meter}"), Meter {
-    name: "Hall",
-    start: 50,
-    first_month: january,
-    last_month: none,
-  })
-
+  db.meters.put(("{lab}", "{meter}"), Meter("Hall", 50, january, last_month: none))
   for at, month in january.through(march) {
     dial = CubicMeters(50 + flows.filter(e => e.month <= at).sum(e => e.amount))
-    db.readings.put(("{lab}", "{meter}", month), Reading { dial, entered })
+    db.readings.put(("{lab}", "{meter}", month), Reading(dial, entered))
   }
 }
 
