@@ -34,7 +34,14 @@ pub fn Meter.is_in_use(self, month: YearMonth) -> Bool {
   @first_month <= month and (if @last_month is some(last) { month <= last } else { true })
 }
 
-pub fn have_same_start(a: Meter?, b: Meter?) -> Bool { a?.start == b?.start }
+pub fn begin_alike(a: Meter?, b: Meter?) -> Bool {
+  a?.first_month == b?.first_month and a?.start == b?.start
+}
+
+// The meter's own starting figure, if this is the month that starts from it.
+pub spec fn Meter.own_start_in(self, month: YearMonth) -> Dial? {
+  if month == @first_month { @start } else { none }
+}
 
 pub fn start_of(db: State, reader: Reader, meter_id: Str) -> Dial? {
   db.meters.get((reader.owner, meter_id))?.start

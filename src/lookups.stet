@@ -61,8 +61,20 @@ pub fn State.follows_closed_months(self, month: YearMonth) -> Bool {
 
 // The first closed month that would differ if a meter were added, edited or removed in this way.
 pub fn State.closed_month_upset_by(self, was: Meter?, now: Meter?) -> YearMonth? {
+  claim if result is some(month) { @is_closed(month) and not counts_alike(was, now, month) }
+  claim if result is none {
+    every month: YearMonth { if @closings.row(month) is not none { counts_alike(was, now, month) } }
+  }
+
   @closings.all().keys().first_where(month => {
+    is_first = was?.first_month == month or now?.first_month == month
     (was?.is_in_use(month) else false) != (now?.is_in_use(month) else false)
-      or (was?.first_month == month and not dials.have_same_start(was, now))
+      or (is_first and not dials.begin_alike(was, now))
   })
+}
+
+// A month needs a reading of both meters or of neither, and starts from the same figure.
+spec fn counts_alike(was: Meter?, now: Meter?, month: YearMonth) -> Bool {
+  (was?.is_in_use(month) == true) == (now?.is_in_use(month) == true)
+    and was?.own_start_in(month) == now?.own_start_in(month)
 }

@@ -1,5 +1,6 @@
 // The rules that every change has to follow. Each compares the State before a change with the one
 // after it, and state.stet enforces them.
+import time { YearMonth }
 import server/private_rows
 import ../share/months { month_after }
 import ./dials
@@ -32,14 +33,27 @@ pub fn leaves_closed_months_alone(before: State, after: State) -> Bool {
     and after.fills.all_changes(before.fills, (key, _, _) => not before.is_closed(key.1))
     and after.purchases.all_changes(before.purchases, (key, _, _) => not before.is_closed(key.0))
     and after.terms.all_changes(before.terms, (month, _, _) => not before.is_closed(month))
-    and after.meters.all_changes(
-      before.meters,
-      (_, was, now) => before.closed_month_upset_by(was, now) is none,
-    )
+    and after.meters.all_changes(before.meters, (key, _, _) => {
+      before.closings.all().keys().all(month => meter_counts_as_before(before, after, key, month))
+    })
     and after.closings.all_changes(before.closings, (_, was, now) => was is none or now is none)
     and (before.closings.size() == 0
       or (after.books?.currency == before.books?.currency
         and after.books?.first_month == before.books?.first_month))
+}
+
+// This doesn't ask `closed_month_upset_by`, as meters.stet does, so a slip there can't be in both.
+fn meter_counts_as_before(
+  before: State,
+  after: State,
+  key: (Text, Text),
+  month: YearMonth,
+) -> Bool {
+  was_in_use = before.meters.get(key)?.is_in_use(month) else false
+  is_in_use = after.meters.get(key)?.is_in_use(month) else false
+  if not was_in_use or not is_in_use { return was_in_use == is_in_use }
+  reader = private_rows.read_as(key.0)
+  dials.at_start(after, reader, key.1, month) == dials.at_start(before, reader, key.1, month)
 }
 
 pub fn closes_with_every_reading(before: State, after: State) -> Bool {

@@ -4,6 +4,7 @@ import time { YearMonth }
 import server/private_rows { Private }
 import server/saved_state
 import ../share/bill { Bill, Charge }
+import ../share/months { month_before }
 import ./dials { Meter, Reading }
 import ./institute { february, january, march }
 import ./roles { Role }
@@ -115,6 +116,34 @@ test "nothing in a closed month changes" {
   })) == rule
 
   expect broken_rule("fay", db => db.books = in_dollars) == rule
+}
+
+test "an edit of a meter can't give a closed month another reading to need, or figure to start from" {
+  rule = "nothing in a closed month changes"
+  var two_closed = sample_state()
+  two_closed.readings.remove(("nmr", "hall", march))
+  force_closing(edit two_closed, february)
+  upsetting = [
+    none,
+    some(wound_back),
+    some(Meter("Hall", 100, month_before(january), last_month: none)),
+    some(Meter("Hall", 200, february, last_month: none)),
+    some(Meter("Hall", 100, january, last_month: january)),
+  ]
+
+  for meter in upsetting {
+    expect two_closed.closed_month_upset_by(hall, meter) is not none
+    expect broken_from(two_closed, "fay", db => replace_hall(edit db, meter)) == rule
+  }
+
+  harmless = Meter("Cellar", 100, january, last_month: each(none, some(february), some(march)))
+  expect two_closed.closed_month_upset_by(hall, harmless) is none
+  expect broken_from(two_closed, "fay", db => replace_hall(edit db, harmless)) == ""
+}
+
+fn replace_hall(edit db: State, replacement: Meter?) {
+  db.meters.remove(("nmr", "hall"))
+  if replacement is some(meter) { db.meters.put(("nmr", "hall"), meter) }
 }
 
 test "a month closes with every reading, and with the bill that they give" {
