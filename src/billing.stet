@@ -1,6 +1,7 @@
 // Shares a month's costs among the labs.
 import ../share/bill { Charge, Recovery }
 import ../share/units { Money }
+import ./splitting { is_share, rounds_fairly, split }
 
 // Returns each lab's charge, in the labs' order. It's none if there are costs and no lab took any
 // liquid, since there's then nothing to share them by.
@@ -50,20 +51,20 @@ pub fn share_out(costs: Charge, labs: [Recovery]) -> List<Charge>? {
     }
   }
 
+  // Leftover cents go to the shares that rounding down cut the most, and in a tie to the earlier.
+  spec taken = labs.map(lab => lab.taken.units)
+  spec lost = labs.map(lab => lab.taken.units - lab.credited.units)
+  claim if result is some(charges) {
+    rounds_fairly(
+      charges.map(charge => charge.helium),
+      costs.helium,
+      if all_lost > 0 { lost } else { taken },
+    ) and rounds_fairly(charges.map(charge => charge.recycling), costs.recycling, taken)
+  }
+
   by_use = labs.map(lab => lab.taken.units)
   by_loss = labs.map(lab => lab.lost().units)
   helium = try split(costs.helium, if by_loss.sum() > 0 { by_loss } else { by_use })
   recycling = try split(costs.recycling, by_use)
   List.filled_by(labs.size, i => Charge { helium: helium[i], recycling: recycling[i] })
-}
-
-// Whether `share` is less than a cent away from `part / whole` of `amount`.
-spec fn is_share(share: Money, amount: Money, part: Int, whole: Int) -> Bool {
-  -whole < share.units * whole - amount.units * part < whole
-}
-
-// Leftover cents go to the shares that lost the most by rounding down.
-fn split(amount: Money, weights: [Int]) -> List<Money>? {
-  if amount == 0 { return List.filled(weights.size, Money(0)) }
-  amount.split_by_weights(weights)
 }
