@@ -6,6 +6,7 @@ import server/backend { Staff, User }
 import server/private_rows { Reader }
 import ../share/units { CubicMeters, Liters }
 import ./dials
+import ./ledger
 import ./roles { Role }
 import ./state { Dial, Fill, Lab, Stamp, State }
 
@@ -77,8 +78,10 @@ pub fn OwnLab.reading_stamp(self, db: State, meter_id: Str, month: YearMonth) ->
 
 // The bill needs each lab's totals, and these two give away nothing else about its logbook.
 pub fn total_taken(db: State, lab_id: Str, month: YearMonth) -> Liters {
+  claim result.units == ledger.of(db).taken(lab_id, month)
+
   var total = Liters(0)
-  for stored in db.fills.all().under((lab_id, month)).values() {
+  for (_, stored) in db.fills_of(lab_id, month) {
     fill = stored.read(private_rows.read_as(lab_id)) else panic("a fill is saved under its owner")
     total += fill.liters
   }
@@ -88,9 +91,12 @@ pub fn total_taken(db: State, lab_id: Str, month: YearMonth) -> Liters {
 
 // This is none while a reading is missing.
 pub fn total_gas(db: State, lab_id: Str, month: YearMonth) -> CubicMeters? {
+  claim (result is not none) == ledger.of(db).is_read(lab_id, month)
+  claim if result is some(gas) { gas.units == ledger.of(db).gas(lab_id, month) }
+
   reader = private_rows.read_as(lab_id)
   var total = CubicMeters(0)
-  for (meter_id, _) in db.meters_in_use(lab_id, month) {
+  for ((_, meter_id), _) in db.meters_in_use(lab_id, month) {
     start = try dials.at_start(db, reader, meter_id, month)
     end = try dials.at_end(db, reader, meter_id, month)
     total += end - start

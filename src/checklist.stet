@@ -103,7 +103,7 @@ fn early_readings(db: State, user: User, month: YearMonth) -> List<Text> {
   var found = List<Text>()
   for lab_id in access.openable_lab_ids(db, user) {
     lab = access.lab(db, user, lab_id)
-    if db.meters_of(lab.id).any(((id, _)) => readings.is_early(db, lab, id, month)) {
+    if db.meters_of(lab.id).any(((key, _)) => readings.is_early(db, lab, key.1, month)) {
       found.push("{lab.saved.name} read a meter well before the month's end.")
     }
   }

@@ -6,6 +6,7 @@ import time { YearMonth }
 import server/private_rows { Reader }
 import server/store
 import ../share/months { month_before }
+import ./ledger
 import ./state { Dial, Name, Stamp, State }
 
 // `start` is what it showed at the beginning of its first month.
@@ -43,18 +44,24 @@ pub spec fn Meter.own_start_in(self, month: YearMonth) -> Dial? {
   if month == @first_month { @start } else { none }
 }
 
+pub spec fn Reading.shown(self) -> Dial { @dial }
+
 pub fn start_of(db: State, reader: Reader, meter_id: Str) -> Dial? {
   db.meters.get((reader.owner, meter_id))?.start
 }
 
 // This is none until the month before has been read.
 pub fn at_start(db: State, reader: Reader, meter_id: Str, month: YearMonth) -> Dial? {
+  claim result == ledger.of(db).dial_at_start((reader.owner, meter_id), month)
+
   meter = try db.meters.get((reader.owner, meter_id))
   if month == meter.first_month { return meter.start }
   at_end(db, reader, meter_id, month_before(month))
 }
 
 pub fn at_end(db: State, reader: Reader, meter_id: Str, month: YearMonth) -> Dial? {
+  claim result == ledger.of(db).dial_at_end((reader.owner, meter_id), month)
+
   db.readings.get((reader.owner, meter_id, month))?.dial
 }
 

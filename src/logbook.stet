@@ -51,7 +51,7 @@ export query read(user: User, db: State, now: Now, lab_id: Text, wanted: YearMon
 }
 
 fn meter_months(db: State, lab: OwnLab, month: YearMonth) -> List<MeterMonth> {
-  db.meters_in_use(lab.id, month).map(((id, meter)) => {
+  db.meters_in_use(lab.id, month).map((((_, id), meter)) => {
     MeterMonth {
       id,
       name: meter.name,

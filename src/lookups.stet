@@ -19,12 +19,66 @@ pub fn State.meter(self, lab_id: Str, id: Str) -> Meter {
   @meters.get((lab_id, id)) else fail calls.not_found("That meter has been deleted.")
 }
 
-pub fn State.meters_of(self, lab_id: Str) -> List<(Text, Meter)> {
-  @meters.all().under(lab_id).to_list().map(((key, meter)) => (key.1, meter))
+pub fn State.meters_of(self, lab_id: Str) -> List<((Text, Text), Meter)> {
+  spec own = @meters.entries().filter(((key, _)) => key.0 == lab_id)
+  claim identical(result, own)
+
+  found = @meters.all().under(lab_id).to_list()
+  proof same_members_sorted(found, own, (a, b) => a.0 < b.0)
+  found
 }
 
-pub fn State.meters_in_use(self, lab_id: Str, month: YearMonth) -> List<(Text, Meter)> {
+pub fn State.meters_in_use(self, lab_id: Str, month: YearMonth) -> List<((Text, Text), Meter)> {
+  claim identical(result, ledger.of(self).meters_in_use(lab_id, month))
+
   @meters_of(lab_id).filter(((_, meter)) => meter.is_in_use(month))
+}
+
+pub fn State.fills_of(self, lab_id: Str, month: YearMonth) -> List<(FillKey, Private<Fill>)> {
+  spec own = @fills.entries().filter(((key, _)) => key.0 == lab_id and key.1 == month)
+  claim identical(result, own)
+
+  found = @fills.all().under((lab_id, month)).to_list()
+  prove every (key, row) in found {
+    key.0 == lab_id and key.1 == month and identical(@fills.row(key), some(row))
+  }
+
+  prove every x in found {
+    any y in @fills.entries() { identical(x, y) }
+  }
+
+  prove every x in found {
+    any y in own { identical(x, y) }
+  }
+
+  prove every x in own {
+    any y in found { identical(x, y) }
+  }
+
+  proof same_members_sorted(found, own, (a, b) => a.0 < b.0)
+  found
+}
+
+pub fn State.purchases_in(self, month: YearMonth) -> List<((YearMonth, Text), Purchase)> {
+  spec own = @purchases.entries().filter(((key, _)) => key.0 == month)
+  claim identical(result, own)
+
+  found = @purchases.all().under(month).to_list()
+  prove every (key, row) in found { key.0 == month and identical(@purchases.row(key), some(row)) }
+  prove every x in found {
+    any y in @purchases.entries() { identical(x, y) }
+  }
+
+  prove every x in found {
+    any y in own { identical(x, y) }
+  }
+
+  prove every x in own {
+    any y in found { identical(x, y) }
+  }
+
+  proof same_members_sorted(found, own, (a, b) => a.0 < b.0)
+  found
 }
 
 // The lab and the id of each meter that still needs its reading for this month.
@@ -63,7 +117,9 @@ pub fn State.follows_closed_months(self, month: YearMonth) -> Bool {
 pub fn State.closed_month_upset_by(self, was: Meter?, now: Meter?) -> YearMonth? {
   claim if result is some(month) { @is_closed(month) and not counts_alike(was, now, month) }
   claim if result is none {
-    every month: YearMonth { if @closings.row(month) is not none { counts_alike(was, now, month) } }
+    every month: YearMonth {
+      if @closings.row(month) is not none { counts_alike(was, now, month) }
+    }
   }
 
   @closings.all().keys().first_where(month => {

@@ -24,7 +24,8 @@ claim never uses private_rows.read_as except [
   access.lab_for_staff,
   access.total_taken,
   access.total_gas,
-  state.State.rules, state.State.invariants,
+  state.State.rules,
+  state.State.invariants,
 ]
 
 fn main() {

@@ -23,7 +23,7 @@ pub ListedMeter is fields.Fields
 
 export query list(user: User, db: State, lab_id: Text) -> List<ListedMeter> {
   lab = access.lab(db, user, lab_id)
-  db.meters_of(lab.id).map(((id, _)) => listed(db, lab, id))
+  db.meters_of(lab.id).map(((key, _)) => listed(db, lab, key.1))
 }
 
 export mutation add(

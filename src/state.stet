@@ -13,6 +13,7 @@ import ../share/bill { Bill }
 import ../share/months { month_before }
 import ../share/units { CubicMeters, Factor, Liters, Money }
 import ./dials { Meter, Reading }
+import ./ledger
 import ./roles { Role }
 import ./rules
 

@@ -6,6 +6,7 @@ import ../share/units { Liters }
 import ./access
 import ./billing
 import ./costs
+import ./ledger
 import ./state { State }
 
 // One for each lab that took liquid or had a meter, by name. They have no charges yet.
@@ -20,12 +21,16 @@ pub fn rows(db: State, month: YearMonth) -> List<Row> {
 }
 
 pub fn bought(db: State, month: YearMonth) -> Liters {
-  db.purchases.all().under(month).values().sum(purchase => purchase.liters)
+  claim result.units == ledger.of(db).bought(month)
+
+  db.purchases_in(month).sum(((_, purchase)) => purchase.liters)
 }
 
 pub fn costs_so_far(db: State, month: YearMonth) -> Charge {
+  claim result.helium.units == ledger.of(db).spent(month)
+
   Charge {
-    helium: db.purchases.all().under(month).values().sum(purchase => purchase.cost),
+    helium: db.purchases_in(month).sum(((_, purchase)) => purchase.cost),
     recycling: db.terms.get(month)?.recycling_cost else 0,
   }
 }
