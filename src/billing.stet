@@ -1,7 +1,7 @@
 // Shares a month's costs among the labs.
 import ../share/bill { Charge, Recovery }
 import ../share/units { Money }
-import ./splitting { is_share, rounds_fairly, split }
+import ./splitting { is_share, is_split, split }
 
 // Returns each lab's charge, in the labs' order. It's none if there are costs and no lab took any
 // liquid, since there's then nothing to share them by.
@@ -52,19 +52,19 @@ pub fn share_out(costs: Charge, labs: [Recovery]) -> List<Charge>? {
   }
 
   // Leftover cents go to the shares that rounding down cut the most, and in a tie to the earlier.
-  spec taken = labs.map(lab => lab.taken.units)
-  spec lost = labs.map(lab => lab.taken.units - lab.credited.units)
-  claim if result is some(charges) {
-    rounds_fairly(
-      charges.map(charge => charge.helium),
-      costs.helium,
-      if all_lost > 0 { lost } else { taken },
-    ) and rounds_fairly(charges.map(charge => charge.recycling), costs.recycling, taken)
-  }
+  claim if result is some(charges) { is_shared_out(costs, labs, charges) }
 
   by_use = labs.map(lab => lab.taken.units)
   by_loss = labs.map(lab => lab.lost().units)
   helium = try split(costs.helium, if by_loss.sum() > 0 { by_loss } else { by_use })
   recycling = try split(costs.recycling, by_use)
   List.filled_by(labs.size, i => Charge { helium: helium[i], recycling: recycling[i] })
+}
+
+// Whether these are the labs' charges, down to the last cent.
+pub spec fn is_shared_out(costs: Charge, labs: [Recovery], charges: [Charge]) -> Bool {
+  taken = labs.map(lab => lab.taken.units)
+  lost = labs.map(lab => lab.taken.units - lab.credited.units)
+  is_split(charges.map(it => it.helium), costs.helium, if lost.sum() > 0 { lost } else { taken })
+    and is_split(charges.map(it => it.recycling), costs.recycling, taken)
 }

@@ -7,6 +7,13 @@ pub fn State.lab(self, id: Str) -> Lab {
 }
 
 pub fn State.labs_by_name(self) -> List<(Text, Lab)> {
+  claim is_permutation(result, @labs.entries())
+  claim every j in 0..result.size {
+    every i in 0..j {
+      unicode.name_key(result[i].1.name) <= unicode.name_key(result[j].1.name)
+    }
+  }
+
   @labs.all().to_list().sorted_by(((_, lab)) => unicode.name_key(lab.name))
 }
 

@@ -37,14 +37,15 @@ pub fn report_for(db: State, now: Moment, month: YearMonth) -> Report {
     tally.complete_bill(db, month)
   }
 
+  factor = complete?.factor else costs.working_factor(db, month)
   Report {
     month,
     stage: stage_of(db, now, month, is_complete: complete is not none),
     currency: calendar.started_books(db).currency,
     costs: complete?.costs else tally.costs_so_far(db, month),
     bought: complete?.bought else tally.bought(db, month),
-    factor: complete?.factor else costs.working_factor(db, month),
-    rows: complete?.lines.map(billed_row) else tally.rows(db, month),
+    factor,
+    rows: complete?.lines.map(billed_row) else tally.rows(db, month, factor),
   }
 }
 

@@ -4,6 +4,7 @@ import time { YearMonth }
 import server/private_rows
 import ../share/months { month_after }
 import ./dials
+import ./ledger
 import ./state { ReadingKey, State }
 import ./tally
 
@@ -66,6 +67,14 @@ pub fn closes_with_right_bill(before: State, after: State) -> Bool {
   after.closings.all_changes(before.closings, (month, _, closing) => {
     closing is none or closing?.bill == tally.complete_bill(after, month)
   })
+}
+
+pub spec fn new_bills_follow_ledger(before: State, after: State) -> Bool {
+  every month: YearMonth {
+    if before.closings.row(month) is none and after.closings.row(month) is some(closing) {
+      ledger.of(after).gives(month, closing.bill)
+    }
+  }
 }
 
 pub fn closes_in_order(before: State, after: State) -> Bool {

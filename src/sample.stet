@@ -8,6 +8,7 @@ import ../share/months { month_after, month_before }
 import ../share/units { CubicMeters, Liters, Money }
 import ./closing
 import ./dials { Meter, Reading }
+import ./ledger
 import ./state { Books, Dial, Fill, Lab, Purchase, Stamp, State, Terms }
 
 // Each lab's recovery drifts over the year, from `from_percent` to `to_percent`.
@@ -36,6 +37,10 @@ export mutation load(staff: Staff, edit db: State, edit tx: Tx) {
       if db.is_closed(closed) {
         db.follows_closed_months(closed) and db.unread_meters(closed).is_empty()
       }
+    }
+
+    invariant every closed: YearMonth {
+      if db.closings.row(closed) is some(saved) { ledger.of(db).gives(closed, saved.bill) }
     }
 
     closing.fix_bill(edit db, month, stamp_at_end(month, staff.id))

@@ -6,21 +6,7 @@ import ../share/units { Money }
 pub fn split(amount: Money, weights: [Int]) -> List<Money>? {
   require amount >= 0 and weights.all(weight => weight >= 0)
   claim (result is none) == (amount > 0 and weights.sum() == 0)
-  claim if result is some(shares) {
-    shares.size == weights.size and shares.sum(share => share.units) == amount.units
-  }
-
-  claim if result is some(shares) {
-    every i in 0..weights.size {
-      if amount == 0 {
-        shares[i] == 0
-      } else {
-        is_share(shares[i], amount, weights[i], weights.sum())
-      }
-    }
-  }
-
-  claim if result is some(shares) { rounds_fairly(shares, amount, weights) }
+  claim if result is some(shares) { is_split(shares, amount, weights) }
 
   if amount == 0 { return List.filled(weights.size, Money(0)) }
   whole = weights.sum()
@@ -84,6 +70,20 @@ fn first_largest(cuts: [Int]) -> Int {
   best
 }
 
+// The shares add up to the amount, each is within a cent of its exact share, and the leftover cents
+// went where they should. Only one list of shares passes.
+pub spec fn is_split(shares: [Money], amount: Money, weights: [Int]) -> Bool {
+  rounds_fairly(shares, amount, weights)
+    and shares.sum(share => share.units) == amount.units
+    and every i in 0..shares.size {
+      if amount == 0 {
+        shares[i] == 0
+      } else {
+        is_share(shares[i], amount, weights[i], weights.sum())
+      }
+    }
+}
+
 // Whether `share` is less than a cent away from `part / whole` of `amount`.
 pub spec fn is_share(share: Money, amount: Money, part: Int, whole: Int) -> Bool {
   -whole < share.units * whole - amount.units * part < whole
@@ -91,7 +91,7 @@ pub spec fn is_share(share: Money, amount: Money, part: Int, whole: Int) -> Bool
 
 // Whether each share that was rounded up would have lost more by rounding down than any that
 // wasn't, or else as much, and comes before it.
-pub spec fn rounds_fairly(shares: [Money], amount: Money, weights: [Int]) -> Bool {
+spec fn rounds_fairly(shares: [Money], amount: Money, weights: [Int]) -> Bool {
   whole = weights.sum()
   shares.size == weights.size and every up in 0..shares.size {
     every down in 0..shares.size {

@@ -101,7 +101,11 @@ pub State is saved_state.Stored {
       tx.keeps_rule("every reopening stays on record", rules.records_reopenings(before, after))
     proved require kept_record
 
-    // This one is only checked as each change is made.
+    // The proof sets a new bill beside the rows themselves, and the guard works it out again.
+    if not tx.skips_proof {
+      proved require rules.new_bills_follow_ledger(before, after)
+    }
+
     tx.guard_rule(
       "a month closes with the bill that its entries give",
       rules.closes_with_right_bill(before, after),
