@@ -25,6 +25,7 @@ pub fn shares_bill(db: State, user: User) -> Bool {
 
 // A lab whose logbook the caller may read and write. Only the next two functions can make one.
 pub check OwnLab { pub readonly id: Text, pub readonly saved: Lab, reader: Reader }
+  where reader.owner == id
 
 pub fn lab(db: State, user: User, id: Str) -> OwnLab {
   claim succeeds

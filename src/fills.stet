@@ -7,6 +7,7 @@ import server/private_rows { Private }
 import ./access { OwnLab }
 import ./account
 import ./calendar
+import ./invariants
 import ./state { Fill, Note, Stamp, State, Volume }
 
 pub data FillDetails { date: Date, liters: Volume, note: Note = "" }
@@ -57,7 +58,11 @@ fn listed(db: State, lab: OwnLab, month: YearMonth, id: Str) -> ListedFill {
   ListedFill { id, lab_id: lab.id, details: FillDetails { date, liters, note }, entered_by }
 }
 
-fn save(edit db: State, lab: OwnLab, id: Str, details: FillDetails, entered: Stamp) {
+pub fn save(edit db: State, lab: OwnLab, id: Str, details: FillDetails, entered: Stamp) {
+  claim if succeeds and invariants.hold(old db) and (old db).labs.row(lab.id) is not none {
+    invariants.hold(db)
+  }
+
   FillDetails { date, liters, note } = details
   if date > calendar.today(db, entered.at) {
     fail calls.invalid("That day hasn't come yet.", field: "date")

@@ -50,12 +50,14 @@ fn listed(db: State, id: Str, lab: Lab) -> ListedLab {
   ListedLab { id, details: details_of(lab), managers: managers.join(", "), meter_count }
 }
 
-fn save(edit db: State, id: Str, details: LabDetails) {
+pub fn save(edit db: State, id: Str, details: LabDetails) {
   LabDetails { name, account_code, manager_ids } = details
-  for (other_id, other) in db.labs.all().to_list() {
-    if other_id != id and unicode.name_key(other.name) == unicode.name_key(name) {
-      fail calls.invalid("There's already a lab with that name.", field: "name")
-    }
+  is_taken = db.labs.all().to_list().any(((other_id, other)) => {
+    other_id != id and unicode.name_key(other.name) == unicode.name_key(name)
+  })
+
+  if is_taken {
+    fail calls.invalid("There's already a lab with that name.", field: "name")
   }
 
   if not manager_ids.all(manager_id => db.names.has(manager_id)) {

@@ -7,6 +7,7 @@ import ../share/months { month_name }
 import ./access { OwnLab }
 import ./calendar
 import ./dials { Meter }
+import ./invariants
 import ./state { Dial, Name, State }
 
 pub data MeterDetails {
@@ -71,7 +72,11 @@ fn listed(db: State, lab: OwnLab, id: Str) -> ListedMeter {
   ListedMeter { id, lab_id: lab.id, details: MeterDetails { name, start, first_month, last_month } }
 }
 
-fn save(edit db: State, now: Moment, lab: OwnLab, id: Str, details: MeterDetails) {
+pub fn save(edit db: State, now: Moment, lab: OwnLab, id: Str, details: MeterDetails) {
+  claim if succeeds and invariants.hold(old db) and (old db).labs.row(lab.id) is not none {
+    invariants.hold(db)
+  }
+
   MeterDetails { name, start, first_month, last_month } = details
   calendar.check_in_books(db, now, first_month)
   if last_month is some(last) {
@@ -83,7 +88,7 @@ fn save(edit db: State, now: Moment, lab: OwnLab, id: Str, details: MeterDetails
 
   meter = Meter(name, start, first_month, last_month)
   check_spares_closed_months(db, lab.id, id, meter)
-  check_fits_readings(db, lab, id, details)
+  check_fits_readings(db, lab, id, meter, start)
   db.meters.put((lab.id, id), meter)
 }
 
@@ -93,18 +98,18 @@ fn check_spares_closed_months(db: State, lab_id: Str, id: Str, changed: Meter?) 
   }
 }
 
-fn check_fits_readings(db: State, lab: OwnLab, id: Str, meter: MeterDetails) {
+fn check_fits_readings(db: State, lab: OwnLab, id: Str, meter: Meter, start: Dial) {
   keys = db.readings.all().under((lab.id, id)).keys()
   (_, _, first_month) = keys.first() else return
   if meter.first_month != first_month {
     fail calls.invalid("Its readings begin in {month_name(first_month)}.", field: "first_month")
   }
 
-  if lab.dial_at_end(db, id, first_month) is some(first) and meter.start > first {
+  if lab.dial_at_end(db, id, first_month) is some(first) and start > first {
     fail calls.invalid("That's more than its first reading, of {first} m³.", field: "start")
   }
 
-  if meter.last_month is some(last) and keys.any(key => key.2 > last) {
+  if not keys.all(key => meter.is_in_use(key.2)) {
     fail calls.invalid("It has a reading from after that month.", field: "last_month")
   }
 }

@@ -86,6 +86,8 @@ export mutation withdraw(staff: Staff, edit db: State, edit tx: Tx, id: Text) {
   members.withdraw_invitation(edit tx, id, members.as_staff(staff), database)
   db.names.remove(id)
   for (lab_id, _) in db.labs_of(id) {
+    invariant every key: Text { db.labs.row(key)?.name == (old db).labs.row(key)?.name }
+
     _ = db.labs.update(lab_id, lab => lab.manager_ids.retain(other => other != id))
   }
 }

@@ -6,6 +6,7 @@ import ../share/months { month_after, month_before, month_name }
 import ./access { OwnLab }
 import ./calendar
 import ./dials { Reading }
+import ./invariants
 import ./state { Dial, ReadingKey, Stamp, State }
 
 pub data ReadingEntry { dial: Dial? }
@@ -21,22 +22,39 @@ export mutation enter(
   change: Edit<ReadingEntry>,
 ) -> ReadingEntry {
   lab = access.lab(db, user, lab_id)
-  calendar.check_open(db, tx.now, month)
-  if not db.meter(lab.id, meter_id).is_in_use(month) {
-    fail calls.invalid("That meter wasn't in use in {month_name(month)}.")
-  }
-
+  check_may_enter(db, tx.now, lab, meter_id, month)
   key: ReadingKey = (lab.id, meter_id, month)
   entry = change.over(ReadingEntry { dial: lab.dial_at_end(db, meter_id, month) })
   if entry.dial is some(dial) {
-    check_fits(db, lab, meter_id, month, dial)
-    db.readings.put(key, Reading(dial, Stamp { user_id: user.id, at: tx.now }))
+    save(edit db, lab, meter_id, month, dial, Stamp { user_id: user.id, at: tx.now })
   } else {
     check_is_latest(db, key)
     db.readings.remove(key)
   }
 
   entry
+}
+
+pub fn save(
+  edit db: State,
+  lab: OwnLab,
+  meter_id: Str,
+  month: YearMonth,
+  dial: Dial,
+  entered: Stamp,
+) {
+  claim if succeeds and invariants.hold(old db) { invariants.hold(db) }
+
+  check_may_enter(db, entered.at, lab, meter_id, month)
+  check_fits(db, lab, meter_id, month, dial)
+  db.readings.put((lab.id, meter_id, month), Reading(dial, entered))
+}
+
+fn check_may_enter(db: State, now: Moment, lab: OwnLab, meter_id: Str, month: YearMonth) {
+  calendar.check_open(db, now, month)
+  if not db.meter(lab.id, meter_id).is_in_use(month) {
+    fail calls.invalid("That meter wasn't in use in {month_name(month)}.")
+  }
 }
 
 // The last working day can be this long before a month's last day.

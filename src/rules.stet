@@ -5,7 +5,7 @@ import server/private_rows
 import ../share/months { month_after }
 import ./dials
 import ./ledger
-import ./state { ReadingKey, State }
+import ./state { State }
 import ./tally
 
 // Anyone may change their own name.
@@ -93,23 +93,4 @@ pub fn records_reopenings(before: State, after: State) -> Bool {
       closing is not none
         or after.reopenings.count_under(month) > before.reopenings.count_under(month)
     })
-}
-
-// A reading can be put out of step by a change to itself, to the one before it or to its meter.
-pub fn keeps_meters_in_step(before: State, after: State) -> Bool {
-  after.readings.all_changes(before.readings, (key, _, _) => {
-    is_in_step(after, key) and is_in_step(after, (key.0, key.1, month_after(key.2)))
-  })
-    and after.meters.all_changes(before.meters, (meter_key, _, _) => {
-      after.readings.all().under(meter_key).keys().all(key => is_in_step(after, key))
-    })
-}
-
-fn is_in_step(db: State, key: ReadingKey) -> Bool {
-  (lab_id, meter_id, month) = key
-  reader = private_rows.read_as(lab_id)
-  end = dials.at_end(db, reader, meter_id, month) else return true
-  meter = db.meters.get((lab_id, meter_id)) else return false
-  start = dials.at_start(db, reader, meter_id, month) else return false
-  meter.is_in_use(month) and start <= end
 }

@@ -8,7 +8,7 @@ import ../share/months { month_before }
 import ./dials { Meter, Reading }
 import ./institute { february, january, march }
 import ./roles { Role }
-import ./state { Books, Closing, Dial, Fill, Lab, Purchase, Reopening, Stamp, Terms }
+import ./state { Books, Closing, Dial, Fill, Lab, Name, Purchase, Reopening, Stamp, Terms }
 
 const stamp = Stamp { user_id: "ann", at: Moment.epoch() }
 const hall = Meter("Hall", 100, january, last_month: none)
@@ -99,6 +99,47 @@ test "a meter never runs backward or skips a month" {
   expect broken_rule("ann", db => db.readings.remove(("nmr", "hall", february))) == rule
   retired = Meter("Hall", 100, january, last_month: february)
   expect broken_rule("fay", db => db.meters.put(("nmr", "hall"), retired)) == rule
+}
+
+test "no two labs have the same name" {
+  rule = "no two labs have the same name"
+  id = each("new", "epr")
+  expect broken_rule("fay", db => db.labs.put(id, lab_named(each("NMR", " nmr")))) == rule
+  expect broken_rule("fay", db => db.labs.put(id, lab_named("MRI"))) == ""
+}
+
+fn lab_named(name: Name) -> Lab { Lab { name, account_code: "", manager_ids: [] } }
+
+// A start compares the saved rows with an empty State.
+fn broken_at_start(damage: fn(edit State)) -> Text {
+  broken_from(State {}, "fay", db => {
+    db = sample_state()
+    db.closings.remove(january)
+    damage(edit db)
+  })
+}
+
+test "a release doesn't start on rows that a bill would get wrong or leave out" {
+  expect broken_at_start(db => put_fill(edit db, march)) == ""
+  expect broken_at_start(db => put_reading(edit db, february, 199))
+    == "a meter never runs backward or skips a month"
+
+  fill = Fill { date: march.first_day(), liters: 200, note: "", entered: stamp }
+  no_lab = "every meter and fill has a lab"
+  expect broken_at_start(db => db.labs.remove("nmr")) == no_lab
+  expect broken_at_start(db => db.fills.put(("mri", march, "1"), Private("mri", fill))) == no_lab
+
+  misfiled = "a fill is filed under its own lab and month"
+  expect broken_at_start(db => db.fills.put(("nmr", march, "1"), Private("epr", fill))) == misfiled
+  expect broken_at_start(db => db.fills.put(("nmr", january, "1"), Private("nmr", fill)))
+    == misfiled
+
+  (too_early, december) = ("no entry is from before the books begin", month_before(january))
+  expect broken_at_start(db => put_fill(edit db, december)) == too_early
+  expect broken_at_start(db => db.purchases.put((december, "1"), dewar)) == too_early
+  expect broken_at_start(db => db.terms.put(december, usual_terms)) == too_early
+  expect broken_at_start(db => db.meters.put(("epr", "old"), Meter("Old", 0, december, none)))
+    == too_early
 }
 
 test "nothing in a closed month changes" {

@@ -3,13 +3,18 @@ import calls
 import random
 import time { YearMonth }
 import server/backend { Staff, Tx }
-import server/private_rows { Private }
 import ../share/months { month_after, month_before }
 import ../share/units { CubicMeters, Liters, Money }
+import ./access
+import ./calendar
 import ./closing
-import ./dials { Meter, Reading }
+import ./fills { FillDetails }
+import ./invariants
+import ./labs { LabDetails }
 import ./ledger
-import ./state { Books, Dial, Fill, Lab, Purchase, Stamp, State, Terms }
+import ./meters { MeterDetails }
+import ./readings
+import ./state { Books, Dial, Purchase, Stamp, State, Terms }
 
 // Each lab's recovery drifts over the year, from `from_percent` to `to_percent`.
 table SampleLab | title: Str | instrument: Str | room: Str | fill_liters: Int | from_percent: Int
@@ -27,11 +32,29 @@ export mutation load(staff: Staff, edit db: State, edit tx: Tx) {
     fail calls.invalid("The sample can only be loaded before anything else has been set up.")
   }
 
+  spec was_valid = invariants.hold(db)
   last = month_before(time.date(tx.now).year_month())
   first = last.plus_months(-11) else panic("it isn't the year 0")
   db.books = Books { first_month: first, currency: "EUR", time_zone: "UTC" }
-  for lab in SampleLab.all { add_lab(edit db, edit tx, lab, first.through(last)) }
-  for month in first.through(last) { add_costs(edit db, edit tx, month) }
+  for lab in SampleLab.all {
+    invariant if was_valid { invariants.hold(db) }
+    invariant invariants.lab_names_differ(db)
+
+    lab_id = tx.new_id()
+    labs.save(edit db, lab_id, LabDetails {
+      name: lab.title,
+      account_code: "CC-{4110 + 10 * Int(lab)}",
+    })
+
+    add_logbook(edit db, edit tx, staff, lab_id, lab, first.through(last))
+  }
+
+  for month in first.through(last) {
+    invariant if was_valid { invariants.hold(db) }
+
+    add_costs(edit db, edit tx, month)
+  }
+
   for month in first.through(month_before(last)) {
     invariant every closed: YearMonth {
       if db.is_closed(closed) {
@@ -47,31 +70,44 @@ export mutation load(staff: Staff, edit db: State, edit tx: Tx) {
   }
 }
 
-fn add_lab(edit db: State, edit tx: Tx, lab: SampleLab, year: [YearMonth]) {
-  (lab_id, meter_id) = (tx.new_id(), tx.new_id())
+// The entries go through the same checks as those that people make.
+fn add_logbook(
+  edit db: State,
+  edit tx: Tx,
+  staff: Staff,
+  lab_id: Str,
+  lab: SampleLab,
+  year: [YearMonth],
+) {
+  claim if succeeds and invariants.hold(old db) { invariants.hold(db) }
+  claim identical(db.labs, old db.labs)
+
+  meter_id = tx.new_id()
   var dice = random.new(lab.fill_liters)
   var dial: Dial = CubicMeters(1_000 + dice.below(9_000))
-  db.labs.insert(lab_id, Lab {
-    name: lab.title,
-    account_code: "CC-{4110 + 10 * Int(lab)}",
-    manager_ids: [],
+  own = access.lab_for_staff(db, staff, lab_id)
+  meters.save(edit db, tx.now, own, meter_id, MeterDetails {
+    name: lab.room,
+    start: dial,
+    first_month: year[0],
   })
 
-  db.meters.insert((lab_id, meter_id), Meter(lab.room, dial, year[0], last_month: none))
-
   for index, month in year {
+    invariant if invariants.hold(old db) { invariants.hold(db) }
+
     entered = stamp_at_end(month, tx.user_id)
     var taken = 0
     for day in [3 + dice.below(7), 17 + dice.below(7)] {
+      invariant if invariants.hold(old db) { invariants.hold(db) }
+
       liters = lab.fill_liters * (88 + dice.below(25)) / 100
-      fill = Fill {
+      fill = FillDetails {
         date: month.first_day().with_day(day),
         liters: Liters(liters),
         note: lab.instrument,
-        entered,
       }
 
-      db.fills.insert((lab_id, month, tx.new_id()), Private(lab_id, fill))
+      fills.save(edit db, own, tx.new_id(), fill, entered)
       taken += liters
     }
 
@@ -79,11 +115,12 @@ fn add_lab(edit db: State, edit tx: Tx, lab: SampleLab, year: [YearMonth]) {
     drift = (lab.to_percent - lab.from_percent) * index / (year.size - 1)
     percent = lab.from_percent + drift + dice.below(7) - 3
     dial += CubicMeters.units(taken * percent * 757 / 1_000)
-    db.readings.insert((lab_id, meter_id, month), Reading(dial, entered))
+    readings.save(edit db, own, meter_id, month, dial, entered)
   }
 }
 
 fn add_costs(edit db: State, edit tx: Tx, month: YearMonth) {
+  calendar.check_open(db, tx.now, month)
   var dice = random.new(month.month)
   liters = 200 + 50 * dice.below(2)
   cost = Money.units(liters * (3_600 + dice.below(500)))

@@ -13,6 +13,7 @@ import ../share/bill { Bill }
 import ../share/months { month_before }
 import ../share/units { CubicMeters, Factor, Liters, Money }
 import ./dials { Meter, Reading }
+import ./invariants
 import ./ledger
 import ./roles { Role }
 import ./rules
@@ -110,13 +111,29 @@ pub State is saved_state.Stored {
       "a month closes with the bill that its entries give",
       rules.closes_with_right_bill(before, after),
     )
+
+    // Every change keeps the invariants true.
+    if not tx.skips_proof {
+      proved require if invariants.hold(before) { invariants.hold(after) }
+    }
   }
 
   // These run after every change too, and on all the rows when a new release starts.
   fn invariants(before: State, after: State, edit checks: saved_state.Checks) {
+    kept_names = checks.keeps_rule(
+      "no two labs have the same name",
+      invariants.keeps_lab_names_apart(before, after),
+    )
+    proved require kept_names
+
+    // A start begins from an empty State. Any other change is covered by the proof in `rules`.
+    broken = if before.books is none { invariants.first_broken(after) } else { none }
     checks.guard_rule(
       "a meter never runs backward or skips a month",
-      rules.keeps_meters_in_step(before, after),
+      broken != some(:meters_in_step) and invariants.keeps_meters_in_step(before, after),
     )
+    checks.guard_rule("every meter and fill has a lab", broken != some(:entries_have_labs))
+    checks.guard_rule("a fill is filed under its own lab and month", broken != some(:fills_filed))
+    checks.guard_rule("no entry is from before the books begin", broken != some(:entries_in_books))
   }
 }
