@@ -14,12 +14,18 @@ pub fn runs_facility(user: User) -> Bool { user.role >= Role.facility_manager.ra
 
 // Those who share the bill may see all of it: the costs, and every lab's totals and charge.
 pub fn check_shares_bill(db: State, user: User) {
+  claim succeeds == shares_bill(db, user)
+
   if not shares_bill(db, user) {
     fail calls.forbidden("You haven't been given a lab yet. Ask the facility manager.")
   }
 }
 
 pub fn shares_bill(db: State, user: User) -> Bool {
+  claim result
+    == (user.role >= Role.facility_manager.rank
+      or any (_, saved) in db.labs.entries() { saved.manager_ids.has(user.id) })
+
   runs_facility(user) or not db.labs_of(user.id).is_empty()
 }
 

@@ -6,12 +6,17 @@ import ../share/months { month_after, month_before, month_name }
 import ../share/report { Report }
 import ./account { Signature }
 import ./calendar
+import ./ledger
 import ./reports
 import ./state { Closing, Reason, Reopening, Stamp, State }
 import ./tally
 
 // This takes the report that was on the screen, so nobody closes a bill that they haven't seen.
 export mutation close(staff: Staff, edit db: State, edit tx: Tx, seen: Seen<Report>) {
+  claim if succeeds {
+    db.closings.row(seen.value.month) is some(closing) and reports.shows(seen.value, closing.bill)
+  }
+
   month = seen.value.month
   calendar.check_in_books(db, tx.now, month)
 
@@ -36,6 +41,18 @@ fn check_can_close(db: State, month: YearMonth) {
 
 // Returns why a month can't be closed, or none if it can.
 pub fn obstacle(db: State, month: YearMonth) -> Text? {
+  claim if not db.is_closed(month)
+      and db.follows_closed_months(month)
+      and ledger.of(db).is_complete(month) {
+    result is none
+  }
+
+  prove every (key, meter) in db.meters.entries() {
+    if ledger.of(db).is_read(key.0, month) and meter.is_in_use(month) {
+      db.readings.row((key.0, key.1, month)) is not none
+    }
+  }
+
   name = month_name(month)
   if db.is_closed(month) { return "{name} has already been closed." }
   if not db.follows_closed_months(month) { return "Close {month_name(month_before(month))} first." }

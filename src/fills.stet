@@ -8,6 +8,7 @@ import ./access { OwnLab }
 import ./account
 import ./calendar
 import ./invariants
+import ./ledger
 import ./state { Fill, Note, Stamp, State, Volume }
 
 pub data FillDetails { date: Date, liters: Volume, note: Note = "" }
@@ -59,6 +60,12 @@ fn listed(db: State, lab: OwnLab, month: YearMonth, id: Str) -> ListedFill {
 }
 
 pub fn save(edit db: State, lab: OwnLab, id: Str, details: FillDetails, entered: Stamp) {
+  claim if succeeds {
+    db.fills.row((lab.id, details.date.year_month(), id)) is some(stored)
+      and ledger.liters_in(stored) == details.liters.units
+      and db.fills.differs_only_at(old db.fills, (lab.id, details.date.year_month(), id))
+  }
+
   claim if succeeds and invariants.hold(old db) and (old db).labs.row(lab.id) is not none {
     invariants.hold(db)
   }

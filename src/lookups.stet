@@ -117,6 +117,10 @@ pub fn State.is_closed(self, month: YearMonth) -> Bool {
 
 // Whether no month before this one is still open.
 pub fn State.follows_closed_months(self, month: YearMonth) -> Bool {
+  claim result
+    == (@books?.first_month == month
+      or (month.plus_months(-1) is some(earlier) and @closings.row(earlier) is not none))
+
   month == @books?.first_month or @is_closed(month_before(month))
 }
 

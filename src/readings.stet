@@ -7,6 +7,7 @@ import ./access { OwnLab }
 import ./calendar
 import ./dials { Reading }
 import ./invariants
+import ./ledger
 import ./state { Dial, ReadingKey, Stamp, State }
 
 pub data ReadingEntry { dial: Dial? }
@@ -21,6 +22,12 @@ export mutation enter(
   month: YearMonth,
   change: Edit<ReadingEntry>,
 ) -> ReadingEntry {
+  // The reading that's sent back is the one that's saved, and no other is touched.
+  claim if succeeds {
+    ledger.of(db).dial_at_end((lab_id, meter_id), month) == result.dial
+      and db.readings.differs_only_at(old db.readings, (lab_id, meter_id, month))
+  }
+
   lab = access.lab(db, user, lab_id)
   check_may_enter(db, tx.now, lab, meter_id, month)
   key: ReadingKey = (lab.id, meter_id, month)
@@ -44,6 +51,10 @@ pub fn save(
   entered: Stamp,
 ) {
   claim if succeeds and invariants.hold(old db) { invariants.hold(db) }
+  claim if succeeds {
+    ledger.of(db).dial_at_end((lab.id, meter_id), month) == dial
+      and db.readings.differs_only_at(old db.readings, (lab.id, meter_id, month))
+  }
 
   check_may_enter(db, entered.at, lab, meter_id, month)
   check_fits(db, lab, meter_id, month, dial)

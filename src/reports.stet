@@ -1,7 +1,7 @@
 // The figures that everyone who shares the bill may see.
 import time { YearMonth }
 import server/backend { Now, User }
-import ../share/bill { Line }
+import ../share/bill { Bill, Line }
 import ../share/report { Report, Row, Stage }
 import ./access
 import ./calendar
@@ -31,6 +31,12 @@ export query past_year(user: User, db: State, now: Now) -> List<Report> {
 }
 
 pub fn report_for(db: State, now: Moment, month: YearMonth) -> Report {
+  claim if succeeds { result.month == month }
+  claim if succeeds and db.closings.row(month) is some(closing) { shows(result, closing.bill) }
+  claim if succeeds and not db.is_closed(month) and tally.complete_bill(db, month) is some(bill) {
+    shows(result, bill)
+  }
+
   complete = if db.is_closed(month) {
     db.closings.get(month)?.bill
   } else {
@@ -47,6 +53,23 @@ pub fn report_for(db: State, now: Moment, month: YearMonth) -> Report {
     factor,
     rows: complete?.lines.map(billed_row) else tally.rows(db, month, factor),
   }
+}
+
+// Whether a report has this bill's figures, with each lab's beside its own name.
+pub spec fn shows(report: Report, bill: Bill) -> Bool {
+  report.costs == bill.costs
+    and report.bought == bill.bought
+    and report.factor == bill.factor
+    and report.rows.size == bill.lines.size
+    and every i, line in bill.lines {
+      row = report.rows[i]
+      row.lab_id == line.lab_id
+        and row.lab_name == line.lab_name
+        and row.account_code == line.account_code
+        and row.taken == line.recovery.taken
+        and row.recovery == line.recovery
+        and row.charge == line.charge
+    }
 }
 
 fn stage_of(db: State, now: Moment, month: YearMonth, is_complete: Bool) -> Stage {
