@@ -39,6 +39,7 @@ test "readings go in order, and only the latest can be taken back" {
     nmr.enter_reading(january, 1_000)
     nmr.enter_reading(february, 1_200)
     expect nmr.enter_reading(january, 1_200.01) fails e and e.message.contains("more than the next")
+    nmr.enter_reading(january, 1_200)
     expect nmr.enter_reading(january, none) fails e and e.message.contains("can't be left blank")
     expect nmr.manager.send(nmr.first_reading(month_after(march), 1_300)) fails e
       and e.message == "April 2027 hasn't begun yet."

@@ -85,7 +85,7 @@ fn total(events: [Event], kind: Kind) -> Int {
 }
 
 // A share is rounded up if fewer shares are ahead of it than there are cents left over.
-fn share_of(amount: Money, weights: [Int], at: Int) -> Money {
+pub fn share_of(amount: Money, weights: [Int], at: Int) -> Money {
   if amount == 0 { return 0 }
   (cents, whole) = (amount.units, weights.sum())
   left_over = cents - weights.sum(weight => cents * weight / whole)

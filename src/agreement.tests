@@ -1,0 +1,227 @@
+// Takes drawn steps on the real server and in the plain books. They have to allow the same steps,
+// so a server that refused too much would fail, and then show the same figures.
+import calls { Edit, ExportCall, Seen }
+import time { YearMonth }
+import server/scenarios { TestClient, kill, start }
+import ../share/bill { Charge }
+import ../share/units { CubicMeters, Liters, Money }
+import ./account { Signature }
+import ./checklist
+import ./closing
+import ./costs { PurchaseDetails, TermsEntry }
+import ./fills { FillDetails, ListedFill }
+import ./institute { Institute, Team, february, january, march }
+import ./logbook
+import ./main { play }
+import ./meters { ListedMeter, MeterDetails }
+import ./plain_books { PlainBooks, PlainFill, PlainMeter, Span }
+import ./readings { ReadingEntry }
+import ./reports
+
+const quarter = [january, february, march]
+
+type Lab = Int where 0 <= it <= 1
+type Month = Int where 0 <= it <= 2
+type Pick = Int where 0 <= it <= 3
+type Amount = Int where 1 <= it <= 90
+type Who = own_manager | facility_manager | other_manager
+data Drawn { start: Pick, first: Month, last: Month? }
+
+type Step =
+  | add_fill(Who, Lab, Month, Amount)
+  | edit_fill(Who, Lab, Month, to: Month, Amount)
+  | delete_fill(Who, Lab, Month)
+  | read(Who, meter: Pick, Month, Amount?)
+  | add_meter(Lab, Drawn)
+  | edit_meter(Pick, Drawn)
+  | delete_meter(Pick)
+  | buy(Month, Amount)
+  | close(Month)
+  | reopen(Month)
+  | catch_up_and_close
+  | crash
+
+type Steps = List<Step> where it.size <= 24
+
+data Run { facility: TestClient, teams: List<Team>, books: PlainBooks }
+
+fn Run.new() -> Run {
+  Institute { facility, nmr, epr } = Institute()
+  blank = TermsEntry { recycling_cost: none, factor: none }
+  terms = Edit.of(blank, TermsEntry { recycling_cost: 1, factor: 0.5 })
+  for month in quarter { _ = facility.send(Server.costs.set_terms(month, terms)) }
+  var run = Run { facility, teams: [epr, nmr], books: PlainBooks {} }
+  for lab in 0..2 {
+    span = Span { start: 1_000, first: 0, last: none }
+    run.books.meters.push(PlainMeter { lab, id: run.teams[lab].meter_id, span })
+  }
+
+  run
+}
+
+fn Run.take_step(edit self, step: Step) {
+  match step {
+    :add_fill(who, lab, month, liters) => {
+      fill = PlainFill { lab, month, liters }
+      is_allowed = who is not :other_manager and @books.add_fill(fill)
+      attempt(@client(who, lab), Server.fills.add(@teams[lab].id, details_of(fill)), is_allowed)
+    }
+    :edit_fill(who, lab, month, to, liters) => {
+      (listed, was) = @first_fill(lab, month) else return
+      now = PlainFill { lab, month: to, liters }
+      is_allowed = who is not :other_manager and @books.replace_fill(was, now)
+      change = Edit.of(listed.details, details_of(now))
+      call = Server.fills.update(listed.lab_id, quarter[month], listed.id, change)
+      attempt(@client(who, lab), call, is_allowed)
+    }
+    :delete_fill(who, lab, month) => {
+      (listed, was) = @first_fill(lab, month) else return
+      is_allowed = who is not :other_manager and @books.replace_fill(was, none)
+      attempt(@client(who, lab), Server.fills.delete(Seen.of(listed)), is_allowed)
+    }
+    :read(who, at, month, amount) => @read(who, at, month, amount.map(gas => 995 + gas))
+    :add_meter(lab, drawn) => {
+      span = span_of(drawn)
+      call = Server.meters.add(@teams[lab].id, meter_details(span))
+      if not @books.may_add_meter(span) { return attempt(@facility, call, false) }
+      @books.meters.push(PlainMeter { lab, id: @facility.send(call), span })
+    }
+    :edit_meter(at, drawn) => {
+      listed = @listed_meter(at) else return
+      change = Edit.of(listed.details, meter_details(span_of(drawn)))
+      is_allowed = @books.edit_meter(at, span_of(drawn))
+      attempt(@facility, Server.meters.update(listed.lab_id, listed.id, change), is_allowed)
+    }
+    :delete_meter(at) => {
+      listed = @listed_meter(at) else return
+      is_allowed = @books.delete_meter(at)
+      attempt(@facility, Server.meters.delete(Seen.of(listed)), is_allowed)
+    }
+    :buy(month, cost) => {
+      details = PurchaseDetails { supplier: "Boreal", liters: 10, cost: Money(cost) }
+      is_allowed = @books.buy(month, cost)
+      attempt(@facility, Server.costs.add_purchase(quarter[month], details), is_allowed)
+    }
+    :close(month) => {
+      seen = Seen.of(@facility.send(Server.reports.one(quarter[month])))
+      is_allowed = @books.close(month)
+      attempt(@facility, Server.closing.close(seen), is_allowed)
+    }
+    :reopen(month) => {
+      closed = @facility.send(Server.checklist.read(quarter[month])).closed
+      seen = Seen.of(closed else Signature { name: "", at: Moment.epoch() })
+      is_allowed = @books.reopen(month)
+      attempt(@facility, Server.closing.reopen(quarter[month], seen, "A typo"), is_allowed)
+    }
+    :catch_up_and_close => @catch_up_and_close()
+    :crash => {
+      kill()
+      start([])
+    }
+  }
+}
+
+// Chance alone would seldom get a month closed.
+fn Run.catch_up_and_close(edit self) {
+  month = Month.of(@books.closed) else return
+  for at in 0..@books.meters.size {
+    if @books.meters[at].dial_after(month) is none {
+      @read(:own_manager, at, month, @books.meters[at].dial_after(month - 1).map(dial => dial + 7))
+    }
+  }
+
+  for lab in 0..2 {
+    @take_step(:add_fill(:own_manager, lab, month, 20 + 5 * lab))
+  }
+
+  @take_step(:close(month))
+}
+
+fn Run.read(edit self, who: Who, at: Int, month: Int, dial: Int?) {
+  meter = copy @books.meters.get(at) else return
+  shown = if meter.span.has(month) { meter.dial_after(month) } else { none }
+  call = Server.readings.enter(
+    @teams[meter.lab].id,
+    meter.id,
+    quarter[month],
+    Edit.of(entry(shown), entry(dial)),
+  )
+  is_allowed = who is not :other_manager and @books.read(at, month, dial)
+  attempt(@client(who, meter.lab), call, is_allowed)
+}
+
+fn Run.expect_same_figures(self) {
+  for month, shown in @teams[0].manager.send(Server.reports.past_year()) {
+    expect (shown.stage is :closed) == (month < @books.closed)
+    expect shown.costs.helium == Money(@books.spent[month])
+    for lab, team in @teams {
+      has_meter = @books.meters.any(meter => meter.lab == lab and meter.span.has(month))
+      found = shown.row_of(team.id)
+      expect (found is not none) == (has_meter or @books.taken(lab, month) > 0)
+      row = found else continue
+      expect row.taken == Liters(@books.taken(lab, month))
+      expect row.recovery?.lost() == @books.lost(lab, month).map(lost => Liters(lost))
+      expect row.charge == @books.charge(lab, month)
+    }
+  }
+}
+
+// A refusal has to be one that explains itself, and not a broken rule or a panic.
+fn attempt<T: Owned>(person: TestClient, call: ExportCall<T>, is_allowed: Bool) {
+  if is_allowed {
+    _ = person.send(call)
+  } else {
+    expect person.send(call) fails e and e.kind is :invalid | :not_found
+  }
+}
+
+fn Run.client(self, who: Who, lab: Int) -> TestClient {
+  match who {
+    :own_manager => @teams[lab].manager
+    :facility_manager => @facility
+    :other_manager => @teams[1 - lab].manager
+  }
+}
+
+fn Run.first_fill(self, lab: Int, month: Int) -> (ListedFill, PlainFill)? {
+  listed = copy try @teams[lab].logbook(quarter[month]).fills.first()
+  liters = listed.details.liters.to_int(:down)
+  (listed, PlainFill { lab, month, liters })
+}
+
+fn Run.listed_meter(self, at: Int) -> ListedMeter? {
+  meter = try @books.meters.get(at)
+  all_listed = @facility.send(Server.meters.list(@teams[meter.lab].id))
+  copy all_listed.first_where(listed => listed.id == meter.id) else panic("the meter is gone")
+}
+
+fn details_of(fill: PlainFill) -> FillDetails {
+  FillDetails { date: quarter[fill.month].first_day(), liters: Liters(fill.liters) }
+}
+
+fn entry(dial: Int?) -> ReadingEntry { ReadingEntry { dial: dial.map(it => CubicMeters(it)) } }
+
+fn span_of(drawn: Drawn) -> Span {
+  Span { start: [1_000, 1_000, 990, 1_010][drawn.start], first: drawn.first, last: drawn.last }
+}
+
+fn meter_details(span: Span) -> MeterDetails {
+  MeterDetails {
+    name: "Hall",
+    start: CubicMeters(span.start),
+    first_month: quarter[span.first],
+    last_month: span.last.map(last => quarter[last]),
+  }
+}
+
+test "the server allows what the plain books do, and bills as they do" (steps: Steps)
+    with scenarios {
+  set_time_limit(5m)
+  play(() => {
+    var run = Run()
+    for step in steps {
+      run.take_step(step)
+      run.expect_same_figures()
+    }
+  })
+}

@@ -1,0 +1,116 @@
+// The books as NOTES.md describes them, kept in plain lists. Labs and months are numbered from 0,
+// and each change returns whether it's allowed.
+import ../share/bill { Charge }
+import ../share/units { Money }
+import ./tally { share_of }
+
+pub data PlainFill { lab: Int, month: Int, liters: Int }
+pub data Span { start: Int, first: Int, last: Int? }
+
+// `dials` has a reading for each month from the first on.
+pub data PlainMeter { lab: Int, id: Text, span: Span, dials: List<Int> = [] }
+
+// The first `closed` months are closed. Recycling costs 1 a month, and the factor is 0.5.
+pub data PlainBooks {
+  fills: List<PlainFill> = [],
+  meters: List<PlainMeter> = [],
+  spent: List<Int> = [0, 0, 0],
+  closed: Int = 0,
+}
+
+pub fn Span.has(self, month: Int) -> Bool { @first <= month and month <= (@last else month) }
+
+pub fn PlainMeter.dial_after(self, month: Int) -> Int? {
+  if month == @span.first - 1 { @span.start } else { @dials.get(month - @span.first) }
+}
+
+pub fn PlainBooks.add_fill(edit self, fill: PlainFill) -> Bool {
+  if fill.month >= @closed { @fills.push(fill) }
+  fill.month >= @closed
+}
+
+pub fn PlainBooks.replace_fill(edit self, was: PlainFill, now: PlainFill?) -> Bool {
+  if was.month < @closed or (now?.month else was.month) < @closed { return false }
+  _ = @fills.remove(@fills.find(was) else panic("the server listed a fill that was never added"))
+  if now is some(fill) { @fills.push(fill) }
+  true
+}
+
+pub fn PlainBooks.read(edit self, at: Int, month: Int, entered: Int?) -> Bool {
+  if month < @closed or not @meters[at].span.has(month) { return false }
+  edit meter = @meters[at]
+  (earlier, later) = (meter.dial_after(month - 1), meter.dial_after(month + 1))
+  index = month - meter.span.first
+  dial = entered else {
+    if later is none { meter.dials.truncate(min(index, meter.dials.size)) }
+    return later is none
+  }
+
+  if earlier is none or dial < (earlier else 0) or dial > (later else dial) { return false }
+  if index < meter.dials.size { meter.dials[index] = dial } else { meter.dials.push(dial) }
+  true
+}
+
+pub fn PlainBooks.may_add_meter(self, span: Span) -> Bool {
+  span.first >= @closed and span.has(span.first)
+}
+
+pub fn PlainBooks.edit_meter(edit self, at: Int, span: Span) -> Bool {
+  PlainMeter { span: was, dials, .. } = @meters[at]
+  fits_readings = dials.is_empty()
+    or (span.first == was.first and span.start <= dials[0] and span.has(was.first + dials.size - 1))
+  spares_closed = min(span.first, was.first) >= @closed
+    or (span.first == was.first
+      and span.start == was.start
+      and min(span.last else 9, @closed - 1) == min(was.last else 9, @closed - 1))
+  is_allowed = span.has(span.first) and fits_readings and spares_closed
+  if is_allowed { @meters[at].span = span }
+  is_allowed
+}
+
+pub fn PlainBooks.delete_meter(edit self, at: Int) -> Bool {
+  if not @meters[at].dials.is_empty() { return false }
+  _ = @meters.remove(at)
+  true
+}
+
+pub fn PlainBooks.buy(edit self, month: Int, cost: Int) -> Bool {
+  if month >= @closed { @spent[month] += cost }
+  month >= @closed
+}
+
+pub fn PlainBooks.close(edit self, month: Int) -> Bool {
+  if month != @closed or @charge(0, month) is none { return false }
+  @closed += 1
+  true
+}
+
+pub fn PlainBooks.reopen(edit self, month: Int) -> Bool {
+  if month != @closed - 1 { return false }
+  @closed -= 1
+  true
+}
+
+pub fn PlainBooks.taken(self, lab: Int, month: Int) -> Int {
+  @fills.filter(fill => fill.lab == lab and fill.month == month).sum(fill => fill.liters)
+}
+
+pub fn PlainBooks.lost(self, lab: Int, month: Int) -> Int? {
+  var returned = 0
+  for meter in @meters.filter(it => it.lab == lab and it.span.has(month)) {
+    returned += 2 * ((try meter.dial_after(month)) - (try meter.dial_after(month - 1)))
+  }
+
+  max(@taken(lab, month) - returned, 0)
+}
+
+// There are two labs, in order of name.
+pub fn PlainBooks.charge(self, lab: Int, month: Int) -> Charge? {
+  used = [@taken(0, month), @taken(1, month)]
+  lost = [try @lost(0, month), try @lost(1, month)]
+  if used.sum() == 0 { return none }
+  Charge {
+    helium: share_of(Money(@spent[month]), if lost.sum() > 0 { lost } else { used }, lab),
+    recycling: share_of(1, used, lab),
+  }
+}
