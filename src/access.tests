@@ -63,6 +63,23 @@ test "another lab learns a lab's total, and nothing else about its fills" {
   })
 }
 
+test "another lab can't tell how many fills a lab's total is made of" {
+  set_time_limit(5m)
+  two_worlds.run(play, worlds => {
+    Institute { nmr, epr, .. } = Institute()
+    nmr.add_fill(january, 30)
+    nmr.add_fill(january, 50)
+    listed = copy nmr.logbook(january).fills
+    merged = Edit.of(listed[0].details, FillDetails { ..listed[0].details, liters: 80 })
+    _ = worlds.secretly(owner: nmr.manager, outsiders: [epr.manager, anonymous()], () => {
+      nmr.manager.send(Server.fills.delete(Seen.of(listed[1])))
+      nmr.manager.post_call(Server.fills.update(nmr.id, january, listed[0].id, merged))
+    })
+
+    for person in [nmr.manager, epr.manager] { read_month(person, [nmr, epr], january) }
+  })
+}
+
 test "another lab learns a lab's gas, and nothing else about its dials" {
   set_time_limit(5m)
   two_worlds.run(play, worlds => {
