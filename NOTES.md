@@ -10,7 +10,7 @@
 ### Who may see and do what
 - A visitor sees nothing. Nor does a lab manager who hasn't been given a lab.
 - A lab manager sees each month's costs, and every lab's monthly totals, recovery rate and charge.
-- A lab's logbook, with its single fills, notes and meter readings, is seen only by its own managers and by facility managers.
+- A lab's logbook, with its single fills and notes, what its meters show, and who read them when, is seen only by its own managers and by facility managers.
 - A lab manager changes only their own labs' fills and readings, and only in open months.
 - A facility manager may enter fills and readings for any lab, also only in open months.
 - Only a facility manager sets up the books, labs, meters and people, enters costs and the conversion factor, and closes or reopens a month.
@@ -29,6 +29,7 @@
 - Nothing in a closed month changes: not its fills, readings, costs or bill.
 - Months close in order. Only the latest closed month can be reopened, and the reason stays on record.
 - A meter never runs backward, and its readings skip no month.
+- No entry escapes the bill: every meter and fill has a lab, and nothing is from before the books' first month.
 
 ## Other rules that a user would notice
 - Liquid is in liters to one decimal place, and gas in m³ to two. The conversion factor is m³ of gas per liter of liquid, from 0.5 to 1.2. A lab's gas is added up over its meters, converted, and rounded to the nearest 0.1 L.

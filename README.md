@@ -12,24 +12,49 @@ Those two settings add the first facility manager. Sign in, and either start the
 About the sharing of costs, for any labs' totals:
 - A lab is credited with the liquid that its gas came from, to the nearest 0.1 L, and never with more than it took.
 - New helium is charged by loss, or by use if nothing was lost, and recycling by use. Each of those charges is within a cent of its exact share, and they add up to the costs exactly.
+- Leftover cents go to the shares that were rounded down the most, and in a tie to the lab that's first by name.
 - No lab is paid, none pays without having taken anything, and none that returned everything pays for another's loss.
 - Costs can always be shared, unless no lab took any liquid.
 
-About every change that the server can make:
+About the bill that a month closes with:
+- It has the month's saved purchases, recycling cost and factor, and one line for each lab that took liquid or had a meter in use.
+- Each line has its own lab's name and account code, the sum of that lab's fills, the gas through that lab's meters, and the charge that those give.
+- Its figures are those of the report that the facility manager's page sent back, and a closed month's report always has the saved bill's figures.
+- A month that's next in turn, with every reading and figure in and a lab to bear its costs, has no obstacle to closing.
+
+About every change that the server can make, including loading the sample:
 - A lab manager changes only their own labs' fills and readings, and their own name.
-- A closed month's fills, readings, costs, currency and bill don't change while it's closed.
+- A closed month's fills, readings, costs, currency and bill don't change while it's closed. No edit of a meter changes which readings it needs, or the figures that they start from.
 - A month can't close with a reading missing.
 - Months close in order and reopen in reverse, and every reopening stays on record.
+- A meter never runs backward or skips a month, and has readings only for the months when it's in use.
+- Every meter and fill has a lab, a fill counts in the month of its date, and no entry is from before the books begin.
+- No lab is given a name that another has.
 
-A lab's logbook opens for just its own managers and the facility managers. The compiler checks that the only other way into its fills is the function that adds them up.
+About who sees what:
+- A lab's logbook opens for just its own managers and the facility managers. The test of who may see the bill passes just facility managers and those who have a lab.
+- The compiler checks that there are only two other ways into a lab's fills and dials. One is the pair of functions that give a month's liquid and gas, which are proved to return just those sums. The other is the server's own rules.
+
+### Where the proofs stop
+- They begin at the request, with whoever the library says is signed in, and end at what a query returns. They take the library's word for how rows are stored, and for which names count as the same.
+- They're about calls that return, and don't rule out a panic, which saves nothing.
+- They're about this release's changes. As a release starts, it tests the saved rows against the last three rules in the list of changes, and won't start if one is broken. It doesn't work out an old bill again.
+- Fills are the library's private rows. Meters and readings are kept private by src/dials.stet, which has to be read to see that it opens a row only for that row's lab. Neither hides how many rows there are, or stops code from testing an exact guess at one.
+- Every lab sees the others' monthly gas, so one that knows where a lab's only meter started can add up its dial.
 
 ## What's checked, and what's only tested
-These are checked on every change, and not proved: a meter never runs backward or skips a month, and a month closes with the bill that its entries give.
+The rules about changes are also checked as each change is made, apart from the line about labs, dates and the books' beginning. So is the bill that a month closes with, by working it out again.
 
-The rest is only tested. That includes adding up the entries into each lab's totals, telling which edits of a meter would upset a closed month, that what's allowed is in fact saved, that each query shows only what its caller may see, that the bill that closes is the one on the screen, and all of the page. The tests also cover people acting at once, lost replies, crashes and restarts. Nothing checks that a lab's entries are truthful.
+The rest is only tested:
+- That a valid request is accepted, and saves what was sent. Drawn steps on the real server are compared with a plain model of the books, for what's allowed and for every lab's totals and charges. The routes for fills and readings end in a function that's proved to save the amount that it's given, under the right key.
+- That each route asks who is calling, and that no reply or refusal gives away a logbook. A scene is played twice with different fills, dials, days of reading or email addresses, and outsiders have to be sent the same bytes.
+- Which day and month it is, the factor that an unfinished month borrows, the warnings, the history, accounts, and all of the page, including the chart and the download.
+- People acting at once, lost replies, crashes and restarts.
+
+A search also sends thousands of generated requests. It never gets five writes to save, which scenes cover: starting the books, loading the sample, giving a role, withdrawing an invitation and setting a password. Nothing checks that a lab's entries are truthful.
 
 ## Reading the code
-Begin with src/billing.stet, which shares the costs, and src/tally.stet, which feeds it. src/state.stet has what's saved, src/rules.stet how it may change, and src/access.stet who may see it. The page starts in site/src/app.stet, and share/ has what both sides use.
+Begin with src/billing.stet, which shares the costs, and src/tally.stet, which feeds it. src/ledger.stet says what a bill has to be, for the proofs. src/state.stet has what's saved, src/rules.stet how it may change, src/invariants.stet what's always true of it, and src/access.stet who may see it. The page starts in site/src/app.stet, and share/ has what both sides use.
 
 The page uses Stet's look, data tables, dialogs, toasts, tabs, menus, tooltips and MultiSelect. The chart and the gauge are drawn by hand, since Stet has no part for them. Fills are edited in a dialog and not in the data table's grid, since a fill's date and amount are saved together, often on a phone. A month's few purchases are a plain list.
 
