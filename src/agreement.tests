@@ -1,9 +1,7 @@
 // Takes drawn steps on the real server and in the plain books. They have to allow the same steps,
 // so a server that refused too much would fail, and then show the same figures.
 import calls { Edit, ExportCall, Seen }
-import time { YearMonth }
 import server/scenarios { TestClient, kill, start }
-import ../share/bill { Charge }
 import ../share/units { CubicMeters, Liters, Money }
 import ./account { Signature }
 import ./checklist
@@ -11,7 +9,6 @@ import ./closing
 import ./costs { PurchaseDetails, TermsEntry }
 import ./fills { FillDetails, ListedFill }
 import ./institute { Institute, Team, february, january, march }
-import ./logbook
 import ./main { play }
 import ./meters { ListedMeter, MeterDetails }
 import ./plain_books { PlainBooks, PlainFill, PlainMeter, Span }

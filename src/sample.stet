@@ -57,8 +57,17 @@ export mutation load(staff: Staff, edit db: State, edit tx: Tx) {
 
   for month in first.through(month_before(last)) {
     invariant every closed: YearMonth {
-      if db.is_closed(closed) {
-        db.follows_closed_months(closed) and db.unread_meters(closed).is_empty()
+      if db.closings.row(closed) is not none {
+        db.books?.first_month == closed
+          or (closed.plus_months(-1) is some(earlier) and db.closings.row(earlier) is not none)
+      }
+    }
+
+    invariant every closed: YearMonth {
+      every key: (Text, Text) {
+        if db.closings.row(closed) is not none and db.meters.row(key)?.is_in_use(closed) == true {
+          db.readings.row((key.0, key.1, closed)) is not none
+        }
       }
     }
 
