@@ -48,6 +48,19 @@ test "a lab is given a second manager, and another lab is deleted" with test_tab
   })
 }
 
+test "two people who have one name can be told apart, when a lab is given a manager"
+    with test_tabs {
+  play(() => {
+    Institute { facility, nmr, .. } = Institute()
+    _ = nmr.manager.send(Server.account.rename(Edit.of("ann", "bo")))
+    tab = facility.open_tab("/labs")
+    tab.click("Add a lab")
+    tab.type(css("#managers"), "bo")
+    offered = tab.texts(role(:option))
+    expect offered.size == 2 and offered[0] != offered[1]
+  })
+}
+
 test "a retired meter isn't counted as in use" {
   play(() => {
     institute = Institute()
