@@ -1,8 +1,9 @@
 import test_tabs { css, role }
 import server/scenarios
-import ./account { signed_in }
+import ./account { UserName, signed_in }
 import ./institute { Institute, january }
 import ./main { play }
+import ./people
 
 with scenarios
 
@@ -58,6 +59,44 @@ test "two people who have one name can be told apart, when a lab is given a mana
     tab.type(css("#managers"), "bo")
     offered = tab.texts(role(:option))
     expect offered.size == 2 and offered[0] != offered[1]
+  })
+}
+
+// People choose their own names, so a name may pass for someone else's, or for their address.
+const disguises: List<UserName> = [
+  "ann",
+  "bo",
+  "Facility manager",
+  "bo@example.com",
+  "ann@example.com (ann)",
+  "bo (bo@example.com)",
+]
+
+type Disguise = Int where 0 <= it < disguises.size
+
+test "whatever people call themselves, a lab goes to the one whose address was chosen" (
+  anns: Disguise,
+  bos: Disguise,
+  is_for_ann: Bool,
+) with test_tabs {
+  set_time_limit(2m)
+  play(() => {
+    Institute { facility, nmr, epr } = Institute()
+    _ = nmr.manager.send(Server.account.rename(Edit.of("ann", disguises[anns])))
+    _ = epr.manager.send(Server.account.rename(Edit.of("bo", disguises[bos])))
+    address = if is_for_ann { "ann@example.com" } else { "bo@example.com" }
+
+    tab = facility.open_tab("/labs")
+    tab.click("Add a lab")
+    tab.type("Name", "MRI")
+    tab.type(css("#managers"), address)
+    theirs = tab.texts(role(:option)).filter(label => label.starts_with(address))
+    expect theirs.size == 1
+    tab.click(role(:option, theirs[0]))
+    tab.click("Save lab")
+
+    managers = facility.send(Server.people.list()).filter(person => person.labs.contains("MRI"))
+    expect managers.map(person => copy person.email) == [address]
   })
 }
 
