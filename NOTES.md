@@ -36,6 +36,7 @@
 - Cents that are left by rounding go to the labs whose shares were rounded down the most, and in a tie to the one that's first by name.
 - No two labs have the same name.
 - People come in by invitation only. A lab may have several managers, and a person several labs.
+- People choose their own names, which needn't differ, so a lab's managers are picked by email address.
 - The books have a first month, at most ten years back, a currency and a time zone. Every month from the first to the present one is open until it's closed.
 - A lab may have any number of meters. With none, it owes no reading, and all that it takes counts as lost. A meter that's replaced or reset is given a last month, and a new one is added.
 - A lab that has meters or fills can't be deleted.

@@ -31,7 +31,7 @@ test "a lab is given a second manager, and another lab is deleted" with test_tab
     tab = facility.open_tab("/labs")
     tab.click("Edit NMR")
     tab.type(css("#managers"), "b")
-    tab.click(role(:option, "bo"))
+    tab.click(role(:option, "bo@example.com (bo)"))
     tab.click("Save lab")
     expect tab.texts(css("tbody tr")) == ["EPR K-EPR bo 1 meter", "NMR K-NMR ann, bo 1 meter"]
     expect epr.manager.send(Server.account.me()).labs.map(lab => lab.name) == ["EPR", "NMR"]

@@ -3,7 +3,7 @@ import editing { Draft }
 import text_search
 import widgets/combobox { MultiSelect, Option }
 import ../../src/labs { ListedLab }
-import ../../src/people
+import ../../src/people { Person }
 import ./parts { Field, FormButtons, FormDialog }
 
 pub view LabDialog(lab: ListedLab?, on.close) {
@@ -39,7 +39,7 @@ pub view LabDialog(lab: ListedLab?, on.close) {
 
 view ManagerPicker(chosen_ids: List<Text>, on.change: List<Text>) {
   live everyone = Server.people.list()
-  live options = (@everyone else []).map(person => Option { value: person.id, label: person.name })
+  live options = (@everyone else []).map(option_for)
   var search = ""
 
   <div class="field">
@@ -55,4 +55,9 @@ view ManagerPicker(chosen_ids: List<Text>, on.change: List<Text>) {
       "They enter its fills and readings. Invite someone new under People."
     </small>
   </div>
+}
+
+// The address comes first, since people choose their own names and two may have the same one.
+fn option_for(person: Person) -> Option {
+  Option { value: person.id, label: "{person.email} ({person.name})" }
 }
