@@ -1,7 +1,11 @@
+import calls { Seen }
 import test_tabs
 import server/scenarios
 import ./account { signed_in }
-import ./institute { Institute, february }
+import ./checklist
+import ./closing
+import ./costs { TermsEntry }
+import ./institute { Institute, february, january, start_books }
 import ./main { play }
 import ./reports
 
@@ -44,5 +48,30 @@ test "the first month can move back, but not past a meter, and the overview keep
     _ = facility.send(Server.books.update(Edit.of(saved, earlier)))
     year = facility.send(Server.reports.past_year())
     expect year.size == 13 and "{year[0].month}" == "2026-03"
+  })
+}
+
+test "the first month can't move past a month that was reopened, even once that's empty" {
+  play(() => {
+    facility = signed_in("admin")
+    start_books(facility)
+    blank = TermsEntry { recycling_cost: none, factor: none }
+    terms = TermsEntry { recycling_cost: 0, factor: 0.75 }
+    _ = facility.send(Server.costs.set_terms(january, Edit.of(blank, terms)))
+    facility.send(Server.closing.close(Seen.of(facility.send(Server.reports.one(january)))))
+    closed = facility.send(Server.checklist.read(january)).closed else panic("it's closed")
+    facility.send(Server.closing.reopen(january, Seen.of(closed), "Billed by mistake"))
+    _ = facility.send(Server.costs.set_terms(january, Edit.of(terms, blank)))
+
+    saved = facility.send(Server.books.settings())
+    later = Edit.of(saved, Settings { ..saved, first_month: february })
+    expect facility.send(Server.books.update(later)) fails e
+      and e.message == "January 2027 has been reopened, and the record of that has to stay."
+    expect facility.send(Server.checklist.read(january)).reopenings[0].reason == "Billed by mistake"
+
+    // It can still move back, and then forward again as far as that month.
+    earlier = Settings { ..saved, first_month: YearMonth { year: 2026, month: 6 } }
+    _ = facility.send(Server.books.update(Edit.of(saved, earlier)))
+    _ = facility.send(Server.books.update(Edit.of(earlier, saved)))
   })
 }
