@@ -136,6 +136,6 @@ fn is_filed(key: FillKey, stored: Private<Fill>) -> Bool {
   stored.read(private_rows.read_as(key.0))?.date.year_month() == key.1
 }
 
-fn has_begun(db: State, month: YearMonth) -> Bool {
+pub fn has_begun(db: State, month: YearMonth) -> Bool {
   db.books is some(books) and books.first_month <= month
 }

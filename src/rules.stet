@@ -4,6 +4,7 @@ import time { YearMonth }
 import server/private_rows
 import ../share/months { month_after }
 import ./dials
+import ./invariants { has_begun }
 import ./ledger
 import ./state { State }
 import ./tally
@@ -93,4 +94,10 @@ pub fn records_reopenings(before: State, after: State) -> Bool {
       closing is not none
         or after.reopenings.count_under(month) > before.reopenings.count_under(month)
     })
+    and (after.books == before.books or keeps_reopened_months(before, after))
+}
+
+// A reopening is shown with its month, so nobody could see it if the books left that out.
+fn keeps_reopened_months(before: State, after: State) -> Bool {
+  after.reopenings.all().keys().all(key => has_begun(after, key.0) or not has_begun(before, key.0))
 }

@@ -224,6 +224,12 @@ test "every reopening stays on record" {
   var reopened = sample_state()
   force_reopening(edit reopened, january)
   expect broken_from(reopened, "fay", db => db.reopenings.remove((january, "1"))) == rule
+  expect broken_from(reopened, "fay", db => begin_books(edit db, february)) == rule
+  expect broken_from(reopened, "fay", db => begin_books(edit db, month_before(january))) == ""
+}
+
+fn begin_books(edit db: State, first_month: YearMonth) {
+  db.books = Books { first_month, currency: "EUR", time_zone: "UTC" }
 }
 
 fn force_reopening(edit db: State, month: YearMonth) {
