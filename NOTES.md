@@ -27,7 +27,7 @@
 - A month can't close with a reading missing, or without its recycling cost and conversion factor.
 - A month closes with the bill that its entries give, which is the one that the facility manager was looking at.
 - Nothing in a closed month changes: not its fills, readings, costs or bill.
-- Months close in order. Only the latest closed month can be reopened, and the reason stays on record.
+- Months close in order. Only the latest closed month can be reopened, and the reason stays on record. So the books' first month can't move past it.
 - A meter never runs backward, and its readings skip no month.
 - No entry escapes the bill: every meter and fill has a lab, and nothing is from before the books' first month.
 

@@ -26,7 +26,7 @@ About every change that the server can make, including loading the sample:
 - A lab manager changes only their own labs' fills and readings, and their own name.
 - A closed month's fills, readings, costs, currency and bill don't change while it's closed. No edit of a meter changes which readings it needs, or the figures that they start from.
 - A month can't close with a reading missing.
-- Months close in order and reopen in reverse, and every reopening stays on record.
+- Months close in order and reopen in reverse, and every reopening stays on record. No change drops a reopened month from the books.
 - A meter never runs backward or skips a month, and has readings only for the months when it's in use.
 - Every meter and fill has a lab, a fill counts in the month of its date, and no entry is from before the books begin.
 - No lab is given a name that another has.

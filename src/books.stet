@@ -2,6 +2,7 @@
 import calls { Edit }
 import time { YearMonth }
 import server/backend { Now, Staff }
+import ../share/months { month_name }
 import ./calendar
 import ./state { Books, Currency, State }
 
@@ -49,6 +50,11 @@ fn check_first_month(db: State, first: YearMonth, present: YearMonth) {
 
   if has_entries_before(db, first) {
     fail calls.invalid("There are meters or entries from before that month.", field: "first_month")
+  }
+
+  if db.reopenings.all().keys().first_where(key => key.0 < first) is some((month, _)) {
+    message = "{month_name(month)} has been reopened, and the record of that has to stay."
+    fail calls.invalid(message, field: "first_month")
   }
 }
 
