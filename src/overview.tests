@@ -1,8 +1,11 @@
 // The first screen, with its reminders and its chart.
 import test_tabs { css, role }
+import time { YearMonth }
 import server/scenarios
-import ./institute { Institute, february, january }
+import ./account { signed_in }
+import ./institute { Institute, add_team, february, january, start_books }
 import ./main { play }
+import ./meters { MeterDetails }
 import ./people { invited }
 
 with scenarios
@@ -77,5 +80,21 @@ test "each person is told just what they have to do" with test_tabs {
     newcomer = invited("cy").0.open_tab("/")
     expect newcomer.is_visible("The facility manager hasn't given you a lab yet.")
     expect not newcomer.received_text().contains("K-NMR")
+  })
+}
+
+test "the reminders reach back further than the chart does" with test_tabs {
+  play(() => {
+    (facility, june) = (signed_in("admin"), YearMonth { year: 2025, month: 6 })
+    start_books(facility, first_month: june)
+    nmr = add_team(facility, "NMR", "ann")
+    old_meter = MeterDetails { name: "Cellar", start: 0, first_month: june }
+    _ = facility.send(Server.meters.add(nmr.id, old_meter))
+
+    reminders = css(".reminder span")
+    expect nmr.manager.open_tab("/").texts(reminders)
+      == ["NMR still owes a meter reading for June 2025."]
+    expect facility.open_tab("/").texts(reminders)
+      == ["June 2025 has ended, and isn't complete yet."]
   })
 }
