@@ -7,7 +7,9 @@ import server/two_worlds
 import ./account { signed_in }
 import ./costs { PurchaseDetails, TermsEntry }
 import ./fills { FillDetails }
-import ./institute { Institute, Team, add_team, february, january, march, start_books }
+import ./institute {
+  Institute, Team, add_team, close, enter_terms, february, january, march, start_books,
+}
 import ./labs { LabDetails }
 import ./main { play }
 import ./meters { MeterDetails }
@@ -297,16 +299,6 @@ fn correct_costs(facility: TestClient) {
   facility.send(Server.costs.add_purchase(february, details))
   purchase = copy facility.send(Server.costs.read(february)).purchases[0]
   facility.send(Server.costs.delete_purchase(Seen.of(purchase)))
-}
-
-fn enter_terms(facility: TestClient, month: YearMonth) {
-  blank = TermsEntry { recycling_cost: none, factor: none }
-  terms = TermsEntry { recycling_cost: 0, factor: 0.75 }
-  _ = facility.send(Server.costs.set_terms(month, Edit.of(blank, terms)))
-}
-
-fn close(facility: TestClient, month: YearMonth) {
-  facility.send(Server.closing.close(Seen.of(facility.send(Server.reports.one(month)))))
 }
 
 fn reopen(facility: TestClient, month: YearMonth) {

@@ -5,7 +5,7 @@ import ./account { signed_in }
 import ./checklist
 import ./closing
 import ./costs { TermsEntry }
-import ./institute { Institute, february, january, start_books }
+import ./institute { Institute, close, february, january, start_books }
 import ./main { play }
 import ./reports
 
@@ -58,7 +58,7 @@ test "the first month can't move past a month that was reopened, even once that'
     blank = TermsEntry { recycling_cost: none, factor: none }
     terms = TermsEntry { recycling_cost: 0, factor: 0.75 }
     _ = facility.send(Server.costs.set_terms(january, Edit.of(blank, terms)))
-    facility.send(Server.closing.close(Seen.of(facility.send(Server.reports.one(january)))))
+    close(facility, january)
     closed = facility.send(Server.checklist.read(january)).closed else panic("it's closed")
     facility.send(Server.closing.reopen(january, Seen.of(closed), "Billed by mistake"))
     _ = facility.send(Server.costs.set_terms(january, Edit.of(terms, blank)))

@@ -73,6 +73,17 @@ pub fn start_books(facility: TestClient, first_month: YearMonth = january) {
   facility.send(Server.books.start(settings))
 }
 
+// There's no recycling cost, so a month with no other entries can then close.
+pub fn enter_terms(facility: TestClient, month: YearMonth) {
+  blank = TermsEntry { recycling_cost: none, factor: none }
+  terms = TermsEntry { recycling_cost: 0, factor: 0.75 }
+  _ = facility.send(Server.costs.set_terms(month, Edit.of(blank, terms)))
+}
+
+pub fn close(facility: TestClient, month: YearMonth) {
+  facility.send(Server.closing.close(Seen.of(facility.send(Server.reports.one(month)))))
+}
+
 pub fn add_team(facility: TestClient, name: Str, manager_name: Str) -> Team {
   (manager, manager_id) = invited(manager_name)
   details = LabDetails { name, account_code: "K-{name}", manager_ids: [manager_id] }

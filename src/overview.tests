@@ -1,9 +1,12 @@
 // The first screen, with its reminders and its chart.
 import test_tabs { css, role }
 import time { YearMonth }
-import server/scenarios
+import server/scenarios { TestClient }
 import ./account { signed_in }
-import ./institute { Institute, add_team, february, january, start_books }
+import ./institute {
+  Institute, Team, add_team, close, enter_terms, february, january, march, start_books,
+}
+import ./labs { LabDetails }
 import ./main { play }
 import ./meters { MeterDetails }
 import ./people { invited }
@@ -97,4 +100,65 @@ test "the reminders reach back further than the chart does" with test_tabs {
     expect facility.open_tab("/").texts(reminders)
       == ["June 2025 has ended, and isn't complete yet."]
   })
+}
+
+type Months = Int where 0 <= it <= 26
+
+// Of the months that have ended, how many a lab's meter was in use for, was read in, and are
+// closed.
+data Backlog { ended: Months, metered: Months, read: Months, closed: Months, has_terms: Bool }
+
+test "each reminder leads to the month where the work can be done" (drawn: Backlog) with test_tabs {
+  set_time_limit(3m)
+  Backlog { ended, metered, has_terms, .. } = drawn
+  read = min(drawn.read, min(metered, ended))
+  is_owing = read < min(metered, ended)
+  closed = if has_terms {
+    min(drawn.closed, if is_owing { read } else { ended })
+  } else {
+    0
+  }
+
+  play(() => {
+    months = (march.plus_months(-ended) else panic("it's 2027")).through(march)
+    (facility, nmr) = behind_with(months, Backlog { ..drawn, read, closed })
+
+    lab_tab = nmr.manager.open_tab("/")
+    expect lab_tab.count(css(".reminder")) == (if is_owing { 1 } else { 0 })
+    if is_owing {
+      lab_tab.click("Enter the reading")
+      expect lab_tab.value("Month") == "{months[read]}" and lab_tab.is_visible("Save Cellar")
+    }
+
+    office = facility.open_tab("/")
+    expect office.count(css(".reminder")) == (if closed < ended { 1 } else { 0 })
+    if closed < ended {
+      is_ready = has_terms and (closed < read or not is_owing)
+      expect office.has_text(css(".reminder"), "is ready to close") == is_ready
+      office.click("Go to the month")
+      expect office.value("Month") == "{months[closed]}"
+      expect office.is_enabled("Close month") == is_ready
+    }
+  })
+}
+
+fn behind_with(months: [YearMonth], backlog: Backlog) -> (TestClient, Team) {
+  facility = signed_in("admin")
+  start_books(facility, first_month: months[0])
+  (manager, manager_id) = invited("ann")
+  id = facility.send(Server.labs.add(LabDetails { name: "NMR", manager_ids: [manager_id] }))
+  var nmr = Team { id, meter_id: "", manager }
+  if backlog.metered > 0 {
+    last_month = copy months.get(backlog.metered - 1)
+    meter = MeterDetails { name: "Cellar", start: 0, first_month: months[0], last_month }
+    nmr.meter_id = facility.send(Server.meters.add(id, meter))
+  }
+
+  for month in months[..backlog.read] { nmr.enter_reading(month, 0) }
+  if backlog.has_terms {
+    for month in months { enter_terms(facility, month) }
+  }
+
+  for month in months[..backlog.closed] { close(facility, month) }
+  (facility, nmr)
 }
