@@ -48,4 +48,5 @@
 - An open month shows no charges until it has every reading, its recycling cost and its factor. Until then its rates use the latest earlier factor, or else 0.757.
 - The present month can be closed before it's over, after a warning, as before a holiday shutdown.
 - A reading that was saved over three days before its month's last day still counts, but the lab and the facility manager are warned. Other labs aren't told.
+- The overview reminds a lab of the earliest reading that it owes, and a facility manager of the earliest month that has ended and is still open.
 - The sample institute loads only before the books are started, and can't be removed.

@@ -64,7 +64,7 @@ fn meter_months(db: State, lab: OwnLab, month: YearMonth) -> List<MeterMonth> {
 }
 
 // The first month that has ended without all of its readings.
-fn overdue_month(db: State, lab: OwnLab, now: Moment) -> YearMonth? {
+pub fn overdue_month(db: State, lab: OwnLab, now: Moment) -> YearMonth? {
   present = calendar.present_month(db, now)
   calendar.all_months(db, now).first_where(month => {
     month < present and meter_months(db, lab, month).any(meter => meter.entered is none)

@@ -14,6 +14,7 @@ import ./logbook
 import ./meters
 import ./people
 import ./readings
+import ./reminders
 import ./reports
 import ./reset
 import ./sample
@@ -40,6 +41,7 @@ pub fn add(edit router: backend.Router) {
   meters.add_routes(edit router)
   people.add_routes(edit router)
   readings.add_routes(edit router)
+  reminders.add_routes(edit router)
   reports.add_routes(edit router)
   reset.add_routes(edit router)
   sample.add_routes(edit router)

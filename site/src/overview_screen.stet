@@ -2,6 +2,7 @@
 import ../../share/months { month_name }
 import ../../share/report { Report, fraction }
 import ../../src/account { LabLink, Me }
+import ../../src/reminders { ToDo }
 import ../../src/reports
 import ./layout { Shell }
 import ./parts { Stat }
@@ -13,11 +14,16 @@ import ./welcome { Welcome }
 view OverviewScreen() at "/" in Shell {
   live me = await Server.account.me()
   live year = await Server.reports.past_year()
+  live to_do = await Server.reminders.to_do()
 
-  if @year.is_empty() { <Welcome me={@me}/> } else { <Overview me={@me} year={@year}/> }
+  if @year.is_empty() {
+    <Welcome me={@me}/>
+  } else {
+    <Overview me={@me} year={@year} to_do={@to_do}/>
+  }
 }
 
-view Overview(me: Me, year: List<Report>) {
+view Overview(me: Me, year: List<Report>, to_do: ToDo) {
   live labs = standings.by_lab(year)
 
   first = year.first() else return
@@ -28,7 +34,7 @@ view Overview(me: Me, year: List<Report>) {
       <a class="button primary" href="/labs/{only.id}">"Log a fill"</a>
     }
   </header>
-  <Reminders me={me} year={year}/>
+  <Reminders me={me} to_do={to_do}/>
   <YearTotals labs={@labs} year={year} currency={first.currency}/>
   <section class="card stack" aria-label="Recovery rate">
     <hgroup>
@@ -50,29 +56,21 @@ view Overview(me: Me, year: List<Report>) {
   </section>
 }
 
-view Reminders(me: Me, year: List<Report>) {
+view Reminders(me: Me, to_do: ToDo) {
   if me.openable_lab_ids.is_empty() {
     <p class="alert primary reminder">
       <span>"Next, add each lab and its meters, and invite its manager."</span>
       <a href="/labs">"Add the labs"</a>
     </p>
   }
-  for lab in me.labs {
-    late = year.first_where(month => {
-      month.stage is :waiting and month.row_of(lab.id) is some(row) and row.recovery is none
-    }) else continue
+  for owed in to_do.readings {
     <p class="alert warning reminder">
-      <span>"{lab.name} still owes a meter reading for {month_name(late.month)}."</span>
-      <a href="/labs/{lab.id}?month={late.month}">"Enter the reading"</a>
+      <span>"{owed.lab_name} still owes a meter reading for {month_name(owed.month)}."</span>
+      <a href="/labs/{owed.lab_id}?month={owed.month}">"Enter the reading"</a>
     </p>
   }
-  if me.role is :facility_manager
-      and year.first_where(month => month.stage is :waiting | :ready) is some(due) {
-    state = if due.stage is :ready {
-      "is ready to close"
-    } else {
-      "has ended, and isn't complete yet"
-    }
+  if to_do.to_close is some(due) {
+    state = if due.is_ready { "is ready to close" } else { "has ended, and isn't complete yet" }
     <p class="alert primary reminder">
       <span>"{month_name(due.month)} {state}."</span>
       <a href="/months/{due.month}">"Go to the month"</a>
