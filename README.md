@@ -25,7 +25,7 @@ About the bill that a month closes with:
 About every change that the server can make, including loading the sample:
 - A lab manager changes only their own labs' fills and readings, and their own name.
 - A closed month's fills, readings, costs, currency and bill don't change while it's closed. No edit of a meter changes which readings it needs, or the figures that they start from.
-- A month can't close with a reading missing.
+- A month can't close with a reading missing for any meter that's in use. A lab with no meter owes none.
 - Months close in order and reopen in reverse, and every reopening stays on record. No change drops a reopened month from the books.
 - A meter never runs backward or skips a month, and has readings only for the months when it's in use.
 - Every meter and fill has a lab, a fill counts in the month of its date, and no entry is from before the books begin.
@@ -40,7 +40,7 @@ About who sees what:
 - They're about calls that return, and don't rule out a panic, which saves nothing.
 - They're about this release's changes. As a release starts, it tests the saved rows against the last three rules in the list of changes, and won't start if one is broken. It doesn't work out an old bill again.
 - Fills are the library's private rows. Meters and readings are kept private by src/dials.stet, which has to be read to see that it opens a row only for that row's lab. Neither hides how many rows there are, or stops code from testing an exact guess at one.
-- Every lab sees the others' monthly gas, so one that knows where a lab's only meter started can add up its dial.
+- Every lab sees the others' monthly gas, so one that knows where a lab's only meter started can add up its dial. One that keeps watching an open month also sees each fill and reading change the totals.
 
 ## What's checked, and what's only tested
 The rules about changes are also checked as each change is made, apart from the line about labs, dates and the books' beginning. So is the bill that a month closes with, by working it out again.
@@ -48,10 +48,10 @@ The rules about changes are also checked as each change is made, apart from the 
 The rest is only tested:
 - That a valid request is accepted, and saves what was sent. Drawn steps on the real server are compared with a plain model of the books, for what's allowed and for every lab's totals and charges. The routes for fills and readings end in a function that's proved to save the amount that it's given, under the right key.
 - That each route asks who is calling, and that no reply or refusal gives away a logbook. A scene is played twice with different fills, dials, days of reading or email addresses, and outsiders have to be sent the same bytes.
-- Which day and month it is, the factor that an unfinished month borrows, the warnings, the history, accounts, and all of the page, including the chart and the download.
+- Which day and month it is, the factor that an unfinished month borrows, the warnings and reminders, the history, accounts, and all of the page, including the chart and the download.
 - People acting at once, lost replies, crashes and restarts.
 
-A search also sends thousands of generated requests. It never gets five writes to save, which scenes cover: starting the books, loading the sample, giving a role, withdrawing an invitation and setting a password. Nothing checks that a lab's entries are truthful.
+A search also sends thousands of generated requests. It seldom or never gets five writes to save, which scenes cover: starting the books, loading the sample, giving a role, withdrawing an invitation and setting a password. Nothing checks that a lab's entries are truthful.
 
 ## Reading the code
 Begin with src/billing.stet, which shares the costs, and src/tally.stet, which feeds it. src/ledger.stet says what a bill has to be, for the proofs. src/state.stet has what's saved, src/rules.stet how it may change, src/invariants.stet what's always true of it, and src/access.stet who may see it. The page starts in site/src/app.stet, and share/ has what both sides use.
@@ -65,5 +65,5 @@ For a hosting service, run `stet release --verify --target x86_64-linux-gnu` and
 - HOST=0.0.0.0 serves other machines, and PORT is 8080 by default. HOSTS lists the names that people call it by, separated by commas, such as notes.example.com or a router's nas.lan or nas.fritz.box. The server refuses any other, apart from an address or a local name such as localhost.
 - STET_BEHIND_PROXY=https says that a proxy in front of it handles TLS. With no proxy, as on a local network, set it to `none`. Passwords and cookies then travel unencrypted.
 - DATA is the folder that it saves in, which has to be on a disk that lasts. After the first start, set DATA_THERE=1, so that it won't start empty if that disk is missing. Back it up with `out/backup --from FOLDER --to NEW_FOLDER`, and never with cp.
-- ADMIN_EMAIL and ADMIN_PASSWORD add a facility manager. Use an address that's yours, since its mail can reset the password. If no facility manager can sign in, a new address adds another.
+- ADMIN_EMAIL and ADMIN_PASSWORD add a facility manager. Use an address that's yours, since its mail can reset the password. Starting with a new address adds another, which is the way back in if none can sign in.
 - SMTP is the mail relay's HOST:PORT, and SMTP_LOGIN is user:password@HOST if it needs a login. MAIL_FROM is the sender's address, and SITE_URL is where a mail's links lead. Without mail, nobody can be invited.

@@ -15,7 +15,7 @@ import ./roles { Role }
 import ./state { database, State }
 
 // The first facility manager comes from the settings, so that a stranger can't take over a new
-// server. If none can sign in, a new ADMIN_EMAIL adds another.
+// server. A new ADMIN_EMAIL adds another, in case none can sign in.
 pub fn add_first_admin() {
   members.add_admin_from_env_with(
     "ADMIN_EMAIL",
