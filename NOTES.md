@@ -3,8 +3,14 @@
 ## Open questions about the spec
 - **Should a tiny loss carry a whole month's purchases?** By the spec it does: if one lab loses 0.1 L and the others lose nothing, that lab pays for all the new helium. The app follows the spec, and warns the facility manager before closing a month in which over twice as much was bought as was lost.
 - **Who pays in a month when no lab took any liquid?** There's neither loss nor use to share by. Such a month closes only if it has no costs, so the facility manager has to move them to another month.
-- **Does gas beyond what a lab took count later?** A magnet that's filled in March still boils off in April. The app applies the limit to each month by itself, and carries nothing over.
-- **May labs see each other's charges?** Here they may, since nobody can check their share without the others'.
+- **Does gas beyond what a lab took count later?** A magnet that's filled in March still boils off in April. The app applies the limit to each month by itself, and carries nothing over. So a lab that takes 200 L, and returns all of it over two months, pays as if it had lost 100 L.
+- **May labs see each other's charges?** Here they may, since nobody can check their share without the others'. They see an open month's totals too, so one that keeps watching can work out another's single fills, and when it read its meter. Hiding those until the month closes would stop that.
+- **Should a month close without a word when a lab took liquid and has no meter?** It does, and all of that liquid counts as lost. That's right for a lab with no return line, but looks the same as a meter that nobody added. The checklist could warn of it.
+- **Should a reopened month keep the bill that it had?** Only who reopened it, when and why are kept. If the labs were already billed, the difference has to be worked out from an earlier download.
+- **Should someone check a lab's entries?** Nobody has to. A lab can raise its reading after seeing the others' figures, until it has lost nothing. It's named in a warning only if it returns more than it took.
+- **May people choose any name?** They may, even a colleague's, and the new name then shows beside all that they've ever entered. Facility managers could set names instead.
+- **Should a facility manager's invitations end when they're disabled?** They don't. One that's unused still works for its week, even if it makes a facility manager, unless it's withdrawn under People.
+- **Is the download for a spreadsheet, or for an accounting system?** It's made for a spreadsheet, so an account code such as 004110 or 4110-12 gets a ' in front, which an import would keep. One such as MAR12 gets none, and Excel may take it for a date.
 
 ## Rules that always hold
 ### Who may see and do what
