@@ -1,8 +1,9 @@
 // What becomes of an invitation when its sender is no longer a facility manager.
-import server/scenarios { TestClient, anonymous, checkpoint }
+import server/scenarios { TestClient, anonymous, checkpoint, kill, start }
 import ./account { mailed_code, signed_in }
+import ./labs { LabDetails }
 import ./main { play }
-import ./people { invited }
+import ./people { id_of, invited }
 import ./roles { Role }
 import ./reset
 
@@ -31,5 +32,144 @@ test "a link is refused once its sender has been disabled or demoted" {
     }
 
     expect accept(code) fails e and e.code == "bad-link"
+  })
+}
+
+// With so few people, one step often undoes or builds on another.
+type Pick = Int where 0 <= it <= 3
+
+// `by` picks one of those who run the facility at the time.
+type Step =
+  | invite(by: Pick, Pick, Role)
+  | accept(Pick)
+  | withdraw(by: Pick, Pick)
+  | set_role(by: Pick, Pick, Role)
+  | set_disabled(by: Pick, Pick, Bool)
+  | crash
+
+type Steps = List<Step> where it.size <= 16
+
+// `sender` is none once they've accepted, and `code` is the link that should let them in.
+data Account { role: Role, is_disabled: Bool = false, sender: Text? = none, code: Text? = none }
+
+// What the server should know of each person, by name. All who are invited are given the one lab.
+data Roster { lab_id: Text, accounts: Map<Text, Account>, mailed: List<Text> = [] }
+
+const names: List<Text> = ["fay", "admin", "a", "b"]
+
+// Fay is a second facility manager, and has invited a third.
+fn Roster.new() -> Roster {
+  var roster = Roster {
+    lab_id: signed_in("admin").send(Server.labs.add(LabDetails { name: "Alpha" })),
+    accounts: Map(),
+  }
+
+  roster.accounts["admin"] = Account { role: :facility_manager }
+  roster.take_step(:invite(0, 0, :facility_manager))
+  roster.take_step(:accept(0))
+  roster.take_step(:invite(1, 2, :facility_manager))
+  roster
+}
+
+fn Roster.in_charge(self) -> List<Text> {
+  @accounts.keys().filter(name => {
+    @accounts.get(name)
+      is some(Account { role: :facility_manager, is_disabled: false, sender: none, .. })
+  })
+}
+
+fn Roster.caller(self, by: Pick) -> Text { copy @in_charge()[by % @in_charge().size] }
+
+// The caller's client and the other's id. It's none for the caller's own account, or a missing one.
+fn Roster.acting_on(self, by: Pick, at: Pick) -> (TestClient, Text)? {
+  if names[at] == @caller(by) or not @accounts.has(names[at]) { return none }
+  caller = signed_in(@caller(by))
+  (copy caller, id_of(caller, names[at]))
+}
+
+fn Roster.take_step(edit self, step: Step) {
+  match step {
+    :invite(by, at, role) => {
+      if @accounts.get(names[at]) is some(known) and (known.sender is none or known.is_disabled) {
+        return
+      }
+
+      sender = @caller(by)
+      code = invite(signed_in(sender), names[at], role, @lab_id)
+      @mailed.push(code)
+      @accounts[names[at]] = Account { role, sender, code }
+    }
+    :accept(at) => {
+      code = copy @accounts.get(names[at])?.code else return
+      accept(code)
+      @edit_account(at, account => { account = Account { role: account.role } })
+    }
+    :withdraw(by, at) => {
+      (caller, id) = @acting_on(by, at) else return
+      if @accounts.get(names[at])?.sender is none { return }
+      caller.send(Server.people.withdraw(id))
+      @accounts.retain((name, _) => name != names[at])
+    }
+    :set_role(by, at, role) => {
+      (caller, id) = @acting_on(by, at) else return
+      _ = caller.send(Server.people.set_role(id, role))
+      @edit_account(at, account => { account.role = role })
+    }
+    :set_disabled(by, at, is_disabled) => {
+      (caller, id) = @acting_on(by, at) else return
+      _ = caller.send(Server.people.set_disabled(id, is_disabled))
+      @edit_account(at, account => {
+        account.is_disabled = is_disabled
+        if is_disabled { account.code = none }
+      })
+    }
+    :crash => {
+      kill()
+      start([])
+    }
+  }
+
+  // Whatever the step was, an invitation lasts only while its sender runs the facility.
+  in_charge = @in_charge()
+  @accounts.retain((_, account) => account.sender.map(sender => in_charge.has(sender)) else true)
+}
+
+fn Roster.edit_account(edit self, at: Pick, change: fn(edit Account)) {
+  if edit @accounts.get(names[at]) is some(account) { change(edit account) }
+}
+
+fn Roster.expect_same_people(self) {
+  office = signed_in(@caller(0))
+  listed = office.send(Server.people.list())
+  expect listed.map(person => copy person.email).sorted()
+    == @accounts.keys().map(name => "{name}@example.com").sorted()
+  for person in listed {
+    account = @accounts.get(person.email.cut('@').0) else panic("the addresses were the same")
+    expect person.role == account.role and person.is_disabled == account.is_disabled
+    expect person.is_invited == (account.sender is not none)
+  }
+
+  managers = copy office.send(Server.labs.list())[0].details.manager_ids
+  expect managers.all(id => listed.any(person => person.id == id))
+}
+
+test "whatever is done to whom, a link works just while its sender has run the facility" (
+  steps: Steps,
+) {
+  set_time_limit(5m)
+  play(() => {
+    var roster = Roster()
+    for step in steps {
+      roster.take_step(step)
+      roster.expect_same_people()
+    }
+
+    for code in roster.mailed {
+      if roster.accounts.any((_, account) => account.code == code) {
+        accept(code)
+      } else {
+        expect accept(code) fails e and e.code == "bad-link"
+      }
+    }
   })
 }
