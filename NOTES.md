@@ -2,7 +2,6 @@
 
 ## Open questions about the spec
 - **Does gas beyond what a lab took count later?** A magnet that's filled in March still boils off in April. The app applies the limit to each month by itself, and carries nothing over. So a lab that takes 200 L, and returns all of it over two months, pays as if it had lost 100 L. The owner has left this for a later ticket.
-- **Should a facility manager's invitations end when they're disabled?** They don't. One that's unused still works for its week, even if it makes a facility manager, unless it's withdrawn under People.
 
 ## Rules that always hold
 ### Who may see and do what
@@ -12,6 +11,7 @@
 - A lab manager changes only their own labs' fills and readings, and only in open months.
 - A facility manager may enter fills and readings for any lab, also only in open months.
 - Only a facility manager sets up the books, labs, meters and people, enters costs and the conversion factor, and closes or reopens a month.
+- Nobody gets in by an invitation whose last known sender has been disabled or demoted since sending it.
 
 ### The bill
 - A lab is never credited with more helium than it took.
@@ -39,6 +39,7 @@
 - Nobody has to approve a lab's entries, and a lab can change them after seeing the others' figures, until the month closes.
 - No two labs have the same name.
 - People come in by invitation only. A lab may have several managers, and a person several labs.
+- Disabling or demoting a facility manager withdraws every unused invitation that they were the last to send, and says which. Enabling or promoting them again brings none back. An invitation from before senders were recorded stays, unless it's sent again.
 - People choose their own names, which needn't differ, so a lab's managers are picked by email address. A new name shows beside all that they've ever entered.
 - The books have a first month, at most ten years back, a currency and a time zone. Every month from the first to the present one is open until it's closed.
 - A lab may have any number of meters. With none, it owes no reading, and all that it takes counts as lost. A meter that's replaced or reset is given a last month, and a new one is added.

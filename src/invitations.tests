@@ -1,5 +1,8 @@
 // What becomes of an invitation when its sender is no longer a facility manager.
-import server/scenarios { TestClient, anonymous, checkpoint, kill, start }
+import calls { ExportCall }
+import tasks
+import test_tabs { css }
+import server/scenarios { TestClient, anonymous, checkpoint, kill, start, wait }
 import ./account { mailed_code, signed_in }
 import ./labs { LabDetails }
 import ./main { play }
@@ -20,18 +23,87 @@ fn accept(code: Text) {
   anonymous().send(Server.reset.set_password(code, "a-password"))
 }
 
+fn ending_access(id: Text, is_disabled: Bool) -> ExportCall<List<Text>> {
+  if is_disabled {
+    Server.people.set_disabled(id, true)
+  } else {
+    Server.people.set_role(id, :lab_manager)
+  }
+}
+
 test "a link is refused once its sender has been disabled or demoted" {
   is_disabled = each(true, false)
   play(() => {
     (first, (second, second_id)) = (signed_in("admin"), invited("fay", :facility_manager))
     code = invite(second, "a", :facility_manager)
-    if is_disabled {
-      _ = first.send(Server.people.set_disabled(second_id, true))
-    } else {
-      _ = first.send(Server.people.set_role(second_id, :lab_manager))
+    expect first.send(ending_access(second_id, is_disabled)) == ["a@example.com"]
+    expect accept(code) fails e and e.code == "bad-link"
+  })
+}
+
+test "the invitations that a leaver was the last to send are withdrawn, and named" with test_tabs {
+  (leaving, returning) = each(("Disable", "Enable"), ("Make lab manager", "Make facility manager"))
+  play(() => {
+    (first, (second, _)) = (signed_in("admin"), invited("fay", :facility_manager))
+    alpha = first.send(Server.labs.add(LabDetails { name: "Alpha" }))
+    b = invite(second, "b", :lab_manager, alpha)
+    a = invite(second, "a", :facility_manager)
+    accept(invite(second, "c"))
+    _ = invite(second, "d")
+    d = invite(first, "d")
+    expect first.send(Server.labs.list())[0].managers == "b"
+
+    tab = first.open_tab("/people")
+    for choice in [leaving, returning] {
+      tab.click("Change fay@example.com")
+      tab.click(choice)
+      wait(1m)
+      expect tab.texts(css("[data-kind]"))
+        == ["Withdrew 2 unused invitations that they sent: a@example.com, b@example.com ×"]
+      expect tab.texts(css("tbody td")).filter(cell => cell.ends_with("@example.com"))
+        == ["c@example.com", "d@example.com", "admin@example.com", "fay@example.com"]
+      expect first.send(Server.labs.list())[0].details.manager_ids.is_empty()
+      for code in [a, b] { expect accept(code) fails e and e.code == "bad-link" }
+      expect signed_in("c").send(Server.account.me()).name == "c"
     }
 
-    expect accept(code) fails e and e.code == "bad-link"
+    // Nor can they have a link sent again, as someone who has lost theirs can.
+    since = checkpoint()
+    anonymous().send(Server.reset.send_link("a@example.com"))
+    wait(1m)
+    expect since.outgoing_calls("MAIL a@example.com").is_empty()
+    accept(d)
+  })
+}
+
+test "someone who invites as they're being disabled or demoted leaves no invitation behind" {
+  is_disabled = each(true, false)
+  play(() => {
+    (first, (second, second_id)) = (signed_in("admin"), invited("fay", :facility_manager))
+    inviting = Server.people.invite("a", "a@example.com", :facility_manager)
+    ending = ending_access(second_id, is_disabled)
+    replies = simulate(only: [], () => tasks.map_index(2, i => {
+      if i == 0 { first.post_call(ending) } else { second.post_call(inviting) }
+    }))
+
+    expect replies[0].status() == 200 and replies[1].status() is 200 | 401 | 403
+    expect replies[0].contains("a@example.com") == (replies[1].status() == 200)
+    expect first.send(Server.people.list()).size == 2
+  })
+}
+
+test "someone who accepts as their sender is disabled either gets in, or is named as withdrawn" {
+  play(() => {
+    (first, (second, second_id)) = (signed_in("admin"), invited("fay", :facility_manager))
+    accepting = Server.reset.set_password(invite(second, "a"), "a-password")
+    ending = Server.people.set_disabled(second_id, true)
+    replies = simulate(only: [], () => tasks.map_index(2, i => {
+      if i == 0 { first.post_call(ending) } else { anonymous().post_call(accepting) }
+    }))
+
+    is_in = replies[1].status() == 200
+    expect replies[0].status() == 200 and replies[0].contains("a@example.com") != is_in
+    expect first.send(Server.people.list()).size == (if is_in { 3 } else { 2 })
   })
 }
 

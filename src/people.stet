@@ -74,6 +74,7 @@ Invitation is backend.Change {
     member = password_reset.invite(edit tx, @email, members.as_staff(staff), database)
     members.set_role(edit tx, member.id, @role.rank, members.as_staff(staff), database)
     db.names.put(member.id, @name)
+    db.senders.put(member.id, staff.id)
     lab_id = @lab_id else return
     var lab = db.lab(lab_id)
     if not lab.manager_ids.has(member.id) { lab.manager_ids.push(member.id) }
@@ -81,32 +82,62 @@ Invitation is backend.Change {
   }
 }
 
-// Removes someone who hasn't accepted, which ends their link and frees their address.
 export mutation withdraw(staff: Staff, edit db: State, edit tx: Tx, id: Text) {
+  remove_invited(staff, edit db, edit tx, id)
+}
+
+// Returns the addresses whose invitations a demotion withdrew.
+export mutation set_role(
+  staff: Staff,
+  edit db: State,
+  edit tx: Tx,
+  id: Text,
+  role: Role,
+) -> List<Text> {
+  members.set_role(edit tx, id, role.rank, members.as_staff(staff), database)
+  if role is :facility_manager { [] } else { withdraw_sent_by(staff, edit db, edit tx, id) }
+}
+
+// For someone who has left. They're signed out and can't sign in, and their rows stay. Returns the
+// addresses whose invitations were withdrawn.
+export mutation set_disabled(
+  staff: Staff,
+  edit db: State,
+  edit tx: Tx,
+  id: Text,
+  is_disabled: Bool,
+) -> List<Text> {
+  if is_disabled {
+    members.disable(edit tx, id, members.as_staff(staff), database)
+    withdraw_sent_by(staff, edit db, edit tx, id)
+  } else {
+    members.enable(edit tx, id, members.as_staff(staff), database)
+    []
+  }
+}
+
+fn withdraw_sent_by(staff: Staff, edit db: State, edit tx: Tx, sender_id: Str) -> List<Text> {
+  var addresses = List<Text>()
+  for (id, sent_by) in db.senders.all().to_list() {
+    invariant every key: Text { db.labs.row(key)?.name == (old db).labs.row(key)?.name }
+
+    if sent_by != sender_id { continue }
+    member = tx.members.get(id) else panic("an invitation's row is removed with its account")
+    addresses.push(member.name)
+    remove_invited(staff, edit db, edit tx, id)
+  }
+
+  addresses.sorted()
+}
+
+// Removes someone who hasn't accepted, which ends their link and frees their address.
+fn remove_invited(staff: Staff, edit db: State, edit tx: Tx, id: Str) {
   members.withdraw_invitation(edit tx, id, members.as_staff(staff), database)
   db.names.remove(id)
+  db.senders.remove(id)
   for (lab_id, _) in db.labs_of(id) {
     invariant every key: Text { db.labs.row(key)?.name == (old db).labs.row(key)?.name }
 
     _ = db.labs.update(lab_id, lab => lab.manager_ids.retain(other => other != id))
-  }
-}
-
-export mutation set_role(staff: Staff, edit _db: State, edit tx: Tx, id: Text, role: Role) {
-  members.set_role(edit tx, id, role.rank, members.as_staff(staff), database)
-}
-
-// For someone who has left. They're signed out and can't sign in, and their rows stay.
-export mutation set_disabled(
-  staff: Staff,
-  edit _db: State,
-  edit tx: Tx,
-  id: Text,
-  is_disabled: Bool,
-) {
-  if is_disabled {
-    members.disable(edit tx, id, members.as_staff(staff), database)
-  } else {
-    members.enable(edit tx, id, members.as_staff(staff), database)
   }
 }

@@ -1,15 +1,17 @@
 // The rules that every change has to follow. Each compares the State before a change with the one
 // after it, and state.stet enforces them.
 import time { YearMonth }
+import server/members { Members }
 import server/private_rows
 import ../share/months { month_after }
 import ./dials
 import ./invariants { has_begun }
 import ./ledger
+import ./roles { Role }
 import ./state { State }
 import ./tally
 
-// Anyone may change their own name.
+// Anyone may change their own name, and use up their own invitation.
 pub fn leaves_facility_alone(before: State, after: State, user_id: Str) -> Bool {
   after.books == before.books
     and after.names.all_changes(before.names, (id, _, _) => id == user_id)
@@ -19,6 +21,19 @@ pub fn leaves_facility_alone(before: State, after: State, user_id: Str) -> Bool 
     and after.terms.all_changes(before.terms, (_, _, _) => false)
     and after.closings.all_changes(before.closings, (_, _, _) => false)
     and after.reopenings.all_changes(before.reopenings, (_, _, _) => false)
+    and after.senders.all_changes(before.senders, (id, _, now) => id == user_id and now is none)
+}
+
+// Every sender still runs the facility, and none is forgotten while their invitation is unused.
+pub fn ends_invitations_with_access(before: State, after: State, accounts: Members) -> Bool {
+  after.senders.all().values().all(id => {
+    accounts.get(id) is some(sender)
+      and sender.role >= Role.facility_manager.rank
+      and not sender.disabled
+  })
+    and after.senders.all_changes(before.senders, (id, _, now) => {
+      now is not none or accounts.get(id)?.invited != true
+    })
 }
 
 pub fn changes_only_own_labs(before: State, after: State, user_id: Str) -> Bool {

@@ -1,6 +1,7 @@
 // These tests break each rule on purpose. The mutations never do, so nothing else would notice if
 // one were weakened.
 import time { YearMonth }
+import server/members
 import server/private_rows { Private }
 import server/saved_state
 import ../share/bill { Bill, Charge }
@@ -8,7 +9,9 @@ import ../share/months { month_before }
 import ./dials { Meter, Reading }
 import ./institute { february, january, march }
 import ./roles { Role }
-import ./state { Books, Closing, Dial, Fill, Lab, Name, Purchase, Reopening, Stamp, Terms }
+import ./state {
+  Books, Closing, Dial, Fill, Lab, Name, Purchase, Reopening, Stamp, Terms, database,
+}
 
 const stamp = Stamp { user_id: "ann", at: Moment.epoch() }
 const hall = Meter("Hall", 100, january, last_month: none)
@@ -80,7 +83,32 @@ test "only a facility manager changes the facility's own records" {
   expect broken_rule("ann", db => db.purchases.put((march, "1"), dewar)) == rule
   expect broken_rule("ann", db => db.terms.put(march, usual_terms)) == rule
   expect broken_rule("ann", db => db.meters.put(("nmr", "hall"), wound_back)) == rule
+  expect broken_rule("ann", db => db.senders.put("ann", "fay")) == rule
   expect broken_rule("ann", db => db.names.put("ann", "Ann")) == ""
+}
+
+test "an invitation doesn't outlive its sender's access" {
+  var tx = saved_state.fake_tx("fay", Moment.epoch(), Role.facility_manager.rank)
+  sender = members.add_account(edit tx, "gus@example.com", members.no_password(), database)
+  guest = members.add_account(edit tx, "cy@example.com", members.no_password(), database)
+  var sent = State {}
+  sent.senders.put(guest.id, sender.id)
+
+  (role, is_disabled) = (each(Role.lab_manager, Role.facility_manager), each(false, true))
+  members.set_role(edit tx, sender.id, role.rank, members.allowed_by_app(), database)
+  if is_disabled {
+    members.disable(edit tx, sender.id, members.allowed_by_app(), database)
+  }
+
+  is_forgotten = each(false, true)
+  after = if is_forgotten { State {} } else { copy sent }
+  saved_state.run_rules(sent, after, edit tx)
+  if role is :facility_manager and not is_disabled and not is_forgotten {
+    expect tx.broken_rule is none
+  } else {
+    expect tx.broken_rule is some(rule)
+      and "{rule.text()}" == "an invitation doesn't outlive its sender's access"
+  }
 }
 
 test "a lab manager changes only their own labs' entries" {

@@ -29,6 +29,10 @@ pub type State {
   pub terms: store.Table<YearMonth, Terms> = store.Table(),
   pub closings: store.Table<YearMonth, Closing> = store.Table(),
   pub reopenings: store.Table<(YearMonth, Text), Reopening> = store.Table(),  // by month and id
+
+  // The id of whoever last sent each unused invitation, by the id of the one who's invited.
+  // Invitations from before this table have no row.
+  pub senders: store.Table<Text, Text> = store.Table(),
 }
 
 pub State is store.Tables
@@ -64,6 +68,7 @@ pub State is saved_state.Stored {
       terms: _,
       closings: _,
       reopenings: _,
+      senders: _,
     } = after
 
     runs_facility = tx.role >= Role.facility_manager.rank
@@ -101,6 +106,11 @@ pub State is saved_state.Stored {
     kept_record =
       tx.keeps_rule("every reopening stays on record", rules.records_reopenings(before, after))
     proved require kept_record
+
+    tx.guard_rule(
+      "an invitation doesn't outlive its sender's access",
+      rules.ends_invitations_with_access(before, after, tx.members),
+    )
 
     // The proof sets a new bill beside the rows themselves, and the guard works it out again.
     if not tx.skips_proof {

@@ -57,17 +57,26 @@ view PersonMenu(person: Person) {
   <Menu class="ghost icon small" aria-label="Change {person.email}">
     view label() { <Icon name={icons.ellipsis}/> }
     for role in Role.all.filter(role => role != person.role) key role {
-      <MenuItem on.click={await Server.people.set_role(person.id, role)}>
+      <MenuItem on.click={tell_withdrawn(await Server.people.set_role(person.id, role))}>
         "Make {role.title.lower_ascii()}"
       </MenuItem>
     }
-    <MenuItem on.click={await Server.people.set_disabled(person.id, not person.is_disabled)}>
+    <MenuItem
+      on.click={tell_withdrawn(await Server.people.set_disabled(person.id, not person.is_disabled))}
+    >
       if person.is_disabled { "Enable" } else { "Disable" }
     </MenuItem>
     if person.is_invited {
       <MenuItem on.click={await Server.people.withdraw(person.id)}>"Withdraw invitation"</MenuItem>
     }
   </Menu>
+}
+
+// This stays until it's dismissed, since some of those people may need to be invited again.
+fn tell_withdrawn(addresses: [Text]) {
+  if addresses.is_empty() { return }
+  count = addresses.size.with_noun("unused invitation", "unused invitations")
+  toasts.show("Withdrew {count} that they sent: {addresses.join(", ")}", duration: 0s)
 }
 
 view InviteDialog(on.close) {
