@@ -100,6 +100,30 @@ test "a reading from early in the month is flagged until it's saved again" with 
   })
 }
 
+test "a replaced meter's final reading isn't early, though its successor's is" with test_tabs {
+  play(() => {
+    institute = Institute()
+    Institute { facility, nmr, .. } = institute
+    institute.retire_meter(nmr, march)
+
+    // This goes to March 9.
+    wait(24h * 8)
+    for month in january.through(march) { nmr.enter_reading(month, 1_100) }
+    (reading, warning) =
+      (Server.checklist.read(march), "NMR read a meter well before the month's end.")
+    for person in [nmr.manager, facility] { expect not person.send(reading).warnings.has(warning) }
+    tab = nmr.manager.open_tab("/labs/{nmr.id}")
+    expect tab.count(css(".meter")) == 1 and tab.count(css(".meter .alert")) == 0
+
+    successor = MeterDetails { name: "Cellar", start: 0, first_month: march }
+    meter_id = facility.send(Server.meters.add(nmr.id, successor))
+    _ = nmr.manager.send(Team { ..nmr, meter_id }.first_reading(march, 5))
+    for person in [nmr.manager, facility] { expect person.send(reading).warnings.has(warning) }
+    tab.reload()
+    expect tab.texts(css(".meter:has(.alert) h3")) == ["Cellar"]
+  })
+}
+
 test "of two people who enter the same reading, the second is asked which to keep" with test_tabs {
   play(() => {
     Institute { facility, nmr, .. } = Institute()
