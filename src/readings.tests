@@ -1,10 +1,13 @@
-import calls { Seen }
+import calls { Edit, Seen }
 import test_tabs { css }
 import server/scenarios { wait }
+import ../share/months { month_after }
+import ./account { signed_in }
 import ./institute { Institute, Team, february, january, march }
 import ./main { play }
 import ./meters { MeterDetails }
 import ./checklist
+import ./logbook
 
 with scenarios
 
@@ -121,6 +124,52 @@ test "a replaced meter's final reading isn't early, though its successor's is" w
     for person in [nmr.manager, facility] { expect person.send(reading).warnings.has(warning) }
     tab.reload()
     expect tab.texts(css(".meter:has(.alert) h3")) == ["Cellar"]
+  })
+}
+
+type MarchDay = Int where 1 <= it <= 31
+
+// A meter may have been given March as its last month by the day that it's read. In April, its last
+// month is set anew.
+type LastMonth = not_set | march | april
+data Life { is_retired_when_read: Bool, last: LastMonth }
+type Lives = List<Life> where 1 <= it.size <= 3
+
+test "a reading is called early just where its meter ran on for over three days of the month" (
+  day: MarchDay,
+  lives: Lives,
+) {
+  set_time_limit(5m)
+  play(() => {
+    Institute { nmr, .. } = Institute()
+    april = month_after(march)
+    wait(24h * (day - 1))
+    var facility = signed_in("admin"), added = List<(Text, MeterDetails)>()
+    for life in lives {
+      last_month = if life.is_retired_when_read { some(march) } else { none }
+      details = MeterDetails { name: "Cellar", start: 0, first_month: march, last_month }
+      meter_id = facility.send(Server.meters.add(nmr.id, details))
+      _ = facility.send(Team { ..nmr, meter_id }.first_reading(march, 5))
+      added.push((meter_id, details))
+    }
+
+    wait(24h * (32 - day))
+    facility = signed_in("admin")
+    for i, (meter_id, details) in added {
+      last_month = [none, some(march), some(april)][Int(lives[i].last)]
+      change = Edit.of(details, MeterDetails { ..details, last_month })
+      _ = facility.send(Server.meters.update(nmr.id, meter_id, change))
+    }
+
+    for person in [signed_in("ann"), facility] {
+      // The meters that ran on are those that April's logbook asks for a reading of.
+      running = person.send(Server.logbook.read(nmr.id, april)).meters.map(it => copy it.id)
+      listed = person.send(Server.logbook.read(nmr.id, march)).meters
+      cut_short = listed.filter(it => it.entered is not none and running.has(it.id) and day < 28)
+      expect listed.filter(it => it.is_early) == cut_short
+      warnings = person.send(Server.checklist.read(march)).warnings
+      expect warnings.any(it => it.contains("read a meter")) != cut_short.is_empty()
+    }
   })
 }
 
