@@ -52,7 +52,7 @@
 - A recovery rate is what was credited over what was taken, so a lab that took nothing has none.
 - An open month shows no charges until it has every reading, its recycling cost and its factor. Until then its rates use the latest earlier factor, or else 0.757.
 - The present month can be closed before it's over, after a warning, as before a holiday shutdown.
-- A reading that was saved over three days before its month's last day still counts, but the lab and the facility manager are warned. Other labs aren't told.
+- A reading that was saved over three days before its month's last day still counts, but the lab and the facility manager are warned. Other labs aren't told. A reading for a meter's last month is never early.
 - Each reopening shows every lab's total on the bill that it took back, to all who may see the month's bill. One from before bills were kept says that its bill wasn't kept.
 - Once the month closes again, the reopening also shows each lab's total on that very next bill, and the difference, which is new less old. A lab that's on only one of the two counts as 0 on the other, and a renamed lab has one line, with both names. If the currency changed in between, each bill is in its own, and there's no difference.
 - The download is for a spreadsheet, so an account code such as 004110 or 4110-12 gets a ' in front. One such as MAR12 gets none, and Excel may take it for a date.

@@ -72,7 +72,9 @@ fn check_may_enter(db: State, now: Moment, lab: OwnLab, meter_id: Str, month: Ye
 const days_of_leeway = 3
 
 // A reading from well before its month's end leaves out gas that the lab should be credited with.
+// A meter's final reading leaves out none, on whatever day it stopped.
 pub fn is_early(db: State, lab: OwnLab, meter_id: Str, month: YearMonth) -> Bool {
+  if db.meter(lab.id, meter_id).last_month == month { return false }
   entered = lab.reading_stamp(db, meter_id, month) else return false
   time.days_between(calendar.today(db, entered.at), month.last_day()) > days_of_leeway
 }
