@@ -151,8 +151,12 @@ fn Run.expect_same_figures(self) {
   for month, shown in @teams[0].manager.send(Server.reports.past_year()) {
     expect (shown.stage is :closed) == (month < @books.closed)
     expect shown.costs.helium == Money(@books.spent[month])
+    list = @facility.send(Server.checklist.read(quarter[month]))
     for lab, team in @teams {
       has_meter = @books.meters.any(meter => meter.lab == lab and meter.span.has(month))
+      warning = "{["EPR", "NMR"][lab]} took {@books.taken(lab, month)}.0 L and had no meter"
+      expect list.warnings.any(it => it.starts_with(warning))
+        == (not has_meter and @books.taken(lab, month) > 0)
       found = shown.row_of(team.id)
       expect (found is not none) == (has_meter or @books.taken(lab, month) > 0)
       row = found else continue

@@ -31,7 +31,7 @@ export query read(user: User, db: State, now: Now, month: YearMonth) -> Checklis
   Checklist {
     steps: [order_step(db, month), readings_step(db, month), terms_step(db, month)],
     obstacle: closing.obstacle(db, month),
-    warnings: warnings(reports.report_for(db, now, month)) + early_readings(db, user, month),
+    warnings: warnings(db, reports.report_for(db, now, month)) + early_readings(db, user, month),
     closed: db.closings.get(month).map(saved => account.signature(db, saved.closed)),
     reopenings: db.reopenings.all().under(month).values().map(saved => {
       Reopened { reason: saved.reason, signed: account.signature(db, saved.reopened) }
@@ -70,7 +70,7 @@ fn terms_step(db: State, month: YearMonth) -> Step {
 }
 
 // These don't stop a month from closing, but each is often a sign of a mistake.
-fn warnings(month: Report) -> List<Text> {
+fn warnings(db: State, month: Report) -> List<Text> {
   var found = List<Text>()
   if month.stage is :running {
     found.push("The month isn't over, and labs can't add to it once it's closed.")
@@ -88,6 +88,12 @@ fn warnings(month: Report) -> List<Text> {
   }
 
   for row in month.rows {
+    if row.taken > 0 and db.meters_in_use(row.lab_id, month.month).is_empty() {
+      found.push(
+        "{row.lab_name} took {row.taken} L and had no meter in use, so all of it counts as lost."
+      )
+    }
+
     if row.recovery is some(recovery) and recovery.excess() > 0 {
       found.push(
         "{row.lab_name} returned {recovery.excess()} L more than it took. The extra earns no credit."

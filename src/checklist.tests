@@ -1,7 +1,7 @@
 import calls { Seen }
 import test_tabs { css }
 import server/scenarios { becomes_true }
-import ./institute { Institute, february, january, march }
+import ./institute { Institute, Trio, february, january, march }
 import ./main { play }
 
 with scenarios
@@ -108,5 +108,28 @@ test "figures that look like a mistake get a warning" {
     institute.nmr.enter_reading(february, 1_210)
     expect facility.send(Server.checklist.read(february)).warnings
       == ["Helium was lost, but no purchases have been entered."]
+  })
+}
+
+test "a lab that took liquid and has no meter is named, and the month still closes" with test_tabs {
+  play(() => {
+    Trio { facility, .. } = Trio()
+    tab = facility.open_tab("/months/2027-01")
+    expect tab.texts(css(".alert"))
+      == ["Beta took 100.0 L and had no meter in use, so all of it counts as lost."]
+    tab.click("Close month")
+    tab.click("Close and charge")
+    closed = facility.send(Server.reports.one(january))
+    expect closed.stage is :closed
+    expect closed.rows.map(row => "{row.lab_name} {row.charge?.total() else 0}")
+      == ["Alpha 300.00", "Beta 1100.00"]
+  })
+}
+
+test "a meter that's in use ends that warning, even if it passed nothing" {
+  play(() => {
+    trio = Trio()
+    trio.add_meter(trio.beta, passing: each(0, 45))
+    expect trio.facility.send(Server.checklist.read(january)).warnings.is_empty()
   })
 }

@@ -92,6 +92,45 @@ pub fn add_team(facility: TestClient, name: Str, manager_name: Str) -> Team {
   Team { id, meter_id: facility.send(Server.meters.add(id, meter)), manager }
 }
 
+// Another institute, in which only Alpha has a meter and a manager. The others are just labs' ids.
+pub data Trio { facility: TestClient, alpha: Team, beta: Text, gamma: Text }
+
+// In January, Alpha and Beta each take 100 L, and Alpha's meter passes 60 m³ at 0.75 m³ per liter.
+// 120 L are bought for €1,200, and recycling costs €200.
+pub fn Trio.new() -> Trio {
+  facility = signed_in("admin")
+  start_books(facility)
+  trio = Trio {
+    facility,
+    alpha: add_team(facility, "Alpha", "ann"),
+    beta: facility.send(Server.labs.add(LabDetails { name: "Beta" })),
+    gamma: facility.send(Server.labs.add(LabDetails { name: "Gamma" })),
+  }
+
+  for lab_id in [trio.alpha.id, trio.beta] { trio.add_fill(lab_id, 100) }
+  trio.alpha.enter_reading(january, 1_060)
+  purchase = PurchaseDetails { supplier: "Boreal", liters: 120, cost: 1_200 }
+  facility.send(Server.costs.add_purchase(january, purchase))
+  trio.set_recycling_cost(200)
+  trio
+}
+
+pub fn Trio.add_fill(self, lab_id: Text, liters: Volume) {
+  @facility.send(Server.fills.add(lab_id, FillDetails { date: january.first_day(), liters }))
+}
+
+pub fn Trio.add_meter(self, lab_id: Text, passing: Dial) {
+  meter = MeterDetails { name: "Cellar", start: 0, first_month: january }
+  team = Team { id: lab_id, meter_id: @facility.send(Server.meters.add(lab_id, meter)), manager: @facility }
+  team.enter_reading(january, passing)
+}
+
+pub fn Trio.set_recycling_cost(self, recycling_cost: Cost) {
+  saved = @facility.send(Server.costs.read(january)).terms
+  change = Edit.of(saved, TermsEntry { recycling_cost, factor: 0.75 })
+  _ = @facility.send(Server.costs.set_terms(january, change))
+}
+
 pub fn Team.logbook(self, month: YearMonth) -> Logbook {
   @manager.send(Server.logbook.read(@id, month))
 }
