@@ -8,7 +8,7 @@ import ./account { Signature }
 import ./calendar
 import ./ledger
 import ./reports
-import ./state { Closing, Reason, Reopening, Stamp, State }
+import ./state { Closing, IssuedBill, Reason, Reopening, Stamp, State }
 import ./tally
 
 // This takes the report that was on the screen, so nobody closes a bill that they haven't seen.
@@ -77,7 +77,7 @@ export mutation reopen(
   seen: Seen<Signature>,
   reason: Reason,
 ) {
-  Closing { closed, .. } =
+  Closing { bill, closed } =
     db.closings.get(month) else fail calls.invalid("{month_name(month)} is already open.")
   seen.check_unchanged(account.signature(db, closed))
   if db.is_closed(month_after(month)) {
@@ -86,5 +86,6 @@ export mutation reopen(
 
   db.closings.remove(month)
   reopened = Stamp { user_id: staff.id, at: tx.now }
-  db.reopenings.insert((month, tx.new_id()), Reopening { reason, reopened })
+  taken_back = IssuedBill { bill, currency: calendar.started_books(db).currency }
+  db.reopenings.insert((month, tx.new_id()), Reopening { reason, reopened, taken_back })
 }

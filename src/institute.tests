@@ -121,7 +121,12 @@ pub fn Trio.add_fill(self, lab_id: Text, liters: Volume) {
 
 pub fn Trio.add_meter(self, lab_id: Text, passing: Dial) {
   meter = MeterDetails { name: "Cellar", start: 0, first_month: january }
-  team = Team { id: lab_id, meter_id: @facility.send(Server.meters.add(lab_id, meter)), manager: @facility }
+  team = Team {
+    id: lab_id,
+    meter_id: @facility.send(Server.meters.add(lab_id, meter)),
+    manager: @facility,
+  }
+
   team.enter_reading(january, passing)
 }
 

@@ -48,4 +48,8 @@ pub data Closing { bill: Bill, closed: Stamp }
 pub type Reason = Text
   where not it.is_blank() and it.char_count() <= 200, "Say why, in up to 200 characters."
 
-pub data Reopening { reason: Reason, reopened: Stamp }
+// The books' currency can change once no month is closed, so a bill that's kept needs its own.
+pub data IssuedBill { bill: Bill, currency: Currency }
+
+// `taken_back` is none for a reopening from before bills were kept.
+pub data Reopening { reason: Reason, reopened: Stamp, taken_back: IssuedBill? = none }

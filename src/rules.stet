@@ -116,3 +116,14 @@ pub fn records_reopenings(before: State, after: State) -> Bool {
 fn keeps_reopened_months(before: State, after: State) -> Bool {
   after.reopenings.all().keys().all(key => has_begun(after, key.0) or not has_begun(before, key.0))
 }
+
+// `records_reopenings` asks for a row for each closing that goes, and lets none change. This says
+// what's in that row.
+pub fn keeps_bills_taken_back(before: State, after: State) -> Bool {
+  after.reopenings.all_changes(before.reopenings, (key, _, reopening) => {
+    reopening?.taken_back is some(kept)
+      and kept.bill == before.closings.get(key.0)?.bill
+      and kept.currency == before.books?.currency
+      and not after.is_closed(key.0)
+  })
+}

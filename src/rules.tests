@@ -10,7 +10,7 @@ import ./dials { Meter, Reading }
 import ./institute { february, january, march }
 import ./roles { Role }
 import ./state {
-  Books, Closing, Dial, Fill, Lab, Name, Purchase, Reopening, Stamp, Terms, database,
+  Books, Closing, Dial, Fill, IssuedBill, Lab, Name, Purchase, Reopening, Stamp, Terms, database,
 }
 
 const stamp = Stamp { user_id: "ann", at: Moment.epoch() }
@@ -261,6 +261,35 @@ fn begin_books(edit db: State, first_month: YearMonth) {
 }
 
 fn force_reopening(edit db: State, month: YearMonth) {
+  reopen_keeping(edit db, month, issued(db, month))
+}
+
+fn reopen_keeping(edit db: State, month: YearMonth, taken_back: IssuedBill?) {
   db.closings.remove(month)
-  db.reopenings.put((month, "1"), Reopening { reason: "A typo", reopened: stamp })
+  db.reopenings.put((month, "1"), Reopening { reason: "A typo", reopened: stamp, taken_back })
+}
+
+fn issued(db: State, month: YearMonth) -> IssuedBill {
+  IssuedBill { bill: db.closings.get(month)?.bill else panic("it's closed"), currency: "EUR" }
+}
+
+test "a reopening keeps the bill that it takes back, which then never changes" {
+  rule = "a reopening keeps the bill that it takes back"
+  right = issued(sample_state(), january)
+  wrong = each(
+    none,
+    some(IssuedBill { ..right, bill: empty_bill }),
+    some(IssuedBill { ..right, currency: "USD" }),
+  )
+  expect broken_rule("fay", db => reopen_keeping(edit db, january, right)) == ""
+  expect broken_rule("fay", db => reopen_keeping(edit db, january, wrong)) == rule
+
+  // A month that stays closed has taken nothing back.
+  made_up = Reopening { reason: "A typo", reopened: stamp, taken_back: right }
+  expect broken_rule("fay", db => db.reopenings.put((january, "1"), made_up)) == rule
+
+  var reopened = sample_state()
+  force_reopening(edit reopened, january)
+  expect broken_from(reopened, "fay", db => reopen_keeping(edit db, january, wrong))
+    == "every reopening stays on record"
 }

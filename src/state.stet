@@ -107,6 +107,12 @@ pub State is saved_state.Stored {
       tx.keeps_rule("every reopening stays on record", rules.records_reopenings(before, after))
     proved require kept_record
 
+    kept_bill = tx.keeps_rule(
+      "a reopening keeps the bill that it takes back",
+      rules.keeps_bills_taken_back(before, after),
+    )
+    proved require kept_bill
+
     tx.guard_rule(
       "an invitation doesn't outlive its sender's access",
       rules.ends_invitations_with_access(before, after, tx.members),
