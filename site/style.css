@@ -97,6 +97,11 @@ main.flow { display: grid; grid-template-columns: minmax(0, 1fr); gap: 1.25rem; 
 .steps .done svg { color: var(--success) }
 .steps small { display: block }
 
+/* Reopenings */
+.reopening { display: grid; grid-template-columns: minmax(0, 1fr); gap: 0.5rem }
+.reopening + .reopening { padding-top: 1rem }
+.reopening > p { max-width: none; margin: 0; overflow-wrap: anywhere }
+
 @media print {
   .screen-only, .whoami, .entry-form, .month-switcher, .rate-bar, [role=tablist] { display: none }
   .card { padding-inline: 0; border: 0 }

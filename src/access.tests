@@ -8,7 +8,7 @@ import ./account { signed_in }
 import ./costs { PurchaseDetails, TermsEntry }
 import ./fills { FillDetails }
 import ./institute {
-  Institute, Team, add_team, close, enter_terms, february, january, march, start_books,
+  Institute, Team, add_team, close, enter_terms, february, january, march, reopen, start_books,
 }
 import ./labs { LabDetails }
 import ./main { play }
@@ -18,7 +18,6 @@ import ./state { Dial }
 import ./reports
 import ./checklist
 import ./logbook
-import ./closing
 import ./readings
 
 with scenarios
@@ -299,9 +298,4 @@ fn correct_costs(facility: TestClient) {
   facility.send(Server.costs.add_purchase(february, details))
   purchase = copy facility.send(Server.costs.read(february)).purchases[0]
   facility.send(Server.costs.delete_purchase(Seen.of(purchase)))
-}
-
-fn reopen(facility: TestClient, month: YearMonth) {
-  closed = facility.send(Server.checklist.read(month)).closed else panic("it's closed")
-  facility.send(Server.closing.reopen(month, Seen.of(closed), "A typo"))
 }

@@ -7,12 +7,12 @@ import ./access
 import ./account { Signature }
 import ./calendar
 import ./closing
+import ./corrections { Reopened }
 import ./readings
 import ./reports
 import ./state { State }
 
 pub data Step { key title: Text, detail: Text, is_done: Bool }
-pub data Reopened { reason: Text, signed: Signature }
 
 pub data Checklist {
   steps: List<Step>,
@@ -33,9 +33,7 @@ export query read(user: User, db: State, now: Now, month: YearMonth) -> Checklis
     obstacle: closing.obstacle(db, month),
     warnings: warnings(db, reports.report_for(db, now, month)) + early_readings(db, user, month),
     closed: db.closings.get(month).map(saved => account.signature(db, saved.closed)),
-    reopenings: db.reopenings.all().under(month).values().map(saved => {
-      Reopened { reason: saved.reason, signed: account.signature(db, saved.reopened) }
-    }),
+    reopenings: corrections.of_month(db, month),
     may_close: access.runs_facility(user) and not db.is_closed(month),
     may_reopen: access.runs_facility(user) and is_latest_closed,
   }

@@ -14,6 +14,7 @@ import ./readings { ReadingEntry }
 import ./state { Cost, Dial, Volume }
 import ./closing
 import ./reports
+import ./checklist
 
 // A scene begins on March 1, 2027.
 pub const january = YearMonth { year: 2027, month: 1 }
@@ -82,6 +83,11 @@ pub fn enter_terms(facility: TestClient, month: YearMonth) {
 
 pub fn close(facility: TestClient, month: YearMonth) {
   facility.send(Server.closing.close(Seen.of(facility.send(Server.reports.one(month)))))
+}
+
+pub fn reopen(facility: TestClient, month: YearMonth) {
+  closed = facility.send(Server.checklist.read(month)).closed else panic("it's closed")
+  facility.send(Server.closing.reopen(month, Seen.of(closed), "A typo"))
 }
 
 pub fn add_team(facility: TestClient, name: Str, manager_name: Str) -> Team {

@@ -22,11 +22,6 @@ pub view Closing(shown: Report, list: Checklist) {
       </div>
       if list.may_close and list.steps.all(step => step.is_done) { <Warnings list={list}/> }
     }
-    for i, reopened in list.reopenings key i {
-      <small class="muted">
-        "Reopened by {show.signature(reopened.signed)}: {reopened.reason}"
-      </small>
-    }
   </section>
 }
 

@@ -13,6 +13,7 @@ import ./bill_table { BillTable }
 import ./layout { Shell }
 import ./month_closing { Closing }
 import ./month_costs { Purchases, Terms }
+import ./month_reopenings { Reopenings }
 import ./month_switcher { MonthSwitcher }
 import ./parts { StageBadge, Stat }
 import ./show
@@ -44,6 +45,7 @@ view MonthScreen(month: YearMonth) at "/months/{month}" in Shell {
     </header>
     <BillTable shown={@shown} linked_ids={@me.openable_lab_ids}/>
   </section>
+  <Reopenings reopenings={@list.reopenings}/>
   <div class="main-and-aside">
     <Purchases entered={@entered}/>
     <Terms entered={@entered}/>

@@ -25,6 +25,13 @@ pub fn money(amount: Money?, currency: Str) -> Text {
   locale.money(amount else return unknown, currency, decimals: 2)
 }
 
+// A rise or a fall has its sign, and no change has none.
+pub fn difference(amount: Money?, currency: Str) -> Text {
+  known = amount else return unknown
+  sign = if known > 0 { "+" } else if known < 0 { "−" } else { "" }
+  "{sign}{money(known.abs(), currency)}"
+}
+
 // What `amount` comes to for each liter.
 pub fn price(amount: Money, volume: Liters, currency: Str) -> Text {
   each_liter = amount.mul_div_decimal(Liters(1), volume, :half_up) else return unknown
