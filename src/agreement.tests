@@ -6,6 +6,7 @@ import ../share/units { CubicMeters, Liters, Money }
 import ./account { Signature }
 import ./checklist
 import ./closing
+import ./corrections { Reopened }
 import ./costs { PurchaseDetails, TermsEntry }
 import ./fills { FillDetails, ListedFill }
 import ./institute { Institute, Team, february, january, march }
@@ -36,6 +37,7 @@ type Step =
   | close(Month)
   | reopen(Month)
   | catch_up_and_close
+  | correct(Lab, Amount)
   | crash
 
 type Steps = List<Step> where it.size <= 24
@@ -111,6 +113,14 @@ fn Run.take_step(edit self, step: Step) {
       attempt(@facility, Server.closing.reopen(quarter[month], seen, "A typo"), is_allowed)
     }
     :catch_up_and_close => @catch_up_and_close()
+    :correct(lab, amount) => {
+      if @books.closed == 0 { @catch_up_and_close() }
+      month = Month.of(@books.closed - 1) else return
+      @take_step(:reopen(month))
+      @take_step(:add_fill(:own_manager, lab, month, amount))
+      @take_step(:buy(month, amount))
+      @take_step(:close(month))
+    }
     :crash => {
       kill()
       start([])
@@ -152,6 +162,7 @@ fn Run.expect_same_figures(self) {
     expect (shown.stage is :closed) == (month < @books.closed)
     expect shown.costs.helium == Money(@books.spent[month])
     list = @facility.send(Server.checklist.read(quarter[month]))
+    @expect_same_corrections(month, list.reopenings)
     for lab, team in @teams {
       has_meter = @books.meters.any(meter => meter.lab == lab and meter.span.has(month))
       warning = "{["EPR", "NMR"][lab]} took {@books.taken(lab, month)}.0 L and had no meter"
@@ -163,6 +174,25 @@ fn Run.expect_same_figures(self) {
       expect row.taken == Liters(@books.taken(lab, month))
       expect row.recovery?.lost() == @books.lost(lab, month).map(lost => Liters(lost))
       expect row.charge == @books.charge(lab, month)
+    }
+  }
+}
+
+// Every bill that a month has had was taken back, apart from one that still stands.
+fn Run.expect_same_corrections(self, month: Int, reopenings: [Reopened]) {
+  bills = @books.bills.filter(bill => bill.month == month)
+  expect reopenings.size == bills.size - (if month < @books.closed { 1 } else { 0 })
+  for i, reopened in reopenings {
+    listed = reopened.correction?.labs else panic("the bill wasn't kept")
+    for lab, team in @teams {
+      (was, now) = (bills[i].totals[lab], bills.get(i + 1).map(next => next.totals[lab]))
+      line = listed.first_where(it => it.lab_id == team.id) else {
+        expect was == 0 and (now else 0) == 0
+        continue
+      }
+
+      expect line.old_total == was and line.new_total == now
+      expect line.difference == now.map(total => total - was)
     }
   }
 }

@@ -10,12 +10,16 @@ pub data Span { start: Int, first: Int, last: Int? }
 // `dials` has a reading for each month from the first on.
 pub data PlainMeter { lab: Int, id: Text, span: Span, dials: List<Int> = [] }
 
+// A bill that a month was closed with, which has each lab's total.
+pub data PlainBill { month: Int, totals: List<Money> }
+
 // The first `closed` months are closed. Recycling costs 1 a month, and the factor is 0.5.
 pub data PlainBooks {
   fills: List<PlainFill> = [],
   meters: List<PlainMeter> = [],
   spent: List<Int> = [0, 0, 0],
   closed: Int = 0,
+  bills: List<PlainBill> = [],
 }
 
 pub fn Span.has(self, month: Int) -> Bool { @first <= month and month <= (@last else month) }
@@ -81,6 +85,8 @@ pub fn PlainBooks.buy(edit self, month: Int, cost: Int) -> Bool {
 
 pub fn PlainBooks.close(edit self, month: Int) -> Bool {
   if month != @closed or @charge(0, month) is none { return false }
+  totals = List.filled_by(2, lab => @charge(lab, month)?.total() else panic("it can close"))
+  @bills.push(PlainBill { month, totals })
   @closed += 1
   true
 }
