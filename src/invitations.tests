@@ -2,7 +2,7 @@
 import calls { ExportCall }
 import tasks
 import test_tabs { css }
-import server/scenarios { TestClient, anonymous, checkpoint, kill, start, wait }
+import server/scenarios { TestClient, anonymous, becomes_true, checkpoint, kill, start, wait }
 import ./account { mailed_code, signed_in }
 import ./labs { LabDetails }
 import ./main { play }
@@ -73,6 +73,22 @@ test "the invitations that a leaver was the last to send are withdrawn, and name
     wait(1m)
     expect since.outgoing_calls("MAIL a@example.com").is_empty()
     accept(d)
+  })
+}
+
+test "the withdrawn addresses are hidden with the screen, when the session ends" with test_tabs {
+  play(() => {
+    (first, (second, _)) = (signed_in("admin"), invited("fay", :facility_manager))
+    _ = invite(second, "a")
+    tab = first.open_tab("/people")
+    tab.click("Change fay@example.com")
+    tab.click("Disable")
+    expect tab.is_visible(css("[data-kind]"))
+
+    (third, _) = invited("gus", :facility_manager)
+    _ = third.send(Server.people.set_disabled(id_of(third, "admin"), true))
+    expect becomes_true(1m, () => tab.is_visible("Sign in"))
+    expect not tab.is_visible(css("[data-kind]"))
   })
 }
 
