@@ -2,6 +2,7 @@
 
 ## Open questions about the spec
 - **Does gas beyond what a lab took count later?** A magnet that's filled in March still boils off in April. The app applies the limit to each month by itself, and carries nothing over. So a lab that takes 200 L, and returns all of it over two months, pays as if it had lost 100 L. The owner has left this for a later ticket.
+- **Should promoting someone who hasn't accepted count as sending their invitation?** It doesn't. If one facility manager invites a lab manager, and another makes that person a facility manager and is then disabled, the invitation stays, with the higher role.
 
 ## Rules that always hold
 ### Who may see and do what

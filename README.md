@@ -1,12 +1,12 @@
 # Helium Credit
 
-Laboratories share a helium bill according to what each lost, so those that return their gas for reuse pay less. Lab managers log the liquid that they take and read their gas meters, and each gets a statement that shows how their charge comes about. The facility manager enters the month's costs, closes it, and downloads the charges. A chart follows every lab's recovery rate. NOTES.md has the rules, and the questions that the spec leaves open.
+Laboratories share a helium bill according to what each lost, so those that return their gas for reuse pay less. Lab managers log the liquid that they take and read their gas meters, and each gets a statement that shows how their charge comes about. The facility manager enters the month's costs, closes it, and downloads the charges. If a month is reopened, its old bill is kept, and shown beside the one that replaces it. A chart follows every lab's recovery rate. NOTES.md has the rules, and the questions that the spec leaves open.
 
     ADMIN_EMAIL=you@example.com ADMIN_PASSWORD=… stet run    # then open http://127.0.0.1:8080
     stet test                                                # needs Node 22.15 or later
     stet prove
 
-Those two settings add the first facility manager. Sign in, and either start the books or load a sample institute. Then add labs and their meters, and invite their managers. `stet run` prints each invitation in place of mailing it. Any facility manager can demote or disable another.
+Those two settings add the first facility manager. Sign in, and either start the books or load a sample institute. Then add labs and their meters, and invite their managers. `stet run` prints each invitation in place of mailing it. Any facility manager can demote or disable another, which withdraws the unused invitations that they were the last to send.
 
 ## What's proved
 About the sharing of costs, for any labs' totals:
@@ -22,11 +22,19 @@ About the bill that a month closes with:
 - Its figures are those of the report that the facility manager's page sent back, and a closed month's report always has the saved bill's figures.
 - A month that's next in turn, with every reading and figure in and a lab to bear its costs, has no obstacle to closing.
 
+About a correction, for any two bills that are compared:
+- Each lab that's on either has one line, with its own total on each, or 0 where it isn't on one.
+- There are differences just when both are in the same currency, and each is new less old.
+- For bills that a month could close with, the differences add up to the change in the month's costs, to the cent.
+
+Choosing the bill to compare with, and the labs' names on the lines, are only tested.
+
 About every change that the server can make, including loading the sample:
-- A lab manager changes only their own labs' fills and readings, and their own name.
+- A lab manager changes only their own labs' fills and readings, their own name, and the record of their own invitation, which they can only remove.
 - A closed month's fills, readings, costs, currency and bill don't change while it's closed. No edit of a meter changes which readings it needs, or the figures that they start from.
 - A month can't close with a reading missing for any meter that's in use. A lab with no meter owes none.
 - Months close in order and reopen in reverse, and every reopening stays on record. No change drops a reopened month from the books.
+- A reopening keeps the very bill that it takes back, with its currency, and that never changes and is never removed.
 - A meter never runs backward or skips a month, and has readings only for the months when it's in use.
 - Every meter and fill has a lab, a fill counts in the month of its date, and no entry is from before the books begin.
 - No lab is given a name that another has.
@@ -45,8 +53,10 @@ About who sees what:
 ## What's checked, and what's only tested
 The rules about changes are also checked as each change is made, apart from the line about labs, dates and the books' beginning. So is the bill that a month closes with, by working it out again.
 
+That no unused invitation has a recorded sender who is disabled or demoted is checked on every change, and isn't proved. That the sender is recorded, and that a withdrawn link is refused, are tested on drawn changes to people.
+
 The rest is only tested:
-- That a valid request is accepted, and saves what was sent. Drawn steps on the real server are compared with a plain model of the books, for what's allowed and for every lab's totals and charges. The routes for fills and readings end in a function that's proved to save the amount that it's given, under the right key.
+- That a valid request is accepted, and saves what was sent. Drawn steps on the real server are compared with a plain model of the books, for what's allowed, for every lab's totals and charges, and for each reopening's bills. The routes for fills and readings end in a function that's proved to save the amount that it's given, under the right key.
 - That each route asks who is calling, and that no reply or refusal gives away a logbook. A scene is played twice with different fills, dials, days of reading or email addresses, and outsiders have to be sent the same bytes.
 - Which day and month it is, the factor that an unfinished month borrows, the warnings and reminders, the history, accounts, and all of the page, including the chart and the download.
 - People acting at once, lost replies, crashes and restarts.
@@ -54,7 +64,7 @@ The rest is only tested:
 A search also sends thousands of generated requests. It seldom or never gets five writes to save, which scenes cover: starting the books, loading the sample, giving a role, withdrawing an invitation and setting a password. Nothing checks that a lab's entries are truthful.
 
 ## Reading the code
-Begin with src/billing.stet, which shares the costs, and src/tally.stet, which feeds it. src/ledger.stet says what a bill has to be, for the proofs. src/state.stet has what's saved, src/rules.stet how it may change, src/invariants.stet what's always true of it, and src/access.stet who may see it. The page starts in site/src/app.stet, and share/ has what both sides use.
+Begin with src/billing.stet, which shares the costs, and src/tally.stet, which feeds it. src/ledger.stet says what a bill has to be, for the proofs. src/state.stet has what's saved, src/rules.stet how it may change, src/invariants.stet what's always true of it, and src/access.stet who may see it. src/corrections.stet compares a reopened month's bills. The page starts in site/src/app.stet, and share/ has what both sides use.
 
 The page uses Stet's look, data tables, dialogs, toasts, tabs, menus, tooltips and MultiSelect. The chart and the gauge are drawn by hand, since Stet has no part for them. Fills are edited in a dialog and not in the data table's grid, since a fill's date and amount are saved together, often on a phone. A month's few purchases are a plain list.
 
