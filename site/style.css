@@ -20,6 +20,8 @@
 main.flow { display: grid; grid-template-columns: minmax(0, 1fr); gap: 1.25rem; align-content: start }
 :is(main.flow, .card.stack) > :not(dialog) { margin-block: 0 }
 .alert { max-width: none }
+/* A toast can hold a long list of addresses. */
+[data-kind] { max-height: 50dvh; overflow-y: auto; align-items: safe center }
 .reminder { justify-content: space-between; flex-wrap: wrap }
 .stats { gap: 1.25rem }
 .stats > div { padding: 1rem 1.25rem; border: 1px solid var(--border); border-radius: 0.625rem; background: var(--card) }
