@@ -1,26 +1,30 @@
 # Notes
 
 ## Open questions about the spec
-- **Does gas beyond what a lab took count later?** A magnet that's filled in March still boils off in April. The app applies the limit to each month by itself, and carries nothing over. So a lab that takes 200 L, and returns all of it over two months, pays as if it had lost 100 L. The owner has left this for a later ticket.
-- **Should promoting someone who hasn't accepted count as sending their invitation?** It doesn't. If one facility manager invites a lab manager, and another makes that person a facility manager and is then disabled, the invitation stays, with the higher role.
+- **How long does a wait for a reading last?** The ticket says that the next month waits, "and so on". The app stops at the first month in which the lab's allowance is 0, since it then carries on nothing, whatever it reads. So if a fill lasts for January and February, and January isn't read, February waits and March doesn't.
+- **May a fill that's over a lowered limit be given more liters, or a later date?** It may, since any edit is allowed that leaves its months unchanged. So until its month closes, a lab can use such a fill to put off more than its new limit allows.
 
 ## Rules that always hold
 ### Who may see and do what
 - A visitor sees nothing. Nor does a lab manager who hasn't been given a lab.
-- A lab manager sees each month's costs, and every lab's monthly totals, recovery rate and charge. That goes for an open month too, so one who keeps watching can work out another lab's single fills, and when it read its meter.
-- A lab's logbook, with its single fills and notes, what its meters show, and who read them when, is seen only by its own managers and by facility managers.
+- A lab manager sees each month's costs, and every lab's monthly totals, recovery rate and charge. The totals include what it brought in, carried on and used. That goes for an open month too, so one who keeps watching can work out another lab's single fills, how long they last, and when it read its meter.
+- A lab's logbook, with its single fills, their months and notes, its allowance, what its meters show, and who read them when, is seen only by its own managers and by facility managers.
 - A lab manager changes only their own labs' fills and readings, and only in open months.
 - A facility manager may enter fills and readings for any lab, also only in open months.
-- Only a facility manager sets up the books, labs, meters and people, enters costs and the conversion factor, and closes or reopens a month.
+- Only a facility manager sets up the books, labs, their limits, meters and people, enters costs and the conversion factor, and closes or reopens a month.
+- Nobody gives a fill more months than its lab's limit. A saved fill may keep the months that it has.
 - Nobody gets in by an invitation whose last known sender has been disabled or demoted since sending it.
 
 ### The bill
-- A lab is never credited with more helium than it took.
-- New helium is charged by what each lab lost. If nothing was lost, it's charged by what each took.
-- Recycling is charged by what each lab took.
+- Every liter counts once. Through any month, what a lab has taken equals all that it was credited, plus all that it lost, plus what it carries on. None of these is negative, so it's never credited with more than it took.
+- A month brings in exactly what the one before carried on, and neither figure changes while its month is closed.
+- A lab is credited with what it returned, up to what it brought in plus what it took. Gas beyond that earns nothing, now or later.
+- It carries on what wasn't credited, up to its allowance, and the rest is lost. It used what was credited plus what was lost.
+- New helium is charged by what each lab lost. If nothing was lost, it's charged by what each used.
+- Recycling is charged by what each lab used.
 - The charges add up to the month's costs, to the cent, and each is within a cent of its exact share.
-- Nobody is charged less than nothing, and a lab that took nothing pays nothing.
-- A lab that returned everything pays nothing for new helium, as long as some other lab lost any.
+- Nobody is charged less than nothing, and a lab that used nothing pays nothing.
+- A lab that lost nothing pays nothing for new helium, as long as some other lab lost any.
 
 ### Months and meters
 - A month can't close with a reading missing, or without its recycling cost and conversion factor.
@@ -34,24 +38,31 @@
 
 ## Other rules that a user would notice
 - Liquid is in liters to one decimal place, and gas in m³ to two. The conversion factor is m³ of gas per liter of liquid, from 0.5 to 1.2. A lab's gas is added up over its meters, converted, and rounded to the nearest 0.1 L.
+- A fill lasts from 1 to 12 months, counting the month of its date, and 1 unless it says otherwise. Each lab's limit is also from 1 to 12, and starts at 1.
+- A lab's allowance is a sum over its fills so far: liters × months left after this one ÷ months that the fill lasts, each rounded down to 0.1 L. It covers any liquid that wasn't credited, whichever fill that came from.
+- A lab is on a month's bill if it took liquid, had a meter in use, or brings anything in. So is one whose figures wait.
+- A month that was closed before fills could last carries nothing on.
 - Cents that are left by rounding go to the labs whose shares were rounded down the most, and in a tie to the one that's first by name.
 - Even a tiny loss carries the whole month's purchases, if no other lab lost any. The facility manager is warned before closing a month in which over twice as much was bought as was lost.
-- A month in which no lab took any liquid closes only if it has no costs, so the facility manager has to move them to another month.
+- A month in which no lab used any liquid closes only if it has no costs, so the facility manager has to move them to another month.
 - Nobody has to approve a lab's entries, and a lab can change them after seeing the others' figures, until the month closes.
 - No two labs have the same name.
 - People come in by invitation only. A lab may have several managers, and a person several labs.
 - Disabling or demoting a facility manager withdraws every unused invitation that they were the last to send, and says which. Enabling or promoting them again brings none back. An invitation from before senders were recorded stays, unless it's sent again.
+- Promoting someone doesn't count as sending their invitation. So it stays, with the higher role, if the promoter is later disabled or demoted.
 - People choose their own names, which needn't differ, so a lab's managers are picked by email address. A new name shows beside all that they've ever entered.
 - The books have a first month, at most ten years back, a currency and a time zone. Every month from the first to the present one is open until it's closed.
-- A lab may have any number of meters. With none, it owes no reading, and all that it takes counts as lost. A meter that's replaced or reset is given a last month, and a new one is added.
-- The warnings before closing name each lab that took liquid and had no meter in use that month, with its liters. The month can still close.
+- A lab may have any number of meters. With none, it owes no reading, and all that it uses counts as lost. A meter that's replaced or reset is given a last month, and a new one is added.
+- The warnings before closing name each lab that used liquid and had no meter in use that month, with the liters that it used, and each that returned more than it brought in and took. The month can still close.
 - A lab that has meters or fills can't be deleted.
 - A reading is what the meter shows at the month's end, and the month's gas is the difference from the one before. Readings are entered in order, and only the latest can be taken back, by saving it blank.
 - A fill counts in the month of its date, which can't be in the future. A month with no fills means that the lab took nothing.
 - A month may have any number of purchases, or none. Its recycling cost has to be entered, even if it's 0.
 - To catch slips, one fill or purchase is at most 100,000 L, and one cost at most 1,000,000,000.
-- A recovery rate is what was credited over what was taken, so a lab that took nothing has none.
-- An open month shows no charges until it has every reading, its recycling cost and its factor. Until then its rates use the latest earlier factor, or else 0.757.
+- A recovery rate is what was credited over what was used, so a lab that used nothing has none.
+- An open month shows no charges until it has every reading, its recycling cost and its factor. Until it has a factor, its rates and what it carries on use the latest earlier one, or else 0.757.
+- A change to an open month flows into the later ones at once. If a lab lacks a reading in a month when its allowance is above 0, what it carries on is unknown, and its later figures wait. A month that waits shows no charges, and names each such lab, with the earliest reading that it waits for.
+- A bill shows what was brought in, carried on and used only if some lab brings in or carries on anything, or waits. A statement shows those steps, and each fill's part of the allowance, only if its own lab brings anything in or has an allowance. The download always ends with the three columns.
 - The present month can be closed before it's over, after a warning, as before a holiday shutdown.
 - A reading that was saved over three days before its month's last day still counts, but the lab and the facility manager are warned. Other labs aren't told. A reading for a meter's last month is never early.
 - Each reopening shows every lab's total on the bill that it took back, to all who may see the month's bill. One from before bills were kept says that its bill wasn't kept.
