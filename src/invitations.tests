@@ -41,6 +41,18 @@ test "a link is refused once its sender has been disabled or demoted" {
   })
 }
 
+test "promoting someone doesn't count as sending their invitation" {
+  is_disabled = each(true, false)
+  play(() => {
+    (first, (second, second_id)) = (signed_in("admin"), invited("fay", :facility_manager))
+    code = invite(first, "a")
+    _ = second.send(Server.people.set_role(id_of(first, "a"), :facility_manager))
+    expect first.send(ending_access(second_id, is_disabled)).is_empty()
+    accept(code)
+    expect signed_in("a").send(Server.labs.list()).is_empty()
+  })
+}
+
 test "the invitations that a leaver was the last to send are withdrawn, and named" with test_tabs {
   (leaving, returning) = each(("Disable", "Enable"), ("Make lab manager", "Make facility manager"))
   play(() => {
