@@ -9,9 +9,9 @@ import ./account
 import ./calendar
 import ./invariants
 import ./ledger
-import ./state { Fill, Note, Stamp, State, Volume }
+import ./state { Fill, FillMonths, Note, Stamp, State, Volume }
 
-pub data FillDetails { date: Date, liters: Volume, note: Note = "" }
+pub data FillDetails { date: Date, liters: Volume, note: Note = "", months: FillMonths = 1 }
 pub data ListedFill { key id: Text, lab_id: Text, details: FillDetails, entered_by: Text }
 
 pub FillDetails is fields.Fields
@@ -24,6 +24,7 @@ pub fn list(db: State, lab: OwnLab, month: YearMonth) -> List<ListedFill> {
 
 export mutation add(user: User, edit db: State, edit tx: Tx, lab_id: Text, details: FillDetails) {
   lab = access.lab(db, user, lab_id)
+  check_within_limit(lab, details.months)
   save(edit db, lab, tx.new_id(), details, Stamp { user_id: user.id, at: tx.now })
 }
 
@@ -38,7 +39,11 @@ export mutation update(
   change: Edit<FillDetails>,
 ) -> FillDetails {
   lab = access.lab(db, user, lab_id)
-  details = change.over(listed(db, lab, month, id).details)
+  saved = listed(db, lab, month, id).details
+  details = change.over(saved)
+
+  // The limit may have been lowered since the fill was saved.
+  if details.months != saved.months { check_within_limit(lab, details.months) }
   remove(edit db, tx.now, lab, month, id)
   save(edit db, lab, id, details, Stamp { user_id: user.id, at: tx.now })
   details
@@ -52,11 +57,19 @@ export mutation delete(user: User, edit db: State, now: Now, seen: Seen<ListedFi
   remove(edit db, now, lab, month, id)
 }
 
+fn check_within_limit(lab: OwnLab, months: FillMonths) {
+  limit = lab.saved.fill_limit
+  if months > limit {
+    fail calls.invalid("This lab's limit is {limit.with_noun("month", "months")}.", field: "months")
+  }
+}
+
 fn listed(db: State, lab: OwnLab, month: YearMonth, id: Str) -> ListedFill {
-  Fill { date, liters, note, entered } = lab.fill(db, month, id)
+  Fill { date, liters, note, entered, months } = lab.fill(db, month, id)
     else fail calls.not_found("That fill has been deleted, or moved to another month.")
   entered_by = account.name_of(db, entered.user_id)
-  ListedFill { id, lab_id: lab.id, details: FillDetails { date, liters, note }, entered_by }
+  details = FillDetails { date, liters, note, months }
+  ListedFill { id, lab_id: lab.id, details, entered_by }
 }
 
 pub fn save(edit db: State, lab: OwnLab, id: Str, details: FillDetails, entered: Stamp) {
@@ -70,14 +83,14 @@ pub fn save(edit db: State, lab: OwnLab, id: Str, details: FillDetails, entered:
     invariants.hold(db)
   }
 
-  FillDetails { date, liters, note } = details
+  FillDetails { date, liters, note, months } = details
   if date > calendar.today(db, entered.at) {
     fail calls.invalid("That day hasn't come yet.", field: "date")
   }
 
   month = date.year_month()
   calendar.check_open(db, entered.at, month)
-  db.fills.put((lab.id, month, id), Private(lab.id, Fill { date, liters, note, entered }))
+  db.fills.put((lab.id, month, id), Private(lab.id, Fill { date, liters, note, entered, months }))
 }
 
 fn remove(edit db: State, now: Moment, lab: OwnLab, month: YearMonth, id: Str) {

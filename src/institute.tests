@@ -11,7 +11,7 @@ import ./logbook { Logbook }
 import ./meters { MeterDetails }
 import ./people { invited }
 import ./readings { ReadingEntry }
-import ./state { Cost, Dial, Volume }
+import ./state { Cost, Dial, FillMonths, Volume }
 import ./closing
 import ./reports
 import ./checklist
@@ -90,6 +90,21 @@ pub fn reopen(facility: TestClient, month: YearMonth) {
   facility.send(Server.closing.reopen(month, Seen.of(closed), "A typo"))
 }
 
+// The call from a facility manager's screen, which shows the lab as it is now.
+pub fn limit_call(
+  facility: TestClient,
+  team: Team,
+  fill_limit: FillMonths,
+) -> ExportCall<LabDetails> {
+  all_labs = facility.send(Server.labs.list())
+  saved = all_labs.first_where(lab => lab.id == team.id)?.details else panic("it's listed")
+  Server.labs.update(team.id, Edit.of(saved, LabDetails { ..saved, fill_limit }))
+}
+
+pub fn set_limit(facility: TestClient, team: Team, fill_limit: FillMonths) {
+  _ = facility.send(limit_call(facility, team, fill_limit))
+}
+
 pub fn add_team(facility: TestClient, name: Str, manager_name: Str) -> Team {
   (manager, manager_id) = invited(manager_name)
   details = LabDetails { name, account_code: "K-{name}", manager_ids: [manager_id] }
@@ -162,6 +177,6 @@ pub fn Team.enter_reading(self, month: YearMonth, dial: Dial?) {
   _ = @manager.send(Server.readings.enter(@id, @meter_id, month, change))
 }
 
-pub fn Team.add_fill(self, month: YearMonth, liters: Volume) {
-  @manager.send(Server.fills.add(@id, FillDetails { date: month.first_day(), liters }))
+pub fn Team.add_fill(self, month: YearMonth, liters: Volume, months: FillMonths = 1) {
+  @manager.send(Server.fills.add(@id, FillDetails { date: month.first_day(), liters, months }))
 }

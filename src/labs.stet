@@ -4,9 +4,15 @@ import fields
 import unicode
 import server/backend { Staff, Tx }
 import ./account
-import ./state { AccountCode, Lab, Name, State }
+import ./state { AccountCode, FillMonths, Lab, Name, State }
 
-pub data LabDetails { name: Name, account_code: AccountCode = "", manager_ids: List<Text> = [] }
+pub data LabDetails {
+  name: Name,
+  account_code: AccountCode = "",
+  manager_ids: List<Text> = [],
+  fill_limit: FillMonths = 1,
+}
+
 pub data ListedLab { key id: Text, details: LabDetails, managers: Text, meter_count: Int }
 
 pub LabDetails is fields.Fields
@@ -41,7 +47,8 @@ export mutation delete(_: Staff, edit db: State, seen: Seen<ListedLab>) {
 }
 
 fn details_of(lab: Lab) -> LabDetails {
-  LabDetails { name: lab.name, account_code: lab.account_code, manager_ids: lab.manager_ids }
+  Lab { name, account_code, manager_ids, fill_limit } = lab
+  LabDetails { name, account_code, manager_ids, fill_limit }
 }
 
 fn listed(db: State, id: Str, lab: Lab) -> ListedLab {
@@ -51,7 +58,7 @@ fn listed(db: State, id: Str, lab: Lab) -> ListedLab {
 }
 
 pub fn save(edit db: State, id: Str, details: LabDetails) {
-  LabDetails { name, account_code, manager_ids } = details
+  LabDetails { name, account_code, manager_ids, fill_limit } = details
   is_taken = db.labs.all().to_list().any(((other_id, other)) => {
     other_id != id and unicode.name_key(other.name) == unicode.name_key(name)
   })
@@ -64,5 +71,5 @@ pub fn save(edit db: State, id: Str, details: LabDetails) {
     fail calls.invalid("One of those managers no longer has an account.")
   }
 
-  db.labs.put(id, Lab { name, account_code, manager_ids })
+  db.labs.put(id, Lab { name, account_code, manager_ids, fill_limit })
 }

@@ -6,7 +6,7 @@ import ./account { Signature }
 import ./calendar
 import ./fills { ListedFill }
 import ./readings { ReadingEntry }
-import ./state { Dial, State }
+import ./state { Dial, FillMonths, State }
 
 // One meter in one month. `start` is none until the month before has been read.
 pub data MeterMonth {
@@ -27,6 +27,7 @@ pub data Logbook {
   is_open: Bool,
   overdue: YearMonth?,
   fills: List<ListedFill>,
+  fill_limit: FillMonths,
   meters: List<MeterMonth>,
   may_set_up_meters: Bool,
 }
@@ -45,6 +46,7 @@ export query read(user: User, db: State, now: Now, lab_id: Text, wanted: YearMon
     is_open: not db.is_closed(month),
     overdue: overdue_month(db, lab, now),
     fills: fills.list(db, lab, month),
+    fill_limit: lab.saved.fill_limit,
     meters: meter_months(db, lab, month),
     may_set_up_meters: access.runs_facility(user),
   }

@@ -15,7 +15,16 @@ pub type Currency = Text
 
 pub data Books { first_month: YearMonth, currency: Currency, time_zone: Text }
 
-pub data Lab { name: Name, account_code: AccountCode, manager_ids: List<Text> }
+// How long a fill lasts, counting the month of its date.
+pub type FillMonths = Int where 1 <= it <= 12, "Enter from 1 to 12 months."
+
+// `fill_limit` is the most months that one of its fills can be given.
+pub data Lab {
+  name: Name,
+  account_code: AccountCode,
+  manager_ids: List<Text>,
+  fill_limit: FillMonths = 1,
+}
 
 // What a meter shows, which is all the gas that has ever gone through it.
 pub type Dial = CubicMeters where 0 <= it < 100_000_000, "Enter the m³ that the meter shows."
@@ -30,7 +39,7 @@ pub type Volume = Liters where 0 < it <= 100_000, "Enter from 0.1 to 100,000 lit
 pub type Note = Text where it.char_count() <= 200, "Keep this to 200 characters."
 
 // Some liquid that a lab took.
-pub data Fill { date: Date, liters: Volume, note: Note, entered: Stamp }
+pub data Fill { date: Date, liters: Volume, note: Note, entered: Stamp, months: FillMonths = 1 }
 
 // A lab, a month, and an id.
 pub type FillKey = (Text, YearMonth, Text)

@@ -2,13 +2,13 @@
 // after it, and state.stet enforces them.
 import time { YearMonth }
 import server/members { Members }
-import server/private_rows
+import server/private_rows { Private }
 import ../share/months { month_after }
 import ./dials
 import ./invariants { has_begun }
 import ./ledger
 import ./roles { Role }
-import ./state { State }
+import ./state { Fill, FillKey, State }
 import ./tally
 
 // Anyone may change their own name, and use up their own invitation.
@@ -43,6 +43,25 @@ pub fn changes_only_own_labs(before: State, after: State, user_id: Str) -> Bool 
 
 fn manages(db: State, user_id: Str, lab_id: Str) -> Bool {
   db.labs.get(lab_id) is some(lab) and lab.manager_ids.has(user_id)
+}
+
+pub fn keeps_fills_within_limits(before: State, after: State) -> Bool {
+  after.fills.all_changes(before.fills, (key, _, now) => {
+    months = months_of(now else return true)
+    months <= (after.labs.get(key.0)?.fill_limit else 1) or already_lasted(before, key, months)
+  })
+}
+
+// A new date may have moved the fill from another month, so this goes by its id.
+fn already_lasted(before: State, key: FillKey, months: Int) -> Bool {
+  before.fills.all()
+    .under(key.0)
+    .to_list()
+    .any(((old_key, stored)) => { old_key.2 == key.2 and months_of(stored) == months })
+}
+
+fn months_of(stored: Private<Fill>) -> Int {
+  stored.read(private_rows.read_as(stored.owner))?.months else panic("its owner can read it")
 }
 
 pub fn leaves_closed_months_alone(before: State, after: State) -> Bool {

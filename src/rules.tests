@@ -10,7 +10,8 @@ import ./dials { Meter, Reading }
 import ./institute { february, january, march }
 import ./roles { Role }
 import ./state {
-  Books, Closing, Dial, Fill, IssuedBill, Lab, Name, Purchase, Reopening, Stamp, Terms, database,
+  Books, Closing, Dial, Fill, FillMonths, IssuedBill, Lab, Name, Purchase, Reopening, Stamp, Terms,
+  database,
 }
 
 const stamp = Stamp { user_id: "ann", at: Moment.epoch() }
@@ -52,9 +53,9 @@ fn force_closing(edit db: State, month: YearMonth) {
   })
 }
 
-fn put_fill(edit db: State, month: YearMonth) {
-  fill = Fill { date: month.first_day(), liters: 200, note: "", entered: stamp }
-  db.fills.put(("nmr", month, "1"), Private("nmr", fill))
+fn put_fill(edit db: State, month: YearMonth, months: FillMonths = 1, id: Str = "1") {
+  fill = Fill { date: month.first_day(), liters: 200, note: "", entered: stamp, months }
+  db.fills.put(("nmr", month, id), Private("nmr", fill))
 }
 
 fn put_reading(edit db: State, month: YearMonth, dial: Dial) {
@@ -118,6 +119,21 @@ test "a lab manager changes only their own labs' entries" {
   expect broken_rule("bo", db => db.readings.remove(("nmr", "hall", march))) == rule
   expect broken_rule("ann", db => put_fill(edit db, march)) == ""
   expect broken_rule("bo", db => put_fill(edit db, march)) == rule
+}
+
+test "no fill is given more months than its lab's limit" {
+  rule = "no fill is given more months than its lab's limit"
+  who = each("ann", "fay")
+  var lowered = sample_state()
+  put_fill(edit lowered, march, months: 4)
+  _ = lowered.labs.update("nmr", lab => { lab.fill_limit = 2 })
+  expect broken_from(lowered, who, db => put_fill(edit db, march, months: 2)) == ""
+  expect broken_from(lowered, who, db => put_fill(edit db, march, months: each(3, 5))) == rule
+  expect broken_from(lowered, who, db => put_fill(edit db, march, months: 4, id: "2")) == rule
+  expect broken_from(lowered, who, db => {
+    db.fills.remove(("nmr", march, "1"))
+    put_fill(edit db, february, months: 4)
+  }) == ""
 }
 
 test "a meter never runs backward or skips a month" {

@@ -85,6 +85,12 @@ pub State is saved_state.Stored {
     )
     proved require kept_own_labs
 
+    kept_limits = tx.keeps_rule(
+      "no fill is given more months than its lab's limit",
+      rules.keeps_fills_within_limits(before, after),
+    )
+    proved require kept_limits
+
     kept_closed = tx.keeps_rule(
       "nothing in a closed month changes",
       rules.leaves_closed_months_alone(before, after),

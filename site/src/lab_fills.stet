@@ -13,6 +13,7 @@ pub view Fills(book: Logbook) {
   live columns = [
     data_table.column("details.date", "Date"),
     data_table.column("details.liters", "Amount"),
+    data_table.column("details.months", "Lasts"),
     data_table.column("details.note", "For", cell_class: "wrap"),
     data_table.column("entered_by", "Entered by", cell_class: "wrap"),
     data_table.actions_column("Actions", width: 96),
@@ -35,6 +36,7 @@ pub view Fills(book: Logbook) {
           match field {
             "details.date" => "{show.day(fill.details.date)}"
             "details.liters" => "{show.liters(fill.details.liters)}"
+            "details.months" => "{show.month_count(fill.details.months)}"
             "actions" => if book.is_open {
               <FillButtons fill={fill} on.edit={@edited_id = fill.id}/>
             }
@@ -46,7 +48,7 @@ pub view Fills(book: Logbook) {
     if book.is_open { <NewFillForm book={book}/> }
   </section>
   if book.fills.first_where(fill => fill.id == @edited_id) is some(edited) {
-    <FillDialog fill={edited} on.close={@edited_id = none}/>
+    <FillDialog fill={edited} limit={book.fill_limit} on.close={@edited_id = none}/>
   }
 }
 
@@ -84,12 +86,21 @@ view NewFillForm(book: Logbook) {
       required
     />
     <Field label="Liters" name="liters" inputmode="decimal" autocomplete="off" required/>
+    <Field
+      label="Lasts (months)"
+      hint="Up to {book.fill_limit}"
+      name="months"
+      inputmode="numeric"
+      autocomplete="off"
+      value="1"
+      required
+    />
     <Field label="Instrument or note" name="note"/>
     <button class="primary">"Add fill"</button>
   </form>
 }
 
-view FillDialog(fill: ListedFill, on.close) {
+view FillDialog(fill: ListedFill, limit: Int, on.close) {
   var draft = Draft.of(fill.details)
 
   <FormDialog title="Edit fill" on.close={on.close()}>
@@ -105,6 +116,13 @@ view FillDialog(fill: ListedFill, on.close) {
         <Field label="Day" type="date" value={edit @draft.date} required/>
         <Field label="Liters taken" inputmode="decimal" value={edit @draft.liters} required/>
       </div>
+      <Field
+        label="Months that it lasts"
+        hint="This counts the month of its date. The lab's limit is {show.month_count(limit)}."
+        inputmode="numeric"
+        value={edit @draft.months}
+        required
+      />
       <Field label="Note" value={edit @draft.note}/>
       <FormButtons submit="Save fill" on.cancel={on.close()}/>
     </form>

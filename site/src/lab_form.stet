@@ -28,6 +28,13 @@ pub view LabDialog(lab: ListedLab?, on.close) {
         hint="Optional. It goes on the lab's statements, for the finance office."
         value={edit @draft.account_code}
       />
+      <Field
+        label="Longest fill (months)"
+        hint="From 1 to 12. Lowering it leaves the lab's saved fills alone."
+        inputmode="numeric"
+        value={edit @draft.fill_limit}
+        required
+      />
       <ManagerPicker
         chosen_ids={@draft.manager_ids.value() else []}
         on.change={@draft.manager_ids.set(value)}

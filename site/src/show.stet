@@ -38,6 +38,8 @@ pub fn price(amount: Money, volume: Liters, currency: Str) -> Text {
   "{money(each_liter, currency)}/L"
 }
 
+pub fn month_count(count: Int) -> Text { count.with_noun("month", "months") }
+
 pub fn day(date: time.Date) -> Text { locale.date(date, :month_and_day) }
 
 pub fn signature(signed: Signature) -> Text { "{signed.name} on {locale.moment_date(signed.at)}" }
