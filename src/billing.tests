@@ -32,6 +32,32 @@ test "costs can't be shared if no lab took anything" {
   expect share_out(charged(0, 0), idle) == some([charged(0, 0)])
 }
 
+test "what a lab carries on is left out of its share, and what it brings in is counted" {
+  steady = Recovery(100, 60, 0.75)
+
+  // Each of these uses 100 L, and loses 5.
+  lasting = each(
+    Recovery(300, 71.25, 0.75, allowance: 200),
+    Recovery(0, 71.25, 0.75, brought_in: 200, allowance: 100),
+    Recovery(0, 71.25, 0.75, brought_in: 100),
+  )
+  expect share_out(charged(1_000, 200), [lasting, steady])
+    == some([charged(200, 100), charged(800, 100)])
+}
+
+test "a lab carries on only what wasn't credited, and purchases then go by what it used" {
+  labs = [Recovery(900, 225, 0.75, allowance: 800), Recovery(100, 75, 0.75)]
+  expect labs[0].carried_on == 600 and labs[0].lost() == 0
+  expect share_out(charged(400, 40), labs) == some([charged(300, 30), charged(100, 10)])
+}
+
+test "a lab that carries on all that it has pays nothing, and can't bear the costs" {
+  idle = Recovery(50, 0, 0.75, brought_in: 20, allowance: 100)
+  expect share_out(charged(9, 1), [idle, Recovery(1, 0, 0.75)])
+    == some([charged(0, 0), charged(9, 1)])
+  expect share_out(charged(9, 1), [idle]) is none
+}
+
 test "returning more gas never costs a lab more than a cent of rounding" (
   entries: List<(u8, u8)>,
   extra: u8,

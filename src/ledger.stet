@@ -88,12 +88,14 @@ pub spec fn Ledger.gives_recovery(
   factor: Factor,
   recovery: Recovery,
 ) -> Bool {
-  Recovery { taken, gas, returned, credited } = recovery
+  Recovery { taken, gas, returned, credited, brought_in, carried_on } = recovery
   @is_read(lab_id, month)
     and taken.units == @taken(lab_id, month)
     and gas.units == @gas(lab_id, month)
     and -factor.units < 2 * (returned.units * factor.units - gas.units * 1_000) <= factor.units
     and credited == min(taken, returned)
+    and brought_in == 0
+    and carried_on == 0
 }
 
 // This is in tenths of a liter, and each total below is in its smallest unit too.
