@@ -10,12 +10,21 @@ pub table Stage | label: Str {
   closed        | "Closed"
 }
 
-// `recovery` is none while one of the lab's readings is missing, and `charge` until the whole month
-// can be billed.
+// What a lab carries from one month into the next, or else the earliest month whose missing reading
+// leaves that unknown.
+pub type Carry = known(Liters) | waits_for(YearMonth)
+
+pub fn Carry.liters(self) -> Liters? {
+  if self is :known(amount) { amount } else { none }
+}
+
+// `recovery` is none while the lab waits for a reading, of this month or an earlier one, and
+// `charge` until the whole month can be billed.
 pub data Row {
   key lab_id: Text,
   lab_name: Text,
   account_code: Text,
+  brought_in: Carry,
   taken: Liters,
   recovery: Recovery?,
   charge: Charge? = none,
@@ -23,7 +32,7 @@ pub data Row {
 
 pub fn Row.rate(self) -> F64? {
   recovery = try @recovery
-  fraction(recovery.credited, recovery.taken)
+  fraction(recovery.credited, recovery.used())
 }
 
 pub data Report {
@@ -40,15 +49,21 @@ pub fn Report.row_of(self, lab_id: Str) -> Row? { @rows.first_where(row => row.l
 
 pub fn Report.taken(self) -> Liters { @rows.sum(row => row.taken) }
 
-// This is none while a reading is missing, and so are the two that follow.
+// This is none while a reading is missing, and so are the three that follow.
 pub fn Report.credited(self) -> Liters? {
   var total = Liters(0)
   for row in @rows { total += try row.recovery?.credited }
   total
 }
 
-pub fn Report.lost(self) -> Liters? { @taken() - try @credited() }
-pub fn Report.rate(self) -> F64? { fraction(try @credited(), @taken()) }
+pub fn Report.used(self) -> Liters? {
+  var total = Liters(0)
+  for row in @rows { total += try row.recovery?.used() }
+  total
+}
+
+pub fn Report.lost(self) -> Liters? { (try @used()) - try @credited() }
+pub fn Report.rate(self) -> F64? { fraction(try @credited(), try @used()) }
 
 // Fractions are only for showing. No charge is worked out from one.
 pub fn fraction(part: Liters, whole: Liters) -> F64? {

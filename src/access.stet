@@ -83,7 +83,7 @@ pub fn OwnLab.reading_stamp(self, db: State, meter_id: Str, month: YearMonth) ->
   dials.entered(db, @reader, meter_id, month)
 }
 
-// The bill needs each lab's totals, and these two give away nothing else about its logbook.
+// The bill needs each lab's totals, and these three give away nothing else about its logbook.
 pub fn total_taken(db: State, lab_id: Str, month: YearMonth) -> Liters {
   claim result.units == ledger.of(db).taken(lab_id, month)
 
@@ -91,6 +91,17 @@ pub fn total_taken(db: State, lab_id: Str, month: YearMonth) -> Liters {
   for (_, stored) in db.fills_of(lab_id, month) {
     fill = stored.read(private_rows.read_as(lab_id)) else panic("a fill is saved under its owner")
     total += fill.liters
+  }
+
+  total
+}
+
+// The most that the lab may carry on. Other labs aren't shown this, but only what it does carry on.
+pub fn total_allowance(db: State, lab_id: Str, month: YearMonth) -> Liters {
+  var total = Liters(0)
+  for (key, stored) in db.recent_fills(lab_id, month) {
+    fill = stored.read(private_rows.read_as(lab_id)) else panic("a fill is saved under its owner")
+    total += fill.allowance(key.1.months_until(month))
   }
 
   total

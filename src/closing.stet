@@ -62,7 +62,7 @@ pub fn obstacle(db: State, month: YearMonth) -> Text? {
   }
 
   if tally.complete_bill(db, month) is none {
-    return "No lab took any liquid in {name}, so move its costs to another month."
+    return "No lab used any liquid in {name}, so move its costs to another month."
   }
 
   none

@@ -23,7 +23,7 @@ test "a month closes only in its turn, with every reading and figure in" {
     epr.enter_reading(january, 1_000)
     expect institute.close(january) fails e and e.message.contains("Enter the recycling cost")
     institute.enter_costs(january, helium: 100, recycling: 0)
-    expect institute.close(january) fails e and e.message.contains("No lab took any liquid")
+    expect institute.close(january) fails e and e.message.contains("No lab used any liquid")
     nmr.add_fill(january, 10)
     expect institute.close(february) fails e and e.message == "Close January 2027 first."
     expect nmr.manager.send(institute.close_call(january)) fails e and e.kind is :forbidden

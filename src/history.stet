@@ -42,7 +42,7 @@ export query of_lab(user: User, db: State, now: Now, lab_id: Text) -> List<Summa
 }
 
 fn newest_first(db: State, now: Moment) -> List<Report> {
-  calendar.all_months(db, now).reversed().map(month => reports.report_for(db, now, month))
+  reports.in_order(db, now, calendar.all_months(db, now)).reversed()
 }
 
 fn summary_of(whole: Report) -> Summary {

@@ -23,6 +23,7 @@ claim never uses private_rows.read_as except [
   access.lab,
   access.lab_for_staff,
   access.total_taken,
+  access.total_allowance,
   access.total_gas,
   state.State.rules,
   state.State.invariants,

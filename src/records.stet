@@ -41,6 +41,14 @@ pub type Note = Text where it.char_count() <= 200, "Keep this to 200 characters.
 // Some liquid that a lab took.
 pub data Fill { date: Date, liters: Volume, note: Note, entered: Stamp, months: FillMonths = 1 }
 
+// `age` is 0 in the month of the fill's date, 1 in the next, and so on.
+pub fn Fill.months_left(self, age: Int) -> Int { max(@months - 1 - age, 0) }
+
+// The fill's part of its lab's allowance, rounded down to 0.1 L.
+pub fn Fill.allowance(self, age: Int) -> Liters {
+  Liters.units(@liters.units * @months_left(age) / @months)
+}
+
 // A lab, a month, and an id.
 pub type FillKey = (Text, YearMonth, Text)
 

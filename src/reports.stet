@@ -1,10 +1,11 @@
 // The figures that everyone who shares the bill may see.
 import time { YearMonth }
 import server/backend { Now, User }
-import ../share/bill { Bill, Line }
+import ../share/bill { Bill, Line, Recovery }
 import ../share/report { Report, Row, Stage }
 import ./access
 import ./calendar
+import ./carrying { Carries }
 import ./costs
 import ./state { State }
 import ./tally
@@ -27,7 +28,24 @@ export query one(user: User, db: State, now: Now, wanted: YearMonth?) -> Report 
 export query past_year(user: User, db: State, now: Now) -> List<Report> {
   if db.books is none or not access.shares_bill(db, user) { return [] }
   all_months = calendar.all_months(db, now)
-  all_months[max(0, all_months.size - 13)..].map(month => report_for(db, now, month))
+  in_order(db, now, all_months[max(0, all_months.size - 13)..])
+}
+
+// The reports of months that follow one another. Each open one hands what it carries on to the
+// next, so a long run of them is only worked through once.
+pub fn in_order(db: State, now: Moment, run: [YearMonth]) -> List<Report> {
+  var found = List<Report>(), brought = Carries.nothing()
+  for at, month in run {
+    if at > 0 and not db.is_closed(run[at - 1]) {
+      brought = carrying.carried_from(db, run[at - 1], brought)
+    } else if not db.is_closed(month) {
+      brought = carrying.brought_into(db, month)
+    }
+
+    found.push(report_with(db, now, month, brought))
+  }
+
+  found
 }
 
 pub fn report_for(db: State, now: Moment, month: YearMonth) -> Report {
@@ -37,10 +55,15 @@ pub fn report_for(db: State, now: Moment, month: YearMonth) -> Report {
     shows(result, bill)
   }
 
+  report_with(db, now, month, carrying.brought_into(db, month))
+}
+
+// A closed month has its bill, and makes no use of `brought`.
+fn report_with(db: State, now: Moment, month: YearMonth, brought: Carries) -> Report {
   complete = if db.is_closed(month) {
     db.closings.get(month)?.bill
   } else {
-    tally.complete_bill(db, month)
+    tally.bill_with(db, month, brought)
   }
 
   factor = complete?.factor else costs.working_factor(db, month)
@@ -51,7 +74,7 @@ pub fn report_for(db: State, now: Moment, month: YearMonth) -> Report {
     costs: complete?.costs else tally.costs_so_far(db, month),
     bought: complete?.bought else tally.bought(db, month),
     factor,
-    rows: complete?.lines.map(billed_row) else tally.rows(db, month, factor),
+    rows: complete?.lines.map(billed_row) else tally.rows(db, month, factor, brought),
   }
 }
 
@@ -66,6 +89,7 @@ pub spec fn shows(report: Report, bill: Bill) -> Bool {
       row.lab_id == line.lab_id
         and row.lab_name == line.lab_name
         and row.account_code == line.account_code
+        and row.brought_in == :known(line.recovery.brought_in)
         and row.taken == line.recovery.taken
         and row.recovery == line.recovery
         and row.charge == line.charge
@@ -80,5 +104,6 @@ fn stage_of(db: State, now: Moment, month: YearMonth, is_complete: Bool) -> Stag
 
 fn billed_row(line: Line) -> Row {
   Line { lab_id, lab_name, account_code, recovery, charge } = line
-  Row { lab_id, lab_name, account_code, taken: recovery.taken, recovery, charge }
+  Recovery { brought_in, taken, .. } = recovery
+  Row { lab_id, lab_name, account_code, brought_in: :known(brought_in), taken, recovery, charge }
 }

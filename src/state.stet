@@ -10,7 +10,7 @@ import server/private_rows { Private }
 import server/saved_state
 import server/store
 import ../share/bill { Bill }
-import ../share/months { month_before }
+import ../share/months { month_after, month_before }
 import ../share/units { CubicMeters, Factor, Liters, Money }
 import ./dials { Meter, Reading }
 import ./invariants

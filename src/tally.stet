@@ -2,15 +2,17 @@
 import time { YearMonth }
 import unicode { name_key }
 import ../share/bill { Bill, Charge, Line, Recovery }
-import ../share/report { Row }
+import ../share/report { Carry, Row }
 import ../share/units { Factor, Liters }
 import ./access
 import ./billing
+import ./carrying { Carries }
 import ./ledger { Ledger }
 import ./state { Lab, State }
 
-// One for each lab that took liquid or had a meter, by name. They have no charges yet.
-pub fn rows(db: State, month: YearMonth, factor: Factor) -> List<Row> {
+// One for each lab that took liquid, had a meter or may bring some in, by name. They have no
+// charges yet.
+pub fn rows(db: State, month: YearMonth, factor: Factor, brought: Carries) -> List<Row> {
   spec saved = ledger.of(db)
   claim saved.lists_labs(month, result.map(row => row.lab_id))
   claim every row in result { is_row_of(saved, month, factor, row) }
@@ -45,13 +47,20 @@ pub fn rows(db: State, month: YearMonth, factor: Factor) -> List<Row> {
       }
     }
 
-    if row_of(db, month, factor, lab_id, lab) is some(row) { found.push(row) }
+    if row_of(db, month, factor, lab_id, lab, brought.of(lab_id)) is some(row) { found.push(row) }
   }
 
   found
 }
 
-fn row_of(db: State, month: YearMonth, factor: Factor, lab_id: Text, lab: Lab) -> Row? {
+fn row_of(
+  db: State,
+  month: YearMonth,
+  factor: Factor,
+  lab_id: Text,
+  lab: Lab,
+  brought_in: Carry,
+) -> Row? {
   proved require db.labs.row(lab_id) == lab
   claim (result is not none) == ledger.of(db).has_part(lab_id, month)
   claim if result is some(row) {
@@ -59,9 +68,17 @@ fn row_of(db: State, month: YearMonth, factor: Factor, lab_id: Text, lab: Lab) -
   }
 
   taken = access.total_taken(db, lab_id, month)
-  if taken == 0 and db.meters_in_use(lab_id, month).is_empty() { return none }
-  recovery = access.total_gas(db, lab_id, month).map(gas => Recovery(taken, gas, factor))
-  Row { lab_id, lab_name: lab.name, account_code: lab.account_code, taken, recovery }
+  if taken == 0 and brought_in == :known(0) and db.meters_in_use(lab_id, month).is_empty() {
+    return none
+  }
+
+  recovery = if (brought_in, access.total_gas(db, lab_id, month)) is (:known(liters), some(gas)) {
+    some(Recovery(taken, gas, factor, liters, access.total_allowance(db, lab_id, month)))
+  } else {
+    none
+  }
+
+  Row { lab_id, lab_name: lab.name, account_code: lab.account_code, brought_in, taken, recovery }
 }
 
 spec fn is_row_of(saved: Ledger, month: YearMonth, factor: Factor, row: Row) -> Bool {
@@ -91,6 +108,10 @@ pub fn costs_so_far(db: State, month: YearMonth) -> Charge {
 
 // This is none until every reading and figure is in, or if there's nobody to share the costs.
 pub fn complete_bill(db: State, month: YearMonth) -> Bill? {
+  bill_with(db, month, carrying.brought_into(db, month))
+}
+
+pub fn bill_with(db: State, month: YearMonth, brought: Carries) -> Bill? {
   claim if result is some(bill) { ledger.of(db).gives(month, bill) }
   claim if result is none { not ledger.of(db).is_complete(month) }
 
@@ -105,7 +126,7 @@ pub fn complete_bill(db: State, month: YearMonth) -> Bill? {
   factor = try terms.factor
   if terms.recycling_cost is none { return none }
 
-  labs = rows(db, month, factor)
+  labs = rows(db, month, factor, brought)
   var recoveries = List<Recovery>()
   for lab in labs { recoveries.push(try lab.recovery) }
 
