@@ -30,6 +30,16 @@ pub data Row {
   charge: Charge? = none,
 }
 
+// Whether the lab brings anything in or carries anything on, or may yet turn out to bring some in.
+pub fn Row.has_carry(self) -> Bool {
+  @brought_in != :known(0) or (@recovery?.carried_on else 0) > 0
+}
+
+// The most that its credit can be, as in "It returned 5 L more than it took."
+pub fn Row.credit_limit(self) -> Str {
+  if @brought_in == :known(0) { "it took" } else { "it brought in and took" }
+}
+
 pub fn Row.rate(self) -> F64? {
   recovery = try @recovery
   fraction(recovery.credited, recovery.used())

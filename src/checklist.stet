@@ -86,15 +86,17 @@ fn warnings(db: State, month: Report) -> List<Text> {
   }
 
   for row in month.rows {
-    if row.taken > 0 and db.meters_in_use(row.lab_id, month.month).is_empty() {
+    recovery = row.recovery else continue
+    if recovery.used() > 0 and db.meters_in_use(row.lab_id, month.month).is_empty() {
+      verb = if row.has_carry() { "used" } else { "took" }
       found.push(
-        "{row.lab_name} took {row.taken} L and had no meter in use, so all of it counts as lost."
+        "{row.lab_name} {verb} {recovery.used()} L and had no meter in use, so all of it counts as lost."
       )
     }
 
-    if row.recovery is some(recovery) and recovery.excess() > 0 {
+    if recovery.excess() > 0 {
       found.push(
-        "{row.lab_name} returned {recovery.excess()} L more than it took. The extra earns no credit."
+        "{row.lab_name} returned {recovery.excess()} L more than {row.credit_limit()}. The extra earns no credit."
       )
     }
   }

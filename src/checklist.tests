@@ -1,6 +1,7 @@
 import calls { Seen }
 import test_tabs { css }
 import server/scenarios { becomes_true }
+import ./carrying { Quarter, quarter }
 import ./institute { Institute, Trio, february, january, march }
 import ./main { play }
 
@@ -131,5 +132,32 @@ test "a meter that's in use ends that warning, even if it passed nothing" {
     trio = Trio()
     trio.add_meter(trio.beta, passing: each(0, 45))
     expect trio.facility.send(Server.checklist.read(january)).warnings.is_empty()
+  })
+}
+
+fn warnings_by_month(books: Quarter) -> List<Text> {
+  quarter.map(month => {
+    found = books.facility.send(Server.checklist.read(month)).warnings
+    found.filter(warning => warning.starts_with("Alpha")).join(" ")
+  })
+}
+
+test "the warning of extra gas counts what the lab brought in" {
+  play(() => {
+    expect warnings_by_month(Quarter.with_extra_gas()) == [
+      "",
+      "Alpha returned 20.0 L more than it brought in and took. The extra earns no credit.",
+      "",
+    ]
+  })
+}
+
+test "a lab with no meter is named with what it used, for as long as its fill lasts" {
+  play(() => {
+    expect warnings_by_month(Quarter.unmetered()) == [
+      "Alpha used 33.4 L and had no meter in use, so all of it counts as lost.",
+      "Alpha used 33.3 L and had no meter in use, so all of it counts as lost.",
+      "Alpha used 33.3 L and had no meter in use, so all of it counts as lost.",
+    ]
   })
 }
