@@ -9,12 +9,13 @@ import ./closing
 import ./corrections { Reopened }
 import ./costs { PurchaseDetails, TermsEntry }
 import ./fills { FillDetails, ListedFill }
-import ./institute { Institute, Team, february, january, march }
+import ./institute { Institute, Team, february, january, limit_call, march }
 import ./main { play }
 import ./meters { ListedMeter, MeterDetails }
 import ./plain_books { PlainBooks, PlainFill, PlainMeter, Span }
 import ./readings { ReadingEntry }
 import ./reports
+import ./state { FillMonths }
 
 const quarter = [january, february, march]
 
@@ -22,13 +23,15 @@ type Lab = Int where 0 <= it <= 1
 type Month = Int where 0 <= it <= 2
 type Pick = Int where 0 <= it <= 3
 type Amount = Int where 1 <= it <= 90
+type Lasting = Int where 1 <= it <= 4
 type Who = own_manager | facility_manager | other_manager
 data Drawn { start: Pick, first: Month, last: Month? }
 
 type Step =
-  | add_fill(Who, Lab, Month, Amount)
-  | edit_fill(Who, Lab, Month, to: Month, Amount)
+  | add_fill(Who, Lab, Month, Amount, Lasting)
+  | edit_fill(Who, Lab, Month, to: Month, Amount, Lasting?)
   | delete_fill(Who, Lab, Month)
+  | set_limit(Who, Lab, Lasting)
   | read(Who, meter: Pick, Month, Amount?)
   | add_meter(Lab, Drawn)
   | edit_meter(Pick, Drawn)
@@ -53,6 +56,7 @@ fn Run.new() -> Run {
   for lab in 0..2 {
     span = Span { start: 1_000, first: 0, last: none }
     run.books.meters.push(PlainMeter { lab, id: run.teams[lab].meter_id, span })
+    run.take_step(:set_limit(:facility_manager, lab, 3))
   }
 
   run
@@ -60,14 +64,14 @@ fn Run.new() -> Run {
 
 fn Run.take_step(edit self, step: Step) {
   match step {
-    :add_fill(who, lab, month, liters) => {
-      fill = PlainFill { lab, month, liters }
+    :add_fill(who, lab, month, liters, months) => {
+      fill = PlainFill { lab, month, liters, months }
       is_allowed = who is not :other_manager and @books.add_fill(fill)
       attempt(@client(who, lab), Server.fills.add(@teams[lab].id, details_of(fill)), is_allowed)
     }
-    :edit_fill(who, lab, month, to, liters) => {
+    :edit_fill(who, lab, month, to, liters, months) => {
       (listed, was) = @first_fill(lab, month) else return
-      now = PlainFill { lab, month: to, liters }
+      now = PlainFill { lab, month: to, liters, months: months else was.months }
       is_allowed = who is not :other_manager and @books.replace_fill(was, now)
       change = Edit.of(listed.details, details_of(now))
       call = Server.fills.update(listed.lab_id, quarter[month], listed.id, change)
@@ -77,6 +81,15 @@ fn Run.take_step(edit self, step: Step) {
       (listed, was) = @first_fill(lab, month) else return
       is_allowed = who is not :other_manager and @books.replace_fill(was, none)
       attempt(@client(who, lab), Server.fills.delete(Seen.of(listed)), is_allowed)
+    }
+    :set_limit(who, lab, limit) => {
+      call = limit_call(@facility, @teams[lab], limit)
+      if who is :facility_manager {
+        @books.limits[lab] = limit
+        _ = @facility.send(call)
+      } else {
+        expect @client(who, lab).send(call) fails e and e.kind is :forbidden
+      }
     }
     :read(who, at, month, amount) => @read(who, at, month, amount.map(gas => 995 + gas))
     :add_meter(lab, drawn) => {
@@ -117,7 +130,7 @@ fn Run.take_step(edit self, step: Step) {
       if @books.closed == 0 { @catch_up_and_close() }
       month = Month.of(@books.closed - 1) else return
       @take_step(:reopen(month))
-      @take_step(:add_fill(:own_manager, lab, month, amount))
+      @take_step(:add_fill(:own_manager, lab, month, amount, 1 + amount % @books.limits[lab]))
       @take_step(:buy(month, amount))
       @take_step(:close(month))
     }
@@ -138,7 +151,7 @@ fn Run.catch_up_and_close(edit self) {
   }
 
   for lab in 0..2 {
-    @take_step(:add_fill(:own_manager, lab, month, 20 + 5 * lab))
+    @take_step(:add_fill(:own_manager, lab, month, 20 + 5 * lab, min(1 + lab, @books.limits[lab])))
   }
 
   @take_step(:close(month))
@@ -164,16 +177,17 @@ fn Run.expect_same_figures(self) {
     list = @facility.send(Server.checklist.read(quarter[month]))
     @expect_same_corrections(month, list.reopenings)
     for lab, team in @teams {
+      @books.expect_row(lab, month, shown.row_of(team.id), quarter)
       has_meter = @books.meters.any(meter => meter.lab == lab and meter.span.has(month))
-      warning = "{["EPR", "NMR"][lab]} took {@books.taken(lab, month)}.0 L and had no meter"
-      expect list.warnings.any(it => it.starts_with(warning))
-        == (not has_meter and @books.taken(lab, month) > 0)
-      found = shown.row_of(team.id)
-      expect (found is not none) == (has_meter or @books.taken(lab, month) > 0)
-      row = found else continue
-      expect row.taken == Liters(@books.taken(lab, month))
-      expect row.recovery?.lost() == @books.lost(lab, month).map(lost => Liters(lost))
-      expect row.charge == @books.charge(lab, month)
+      figures = @books.figures(lab, month)
+      used = figures?.used() else 0
+      has_carry = @books.brought_in(lab, month) != some(0) or figures?.carried_on != some(0)
+      (name, verb) = (["EPR", "NMR"][lab], if has_carry { "used" } else { "took" })
+      named = list.warnings.filter(it => it.starts_with(name) and it.contains("had no meter"))
+      expect named.size == (if not has_meter and used > 0 { 1 } else { 0 })
+      expect named.all(
+        it => it.starts_with("{name} {verb} {Liters.units(used)} L and had no meter")
+      )
     }
   }
 }
@@ -217,7 +231,7 @@ fn Run.client(self, who: Who, lab: Int) -> TestClient {
 fn Run.first_fill(self, lab: Int, month: Int) -> (ListedFill, PlainFill)? {
   listed = copy try @teams[lab].logbook(quarter[month]).fills.first()
   liters = listed.details.liters.to_int(:down)
-  (listed, PlainFill { lab, month, liters })
+  (listed, PlainFill { lab, month, liters, months: listed.details.months })
 }
 
 fn Run.listed_meter(self, at: Int) -> ListedMeter? {
@@ -227,7 +241,8 @@ fn Run.listed_meter(self, at: Int) -> ListedMeter? {
 }
 
 fn details_of(fill: PlainFill) -> FillDetails {
-  FillDetails { date: quarter[fill.month].first_day(), liters: Liters(fill.liters) }
+  date = quarter[fill.month].first_day()
+  FillDetails { date, liters: Liters(fill.liters), months: FillMonths(fill.months) }
 }
 
 fn entry(dial: Int?) -> ReadingEntry { ReadingEntry { dial: dial.map(it => CubicMeters(it)) } }

@@ -1,10 +1,13 @@
 // The books as NOTES.md describes them, kept in plain lists. Labs and months are numbered from 0,
-// and each change returns whether it's allowed.
+// and each change returns whether it's allowed. A fill is in whole liters, and what's worked out
+// from the fills is in tenths.
+import time { YearMonth }
 import ../share/bill { Charge }
+import ../share/report { Row }
 import ../share/units { Money }
 import ./tally { share_of }
 
-pub data PlainFill { lab: Int, month: Int, liters: Int }
+pub data PlainFill { lab: Int, month: Int, liters: Int, months: Int = 1 }
 pub data Span { start: Int, first: Int, last: Int? }
 
 // `dials` has a reading for each month from the first on.
@@ -18,6 +21,7 @@ pub data PlainBooks {
   fills: List<PlainFill> = [],
   meters: List<PlainMeter> = [],
   spent: List<Int> = [0, 0, 0],
+  limits: List<Int> = [1, 1],
   closed: Int = 0,
   bills: List<PlainBill> = [],
 }
@@ -29,12 +33,17 @@ pub fn PlainMeter.dial_after(self, month: Int) -> Int? {
 }
 
 pub fn PlainBooks.add_fill(edit self, fill: PlainFill) -> Bool {
-  if fill.month >= @closed { @fills.push(fill) }
-  fill.month >= @closed
+  is_allowed = fill.month >= @closed and fill.months <= @limits[fill.lab]
+  if is_allowed { @fills.push(fill) }
+  is_allowed
 }
 
 pub fn PlainBooks.replace_fill(edit self, was: PlainFill, now: PlainFill?) -> Bool {
   if was.month < @closed or (now?.month else was.month) < @closed { return false }
+  if now is some(fill) and fill.months != was.months and fill.months > @limits[fill.lab] {
+    return false
+  }
+
   _ = @fills.remove(@fills.find(was) else panic("the server listed a fill that was never added"))
   if now is some(fill) { @fills.push(fill) }
   true
@@ -98,25 +107,80 @@ pub fn PlainBooks.reopen(edit self, month: Int) -> Bool {
 }
 
 pub fn PlainBooks.taken(self, lab: Int, month: Int) -> Int {
-  @fills.filter(fill => fill.lab == lab and fill.month == month).sum(fill => fill.liters)
+  @fills.filter(fill => fill.lab == lab and fill.month == month).sum(fill => 10 * fill.liters)
 }
 
-pub fn PlainBooks.lost(self, lab: Int, month: Int) -> Int? {
-  var returned = 0
+pub fn PlainBooks.allowance(self, lab: Int, month: Int) -> Int {
+  @fills.filter(fill => fill.lab == lab and fill.month <= month).sum(fill => {
+    months_left = List.filled_by(fill.months, i => fill.month + i).count(lasting => lasting > month)
+    10 * fill.liters * months_left / fill.months
+  })
+}
+
+fn PlainBooks.returned(self, lab: Int, month: Int) -> Int? {
+  var gas = 0
   for meter in @meters.filter(it => it.lab == lab and it.span.has(month)) {
-    returned += 2 * ((try meter.dial_after(month)) - (try meter.dial_after(month - 1)))
+    gas += (try meter.dial_after(month)) - (try meter.dial_after(month - 1))
   }
 
-  max(@taken(lab, month) - returned, 0)
+  20 * gas
+}
+
+pub data PlainMonth { credited: Int, carried_on: Int, lost: Int }
+
+pub fn PlainMonth.used(self) -> Int { @credited + @lost }
+
+// This always starts from the first month, and takes no notice of which are closed.
+pub fn PlainBooks.brought_in(self, lab: Int, month: Int) -> Int? {
+  if month == 0 or @allowance(lab, month - 1) == 0 { return 0 }
+  @figures(lab, month - 1)?.carried_on
+}
+
+pub fn PlainBooks.figures(self, lab: Int, month: Int) -> PlainMonth? {
+  held = (try @brought_in(lab, month)) + @taken(lab, month)
+  credited = min(try @returned(lab, month), held)
+  carried_on = min(held - credited, @allowance(lab, month))
+  PlainMonth { credited, carried_on, lost: held - credited - carried_on }
+}
+
+// The earliest missing reading that this month's figures depend on, if it's in an earlier month.
+pub fn PlainBooks.waits_for(self, lab: Int, month: Int) -> Int? {
+  var earliest: Int? = none
+  for earlier in reverse 0..month {
+    if @allowance(lab, earlier) == 0 { break }
+    if @returned(lab, earlier) is none { earliest = earlier }
+  }
+
+  earliest
 }
 
 // There are two labs, in order of name.
 pub fn PlainBooks.charge(self, lab: Int, month: Int) -> Charge? {
-  used = [@taken(0, month), @taken(1, month)]
-  lost = [try @lost(0, month), try @lost(1, month)]
+  labs = [try @figures(0, month), try @figures(1, month)]
+  (used, lost) = (labs.map(it => it.used()), labs.map(it => it.lost))
   if used.sum() == 0 { return none }
   Charge {
     helium: share_of(Money(@spent[month]), if lost.sum() > 0 { lost } else { used }, lab),
     recycling: share_of(1, used, lab),
   }
+}
+
+// A row of the real books has to have the same figures, and be there for just the same labs.
+pub fn PlainBooks.expect_row(self, lab: Int, month: Int, found: Row?, calendar: [YearMonth]) {
+  has_meter = @meters.any(meter => meter.lab == lab and meter.span.has(month))
+  brought_in = @brought_in(lab, month)
+  expect (found is not none) == (has_meter or @taken(lab, month) > 0 or brought_in != some(0))
+  row = found else return
+  expect row.taken.units == @taken(lab, month) and row.brought_in.liters()?.units == brought_in
+  if @waits_for(lab, month) is some(unread) {
+    expect row.brought_in == :waits_for(calendar[unread])
+  }
+
+  expect row.recovery.map(it => PlainMonth {
+    credited: it.credited.units,
+    carried_on: it.carried_on.units,
+    lost: it.lost().units,
+  }) == @figures(lab, month)
+
+  expect row.charge == @charge(lab, month)
 }
