@@ -57,21 +57,21 @@ pub data Report {
 
 pub fn Report.row_of(self, lab_id: Str) -> Row? { @rows.first_where(row => row.lab_id == lab_id) }
 
+pub fn Report.has_carry(self) -> Bool { @rows.any(row => row.has_carry()) }
+
 pub fn Report.taken(self) -> Liters { @rows.sum(row => row.taken) }
 
-// This is none while a reading is missing, and so are the three that follow.
-pub fn Report.credited(self) -> Liters? {
-  var total = Liters(0)
-  for row in @rows { total += try row.recovery?.credited }
-  total
+// This is none if any lab's figure is unknown, and so are those that follow.
+fn Report.total(self, figure: fn(Row) -> Liters?) -> Liters? {
+  var sum = Liters(0)
+  for row in @rows { sum += try figure(row) }
+  sum
 }
 
-pub fn Report.used(self) -> Liters? {
-  var total = Liters(0)
-  for row in @rows { total += try row.recovery?.used() }
-  total
-}
-
+pub fn Report.brought_in(self) -> Liters? { @total(row => row.brought_in.liters()) }
+pub fn Report.credited(self) -> Liters? { @total(row => row.recovery?.credited) }
+pub fn Report.carried_on(self) -> Liters? { @total(row => row.recovery?.carried_on) }
+pub fn Report.used(self) -> Liters? { @total(row => row.recovery?.used()) }
 pub fn Report.lost(self) -> Liters? { (try @used()) - try @credited() }
 pub fn Report.rate(self) -> F64? { fraction(try @credited(), try @used()) }
 

@@ -1,8 +1,11 @@
+import calls { Seen }
 import test_tabs { css }
 import server/scenarios
-import ./institute { Institute, Team, february, january }
+import ./carrying { Quarter }
+import ./institute { Institute, Team, close, february, january }
 import ./main { play }
 import ./meters { MeterDetails }
+import ./fills
 
 with scenarios
 
@@ -94,8 +97,8 @@ test "only a closed month can be downloaded" with test_tabs {
     file = copy tab.downloads()[0]
     expect file.name == "helium-2027-01.csv"
     expect file.text().replace(`"`, "").lines()[1..] == [
-      "2027-01,EPR,K-EPR,100.0,30.00,40.0,60.0,3000.00,200.00,3200.00,EUR",
-      "2027-01,NMR,K-NMR,300.0,210.00,280.0,20.0,1000.00,600.00,1600.00,EUR",
+      "2027-01,EPR,K-EPR,100.0,30.00,40.0,60.0,3000.00,200.00,3200.00,EUR,0.0,0.0,100.0",
+      "2027-01,NMR,K-NMR,300.0,210.00,280.0,20.0,1000.00,600.00,1600.00,EUR,0.0,0.0,300.0",
     ]
   })
 }
@@ -109,5 +112,71 @@ test "a complete month isn't ready until the one before it is closed" {
     expect institute.facility.send(Server.reports.one(february)).stage is :waiting
     institute.close(january)
     expect institute.facility.send(Server.reports.one(february)).stage is :ready
+  })
+}
+
+test "a bill shows what's brought in, carried on and used, to every lab" with test_tabs {
+  play(() => {
+    books = Quarter.steady()
+    for month in [january, february] { close(books.facility, month) }
+    tab = books.beta.manager.open_tab("/months/2027-02")
+    expect tab.texts(css(".bill thead th")) == [
+      "Lab", "Brought in", "Taken", "Credited", "Carried on", "Lost", "Used", "Recovery",
+      "New helium", "Recycling", "Total",
+    ]
+    expect tab.texts(css(".bill tbody tr")) == [
+      "Alpha 200.0 L 0.0 L 95.0 L 100.0 L 5.0 L 100.0 L 95.0% €200.00 €100.00 €300.00",
+      "Beta 0.0 L 100.0 L 80.0 L 0.0 L 20.0 L 100.0 L 80.0% €800.00 €100.00 €900.00",
+      "All labs 200.0 L 100.0 L 175.0 L 100.0 L 25.0 L 200.0 L 87.5% €1,000.00 €200.00 €1,200.00",
+    ]
+    expect tab.texts(css(".stats > div"))[..3] == [
+      "Liquid taken 100.0 L by 1 lab",
+      "Recovered 87.5% 175.0 L credited",
+      "Lost 25.0 L 30.0 L bought",
+    ]
+    expect tab.texts(css(".basis"))
+      == ["New helium comes to €40.00/L lost. Recycling comes to €1.00/L used."]
+
+    tab.click("Download CSV")
+    lines = tab.downloads()[0].text().replace(`"`, "").lines()
+    expect lines[0].ends_with("Total,Currency,Brought in (L),Carried on (L),Used (L)")
+    expect lines[1]
+      == "2027-02,Alpha,K-Alpha,0.0,71.25,95.0,5.0,200.00,100.00,300.00,EUR,200.0,100.0,100.0"
+
+    // January only carries on, March only brings in, and April does neither.
+    tab.click("Previous month")
+    for column_count in [11, 11, 11, 8] {
+      expect tab.count(css(".bill thead th")) == column_count
+      if column_count > 8 { tab.click("Next month") }
+    }
+  })
+}
+
+test "a month that waits says for which lab and month, until the reading is in" with test_tabs {
+  play(() => {
+    books = Quarter.unread(3)
+    tab = books.beta.manager.open_tab("/months/2027-02")
+    expect tab.texts(css(".waits")) == ["February 2027 waits for Alpha's January 2027 reading."]
+    expect tab.texts(css(".bill tbody tr"))[..2] == [
+      "Alpha – 0.0 L – – – – – – – –",
+      "Beta 0.0 L 100.0 L 80.0 L 0.0 L 20.0 L 100.0 L 80.0% – – –",
+    ]
+
+    books.alpha.enter_reading(january, 1_071.25)
+    expect scenarios.becomes_true(15s, () => tab.count(css(".waits")) == 0)
+    expect tab.texts(css(".bill tbody tr"))[0].ends_with("95.0% €200.00 €100.00 €300.00")
+  })
+}
+
+test "a month in which nothing was taken is still billed, by what was brought in" with test_tabs {
+  play(() => {
+    Quarter { facility, beta, .. } = Quarter.steady()
+    facility.send(Server.fills.delete(Seen.of(beta.logbook(february).fills[0])))
+    tab = facility.open_tab("/months/2027-02")
+    expect tab.texts(css(".basis"))
+      == ["New helium comes to €200.00/L lost. Recycling comes to €2.00/L used."]
+    for month in [january, february] { close(facility, month) }
+    expect facility.send(Server.reports.one(february)).rows.map(row => row.charge?.total())
+      == [some(1_200), some(0)]
   })
 }

@@ -5,7 +5,7 @@ import ../../share/report { Report, Row }
 
 const headings: List<Text> = [
   "Month", "Lab", "Account", "Taken (L)", "Gas (m³)", "Credited (L)", "Lost (L)", "New helium",
-  "Recycling", "Total", "Currency",
+  "Recycling", "Total", "Currency", "Brought in (L)", "Carried on (L)", "Used (L)",
 ]
 
 pub view DownloadButton(shown: Report) {
@@ -25,9 +25,20 @@ fn sheet(shown: Report) -> Text {
     Row { lab_name, account_code, recovery: some(recovery), charge: some(charge), .. } =
       row else panic("a closed month has every figure")
     writer.write_row([
-      "{shown.month}", lab_name, account_code, "{recovery.taken}", "{recovery.gas}",
-      "{recovery.credited}", "{recovery.lost()}", "{charge.helium}", "{charge.recycling}",
-      "{charge.total()}", shown.currency,
+      "{shown.month}",
+      lab_name,
+      account_code,
+      "{recovery.taken}",
+      "{recovery.gas}",
+      "{recovery.credited}",
+      "{recovery.lost()}",
+      "{charge.helium}",
+      "{charge.recycling}",
+      "{charge.total()}",
+      shown.currency,
+      "{recovery.brought_in}",
+      "{recovery.carried_on}",
+      "{recovery.used()}",
     ])
   }
 

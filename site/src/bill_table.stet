@@ -10,14 +10,18 @@ import ./show
 data Figures {
   lab_id: Text,
   name: Text,
+  brought_in: Liters?,
   taken: Liters,
   credited: Liters?,
+  carried_on: Liters?,
   lost: Liters?,
+  used: Liters?,
   rate: F64?,
   helium: Money?,
   recycling: Money?,
   total: Money?,
   excess: Liters = 0,
+  credit_limit: Text = "",
 }
 
 Figures is fields.Fields
@@ -26,14 +30,18 @@ fn lab_figures(row: Row) -> Figures {
   Figures {
     lab_id: row.lab_id,
     name: row.lab_name,
+    brought_in: row.brought_in.liters(),
     taken: row.taken,
     credited: row.recovery?.credited,
+    carried_on: row.recovery?.carried_on,
     lost: row.recovery?.lost(),
+    used: row.recovery?.used(),
     rate: row.rate(),
     helium: row.charge?.helium,
     recycling: row.charge?.recycling,
     total: row.charge?.total(),
     excess: row.recovery?.excess() else 0,
+    credit_limit: row.credit_limit(),
   }
 }
 
@@ -41,9 +49,12 @@ fn totals(month: Report) -> Figures {
   Figures {
     lab_id: "",
     name: "All labs",
+    brought_in: month.brought_in(),
     taken: month.taken(),
     credited: month.credited(),
+    carried_on: month.carried_on(),
     lost: month.lost(),
+    used: month.used(),
     rate: month.rate(),
     helium: month.costs.helium,
     recycling: month.costs.recycling,
@@ -53,16 +64,20 @@ fn totals(month: Report) -> Figures {
 
 // The labs in `linked_ids` get a link to their logbooks.
 pub view BillTable(shown: Report, linked_ids: List<Text>) {
+  live has_carry = shown.has_carry()
   live columns = [
     data_table.column("name", "Lab", cell_class: "wrap"),
+    data_table.column("brought_in", "Brought in"),
     data_table.column("taken", "Taken"),
     data_table.column("credited", "Credited"),
+    data_table.column("carried_on", "Carried on"),
     data_table.column("lost", "Lost"),
+    data_table.column("used", "Used"),
     data_table.column("rate", "Recovery"),
     data_table.column("helium", "New helium"),
     data_table.column("recycling", "Recycling"),
     data_table.column("total", "Total"),
-  ]
+  ].filter(column => @has_carry or column.field is not "brought_in" | "carried_on" | "used")
   var query = one_page
   live table = data_table.table(
     shown.rows.map(lab_figures),
@@ -104,13 +119,14 @@ pub view BillTable(shown: Report, linked_ids: List<Text>) {
 
 view Figure(figures: Figures, field: Str, currency: Str) {
   match field {
+    "brought_in" => "{show.liters(figures.brought_in)}"
     "taken" => "{show.liters(figures.taken)}"
     "credited" => {
       if figures.excess > 0 {
         <span
           class="badge"
           tabindex="0"
-          data-tip="It returned {show.liters(figures.excess)} more than it took."
+          data-tip="It returned {show.liters(figures.excess)} more than {figures.credit_limit}."
         >
           "Capped"
         </span>
@@ -118,7 +134,9 @@ view Figure(figures: Figures, field: Str, currency: Str) {
       }
       "{show.liters(figures.credited)}"
     }
+    "carried_on" => "{show.liters(figures.carried_on)}"
     "lost" => "{show.liters(figures.lost)}"
+    "used" => "{show.liters(figures.used)}"
     "rate" => <RateBar rate={figures.rate}/>
     "helium" => "{show.money(figures.helium, currency)}"
     "recycling" => "{show.money(figures.recycling, currency)}"

@@ -15,7 +15,7 @@ import ./month_closing { Closing }
 import ./month_costs { Purchases, Terms }
 import ./month_reopenings { Reopenings }
 import ./month_switcher { MonthSwitcher }
-import ./parts { StageBadge, Stat }
+import ./parts { StageBadge, Stat, Waits }
 import ./show
 
 view MonthScreen(month: YearMonth) at "/months/{month}" in Shell {
@@ -43,6 +43,7 @@ view MonthScreen(month: YearMonth) at "/months/{month}" in Shell {
         </div>
       }
     </header>
+    <Waits shown={@shown}/>
     <BillTable shown={@shown} linked_ids={@me.openable_lab_ids}/>
   </section>
   <Reopenings reopenings={@list.reopenings}/>
@@ -83,12 +84,14 @@ view Totals(shown: Report) {
 // Says how this month's charges come about.
 fn basis(shown: Report) -> Text {
   Report { costs: to_share, currency, rows, .. } = shown
-  if shown.taken() == 0 { return "No lab has taken any liquid this month." }
+  verb = show.used_or_taken(shown.has_carry())
+  used = if shown.has_carry() { shown.used() } else { shown.taken() }
+  if used == some(0) { return "No lab has {verb} any liquid this month." }
   if rows.any(row => row.charge is none) {
     return "The charges appear once every reading and the recycling figures are in."
   }
 
-  recycling = "Recycling comes to {show.price(to_share.recycling, shown.taken(), currency)} taken."
+  recycling = "Recycling comes to {show.price(to_share.recycling, used, currency)} {verb}."
   if shown.lost() is some(lost) and lost > 0 {
     "New helium comes to {show.price(to_share.helium, lost, currency)} lost. {recycling}"
   } else {

@@ -4,7 +4,7 @@ import time { YearMonth }
 import extra/data_table
 import widgets/dialog
 import ../../share/months { month_name }
-import ../../share/report { Stage }
+import ../../share/report { Report, Stage }
 import ./show
 
 // A table that starts from this has all its rows on one page.
@@ -78,6 +78,16 @@ pub view StageBadge(stage: Stage) {
     if stage is :closed { <Icon name={icons.lock}/> }
     {stage.label}
   </span>
+}
+
+// Names each missing reading from an earlier month that this one's charges wait for.
+pub view Waits(shown: Report) {
+  for row in shown.rows {
+    :waits_for(unread) = row.brought_in else continue
+    <p class="alert warning waits">
+      "{month_name(shown.month)} waits for {row.lab_name}'s {month_name(unread)} reading."
+    </p>
+  }
 }
 
 pub view RateBar(rate: F64?) {

@@ -33,9 +33,15 @@ pub fn difference(amount: Money?, currency: Str) -> Text {
 }
 
 // What `amount` comes to for each liter.
-pub fn price(amount: Money, volume: Liters, currency: Str) -> Text {
-  each_liter = amount.mul_div_decimal(Liters(1), volume, :half_up) else return unknown
+pub fn price(amount: Money, volume: Liters?, currency: Str) -> Text {
+  each_liter =
+    amount.mul_div_decimal(Liters(1), volume else return unknown, :half_up) else return unknown
   "{money(each_liter, currency)}/L"
+}
+
+// Costs and rates go by what was used. Where nothing is carried, that's just what was taken.
+pub fn used_or_taken(has_carry: Bool) -> Str {
+  if has_carry { "used" } else { "taken" }
 }
 
 pub fn month_count(count: Int) -> Text { count.with_noun("month", "months") }
