@@ -8,7 +8,8 @@ import ./account { signed_in }
 import ./costs { PurchaseDetails, TermsEntry }
 import ./fills { FillDetails }
 import ./institute {
-  Institute, Team, add_team, close, enter_terms, february, january, march, reopen, start_books,
+  Institute, Team, add_team, close, enter_terms, february, january, march, reopen, set_limit,
+  start_books,
 }
 import ./labs { LabDetails }
 import ./main { play }
@@ -61,6 +62,30 @@ test "another lab learns a lab's total, and nothing else about its fills" {
       () => nmr.manager.post_call(Server.fills.add(nmr.id, another)),
     )
     for person in [nmr.manager, epr.manager] { read_month(person, [nmr, epr], january) }
+  })
+}
+
+test "another lab learns what a lab carries on, and not its allowance or how long its fills last" {
+  set_time_limit(5m)
+  two_worlds.run(play, worlds => {
+    Institute { facility, nmr, epr } = Institute()
+    set_limit(facility, nmr, 12)
+    for month in [january, february] { enter_terms(facility, month) }
+
+    // The lab carries on 40 L and then none, which is within either allowance.
+    nmr.enter_reading(january, 1_195)
+    nmr.enter_reading(february, 1_225)
+    fill = FillDetails { date: january.first_day(), liters: 300, months: 2 }
+    _ = worlds.secretly_either(
+      owner: nmr.manager,
+      outsiders: [epr.manager, anonymous()],
+      () => nmr.manager.post_call(Server.fills.add(nmr.id, fill)),
+      () => nmr.manager.post_call(Server.fills.add(nmr.id, FillDetails { ..fill, months: 12 })),
+    )
+    expect epr.manager.send(Server.reports.one(february)).brought_in() == some(40)
+    for person in [nmr.manager, epr.manager] {
+      for month in january.through(march) { read_month(person, [nmr, epr], month) }
+    }
   })
 }
 

@@ -4,6 +4,7 @@ import fields
 import time { Date, YearMonth }
 import server/backend { Now, Tx, User }
 import server/private_rows { Private }
+import ../share/units { Liters }
 import ./access { OwnLab }
 import ./account
 import ./calendar
@@ -14,12 +15,30 @@ import ./state { Fill, FillMonths, Note, Stamp, State, Volume }
 pub data FillDetails { date: Date, liters: Volume, note: Note = "", months: FillMonths = 1 }
 pub data ListedFill { key id: Text, lab_id: Text, details: FillDetails, entered_by: Text }
 
+// One fill's part of its lab's allowance in some month.
+pub data LastingFill { key id: Text, details: FillDetails, months_left: Int, allowance: Liters }
+
 pub FillDetails is fields.Fields
 pub ListedFill is fields.Fields
 
 pub fn list(db: State, lab: OwnLab, month: YearMonth) -> List<ListedFill> {
   keys = db.fills.all().under((lab.id, month)).keys()
   keys.map(key => listed(db, lab, month, key.2)).sorted_by(fill => fill.details.date)
+}
+
+// The fills that last beyond this month, by date.
+pub fn lasting(db: State, lab: OwnLab, month: YearMonth) -> List<LastingFill> {
+  var found = List<LastingFill>()
+  for ((_, filled, id), _) in db.recent_fills(lab.id, month) {
+    fill = lab.fill(db, filled, id) else panic("it was just found")
+    age = filled.months_until(month)
+    (months_left, allowance) = (fill.months_left(age), fill.allowance(age))
+    if months_left > 0 {
+      found.push(LastingFill { id, details: details_of(fill), months_left, allowance })
+    }
+  }
+
+  found.sorted_by(fill => fill.details.date)
 }
 
 export mutation add(user: User, edit db: State, edit tx: Tx, lab_id: Text, details: FillDetails) {
@@ -65,11 +84,15 @@ fn check_within_limit(lab: OwnLab, months: FillMonths) {
 }
 
 fn listed(db: State, lab: OwnLab, month: YearMonth, id: Str) -> ListedFill {
-  Fill { date, liters, note, entered, months } = lab.fill(db, month, id)
+  fill = lab.fill(db, month, id)
     else fail calls.not_found("That fill has been deleted, or moved to another month.")
-  entered_by = account.name_of(db, entered.user_id)
-  details = FillDetails { date, liters, note, months }
-  ListedFill { id, lab_id: lab.id, details, entered_by }
+  entered_by = account.name_of(db, fill.entered.user_id)
+  ListedFill { id, lab_id: lab.id, details: details_of(fill), entered_by }
+}
+
+fn details_of(fill: Fill) -> FillDetails {
+  Fill { date, liters, note, months, entered: _ } = fill
+  FillDetails { date, liters, note, months }
 }
 
 pub fn save(edit db: State, lab: OwnLab, id: Str, details: FillDetails, entered: Stamp) {

@@ -4,7 +4,7 @@ import server/backend { Now, User }
 import ./access { OwnLab }
 import ./account { Signature }
 import ./calendar
-import ./fills { ListedFill }
+import ./fills { LastingFill, ListedFill }
 import ./readings { ReadingEntry }
 import ./state { Dial, FillMonths, State }
 
@@ -27,6 +27,7 @@ pub data Logbook {
   is_open: Bool,
   overdue: YearMonth?,
   fills: List<ListedFill>,
+  lasting: List<LastingFill>,
   fill_limit: FillMonths,
   meters: List<MeterMonth>,
   may_set_up_meters: Bool,
@@ -46,6 +47,7 @@ export query read(user: User, db: State, now: Now, lab_id: Text, wanted: YearMon
     is_open: not db.is_closed(month),
     overdue: overdue_month(db, lab, now),
     fills: fills.list(db, lab, month),
+    lasting: fills.lasting(db, lab, month),
     fill_limit: lab.saved.fill_limit,
     meters: meter_months(db, lab, month),
     may_set_up_meters: access.runs_facility(user),

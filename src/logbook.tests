@@ -1,6 +1,7 @@
 import test_tabs { css }
 import server/scenarios { wait }
 import ./account { signed_in }
+import ./carrying { Quarter }
 import ./institute { Institute, february, january, march }
 import ./main { play }
 
@@ -45,6 +46,59 @@ test "a statement explains a capped credit, and a month with no loss" with test_
       "New helium €1,000.00 €4,000.00 × 100.0 L of 400.0 L taken",
     ]
     expect tab.count(css(".saving")) == 0
+  })
+}
+
+test "a statement shows the steps from brought in to lost, with each fill's allowance"
+    with test_tabs {
+  play(() => {
+    Quarter { alpha, beta, .. } = Quarter.with_three_fills()
+    tab = alpha.manager.open_tab("/labs/{alpha.id}?month=2027-02")
+    expect tab.texts(css(".ledger > div")) == [
+      "Brought in 200.0 L",
+      "Taken 90.0 L",
+      "Returned 120.0 L 90.00 m³ ÷ 0.75 m³/L",
+      "Credited 120.0 L Up to the 290.0 L brought in and taken",
+      "Allowance 145.0 L Jan 1: 300.0 L × 1 of 3 months left = 100.0 L Feb 1: 90.0 L × 1 of 2 months left = 45.0 L",
+      "Carried on 145.0 L The 170.0 L not credited, up to the allowance",
+      "Lost 25.0 L",
+      "Used 145.0 L Credited plus lost",
+      "New helium €555.56 €1,000.00 × 25.0 L of 45.0 L lost",
+      "Recycling €118.37 €200.00 × 145.0 L of 245.0 L used",
+      "Charge so far €673.93",
+    ]
+    expect tab.texts(css(".gauge strong")) == ["82.8%"]
+    expect tab.has_text(css(".saving"), "€36.28 less")
+
+    tab.click("Next month")
+    expect tab.texts(css(".ledger > div"))[4] == "Allowance 0.0 L No fill lasts beyond this month"
+
+    other = beta.manager.open_tab("/labs/{beta.id}?month=2027-02")
+    expect other.texts(css(".ledger dt"))
+      == ["Taken", "Returned", "Lost", "New helium", "Recycling", "Charge so far"]
+    expect other.has_text(css(".statement"), "€200.00 × 100.0 L of 245.0 L used")
+  })
+}
+
+test "a statement says which earlier reading its month waits for" with test_tabs {
+  play(() => {
+    Quarter { alpha, beta, .. } = Quarter.unread(3)
+    for team in [alpha, beta] {
+      tab = team.manager.open_tab("/labs/{team.id}?month=2027-03")
+      expect tab.texts(css(".statement .waits"))
+        == ["March 2027 waits for Alpha's January 2027 reading."]
+      expect not tab.has_text(css(".statement"), "Enter this month's readings")
+    }
+  })
+}
+
+test "a lab sees what it brings in before it has read its meter" with test_tabs {
+  play(() => {
+    Quarter { alpha, .. } = Quarter.steady()
+    alpha.enter_reading(march, none)
+    tab = alpha.manager.open_tab("/labs/{alpha.id}?month=2027-03")
+    expect tab.texts(css(".ledger > div")) == ["Brought in 100.0 L"]
+    expect tab.is_visible("Enter this month's readings to see how much came back.")
   })
 }
 

@@ -76,7 +76,7 @@ view MonthEntries(book: Logbook, whole_bill: Report) {
       <Fills book={book}/>
       <Readings book={book}/>
     </div>
-    <Statement month={whole_bill} lab_id={book.lab_id}/>
+    <Statement month={whole_bill} lab_id={book.lab_id} lasting={book.lasting}/>
   </div>
 }
 

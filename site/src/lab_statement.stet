@@ -3,10 +3,12 @@ import ../../share/bill { Charge, Recovery }
 import ../../share/months { month_name }
 import ../../share/report { Report }
 import ../../share/units { Liters, Money }
-import ./parts { Entry, StageBadge }
+import ../../src/fills { FillDetails, LastingFill }
+import ./parts { Entry, StageBadge, Waits }
 import ./show
 
-pub view Statement(month: Report, lab_id: Str) {
+// `lasting` comes from the lab's logbook, since its allowance isn't on the bill.
+pub view Statement(month: Report, lab_id: Str, lasting: List<LastingFill>) {
   live row = month.row_of(lab_id)
 
   <section class="card stack statement" aria-label="Statement">
@@ -22,7 +24,7 @@ pub view Statement(month: Report, lab_id: Str) {
     </header>
     <Gauge rate={@row?.rate()}/>
     if @row?.recovery is some(recovery) {
-      <Balance month={month} recovery={recovery}/>
+      <Balance month={month} recovery={recovery} lasting={lasting}/>
       if @row?.charge is some(charge) {
         <Charges month={month} recovery={recovery} charge={charge}/>
       } else {
@@ -32,9 +34,13 @@ pub view Statement(month: Report, lab_id: Str) {
       }
     } else if @row is none {
       <p class="muted">"This lab has no part in this month's bill."</p>
-    } else {
+    } else if @row?.brought_in is some(:known(brought_in)) {
+      if brought_in > 0 {
+        <dl class="ledger"><Entry label="Brought in" figure={show.liters(brought_in)}/></dl>
+      }
       <p class="muted">"Enter this month's readings to see how much came back."</p>
     }
+    <Waits shown={month}/>
     <a class="screen-only" href="/months/{month.month}">"See the whole bill"</a>
   </section>
 }
@@ -55,15 +61,22 @@ view Gauge(rate: F64?) {
   </div>
 }
 
-view Balance(month: Report, recovery: Recovery) {
+view Balance(month: Report, recovery: Recovery, lasting: List<LastingFill>) {
+  live is_plain = recovery.brought_in == 0 and lasting.is_empty()
+
   <dl class="ledger">
+    if not @is_plain {
+      <Entry label="Brought in" figure={show.liters(recovery.brought_in)}/>
+    }
     <Entry label="Taken" figure={show.liters(recovery.taken)}/>
     <Entry
       label="Returned"
       working="{show.gas(recovery.gas)} ÷ {show.factor(month.factor)}"
       figure={show.liters(recovery.returned)}
     />
-    if recovery.excess() > 0 {
+    if not @is_plain {
+      <CarryingSteps recovery={recovery} lasting={lasting}/>
+    } else if recovery.excess() > 0 {
       <Entry
         label="Credited"
         working="No more than was taken"
@@ -71,11 +84,42 @@ view Balance(month: Report, recovery: Recovery) {
       />
     }
     <Entry class="total" label="Lost" figure={show.liters(recovery.lost())}/>
+    if not @is_plain {
+      <Entry label="Used" working="Credited plus lost" figure={show.liters(recovery.used())}/>
+    }
   </dl>
 }
 
+view CarryingSteps(recovery: Recovery, lasting: List<LastingFill>) {
+  Recovery { brought_in, taken, credited, carried_on, .. } = recovery
+  held = brought_in + taken
+
+  <Entry
+    label="Credited"
+    working="Up to the {show.liters(held)} brought in and taken"
+    figure={show.liters(credited)}
+  />
+  <div>
+    <dt>"Allowance"</dt>
+    <dd>{show.liters(lasting.sum(fill => fill.allowance))}</dd>
+    for fill in lasting { <dd class="working">{allowance_working(fill)}</dd> }
+    if lasting.is_empty() { <dd class="working">"No fill lasts beyond this month"</dd> }
+  </div>
+  <Entry
+    label="Carried on"
+    working="The {show.liters(held - credited)} not credited, up to the allowance"
+    figure={show.liters(carried_on)}
+  />
+}
+
+fn allowance_working(fill: LastingFill) -> Text {
+  FillDetails { date, liters, months, .. } = fill.details
+  "{show.day(date)}: {show.liters(liters)} × {fill.months_left} of {months} months left = {show.liters(fill.allowance)}"
+}
+
 view Charges(month: Report, recovery: Recovery, charge: Charge) {
-  live by_use = "{show.liters(recovery.taken)} of {show.liters(month.taken())} taken"
+  live verb = show.used_or_taken(month.has_carry())
+  live by_use = "{show.liters(recovery.used())} of {show.liters(month.used())} {@verb}"
   live by_loss = "{show.liters(recovery.lost())} of {show.liters(month.lost())} lost"
 
   currency = month.currency
@@ -97,12 +141,13 @@ view Charges(month: Report, recovery: Recovery, charge: Charge) {
       figure={show.money(charge.total(), currency)}
     />
   </dl>
-  <Saving month={month} taken={recovery.taken} paid={charge.helium}/>
+  <Saving month={month} used={recovery.used()} paid={charge.helium}/>
 }
 
 // Compares what the lab pays for new helium with what it would if that were shared by use.
-view Saving(month: Report, taken: Liters, paid: Money) {
-  by_use = month.costs.helium.mul_div_decimal(taken, month.taken(), :half_up) else return
+view Saving(month: Report, used: Liters, paid: Money) {
+  all_used = month.used() else return
+  by_use = month.costs.helium.mul_div_decimal(used, all_used, :half_up) else return
   difference = show.money((by_use - paid).abs(), month.currency)
 
   // A difference of one cent can come from rounding alone.
