@@ -3,6 +3,7 @@ import test_tabs { css, role }
 import time { YearMonth }
 import server/scenarios { TestClient }
 import ./account { signed_in }
+import ./carrying { Quarter }
 import ./institute {
   Institute, Team, add_team, close, enter_terms, february, january, march, start_books,
 }
@@ -67,6 +68,28 @@ test "the totals count only months that are read, and only closed months' charge
     expect tab.texts(css("tbody tr"))
       == ["NMR 500.0 L 120.0 L 76.0% €1,600.00", "EPR 170.0 L 130.0 L 23.5% €3,200.00"]
     expect tab.is_visible("February 2027 is ready to close.")
+  })
+}
+
+test "the rates, the totals and the chart go by what was used" with test_tabs {
+  play(() => {
+    Quarter { facility, alpha, .. } = Quarter.steady()
+
+    // Alpha then still has 100 L that it took, and isn't known to have used.
+    alpha.enter_reading(march, none)
+    tab = facility.open_tab("/")
+    tab.resize(1_280, 1_400)
+    expect tab.texts(css(".stats > div"))[..3] == [
+      "Recovery rate 86.0% of 500.0 L used",
+      "Recovered 430.0 L came back for reuse",
+      "Lost 70.0 L had to be replaced",
+    ]
+    expect tab.texts(css("tbody tr"))
+      == ["Alpha 300.0 L 10.0 L 95.0% €0.00", "Beta 300.0 L 60.0 L 80.0% €0.00"]
+    for month in ["January", "February"] {
+      expect tab.is_visible(role(:img, "Alpha, {month} 2027: 95.0%"))
+      expect tab.is_visible(role(:img, "All labs, {month} 2027: 87.5%"))
+    }
   })
 }
 

@@ -79,17 +79,18 @@ view Reminders(me: Me, to_do: ToDo) {
 }
 
 view YearTotals(labs: List<Standing>, year: List<Report>, currency: Str) {
-  live taken = labs.sum(lab => lab.taken)
+  live used = labs.sum(lab => lab.used)
   live lost = labs.sum(lab => lab.lost)
+  live verb = show.used_or_taken(year.any(month => month.has_carry()))
   live closed_count = year.count(month => month.stage is :closed)
 
   <dl class="stats">
     <Stat
       label="Recovery rate"
-      figure={show.percent(fraction(@taken - @lost, @taken))}
-      note="of {show.liters(@taken)} taken"
+      figure={show.percent(fraction(@used - @lost, @used))}
+      note="of {show.liters(@used)} {@verb}"
     />
-    <Stat label="Recovered" figure={show.liters(@taken - @lost)} note="came back for reuse"/>
+    <Stat label="Recovered" figure={show.liters(@used - @lost)} note="came back for reuse"/>
     <Stat label="Lost" figure={show.liters(@lost)} note="had to be replaced"/>
     <Stat
       label="Charged"

@@ -7,11 +7,13 @@ import ../../share/units { Liters, Money }
 import ./parts { RateBar, one_page }
 import ./show
 
-// This counts only the months for which the lab's readings are in, and only closed months' charges.
+// This counts only the months for which the lab's figures are known, and only closed months'
+// charges.
 pub data Standing {
   lab_id: Text,
   name: Text,
   taken: Liters,
+  used: Liters,
   lost: Liters,
   rate: F64?,
   charged: Money,
@@ -32,15 +34,24 @@ pub fn by_lab(year: [Report]) -> List<Standing> {
 }
 
 fn standing_of(year: [Report], lab_id: Str, name: Str) -> Standing {
-  var taken = Liters(0), credited = Liters(0), charged = Money(0)
+  var taken = Liters(0), used = Liters(0), credited = Liters(0), charged = Money(0)
   for month in year {
     Row { recovery: some(recovery), charge, .. } = month.row_of(lab_id) else continue
     taken += recovery.taken
+    used += recovery.used()
     credited += recovery.credited
     if month.stage is :closed and charge is some(final) { charged += final.total() }
   }
 
-  Standing { lab_id, name, taken, lost: taken - credited, rate: fraction(credited, taken), charged }
+  Standing {
+    lab_id,
+    name,
+    taken,
+    used,
+    lost: used - credited,
+    rate: fraction(credited, used),
+    charged,
+  }
 }
 
 pub view StandingsTable(labs: List<Standing>, currency: Str, linked_ids: List<Text>) {
