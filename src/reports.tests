@@ -120,14 +120,15 @@ test "a bill shows what's brought in, carried on and used, to every lab" with te
     books = Quarter.steady()
     for month in [january, february] { close(books.facility, month) }
     tab = books.beta.manager.open_tab("/months/2027-02")
-    expect tab.texts(css(".bill thead th")) == [
-      "Lab", "Brought in", "Taken", "Credited", "Carried on", "Lost", "Used", "Recovery",
-      "New helium", "Recycling", "Total",
-    ]
-    expect tab.texts(css(".bill tbody tr")) == [
-      "Alpha 200.0 L 0.0 L 95.0 L 100.0 L 5.0 L 100.0 L 95.0% €200.00 €100.00 €300.00",
-      "Beta 0.0 L 100.0 L 80.0 L 0.0 L 20.0 L 100.0 L 80.0% €800.00 €100.00 €900.00",
-      "All labs 200.0 L 100.0 L 175.0 L 100.0 L 25.0 L 200.0 L 87.5% €1,000.00 €200.00 €1,200.00",
+    expect tab.texts(css(".bill tr")) == [
+      "Lab Brought in Taken Credited Carried on Lost",
+      "Alpha 200.0 L 0.0 L 95.0 L 100.0 L 5.0 L",
+      "Beta 0.0 L 100.0 L 80.0 L 0.0 L 20.0 L",
+      "All labs 200.0 L 100.0 L 175.0 L 100.0 L 25.0 L",
+      "Lab Used Recovery New helium Recycling Total",
+      "Alpha 100.0 L 95.0% €200.00 €100.00 €300.00",
+      "Beta 100.0 L 80.0% €800.00 €100.00 €900.00",
+      "All labs 200.0 L 87.5% €1,000.00 €200.00 €1,200.00",
     ]
     expect tab.texts(css(".stats > div"))[..3] == [
       "Liquid taken 100.0 L by 1 lab",
@@ -145,10 +146,13 @@ test "a bill shows what's brought in, carried on and used, to every lab" with te
 
     // January only carries on, March only brings in, and April does neither.
     tab.click("Previous month")
-    for column_count in [11, 11, 11, 8] {
-      expect tab.count(css(".bill thead th")) == column_count
-      if column_count > 8 { tab.click("Next month") }
+    for _ in 0..3 {
+      expect tab.count(css(".bill th", text: "Carried on")) == 1
+      tab.click("Next month")
     }
+
+    expect tab.texts(css(".bill thead tr"))
+      == ["Lab Taken Credited Lost Recovery New helium Recycling Total"]
   })
 }
 
@@ -157,14 +161,18 @@ test "a month that waits says for which lab and month, until the reading is in" 
     books = Quarter.unread(3)
     tab = books.beta.manager.open_tab("/months/2027-02")
     expect tab.texts(css(".waits")) == ["February 2027 waits for Alpha's January 2027 reading."]
-    expect tab.texts(css(".bill tbody tr"))[..2] == [
-      "Alpha – 0.0 L – – – – – – – –",
-      "Beta 0.0 L 100.0 L 80.0 L 0.0 L 20.0 L 100.0 L 80.0% – – –",
+    expect tab.texts(css(".bill tbody tr")) == [
+      "Alpha – 0.0 L – – –",
+      "Beta 0.0 L 100.0 L 80.0 L 0.0 L 20.0 L",
+      "All labs – 100.0 L – – –",
+      "Alpha – – – – –",
+      "Beta 100.0 L 80.0% – – –",
+      "All labs – – €1,000.00 €200.00 €1,200.00",
     ]
 
     books.alpha.enter_reading(january, 1_071.25)
     expect scenarios.becomes_true(15s, () => tab.count(css(".waits")) == 0)
-    expect tab.texts(css(".bill tbody tr"))[0].ends_with("95.0% €200.00 €100.00 €300.00")
+    expect tab.texts(css(".bill tbody tr"))[3] == "Alpha 100.0 L 95.0% €200.00 €100.00 €300.00"
   })
 }
 
@@ -178,5 +186,17 @@ test "a month in which nothing was taken is still billed, by what was brought in
     for month in [january, february] { close(facility, month) }
     expect facility.send(Server.reports.one(february)).rows.map(row => row.charge?.total())
       == [some(1_200), some(0)]
+  })
+}
+
+test "the totals of a bill that carries something aren't cut off" with test_tabs {
+  play(() => {
+    tab = Quarter.steady().facility.open_tab("/months/2027-02")
+    for width in [1_280, 1_000] {
+      tab.resize(width, 1_400)
+      (total, card) =
+        (tab.bounding_box(css(".totals strong")), tab.bounding_box(css(".card:has(.bill)")))
+      expect total.x + total.width <= card.x + card.width
+    }
   })
 }

@@ -62,22 +62,48 @@ fn totals(month: Report) -> Figures {
   }
 }
 
+table Column | label: Str {
+  brought_in | "Brought in"
+  taken      | "Taken"
+  credited   | "Credited"
+  carried_on | "Carried on"
+  lost       | "Lost"
+  used       | "Used"
+  rate       | "Recovery"
+  helium     | "New helium"
+  recycling  | "Recycling"
+  total      | "Total"
+}
+
 // The labs in `linked_ids` get a link to their logbooks.
 pub view BillTable(shown: Report, linked_ids: List<Text>) {
-  live has_carry = shown.has_carry()
-  live columns = [
-    data_table.column("name", "Lab", cell_class: "wrap"),
-    data_table.column("brought_in", "Brought in"),
-    data_table.column("taken", "Taken"),
-    data_table.column("credited", "Credited"),
-    data_table.column("carried_on", "Carried on"),
-    data_table.column("lost", "Lost"),
-    data_table.column("used", "Used"),
-    data_table.column("rate", "Recovery"),
-    data_table.column("helium", "New helium"),
-    data_table.column("recycling", "Recycling"),
-    data_table.column("total", "Total"),
-  ].filter(column => @has_carry or column.field is not "brought_in" | "carried_on" | "used")
+  // All ten columns wouldn't fit across a laptop's screen, or a sheet of paper.
+  if shown.has_carry() {
+    <FigureTable
+      shown={shown}
+      linked_ids={linked_ids}
+      label="Liquid"
+      chosen={[:brought_in, :taken, :credited, :carried_on, :lost]}
+    />
+    <FigureTable
+      shown={shown}
+      linked_ids={linked_ids}
+      label="Charges"
+      chosen={[:used, :rate, :helium, :recycling, :total]}
+    />
+  } else {
+    <FigureTable
+      shown={shown}
+      linked_ids={linked_ids}
+      label="Charges"
+      chosen={[:taken, :credited, :lost, :rate, :helium, :recycling, :total]}
+    />
+  }
+}
+
+view FigureTable(shown: Report, linked_ids: List<Text>, label: Str, chosen: List<Column>) {
+  live columns = [data_table.column("name", "Lab", cell_class: "wrap")]
+    + chosen.map(column => data_table.column(column.name, column.label))
   var query = one_page
   live table = data_table.table(
     shown.rows.map(lab_figures),
@@ -89,7 +115,7 @@ pub view BillTable(shown: Report, linked_ids: List<Text>) {
 
   <data_table.Table
     table={@table}
-    label="Charges"
+    label={label}
     class="bill"
     empty="No lab has a meter or a fill this month."
   >
