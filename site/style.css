@@ -55,6 +55,8 @@ main.flow { display: grid; grid-template-columns: minmax(0, 1fr); gap: 1.25rem; 
 .entry-form { display: flex; flex-flow: row wrap; gap: 0.5rem; align-items: start; max-width: none }
 .entry-form > .field { flex: 3 1 9rem }
 .entry-form > .field:has([inputmode]) { flex: 1 1 6rem }
+.entry-form > .field:has([name=months]) { flex-basis: 6.5rem }
+.entry-form > .field:has([name=note]) { flex-basis: 7.5rem }
 .entry-form > button { margin-top: 1.6rem }
 .entry-form > :not(.field, button) { flex-basis: 100% }
 .short-form { max-width: 30rem }

@@ -24,8 +24,7 @@ test "fills are listed by date with their total, and can be moved or deleted" wi
     add_by_form(tab, "2027-02-03", "60", "600 MHz")
     add_by_form(tab, "2027-01-31", "9")
     expect tab.is_visible("Added 9.0 L to January 2027.")
-    expect tab.texts(css("tbody tr"))
-      == ["Feb 3 60.0 L 1 month 600 MHz ann", "Feb 20 120.5 L 1 month 800 MHz ann"]
+    expect tab.texts(css("tbody tr")) == ["Feb 3 60.0 L 600 MHz ann", "Feb 20 120.5 L 800 MHz ann"]
     expect tab.texts(css(".sum")) == ["180.5 L"]
 
     tab.click("Edit the 60.0 L of Feb 3")
@@ -36,7 +35,7 @@ test "fills are listed by date with their total, and can be moved or deleted" wi
     tab.click(role(:button, "Delete"))
     expect tab.is_visible("No fills have been entered for February 2027.")
     tab.click("Next month")
-    expect tab.texts(css("tbody tr")) == ["Mar 1 65.0 L 1 month 600 MHz ann"]
+    expect tab.texts(css("tbody tr")) == ["Mar 1 65.0 L 600 MHz ann"]
     expect tab.value("Taken on") == "2027-03-01"
   })
 }
@@ -120,12 +119,12 @@ test "a facility manager sets a lab's limit, and a fill can then last that long"
       expect tab.is_visible(message)
     }
 
-    expect tab.texts(css("tbody tr")) == ["Mar 1 300.0 L 3 months ann"]
+    expect tab.texts(css("tbody tr")) == ["Mar 1 300.0 L for 3 months ann"]
     expect tab.value("Lasts (months)") == "1"
     tab.click("Edit the 300.0 L of Mar 1")
     tab.type("Months that it lasts", "2")
     tab.click("Save fill")
-    expect tab.texts(css("tbody tr")) == ["Mar 1 300.0 L 2 months ann"]
+    expect tab.texts(css("tbody tr")) == ["Mar 1 300.0 L for 2 months ann"]
   })
 }
 

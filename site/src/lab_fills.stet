@@ -13,7 +13,6 @@ pub view Fills(book: Logbook) {
   live columns = [
     data_table.column("details.date", "Date"),
     data_table.column("details.liters", "Amount"),
-    data_table.column("details.months", "Lasts"),
     data_table.column("details.note", "For", cell_class: "wrap"),
     data_table.column("entered_by", "Entered by", cell_class: "wrap"),
     data_table.actions_column("Actions", width: 96),
@@ -35,8 +34,7 @@ pub view Fills(book: Logbook) {
         view cell(fill, field) {
           match field {
             "details.date" => "{show.day(fill.details.date)}"
-            "details.liters" => "{show.liters(fill.details.liters)}"
-            "details.months" => "{show.month_count(fill.details.months)}"
+            "details.liters" => <Amount details={fill.details}/>
             "actions" => if book.is_open {
               <FillButtons fill={fill} on.edit={@edited_id = fill.id}/>
             }
@@ -50,6 +48,15 @@ pub view Fills(book: Logbook) {
   if book.fills.first_where(fill => fill.id == @edited_id) is some(edited) {
     <FillDialog fill={edited} limit={book.fill_limit} on.close={@edited_id = none}/>
   }
+}
+
+view Amount(details: FillDetails) {
+  <div>
+    {show.liters(details.liters)}
+    if details.months > 1 {
+      <div><small class="muted">"for {details.months} months"</small></div>
+    }
+  </div>
 }
 
 view FillButtons(fill: ListedFill, on.edit) {
@@ -118,7 +125,7 @@ view FillDialog(fill: ListedFill, limit: Int, on.close) {
       </div>
       <Field
         label="Months that it lasts"
-        hint="This counts the month of its date. The lab's limit is {show.month_count(limit)}."
+        hint="This counts the month of its date. The lab's limit is {limit.with_noun("month", "months")}."
         inputmode="numeric"
         value={edit @draft.months}
         required

@@ -44,8 +44,6 @@ pub fn used_or_taken(has_carry: Bool) -> Str {
   if has_carry { "used" } else { "taken" }
 }
 
-pub fn month_count(count: Int) -> Text { count.with_noun("month", "months") }
-
 pub fn day(date: time.Date) -> Text { locale.date(date, :month_and_day) }
 
 pub fn signature(signed: Signature) -> Text { "{signed.name} on {locale.moment_date(signed.at)}" }
