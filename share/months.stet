@@ -20,4 +20,10 @@ pub fn month_before(month: YearMonth) -> YearMonth {
   month.plus_months(-1) else panic("the books don't reach the year 0")
 }
 
+pub fn months_back(month: YearMonth, count: Int) -> YearMonth {
+  claim 12 * result.year + result.month == 12 * month.year + month.month - count
+
+  month.plus_months(-count) else panic("the books don't reach the year 0")
+}
+
 expect month_name(YearMonth { year: 2027, month: 12 }) == "December 2027"

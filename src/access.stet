@@ -4,11 +4,12 @@ import calls
 import time { YearMonth }
 import server/backend { Staff, User }
 import server/private_rows { Reader }
+import ../share/months { months_back }
 import ../share/units { CubicMeters, Liters }
 import ./dials
 import ./ledger
 import ./roles { Role }
-import ./state { Dial, Fill, Lab, Stamp, State }
+import ./state { Dial, Fill, Lab, Stamp, State, spent_age }
 
 pub fn runs_facility(user: User) -> Bool { user.role >= Role.facility_manager.rank }
 
@@ -98,10 +99,35 @@ pub fn total_taken(db: State, lab_id: Str, month: YearMonth) -> Liters {
 
 // The most that the lab may carry on. Other labs aren't shown this, but only what it does carry on.
 pub fn total_allowance(db: State, lab_id: Str, month: YearMonth) -> Liters {
+  claim result.units == ledger.of(db).allowance(lab_id, month)
+
   var total = Liters(0)
-  for (key, stored) in db.recent_fills(lab_id, month) {
+  for age in 0..spent_age {
+    invariant total.units == ledger.of(db).allowance_under_age(lab_id, month, age)
+
+    filled = months_back(month, age)
+    proof ledger.allowance_grows_by_month(ledger.of(db), lab_id, month, filled)
+    total += allowance_from_month(db, lab_id, filled, month)
+  }
+
+  proof ledger.older_fills_add_nothing(ledger.of(db), lab_id, month)
+  total
+}
+
+fn allowance_from_month(db: State, lab_id: Str, filled: YearMonth, month: YearMonth) -> Liters {
+  proved require filled.months_until(month) >= 0
+  claim result.units == ledger.of(db).allowance_from_month(lab_id, filled, month)
+
+  var total = Liters(0)
+  own = db.fills_of(lab_id, filled)
+  for at, (_, stored) in own {
+    invariant total.units == own[..at].sum(((_, row)) => ledger.allowance_from(row, filled, month))
+
     fill = stored.read(private_rows.read_as(lab_id)) else panic("a fill is saved under its owner")
-    total += fill.allowance(key.1.months_until(month))
+    part = fill.allowance(filled.months_until(month))
+    prove ledger.months_in(stored) == fill.months and ledger.liters_in(stored) == fill.liters.units
+    prove part.units == ledger.allowance_from(stored, filled, month)
+    total += part
   }
 
   total

@@ -32,6 +32,7 @@ export mutation close(staff: Staff, edit db: State, edit tx: Tx, seen: Seen<Repo
 pub fn fix_bill(edit db: State, month: YearMonth, closed: Stamp) {
   check_can_close(db, month)
   bill = tally.complete_bill(db, month) else panic("nothing stands in its way")
+  proof tally.follows_last_bill(db, month, bill)
   db.closings.insert(month, Closing { bill, closed })
 }
 
@@ -43,7 +44,7 @@ fn check_can_close(db: State, month: YearMonth) {
 pub fn obstacle(db: State, month: YearMonth) -> Text? {
   claim if not db.is_closed(month)
       and db.follows_closed_months(month)
-      and ledger.of(db).is_complete(month) {
+      and ledger.is_complete(db, month) {
     result is none
   }
 

@@ -5,6 +5,7 @@ import server/backend { Now, Staff, Tx, User }
 import ../share/units { Factor }
 import ./access
 import ./calendar
+import ./ledger
 import ./state { Cost, Name, Purchase, State, Terms, Volume }
 
 pub data PurchaseDetails { supplier: Name, liters: Volume, cost: Cost }
@@ -25,11 +26,11 @@ const standard_factor: Factor = 0.757
 
 // A month's factor or, until that's entered, the latest one before it.
 pub fn working_factor(db: State, month: YearMonth) -> Factor {
-  for row in db.terms.all().through(month).reversed() {
-    if row.value().factor is some(factor) { return factor }
-  }
+  claim result == ledger.of(db).factor(month)
 
-  standard_factor
+  all_terms = db.terms.all().to_list()
+  latest = all_terms.last_where(((key, terms)) => key <= month and terms.factor is not none)
+  latest?.1.factor else standard_factor
 }
 
 export query read(user: User, db: State, now: Now, month: YearMonth) -> MonthCosts {

@@ -4,13 +4,14 @@ import fields
 import time { Date, YearMonth }
 import server/backend { Now, Tx, User }
 import server/private_rows { Private }
+import ../share/months { months_back }
 import ../share/units { Liters }
 import ./access { OwnLab }
 import ./account
 import ./calendar
 import ./invariants
 import ./ledger
-import ./state { Fill, FillMonths, Note, Stamp, State, Volume }
+import ./state { Fill, FillMonths, Note, Stamp, State, Volume, spent_age }
 
 pub data FillDetails { date: Date, liters: Volume, note: Note = "", months: FillMonths = 1 }
 pub data ListedFill { key id: Text, lab_id: Text, details: FillDetails, entered_by: Text }
@@ -29,11 +30,12 @@ pub fn list(db: State, lab: OwnLab, month: YearMonth) -> List<ListedFill> {
 // The fills that last beyond this month, by date.
 pub fn lasting(db: State, lab: OwnLab, month: YearMonth) -> List<LastingFill> {
   var found = List<LastingFill>()
-  for ((_, filled, id), _) in db.recent_fills(lab.id, month) {
-    fill = lab.fill(db, filled, id) else panic("it was just found")
-    age = filled.months_until(month)
-    (months_left, allowance) = (fill.months_left(age), fill.allowance(age))
-    if months_left > 0 {
+  for age in 0..spent_age {
+    filled = months_back(month, age)
+    for ((_, _, id), _) in db.fills_of(lab.id, filled) {
+      fill = lab.fill(db, filled, id) else panic("it was just found")
+      (months_left, allowance) = (fill.months_left(age), fill.allowance(age))
+      if months_left == 0 { continue }
       found.push(LastingFill { id, details: details_of(fill), months_left, allowance })
     }
   }
@@ -99,6 +101,7 @@ pub fn save(edit db: State, lab: OwnLab, id: Str, details: FillDetails, entered:
   claim if succeeds {
     db.fills.row((lab.id, details.date.year_month(), id)) is some(stored)
       and ledger.liters_in(stored) == details.liters.units
+      and ledger.months_in(stored) == details.months
       and db.fills.differs_only_at(old db.fills, (lab.id, details.date.year_month(), id))
   }
 

@@ -66,12 +66,6 @@ pub fn State.fills_of(self, lab_id: Str, month: YearMonth) -> List<(FillKey, Pri
   found
 }
 
-// The lab's fills that may last beyond this month. One from eleven months ago has run out by then.
-pub fn State.recent_fills(self, lab_id: Str, month: YearMonth) -> List<(FillKey, Private<Fill>)> {
-  first = month.plus_months(-10) else panic("the books don't reach the year 0")
-  @fills.all().from((lab_id, first, "")).before((lab_id, month_after(month), "")).to_list()
-}
-
 pub fn State.purchases_in(self, month: YearMonth) -> List<((YearMonth, Text), Purchase)> {
   spec own = @purchases.entries().filter(((key, _)) => key.0 == month)
   claim identical(result, own)

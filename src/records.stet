@@ -41,6 +41,9 @@ pub type Note = Text where it.char_count() <= 200, "Keep this to 200 characters.
 // Some liquid that a lab took.
 pub data Fill { date: Date, liters: Volume, note: Note, entered: Stamp, months: FillMonths = 1 }
 
+// Even a fill of twelve months has none left after the month in which it's this old.
+pub const spent_age = 11
+
 // `age` is 0 in the month of the fill's date, 1 in the next, and so on.
 pub fn Fill.months_left(self, age: Int) -> Int { max(@months - 1 - age, 0) }
 

@@ -2,11 +2,14 @@
 import time { YearMonth }
 import server/backend { Now, User }
 import ../share/bill { Bill, Line, Recovery }
+import ../share/months { month_before }
 import ../share/report { Report, Row, Stage }
 import ./access
 import ./calendar
 import ./carrying { Carries }
 import ./costs
+import ./invariants { has_begun }
+import ./ledger
 import ./state { State }
 import ./tally
 
@@ -31,15 +34,25 @@ export query past_year(user: User, db: State, now: Now) -> List<Report> {
   in_order(db, now, all_months[max(0, all_months.size - 13)..])
 }
 
-// The reports of months that follow one another. Each open one hands what it carries on to the
-// next, so a long run of them is only worked through once.
+// An open month hands what it carries on to the next, so a long run of them is only worked through
+// once.
 pub fn in_order(db: State, now: Moment, run: [YearMonth]) -> List<Report> {
   var found = List<Report>(), brought = Carries.nothing()
-  for at, month in run {
-    if at > 0 and not db.is_closed(run[at - 1]) {
-      brought = carrying.carried_from(db, run[at - 1], brought)
-    } else if not db.is_closed(month) {
-      brought = carrying.brought_into(db, month)
+  var last_open: YearMonth? = none
+  for month in run {
+    invariant if last_open is some(earlier) {
+      not db.is_closed(earlier) and brought.come_into(db, earlier)
+    }
+
+    if not db.is_closed(month) {
+      earlier = month_before(month)
+      brought = if last_open == earlier and has_begun(db, earlier) {
+        carrying.carried_from(db, earlier, brought)
+      } else {
+        carrying.brought_into(db, month)
+      }
+
+      last_open = month
     }
 
     found.push(report_with(db, now, month, brought))
@@ -60,6 +73,20 @@ pub fn report_for(db: State, now: Moment, month: YearMonth) -> Report {
 
 // A closed month has its bill, and makes no use of `brought`.
 fn report_with(db: State, now: Moment, month: YearMonth, brought: Carries) -> Report {
+  proved require db.is_closed(month) or brought.come_into(db, month)
+
+  // An open month brings in what the one before carried on, and shows what the next will bring in.
+  claim if succeeds and not db.is_closed(month) {
+    every row in result.rows {
+      row.brought_in.liters()?.units == ledger.brought_in(db, row.lab_id, month)
+        and if row.recovery is some(recovery) {
+          row.brought_in == :known(recovery.brought_in)
+            and ledger.of(db).carries_on(row.lab_id, month, recovery.brought_in.units)
+              == recovery.carried_on.units
+        }
+    }
+  }
+
   complete = if db.is_closed(month) {
     db.closings.get(month)?.bill
   } else {
@@ -67,6 +94,26 @@ fn report_with(db: State, now: Moment, month: YearMonth, brought: Carries) -> Re
   }
 
   factor = complete?.factor else costs.working_factor(db, month)
+  rows = complete?.lines.map(billed_row) else tally.rows(db, month, factor, brought)
+  proof ledger.own_factor_comes_first(ledger.of(db), month)
+  prove if not db.is_closed(month) { factor == ledger.of(db).factor(month) }
+  prove every row in rows {
+    if not db.is_closed(month) and row.recovery is some(recovery) {
+      ledger.of(db).gives_recovery(row.lab_id, month, factor, recovery)
+    }
+  }
+
+  prove every row in rows {
+    if not db.is_closed(month) and row.recovery is some(recovery) {
+      ledger.of(db).carries_on(row.lab_id, month, recovery.brought_in.units)
+        == recovery.carried_on.units
+    }
+  } by {
+    if row.recovery is some(shown) {
+      ledger.carries_on_as_shown(ledger.of(db), row.lab_id, month, shown)
+    }
+  }
+
   Report {
     month,
     stage: stage_of(db, now, month, is_complete: complete is not none),
@@ -74,7 +121,7 @@ fn report_with(db: State, now: Moment, month: YearMonth, brought: Carries) -> Re
     costs: complete?.costs else tally.costs_so_far(db, month),
     bought: complete?.bought else tally.bought(db, month),
     factor,
-    rows: complete?.lines.map(billed_row) else tally.rows(db, month, factor, brought),
+    rows,
   }
 }
 

@@ -3,7 +3,9 @@
 import time { YearMonth }
 import server/members { Members }
 import server/private_rows { Private }
-import ../share/months { month_after }
+import ../share/bill { Line }
+import ../share/months { month_after, month_before }
+import ../share/units { Liters }
 import ./dials
 import ./invariants { has_begun }
 import ./ledger
@@ -108,8 +110,24 @@ pub spec fn new_bills_follow_ledger(before: State, after: State) -> Bool {
   every month: YearMonth {
     if before.closings.row(month) is none and after.closings.row(month) is some(closing) {
       ledger.of(after).gives(month, closing.bill)
+        and ledger.of(after).follows(ledger.closing_before(after, month), closing.bill)
     }
   }
+}
+
+// This doesn't ask carrying.stet, as the bill does, so a slip there can't be in both.
+pub fn brings_in_what_was_carried_on(before: State, after: State) -> Bool {
+  after.closings.all_changes(before.closings, (month, _, closing) => {
+    lines = closing?.bill.lines else return true
+    earlier = after.closings.get(month_before(month))?.bill.lines else []
+    by_lab(lines, line => line.recovery.brought_in)
+      == by_lab(earlier, line => line.recovery.carried_on)
+  })
+}
+
+// This leaves out the labs that have none.
+fn by_lab(lines: [Line], liters: fn(Line) -> Liters) -> Map<Text, Liters> {
+  Map.of(lines.filter(line => liters(line) > 0), line => (copy line.lab_id, liters(line)))
 }
 
 pub fn closes_in_order(before: State, after: State) -> Bool {

@@ -251,6 +251,22 @@ test "a month closes with every reading, and with the bill that they give" {
   expect outdated == "a month closes with the bill that its entries give"
 }
 
+test "a month brings in what the one before carried on" {
+  var carrying = sample_state()
+  put_fill(edit carrying, january, months: 2)
+  force_closing(edit carrying, january)
+  right = tally.complete_bill(carrying, february) else panic("it's complete")
+  expect right.lines[0].recovery.brought_in == 66.7
+  expect broken_from(carrying, "fay", db => force_closing(edit db, february)) == ""
+
+  var wrong = copy right
+  if each(true, false) { wrong.lines.clear() } else { wrong.lines[0].recovery.brought_in = 66.8 }
+  expect broken_from(carrying, "fay", db => db.closings.put(february, Closing {
+    bill: wrong,
+    closed: stamp,
+  })) == "a month brings in what the one before carried on"
+}
+
 test "months close in order, and reopen in reverse" {
   rule = "months close in order, and reopen in reverse"
   expect broken_rule("fay", db => force_closing(edit db, march)) == rule

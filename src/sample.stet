@@ -14,7 +14,7 @@ import ./labs { LabDetails }
 import ./ledger
 import ./meters { MeterDetails }
 import ./readings
-import ./state { Books, Dial, Purchase, Stamp, State, Terms }
+import ./state { Books, Dial, FillKey, Purchase, Stamp, State, Terms }
 
 // Each lab's recovery drifts over the year, from `from_percent` to `to_percent`.
 table SampleLab | title: Str | instrument: Str | room: Str | fill_liters: Int | from_percent: Int
@@ -39,6 +39,7 @@ export mutation load(staff: Staff, edit db: State, edit tx: Tx) {
   for lab in SampleLab.all {
     invariant if was_valid { invariants.hold(db) }
     invariant invariants.lab_names_differ(db)
+    invariant adds_one_month_fills(old db, db)
 
     lab_id = tx.new_id()
     labs.save(edit db, lab_id, LabDetails {
@@ -72,7 +73,11 @@ export mutation load(staff: Staff, edit db: State, edit tx: Tx) {
     }
 
     invariant every closed: YearMonth {
-      if db.closings.row(closed) is some(saved) { ledger.of(db).gives(closed, saved.bill) }
+      if db.closings.row(closed) is some(saved) {
+        first <= closed
+          and ledger.of(db).gives(closed, saved.bill)
+          and ledger.of(db).follows(ledger.closing_before(db, closed), saved.bill)
+      }
     }
 
     closing.fix_bill(edit db, month, stamp_at_end(month, staff.id))
@@ -90,6 +95,7 @@ fn add_logbook(
 ) {
   claim if succeeds and invariants.hold(old db) { invariants.hold(db) }
   claim identical(db.labs, old db.labs)
+  claim if succeeds { adds_one_month_fills(old db, db) }
 
   meter_id = tx.new_id()
   var dice = random.new(lab.fill_liters)
@@ -103,11 +109,13 @@ fn add_logbook(
 
   for index, month in year {
     invariant if invariants.hold(old db) { invariants.hold(db) }
+    invariant adds_one_month_fills(old db, db)
 
     entered = stamp_at_end(month, tx.user_id)
     var taken = 0
     for day in [3 + dice.below(7), 17 + dice.below(7)] {
       invariant if invariants.hold(old db) { invariants.hold(db) }
+      invariant adds_one_month_fills(old db, db)
 
       liters = lab.fill_liters * (88 + dice.below(25)) / 100
       fill = FillDetails {
@@ -125,6 +133,15 @@ fn add_logbook(
     percent = lab.from_percent + drift + dice.below(7) - 3
     dial += CubicMeters.units(taken * percent * 757 / 1_000)
     readings.save(edit db, own, meter_id, month, dial, entered)
+  }
+}
+
+// So none is over its lab's limit.
+spec fn adds_one_month_fills(before: State, after: State) -> Bool {
+  every key: FillKey {
+    if after.fills.row(key) is some(stored) {
+      ledger.months_in(stored) == 1 or identical(before.fills.row(key), some(stored))
+    }
   }
 }
 

@@ -10,7 +10,7 @@ import server/private_rows { Private }
 import server/saved_state
 import server/store
 import ../share/bill { Bill }
-import ../share/months { month_after, month_before }
+import ../share/months { month_before }
 import ../share/units { CubicMeters, Factor, Liters, Money }
 import ./dials { Meter, Reading }
 import ./invariants
@@ -128,6 +128,11 @@ pub State is saved_state.Stored {
     if not tx.skips_proof {
       proved require rules.new_bills_follow_ledger(before, after)
     }
+
+    tx.guard_rule(
+      "a month brings in what the one before carried on",
+      rules.brings_in_what_was_carried_on(before, after),
+    )
 
     tx.guard_rule(
       "a month closes with the bill that its entries give",

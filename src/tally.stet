@@ -15,7 +15,13 @@ import ./state { Lab, State }
 pub fn rows(db: State, month: YearMonth, factor: Factor, brought: Carries) -> List<Row> {
   spec saved = ledger.of(db)
   claim saved.lists_labs(month, result.map(row => row.lab_id))
-  claim every row in result { is_row_of(saved, month, factor, row) }
+  claim every row in result { is_row_of(saved, month, factor, brought.of(row.lab_id), row) }
+  claim every lab_id: Text {
+    if saved.lab(lab_id) is not none and brought.of(lab_id) != :known(0) {
+      any row in result { row.lab_id == lab_id }
+    }
+  }
+
   claim every j in 0..result.size {
     every i in 0..j { name_key(result[i].lab_name) <= name_key(result[j].lab_name) }
   }
@@ -24,12 +30,10 @@ pub fn rows(db: State, month: YearMonth, factor: Factor, brought: Carries) -> Li
   proof permutation_distinct(labs, db.labs.entries(), lab => lab.0)
   var found = List<Row>()
   for at, (lab_id, lab) in labs {
-    invariant every row in found {
-      saved.has_part(row.lab_id, month) and is_row_of(saved, month, factor, row)
-    }
+    invariant every row in found { is_row_of(saved, month, factor, brought.of(row.lab_id), row) }
 
     invariant every i in 0..at {
-      if saved.has_part(labs[i].0, month) {
+      if saved.has_part(labs[i].0, month) or brought.of(labs[i].0) != :known(0) {
         any row in found { row.lab_id == labs[i].0 }
       }
     }
@@ -62,9 +66,9 @@ fn row_of(
   brought_in: Carry,
 ) -> Row? {
   proved require db.labs.row(lab_id) == lab
-  claim (result is not none) == ledger.of(db).has_part(lab_id, month)
+  claim (result is not none) == (ledger.of(db).has_part(lab_id, month) or brought_in != :known(0))
   claim if result is some(row) {
-    row.lab_id == lab_id and is_row_of(ledger.of(db), month, factor, row)
+    row.lab_id == lab_id and is_row_of(ledger.of(db), month, factor, brought_in, row)
   }
 
   taken = access.total_taken(db, lab_id, month)
@@ -81,13 +85,22 @@ fn row_of(
   Row { lab_id, lab_name: lab.name, account_code: lab.account_code, brought_in, taken, recovery }
 }
 
-spec fn is_row_of(saved: Ledger, month: YearMonth, factor: Factor, row: Row) -> Bool {
-  saved.names(row.lab_id, row.lab_name, row.account_code)
+spec fn is_row_of(
+  saved: Ledger,
+  month: YearMonth,
+  factor: Factor,
+  brought_in: Carry,
+  row: Row,
+) -> Bool {
+  (saved.has_part(row.lab_id, month) or brought_in != :known(0))
+    and row.brought_in == brought_in
+    and saved.names(row.lab_id, row.lab_name, row.account_code)
     and row.taken.units == saved.taken(row.lab_id, month)
     and if row.recovery is some(recovery) {
-      saved.gives_recovery(row.lab_id, month, factor, recovery)
+      brought_in == :known(recovery.brought_in)
+        and saved.gives_recovery(row.lab_id, month, factor, recovery)
     } else {
-      not saved.is_read(row.lab_id, month)
+      brought_in is :waits_for(_) or not saved.is_read(row.lab_id, month)
     }
 }
 
@@ -111,9 +124,36 @@ pub fn complete_bill(db: State, month: YearMonth) -> Bill? {
   bill_with(db, month, carrying.brought_into(db, month))
 }
 
+// Whether each lab that brings anything into the month has a line that says so.
+pub spec fn brings_in_all(db: State, month: YearMonth, bill: Bill) -> Bool {
+  (every line in bill.lines {
+    ledger.brought_in(db, line.lab_id, month) == line.recovery.brought_in.units
+  })
+    and every lab_id: Text {
+      if ledger.of(db).lab(lab_id) is not none and ledger.brought_in(db, lab_id, month) != some(0) {
+        any line in bill.lines { line.lab_id == lab_id }
+      }
+    }
+}
+
+pub proof fn follows_last_bill(db: State, month: YearMonth, bill: Bill) {
+  require db.books?.first_month == month or ledger.closing_before(db, month) is not none
+  require brings_in_all(db, month, bill)
+  claim ledger.of(db).follows(ledger.closing_before(db, month), bill)
+
+  prove every lab_id: Text {
+    ledger.brought_in(db, lab_id, month)
+      == ledger.carried_on_bill(ledger.closing_before(db, month), lab_id)
+  }
+}
+
 pub fn bill_with(db: State, month: YearMonth, brought: Carries) -> Bill? {
-  claim if result is some(bill) { ledger.of(db).gives(month, bill) }
-  claim if result is none { not ledger.of(db).is_complete(month) }
+  proved require brought.come_into(db, month)
+  claim if result is some(bill) {
+    ledger.of(db).gives(month, bill) and brings_in_all(db, month, bill)
+  }
+
+  claim if result is none { not ledger.is_complete(db, month) }
 
   // So in a tie, a leftover cent goes to the lab that's first by name.
   claim if result is some(Bill { lines, .. }) {
@@ -129,6 +169,19 @@ pub fn bill_with(db: State, month: YearMonth, brought: Carries) -> Bill? {
   labs = rows(db, month, factor, brought)
   var recoveries = List<Recovery>()
   for lab in labs { recoveries.push(try lab.recovery) }
+
+  proof ledger.own_factor_comes_first(ledger.of(db), month)
+  prove every i in 0..labs.size {
+    ledger.uses_any(db, labs[i].lab_id, month) == (billing.used_by(recoveries[i]) > 0)
+  } by {
+    ledger.carries_on_as_shown(ledger.of(db), labs[i].lab_id, month, recoveries[i])
+  }
+
+  prove every (lab_id, _) in db.labs.entries() {
+    if ledger.uses_any(db, lab_id, month) {
+      any lab in labs { lab.lab_id == lab_id }
+    }
+  }
 
   month_costs = costs_so_far(db, month)
   charges = try billing.share_out(month_costs, recoveries)
