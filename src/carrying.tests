@@ -1,5 +1,6 @@
 // Fills that last several months, with figures that were worked out by hand.
 import calls { Edit, Seen }
+import tasks
 import server/scenarios { TestClient, kill, start, wait }
 import ../share/report { Report, Row }
 import ../share/units { CubicMeters, Liters }
@@ -15,6 +16,7 @@ import ./main { play }
 import ./meters { MeterDetails }
 import ./reports
 import ./state { FillMonths }
+import ./closing
 
 with scenarios
 
@@ -227,6 +229,26 @@ test "a fill is locked with its own month, and a correction flows into the next 
       kill()
       start([])
     }
+  })
+}
+
+test "a fill that's shortened as its month closes doesn't part February from January's bill" {
+  play(() => {
+    books = Quarter.steady()
+    Quarter { facility, alpha, .. } = books
+    closing_call = Server.closing.close(Seen.of(facility.send(Server.reports.one(january))))
+    ListedFill { id, details, .. } = copy alpha.logbook(january).fills[0]
+    shorter = Edit.of(details, FillDetails { ..details, months: 2 })
+    shortening = Server.fills.update(alpha.id, january, id, shorter)
+    replies = simulate(only: [], () => tasks.map_index(2, i => {
+      if i == 0 { facility.post_call(closing_call) } else { alpha.manager.post_call(shortening) }
+    }))
+
+    is_closed = replies[0].status() == 200
+    expect (replies[1].status() == 200) != is_closed
+    carried: Liters = if is_closed { 200 } else { 150 }
+    rows = books.alpha_rows()
+    expect rows[0].recovery?.carried_on == carried and rows[1].brought_in == :known(carried)
   })
 }
 
