@@ -1,26 +1,33 @@
 # Helium Credit
 
-Laboratories share a helium bill according to what each lost, so those that return their gas for reuse pay less. Lab managers log the liquid that they take and read their gas meters, and each gets a statement that shows how their charge comes about. The facility manager enters the month's costs, closes it, and downloads the charges. If a month is reopened, its old bill is kept, and shown beside the one that replaces it. A chart follows every lab's recovery rate. NOTES.md has the rules, and the questions that the spec leaves open.
+Laboratories share a helium bill according to what each lost, so those that return their gas for reuse pay less. Lab managers log the liquid that they take and read their gas meters, and each gets a statement that shows how their charge comes about. A fill can last several months, up to a limit that's set for each lab, so gas that boils off later is credited too. The facility manager enters the month's costs, closes it, and downloads the charges. If a month is reopened, its old bill is kept, and shown beside the one that replaces it. A chart follows every lab's recovery rate. NOTES.md has the rules, and the questions that the spec leaves open.
 
     ADMIN_EMAIL=you@example.com ADMIN_PASSWORD=… stet run    # then open http://127.0.0.1:8080
     stet test                                                # needs Node 22.15 or later
     stet prove
 
-Those two settings add the first facility manager. Sign in, and either start the books or load a sample institute. Then add labs and their meters, and invite their managers. `stet run` prints each invitation in place of mailing it. Any facility manager can demote or disable another, which withdraws the unused invitations that they were the last to send.
+Those two settings add the first facility manager. Sign in, and either start the books or load a sample institute. Then add labs and their meters, and invite their managers. A lab's limit is its Longest fill, under Labs. `stet run` prints each invitation in place of mailing it. Any facility manager can demote or disable another, which withdraws the unused invitations that they were the last to send.
 
 ## What's proved
 About the sharing of costs, for any labs' totals:
-- A lab is credited with the liquid that its gas came from, to the nearest 0.1 L, and never with more than it took.
-- New helium is charged by loss, or by use if nothing was lost, and recycling by use. Each of those charges is within a cent of its exact share, and they add up to the costs exactly.
+- A lab is credited with the liquid that its gas came from, to the nearest 0.1 L, and never with more than it brought in and took. It carries on the rest up to its allowance, and loses what's left.
+- New helium is charged by loss, or by use if nothing was lost, and recycling by use. What a lab used is what it was credited plus what it lost. Each of those charges is within a cent of its exact share, and they add up to the costs exactly.
 - Leftover cents go to the shares that were rounded down the most, and in a tie to the lab that's first by name.
-- No lab is paid, none pays without having taken anything, and none that returned everything pays for another's loss.
-- Costs can always be shared, unless no lab took any liquid.
+- No lab is paid, none pays without having used anything, and none that lost nothing pays for another's loss.
+- Costs can always be shared, unless no lab used any liquid.
 
 About the bill that a month closes with:
-- It has the month's saved purchases, recycling cost and factor, and one line for each lab that took liquid or had a meter in use.
-- Each line has its own lab's name and account code, the sum of that lab's fills, the gas through that lab's meters, and the charge that those give.
+- It has the month's saved purchases, recycling cost and factor, and one line for each lab that took liquid, had a meter in use or brings anything in.
+- Each line has its own lab's name and account code, the sum of that lab's fills, the gas through that lab's meters, what it carries on by its own fills' allowance, and the charge that those give.
 - Its figures are those of the report that the facility manager's page sent back, and a closed month's report always has the saved bill's figures.
 - A month that's next in turn, with every reading and figure in and a lab to bear its costs, has no obstacle to closing.
+
+About liquid that's carried from month to month:
+- A month closes with each lab bringing in just what the bill before carried on, and the first month with nothing.
+- In an open month, each lab that's listed brings in what the month before carries on, whether that one is closed or is worked out from its entries, by its own factor or a borrowed one. The figure is unknown just when the rule on missing readings says so.
+- In any run of a lab's months that starts from nothing, and in which each brings in what the last carried on, every liter counts once: what it took equals what it was credited, plus what it lost, plus what it carries on. None of those is negative.
+
+That the months a lab is shown add up in this way from the first to the last is tested on drawn books. Which reading a month says that it waits for, and the allowance that a statement lists, are only tested.
 
 About a correction, for any two bills that are compared:
 - Each lab that's on either has one line, with its own total on each, or 0 where it isn't on one.
@@ -31,7 +38,8 @@ Choosing the bill to compare with, and the labs' names on the lines, are only te
 
 About every change that the server can make, including loading the sample:
 - A lab manager changes only their own labs' fills and readings, their own name, and the record of their own invitation, which they can only remove.
-- A closed month's fills, readings, costs, currency and bill don't change while it's closed. No edit of a meter changes which readings it needs, or the figures that they start from.
+- No fill is given more months than its lab's limit, though one may keep the months that it has.
+- A closed month's fills, readings, costs, currency and bill don't change while it's closed, so nor does what it brought in and carried on. No edit of a meter changes which readings it needs, or the figures that they start from.
 - A month can't close with a reading missing for any meter that's in use. A lab with no meter owes none.
 - Months close in order and reopen in reverse, and every reopening stays on record. No change drops a reopened month from the books.
 - A reopening keeps the very bill that it takes back, with its currency, and that never changes and is never removed.
@@ -41,32 +49,32 @@ About every change that the server can make, including loading the sample:
 
 About who sees what:
 - A lab's logbook opens for just its own managers and the facility managers. The test of who may see the bill passes just facility managers and those who have a lab.
-- The compiler checks that there are only two other ways into a lab's fills and dials. One is the pair of functions that give a month's liquid and gas, which are proved to return just those sums. The other is the server's own rules.
+- The compiler checks that there are only two other ways into a lab's fills and dials. One is the three functions that give a month's liquid, gas and allowance, which are proved to return just those sums. The other is the server's own rules. That other labs aren't sent the allowance itself is only tested.
 
 ### Where the proofs stop
 - They begin at the request, with whoever the library says is signed in, and end at what a query returns. They take the library's word for how rows are stored, and for which names count as the same.
 - They're about calls that return, and don't rule out a panic, which saves nothing.
 - They're about this release's changes. As a release starts, it tests the saved rows against the last three rules in the list of changes, and won't start if one is broken. It doesn't work out an old bill again.
 - Fills are the library's private rows. Meters and readings are kept private by src/dials.stet, which has to be read to see that it opens a row only for that row's lab. Neither hides how many rows there are, or stops code from testing an exact guess at one.
-- Every lab sees the others' monthly gas, so one that knows where a lab's only meter started can add up its dial. One that keeps watching an open month also sees each fill and reading change the totals.
+- Every lab sees the others' monthly gas, so one that knows where a lab's only meter started can add up its dial. One that keeps watching an open month also sees each fill and reading change the totals. A lab that carries on its whole allowance, or whose figures wait, shows something of how long its fills last.
 
 ## What's checked, and what's only tested
-The rules about changes are also checked as each change is made, apart from the line about labs, dates and the books' beginning. So is the bill that a month closes with, by working it out again.
+The rules about changes are also checked as each change is made, apart from the line about labs, dates and the books' beginning. So is the bill that a month closes with, by working it out again, and what it brings in, against the bill before.
 
 That no unused invitation has a recorded sender who is disabled or demoted is checked on every change, and isn't proved. That the sender is recorded, and that a withdrawn link is refused, are tested on drawn changes to people.
 
 The rest is only tested:
-- That a valid request is accepted, and saves what was sent. Drawn steps on the real server are compared with a plain model of the books, for what's allowed, for every lab's totals and charges, and for each reopening's bills. The routes for fills and readings end in a function that's proved to save the amount that it's given, under the right key.
-- That each route asks who is calling, and that no reply or refusal gives away a logbook. A scene is played twice with different fills, dials, days of reading or email addresses, and outsiders have to be sent the same bytes.
-- Which day and month it is, the factor that an unfinished month borrows, the warnings and reminders, the history, accounts, and all of the page, including the chart and the download.
+- That a valid request is accepted, and saves what was sent. Drawn steps on the real server are compared with a plain model of the books, for what's allowed, for every lab's totals and charges, and for each reopening's bills. Sixteen months of drawn entries are compared with it too. The routes for fills and readings end in a function that's proved to save the amount that it's given, under the right key.
+- That each route asks who is calling, and that no reply or refusal gives away a logbook. A scene is played twice with different fills, months that they last, dials, days of reading or email addresses, and outsiders have to be sent the same bytes.
+- Which day and month it is, the warnings and reminders, the history, accounts, and all of the page, including the chart and the download.
 - People acting at once, lost replies, crashes and restarts.
 
 A search also sends thousands of generated requests. It seldom or never gets six writes to save, which scenes cover: starting the books, changing their settings, loading the sample, giving a role, withdrawing an invitation and setting a password. Nothing checks that a lab's entries are truthful.
 
 ## Reading the code
-Begin with src/billing.stet, which shares the costs, and src/tally.stet, which feeds it. src/ledger.stet says what a bill has to be, for the proofs. src/state.stet has what's saved, src/rules.stet how it may change, src/invariants.stet what's always true of it, and src/access.stet who may see it. src/corrections.stet compares a reopened month's bills. The page starts in site/src/app.stet, and share/ has what both sides use.
+Begin with src/billing.stet, which shares the costs, and src/tally.stet, which feeds it. src/carrying.stet finds what each lab brings into a month. src/ledger.stet says what a bill has to be, for the proofs. src/state.stet has what's saved, src/rules.stet how it may change, src/invariants.stet what's always true of it, and src/access.stet who may see it. src/corrections.stet compares a reopened month's bills. The page starts in site/src/app.stet, and share/ has what both sides use.
 
-The page uses Stet's look, data tables, dialogs, toasts, tabs, menus, tooltips and MultiSelect. The chart and the gauge are drawn by hand, since Stet has no part for them. Fills are edited in a dialog and not in the data table's grid, since a fill's date and amount are saved together, often on a phone. A month's few purchases are a plain list.
+The page uses Stet's look, data tables, dialogs, toasts, tabs, menus, tooltips and MultiSelect. The chart and the gauge are drawn by hand, since Stet has no part for them. Fills are edited in a dialog and not in the data table's grid, since a fill's date and amount are saved together, often on a phone. A month's few purchases are a plain list. A bill that carries anything is two tables, since one would be too wide to print.
 
 ## Putting it online
 Stet's pages are experimental, and `stet doc KNOWN.pages` lists their known bugs.
