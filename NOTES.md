@@ -1,16 +1,15 @@
 # Notes
 
 ## Open questions about the spec
-- **How long does a wait for a reading last?** The ticket says that the next month waits, "and so on". The app stops at the first month in which the lab's allowance is 0, since it then carries on nothing, whatever it reads. So if a fill lasts for January and February, and January isn't read, February waits and March doesn't.
-- **May a fill that's over a lowered limit be given more liters, or a later date?** It may, since any edit is allowed that leaves its months unchanged. So until its month closes, a lab can use such a fill to put off more than its new limit allows.
+None.
 
 ## Rules that always hold
 ### Who may see and do what
 - A visitor sees nothing. Nor does a lab manager who hasn't been given a lab.
 - A lab manager sees each month's costs, and every lab's monthly totals, recovery rate and charge. The totals include what it brought in, carried on and used. That goes for an open month too, so one who keeps watching can work out another lab's single fills, how long they last, and when it read its meter.
-- A lab's logbook, with its single fills, their months and notes, its allowance, what its meters show, and who read them when, is seen only by its own managers and by facility managers.
-- A lab manager changes only their own labs' fills and readings, and only in open months.
-- A facility manager may enter fills and readings for any lab, also only in open months.
+- A lab's logbook, with its single fills, their months, notes and marks, its allowance, what its meters show, and who read them when, is seen only by its own managers and by facility managers.
+- A lab manager changes only their own labs' fills, marks and readings, and only in open months.
+- A facility manager may enter fills, marks and readings for any lab, also only in open months.
 - Only a facility manager sets up the books, labs, their limits, meters and people, enters costs and the conversion factor, and closes or reopens a month.
 - Nobody gives a fill more months than its lab's limit. A saved fill may keep the months that it has.
 - Nobody gets in by an invitation whose last known sender has been disabled or demoted since sending it.
@@ -20,6 +19,7 @@
 - A month brings in exactly what the one before carried on, and neither figure changes while its month is closed.
 - A lab is credited with what it returned, up to what it brought in plus what it took. Gas beyond that earns nothing, now or later.
 - It carries on what wasn't credited, up to its allowance, and the rest is lost. It used what was credited plus what was lost.
+- A fill that's marked as run out adds nothing to its lab's allowance in the marked month or after, and just what it did before in earlier months.
 - New helium is charged by what each lab lost. If nothing was lost, it's charged by what each used.
 - Recycling is charged by what each lab used.
 - The charges add up to the month's costs, to the cent, and each is within a cent of its exact share.
@@ -29,17 +29,22 @@
 ### Months and meters
 - A month can't close with a reading missing, or without its recycling cost and conversion factor.
 - A month closes with the bill that its entries give, which is the one that the facility manager was looking at.
-- Nothing in a closed month changes: not its fills, readings, costs or bill.
+- Nothing in a closed month changes: not its fills, readings, costs or bill. A mark belongs to the month that it names, so a closed month's fill can still run out in an open one.
 - Months close in order. Only the latest closed month can be reopened, and the reason stays on record. So the books' first month can't move past it.
 - A bill that a reopening took back never changes, and is never dropped.
 - A correction's differences add up to the change in the month's costs, to the cent.
+- A fill has one mark at most, in a month that it has begun by and would last beyond.
 - A meter never runs backward, and its readings skip no month.
 - No entry escapes the bill: every meter and fill has a lab, and nothing is from before the books' first month.
 
 ## Other rules that a user would notice
 - Liquid is in liters to one decimal place, and gas in m³ to two. The conversion factor is m³ of gas per liter of liquid, from 0.5 to 1.2. A lab's gas is added up over its meters, converted, and rounded to the nearest 0.1 L.
 - A fill lasts from 1 to 12 months, counting the month of its date, and 1 unless it says otherwise. Each lab's limit is also from 1 to 12, and starts at 1.
-- A lab's allowance is a sum over its fills so far: liters × months left after this one ÷ months that the fill lasts, each rounded down to 0.1 L. It covers any liquid that wasn't credited, whichever fill that came from.
+- A fill that's over a lowered limit may still get more liters or a later date.
+- A lab's allowance is a sum over its fills so far that haven't run out: liters × months left after this one ÷ months that the fill lasts, each rounded down to 0.1 L. It covers any liquid that wasn't credited, whichever fill that came from.
+- A month's logbook lists the lab's fills, from that month or earlier, that would last beyond it, whether or not its readings are in. While the month is open, each can be marked as having run out in it, whatever the lab's limit. The fill keeps its liters and months.
+- The marked month shows the fill as run out, with who marked it, and only there can the mark be undone. Later months don't list the fill. Earlier ones do, and marking it in one of those moves the mark. The fill's own line says when it ran out, even if its month is closed.
+- Editing a fill keeps its mark, unless the fill would then begin after that month, or not last beyond it. Then the mark goes for good, as it does when the fill is deleted.
 - A lab is on a month's bill if it took liquid, had a meter in use, or brings anything in. So is one whose figures wait.
 - A month that was closed before fills could last carries nothing on.
 - Cents that are left by rounding go to the labs whose shares were rounded down the most, and in a tie to the one that's first by name.
@@ -61,8 +66,9 @@
 - To catch slips, one fill or purchase is at most 100,000 L, and one cost at most 1,000,000,000.
 - A recovery rate is what was credited over what was used, so a lab that used nothing has none.
 - An open month shows no charges until it has every reading, its recycling cost and its factor. Until it has a factor, its rates and what it carries on use the latest earlier one, or else 0.757.
-- A change to an open month flows into the later ones at once. If a lab lacks a reading in a month when its allowance is above 0, what it carries on is unknown, and its later figures wait. A month that waits shows no charges, and names each such lab, with the earliest reading that it waits for.
+- A change to an open month flows into the later ones at once. If a lab lacks a reading in a month when its allowance is above 0, what it carries on is unknown, and its later figures wait. A wait ends with the first month whose allowance is 0. A month that waits shows no charges, and names each such lab, with the earliest reading that it waits for.
 - A bill shows what was brought in, carried on and used only if some lab brings in or carries on anything, or waits. A statement shows those steps, and each fill's part of the allowance, only if its own lab brings anything in or has an allowance. The download always ends with the three columns.
+- The overview's table and each history have a Used column whenever some row's used is known and differs from its taken.
 - The present month can be closed before it's over, after a warning, as before a holiday shutdown.
 - A reading that was saved over three days before its month's last day still counts, but the lab and the facility manager are warned. Other labs aren't told. A reading for a meter's last month is never early.
 - Each reopening shows every lab's total on the bill that it took back, to all who may see the month's bill. One from before bills were kept says that its bill wasn't kept.
