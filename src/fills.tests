@@ -169,7 +169,8 @@ test "a fill that's over a lowered limit can be edited, but only with its months
     expect nmr.manager.send(Server.fills.update(nmr.id, january, id, shortened)) fails e
       and e.message == "This lab's limit is 1 month."
 
-    edited = FillDetails { ..details, note: "600 MHz", date: each(january, february).last_day() }
+    (date, liters) = (each(january, february).last_day(), Liters(each(300, 450)))
+    edited = FillDetails { ..details, note: "600 MHz", date, liters }
     _ = nmr.manager.send(Server.fills.update(nmr.id, january, id, Edit.of(details, edited)))
     expect nmr.logbook(edited.date.year_month()).fills.map(fill => fill.details) == [edited]
   })
