@@ -13,6 +13,7 @@ pub data Summary {
   month: YearMonth,
   stage: Stage,
   taken: Liters,
+  used: Liters?,
   lost: Liters?,
   rate: F64?,
   total: Money?,
@@ -34,6 +35,7 @@ export query of_lab(user: User, db: State, now: Now, lab_id: Text) -> List<Summa
     some(Summary {
       ..summary_of(whole),
       taken: row.taken,
+      used: row.recovery?.used(),
       lost: row.recovery?.lost(),
       rate: row.rate(),
       total: row.charge?.total(),
@@ -50,6 +52,7 @@ fn summary_of(whole: Report) -> Summary {
     month: whole.month,
     stage: whole.stage,
     taken: whole.taken(),
+    used: whole.used(),
     lost: whole.lost(),
     rate: whole.rate(),
     total: whole.costs.total(),

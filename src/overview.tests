@@ -1,5 +1,5 @@
 // The first screen, with its reminders and its chart.
-import test_tabs { css, role }
+import test_tabs { becomes_true, css, role }
 import time { YearMonth }
 import server/scenarios { TestClient }
 import ./account { signed_in }
@@ -84,12 +84,25 @@ test "the rates, the totals and the chart go by what was used" with test_tabs {
       "Recovered 430.0 L came back for reuse",
       "Lost 70.0 L had to be replaced",
     ]
-    expect tab.texts(css("tbody tr"))
-      == ["Alpha 300.0 L 10.0 L 95.0% €0.00", "Beta 300.0 L 60.0 L 80.0% €0.00"]
+    expect tab.texts(css("tr")) == [
+      "Lab Taken Used Lost Recovery Charged",
+      "Alpha 300.0 L 200.0 L 10.0 L 95.0% €0.00",
+      "Beta 300.0 L 300.0 L 60.0 L 80.0% €0.00",
+    ]
     for month in ["January", "February"] {
       expect tab.is_visible(role(:img, "Alpha, {month} 2027: 95.0%"))
       expect tab.is_visible(role(:img, "All labs, {month} 2027: 87.5%"))
     }
+
+    // Once it has used all that it took, the column goes, even if the table is sorted by it.
+    tab.click(css("th button", text: "Used"))
+    alpha.enter_reading(march, 1_213.75)
+    expect becomes_true(
+      10s,
+      () => tab.texts(css("thead tr")) == ["Lab Taken Lost Recovery Charged"],
+    )
+    expect tab.texts(css("tbody tr"))
+      == ["Alpha 300.0 L 15.0 L 95.0% €0.00", "Beta 300.0 L 60.0 L 80.0% €0.00"]
   })
 }
 

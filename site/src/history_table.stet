@@ -7,10 +7,12 @@ import ./show
 
 // With a `lab_id`, each row leads to that lab's logbook, and otherwise to the month's bill.
 pub view HistoryTable(summaries: List<Summary>?, lab_id: Text? = none) {
+  live shows_used = (summaries else []).any(it => it.used is some(used) and used != it.taken)
   live columns = [
     data_table.column("month", "Month"),
     data_table.column("stage", "Status"),
     data_table.column("taken", "Taken"),
+    data_table.column("used", "Used", hidden: not @shows_used),
     data_table.column("lost", "Lost"),
     data_table.column("rate", "Recovery"),
     data_table.column("total", if lab_id is none { "Costs" } else { "Charge" }),
@@ -23,6 +25,7 @@ pub view HistoryTable(summaries: List<Summary>?, lab_id: Text? = none) {
         match field {
           "stage" => <StageBadge stage={summary.stage}/>
           "taken" => "{show.liters(summary.taken)}"
+          "used" => "{show.liters(summary.used)}"
           "lost" => "{show.liters(summary.lost)}"
           "rate" => <RateBar rate={summary.rate}/>
           "total" => "{show.money(summary.total, summary.currency)}"

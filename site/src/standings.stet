@@ -58,6 +58,7 @@ pub view StandingsTable(labs: List<Standing>, currency: Str, linked_ids: List<Te
   live columns = [
     data_table.column("name", "Lab"),
     data_table.column("taken", "Taken"),
+    data_table.column("used", "Used", hidden: labs.all(lab => lab.used == lab.taken)),
     data_table.column("lost", "Lost"),
     data_table.column("rate", "Recovery"),
     data_table.column("charged", "Charged"),
@@ -76,6 +77,7 @@ pub view StandingsTable(labs: List<Standing>, currency: Str, linked_ids: List<Te
     view cell(lab, field) {
       match field {
         "taken" => "{show.liters(lab.taken)}"
+        "used" => "{show.liters(lab.used)}"
         "lost" => "{show.liters(lab.lost)}"
         "rate" => <RateBar rate={lab.rate}/>
         "charged" => "{show.money(lab.charged, currency)}"
