@@ -9,7 +9,7 @@ import ../share/units { CubicMeters, Liters }
 import ./dials
 import ./ledger
 import ./roles { Role }
-import ./state { Dial, Fill, Lab, Stamp, State, spent_age }
+import ./state { Dial, Fill, FillKey, Lab, RunOut, Stamp, State, spent_age }
 
 pub fn runs_facility(user: User) -> Bool { user.role >= Role.facility_manager.rank }
 
@@ -67,6 +67,12 @@ pub fn OwnLab.fill(self, db: State, month: YearMonth, id: Str) -> Fill? {
   stored.read(@reader)
 }
 
+// `filled` is the fill's own month.
+pub fn OwnLab.run_out(self, db: State, filled: YearMonth, id: Str) -> RunOut? {
+  stored = try db.run_outs.get((@id, filled, id))
+  stored.read(@reader)
+}
+
 // What a meter showed at the beginning of its first month.
 pub fn OwnLab.first_dial(self, db: State, meter_id: Str) -> Dial? {
   dials.start_of(db, @reader, meter_id)
@@ -120,17 +126,23 @@ fn allowance_from_month(db: State, lab_id: Str, filled: YearMonth, month: YearMo
 
   var total = Liters(0)
   own = db.fills_of(lab_id, filled)
-  for at, (_, stored) in own {
-    invariant total.units == own[..at].sum(((_, row)) => ledger.allowance_from(row, filled, month))
+  for at, (key, stored) in own {
+    invariant total.units == own[..at].sum(entry => ledger.of(db).allowance_from(entry, month))
 
     fill = stored.read(private_rows.read_as(lab_id)) else panic("a fill is saved under its owner")
     part = fill.allowance(filled.months_until(month))
     prove ledger.months_in(stored) == fill.months and ledger.liters_in(stored) == fill.liters.units
-    prove part.units == ledger.allowance_from(stored, filled, month)
-    total += part
+    prove part.units == ledger.unmarked_allowance(stored, filled, month)
+    if part > 0 and not has_run_out(db, key, month) { total += part }
   }
 
   total
+}
+
+fn has_run_out(db: State, key: FillKey, month: YearMonth) -> Bool {
+  stored = db.run_outs.get(key) else return false
+  mark = stored.read(private_rows.read_as(key.0)) else panic("a mark is saved under its owner")
+  mark.month <= month
 }
 
 // This is none while a reading is missing.

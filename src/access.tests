@@ -288,6 +288,14 @@ fn correct_fills(facility: TestClient, team: Team) {
 
   facility.send(Server.fills.add(team.id, fill.details))
   team.manager.send(Server.fills.delete(Seen.of(team.logbook(february).fills[1])))
+
+  // This leaves one fill to mark, and one mark to undo.
+  set_limit(facility, team, 2)
+  for liters in [6, 7] { team.add_fill(february, Liters(liters), months: 2) }
+  team.mark(february)
+  team.undo(february)
+  team.mark(february)
+  _ = team.logbook(february)
 }
 
 fn correct_meters(facility: TestClient, lab_id: Str) {

@@ -107,14 +107,14 @@ pub fn read_as_liquid(team: Team, returns: [Int]) {
 
 // Alpha's row in each month, as Beta's manager sees it. A list of months has to agree with each
 // one.
-fn Quarter.alpha_rows(self) -> List<Row> {
+pub fn Quarter.alpha_rows(self) -> List<Row> {
   shown = quarter.map(month => @beta.manager.send(Server.reports.one(month)))
   expect @beta.manager.send(Server.reports.past_year())[..3] == shown
   shown.map(month => month.row_of(@alpha.id) else panic("Alpha is on every bill"))
 }
 
 // What Alpha brings in, carries on, uses, loses and pays in each month.
-fn Quarter.figures(self) -> List<Text> {
+pub fn Quarter.figures(self) -> List<Text> {
   @alpha_rows().map(row => {
     (some(recovery), some(charge)) = (row.recovery, row.charge) else return "no charge"
     Recovery { brought_in, carried_on, .. } = recovery
@@ -123,7 +123,7 @@ fn Quarter.figures(self) -> List<Text> {
 }
 
 // Closing a month, and then the next, changes none of the figures.
-fn Quarter.expect_figures(self, expected: [Text]) {
+pub fn Quarter.expect_figures(self, expected: [Text]) {
   expect @figures() == expected
   for month in quarter {
     close(@facility, month)

@@ -7,17 +7,25 @@ import server/private_rows { Private }
 import ../share/months { months_back }
 import ../share/units { Liters }
 import ./access { OwnLab }
-import ./account
+import ./account { Signature }
 import ./calendar
 import ./invariants
 import ./ledger
+import ./run_outs
 import ./state { Fill, FillMonths, Note, Stamp, State, Volume, spent_age }
 
 pub data FillDetails { date: Date, liters: Volume, note: Note = "", months: FillMonths = 1 }
 pub data ListedFill { key id: Text, lab_id: Text, details: FillDetails, entered_by: Text }
 
-// One fill's part of its lab's allowance in some month.
-pub data LastingFill { key id: Text, details: FillDetails, months_left: Int, allowance: Liters }
+// One fill's part of its lab's allowance in some month. `marked_by` is none unless it ran out in
+// that very month.
+pub data LastingFill {
+  key id: Text,
+  details: FillDetails,
+  months_left: Int,
+  allowance: Liters,
+  marked_by: Signature?,
+}
 
 pub FillDetails is fields.Fields
 pub ListedFill is fields.Fields
@@ -27,20 +35,42 @@ pub fn list(db: State, lab: OwnLab, month: YearMonth) -> List<ListedFill> {
   keys.map(key => listed(db, lab, month, key.2)).sorted_by(fill => fill.details.date)
 }
 
-// The fills that last beyond this month, by date.
+// The fills that would last beyond this month, and didn't run out before it, by date.
 pub fn lasting(db: State, lab: OwnLab, month: YearMonth) -> List<LastingFill> {
   var found = List<LastingFill>()
   for age in 0..spent_age {
     filled = months_back(month, age)
     for ((_, _, id), _) in db.fills_of(lab.id, filled) {
-      fill = lab.fill(db, filled, id) else panic("it was just found")
-      (months_left, allowance) = (fill.months_left(age), fill.allowance(age))
-      if months_left == 0 { continue }
-      found.push(LastingFill { id, details: details_of(fill), months_left, allowance })
+      if as_lasting(db, lab, filled, id, month) is some(fill) { found.push(fill) }
     }
   }
 
   found.sorted_by(fill => fill.details.date)
+}
+
+// This is none unless `month` lists the fill. `filled` is the fill's own month.
+pub fn as_lasting(
+  db: State,
+  lab: OwnLab,
+  filled: YearMonth,
+  id: Str,
+  month: YearMonth,
+) -> LastingFill? {
+  fill = try lab.fill(db, filled, id)
+  if not fill.lasts_beyond(month) { return none }
+  age = filled.months_until(month)
+  unmarked = LastingFill {
+    id,
+    details: details_of(fill),
+    months_left: fill.months_left(age),
+    allowance: fill.allowance(age),
+    marked_by: none,
+  }
+
+  mark = lab.run_out(db, filled, id) else return unmarked
+  if month < mark.month { return unmarked }
+  if month > mark.month { return none }
+  LastingFill { ..unmarked, allowance: 0, marked_by: account.signature(db, mark.marked) }
 }
 
 export mutation add(user: User, edit db: State, edit tx: Tx, lab_id: Text, details: FillDetails) {
@@ -121,5 +151,6 @@ pub fn save(edit db: State, lab: OwnLab, id: Str, details: FillDetails, entered:
 
 fn remove(edit db: State, now: Moment, lab: OwnLab, month: YearMonth, id: Str) {
   calendar.check_open(db, now, month)
+  run_outs.remove(edit db, lab, month, id)
   db.fills.remove((lab.id, month, id))
 }

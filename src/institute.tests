@@ -15,6 +15,7 @@ import ./state { Cost, Dial, FillMonths, Volume }
 import ./closing
 import ./reports
 import ./checklist
+import ./run_outs
 
 // A scene begins on March 1, 2027.
 pub const january = YearMonth { year: 2027, month: 1 }
@@ -180,3 +181,15 @@ pub fn Team.enter_reading(self, month: YearMonth, dial: Dial?) {
 pub fn Team.add_fill(self, month: YearMonth, liters: Volume, months: FillMonths = 1) {
   @manager.send(Server.fills.add(@id, FillDetails { date: month.first_day(), liters, months }))
 }
+
+// These two are calls from the month's logbook as it is now, for the first fill that it lists.
+pub fn Team.mark_call(self, month: YearMonth) -> ExportCall<()> {
+  Server.run_outs.mark(@id, month, Seen.of(@logbook(month).lasting[0]))
+}
+
+pub fn Team.undo_call(self, month: YearMonth) -> ExportCall<()> {
+  Server.run_outs.undo(@id, month, Seen.of(@logbook(month).lasting[0]))
+}
+
+pub fn Team.mark(self, month: YearMonth) { @manager.send(@mark_call(month)) }
+pub fn Team.undo(self, month: YearMonth) { @manager.send(@undo_call(month)) }

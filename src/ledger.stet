@@ -7,7 +7,7 @@ import ../share/bill { Bill, Line, Recovery }
 import ../share/units { Factor }
 import ./billing
 import ./dials { Meter, Reading }
-import ./state { Closing, Dial, Fill, FillKey, Lab, Purchase, ReadingKey, State, Terms }
+import ./state { Closing, Dial, Fill, FillKey, Lab, Purchase, ReadingKey, RunOut, State, Terms }
 
 // The tables that a bill comes from.
 pub spec data Ledger {
@@ -15,13 +15,14 @@ pub spec data Ledger {
   meters: store.Table<(Text, Text), Meter>,
   readings: store.Table<ReadingKey, Reading>,
   fills: store.Table<FillKey, Private<Fill>>,
+  run_outs: store.Table<FillKey, Private<RunOut>>,
   purchases: store.Table<(YearMonth, Text), Purchase>,
   terms: store.Table<YearMonth, Terms>,
 }
 
 pub spec fn of(db: State) -> Ledger {
-  State { labs, meters, readings, fills, purchases, terms, .. } = db
-  Ledger { labs, meters, readings, fills, purchases, terms }
+  State { labs, meters, readings, fills, run_outs, purchases, terms, .. } = db
+  Ledger { labs, meters, readings, fills, run_outs, purchases, terms }
 }
 
 // Whether this is the bill that a month's entries give, with what its lines bring in. `follows`
@@ -181,10 +182,21 @@ pub spec fn liters_in(stored: Private<Fill>) -> Int {
 
 pub spec fn Ledger.allowance(self, lab_id: Text, month: YearMonth) -> Int {
   so_far = @fills.entries().filter(((key, _)) => key.0 == lab_id and key.1 <= month)
-  so_far.sum(((key, stored)) => allowance_from(stored, key.1, month))
+  so_far.sum(entry => @allowance_from(entry, month))
 }
 
-pub spec fn allowance_from(stored: Private<Fill>, filled: YearMonth, month: YearMonth) -> Int {
+pub spec fn Ledger.allowance_from(self, entry: (FillKey, Private<Fill>), month: YearMonth) -> Int {
+  (key, stored) = entry
+  if @ran_out_in(key) is some(marked) and marked <= month { return 0 }
+  unmarked_allowance(stored, key.1, month)
+}
+
+pub spec fn Ledger.ran_out_in(self, key: FillKey) -> YearMonth? {
+  stored = try @run_outs.row(key)
+  stored.read(private_rows.read_as(stored.owner))?.month
+}
+
+pub spec fn unmarked_allowance(stored: Private<Fill>, filled: YearMonth, month: YearMonth) -> Int {
   lasts = months_in(stored)
   left = (12 * filled.year + filled.month + lasts - 1) - (12 * month.year + month.month)
   if left > 0 { liters_in(stored) * left / lasts } else { 0 }
@@ -199,13 +211,13 @@ pub spec fn Ledger.allowance_from_month(
   month: YearMonth,
 ) -> Int {
   own = @fills.entries().filter(((key, _)) => key.0 == lab_id and key.1 == filled)
-  own.sum(((_, stored)) => allowance_from(stored, filled, month))
+  own.sum(entry => @allowance_from(entry, month))
 }
 
 pub spec fn Ledger.allowance_under_age(self, lab_id: Text, month: YearMonth, age: Int) -> Int {
   @fills.entries().sum(((key, stored)) => {
     if key.0 == lab_id and 0 <= key.1.months_until(month) < age {
-      allowance_from(stored, key.1, month)
+      @allowance_from((key, stored), month)
     } else {
       0
     }
@@ -229,7 +241,7 @@ pub proof fn allowance_grows_by_month(
   filter_sum(
     saved.fills.entries(),
     ((key, _)) => key.0 == lab_id and key.1 == filled,
-    ((_, stored)) => allowance_from(stored, filled, month),
+    entry => saved.allowance_from(entry, month),
   )
 }
 
@@ -239,7 +251,7 @@ pub proof fn older_fills_add_nothing(saved: Ledger, lab_id: Text, month: YearMon
   filter_sum(
     saved.fills.entries(),
     ((key, _)) => key.0 == lab_id and key.1 <= month,
-    ((key, stored)) => allowance_from(stored, key.1, month),
+    entry => saved.allowance_from(entry, month),
   )
 }
 

@@ -17,7 +17,7 @@ import ./people
 import ./routes
 import ./state { database }
 
-// Only a lab's own managers and the facility managers can look inside its fills and its dials.
+// Only a lab's own managers and the facility managers can look inside its fills, marks and dials.
 // Others get just each month's totals, and the rules only answer yes or no.
 claim never uses private_rows.read_as except [
   access.lab,

@@ -47,13 +47,22 @@ pub const spent_age = 11
 // `age` is 0 in the month of the fill's date, 1 in the next, and so on.
 pub fn Fill.months_left(self, age: Int) -> Int { max(@months - 1 - age, 0) }
 
-// The fill's part of its lab's allowance, rounded down to 0.1 L.
+// Whether the fill has begun by this month, and is due to end in a later one.
+pub fn Fill.lasts_beyond(self, month: YearMonth) -> Bool {
+  0 <= @date.year_month().months_until(month) < @months - 1
+}
+
+// The fill's part of its lab's allowance unless it has run out, rounded down to 0.1 L.
 pub fn Fill.allowance(self, age: Int) -> Liters {
   Liters.units(@liters.units * @months_left(age) / @months)
 }
 
 // A lab, a month, and an id.
 pub type FillKey = (Text, YearMonth, Text)
+
+// The mark on a fill that ran out before it was due to. It has a row of its own, since the fill's
+// month may be closed by then.
+pub data RunOut { month: YearMonth, marked: Stamp }
 
 pub type Cost = Money where 0 <= it <= 1_000_000_000, "Enter an amount from 0 to 1,000,000,000."
 

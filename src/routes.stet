@@ -17,6 +17,7 @@ import ./readings
 import ./reminders
 import ./reports
 import ./reset
+import ./run_outs
 import ./sample
 import ./state { database }
 
@@ -44,6 +45,7 @@ pub fn add(edit router: backend.Router) {
   reminders.add_routes(edit router)
   reports.add_routes(edit router)
   reset.add_routes(edit router)
+  run_outs.add_routes(edit router)
   sample.add_routes(edit router)
   backend.add_sign_out(edit router, database)
   router.background(() => account_mail.send_links(database))

@@ -10,7 +10,7 @@ import ./dials
 import ./invariants { has_begun }
 import ./ledger
 import ./roles { Role }
-import ./state { Fill, FillKey, State }
+import ./state { Fill, FillKey, RunOut, State }
 import ./tally
 
 // Anyone may change their own name, and use up their own invitation.
@@ -41,6 +41,7 @@ pub fn ends_invitations_with_access(before: State, after: State, accounts: Membe
 pub fn changes_only_own_labs(before: State, after: State, user_id: Str) -> Bool {
   after.readings.all_changes(before.readings, (key, _, _) => manages(before, user_id, key.0))
     and after.fills.all_changes(before.fills, (key, _, _) => manages(before, user_id, key.0))
+    and after.run_outs.all_changes(before.run_outs, (key, _, _) => manages(before, user_id, key.0))
 }
 
 fn manages(db: State, user_id: Str, lab_id: Str) -> Bool {
@@ -69,6 +70,9 @@ fn months_of(stored: Private<Fill>) -> Int {
 pub fn leaves_closed_months_alone(before: State, after: State) -> Bool {
   after.readings.all_changes(before.readings, (key, _, _) => not before.is_closed(key.2))
     and after.fills.all_changes(before.fills, (key, _, _) => not before.is_closed(key.1))
+    and after.run_outs.all_changes(before.run_outs, (_, was, now) => {
+      not marks_closed_month(before, was) and not marks_closed_month(before, now)
+    })
     and after.purchases.all_changes(before.purchases, (key, _, _) => not before.is_closed(key.0))
     and after.terms.all_changes(before.terms, (month, _, _) => not before.is_closed(month))
     and after.meters.all_changes(before.meters, (key, _, _) => {
@@ -78,6 +82,13 @@ pub fn leaves_closed_months_alone(before: State, after: State) -> Bool {
     and (before.closings.size() == 0
       or (after.books?.currency == before.books?.currency
         and after.books?.first_month == before.books?.first_month))
+}
+
+// A mark belongs to the month that it names, and not to its fill's.
+fn marks_closed_month(db: State, row: Private<RunOut>?) -> Bool {
+  stored = row else return false
+  mark = stored.read(private_rows.read_as(stored.owner)) else panic("its owner can read it")
+  db.is_closed(mark.month)
 }
 
 // This doesn't ask `closed_month_upset_by`, as meters.stet does, so a slip there can't be in both.

@@ -10,8 +10,8 @@ import ./dials { Meter, Reading }
 import ./institute { february, january, march }
 import ./roles { Role }
 import ./state {
-  Books, Closing, Dial, Fill, FillMonths, IssuedBill, Lab, Name, Purchase, Reopening, Stamp, Terms,
-  database,
+  Books, Closing, Dial, Fill, FillMonths, IssuedBill, Lab, Name, Purchase, Reopening, RunOut, Stamp,
+  Terms, database,
 }
 
 const stamp = Stamp { user_id: "ann", at: Moment.epoch() }
@@ -56,6 +56,10 @@ fn force_closing(edit db: State, month: YearMonth) {
 fn put_fill(edit db: State, month: YearMonth, months: FillMonths = 1, id: Str = "1") {
   fill = Fill { date: month.first_day(), liters: 200, note: "", entered: stamp, months }
   db.fills.put(("nmr", month, id), Private("nmr", fill))
+}
+
+fn put_mark(edit db: State, filled: YearMonth, month: YearMonth) {
+  db.run_outs.put(("nmr", filled, "1"), Private("nmr", RunOut { month, marked: stamp }))
 }
 
 fn put_reading(edit db: State, month: YearMonth, dial: Dial) {
@@ -119,6 +123,20 @@ test "a lab manager changes only their own labs' entries" {
   expect broken_rule("bo", db => db.readings.remove(("nmr", "hall", march))) == rule
   expect broken_rule("ann", db => put_fill(edit db, march)) == ""
   expect broken_rule("bo", db => put_fill(edit db, march)) == rule
+}
+
+test "a mark is its own lab's entry, in the month that it names" {
+  var lasting = sample_state()
+  put_fill(edit lasting, january, months: 4)
+  expect broken_from(lasting, each("ann", "fay"), db => put_mark(edit db, january, february)) == ""
+  expect broken_from(lasting, "bo", db => put_mark(edit db, january, february))
+    == "a lab manager changes only their own labs' entries"
+
+  rule = "nothing in a closed month changes"
+  expect broken_from(lasting, "fay", db => put_mark(edit db, january, january)) == rule
+  put_mark(edit lasting, january, january)
+  expect broken_from(lasting, "fay", db => put_mark(edit db, january, february)) == rule
+  expect broken_from(lasting, "fay", db => db.run_outs.remove(("nmr", january, "1"))) == rule
 }
 
 test "no fill is given more months than its lab's limit" {

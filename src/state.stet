@@ -25,6 +25,7 @@ pub type State {
   pub meters: store.Table<(Text, Text), Meter> = store.Table(),  // by lab and id
   pub readings: store.Table<ReadingKey, Reading> = store.Table(),
   pub fills: store.Table<FillKey, Private<Fill>> = store.Table(),
+  pub run_outs: store.Table<FillKey, Private<RunOut>> = store.Table(),
   pub purchases: store.Table<(YearMonth, Text), Purchase> = store.Table(),  // by month and id
   pub terms: store.Table<YearMonth, Terms> = store.Table(),
   pub closings: store.Table<YearMonth, Closing> = store.Table(),
@@ -64,6 +65,7 @@ pub State is saved_state.Stored {
       meters: _,
       readings: _,
       fills: _,
+      run_outs: _,
       purchases: _,
       terms: _,
       closings: _,

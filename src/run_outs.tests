@@ -1,0 +1,176 @@
+// Fills that run out early, with figures that were worked out by hand.
+import server/scenarios { kill, start }
+import ../share/units { Money }
+import ./carrying { Quarter, quarter, read_as_liquid }
+import ./checklist
+import ./fills { ListedFill }
+import ./history
+import ./institute { close, february, january, march, reopen, set_limit }
+import ./logbook
+import ./main { play }
+import ./reports
+
+with scenarios
+
+// Alpha takes 300 L in January that last 3 months, and returns 95, 20 and 0 L.
+fn quenched() -> Quarter {
+  books = Quarter()
+  books.alpha.add_fill(january, 300, months: 3)
+  read_as_liquid(books.alpha, [95, 20, 0])
+  books
+}
+
+// What Alpha brings in, carries on, uses, loses and pays in each month.
+const unmarked: List<Text> = [
+  "0.0 200.0 100.0 5.0 300.00",
+  "200.0 100.0 100.0 80.0 900.00",
+  "100.0 0.0 100.0 100.0 933.33",
+]
+
+const marked_in_february: List<Text> = [
+  "0.0 200.0 100.0 5.0 300.00",
+  "200.0 0.0 200.0 180.0 1033.33",
+  "0.0 0.0 0.0 0.0 0.00",
+]
+
+const marked_in_january: List<Text> = [
+  "0.0 0.0 300.0 205.0 1061.11",
+  "0.0 0.0 0.0 0.0 0.00",
+  "0.0 0.0 0.0 0.0 0.00",
+]
+
+fn beta_pays(books: Quarter, month: YearMonth) -> Money? {
+  books.facility.send(Server.reports.one(month)).row_of(books.beta.id)?.charge?.total()
+}
+
+test "a lab loses what's left of a fill in the month when it ran out, until that's undone" {
+  play(() => {
+    books = quenched()
+    Quarter { alpha, .. } = books
+    expect books.figures() == unmarked
+    alpha.mark(february)
+    for _ in 0..2 {
+      expect books.figures() == marked_in_february
+      expect quarter.map(month => beta_pays(books, month)) == [some(900), some(166.67), some(1_200)]
+      expect alpha.manager.send(Server.history.of_lab(alpha.id)).reversed()[..3].map(it => it.used)
+        == [some(100), some(200), some(0)]
+      expect alpha.logbook(february).lasting[0].marked_by?.name == "ann"
+      kill()
+      start([])
+    }
+
+    alpha.undo(february)
+    books.expect_figures(unmarked)
+  })
+}
+
+test "marking a fill in an earlier month moves its mark" {
+  play(() => {
+    books = quenched()
+    Quarter { facility, alpha, .. } = books
+    marking_later = alpha.mark_call(february)
+    alpha.mark(february)
+    undoing_later = alpha.undo_call(february)
+    expect alpha.undo(january) fails e and e.message == "That fill didn't run out in January 2027."
+    alpha.mark(january)
+    expect alpha.logbook(february).lasting.is_empty()
+    expect facility.send(Server.checklist.read(february)).warnings
+      == ["Alpha returned 20.0 L more than it took. The extra earns no credit."]
+
+    // A screen that still shows February can neither move the mark back nor undo it.
+    for stale in [marking_later, undoing_later] {
+      expect alpha.manager.send(stale) fails e and e.kind is :not_found
+    }
+
+    expect books.figures() == marked_in_january
+    alpha.undo(january)
+    expect books.figures() == unmarked
+  })
+}
+
+test "a mark leaves the lab's other fills alone" {
+  play(() => {
+    books = Quarter()
+    books.alpha.add_fill(january, 300, months: 3)
+    books.alpha.add_fill(february, 150, months: 2)
+    read_as_liquid(books.alpha, [95, 60, 70])
+    books.alpha.mark(february)
+    expect books.alpha.logbook(february).lasting.map(fill => fill.allowance) == [0, 75]
+    books.expect_figures([
+      "0.0 200.0 100.0 5.0 300.00",
+      "200.0 75.0 275.0 215.0 1061.56",
+      "75.0 0.0 75.0 5.0 285.71",
+    ])
+  })
+}
+
+test "a fill can't be marked in a month that it doesn't last beyond" {
+  play(() => {
+    books = quenched()
+    Quarter { alpha, beta, .. } = books
+    alpha.add_fill(march, 10, months: 3)
+    refused = [(alpha, january, march), (alpha, march, february)]
+      + quarter.map(month => (beta, month, month))
+    for (team, filled, month) in refused {
+      ListedFill { id, details, .. } = copy team.logbook(filled).fills[0]
+      expect not team.logbook(month).lasting.any(fill => fill.id == id)
+      made_up = LastingFill { id, details, months_left: 0, allowance: 0, marked_by: none }
+      expect team.manager.send(Server.run_outs.mark(team.id, month, Seen.of(made_up))) fails e
+        and e.message == "This lab has no such fill that lasts beyond {month_name(month)}."
+    }
+  })
+}
+
+test "a fill can be marked whatever the lab's limit, but not by another lab" {
+  play(() => {
+    books = quenched()
+    Quarter { facility, alpha, beta } = books
+    set_limit(facility, alpha, 1)
+    person = each(alpha.manager, facility)
+    expect beta.manager.send(alpha.mark_call(february)) fails e and e.kind is :not_found
+    person.send(alpha.mark_call(february))
+    expect person.send(alpha.mark_call(february)) fails e
+      and e.message == "That fill is already marked as run out."
+
+    seen = Seen.of(alpha.logbook(february).lasting[0])
+    for lab_id in [alpha.id, beta.id] {
+      expect beta.manager.send(Server.run_outs.undo(lab_id, february, seen)) fails e
+        and e.kind is :not_found
+    }
+
+    expect beta.manager.send(Server.logbook.read(alpha.id, february)) fails e
+      and e.kind is :not_found
+    expect books.figures() == marked_in_february
+    person.send(alpha.undo_call(february))
+    expect books.figures() == unmarked
+  })
+}
+
+test "a mark is locked with the month that it names, and not with its fill's" {
+  play(() => {
+    books = quenched()
+    Quarter { facility, alpha, .. } = books
+    close(facility, january)
+    alpha.mark(february)
+    expect alpha.mark(january) fails e and e.message.starts_with("January 2027 is closed.")
+    close(facility, february)
+    expect facility.send(alpha.undo_call(february)) fails e
+      and e.message.starts_with("February 2027 is closed.")
+    expect books.figures() == marked_in_february
+
+    reopen(facility, february)
+    alpha.undo(february)
+    expect books.figures() == unmarked
+  })
+}
+
+test "a fill can't be marked in a month that hasn't begun" {
+  play(() => {
+    Quarter { alpha, .. } = Quarter()
+    (april, may) = (YearMonth { year: 2027, month: 4 }, YearMonth { year: 2027, month: 5 })
+    alpha.add_fill(april, 300, months: 3)
+    early = LastingFill { ..alpha.logbook(april).lasting[0], months_left: 1, allowance: 100 }
+    expect alpha.manager.send(Server.run_outs.mark(alpha.id, may, Seen.of(early))) fails e
+      and e.message == "May 2027 hasn't begun yet."
+  })
+}
