@@ -95,8 +95,13 @@ export mutation update(
 
   // The limit may have been lowered since the fill was saved.
   if details.months != saved.months { check_within_limit(lab, details.months) }
+  run_out = lab.run_out(db, month, id)
   remove(edit db, tx.now, lab, month, id)
   save(edit db, lab, id, details, Stamp { user_id: user.id, at: tx.now })
+  if run_out is some(mark) {
+    run_outs.keep_if_it_fits(edit db, lab, details.date.year_month(), id, mark)
+  }
+
   details
 }
 

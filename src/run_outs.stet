@@ -61,8 +61,13 @@ fn still_listed(
   listed
 }
 
-// In these two, `filled` is the fill's own month, which may be closed.
-pub fn save(edit db: State, lab: OwnLab, filled: YearMonth, id: Str, run_out: RunOut) {
+// Gives an edited fill its mark back. Here and below, `filled` is the fill's own month.
+pub fn keep_if_it_fits(edit db: State, lab: OwnLab, filled: YearMonth, id: Str, run_out: RunOut) {
+  fill = lab.fill(db, filled, id) else panic("it was just saved")
+  if fill.lasts_beyond(run_out.month) { save(edit db, lab, filled, id, run_out) }
+}
+
+fn save(edit db: State, lab: OwnLab, filled: YearMonth, id: Str, run_out: RunOut) {
   remove(edit db, lab, filled, id)
   db.run_outs.insert((lab.id, filled, id), Private(lab.id, run_out))
 }

@@ -1,9 +1,10 @@
 // Fills that run out early, with figures that were worked out by hand.
+import calls { Edit, Seen }
 import server/scenarios { kill, start }
 import ../share/units { Money }
 import ./carrying { Quarter, quarter, read_as_liquid }
 import ./checklist
-import ./fills { ListedFill }
+import ./fills { FillDetails, ListedFill }
 import ./history
 import ./institute { close, february, january, march, reopen, set_limit }
 import ./logbook
@@ -101,6 +102,46 @@ test "a mark leaves the lab's other fills alone" {
       "200.0 75.0 275.0 215.0 1061.56",
       "75.0 0.0 75.0 5.0 285.71",
     ])
+  })
+}
+
+// The facility manager edits the first of Alpha's fills in this month.
+fn edit_fill(books: Quarter, month: YearMonth, change: fn(edit FillDetails)) {
+  ListedFill { id, lab_id, details, .. } = copy books.alpha.logbook(month).fills[0]
+  var edited = copy details
+  change(edit edited)
+  _ = books.facility.send(Server.fills.update(lab_id, month, id, Edit.of(details, edited)))
+}
+
+fn charges(books: Quarter) -> List<Money> {
+  books.alpha_rows().map(row => row.charge?.total() else panic("every month is complete"))
+}
+
+test "a corrected fill keeps its mark, until it's made too short for it" {
+  play(() => {
+    books = quenched()
+    books.alpha.mark(february)
+    edit_fill(books, january, fill => { fill.liters = 330 })
+    expect charges(books) == [533.33, 1_046.59, 0]
+    expect books.alpha.logbook(february).lasting[0].marked_by?.name == "ann"
+
+    edit_fill(books, january, fill => { (fill.liters, fill.months) = (300, 2) })
+    expect charges(books) == [853.33, 986.67, 0]
+    edit_fill(books, january, fill => { fill.months = 3 })
+    expect books.figures() == unmarked
+  })
+}
+
+test "a fill that's moved keeps its mark, unless it then begins too late or ends too soon" {
+  (marked, to) = (each(february, march), each(january, february, march))
+  play(() => {
+    books = Quarter()
+    books.alpha.add_fill(february, 300, months: 3)
+    books.alpha.mark(marked)
+    edit_fill(books, february, fill => { fill.date = to.last_day() })
+    edit_fill(books, to, fill => { fill.date = february.last_day() })
+    is_dropped = (marked, to) == (february, march) or (marked, to) == (march, january)
+    expect (books.alpha.logbook(marked).lasting[0].marked_by is none) == is_dropped
   })
 }
 
