@@ -64,6 +64,7 @@ main.flow { display: grid; grid-template-columns: minmax(0, 1fr); gap: 1.25rem; 
 /* Tables */
 @media (40rem < width < 72rem) { .bill .rate-bar { display: none } }
 .sum { font-size: 1.25rem; font-variant-numeric: tabular-nums }
+.fine-print { display: block; min-width: 5.5rem; white-space: normal; overflow-wrap: anywhere }
 .totals { font-weight: 650; --row-background: var(--muted) }
 .rate { display: inline-flex; align-items: center; gap: 0.375rem }
 .rate-figure { min-width: 3.4em; text-align: end }

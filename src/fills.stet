@@ -15,7 +15,14 @@ import ./run_outs
 import ./state { Fill, FillMonths, Note, Stamp, State, Volume, spent_age }
 
 pub data FillDetails { date: Date, liters: Volume, note: Note = "", months: FillMonths = 1 }
-pub data ListedFill { key id: Text, lab_id: Text, details: FillDetails, entered_by: Text }
+
+pub data ListedFill {
+  key id: Text,
+  lab_id: Text,
+  details: FillDetails,
+  entered_by: Text,
+  ran_out: YearMonth?,
+}
 
 // One fill's part of its lab's allowance in some month. `marked_by` is none unless it ran out in
 // that very month.
@@ -24,11 +31,13 @@ pub data LastingFill {
   details: FillDetails,
   months_left: Int,
   allowance: Liters,
+  ran_out: YearMonth?,
   marked_by: Signature?,
 }
 
 pub FillDetails is fields.Fields
 pub ListedFill is fields.Fields
+pub LastingFill is fields.Fields
 
 pub fn list(db: State, lab: OwnLab, month: YearMonth) -> List<ListedFill> {
   keys = db.fills.all().under((lab.id, month)).keys()
@@ -59,18 +68,20 @@ pub fn as_lasting(
   fill = try lab.fill(db, filled, id)
   if not fill.lasts_beyond(month) { return none }
   age = filled.months_until(month)
-  unmarked = LastingFill {
+  run_out = lab.run_out(db, filled, id)
+  still_lasting = LastingFill {
     id,
     details: details_of(fill),
     months_left: fill.months_left(age),
     allowance: fill.allowance(age),
+    ran_out: run_out?.month,
     marked_by: none,
   }
 
-  mark = lab.run_out(db, filled, id) else return unmarked
-  if month < mark.month { return unmarked }
+  mark = run_out else return still_lasting
+  if month < mark.month { return still_lasting }
   if month > mark.month { return none }
-  LastingFill { ..unmarked, allowance: 0, marked_by: account.signature(db, mark.marked) }
+  LastingFill { ..still_lasting, allowance: 0, marked_by: account.signature(db, mark.marked) }
 }
 
 export mutation add(user: User, edit db: State, edit tx: Tx, lab_id: Text, details: FillDetails) {
@@ -124,7 +135,8 @@ fn listed(db: State, lab: OwnLab, month: YearMonth, id: Str) -> ListedFill {
   fill = lab.fill(db, month, id)
     else fail calls.not_found("That fill has been deleted, or moved to another month.")
   entered_by = account.name_of(db, fill.entered.user_id)
-  ListedFill { id, lab_id: lab.id, details: details_of(fill), entered_by }
+  ran_out = lab.run_out(db, month, id)?.month
+  ListedFill { id, lab_id: lab.id, details: details_of(fill), entered_by, ran_out }
 }
 
 fn details_of(fill: Fill) -> FillDetails {

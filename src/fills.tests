@@ -119,12 +119,13 @@ test "a facility manager sets a lab's limit, and a fill can then last that long"
       expect tab.is_visible(message)
     }
 
-    expect tab.texts(css("tbody tr")) == ["Mar 1 300.0 L for 3 months ann"]
+    fill_rows = css("[aria-label=Fills] tbody tr")
+    expect tab.texts(fill_rows) == ["Mar 1 300.0 L for 3 months ann"]
     expect tab.value("Lasts (months)") == "1"
     tab.click("Edit the 300.0 L of Mar 1")
     tab.type("Months that it lasts", "2")
     tab.click("Save fill")
-    expect tab.texts(css("tbody tr")) == ["Mar 1 300.0 L for 2 months ann"]
+    expect tab.texts(fill_rows) == ["Mar 1 300.0 L for 2 months ann"]
   })
 }
 

@@ -1,14 +1,18 @@
 // Fills that run out early, with figures that were worked out by hand.
 import calls { Edit, Seen }
-import server/scenarios { kill, start }
+import tasks
+import test_tabs { becomes_true, css, role }
+import server/scenarios { Reply, kill, start, wait }
 import ../share/units { Money }
 import ./carrying { Quarter, quarter, read_as_liquid }
 import ./checklist
+import ./closing
 import ./fills { FillDetails, ListedFill }
 import ./history
-import ./institute { close, february, january, march, reopen, set_limit }
+import ./institute { Team, close, february, january, march, reopen, set_limit }
 import ./logbook
 import ./main { play }
+import ./meters { MeterDetails }
 import ./reports
 
 with scenarios
@@ -155,7 +159,15 @@ test "a fill can't be marked in a month that it doesn't last beyond" {
     for (team, filled, month) in refused {
       ListedFill { id, details, .. } = copy team.logbook(filled).fills[0]
       expect not team.logbook(month).lasting.any(fill => fill.id == id)
-      made_up = LastingFill { id, details, months_left: 0, allowance: 0, marked_by: none }
+      made_up = LastingFill {
+        id,
+        details,
+        months_left: 0,
+        allowance: 0,
+        ran_out: none,
+        marked_by: none,
+      }
+
       expect team.manager.send(Server.run_outs.mark(team.id, month, Seen.of(made_up))) fails e
         and e.message == "This lab has no such fill that lasts beyond {month_name(month)}."
     }
@@ -213,5 +225,132 @@ test "a fill can't be marked in a month that hasn't begun" {
     early = LastingFill { ..alpha.logbook(april).lasting[0], months_left: 1, allowance: 100 }
     expect alpha.manager.send(Server.run_outs.mark(alpha.id, may, Seen.of(early))) fails e
       and e.message == "May 2027 hasn't begun yet."
+  })
+}
+
+const lasting_rows = css(".lasting tbody tr")
+const fill_rows = css("[aria-label=Fills] tbody tr")
+
+test "the logbook lists a lasting fill, and shows when it ran out and who said so" with test_tabs {
+  play(() => {
+    Quarter { alpha, beta, .. } = quenched()
+    tab = alpha.manager.open_tab("/labs/{alpha.id}?month=2027-02")
+    expect tab.texts(lasting_rows) == ["Jan 1 300.0 L for 3 months In use Ran out"]
+    tab.click("Ran out: the 300.0 L of Jan 1")
+    line = "Jan 1 300.0 L for 3 months, ran out in February 2027"
+    expect tab.texts(lasting_rows) == ["{line} Run out Marked by ann on Apr 1, 2027 Undo"]
+    expect tab.is_focused("Undo the mark on the 300.0 L of Jan 1")
+    expect tab.texts(css(".ledger > div"))[4..7] == [
+      "Allowance 0.0 L Jan 1: 300.0 L ran out",
+      "Carried on 0.0 L The 180.0 L not credited, up to the allowance",
+      "Lost 180.0 L",
+    ]
+
+    tab.click("Previous month")
+    expect tab.texts(fill_rows) == ["{line} ann"]
+    expect tab.texts(lasting_rows) == ["{line} In use Ran out"]
+    tab.click("Ran out: the 300.0 L of Jan 1")
+    expect tab.texts(fill_rows) == ["Jan 1 300.0 L for 3 months, ran out in January 2027 ann"]
+    expect tab.texts(css(".ledger dt"))[..3] == ["Taken", "Returned", "Lost"]
+    tab.click("Next month")
+    expect not tab.is_visible("Lasting fills")
+    tab.click("Previous month")
+    tab.click("Undo the mark on the 300.0 L of Jan 1")
+    expect tab.texts(fill_rows) == ["Jan 1 300.0 L for 3 months ann"]
+    expect not beta.manager.open_tab("/labs/{beta.id}?month=2027-01").is_visible("Lasting fills")
+  })
+}
+
+test "a closed month shows its marks, and has no buttons" with test_tabs {
+  play(() => {
+    Quarter { facility, alpha, .. } = quenched()
+    facility.send(alpha.mark_call(february))
+    for month in [january, february] { close(facility, month) }
+    tab = alpha.manager.open_tab("/labs/{alpha.id}?month=2027-01")
+    line = "Jan 1 300.0 L for 3 months, ran out in February 2027"
+    expect tab.texts(lasting_rows) == ["{line} In use"]
+    tab.click("Next month")
+    expect tab.texts(lasting_rows) == ["{line} Run out Marked by Facility manager on Apr 1, 2027"]
+  })
+}
+
+test "a fill can be marked before its month is read, which ends the next one's wait"
+    with test_tabs {
+  play(() => {
+    books = Quarter()
+    Quarter { facility, alpha, beta } = books
+    alpha.add_fill(january, 300, months: 3)
+    read_as_liquid(alpha, [95])
+    first = copy facility.send(Server.meters.list(alpha.id))[0].details
+    ended = Edit.of(first, MeterDetails { ..first, last_month: february })
+    _ = facility.send(Server.meters.update(alpha.id, alpha.meter_id, ended))
+    next = MeterDetails { name: "Cellar", start: 0, first_month: march }
+    Team { ..alpha, meter_id: facility.send(Server.meters.add(alpha.id, next)) }.enter_reading(
+      march,
+      0,
+    )
+
+    bill = beta.manager.open_tab("/months/2027-03")
+    expect bill.texts(css(".waits")) == ["March 2027 waits for Alpha's February 2027 reading."]
+    tab = alpha.manager.open_tab("/labs/{alpha.id}?month=2027-02")
+    tab.click("Ran out: the 300.0 L of Jan 1")
+    expect becomes_true(10s, () => bill.count(css(".waits")) == 0)
+    expect bill.texts(css(".bill tbody tr"))[1]
+      == "Beta 100.0 L 80.0 L 20.0 L 80.0% €1,000.00 €200.00 €1,200.00"
+    expect beta_pays(books, february) is none
+  })
+}
+
+test "a fill is marked once, whatever the network does" with test_tabs {
+  play(() => {
+    books = quenched()
+    tab = books.alpha.manager.open_tab("/labs/{books.alpha.id}?month=2027-02")
+    tab.set_network(each(:lost_request(1), :lost_reply(1), :repeat(5s)))
+    tab.click("Ran out: the 300.0 L of Jan 1")
+    wait(45s)
+    expect books.figures() == marked_in_february and tab.count(role(:alert)) == 0
+  })
+}
+
+test "two people who each press Ran out don't undo each other" with test_tabs {
+  play(() => {
+    books = quenched()
+    tab = books.alpha.manager.open_tab("/labs/{books.alpha.id}?month=2027-02")
+    books.facility.send(books.alpha.mark_call(february))
+    expect becomes_true(10s, () => tab.has_text(lasting_rows, "Undo"))
+    tab.click(css(".lasting tbody button"))
+    expect tab.has_text(role(:alert), "this has changed since you opened it")
+    expect books.figures() == marked_in_february
+  })
+}
+
+// Returns whether each of two calls that are sent at once was saved.
+fn race(first: fn() -> Reply, second: fn() -> Reply) -> List<Bool> {
+  replies =
+    simulate(only: [], () => tasks.map_index(2, i => if i == 0 { first() } else { second() }))
+  expect replies.all(reply => reply.status() < 500)
+  replies.map(reply => reply.status() == 200)
+}
+
+test "a fill that's marked as its month closes is either on the bill that was seen, or refused" {
+  play(() => {
+    books = quenched()
+    Quarter { facility, alpha, .. } = books
+    closing_call = Server.closing.close(Seen.of(facility.send(Server.reports.one(january))))
+    marking = alpha.mark_call(january)
+    saved = race(() => facility.post_call(closing_call), () => alpha.manager.post_call(marking))
+    expect saved[0] != saved[1]
+    expect books.figures() == (if saved[1] { marked_in_january } else { unmarked })
+  })
+}
+
+test "of two marks that are made at once, only one is saved" {
+  play(() => {
+    books = quenched()
+    Quarter { facility, alpha, .. } = books
+    (earlier, later) = (alpha.mark_call(january), alpha.mark_call(february))
+    saved = race(() => facility.post_call(earlier), () => alpha.manager.post_call(later))
+    expect saved[0] != saved[1]
+    expect books.figures() == (if saved[0] { marked_in_january } else { marked_in_february })
   })
 }

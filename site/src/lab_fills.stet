@@ -1,6 +1,7 @@
 // Where a lab enters the liquid that it took in one month.
 import calls
 import editing { Draft }
+import time { YearMonth }
 import extra/data_table
 import widgets/toasts
 import ../../share/months { month_name }
@@ -34,7 +35,7 @@ pub view Fills(book: Logbook) {
         view cell(fill, field) {
           match field {
             "details.date" => "{show.day(fill.details.date)}"
-            "details.liters" => <Amount details={fill.details}/>
+            "details.liters" => <Amount details={fill.details} ran_out={fill.ran_out}/>
             "actions" => if book.is_open {
               <FillButtons fill={fill} on.edit={@edited_id = fill.id}/>
             }
@@ -50,11 +51,14 @@ pub view Fills(book: Logbook) {
   }
 }
 
-view Amount(details: FillDetails) {
+pub view Amount(details: FillDetails, ran_out: YearMonth?) {
   <div>
     {show.liters(details.liters)}
     if details.months > 1 {
-      <div><small class="muted">"for {details.months} months"</small></div>
+      <small class="muted fine-print">
+        "for {details.months} months"
+        if ran_out is some(month) { ", ran out in {month_name(month)}" }
+      </small>
     }
   </div>
 }

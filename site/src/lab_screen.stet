@@ -10,6 +10,7 @@ import ../../src/logbook { Logbook }
 import ../../src/reports
 import ./history_table { HistoryTable }
 import ./lab_fills { Fills }
+import ./lab_lasting { LastingFills }
 import ./lab_meters { Meters }
 import ./lab_readings { Readings }
 import ./lab_statement { Statement }
@@ -74,6 +75,7 @@ view MonthEntries(book: Logbook, whole_bill: Report) {
   <div class="main-and-aside">
     <div class="stack">
       <Fills book={book}/>
+      if not book.lasting.is_empty() { <LastingFills book={book}/> }
       <Readings book={book}/>
     </div>
     <Statement month={whole_bill} lab_id={book.lab_id} lasting={book.lasting}/>

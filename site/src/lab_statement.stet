@@ -62,7 +62,7 @@ view Gauge(rate: F64?) {
 }
 
 view Balance(month: Report, recovery: Recovery, lasting: List<LastingFill>) {
-  live is_plain = recovery.brought_in == 0 and lasting.is_empty()
+  live is_plain = recovery.brought_in == 0 and lasting.all(fill => fill.marked_by is not none)
 
   <dl class="ledger">
     if not @is_plain {
@@ -114,6 +114,7 @@ view CarryingSteps(recovery: Recovery, lasting: List<LastingFill>) {
 
 fn allowance_working(fill: LastingFill) -> Text {
   FillDetails { date, liters, months, .. } = fill.details
+  if fill.marked_by is not none { return "{show.day(date)}: {show.liters(liters)} ran out" }
   "{show.day(date)}: {show.liters(liters)} × {fill.months_left} of {months} months left = {show.liters(fill.allowance)}"
 }
 
