@@ -89,6 +89,29 @@ test "another lab learns what a lab carries on, and not its allowance or how lon
   })
 }
 
+test "another lab can't tell that a fill was marked as run out, if no total changes" {
+  set_time_limit(5m)
+  two_worlds.run(play, worlds => {
+    Institute { facility, nmr, epr } = Institute()
+    set_limit(facility, nmr, 3)
+    for month in [january, february] { enter_terms(facility, month) }
+
+    // The lab carries on 40 L, which all comes back in February.
+    nmr.add_fill(january, 300, months: 3)
+    nmr.enter_reading(january, 1_195)
+    nmr.enter_reading(february, 1_225)
+    (marking, undoing) = (nmr.mark_call(february), nmr.undo_call(february))
+    _ = worlds.secretly(owner: nmr.manager, outsiders: [epr.manager, anonymous()], () => {
+      nmr.manager.post_call(marking)
+    })
+
+    for call in [marking, undoing] { _ = epr.manager.post_call(call) }
+    for person in [nmr.manager, epr.manager] {
+      for month in january.through(march) { read_month(person, [nmr, epr], month) }
+    }
+  })
+}
+
 test "another lab can't tell how many fills a lab's total is made of" {
   set_time_limit(5m)
   two_worlds.run(play, worlds => {

@@ -1,6 +1,7 @@
 // Takes drawn steps on the real server and in the plain books. They have to allow the same steps,
 // so a server that refused too much would fail, and then show the same figures.
 import calls { Edit, ExportCall, Seen }
+import time { YearMonth }
 import server/scenarios { TestClient, kill, start }
 import ../share/units { CubicMeters, Liters, Money }
 import ./account { Signature }
@@ -8,13 +9,14 @@ import ./checklist
 import ./closing
 import ./corrections { Reopened }
 import ./costs { PurchaseDetails, TermsEntry }
-import ./fills { FillDetails, ListedFill }
+import ./fills { FillDetails, LastingFill, ListedFill }
 import ./institute { Institute, Team, february, january, limit_call, march }
 import ./main { play }
 import ./meters { ListedMeter, MeterDetails }
 import ./plain_books { PlainBooks, PlainFill, PlainMeter, Span }
 import ./readings { ReadingEntry }
 import ./reports
+import ./run_outs
 import ./state { FillMonths }
 
 const quarter = [january, february, march]
@@ -31,6 +33,9 @@ type Step =
   | add_fill(Who, Lab, Month, Amount, Lasting)
   | edit_fill(Who, Lab, Month, to: Month, Amount, Lasting?)
   | delete_fill(Who, Lab, Month)
+  | mark(Who, Lab, filled: Month, Month)
+  | undo(Who, Lab, filled: Month, Month)
+  | quench_and_edit(Lab, Month, Amount, to: Month, Lasting?)
   | set_limit(Who, Lab, Lasting)
   | read(Who, meter: Pick, Month, Amount?)
   | add_meter(Lab, Drawn)
@@ -81,6 +86,23 @@ fn Run.take_step(edit self, step: Step) {
       (listed, was) = @first_fill(lab, month) else return
       is_allowed = who is not :other_manager and @books.replace_fill(was, none)
       attempt(@client(who, lab), Server.fills.delete(Seen.of(listed)), is_allowed)
+    }
+    :mark(who, lab, filled, month) => {
+      (listed, fill) = @first_fill(lab, filled) else return
+      is_allowed = who is not :other_manager and @books.mark(fill, month)
+      call = Server.run_outs.mark(listed.lab_id, quarter[month], @seen_in(month, lab, listed))
+      attempt(@client(who, lab), call, is_allowed)
+    }
+    :undo(who, lab, filled, month) => {
+      (listed, fill) = @first_fill(lab, filled) else return
+      is_allowed = who is not :other_manager and @books.undo(fill, month)
+      call = Server.run_outs.undo(listed.lab_id, quarter[month], @seen_in(month, lab, listed))
+      attempt(@client(who, lab), call, is_allowed)
+    }
+    :quench_and_edit(lab, month, amount, to, months) => {
+      @take_step(:add_fill(:own_manager, lab, month, amount, 3))
+      @take_step(:mark(:own_manager, lab, month, min(month + amount % 2, 2)))
+      @take_step(:edit_fill(:own_manager, lab, month, to, amount, months))
     }
     :set_limit(who, lab, limit) => {
       call = limit_call(@facility, @teams[lab], limit)
@@ -178,6 +200,7 @@ fn Run.expect_same_figures(self) {
     @expect_same_corrections(month, list.reopenings)
     for lab, team in @teams {
       @books.expect_row(lab, month, shown.row_of(team.id), quarter)
+      @expect_same_lasting_fills(lab, month)
       has_meter = @books.meters.any(meter => meter.lab == lab and meter.span.has(month))
       figures = @books.figures(lab, month)
       used = figures?.used() else 0
@@ -190,6 +213,16 @@ fn Run.expect_same_figures(self) {
       )
     }
   }
+}
+
+fn Run.expect_same_lasting_fills(self, lab: Int, month: Int) {
+  lasting = copy @teams[lab].logbook(quarter[month]).lasting
+  shown = lasting.map(fill => plain_fill(lab, fill.details, fill.ran_out))
+  expected = @books.fills.filter(fill => fill.lab == lab and fill.is_listed_in(month))
+  expect shown.size == expected.size
+  expect shown.all(fill => shown.count(it => it == fill) == expected.count(it => it == fill))
+  expect lasting.all(fill => (fill.marked_by is not none) == (fill.ran_out == quarter[month]))
+  expect lasting.sum(fill => fill.allowance).units == @books.allowance(lab, month)
 }
 
 // Every bill that a month has had was taken back, apart from one that still stands.
@@ -230,8 +263,24 @@ fn Run.client(self, who: Who, lab: Int) -> TestClient {
 
 fn Run.first_fill(self, lab: Int, month: Int) -> (ListedFill, PlainFill)? {
   listed = copy try @teams[lab].logbook(quarter[month]).fills.first()
-  liters = listed.details.liters.to_int(:down)
-  (listed, PlainFill { lab, month, liters, months: listed.details.months })
+  (listed, plain_fill(lab, listed.details, listed.ran_out))
+}
+
+fn plain_fill(lab: Int, details: FillDetails, ran_out: YearMonth?) -> PlainFill {
+  PlainFill {
+    lab,
+    month: january.months_until(details.date.year_month()),
+    liters: details.liters.to_int(:down),
+    months: details.months,
+    ran_out: ran_out.map(month => january.months_until(month)),
+  }
+}
+
+// A caller can make up a line for a fill that the month doesn't list.
+fn Run.seen_in(self, month: Int, lab: Int, fill: ListedFill) -> Seen<LastingFill> {
+  ListedFill { id, details, ran_out, .. } = fill
+  made_up = LastingFill { id, details, months_left: 1, allowance: 0, ran_out, marked_by: none }
+  Seen.of(@teams[lab].logbook(quarter[month]).lasting.first_where(it => it.id == id) else made_up)
 }
 
 fn Run.listed_meter(self, at: Int) -> ListedMeter? {

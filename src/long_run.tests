@@ -9,14 +9,18 @@ import ./dials { Meter, Reading }
 import ./institute { january }
 import ./plain_books { PlainBooks, PlainFill, PlainMeter, Span }
 import ./reports
-import ./state { Books, Fill, FillMonths, Lab, Stamp, State, Terms }
+import ./state { Books, Fill, FillMonths, Lab, RunOut, Stamp, State, Terms }
 
 type Slot = Int where 0 <= it <= 1
 type Month = Int where 0 <= it <= 15
 type Amount = Int where 1 <= it <= 900
 type Gas = Int where 0 <= it <= 60
 type Flows = List<Gas> where it.size <= 16
-data DrawnFill { lab: Slot, month: Month, liters: Amount, months: FillMonths }
+type Age = Int where 0 <= it <= 10
+
+// A fill is marked as run out `quench` months after its own, counting round the months that it
+// lasts.
+data DrawnFill { lab: Slot, month: Month, liters: Amount, months: FillMonths, quench: Age? = none }
 
 // A meter is read for as many months as it has flows. One that's retired has had every reading.
 data DrawnMeter { lab: Slot, first: Month, flows: Flows, is_retired: Bool }
@@ -26,8 +30,10 @@ const last_month = YearMonth { year: 2028, month: 4 }
 
 fn plain_books_of(fills: [DrawnFill], meters: [DrawnMeter]) -> PlainBooks {
   var books = PlainBooks { spent: List.filled(16, 0), limits: [12, 12] }
-  for DrawnFill { lab, month, liters, months } in fills {
-    _ = books.add_fill(PlainFill { lab, month, liters, months })
+  for DrawnFill { lab, month, liters, months, quench } in fills {
+    fill = PlainFill { lab, month, liters, months }
+    _ = books.add_fill(fill)
+    if quench is some(age) { _ = books.mark(fill, min(month + age % months, 15)) }
   }
 
   for id, meter in meters[..min(meters.size, 3)] {
@@ -55,10 +61,14 @@ fn state_of(books: PlainBooks, calendar: [YearMonth]) -> State {
     db.labs.put("{lab}", Lab { name: "{lab}", account_code: "", manager_ids: [] })
   }
 
-  for id, PlainFill { lab, month, liters, months } in books.fills {
+  for id, PlainFill { lab, month, liters, months, ran_out } in books.fills {
     date = calendar[month].first_day()
     fill = Fill { date, liters: Liters(liters), note: "", entered: stamp, months }
-    db.fills.put(("{lab}", calendar[month], "{id}"), Private("{lab}", fill))
+    key = ("{lab}", calendar[month], "{id}")
+    db.fills.put(key, Private("{lab}", fill))
+    if ran_out is some(at) {
+      db.run_outs.put(key, Private("{lab}", RunOut { month: calendar[at], marked: stamp }))
+    }
   }
 
   for PlainMeter { lab, id, span, dials } in books.meters {
@@ -113,6 +123,14 @@ test "a fill of twelve months is used up in its twelfth" {
   expect_plain_figures(books, closed)
   expect reports_of(books, closed).map(shown => shown.lost())
     == List.filled(12, some(Liters(10))) + List.filled(4, some(Liters(0)))
+}
+
+test "a fill of twelve months can run out in any but its last" {
+  quench = each(0, 1, 10)
+  books = plain_books_of([DrawnFill { lab: 0, month: 0, liters: 120, months: 12, quench }], [])
+  losses = List.filled(quench, 10) + [120 - 10 * quench] + List.filled(15 - quench, 0)
+  expect reports_of(books, each(0, 15)).map(shown => shown.lost())
+    == losses.map(lost => some(Liters(lost)))
 }
 
 test "through any month, every liter that a lab has taken counts once" (

@@ -7,7 +7,7 @@ import ../share/report { Row }
 import ../share/units { Money }
 import ./tally { share_of }
 
-pub data PlainFill { lab: Int, month: Int, liters: Int, months: Int = 1 }
+pub data PlainFill { lab: Int, month: Int, liters: Int, months: Int = 1, ran_out: Int? = none }
 pub data Span { start: Int, first: Int, last: Int? }
 
 // `dials` has a reading for each month from the first on.
@@ -28,6 +28,15 @@ pub data PlainBooks {
 
 pub fn Span.has(self, month: Int) -> Bool { @first <= month and month <= (@last else month) }
 
+pub fn PlainFill.would_last_beyond(self, month: Int) -> Bool {
+  covered = List.filled_by(@months, i => @month + i)
+  covered.has(month) and covered.has(month + 1)
+}
+
+pub fn PlainFill.is_listed_in(self, month: Int) -> Bool {
+  @would_last_beyond(month) and month <= (@ran_out else month)
+}
+
 pub fn PlainMeter.dial_after(self, month: Int) -> Int? {
   if month == @span.first - 1 { @span.start } else { @dials.get(month - @span.first) }
 }
@@ -44,9 +53,29 @@ pub fn PlainBooks.replace_fill(edit self, was: PlainFill, now: PlainFill?) -> Bo
     return false
   }
 
-  _ = @fills.remove(@fills.find(was) else panic("the server listed a fill that was never added"))
-  if now is some(fill) { @fills.push(fill) }
+  _ = @fills.remove(@position_of(was))
+  if now is some(fill) {
+    keeps_mark = was.ran_out is some(marked) and fill.would_last_beyond(marked)
+    @fills.push(PlainFill { ..fill, ran_out: if keeps_mark { was.ran_out } else { none } })
+  }
+
   true
+}
+
+pub fn PlainBooks.mark(edit self, fill: PlainFill, month: Int) -> Bool {
+  is_allowed = month >= @closed and fill.is_listed_in(month) and fill.ran_out != month
+  if is_allowed { @fills[@position_of(fill)].ran_out = month }
+  is_allowed
+}
+
+pub fn PlainBooks.undo(edit self, fill: PlainFill, month: Int) -> Bool {
+  is_allowed = month >= @closed and fill.ran_out == month
+  if is_allowed { @fills[@position_of(fill)].ran_out = none }
+  is_allowed
+}
+
+fn PlainBooks.position_of(self, fill: PlainFill) -> Int {
+  @fills.find(fill) else panic("the server listed a fill that these books don't have")
 }
 
 pub fn PlainBooks.read(edit self, at: Int, month: Int, entered: Int?) -> Bool {
@@ -113,7 +142,8 @@ pub fn PlainBooks.taken(self, lab: Int, month: Int) -> Int {
 pub fn PlainBooks.allowance(self, lab: Int, month: Int) -> Int {
   @fills.filter(fill => fill.lab == lab and fill.month <= month).sum(fill => {
     months_left = List.filled_by(fill.months, i => fill.month + i).count(lasting => lasting > month)
-    10 * fill.liters * months_left / fill.months
+    has_run_out = fill.ran_out is some(marked) and marked <= month
+    if has_run_out { 0 } else { 10 * fill.liters * months_left / fill.months }
   })
 }
 
