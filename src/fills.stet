@@ -100,6 +100,14 @@ export mutation update(
   id: Text,
   change: Edit<FillDetails>,
 ) -> FillDetails {
+  // The fill keeps its mark just when it has begun by that month, and still lasts beyond it.
+  claim if succeeds and invariants.hold(old db) {
+    filled = result.date.year_month()
+    was = ledger.of(old db).ran_out_in((lab_id, month, id))
+    still_fits = was is some(marked) and ledger.would_last_beyond(filled, result.months, marked)
+    ledger.of(db).ran_out_in((lab_id, filled, id)) == (if still_fits { was } else { none })
+  }
+
   lab = access.lab(db, user, lab_id)
   saved = listed(db, lab, month, id).details
   details = change.over(saved)
@@ -152,6 +160,11 @@ pub fn save(edit db: State, lab: OwnLab, id: Str, details: FillDetails, entered:
       and db.fills.differs_only_at(old db.fills, (lab.id, details.date.year_month(), id))
   }
 
+  claim identical(db.run_outs, old db.run_outs)
+  claim if succeeds {
+    (old db).fills.row((lab.id, details.date.year_month(), id)) is none
+  }
+
   claim if succeeds and invariants.hold(old db) and (old db).labs.row(lab.id) is not none {
     invariants.hold(db)
   }
@@ -163,7 +176,8 @@ pub fn save(edit db: State, lab: OwnLab, id: Str, details: FillDetails, entered:
 
   month = date.year_month()
   calendar.check_open(db, entered.at, month)
-  db.fills.put((lab.id, month, id), Private(lab.id, Fill { date, liters, note, entered, months }))
+  fill = Fill { date, liters, note, entered, months }
+  db.fills.insert((lab.id, month, id), Private(lab.id, fill))
 }
 
 fn remove(edit db: State, now: Moment, lab: OwnLab, month: YearMonth, id: Str) {

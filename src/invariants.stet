@@ -13,6 +13,7 @@ pub spec fn hold(db: State) -> Bool {
     and entries_have_labs(db)
     and fills_are_filed(db)
     and entries_are_in_books(db)
+    and marks_fit_fills(db)
 }
 
 pub proof fn hold_on_a_new_server() { claim hold(State {}) }
@@ -58,6 +59,19 @@ spec fn entries_are_in_books(db: State) -> Bool {
     and every month: YearMonth { db.terms.row(month) is none or has_begun(db, month) }
 }
 
+// Each mark is its lab's, and is in a month that its fill has begun by and would last beyond.
+spec fn marks_fit_fills(db: State) -> Bool {
+  every key: FillKey { mark_fits_fill(db, key) }
+}
+
+spec fn mark_fits_fill(db: State, key: FillKey) -> Bool {
+  if db.run_outs.row(key) is some(stored) {
+    stored.read(private_rows.read_as(key.0)) is some(mark)
+      and db.fills.row(key) is some(fill)
+      and ledger.would_last_beyond(key.1, ledger.months_in(fill), mark.month)
+  }
+}
+
 // This is proved apart from `hold`, since a proof doesn't know that `name_key` always returns.
 pub spec fn lab_names_differ(db: State) -> Bool {
   every id: Text {
@@ -69,7 +83,7 @@ pub spec fn lab_names_differ(db: State) -> Bool {
   }
 }
 
-pub type Invariant = meters_in_step | entries_have_labs | fills_filed | entries_in_books
+pub type Invariant = meters_in_step | entries_have_labs | fills_filed | entries_in_books | marks_fit
 
 // This reads every row.
 pub fn first_broken(db: State) -> Invariant? {
@@ -87,7 +101,8 @@ pub fn first_broken(db: State) -> Invariant? {
     and fills.all(((key, _)) => has_begun(db, key.1))
     and db.purchases.all().keys().all(key => has_begun(db, key.0))
     and db.terms.all().keys().all(month => has_begun(db, month))
-  if is_in_books { none } else { :entries_in_books }
+  if not is_in_books { return :entries_in_books }
+  if db.run_outs.all().keys().all(key => fits_fill(db, key)) { none } else { :marks_fit }
 }
 
 // A reading can be put out of step by a change to itself, to the one before it or to its meter.
@@ -134,6 +149,13 @@ fn is_in_step(db: State, key: ReadingKey) -> Bool {
 
 fn is_filed(key: FillKey, stored: Private<Fill>) -> Bool {
   stored.read(private_rows.read_as(key.0))?.date.year_month() == key.1
+}
+
+fn fits_fill(db: State, key: FillKey) -> Bool {
+  stored = db.run_outs.get(key) else return true
+  stored_fill = db.fills.get(key) else return false
+  reader = private_rows.read_as(key.0)
+  stored.read(reader) is some(mark) and stored_fill.read(reader)?.lasts_beyond(mark.month) == true
 }
 
 pub fn has_begun(db: State, month: YearMonth) -> Bool {

@@ -49,6 +49,8 @@ pub fn Fill.months_left(self, age: Int) -> Int { max(@months - 1 - age, 0) }
 
 // Whether the fill has begun by this month, and is due to end in a later one.
 pub fn Fill.lasts_beyond(self, month: YearMonth) -> Bool {
+  claim result == ledger.would_last_beyond(@date.year_month(), @months, month)
+
   0 <= @date.year_month().months_until(month) < @months - 1
 }
 

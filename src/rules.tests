@@ -204,6 +204,21 @@ test "a release doesn't start on rows that a bill would get wrong or leave out" 
     == too_early
 }
 
+test "a release doesn't start on a mark that doesn't fit its fill" {
+  misfit = "a mark is in a month that its fill would last beyond"
+  for month in january.through(march) {
+    broken = broken_at_start(db => {
+      _ = db.labs.update("nmr", lab => { lab.fill_limit = 2 })
+      put_fill(edit db, february, months: 2)
+      put_mark(edit db, february, month)
+    })
+
+    expect broken == (if month == february { "" } else { misfit })
+  }
+
+  expect broken_at_start(db => put_mark(edit db, february, february)) == misfit
+}
+
 test "nothing in a closed month changes" {
   rule = "nothing in a closed month changes"
   in_dollars = Books { first_month: january, currency: "USD", time_zone: "UTC" }

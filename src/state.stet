@@ -164,5 +164,9 @@ pub State is saved_state.Stored {
     checks.guard_rule("every meter and fill has a lab", broken != some(:entries_have_labs))
     checks.guard_rule("a fill is filed under its own lab and month", broken != some(:fills_filed))
     checks.guard_rule("no entry is from before the books begin", broken != some(:entries_in_books))
+    checks.guard_rule(
+      "a mark is in a month that its fill would last beyond",
+      broken != some(:marks_fit),
+    )
   }
 }
