@@ -67,7 +67,7 @@ None.
 - A recovery rate is what was credited over what was used, so a lab that used nothing has none.
 - An open month shows no charges until it has every reading, its recycling cost and its factor. Until it has a factor, its rates and what it carries on use the latest earlier one, or else 0.757.
 - A change to an open month flows into the later ones at once. If a lab lacks a reading in a month when its allowance is above 0, what it carries on is unknown, and its later figures wait. A wait ends with the first month whose allowance is 0. A month that waits shows no charges, and names each such lab, with the earliest reading that it waits for.
-- A bill shows what was brought in, carried on and used only if some lab brings in or carries on anything, or waits. A statement shows those steps, and each fill's part of the allowance, only if its own lab brings anything in or has an allowance. The download always ends with the three columns.
+- A bill shows what was brought in, carried on and used only if some lab brings in or carries on anything, or waits. A statement shows those steps, and each fill's part of the allowance, only if its own lab brings anything in or has an allowance. Among those parts it names any fill that ran out that month. The download always ends with the three columns.
 - The overview's table and each history have a Used column whenever some row's used is known and differs from its taken.
 - The present month can be closed before it's over, after a warning, as before a holiday shutdown.
 - A reading that was saved over three days before its month's last day still counts, but the lab and the facility manager are warned. Other labs aren't told. A reading for a meter's last month is never early.

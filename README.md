@@ -1,6 +1,6 @@
 # Helium Credit
 
-Laboratories share a helium bill according to what each lost, so those that return their gas for reuse pay less. Lab managers log the liquid that they take and read their gas meters, and each gets a statement that shows how their charge comes about. A fill can last several months, up to a limit that's set for each lab, so gas that boils off later is credited too. The facility manager enters the month's costs, closes it, and downloads the charges. If a month is reopened, its old bill is kept, and shown beside the one that replaces it. A chart follows every lab's recovery rate. NOTES.md has the rules, and the questions that the spec leaves open.
+Laboratories share a helium bill according to what each lost, so those that return their gas for reuse pay less. Lab managers log the liquid that they take and read their gas meters, and each gets a statement that shows how their charge comes about. A fill can last several months, up to a limit that's set for each lab, so gas that boils off later is credited too. If one runs out early, as when a magnet quenches, the lab marks it in that month's logbook, and stops carrying it. The facility manager enters the month's costs, closes it, and downloads the charges. If a month is reopened, its old bill is kept, and shown beside the one that replaces it. A chart follows every lab's recovery rate. NOTES.md has the rules, and the questions that the spec leaves open.
 
     ADMIN_EMAIL=you@example.com ADMIN_PASSWORD=… stet run    # then open http://127.0.0.1:8080
     stet test                                                # needs Node 22.15 or later
@@ -27,7 +27,14 @@ About liquid that's carried from month to month:
 - In an open month, each lab that's listed brings in what the month before carries on, whether that one is closed or is worked out from its entries, by its own factor or a borrowed one. The figure is unknown just when the rule on missing readings says so.
 - In any run of a lab's months that starts from nothing, and in which each brings in what the last carried on, every liter counts once: what it took equals what it was credited, plus what it lost, plus what it carries on. None of those is negative.
 
-That the months a lab is shown add up in this way from the first to the last is tested on drawn books. Which reading a month says that it waits for, and the allowance that a statement lists, are only tested.
+That the months a lab is shown add up in this way from the first to the last is tested on drawn books, with and without marks. Which reading a month says that it waits for, and the allowance that a statement lists, are only tested.
+
+About a fill that's marked as run out:
+- It adds nothing to its lab's allowance in the marked month or after. The allowance in earlier months, and every other lab's, is just what it would be without the mark.
+- "Ran out" saves a mark in the month that was sent, and only ever moves one to an earlier month. "Undo" removes just a mark in that month. Neither changes the fill, or any other of the books' rows.
+- An edit keeps the mark in its month just when the fill has begun by then and still lasts beyond it. Otherwise the mark goes.
+
+Which fills a logbook lists, who it says marked one, and that a valid press is accepted, are only tested.
 
 About a correction, for any two bills that are compared:
 - Each lab that's on either has one line, with its own total on each, or 0 where it isn't on one.
@@ -37,42 +44,43 @@ About a correction, for any two bills that are compared:
 Choosing the bill to compare with, and the labs' names on the lines, are only tested.
 
 About every change that the server can make, including loading the sample:
-- A lab manager changes only their own labs' fills and readings, their own name, and the record of their own invitation, which they can only remove.
+- A lab manager changes only their own labs' fills, marks and readings, their own name, and the record of their own invitation, which they can only remove.
 - No fill is given more months than its lab's limit, though one may keep the months that it has.
-- A closed month's fills, readings, costs, currency and bill don't change while it's closed, so nor does what it brought in and carried on. No edit of a meter changes which readings it needs, or the figures that they start from.
+- A closed month's fills, readings, costs, currency and bill don't change while it's closed, so nor does what it brought in and carried on. No mark that names it is made, moved or removed. No edit of a meter changes which readings it needs, or the figures that they start from.
 - A month can't close with a reading missing for any meter that's in use. A lab with no meter owes none.
 - Months close in order and reopen in reverse, and every reopening stays on record. No change drops a reopened month from the books.
 - A reopening keeps the very bill that it takes back, with its currency, and that never changes and is never removed.
 - A meter never runs backward or skips a month, and has readings only for the months when it's in use.
 - Every meter and fill has a lab, a fill counts in the month of its date, and no entry is from before the books begin.
+- Every mark has a fill, and is in a month that the fill has begun by and would last beyond. A fill has one at most.
 - No lab is given a name that another has.
 
 About who sees what:
 - A lab's logbook opens for just its own managers and the facility managers. The test of who may see the bill passes just facility managers and those who have a lab.
-- The compiler checks that there are only two other ways into a lab's fills and dials. One is the three functions that give a month's liquid, gas and allowance, which are proved to return just those sums. The other is the server's own rules. That other labs aren't sent the allowance itself is only tested.
+- The compiler checks that there are only two other ways into a lab's fills, marks and dials. One is the three functions that give a month's liquid, gas and allowance, which are proved to return just those sums. The other is the server's own rules. That other labs aren't sent the allowance itself is only tested.
 
 ### Where the proofs stop
 - They begin at the request, with whoever the library says is signed in, and end at what a query returns. They take the library's word for how rows are stored, and for which names count as the same.
 - They're about calls that return, and don't rule out a panic, which saves nothing.
-- They're about this release's changes. As a release starts, it tests the saved rows against the last three rules in the list of changes, and won't start if one is broken. It doesn't work out an old bill again.
-- Fills are the library's private rows. Meters and readings are kept private by src/dials.stet, which has to be read to see that it opens a row only for that row's lab. Neither hides how many rows there are, or stops code from testing an exact guess at one.
-- Every lab sees the others' monthly gas, so one that knows where a lab's only meter started can add up its dial. One that keeps watching an open month also sees each fill and reading change the totals. A lab that carries on its whole allowance, or whose figures wait, shows something of how long its fills last.
+- They're about this release's changes. As a release starts, it tests the saved rows against the last four rules in the list of changes, and won't start if one is broken. It doesn't work out an old bill again.
+- Fills and marks are the library's private rows. Meters and readings are kept private by src/dials.stet, which has to be read to see that it opens a row only for that row's lab. Neither hides how many rows there are, or stops code from testing an exact guess at one.
+- Every lab sees the others' monthly gas, so one that knows where a lab's only meter started can add up its dial. One that keeps watching an open month also sees each fill and reading change the totals. A lab that carries on its whole allowance, or whose figures wait, shows something of how long its fills last. In the same way, a mark that changes a lab's totals or ends a wait can be guessed from that.
 
 ## What's checked, and what's only tested
-The rules about changes are also checked as each change is made, apart from the line about labs, dates and the books' beginning. So is the bill that a month closes with, by working it out again, and what it brings in, against the bill before.
+The rules about changes are also checked as each change is made, apart from the line about labs, dates and the books' beginning, and the line about a mark's fill. So is the bill that a month closes with, by working it out again, and what it brings in, against the bill before.
 
 That no unused invitation has a recorded sender who is disabled or demoted is checked on every change, and isn't proved. That the sender is recorded, and that a withdrawn link is refused, are tested on drawn changes to people.
 
 The rest is only tested:
-- That a valid request is accepted, and saves what was sent. Drawn steps on the real server are compared with a plain model of the books, for what's allowed, for every lab's totals and charges, and for each reopening's bills. Sixteen months of drawn entries are compared with it too. The routes for fills and readings end in a function that's proved to save the amount that it's given, under the right key.
-- That each route asks who is calling, and that no reply or refusal gives away a logbook. A scene is played twice with different fills, months that they last, dials, days of reading or email addresses, and outsiders have to be sent the same bytes.
+- That a valid request is accepted, and saves what was sent. Drawn steps on the real server are compared with a plain model of the books, for what's allowed, for every lab's totals and charges, for the lasting fills that each month lists, and for each reopening's bills. Sixteen months of drawn entries are compared with it too. The routes for fills and readings end in a function that's proved to save the amount that it's given, under the right key.
+- That each route asks who is calling, and that no reply or refusal gives away a logbook. A scene is played twice with different fills, months that they last, marks, dials, days of reading or email addresses, and outsiders have to be sent the same bytes.
 - Which day and month it is, the warnings and reminders, the history, accounts, and all of the page, including the chart and the download.
 - People acting at once, lost replies, crashes and restarts.
 
 A search also sends thousands of generated requests. It seldom or never gets six writes to save, which scenes cover: starting the books, changing their settings, loading the sample, giving a role, withdrawing an invitation and setting a password. Nothing checks that a lab's entries are truthful.
 
 ## Reading the code
-Begin with src/billing.stet, which shares the costs, and src/tally.stet, which feeds it. src/carrying.stet finds what each lab brings into a month. src/ledger.stet says what a bill has to be, for the proofs. src/state.stet has what's saved, src/rules.stet how it may change, src/invariants.stet what's always true of it, and src/access.stet who may see it. src/corrections.stet compares a reopened month's bills. The page starts in site/src/app.stet, and share/ has what both sides use.
+Begin with src/billing.stet, which shares the costs, and src/tally.stet, which feeds it. src/carrying.stet finds what each lab brings into a month, and src/run_outs.stet marks the fills that ran out. src/ledger.stet says what a bill has to be, for the proofs. src/state.stet has what's saved, src/rules.stet how it may change, src/invariants.stet what's always true of it, and src/access.stet who may see it. src/corrections.stet compares a reopened month's bills. The page starts in site/src/app.stet, and share/ has what both sides use.
 
 The page uses Stet's look, data tables, dialogs, toasts, tabs, menus, tooltips and MultiSelect. The chart and the gauge are drawn by hand, since Stet has no part for them. Fills are edited in a dialog and not in the data table's grid, since a fill's date and amount are saved together, often on a phone. A month's few purchases are a plain list. A bill that carries anything is two tables, since one would be too wide to print.
 
