@@ -77,7 +77,7 @@ The rest is only tested:
 - Which day and month it is, the warnings and reminders, the history, accounts, and all of the page, including the chart and the download.
 - People acting at once, lost replies, crashes and restarts.
 
-A search also sends thousands of generated requests. It seldom or never gets six writes to save, which scenes cover: starting the books, changing their settings, loading the sample, giving a role, withdrawing an invitation and setting a password. Nothing checks that a lab's entries are truthful.
+A search also sends thousands of generated requests. It seldom or never gets seven writes to save, which scenes cover: starting the books, changing their settings, loading the sample, giving a role, withdrawing an invitation, setting a password and undoing a mark. Nothing checks that a lab's entries are truthful.
 
 ## Reading the code
 Begin with src/billing.stet, which shares the costs, and src/tally.stet, which feeds it. src/carrying.stet finds what each lab brings into a month, and src/run_outs.stet marks the fills that ran out. src/ledger.stet says what a bill has to be, for the proofs. src/state.stet has what's saved, src/rules.stet how it may change, src/invariants.stet what's always true of it, and src/access.stet who may see it. src/corrections.stet compares a reopened month's bills. The page starts in site/src/app.stet, and share/ has what both sides use.
