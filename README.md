@@ -9,6 +9,8 @@ Laboratories share a helium bill according to what each lost, so those that retu
 Those two settings add the first facility manager. Sign in, and either start the books or load a sample institute. Then add labs and their meters, and invite their managers. A lab's limit is its Longest fill, under Labs. `stet run` prints each invitation in place of mailing it. Any facility manager can demote or disable another, which withdraws the unused invitations that they were the last to send.
 
 ## What's proved
+A lab *carries on* liquid from one month, and *brings it in* to the next. Its *allowance* is the most that it may carry on, which is the part of its fills that's due to last beyond the month.
+
 About the sharing of costs, for any labs' totals:
 - A lab is credited with the liquid that its gas came from, to the nearest 0.1 L, and never with more than it brought in and took. It carries on the rest up to its allowance, and loses what's left.
 - New helium is charged by loss, or by use if nothing was lost, and recycling by use. What a lab used is what it was credited plus what it lost. Each of those charges is within a cent of its exact share, and they add up to the costs exactly.
@@ -19,13 +21,14 @@ About the sharing of costs, for any labs' totals:
 About the bill that a month closes with:
 - It has the month's saved purchases, recycling cost and factor, and one line for each lab that took liquid, had a meter in use or brings anything in.
 - Each line has its own lab's name and account code, the sum of that lab's fills, the gas through that lab's meters, what it carries on by its own fills' allowance, and the charge that those give.
-- Its figures are those of the report that the facility manager's page sent back, and a closed month's report always has the saved bill's figures.
+- Its figures are the ones that the facility manager's page says it was showing. While the month is closed, its page is sent those same figures.
 - A month that's next in turn, with every reading and figure in and a lab to bear its costs, has no obstacle to closing.
 
 About liquid that's carried from month to month:
 - A month closes with each lab bringing in just what the bill before carried on, and the first month with nothing.
-- In an open month, each lab that's listed brings in what the month before carries on, whether that one is closed or is worked out from its entries, by its own factor or a borrowed one. The figure is unknown just when the rule on missing readings says so.
-- In any run of a lab's months that starts from nothing, and in which each brings in what the last carried on, every liter counts once: what it took equals what it was credited, plus what it lost, plus what it carries on. None of those is negative.
+- In an open month, each lab that's listed brings in what it carries on from the month before, whether that one is open or closed. An open month with no factor uses the latest earlier one, or else 0.757.
+- What a lab carries on is unknown just when it has an allowance, and either lacks that month's reading or brings in an unknown amount.
+- Every liter counts once, in any run of months where a lab starts from nothing and always brings in what it last carried on. What it took equals what it was credited, plus what it lost, plus what it carries on. None of those is negative.
 
 That the months a lab is shown add up in this way from the first to the last is tested on drawn books, with and without marks. Which reading a month says that it waits for, and the allowance that a statement lists, are only tested.
 
@@ -43,9 +46,9 @@ About a correction, for any two bills that are compared:
 
 Choosing the bill to compare with, and the labs' names on the lines, are only tested.
 
-About every change that the server can make, including loading the sample:
-- A lab manager changes only their own labs' fills, marks and readings, their own name, and the record of their own invitation, which they can only remove.
-- No fill is given more months than its lab's limit, though one may keep the months that it has.
+About every change that the server can make to the books, including loading the sample:
+- A lab manager changes only their own labs' fills, marks and readings, and their own name. They can also use up their own invitation.
+- No fill is given more months than its lab's limit. One that's over a lowered limit may keep its months, even with more liters or a later date.
 - A closed month's fills, readings, costs, currency and bill don't change while it's closed, so nor does what it brought in and carried on. No mark that names it is made, moved or removed. No edit of a meter changes which readings it needs, or the figures that they start from.
 - A month can't close with a reading missing for any meter that's in use. A lab with no meter owes none.
 - Months close in order and reopen in reverse, and every reopening stays on record. No change drops a reopened month from the books.
@@ -56,15 +59,17 @@ About every change that the server can make, including loading the sample:
 - No lab is given a name that another has.
 
 About who sees what:
-- A lab's logbook opens for just its own managers and the facility managers. The test of who may see the bill passes just facility managers and those who have a lab.
-- The compiler checks that there are only two other ways into a lab's fills, marks and dials. One is the three functions that give a month's liquid, gas and allowance, which are proved to return just those sums. The other is the server's own rules. That other labs aren't sent the allowance itself is only tested.
+- A lab's logbook opens for just its own managers and the facility managers.
+- The check on who may see the bill lets in just facility managers and those who have a lab. That each route makes this check is only tested.
+- Apart from the logbook, only the server's own rules and three sums read a lab's fills, marks and meter readings, as the compiler checks. The sums are a month's liquid, gas and allowance, and are proved to give nothing more. That other labs aren't sent the allowance is only tested.
 
 ### Where the proofs stop
 - They begin at the request, with whoever the library says is signed in, and end at what a query returns. They take the library's word for how rows are stored, and for which names count as the same.
+- They leave out accounts. So it's only tested that a lab manager can't change anyone's role, or disable them.
 - They're about calls that return, and don't rule out a panic, which saves nothing.
-- They're about this release's changes. As a release starts, it tests the saved rows against the last four rules in the list of changes, and won't start if one is broken. It doesn't work out an old bill again.
+- They're about this release's changes. As a release starts, it tests the saved rows against the last four rules about changes above, from "A meter never runs backward" on, and won't start if one is broken. It doesn't work out an old bill again.
 - Fills and marks are the library's private rows. Meters and readings are kept private by src/dials.stet, which has to be read to see that it opens a row only for that row's lab. Neither hides how many rows there are, or stops code from testing an exact guess at one.
-- Every lab sees the others' monthly gas, so one that knows where a lab's only meter started can add up its dial. One that keeps watching an open month also sees each fill and reading change the totals. A lab that carries on its whole allowance, or whose figures wait, shows something of how long its fills last. In the same way, a mark that changes a lab's totals or ends a wait can be guessed from that.
+- Every lab sees the others' monthly gas, so one that knows where a lab's only meter started can work out what it shows. One that keeps watching an open month also sees each fill and reading change the totals. A lab that carries on its whole allowance, or whose figures wait, shows something of how long its fills last. In the same way, a mark that changes a lab's totals or ends a wait can be guessed from that.
 
 ## What's checked, and what's only tested
 The rules about changes are also checked as each change is made, apart from the line about labs, dates and the books' beginning, and the line about a mark's fill. So is the bill that a month closes with, by working it out again, and what it brings in, against the bill before.
