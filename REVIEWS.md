@@ -34,3 +34,26 @@ These are already settled in NOTES.md or README.md, and still happen:
 - **The page:** double presses, two people editing one figure, a mark during an edit or a closing, lost and late requests, a tab left open for days, German and English numbers, odd names in the download, a phone and the printout.
 
 I didn't try an upgrade from an older release's data, or a real mail relay.
+
+## 2027-01-09, a second look where the review above didn't go
+I found no new bug. The one above still stands, and the Meters tab has the same wording: "With no meter, all that this lab takes counts as lost."
+
+### For the owner to decide
+I saw each of these. They may be as intended, but each could hurt someone.
+1. **Inviting someone again doesn't correct their lab.** Invite Dee to Alpha by mistake, and then to Beta before she accepts. She gets both labs, and so can read and change Alpha's logbook. People lists both, but the form doesn't warn. The role is replaced, though: a facility manager who's invited again with the form's default becomes a lab manager.
+2. **Pressing Save on an unchanged reading clears its early warning.** A lab reads its meter on March 1, and presses Save on March 29 with the same figure. Neither it nor the facility manager is warned any longer, though it's still credited with only the first day's gas. A facility manager's press also replaces the lab manager's name in "Entered by".
+3. **There's no warning about purchases when nothing was lost.** Two labs take 300 L and 100 L and return it all, and 100 L are bought. NOTES.md promises a warning when "over twice as much was bought as was lost", and there's none. The purchases are then shared by use, so it may be NOTES.md that should change.
+4. **An invitation that the mail relay refuses looks sent.** After a 550 for the address, the page says "The invitation is on its way", and People says "Invited". Only the server's log says that it gave up.
+5. **Yen and won are charged in hundredths,** which can't be paid. Losses of 100 L and 200 L share ¥100,000 as ¥33,333.33 and ¥66,666.67.
+6. **A tab that's been open since before lasting fills shows wrong losses after the upgrade,** with no notice. Alpha takes 300 L for 3 months and returns 80. The old page shows 220 L lost and 26.7% recovered, in place of 20 L and 80%. Its charges are right, it can't close that month, and a reload mends it. This is the old page's code, so I don't count it as a bug in this one.
+
+### What I tried
+- **Upgrades:** data from four earlier releases (67169a8, 4dbb50a, d97d3ee and 7fcc668), each after a clean stop and after `kill -9`. Bills, entries, reopenings, sessions and unused invitations all survived, and an old month could be reopened and billed with a lasting fill. Each old release refused the newer data, and left it intact.
+- **Mail, through an SMTP relay of my own:** one that's down across a restart, stalls, refuses an address or drops its confirmation; odd addresses; an invitation withdrawn before it's sent; password resets; and 300 invitations in a row.
+- **The page in Chromium:** eight tabs left open through 350 random steps, which matched fresh loads at all 25 checks; sorting the overview, bill, history, labs and people by each column; 11 locales, each in its own time zone; markup in a lab's name; and long names and large amounts at four widths.
+- **Changes under an open dialog:** deleting, closing, reopening and choosing managers, and Back or a slow network in the middle. In a scene, I also had the month end during typing.
+- **Access:** the data embedded in a screen's HTML, Back after signing out, a manager removed with the logbook open, and other sessions after a change of password.
+- **Size and storage:** 40 labs over ten years, with 38,400 fills and 400 people. No query that I timed took over 0.6 s. A journal that was cut short was refused, and so was a second server on the same data.
+- **The release build,** with HOSTS, STET_BEHIND_PROXY and DATA_THERE as README.md gives them.
+
+I couldn't try `stet deploy docker`, out/backup or the verifying of a release, since this copy of the toolchain lacks those tools. I didn't try a relay with TLS or a login.
