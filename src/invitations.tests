@@ -1,9 +1,11 @@
-// What becomes of an invitation when its sender is no longer a facility manager.
-import calls { ExportCall }
+// What becomes of an invitation that's sent again, or whose sender is no longer a facility manager.
+import calls { Edit, ExportCall }
 import tasks
-import test_tabs { css }
+import test_tabs { BrowserTab, css }
 import server/scenarios { TestClient, anonymous, becomes_true, checkpoint, kill, start, wait }
 import ./account { mailed_code, signed_in }
+import ./carrying { Quarter }
+import ./institute { Team, january }
 import ./labs { LabDetails }
 import ./main { play }
 import ./people { id_of, invited }
@@ -21,6 +23,96 @@ fn invite(sender: TestClient, name: Str, role: Role = :lab_manager, lab_id: Text
 
 fn accept(code: Text) {
   anonymous().send(Server.reset.set_password(code, "a-password"))
+}
+
+// Returns what the sender is told, besides that the invitation is on its way.
+fn invite_by_form(tab: BrowserTab, name: Str, lab: Str, role: Role = :lab_manager) -> List<Text> {
+  tab.visit("/people")
+  tab.click("Invite someone")
+  tab.type("Their name", name)
+  tab.type("Their email", "{name}@example.com")
+  tab.type("Their lab", lab)
+  tab.type("Their role", role.title)
+  tab.click("Invite")
+  expect tab.has_text(css("body"), "The invitation is on its way.")
+  wait(1m)
+  tab.texts(css("[data-kind]"))
+}
+
+// Adds someone to a lab's managers, as under Labs.
+fn give_lab(staff: TestClient, lab_id: Text, person_id: Text) {
+  all_labs = staff.send(Server.labs.list())
+  saved = all_labs.first_where(lab => lab.id == lab_id)?.details else panic("it's listed")
+  added = LabDetails { ..saved, manager_ids: saved.manager_ids + [person_id] }
+  _ = staff.send(Server.labs.update(lab_id, Edit.of(saved, added)))
+}
+
+fn managers_by_lab(staff: TestClient) -> List<Text> {
+  staff.send(Server.labs.list()).map(lab => "{lab.details.name}: {lab.managers}")
+}
+
+test "someone who is invited again has just the lab that the new invitation names" with test_tabs {
+  play(() => {
+    Quarter { facility, alpha, beta } = Quarter()
+    (tab, since) = (facility.open_tab("/"), checkpoint())
+    expect invite_by_form(tab, "d", "Alpha").is_empty()
+    told = invite_by_form(tab, "d", "Beta")
+    expect tab.texts(css("tbody tr"))[2].ends_with(" d Invited d@example.com Lab manager Beta")
+    expect told == ["Invited d@example.com again. Labs taken away: Alpha. ×"]
+
+    accept(mailed_code("d", since))
+    intruding = Team { ..alpha, manager: signed_in("d") }
+    expect Team { ..beta, manager: signed_in("d") }.logbook(january).lab_name == "Beta"
+    expect intruding.logbook(january) fails e and e.message == "That isn't one of your labs."
+    expect intruding.add_fill(january, 5) fails e and e.message == "That isn't one of your labs."
+    expect invite(facility, "d", :lab_manager, alpha.id) fails e and e.code == "taken"
+    expect managers_by_lab(facility) == ["Alpha: ann", "Beta: bo, d"]
+  })
+}
+
+test "a new invitation takes away the labs given before it, and not those given after"
+    with test_tabs {
+  play(() => {
+    Quarter { facility, beta, .. } = Quarter()
+    (tab, since) = (facility.open_tab("/"), checkpoint())
+    expect invite_by_form(tab, "e", "Alpha", :facility_manager).is_empty()
+    give_lab(facility, beta.id, id_of(facility, "e"))
+    told = invite_by_form(tab, "e", "None for now")
+    expect managers_by_lab(facility) == ["Alpha: ann", "Beta: bo"]
+    expect told == [
+      "Invited e@example.com again. Labs taken away: Alpha, Beta. Role changed from facility manager to lab manager. ×",
+    ]
+
+    give_lab(facility, beta.id, id_of(facility, "e"))
+    code = mailed_code("e", since)
+    kill()
+    start([])
+    accept(code)
+    expect signed_in("e").send(Server.account.me()).openable_lab_ids == [beta.id]
+  })
+}
+
+test "an invitation to the same lab takes nothing away, and tells only of a new role"
+    with test_tabs {
+  play(() => {
+    Quarter { facility, .. } = Quarter()
+    tab = facility.open_tab("/")
+    for _ in 0..2 { expect invite_by_form(tab, "f", "Alpha").is_empty() }
+    expect invite_by_form(tab, "f", "Alpha", :facility_manager)
+      == ["Invited f@example.com again. Role changed from lab manager to facility manager. ×"]
+    expect managers_by_lab(facility) == ["Alpha: ann, f", "Beta: bo"]
+  })
+}
+
+test "an invitation to a lab that has been deleted leaves the earlier one as it was" {
+  play(() => {
+    Quarter { facility, alpha, .. } = Quarter()
+    code = invite(facility, "d", :lab_manager, alpha.id)
+    everyone = facility.send(Server.people.list())
+    expect invite(facility, "d", :facility_manager, "gone") fails e and e.kind is :not_found
+    expect facility.send(Server.people.list()) == everyone
+    accept(code)
+  })
 }
 
 fn ending_access(id: Text, is_disabled: Bool) -> ExportCall<List<Text>> {
