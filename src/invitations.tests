@@ -11,6 +11,7 @@ import ./main { play }
 import ./people { id_of, invited }
 import ./roles { Role }
 import ./reset
+import ./state { Name }
 
 with scenarios
 
@@ -39,12 +40,13 @@ fn invite_by_form(tab: BrowserTab, name: Str, lab: Str, role: Role = :lab_manage
   tab.texts(css("[data-kind]"))
 }
 
-// Adds someone to a lab's managers, as under Labs.
-fn give_lab(staff: TestClient, lab_id: Text, person_id: Text) {
+// Adds someone to a lab's managers, as under Labs, or takes them off it.
+fn set_manages(staff: TestClient, lab_id: Text, person_id: Text, manages: Bool) {
   all_labs = staff.send(Server.labs.list())
   saved = all_labs.first_where(lab => lab.id == lab_id)?.details else panic("it's listed")
-  added = LabDetails { ..saved, manager_ids: saved.manager_ids + [person_id] }
-  _ = staff.send(Server.labs.update(lab_id, Edit.of(saved, added)))
+  var manager_ids = saved.manager_ids.filter(id => id != person_id)
+  if manages { manager_ids.push(person_id) }
+  _ = staff.send(Server.labs.update(lab_id, Edit.of(saved, LabDetails { ..saved, manager_ids })))
 }
 
 fn managers_by_lab(staff: TestClient) -> List<Text> {
@@ -76,14 +78,14 @@ test "a new invitation takes away the labs given before it, and not those given 
     Quarter { facility, beta, .. } = Quarter()
     (tab, since) = (facility.open_tab("/"), checkpoint())
     expect invite_by_form(tab, "e", "Alpha", :facility_manager).is_empty()
-    give_lab(facility, beta.id, id_of(facility, "e"))
+    set_manages(facility, beta.id, id_of(facility, "e"), true)
     told = invite_by_form(tab, "e", "None for now")
     expect managers_by_lab(facility) == ["Alpha: ann", "Beta: bo"]
     expect told == [
       "Invited e@example.com again. Labs taken away: Alpha, Beta. Role changed from facility manager to lab manager. ×",
     ]
 
-    give_lab(facility, beta.id, id_of(facility, "e"))
+    set_manages(facility, beta.id, id_of(facility, "e"), true)
     code = mailed_code("e", since)
     kill()
     start([])
@@ -229,10 +231,12 @@ test "someone who accepts as their sender is disabled either gets in, or is name
 
 // With so few people, one step often undoes or builds on another.
 type Pick = Int where 0 <= it <= 3
+type Lab = Int where 0 <= it <= 1
 
 // `by` picks one of those who run the facility at the time.
 type Step =
-  | invite(by: Pick, Pick, Role)
+  | invite(by: Pick, Pick, Role, Lab?)
+  | set_manages(by: Pick, Pick, Lab, Bool)
   | accept(Pick)
   | withdraw(by: Pick, Pick)
   | set_role(by: Pick, Pick, Role)
@@ -242,24 +246,31 @@ type Step =
 type Steps = List<Step> where it.size <= 16
 
 // `sender` is none once they've accepted, and `code` is the link that should let them in.
-data Account { role: Role, is_disabled: Bool = false, sender: Text? = none, code: Text? = none }
+data Account {
+  role: Role,
+  labs: List<Lab> = [],
+  is_disabled: Bool = false,
+  sender: Text? = none,
+  code: Text? = none,
+}
 
-// What the server should know of each person, by name. All who are invited are given the one lab.
-data Roster { lab_id: Text, accounts: Map<Text, Account>, mailed: List<Text> = [] }
+// What the server should know of each person, by name.
+data Roster { lab_ids: List<Text>, accounts: Map<Text, Account>, mailed: List<Text> = [] }
 
 const names: List<Text> = ["fay", "admin", "a", "b"]
+const lab_names: List<Name> = ["Alpha", "Beta"]
 
 // Fay is a second facility manager, and has invited a third.
 fn Roster.new() -> Roster {
   var roster = Roster {
-    lab_id: signed_in("admin").send(Server.labs.add(LabDetails { name: "Alpha" })),
+    lab_ids: lab_names.map(name => signed_in("admin").send(Server.labs.add(LabDetails { name }))),
     accounts: Map(),
   }
 
   roster.accounts["admin"] = Account { role: :facility_manager }
-  roster.take_step(:invite(0, 0, :facility_manager))
+  roster.take_step(:invite(0, 0, :facility_manager, 0))
   roster.take_step(:accept(0))
-  roster.take_step(:invite(1, 2, :facility_manager))
+  roster.take_step(:invite(1, 2, :facility_manager, 0))
   roster
 }
 
@@ -281,20 +292,30 @@ fn Roster.acting_on(self, by: Pick, at: Pick) -> (TestClient, Text)? {
 
 fn Roster.take_step(edit self, step: Step) {
   match step {
-    :invite(by, at, role) => {
+    :invite(by, at, role, lab) => {
+      (sender, lab_id) = (@caller(by), lab.map(it => copy @lab_ids[it]))
       if @accounts.get(names[at]) is some(known) and (known.sender is none or known.is_disabled) {
+        expect invite(signed_in(sender), names[at], role, lab_id) fails e and e.code == "taken"
         return
       }
 
-      sender = @caller(by)
-      code = invite(signed_in(sender), names[at], role, @lab_id)
+      code = invite(signed_in(sender), names[at], role, lab_id)
       @mailed.push(code)
-      @accounts[names[at]] = Account { role, sender, code }
+      labs: List<Lab> = if lab is some(named) { [named] } else { [] }
+      @accounts[names[at]] = Account { role, labs, sender, code }
+    }
+    :set_manages(by, at, lab, manages) => {
+      (caller, id) = @acting_on(by, at) else return
+      set_manages(caller, @lab_ids[lab], id, manages)
+      @edit_account(at, account => {
+        account.labs.retain(other => other != lab)
+        if manages { account.labs.push(lab) }
+      })
     }
     :accept(at) => {
       code = copy @accounts.get(names[at])?.code else return
       accept(code)
-      @edit_account(at, account => { account = Account { role: account.role } })
+      @edit_account(at, account => { account = Account { role: account.role, labs: account.labs } })
     }
     :withdraw(by, at) => {
       (caller, id) = @acting_on(by, at) else return
@@ -339,13 +360,15 @@ fn Roster.expect_same_people(self) {
     account = @accounts.get(person.email.cut('@').0) else panic("the addresses were the same")
     expect person.role == account.role and person.is_disabled == account.is_disabled
     expect person.is_invited == (account.sender is not none)
+    expect person.labs == account.labs.sorted().map(lab => copy lab_names[lab]).join(", ")
   }
 
-  managers = copy office.send(Server.labs.list())[0].details.manager_ids
+  managers = office.send(Server.labs.list()).flat_map(lab => copy lab.details.manager_ids)
   expect managers.all(id => listed.any(person => person.id == id))
 }
 
-test "whatever is done to whom, a link works just while its sender has run the facility" (
+// The roster gives each person the lab of their last invitation, and those given to them since.
+test "whatever is done to whom, the server has the roster's labs, and just its links work" (
   steps: Steps,
 ) {
   set_time_limit(5m)

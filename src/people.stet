@@ -75,11 +75,29 @@ Invitation is backend.Change {
     members.set_role(edit tx, member.id, @role.rank, members.as_staff(staff), database)
     db.names.put(member.id, @name)
     db.senders.put(member.id, staff.id)
-    lab_id = @lab_id else return
-    var lab = db.lab(lab_id)
-    if not lab.manager_ids.has(member.id) { lab.manager_ids.push(member.id) }
-    db.labs.put(lab_id, lab)
+    give_only_lab(edit db, member.id, @lab_id)
   }
+}
+
+fn give_only_lab(edit db: State, id: Text, given_id: Text?) {
+  claim if succeeds {
+    every lab_id: Text { manages(db, id, lab_id) == (given_id == lab_id) }
+  }
+
+  claim every other: Text {
+    every lab_id: Text {
+      other == id or manages(db, other, lab_id) == manages(old db, other, lab_id)
+    }
+  }
+
+  lab_id = given_id else return
+  var lab = db.lab(lab_id)
+  if not lab.manager_ids.has(id) { lab.manager_ids.push(id) }
+  db.labs.put(lab_id, lab)
+}
+
+spec fn manages(db: State, id: Text, lab_id: Text) -> Bool {
+  db.labs.row(lab_id) is some(lab) and lab.manager_ids.has(id)
 }
 
 export mutation withdraw(staff: Staff, edit db: State, edit tx: Tx, id: Text) {
