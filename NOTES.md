@@ -13,6 +13,7 @@ None.
 - Only a facility manager sets up the books, labs, their limits, meters and people, enters costs and the conversion factor, and closes or reopens a month.
 - Nobody gives a fill more months than its lab's limit. A saved fill may keep the months that it has.
 - Nobody gets in by an invitation whose last known sender has been disabled or demoted since sending it.
+- Someone who accepts an invitation has no lab but the one that their last invitation named, and those given to them since.
 
 ### The bill
 - Every liter counts once. Through any month, what a lab has taken equals all that it was credited, plus all that it lost, plus what it carries on. None of these is negative, so it's never credited with more than it took.
@@ -53,6 +54,7 @@ None.
 - Nobody has to approve a lab's entries, and a lab can change them after seeing the others' figures, until the month closes.
 - No two labs have the same name.
 - People come in by invitation only. A lab may have several managers, and a person several labs.
+- Inviting someone again before they accept replaces their role and all their labs, even those given under Labs. They then have just the lab that it names, or none. The sender is told which labs that took away, and of any change of role. A refused invitation changes nothing.
 - Disabling or demoting a facility manager withdraws every unused invitation that they were the last to send, and says which. Enabling or promoting them again brings none back. An invitation from before senders were recorded stays, unless it's sent again.
 - Promoting someone doesn't count as sending their invitation. So it stays, with the higher role, if the promoter is later disabled or demoted.
 - People choose their own names, which needn't differ, so a lab's managers are picked by email address. A new name shows beside all that they've ever entered.

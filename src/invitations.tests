@@ -18,7 +18,7 @@ with scenarios
 // Returns the code that they were mailed.
 fn invite(sender: TestClient, name: Str, role: Role = :lab_manager, lab_id: Text? = none) -> Text {
   since = checkpoint()
-  sender.send(Server.people.invite(name, "{name}@example.com", role, lab_id))
+  _ = sender.send(Server.people.invite(name, "{name}@example.com", role, lab_id))
   mailed_code(name, since)
 }
 
@@ -226,6 +226,24 @@ test "someone who accepts as their sender is disabled either gets in, or is name
     is_in = replies[1].status() == 200
     expect replies[0].status() == 200 and replies[0].contains("a@example.com") != is_in
     expect first.send(Server.people.list()).size == (if is_in { 3 } else { 2 })
+  })
+}
+
+test "someone who accepts as they're invited again has the lab of the invitation that stands" {
+  play(() => {
+    Quarter { facility, alpha, beta } = Quarter()
+    accepting =
+      Server.reset.set_password(invite(facility, "d", :lab_manager, alpha.id), "a-password")
+    correcting = Server.people.invite("d", "d@example.com", :lab_manager, beta.id)
+    replies = simulate(only: [], () => tasks.map_index(2, i => {
+      if i == 0 { facility.post_call(correcting) } else { anonymous().post_call(accepting) }
+    }))
+
+    is_corrected = replies[0].status() == 200
+    expect replies.all(reply => reply.status() < 500)
+      and (replies[1].status() == 200) != is_corrected
+    expect managers_by_lab(facility)
+      == (if is_corrected { ["Alpha: ann", "Beta: bo, d"] } else { ["Alpha: ann, d", "Beta: bo"] })
   })
 }
 

@@ -53,7 +53,13 @@ export query list(staff: Staff) -> List<Person> {
   })
 }
 
-// Adds a member, and mails them a link. Until they've used it, inviting them again sends a new one.
+// What an invitation changed for someone who already had one. `former_role` is none if their role
+// is the same.
+pub data Replaced { email: Text, role: Role, former_role: Role?, lost_labs: List<Text> }
+
+// Adds a member, and mails them a link. Until they've used it, inviting them again sends a new one,
+// and replaces their role and labs.
+//
 // Checking the mail settings needs a port, which a transaction can't use. So this returns `After`,
 // and Invitation's `save` is the transaction.
 export mutation invite(
@@ -62,7 +68,7 @@ export mutation invite(
   email: Text,
   role: Role,
   lab_id: Text? = none,
-) -> After<Invitation, ()> {
+) -> After<Invitation, Replaced?> {
   account_mail.check_can_send()
   After(Invitation { name, email, role, lab_id })
 }
@@ -70,12 +76,28 @@ export mutation invite(
 data Invitation { name: UserName, email: Text, role: Role, lab_id: Text? }
 
 Invitation is backend.Change {
-  fn save(self, staff: Staff, edit db: State, edit tx: Tx) {
+  fn save(self, staff: Staff, edit db: State, edit tx: Tx) -> Replaced? {
     member = password_reset.invite(edit tx, @email, members.as_staff(staff), database)
+    replaced = @changes_to(db, member)
     members.set_role(edit tx, member.id, @role.rank, members.as_staff(staff), database)
     db.names.put(member.id, @name)
     db.senders.put(member.id, staff.id)
     give_only_lab(edit db, member.id, @lab_id)
+    replaced
+  }
+}
+
+// This is none if they're new, or already have just what the invitation gives.
+fn Invitation.changes_to(self, db: State, member: members.Member) -> Replaced? {
+  if not db.names.has(member.id) { return none }
+  was = roles.with_rank(member.role)
+  lost = db.labs_of(member.id).filter(((id, _)) => id != @lab_id)
+  if was == @role and lost.is_empty() { return none }
+  Replaced {
+    email: member.name,
+    role: @role,
+    former_role: if was == @role { none } else { was },
+    lost_labs: lost.map(((_, lab)) => Text(lab.name)),
   }
 }
 
@@ -88,6 +110,21 @@ fn give_only_lab(edit db: State, id: Text, given_id: Text?) {
     every lab_id: Text {
       other == id or manages(db, other, lab_id) == manages(old db, other, lab_id)
     }
+  }
+
+  claim every lab_id: Text { db.labs.row(lab_id)?.name == (old db).labs.row(lab_id)?.name }
+
+  theirs = db.labs_of(id)
+  for at, (lab_id, _) in theirs {
+    invariant every key: Text { db.labs.row(key)?.name == (old db).labs.row(key)?.name }
+    invariant every key: Text {
+      if key != given_id and manages(db, id, key) {
+        any i in at..theirs.size { theirs[i].0 == key }
+      }
+    }
+
+    if lab_id == given_id { continue }
+    _ = db.labs.update(lab_id, lab => lab.manager_ids.retain(other => other != id))
   }
 
   lab_id = given_id else return
@@ -153,9 +190,5 @@ fn remove_invited(staff: Staff, edit db: State, edit tx: Tx, id: Str) {
   members.withdraw_invitation(edit tx, id, members.as_staff(staff), database)
   db.names.remove(id)
   db.senders.remove(id)
-  for (lab_id, _) in db.labs_of(id) {
-    invariant every key: Text { db.labs.row(key)?.name == (old db).labs.row(key)?.name }
-
-    _ = db.labs.update(lab_id, lab => lab.manager_ids.retain(other => other != id))
-  }
+  give_only_lab(edit db, id, none)
 }

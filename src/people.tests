@@ -11,7 +11,7 @@ import ./roles { Role }
 // Returns someone whom the facility manager has invited, and their account's id.
 pub fn invited(name: Str, role: Role = :lab_manager) -> (TestClient, Text) {
   (admin, since) = (signed_in("admin"), checkpoint())
-  admin.send(Server.people.invite(name, "{name}@example.com", role))
+  _ = admin.send(Server.people.invite(name, "{name}@example.com", role))
   anonymous().send(Server.reset.set_password(mailed_code(name, since), "a-password"))
   (signed_in(name), id_of(admin, name))
 }

@@ -5,7 +5,7 @@ import extra/data_table
 import widgets/menus { Menu, MenuItem }
 import widgets/toasts
 import ../../src/labs
-import ../../src/people { Person }
+import ../../src/people { Person, Replaced }
 import ../../src/roles { Role }
 import ./layout { Shell }
 import ./parts { Field, FormButtons, FormDialog }
@@ -79,14 +79,27 @@ fn tell_withdrawn(addresses: [Text]) {
   toasts.show("Withdrew {count} that they sent: {addresses.join(", ")}", duration: 0s)
 }
 
+// This stays too, since a lab that was taken away may need to be given back.
+fn tell_replaced(replaced: Replaced) {
+  Replaced { email, role, former_role, lost_labs } = replaced
+  var text: Text = "Invited {email} again."
+  if not lost_labs.is_empty() { text.add(" Labs taken away: {lost_labs.join(", ")}.") }
+  if former_role is some(was) {
+    text.add(" Role changed from {was.title.lower_ascii()} to {role.title.lower_ascii()}.")
+  }
+
+  toasts.show(text, duration: 0s)
+}
+
 view InviteDialog(on.close) {
   live all_labs = Server.labs.list()
 
   <FormDialog title="New invitation" on.close={on.close()}>
     <form
       on.submit={
-        await Server.people.invite(form)
+        changes = await Server.people.invite(form)
         toasts.show("The invitation is on its way.", kind: :success)
+        if changes is some(replaced) { tell_replaced(replaced) }
         on.close()
       }
     >
