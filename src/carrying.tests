@@ -25,8 +25,9 @@ pub const quarter = [january, february, march]
 pub data Quarter { facility: TestClient, alpha: Team, beta: Team }
 
 // January to March have ended. Each has a factor of 0.75, purchases of €1,000 and a recycling cost
-// of €200, and in each Beta takes 100 L and returns 80. Alpha's limit is 3.
-pub fn Quarter.new() -> Quarter {
+// of €200, and in each Beta takes 100 L and returns 80. Alpha's limit is 3. Nothing is bought
+// before `first_purchase`.
+pub fn Quarter.new(first_purchase: YearMonth = january) -> Quarter {
   wait(24h * 31)
   facility = signed_in("admin")
   start_books(facility)
@@ -37,7 +38,7 @@ pub fn Quarter.new() -> Quarter {
   purchase = PurchaseDetails { supplier: "Boreal", liters: 30, cost: 1_000 }
   for month in quarter {
     _ = facility.send(Server.costs.set_terms(month, terms))
-    facility.send(Server.costs.add_purchase(month, purchase))
+    if month >= first_purchase { facility.send(Server.costs.add_purchase(month, purchase)) }
     beta.add_fill(month, 100)
   }
 

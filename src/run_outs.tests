@@ -2,7 +2,7 @@
 import calls { Edit, Seen }
 import tasks
 import test_tabs { becomes_true, css, role }
-import server/scenarios { Reply, kill, start, wait }
+import server/scenarios { Reply, TestClient, kill, start, wait }
 import ../share/units { Money }
 import ./carrying { Quarter, quarter, read_as_liquid }
 import ./checklist
@@ -18,8 +18,8 @@ import ./reports
 with scenarios
 
 // Alpha takes 300 L in January that last 3 months, and returns 95, 20 and 0 L.
-fn quenched() -> Quarter {
-  books = Quarter()
+fn quenched(first_purchase: YearMonth = january) -> Quarter {
+  books = Quarter(first_purchase: first_purchase)
   books.alpha.add_fill(january, 300, months: 3)
   read_as_liquid(books.alpha, [95, 20, 0])
   books
@@ -225,6 +225,67 @@ test "a fill can't be marked in a month that hasn't begun" {
     early = LastingFill { ..alpha.logbook(april).lasting[0], months_left: 1, allowance: 100 }
     expect alpha.manager.send(Server.run_outs.mark(alpha.id, may, Seen.of(early))) fails e
       and e.message == "May 2027 hasn't begun yet."
+  })
+}
+
+const quench_warning = "Alpha has a fill marked as run out: the 300.0 L of Jan 1, which was due to last through March 2027."
+
+fn mark_warnings(person: TestClient, month: YearMonth) -> List<Text> {
+  person.send(Server.checklist.read(month)).warnings.filter(it => it.contains("run out"))
+}
+
+test "the warnings name a mark in its own month, which still closes" with test_tabs {
+  play(() => {
+    books = quenched(first_purchase: february)
+    Quarter { facility, alpha, beta } = books
+    alpha.mark(january)
+    tab = facility.open_tab("/months/2027-01")
+    no_purchases = "Helium was lost, but no purchases have been entered."
+    expect tab.texts(css(".alert")) == [no_purchases, quench_warning]
+    expect mark_warnings(facility, february).is_empty()
+      and mark_warnings(facility, march).is_empty()
+    expect beta.manager.send(Server.checklist.read(january)).warnings == [no_purchases]
+
+    alpha.undo(january)
+    expect becomes_true(10s, () => tab.texts(css(".alert")) == [no_purchases])
+    alpha.mark(january)
+    close(facility, january)
+    expect charges(books)[0] == 150 and beta_pays(books, january) == some(50)
+  })
+}
+
+test "the warnings name a mark on a fill whose own month is closed" {
+  play(() => {
+    books = quenched(first_purchase: february)
+    Quarter { facility, alpha, .. } = books
+    close(facility, january)
+    expect charges(books)[0] == 100 and beta_pays(books, january) == some(100)
+    facility.send(alpha.mark_call(february))
+    expect mark_warnings(facility, february) == [quench_warning]
+    close(facility, february)
+    expect charges(books)[1] == 1_033.33 and beta_pays(books, february) == some(166.67)
+  })
+}
+
+test "each marked fill has a warning of its own, even if two read the same" with test_tabs {
+  play(() => {
+    Quarter { facility, alpha, beta } = quenched()
+    alpha.add_fill(january, 300, months: 3)
+    set_limit(facility, beta, 12)
+    long = FillDetails { date: february.last_day(), liters: 12.5, months: 12 }
+    beta.manager.send(Server.fills.add(beta.id, long))
+    close(facility, january)
+    for team in [alpha, beta] {
+      for fill in team.logbook(february).lasting {
+        team.manager.send(Server.run_outs.mark(team.id, february, Seen.of(fill)))
+      }
+    }
+
+    expect facility.open_tab("/months/2027-02").texts(css(".alert")) == [
+      quench_warning,
+      quench_warning,
+      "Beta has a fill marked as run out: the 12.5 L of Feb 28, which was due to last through January 2028.",
+    ]
   })
 }
 
