@@ -198,6 +198,7 @@ fn Run.expect_same_figures(self) {
     expect shown.costs.helium == Money(@books.spent[month])
     list = @facility.send(Server.checklist.read(quarter[month]))
     @expect_same_corrections(month, list.reopenings)
+    if month >= @books.closed { @expect_marks_named(month, list.warnings) }
     for lab, team in @teams {
       @books.expect_row(lab, month, shown.row_of(team.id), quarter)
       @expect_same_lasting_fills(lab, month)
@@ -213,6 +214,27 @@ fn Run.expect_same_figures(self) {
       )
     }
   }
+}
+
+// The facility manager is warned of every mark, and a lab of none but its own.
+fn Run.expect_marks_named(self, month: Int, warnings: [Text]) {
+  marked = @books.fills.filter(fill => fill.ran_out == month)
+  expect about_marks(warnings) == marked.map(mark_warning).sorted()
+  for lab, team in @teams {
+    expect about_marks(team.manager.send(Server.checklist.read(quarter[month])).warnings)
+      == marked.filter(fill => fill.lab == lab).map(mark_warning).sorted()
+  }
+}
+
+fn about_marks(warnings: [Text]) -> List<Text> {
+  warnings.filter(it => it.contains("run out")).sorted()
+}
+
+fn mark_warning(fill: PlainFill) -> Text {
+  (name, day) = (["EPR", "NMR"][fill.lab], ["Jan 1", "Feb 1", "Mar 1"][fill.month])
+  months = ["January", "February", "March", "April", "May", "June"]
+  last = months[fill.month..][..fill.months].last() else panic("a fill lasts a month at least")
+  "{name} has a fill marked as run out: the {fill.liters}.0 L of {day}, which was due to last through {last} 2027."
 }
 
 fn Run.expect_same_lasting_fills(self, lab: Int, month: Int) {
