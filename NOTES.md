@@ -34,6 +34,7 @@ None.
 - Months close in order. Only the latest closed month can be reopened, and the reason stays on record. So the books' first month can't move past it.
 - A bill that a reopening took back never changes, and is never dropped.
 - A correction's differences add up to the change in the month's costs, to the cent.
+- An open month's warnings name its every mark to facility managers, and none to another lab.
 - A fill has one mark at most, in a month that it has begun by and would last beyond.
 - A meter never runs backward, and its readings skip no month.
 - No entry escapes the bill: every meter and fill has a lab, and nothing is from before the books' first month.
@@ -61,6 +62,7 @@ None.
 - The books have a first month, at most ten years back, a currency and a time zone. Every month from the first to the present one is open until it's closed.
 - A lab may have any number of meters. With none, it owes no reading, and all that it uses counts as lost. A meter that's replaced or reset is given a last month, and a new one is added.
 - The warnings before closing name each lab that used liquid and had no meter in use that month, with the liters that it used, and each that returned more than it brought in and took. The month can still close.
+- They also name each fill that's marked as run out in that month, with its lab, liters and date, and the last month that it was due to last. The page shows a month's warnings to facility managers, once nothing stops it from closing.
 - A lab that has meters or fills can't be deleted.
 - A reading is what the meter shows at the month's end, and the month's gas is the difference from the one before. Readings are entered in order, and only the latest can be taken back, by saving it blank.
 - A fill counts in the month of its date, which can't be in the future. A month with no fills means that the lab took nothing.

@@ -1,5 +1,5 @@
 // Months, as the server's refusals and the page both name them.
-import time { YearMonth }
+import time { Date, YearMonth }
 
 const names: List<Text> = [
   "January", "February", "March", "April", "May", "June", "July", "August", "September", "October",
@@ -7,6 +7,8 @@ const names: List<Text> = [
 ]
 
 pub fn month_name(month: YearMonth) -> Text { "{names[month.month - 1]} {month.year}" }
+
+pub fn day_name(date: Date) -> Text { "{names[date.month - 1].first_bytes(3)} {date.day}" }
 
 pub fn month_after(month: YearMonth) -> YearMonth {
   claim 12 * result.year + result.month == 12 * month.year + month.month + 1

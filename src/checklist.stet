@@ -1,13 +1,14 @@
 // What a month still needs before it can close, and who has closed or reopened it.
 import time { YearMonth }
 import server/backend { Now, User }
-import ../share/months { month_after, month_before, month_name }
+import ../share/months { day_name, month_after, month_before, month_name }
 import ../share/report { Report }
-import ./access
+import ./access { OwnLab }
 import ./account { Signature }
 import ./calendar
 import ./closing
 import ./corrections { Reopened }
+import ./fills { FillDetails }
 import ./readings
 import ./reports
 import ./state { State }
@@ -31,7 +32,7 @@ export query read(user: User, db: State, now: Now, month: YearMonth) -> Checklis
   Checklist {
     steps: [order_step(db, month), readings_step(db, month), terms_step(db, month)],
     obstacle: closing.obstacle(db, month),
-    warnings: warnings(db, reports.report_for(db, now, month)) + early_readings(db, user, month),
+    warnings: warnings(db, reports.report_for(db, now, month)) + from_logbooks(db, user, month),
     closed: db.closings.get(month).map(saved => account.signature(db, saved.closed)),
     reopenings: corrections.of_month(db, month),
     may_close: access.runs_facility(user) and not db.is_closed(month),
@@ -104,15 +105,26 @@ fn warnings(db: State, month: Report) -> List<Text> {
   found
 }
 
-// The day of a reading is part of its lab's logbook, so other labs aren't told.
-fn early_readings(db: State, user: User, month: YearMonth) -> List<Text> {
+// The day of a reading and a mark are parts of a lab's logbook, so other labs aren't told.
+fn from_logbooks(db: State, user: User, month: YearMonth) -> List<Text> {
   var found = List<Text>()
   for lab_id in access.openable_lab_ids(db, user) {
     lab = access.lab(db, user, lab_id)
     if db.meters_of(lab.id).any(((key, _)) => readings.is_early(db, lab, key.1, month)) {
       found.push("{lab.saved.name} read a meter well before the month's end.")
     }
+
+    found.append(marks(db, lab, month))
   }
 
   found
+}
+
+// A mark moves a loss into its month, which can shift costs to the other labs in later ones.
+fn marks(db: State, lab: OwnLab, month: YearMonth) -> List<Text> {
+  fills.lasting(db, lab, month).filter(fill => fill.marked_by is not none).map(fill => {
+    FillDetails { date, liters, .. } = fill.details
+    last = month.plus_months(fill.months_left) else panic("the books don't reach the year 9999")
+    "{lab.saved.name} has a fill marked as run out: the {liters} L of {day_name(date)}, which was due to last through {month_name(last)}."
+  })
 }

@@ -40,7 +40,7 @@ view Warnings(list: Checklist) {
   if list.obstacle is some(obstacle) {
     <p class="alert danger">{obstacle}</p>
   } else {
-    for warning in list.warnings { <p class="alert warning">{warning}</p> }
+    for i, warning in list.warnings key i { <p class="alert warning">{warning}</p> }
   }
 }
 
