@@ -2,8 +2,9 @@
 import test_tabs { becomes_true, css, role }
 import time { YearMonth }
 import server/scenarios { TestClient }
+import ../share/units { Liters }
 import ./account { signed_in }
-import ./carrying { Quarter }
+import ./carrying { Quarter, read_as_liquid }
 import ./institute {
   Institute, Team, add_team, close, enter_terms, february, january, march, start_books,
 }
@@ -103,6 +104,27 @@ test "the rates, the totals and the chart go by what was used" with test_tabs {
     )
     expect tab.texts(css("tbody tr"))
       == ["Alpha 300.0 L 15.0 L 95.0% €0.00", "Beta 300.0 L 60.0 L 80.0% €0.00"]
+  })
+}
+
+test "a lab's Taken says how much more it took in months that aren't counted yet" with test_tabs {
+  play(() => {
+    Quarter { facility, alpha, .. } = Quarter(first_purchase: february)
+    for (month, liters) in [(january, 50), (february, 300), (march, 20)] {
+      alpha.add_fill(month, Liters(liters))
+    }
+
+    read_as_liquid(alpha, [40])
+    tab = facility.open_tab("/")
+    tab.resize(1_280, 1_400)
+    beta = "Beta 300.0 L 60.0 L 80.0% €0.00"
+    expect tab.texts(css("tbody tr"))
+      == ["Alpha 50.0 L 320.0 L more not yet counted 10.0 L 80.0% €0.00", beta]
+
+    read_as_liquid(alpha, [40, 240])
+    tab.reload()
+    expect tab.texts(css("tbody tr"))
+      == ["Alpha 350.0 L 20.0 L more not yet counted 70.0 L 80.0% €0.00", beta]
   })
 }
 
