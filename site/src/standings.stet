@@ -8,11 +8,12 @@ import ./parts { RateBar, one_page }
 import ./show
 
 // This counts only the months for which the lab's figures are known, and only closed months'
-// charges.
+// charges. `uncounted` is what it took in the other months.
 pub data Standing {
   lab_id: Text,
   name: Text,
   taken: Liters,
+  uncounted: Liters = 0,
   used: Liters,
   lost: Liters,
   rate: F64?,
@@ -34,6 +35,9 @@ pub fn by_lab(year: [Report]) -> List<Standing> {
 }
 
 fn standing_of(year: [Report], lab_id: Str, name: Str) -> Standing {
+  claim result.taken.units + result.uncounted.units
+    == year.sum(month => month.row_of(lab_id)?.taken.units else 0)
+
   var taken = Liters(0), used = Liters(0), credited = Liters(0), charged = Money(0)
   for month in year {
     Row { recovery: some(recovery), charge, .. } = month.row_of(lab_id) else continue
