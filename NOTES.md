@@ -34,6 +34,7 @@ None.
 - Months close in order. Only the latest closed month can be reopened, and the reason stays on record. So the books' first month can't move past it.
 - A bill that a reopening took back never changes, and is never dropped.
 - A correction's differences add up to the change in the month's costs, to the cent.
+- A lab's Taken on the overview, plus what's not yet counted, is all that it took in those months.
 - An open month's warnings name its every mark to facility managers, and none to another lab.
 - A fill has one mark at most, in a month that it has begun by and would last beyond.
 - A meter never runs backward, and its readings skip no month.
@@ -72,6 +73,7 @@ None.
 - An open month shows no charges until it has every reading, its recycling cost and its factor. Until it has a factor, its rates and what it carries on use the latest earlier one, or else 0.757.
 - A change to an open month flows into the later ones at once. If a lab lacks a reading in a month when its allowance is above 0, what it carries on is unknown, and its later figures wait. A wait ends with the first month whose allowance is 0. A month that waits shows no charges, and names each such lab, with the earliest reading that it waits for.
 - A bill shows what was brought in, carried on and used only if some lab brings in or carries on anything, or waits. A statement shows those steps, and each fill's part of the allowance, only if its own lab brings anything in or has an allowance. Among those parts it names any fill that ran out that month. The download always ends with the three columns.
+- The overview's figures count only the months for which a lab's own are known. Beside its Taken is what it took in the overview's other months, as "not yet counted", unless that's 0. There's no table until some lab has a recovery rate.
 - The overview's table and each history have a Used column whenever some row's used is known and differs from its taken.
 - The present month can be closed before it's over, after a warning, as before a holiday shutdown.
 - A reading that was saved over three days before its month's last day still counts, but the lab and the facility manager are warned. Other labs aren't told. A reading for a meter's last month is never early.

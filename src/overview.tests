@@ -128,6 +128,17 @@ test "a lab's Taken says how much more it took in months that aren't counted yet
   })
 }
 
+test "a month that's read, but waits for an earlier reading, isn't counted yet either"
+    with test_tabs {
+  play(() => {
+    Quarter { facility, alpha, .. } = Quarter.unread(months: 3)
+    alpha.add_fill(february, 40)
+    tab = facility.open_tab("/")
+    tab.resize(1_280, 1_400)
+    expect tab.texts(css("tbody tr")).has("Alpha 0.0 L 340.0 L more not yet counted 0.0 L – €0.00")
+  })
+}
+
 test "each person is told just what they have to do" with test_tabs {
   play(() => {
     Institute { facility, nmr, epr } = two_months()

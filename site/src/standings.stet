@@ -2,7 +2,7 @@
 import fields
 import locale
 import extra/data_table
-import ../../share/report { Report, Row, fraction }
+import ../../share/report { Report, fraction }
 import ../../share/units { Liters, Money }
 import ./parts { RateBar, one_page }
 import ./show
@@ -13,7 +13,7 @@ pub data Standing {
   lab_id: Text,
   name: Text,
   taken: Liters,
-  uncounted: Liters = 0,
+  uncounted: Liters,
   used: Liters,
   lost: Liters,
   rate: F64?,
@@ -37,20 +37,30 @@ pub fn by_lab(year: [Report]) -> List<Standing> {
 fn standing_of(year: [Report], lab_id: Str, name: Str) -> Standing {
   claim result.taken.units + result.uncounted.units
     == year.sum(month => month.row_of(lab_id)?.taken.units else 0)
+  claim result.uncounted.units == year.sum(month => {
+    if month.row_of(lab_id) is some(row) and row.recovery is none { row.taken.units } else { 0 }
+  })
 
-  var taken = Liters(0), used = Liters(0), credited = Liters(0), charged = Money(0)
+  var taken = Liters(0), uncounted = Liters(0), used = Liters(0), credited = Liters(0)
+  var charged = Money(0)
   for month in year {
-    Row { recovery: some(recovery), charge, .. } = month.row_of(lab_id) else continue
-    taken += recovery.taken
+    row = month.row_of(lab_id) else continue
+    recovery = row.recovery else {
+      uncounted += row.taken
+      continue
+    }
+
+    taken += row.taken
     used += recovery.used()
     credited += recovery.credited
-    if month.stage is :closed and charge is some(final) { charged += final.total() }
+    if month.stage is :closed and row.charge is some(final) { charged += final.total() }
   }
 
   Standing {
     lab_id,
     name,
     taken,
+    uncounted,
     used,
     lost: used - credited,
     rate: fraction(credited, used),
@@ -80,7 +90,7 @@ pub view StandingsTable(labs: List<Standing>, currency: Str, linked_ids: List<Te
   <data_table.Table table={@table} label="Labs by recovery">
     view cell(lab, field) {
       match field {
-        "taken" => "{show.liters(lab.taken)}"
+        "taken" => <Taken lab={lab}/>
         "used" => "{show.liters(lab.used)}"
         "lost" => "{show.liters(lab.lost)}"
         "rate" => <RateBar rate={lab.rate}/>
@@ -92,4 +102,13 @@ pub view StandingsTable(labs: List<Standing>, currency: Str, linked_ids: List<Te
       }
     }
   </data_table.Table>
+}
+
+view Taken(lab: Standing) {
+  <div>
+    {show.liters(lab.taken)}
+    if lab.uncounted > 0 {
+      <small class="muted fine-print">"{show.liters(lab.uncounted)} more not yet counted"</small>
+    }
+  </div>
 }
