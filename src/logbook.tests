@@ -102,6 +102,18 @@ test "a lab sees what it brings in before it has read its meter" with test_tabs 
   })
 }
 
+test "a lab with no meter is told that all that it uses counts as lost" with test_tabs {
+  play(() => {
+    Quarter { alpha, .. } = Quarter.unmetered()
+    tab = alpha.manager.open_tab("/labs/{alpha.id}?month=2027-01")
+    expect tab.is_visible("This lab has no meter this month, so all that it uses counts as lost.")
+    expect tab.texts(css(".ledger > div"))[5..7]
+      == ["Carried on 66.6 L The 100.0 L not credited, up to the allowance", "Lost 33.4 L"]
+    tab.click("Meters")
+    expect tab.is_visible("With no meter, all that this lab uses counts as lost.")
+  })
+}
+
 test "a new month opens by itself, and the old one's reading becomes overdue" {
   play(() => {
     Institute { nmr, .. } = Institute()
