@@ -74,12 +74,12 @@ pub fn Quarter.with_three_fills() -> Quarter {
   books
 }
 
-// Alpha has no meter, and takes 100 L in January that last 3 months.
-pub fn Quarter.unmetered() -> Quarter {
+// Alpha has no meter, and takes 100 L in January that last these months.
+pub fn Quarter.unmetered(months: FillMonths = 3) -> Quarter {
   books = Quarter()
   meter = copy books.facility.send(Server.meters.list(books.alpha.id))[0]
   books.facility.send(Server.meters.delete(Seen.of(meter)))
-  books.alpha.add_fill(january, 100, months: 3)
+  books.alpha.add_fill(january, 100, months)
   books
 }
 

@@ -1,9 +1,10 @@
 import test_tabs { css }
 import server/scenarios { wait }
 import ./account { signed_in }
-import ./carrying { Quarter }
-import ./institute { Institute, february, january, march }
+import ./carrying { Quarter, quarter }
+import ./institute { Institute, close, february, january, march }
 import ./main { play }
+import ./reports
 
 with scenarios
 
@@ -111,6 +112,38 @@ test "a lab with no meter is told that all that it uses counts as lost" with tes
       == ["Carried on 66.6 L The 100.0 L not credited, up to the allowance", "Lost 33.4 L"]
     tab.click("Meters")
     expect tab.is_visible("With no meter, all that this lab uses counts as lost.")
+  })
+}
+
+test "whatever a screen says counts as lost is what the lab uses, or the liters that it lost"
+    with test_tabs {
+  set_time_limit(2m)
+  months = each(1, 2, 3)
+  play(() => {
+    books = Quarter.unmetered(months)
+    (tab, lab) = (books.facility.open_tab("/"), "/labs/{books.alpha.id}")
+    for at, shown in books.facility.send(Server.reports.past_year())[..months] {
+      lost = shown.row_of(books.alpha.id)?.recovery?.lost() else panic("no reading is owed")
+      addresses: List<Text> = [
+        "/", "/labs", "/months", "/months/{quarter[at]}", "{lab}?month={quarter[at]}",
+        "{lab}?tab=history", "{lab}?tab=meters",
+      ]
+
+      var said = List<Text>()
+      for address in addresses {
+        tab.visit(address)
+        said.extend(
+          tab.screen().lines().filter(line => line.contains("as lost")).map(line => Text(line))
+        )
+      }
+
+      expect not said.is_empty()
+      for line in said {
+        expect line.contains(" uses counts ") or line.contains(" {lost} L ")
+      }
+
+      close(books.facility, quarter[at])
+    }
   })
 }
 
