@@ -41,7 +41,7 @@ pub view Meters(book: Logbook) {
     <data_table.Table
       table={@table}
       label="Meters"
-      empty="With no meter, all that this lab takes counts as lost."
+      empty="With no meter, all that this lab uses counts as lost."
     >
       view cell(meter, field) {
         match field {

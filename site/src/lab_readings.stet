@@ -14,7 +14,7 @@ pub view Readings(book: Logbook) {
       <p>"Read each meter as the month ends, on {show.day(book.month.last_day())}."</p>
     </hgroup>
     if book.meters.is_empty() {
-      <p class="empty">"This lab has no meter this month, so all that it takes counts as lost."</p>
+      <p class="empty">"This lab has no meter this month, so all that it uses counts as lost."</p>
     }
     for meter in book.meters { <MeterReading book={book} meter={meter}/> }
   </section>
