@@ -1,8 +1,8 @@
 import test_tabs { css, role }
-import server/scenarios
+import server/scenarios { TestClient }
 import ./account { UserName, signed_in }
 import ./institute { Institute, january }
-import ./main { play }
+import ./main { play, play_on_lookalike_labs }
 import ./people
 
 with scenarios
@@ -22,6 +22,52 @@ test "labs are listed by name, and no two share one" with test_tabs {
     tab.click("Cancel")
     expect tab.texts(css("tbody tr"))
       == ["EPR K-EPR Nobody yet Add a meter", "NMR K-NMR Nobody yet Add a meter"]
+  })
+}
+
+const duplicate = "There's already a lab with that name."
+
+fn rename(facility: TestClient, id: Text, name: Name) {
+  all_labs = facility.send(Server.labs.list())
+  saved = all_labs.first_where(lab => lab.id == id)?.details else panic("it's listed")
+  _ = facility.send(Server.labs.update(id, Edit.of(saved, LabDetails { ..saved, name })))
+}
+
+test "a name that differs from another lab's only by invisible characters is refused" {
+  play(() => {
+    facility = signed_in("admin")
+    alpha = facility.send(Server.labs.add(LabDetails { name: "Alpha" }))
+    beta = facility.send(Server.labs.add(LabDetails { name: "Beta" }))
+    expect facility.send(Server.labs.add(LabDetails { name: "Al\u{200b}pha" })) fails e
+      and e.message == duplicate
+    expect rename(facility, beta, "alpha\u{2060}") fails e and e.message == duplicate
+    expect rename(facility, beta, "Al\u{ad}pha") fails e and e.message == duplicate
+
+    // The last of these begins with a Greek capital.
+    accepted: List<Name> = ["Alpha 2", "Älpha", "\u{391}lpha"]
+    for name in accepted { _ = facility.send(Server.labs.add(LabDetails { name })) }
+    rename(facility, alpha, "Al\u{200b}pha")
+    expect facility.send(Server.labs.list()).size == 5
+  })
+}
+
+test "two such names that were already saved still open, and either lab can be edited"
+    with test_tabs {
+  play_on_lookalike_labs(() => {
+    facility = signed_in("admin")
+    tab = facility.open_tab("/labs")
+    for at, lab in facility.send(Server.labs.list()) {
+      tab.click(css("tbody tr:nth-child({at + 1}) [data-tip=Edit]"))
+      tab.type("Account code", "K-{lab.id}")
+      tab.click("Save lab")
+    }
+
+    expect facility.send(Server.labs.list())
+        .map(lab => "{lab.details.name} {lab.details.account_code}")
+      == ["Alpha K-1", "Al\u{200b}pha K-2"]
+    expect rename(facility, "2", "Al\u{200c}pha") fails e and e.message == duplicate
+    rename(facility, "2", "Beta")
+    expect rename(facility, "2", "Al\u{200b}pha") fails e and e.message == duplicate
   })
 }
 
