@@ -8,6 +8,7 @@ import ../share/months { month_after, month_before }
 import ../share/units { Liters }
 import ./dials
 import ./invariants { has_begun }
+import ./lab_names
 import ./ledger
 import ./roles { Role }
 import ./state { Fill, FillKey, RunOut, State }
@@ -46,6 +47,16 @@ pub fn changes_only_own_labs(before: State, after: State, user_id: Str) -> Bool 
 
 fn manages(db: State, user_id: Str, lab_id: Str) -> Bool {
   db.labs.get(lab_id) is some(lab) and lab.manager_ids.has(user_id)
+}
+
+// This isn't an invariant, since earlier releases saved names that differ only invisibly.
+pub fn gives_no_lab_a_taken_name(before: State, after: State) -> Bool {
+  after.labs.all_changes(before.labs, (id, was, now) => {
+    name = now?.name else return true
+    name == was?.name or after.labs.all()
+      .to_list()
+      .all(((other_id, other)) => { other_id == id or not lab_names.are_same(other.name, name) })
+  })
 }
 
 pub fn keeps_fills_within_limits(before: State, after: State) -> Bool {

@@ -163,11 +163,19 @@ test "a meter never runs backward or skips a month" {
   expect broken_rule("fay", db => db.meters.put(("nmr", "hall"), retired)) == rule
 }
 
-test "no two labs have the same name" {
-  rule = "no two labs have the same name"
-  id = each("new", "epr")
-  expect broken_rule("fay", db => db.labs.put(id, lab_named(each("NMR", " nmr")))) == rule
+test "no lab is given a name that another has" {
+  rule = "no lab is given a name that another has"
+  (id, name) = (each("new", "epr"), each("NMR", " nmr", "N\u{200b}MR"))
+  expect broken_rule("fay", db => db.labs.put(id, lab_named(Name(name)))) == rule
   expect broken_rule("fay", db => db.labs.put(id, lab_named("MRI"))) == ""
+}
+
+test "no two labs have the same name, apart from a saved pair that differs invisibly" {
+  var saved = sample_state()
+  saved.labs.put("new", lab_named("N\u{200b}MR"))
+  expect invariants.keeps_lab_names_apart(State {}, saved)
+  saved.labs.put("new", lab_named(each("NMR", " nmr")))
+  expect not invariants.keeps_lab_names_apart(State {}, saved)
 }
 
 fn lab_named(name: Name) -> Lab { Lab { name, account_code: "", manager_ids: [] } }

@@ -87,6 +87,12 @@ pub State is saved_state.Stored {
     )
     proved require kept_own_labs
 
+    kept_names = tx.keeps_rule(
+      "no lab is given a name that another has",
+      rules.gives_no_lab_a_taken_name(before, after),
+    )
+    proved require kept_names
+
     kept_limits = tx.keeps_rule(
       "no fill is given more months than its lab's limit",
       rules.keeps_fills_within_limits(before, after),
