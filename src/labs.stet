@@ -1,9 +1,9 @@
 // The labs that share the bill, as a facility manager sets them up.
 import calls { Edit, Seen }
 import fields
-import unicode
 import server/backend { Staff, Tx }
 import ./account
+import ./lab_names
 import ./state { AccountCode, FillMonths, Lab, Name, State }
 
 pub data LabDetails {
@@ -59,11 +59,12 @@ fn listed(db: State, id: Str, lab: Lab) -> ListedLab {
 
 pub fn save(edit db: State, id: Str, details: LabDetails) {
   LabDetails { name, account_code, manager_ids, fill_limit } = details
-  is_taken = db.labs.all().to_list().any(((other_id, other)) => {
-    other_id != id and unicode.name_key(other.name) == unicode.name_key(name)
-  })
+  is_taken = db.labs.all()
+    .to_list()
+    .any(((other_id, other)) => { other_id != id and lab_names.are_same(other.name, name) })
 
-  if is_taken {
+  // A lab may keep its name, since earlier releases saved some that differ only invisibly.
+  if is_taken and name != db.labs.get(id)?.name {
     fail calls.invalid("There's already a lab with that name.", field: "name")
   }
 

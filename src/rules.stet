@@ -51,12 +51,34 @@ fn manages(db: State, user_id: Str, lab_id: Str) -> Bool {
 
 // This isn't an invariant, since earlier releases saved names that differ only invisibly.
 pub fn gives_no_lab_a_taken_name(before: State, after: State) -> Bool {
-  after.labs.all_changes(before.labs, (id, was, now) => {
-    name = now?.name else return true
-    name == was?.name or after.labs.all()
-      .to_list()
-      .all(((other_id, other)) => { other_id == id or not lab_names.are_same(other.name, name) })
-  })
+  claim if no_name_is_taken(after) { result }
+
+  after.labs.all_changes(
+    before.labs,
+    (id, was, now) => now?.name == was?.name or not has_taken_name(after, id),
+  )
+}
+
+fn has_taken_name(db: State, id: Text) -> Bool {
+  claim if no_name_is_taken(db) { not result }
+
+  lab = db.labs.get(id) else return false
+  for (other_id, other) in db.labs.all().to_list() {
+    prove db.labs.row(other_id) == other and db.labs.row(id) == lab
+    if other_id != id and lab_names.are_same(other.name, lab.name) { return true }
+  }
+
+  false
+}
+
+pub spec fn no_name_is_taken(db: State) -> Bool {
+  every id: Text {
+    every other_id: Text {
+      if id != other_id and db.labs.row(id) is some(lab) and db.labs.row(other_id) is some(other) {
+        not lab_names.are_same(other.name, lab.name)
+      }
+    }
+  }
 }
 
 pub fn keeps_fills_within_limits(before: State, after: State) -> Bool {

@@ -14,6 +14,7 @@ import ./labs { LabDetails }
 import ./ledger
 import ./meters { MeterDetails }
 import ./readings
+import ./rules
 import ./state { Books, Dial, FillKey, Purchase, Stamp, State, Terms }
 
 // Each lab's recovery drifts over the year, from `from_percent` to `to_percent`.
@@ -39,6 +40,7 @@ export mutation load(staff: Staff, edit db: State, edit tx: Tx) {
   for lab in SampleLab.all {
     invariant if was_valid { invariants.hold(db) }
     invariant invariants.lab_names_differ(db)
+    invariant rules.no_name_is_taken(db)
     invariant adds_one_month_fills(old db, db)
 
     lab_id = tx.new_id()
