@@ -6,7 +6,9 @@ Laboratories share a helium bill according to what each lost, so those that retu
     stet test                                                # needs Node 22.15 or later
     stet prove
 
-Those two settings add the first facility manager. Sign in, and either start the books or load a sample institute. Then add labs and their meters, and invite their managers. A lab's limit is its Longest fill, under Labs. `stet run` prints each invitation in place of mailing it. Any facility manager can demote or disable another, which withdraws the unused invitations that they were the last to send.
+Those two settings add the first facility manager. Sign in, and either start the books or load a sample institute. Then add labs and their meters, and invite their managers. A lab's limit is its Longest fill, under Labs. `stet run` prints each invitation in place of mailing it. Inviting someone again replaces their role and labs. Any facility manager can demote or disable another, which withdraws the unused invitations that they were the last to send.
+
+Two labs can't be given names that differ only in case, in spaces at the ends, or by invisible characters such as a zero-width space. Those are Unicode's default ignorable characters, and U+FFF9 to U+FFFC. Look-alike letters still differ, so "Alpha" with a Greek or Cyrillic A is another name. So is one with more spaces inside it, or another kind of space.
 
 ## What's proved
 A lab *carries on* liquid from one month, and *brings it in* to the next. Its *allowance* is the most that it may carry on, which is the part of its fills that's due to last beyond the month.
@@ -37,7 +39,17 @@ About a fill that's marked as run out:
 - "Ran out" saves a mark in the month that was sent, and only ever moves one to an earlier month. "Undo" removes just a mark in that month. Neither changes the fill, or any other of the books' rows.
 - An edit keeps the mark in its month just when the fill has begun by then and still lasts beyond it. Otherwise the mark goes.
 
-Which fills a logbook lists, who it says marked one, and that a valid press is accepted, are only tested.
+Which fills a logbook lists, who it says marked one, and that a valid press is accepted, are only tested. So is that a month's warnings name its every mark to facility managers, and none to another lab.
+
+About the overview:
+- A lab's Taken, plus what's not yet counted, is all that it took in the months that the page was sent. What's not yet counted is just what it took in those whose figures aren't known.
+
+Which months are sent, which labs are listed, and how the table shows the two figures, are only tested.
+
+About an invitation:
+- The step that gives its lab leaves that person with just that lab, or with none, and changes nobody else's labs.
+
+That every invitation takes this step with the lab that it names, that accepting it changes no lab, and what the sender is told, are only tested.
 
 About a correction, for any two bills that are compared:
 - Each lab that's on either has one line, with its own total on each, or 0 where it isn't on one.
@@ -56,28 +68,28 @@ About every change that the server can make to the books, including loading the 
 - A meter never runs backward or skips a month, and has readings only for the months when it's in use.
 - Every meter and fill has a lab, a fill counts in the month of its date, and no entry is from before the books begin.
 - Every mark has a fill, and is in a month that the fill has begun by and would last beyond. A fill has one at most.
-- No lab is given a name that another has.
+- No lab is given a name that another has, even with invisible characters in either.
 
 About who sees what:
 - A lab's logbook opens for just its own managers and the facility managers.
 - The check on who may see the bill lets in just facility managers and those who have a lab. That each route makes this check is only tested.
-- Apart from the logbook, only the server's own rules and three sums read a lab's fills, marks and meter readings, as the compiler checks. The sums are a month's liquid, gas and allowance, and are proved to give nothing more. That other labs aren't sent the allowance is only tested.
+- Apart from those who can open its logbook, only the server's own rules and three sums read a lab's fills, marks and meter readings, as the compiler checks. The sums are a month's liquid, gas and allowance, and are proved to give nothing more. That other labs aren't sent the allowance is only tested.
 
 ### Where the proofs stop
-- They begin at the request, with whoever the library says is signed in, and end at what a query returns. They take the library's word for how rows are stored, and for which names count as the same.
+- They begin at the request, with whoever the library says is signed in, and end at what a query returns. They take the library's word for how rows are stored. Which names count as the same is only tested.
 - They leave out accounts. So it's only tested that a lab manager can't change anyone's role, or disable them.
 - They're about calls that return, and don't rule out a panic, which saves nothing.
-- They're about this release's changes. As a release starts, it tests the saved rows against the last four rules about changes above, from "A meter never runs backward" on, and won't start if one is broken. It doesn't work out an old bill again.
+- They're about this release's changes. As a release starts, it tests the saved rows against the last four rules about changes above, from "A meter never runs backward" on, and won't start if one is broken. That test lets through names that differ only by invisible characters. It doesn't work out an old bill again.
 - Fills and marks are the library's private rows. Meters and readings are kept private by src/dials.stet, which has to be read to see that it opens a row only for that row's lab. Neither hides how many rows there are, or stops code from testing an exact guess at one.
 - Every lab sees the others' monthly gas, so one that knows where a lab's only meter started can work out what it shows. One that keeps watching an open month also sees each fill and reading change the totals. A lab that carries on its whole allowance, or whose figures wait, shows something of how long its fills last. In the same way, a mark that changes a lab's totals or ends a wait can be guessed from that.
 
 ## What's checked, and what's only tested
 The rules about changes are also checked as each change is made, apart from the line about labs, dates and the books' beginning, and the line about a mark's fill. So is the bill that a month closes with, by working it out again, and what it brings in, against the bill before.
 
-That no unused invitation has a recorded sender who is disabled or demoted is checked on every change, and isn't proved. That the sender is recorded, and that a withdrawn link is refused, are tested on drawn changes to people.
+That no unused invitation has a recorded sender who is disabled or demoted is checked on every change, and isn't proved. That the sender is recorded, that a withdrawn link is refused, and which labs each person has, are tested on drawn changes to people.
 
 The rest is only tested:
-- That a valid request is accepted, and saves what was sent. Drawn steps on the real server are compared with a plain model of the books, for what's allowed, for every lab's totals and charges, for the lasting fills that each month lists, and for each reopening's bills. Sixteen months of drawn entries are compared with it too. The routes for fills and readings end in a function that's proved to save the amount that it's given, under the right key.
+- That a valid request is accepted, and saves what was sent. Drawn steps on the real server are compared with a plain model of the books, for what's allowed, for every lab's totals and charges, for the lasting fills that each month lists and the marks that it warns of, and for each reopening's bills. Sixteen months of drawn entries are compared with it too. The routes for fills and readings end in a function that's proved to save the amount that it's given, under the right key.
 - That each route asks who is calling, and that no reply or refusal gives away a logbook. A scene is played twice with different fills, months that they last, marks, dials, days of reading or email addresses, and outsiders have to be sent the same bytes.
 - Which day and month it is, the warnings and reminders, the history, accounts, and all of the page, including the chart and the download.
 - People acting at once, lost replies, crashes and restarts.
@@ -85,7 +97,7 @@ The rest is only tested:
 A search also sends thousands of generated requests. It seldom or never gets seven writes to save, which scenes cover: starting the books, changing their settings, loading the sample, giving a role, withdrawing an invitation, setting a password and undoing a mark. Nothing checks that a lab's entries are truthful.
 
 ## Reading the code
-Begin with src/billing.stet, which shares the costs, and src/tally.stet, which feeds it. src/carrying.stet finds what each lab brings into a month, and src/run_outs.stet marks the fills that ran out. src/ledger.stet says what a bill has to be, for the proofs. src/state.stet has what's saved, src/rules.stet how it may change, src/invariants.stet what's always true of it, and src/access.stet who may see it. src/corrections.stet compares a reopened month's bills. The page starts in site/src/app.stet, and share/ has what both sides use.
+Begin with src/billing.stet, which shares the costs, and src/tally.stet, which feeds it. src/carrying.stet finds what each lab brings into a month, and src/run_outs.stet marks the fills that ran out. src/ledger.stet says what a bill has to be, for the proofs. src/state.stet has what's saved, src/rules.stet how it may change, src/invariants.stet what's always true of it, and src/access.stet who may see it. src/lab_names.stet says which names are the same. src/corrections.stet compares a reopened month's bills. The page starts in site/src/app.stet, and share/ has what both sides use.
 
 The page uses Stet's look, data tables, dialogs, toasts, tabs, menus, tooltips and MultiSelect. The chart and the gauge are drawn by hand, since Stet has no part for them. Fills are edited in a dialog and not in the data table's grid, since a fill's date and amount are saved together, often on a phone. A month's few purchases are a plain list. A bill that carries anything is two tables, since one would be too wide to print.
 
