@@ -125,7 +125,7 @@ pub fn keeps_lab_names_apart(before: State, after: State) -> Bool {
 }
 
 fn has_own_name(db: State, id: Text) -> Bool {
-  claim if lab_names_differ(db) { result }
+  claim if db.labs.row(id) is none or lab_names_differ(db) { result }
 
   lab = db.labs.get(id) else return true
   for (other_id, other) in db.labs.all().to_list() {

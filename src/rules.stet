@@ -60,7 +60,7 @@ pub fn gives_no_lab_a_taken_name(before: State, after: State) -> Bool {
 }
 
 fn has_taken_name(db: State, id: Text) -> Bool {
-  claim if no_name_is_taken(db) { not result }
+  claim if db.labs.row(id) is none or no_name_is_taken(db) { not result }
 
   lab = db.labs.get(id) else return false
   for (other_id, other) in db.labs.all().to_list() {
