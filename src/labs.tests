@@ -2,7 +2,7 @@ import test_tabs { css, role }
 import server/scenarios { TestClient }
 import ./account { UserName, signed_in }
 import ./institute { Institute, january }
-import ./main { play, play_on_lookalike_labs }
+import ./main { main_on_lookalike_labs, play, usual_settings }
 import ./people
 
 with scenarios
@@ -53,7 +53,7 @@ test "a name that differs from another lab's only by invisible characters is ref
 
 test "two such names that were already saved still open, and either lab can be edited"
     with test_tabs {
-  play_on_lookalike_labs(() => {
+  scenarios.run(main_on_lookalike_labs, settings: usual_settings(), () => {
     facility = signed_in("admin")
     tab = facility.open_tab("/labs")
     for at, lab in facility.send(Server.labs.list()) {

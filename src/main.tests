@@ -5,10 +5,11 @@ import server/store
 import ./account { signed_in }  // so that stet eval has it
 import ./state { Lab }
 
-// Starts the server and runs a scene. Put any settings that the server needs here, as in "LIMIT=5".
+// Starts the server and runs a scene.
 pub fn play(scene: fn()) { scenarios.run(main, settings: usual_settings(), scene) }
 
-fn usual_settings() -> List<Text> {
+// Put any settings that the server needs here, as in "LIMIT=5".
+pub fn usual_settings() -> List<Text> {
   [
     "ADMIN_EMAIL=admin@example.com",
     "ADMIN_PASSWORD=a-password",
@@ -40,11 +41,7 @@ fn save_lookalike_labs() {
   }
 }
 
-fn main_on_lookalike_labs() -> u8 {
+pub fn main_on_lookalike_labs() -> u8 {
   save_lookalike_labs() catch e { panic("the old books weren't saved: {e}") }
   main()
-}
-
-pub fn play_on_lookalike_labs(scene: fn()) {
-  scenarios.run(main_on_lookalike_labs, settings: usual_settings(), scene)
 }
