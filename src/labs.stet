@@ -4,6 +4,7 @@ import fields
 import server/backend { Staff, Tx }
 import ./account
 import ./lab_names
+import ./rules
 import ./state { AccountCode, FillMonths, Lab, Name, State }
 
 pub data LabDetails {
@@ -58,6 +59,8 @@ fn listed(db: State, id: Str, lab: Lab) -> ListedLab {
 }
 
 pub fn save(edit db: State, id: Str, details: LabDetails) {
+  claim if rules.no_name_is_taken(old db) { rules.no_name_is_taken(db) }
+
   LabDetails { name, account_code, manager_ids, fill_limit } = details
   is_taken = db.labs.all()
     .to_list()
