@@ -55,7 +55,7 @@ None.
 - Even a tiny loss carries the whole month's purchases, if no other lab lost any. The facility manager is warned before closing a month in which over twice as much was bought as was lost. There's no warning about purchases in a month when nothing was lost.
 - A month in which no lab used any liquid closes only if it has no costs, so the facility manager has to move them to another month.
 - Nobody has to approve a lab's entries, and a lab can change them after seeing the others' figures, until the month closes.
-- No lab is given a name that another has, apart from case, spaces at the ends and invisible characters. Two that were already saved with names that differ only invisibly stay, and either can be edited without renaming it.
+- No lab is given a name that another has. Names that differ only in case, in spaces at the ends or by invisible characters are the same. Two that were already saved with names that differ only invisibly stay, and either can be edited without renaming it.
 - People come in by invitation only. A lab may have several managers, and a person several labs.
 - Inviting someone again before they accept replaces their role and all their labs, even those given under Labs. They then have just the lab that it names, or none. The sender is told which labs that took away, and of any change of role. A refused invitation changes nothing.
 - Someone whom an earlier release invited twice keeps both labs until they're invited again or taken off one, since nothing says which was a mistake.
