@@ -4,17 +4,18 @@ import server/access_test { Customer }
 import server/request_search
 import server/scenarios { Reply, TestClient, anonymous, wait }
 import server/two_worlds
-import ./account { signed_in }
+import ./account
 import ./costs { PurchaseDetails, TermsEntry }
 import ./fills { FillDetails }
-import ./institute {
-  Institute, Team, add_team, close, enter_terms, february, january, march, reopen, set_limit,
-  start_books,
+import ./helpers {
+  Team, add_team, close, enter_terms, february, invited, january, march, reopen, set_limit,
+  signed_in, start_books,
 }
+import ./institute { Institute }
 import ./labs { LabDetails }
 import ./main { play }
 import ./meters { MeterDetails }
-import ./people { invited }
+import ./people
 import ./state { Dial }
 import ./reports
 import ./checklist

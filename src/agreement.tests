@@ -10,7 +10,8 @@ import ./closing
 import ./corrections { Reopened }
 import ./costs { PurchaseDetails, TermsEntry }
 import ./fills { FillDetails, LastingFill, ListedFill }
-import ./institute { Institute, Team, february, january, limit_call, march }
+import ./helpers { Team, january, limit_call, quarter }
+import ./institute { Institute }
 import ./main { play }
 import ./meters { ListedMeter, MeterDetails }
 import ./plain_books { PlainBooks, PlainFill, PlainMeter, Span }
@@ -18,8 +19,6 @@ import ./readings { ReadingEntry }
 import ./reports
 import ./run_outs
 import ./state { FillMonths }
-
-const quarter = [january, february, march]
 
 type Lab = Int where 0 <= it <= 1
 type Month = Int where 0 <= it <= 2

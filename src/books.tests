@@ -1,11 +1,11 @@
 import calls { Seen }
 import test_tabs
 import server/scenarios
-import ./account { signed_in }
 import ./checklist
 import ./closing
 import ./costs { TermsEntry }
-import ./institute { Institute, close, february, january, start_books }
+import ./helpers { close, february, january, signed_in, start_books }
+import ./institute { Institute }
 import ./main { play }
 import ./reports
 

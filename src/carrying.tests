@@ -1,136 +1,19 @@
 // Fills that last several months, with figures that were worked out by hand.
 import calls { Edit, Seen }
 import tasks
-import server/scenarios { TestClient, kill, start, wait }
-import ../share/report { Report, Row }
-import ../share/units { CubicMeters, Liters }
-import ./account { signed_in }
+import server/scenarios { TestClient, kill, start }
+import ../share/units { Liters }
 import ./checklist
-import ./costs { PurchaseDetails, TermsEntry }
+import ./costs { TermsEntry }
 import ./fills { FillDetails, ListedFill }
+import ./helpers { close, february, january, quarter, read_as_liquid, reopen, set_limit }
 import ./history
-import ./institute {
-  Team, add_team, close, february, january, march, reopen, set_limit, start_books,
-}
+import ./institute { Quarter }
 import ./main { play }
-import ./meters { MeterDetails }
 import ./reports
-import ./state { FillMonths }
 import ./closing
 
 with scenarios
-
-pub const quarter = [january, february, march]
-
-pub data Quarter { facility: TestClient, alpha: Team, beta: Team }
-
-// January to March have ended. Each has a factor of 0.75, purchases of €1,000 and a recycling cost
-// of €200, and in each Beta takes 100 L and returns 80. Alpha's limit is 3. Nothing is bought
-// before `first_purchase`.
-pub fn Quarter.new(first_purchase: YearMonth = january) -> Quarter {
-  wait(24h * 31)
-  facility = signed_in("admin")
-  start_books(facility)
-  (alpha, beta) = (add_team(facility, "Alpha", "ann"), add_team(facility, "Beta", "bo"))
-  set_limit(facility, alpha, 3)
-  blank = TermsEntry { recycling_cost: none, factor: none }
-  terms = Edit.of(blank, TermsEntry { recycling_cost: 200, factor: 0.75 })
-  purchase = PurchaseDetails { supplier: "Boreal", liters: 30, cost: 1_000 }
-  for month in quarter {
-    _ = facility.send(Server.costs.set_terms(month, terms))
-    if month >= first_purchase { facility.send(Server.costs.add_purchase(month, purchase)) }
-    beta.add_fill(month, 100)
-  }
-
-  read_as_liquid(beta, [80, 80, 80])
-  Quarter { facility, alpha, beta }
-}
-
-// Alpha takes 300 L in January that last 3 months, and returns 95 L in each.
-pub fn Quarter.steady() -> Quarter {
-  books = Quarter()
-  books.alpha.add_fill(january, 300, months: 3)
-  read_as_liquid(books.alpha, [95, 95, 95])
-  books
-}
-
-// Alpha takes 200 L in January that last 2 months, and 50 L in March. It returns 100, 120 and 0 L.
-pub fn Quarter.with_extra_gas() -> Quarter {
-  books = Quarter()
-  books.alpha.add_fill(january, 200, months: 2)
-  books.alpha.add_fill(march, 50)
-  read_as_liquid(books.alpha, [100, 120, 0])
-  books
-}
-
-// Alpha takes 300 L that last 3 months and 60 L in January, and 90 L that last 2 months in
-// February. It returns 120 L in each month.
-pub fn Quarter.with_three_fills() -> Quarter {
-  books = Quarter()
-  books.alpha.add_fill(january, 300, months: 3)
-  books.alpha.add_fill(january, 60)
-  books.alpha.add_fill(february, 90, months: 2)
-  read_as_liquid(books.alpha, [120, 120, 120])
-  books
-}
-
-// Alpha has no meter, and takes 100 L in January that last these months.
-pub fn Quarter.unmetered(months: FillMonths = 3) -> Quarter {
-  books = Quarter()
-  meter = copy books.facility.send(Server.meters.list(books.alpha.id))[0]
-  books.facility.send(Server.meters.delete(Seen.of(meter)))
-  books.alpha.add_fill(january, 100, months)
-  books
-}
-
-// Alpha takes 300 L in January. Its first meter ends then and isn't read, and its next one passes
-// 95 L in each of February and March.
-pub fn Quarter.unread(months: FillMonths) -> Quarter {
-  books = Quarter()
-  Quarter { facility, alpha, .. } = books
-  alpha.add_fill(january, 300, months)
-  first = copy facility.send(Server.meters.list(alpha.id))[0].details
-  ended = Edit.of(first, MeterDetails { ..first, last_month: january })
-  _ = facility.send(Server.meters.update(alpha.id, alpha.meter_id, ended))
-  next = MeterDetails { name: "Cellar", start: 0, first_month: february }
-  refitted = Team { ..alpha, meter_id: facility.send(Server.meters.add(alpha.id, next)) }
-  refitted.enter_reading(february, 71.25)
-  refitted.enter_reading(march, 142.5)
-  books
-}
-
-// Enters the readings that come to these liters in each month, from January on.
-pub fn read_as_liquid(team: Team, returns: [Int]) {
-  for at, month in quarter[..returns.size] {
-    team.enter_reading(month, CubicMeters.units(100_000 + 75 * returns[..=at].sum()))
-  }
-}
-
-// Alpha's row in each month, as Beta's manager sees it. A list of months has to agree with each
-// one.
-pub fn Quarter.alpha_rows(self) -> List<Row> {
-  shown = quarter.map(month => @beta.manager.send(Server.reports.one(month)))
-  expect @beta.manager.send(Server.reports.past_year())[..3] == shown
-  shown.map(month => month.row_of(@alpha.id) else panic("Alpha is on every bill"))
-}
-
-// What Alpha brings in, carries on, uses, loses and pays in each month.
-pub fn Quarter.figures(self) -> List<Text> {
-  @alpha_rows().map(row => {
-    (some(recovery), some(charge)) = (row.recovery, row.charge) else return "no charge"
-    Recovery { brought_in, carried_on, .. } = recovery
-    "{brought_in} {carried_on} {recovery.used()} {recovery.lost()} {charge.total()}"
-  })
-}
-
-// Closing a month, and then the next, changes none of the figures.
-pub fn Quarter.expect_figures(self, expected: [Text]) {
-  expect @figures() == expected
-  for month in quarter {
-    close(@facility, month)
-    expect @figures() == expected
-  }
-}
 
 const steady_figures: List<Text> = [
   "0.0 200.0 100.0 5.0 300.00",

@@ -1,8 +1,8 @@
 import calls { Seen }
 import test_tabs { css }
 import server/scenarios { becomes_true }
-import ./carrying { Quarter, quarter }
-import ./institute { Institute, Trio, february, january, march }
+import ./helpers { february, january, march, quarter }
+import ./institute { Institute, Quarter, Trio }
 import ./main { play }
 
 with scenarios

@@ -4,7 +4,8 @@ import server/scenarios { kill, start }
 import ./books { Settings }
 import ./costs { TermsEntry }
 import ./fills { FillDetails }
-import ./institute { Institute, february, january }
+import ./helpers { february, january }
+import ./institute { Institute }
 import ./labs { LabDetails }
 import ./main { play }
 import ./meters { MeterDetails }

@@ -3,7 +3,8 @@ import test_tabs { BrowserTab, css }
 import server/scenarios { kill, start }
 import ../share/bill { Bill, Charge }
 import ./books { Settings }
-import ./institute { Trio, close, january, reopen }
+import ./helpers { close, january, reopen }
+import ./institute { Trio }
 import ./labs { LabDetails }
 import ./main { play }
 import ./state { Books, Closing, Name, Reopening, Stamp }

@@ -1,8 +1,8 @@
 import test_tabs { css, role }
 import server/scenarios
-import ./institute { Institute, february, january, march }
+import ./helpers { february, invited, january, march }
+import ./institute { Institute }
 import ./main { play }
-import ./people { invited }
 
 with scenarios
 

@@ -2,7 +2,8 @@ import calls { ExportCall }
 import tasks
 import test_tabs { BrowserTab, css, role }
 import server/scenarios { TestClient, kill, start, wait }
-import ./institute { Institute, february, january, limit_call, march, set_limit }
+import ./helpers { february, january, limit_call, march, set_limit }
+import ./institute { Institute }
 import ./main { play }
 import ./logbook
 

@@ -1,7 +1,7 @@
 import test_tabs { css }
 import server/scenarios
-import ./carrying { Quarter }
-import ./institute { Institute, february, january, march }
+import ./helpers { february, january, march }
+import ./institute { Institute, Quarter }
 import ./main { play }
 
 with scenarios

@@ -1,29 +1,25 @@
-// The small institute in which most scenes take place.
+// The books that scenes start from, each with figures that were worked out by hand:
+// - `Institute` has two labs, each with a meter and a manager, and suits most scenes.
+// - `Trio` has a January that's ready to close, and two labs with no meter.
+// - `Quarter` has three months that have ended, for fills that last.
+//
+// helpers.tests has the steps to take in them.
 import calls { Edit, ExportCall, Seen }
 import time { YearMonth }
-import server/scenarios { TestClient }
-import ./account { signed_in }
-import ./books { Settings }
+import server/scenarios { TestClient, wait }
+import ../share/bill { Recovery }
+import ../share/report { Row }
 import ./costs { PurchaseDetails, TermsEntry }
 import ./fills { FillDetails }
+import ./helpers {
+  Team, add_team, close, february, january, march, quarter, read_as_liquid, set_limit, signed_in,
+  start_books,
+}
 import ./labs { LabDetails }
-import ./logbook { Logbook }
 import ./meters { MeterDetails }
-import ./people { invited }
-import ./readings { ReadingEntry }
 import ./state { Cost, Dial, FillMonths, Volume }
 import ./closing
 import ./reports
-import ./checklist
-import ./run_outs
-
-// A scene begins on March 1, 2027.
-pub const january = YearMonth { year: 2027, month: 1 }
-pub const february = YearMonth { year: 2027, month: 2 }
-pub const march = YearMonth { year: 2027, month: 3 }
-
-// A lab, its meter, which starts January at 1,000 m³, and a client for its manager.
-pub data Team { id: Text, meter_id: Text, manager: TestClient }
 
 pub data Institute { facility: TestClient, nmr: Team, epr: Team }
 
@@ -70,50 +66,6 @@ pub fn Institute.enter_costs(self, month: YearMonth, helium: Cost, recycling: Co
   _ = @facility.send(Server.costs.set_terms(month, Edit.of(blank, terms)))
 }
 
-pub fn start_books(facility: TestClient, first_month: YearMonth = january) {
-  settings = Settings { first_month, currency: "EUR", time_zone: "UTC" }
-  facility.send(Server.books.start(settings))
-}
-
-// There's no recycling cost, so a month with no other entries can then close.
-pub fn enter_terms(facility: TestClient, month: YearMonth) {
-  blank = TermsEntry { recycling_cost: none, factor: none }
-  terms = TermsEntry { recycling_cost: 0, factor: 0.75 }
-  _ = facility.send(Server.costs.set_terms(month, Edit.of(blank, terms)))
-}
-
-pub fn close(facility: TestClient, month: YearMonth) {
-  facility.send(Server.closing.close(Seen.of(facility.send(Server.reports.one(month)))))
-}
-
-pub fn reopen(facility: TestClient, month: YearMonth) {
-  closed = facility.send(Server.checklist.read(month)).closed else panic("it's closed")
-  facility.send(Server.closing.reopen(month, Seen.of(closed), "A typo"))
-}
-
-// The call from a facility manager's screen, which shows the lab as it is now.
-pub fn limit_call(
-  facility: TestClient,
-  team: Team,
-  fill_limit: FillMonths,
-) -> ExportCall<LabDetails> {
-  all_labs = facility.send(Server.labs.list())
-  saved = all_labs.first_where(lab => lab.id == team.id)?.details else panic("it's listed")
-  Server.labs.update(team.id, Edit.of(saved, LabDetails { ..saved, fill_limit }))
-}
-
-pub fn set_limit(facility: TestClient, team: Team, fill_limit: FillMonths) {
-  _ = facility.send(limit_call(facility, team, fill_limit))
-}
-
-pub fn add_team(facility: TestClient, name: Str, manager_name: Str) -> Team {
-  (manager, manager_id) = invited(manager_name)
-  details = LabDetails { name, account_code: "K-{name}", manager_ids: [manager_id] }
-  id = facility.send(Server.labs.add(details))
-  meter = MeterDetails { name: "{name} hall", start: 1_000, first_month: january }
-  Team { id, meter_id: facility.send(Server.meters.add(id, meter)), manager }
-}
-
 // Another institute, in which only Alpha has a meter and a manager. The others are just labs' ids.
 pub data Trio { facility: TestClient, alpha: Team, beta: Text, gamma: Text }
 
@@ -158,38 +110,105 @@ pub fn Trio.set_recycling_cost(self, recycling_cost: Cost) {
   _ = @facility.send(Server.costs.set_terms(january, change))
 }
 
-pub fn Team.logbook(self, month: YearMonth) -> Logbook {
-  @manager.send(Server.logbook.read(@id, month))
+pub data Quarter { facility: TestClient, alpha: Team, beta: Team }
+
+// January to March have ended. Each has a factor of 0.75, purchases of €1,000 and a recycling cost
+// of €200, and in each Beta takes 100 L and returns 80. Alpha's limit is 3. Nothing is bought
+// before `first_purchase`.
+pub fn Quarter.new(first_purchase: YearMonth = january) -> Quarter {
+  wait(24h * 31)
+  facility = signed_in("admin")
+  start_books(facility)
+  (alpha, beta) = (add_team(facility, "Alpha", "ann"), add_team(facility, "Beta", "bo"))
+  set_limit(facility, alpha, 3)
+  blank = TermsEntry { recycling_cost: none, factor: none }
+  terms = Edit.of(blank, TermsEntry { recycling_cost: 200, factor: 0.75 })
+  purchase = PurchaseDetails { supplier: "Boreal", liters: 30, cost: 1_000 }
+  for month in quarter {
+    _ = facility.send(Server.costs.set_terms(month, terms))
+    if month >= first_purchase { facility.send(Server.costs.add_purchase(month, purchase)) }
+    beta.add_fill(month, 100)
+  }
+
+  read_as_liquid(beta, [80, 80, 80])
+  Quarter { facility, alpha, beta }
 }
 
-// The call from a screen that shows no reading yet.
-pub fn Team.first_reading(self, month: YearMonth, dial: Dial) -> ExportCall<ReadingEntry> {
-  Server.readings.enter(
-    @id,
-    @meter_id,
-    month,
-    Edit.of(ReadingEntry { dial: none }, ReadingEntry { dial }),
-  )
+// Alpha takes 300 L in January that last 3 months, and returns 95 L in each.
+pub fn Quarter.steady() -> Quarter {
+  books = Quarter()
+  books.alpha.add_fill(january, 300, months: 3)
+  read_as_liquid(books.alpha, [95, 95, 95])
+  books
 }
 
-// Replaces whatever reading there is.
-pub fn Team.enter_reading(self, month: YearMonth, dial: Dial?) {
-  change = Edit.of(@logbook(month).meters[0].entry, ReadingEntry { dial })
-  _ = @manager.send(Server.readings.enter(@id, @meter_id, month, change))
+// Alpha takes 200 L in January that last 2 months, and 50 L in March. It returns 100, 120 and 0 L.
+pub fn Quarter.with_extra_gas() -> Quarter {
+  books = Quarter()
+  books.alpha.add_fill(january, 200, months: 2)
+  books.alpha.add_fill(march, 50)
+  read_as_liquid(books.alpha, [100, 120, 0])
+  books
 }
 
-pub fn Team.add_fill(self, month: YearMonth, liters: Volume, months: FillMonths = 1) {
-  @manager.send(Server.fills.add(@id, FillDetails { date: month.first_day(), liters, months }))
+// Alpha takes 300 L that last 3 months and 60 L in January, and 90 L that last 2 months in
+// February. It returns 120 L in each month.
+pub fn Quarter.with_three_fills() -> Quarter {
+  books = Quarter()
+  books.alpha.add_fill(january, 300, months: 3)
+  books.alpha.add_fill(january, 60)
+  books.alpha.add_fill(february, 90, months: 2)
+  read_as_liquid(books.alpha, [120, 120, 120])
+  books
 }
 
-// These two are calls from the month's logbook as it is now, for the first fill that it lists.
-pub fn Team.mark_call(self, month: YearMonth) -> ExportCall<()> {
-  Server.run_outs.mark(@id, month, Seen.of(@logbook(month).lasting[0]))
+// Alpha has no meter, and takes 100 L in January that last these months.
+pub fn Quarter.unmetered(months: FillMonths = 3) -> Quarter {
+  books = Quarter()
+  meter = copy books.facility.send(Server.meters.list(books.alpha.id))[0]
+  books.facility.send(Server.meters.delete(Seen.of(meter)))
+  books.alpha.add_fill(january, 100, months)
+  books
 }
 
-pub fn Team.undo_call(self, month: YearMonth) -> ExportCall<()> {
-  Server.run_outs.undo(@id, month, Seen.of(@logbook(month).lasting[0]))
+// Alpha takes 300 L in January. Its first meter ends then and isn't read, and its next one passes
+// 95 L in each of February and March.
+pub fn Quarter.unread(months: FillMonths) -> Quarter {
+  books = Quarter()
+  Quarter { facility, alpha, .. } = books
+  alpha.add_fill(january, 300, months)
+  first = copy facility.send(Server.meters.list(alpha.id))[0].details
+  ended = Edit.of(first, MeterDetails { ..first, last_month: january })
+  _ = facility.send(Server.meters.update(alpha.id, alpha.meter_id, ended))
+  next = MeterDetails { name: "Cellar", start: 0, first_month: february }
+  refitted = Team { ..alpha, meter_id: facility.send(Server.meters.add(alpha.id, next)) }
+  refitted.enter_reading(february, 71.25)
+  refitted.enter_reading(march, 142.5)
+  books
 }
 
-pub fn Team.mark(self, month: YearMonth) { @manager.send(@mark_call(month)) }
-pub fn Team.undo(self, month: YearMonth) { @manager.send(@undo_call(month)) }
+// Alpha's row in each month, as Beta's manager sees it. A list of months has to agree with each
+// one.
+pub fn Quarter.alpha_rows(self) -> List<Row> {
+  shown = quarter.map(month => @beta.manager.send(Server.reports.one(month)))
+  expect @beta.manager.send(Server.reports.past_year())[..3] == shown
+  shown.map(month => month.row_of(@alpha.id) else panic("Alpha is on every bill"))
+}
+
+// What Alpha brings in, carries on, uses, loses and pays in each month.
+pub fn Quarter.figures(self) -> List<Text> {
+  @alpha_rows().map(row => {
+    (some(recovery), some(charge)) = (row.recovery, row.charge) else return "no charge"
+    Recovery { brought_in, carried_on, .. } = recovery
+    "{brought_in} {carried_on} {recovery.used()} {recovery.lost()} {charge.total()}"
+  })
+}
+
+// Closing a month, and then the next, changes none of the figures.
+pub fn Quarter.expect_figures(self, expected: [Text]) {
+  expect @figures() == expected
+  for month in quarter {
+    close(@facility, month)
+    expect @figures() == expected
+  }
+}

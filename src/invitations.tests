@@ -3,12 +3,12 @@ import calls { Edit, ExportCall }
 import tasks
 import test_tabs { BrowserTab, css }
 import server/scenarios { TestClient, anonymous, becomes_true, checkpoint, kill, start, wait }
-import ./account { mailed_code, signed_in }
-import ./carrying { Quarter }
-import ./institute { Team, january }
+import ./account
+import ./helpers { Team, id_of, invited, january, mailed_code, signed_in }
+import ./institute { Quarter }
 import ./labs { LabDetails }
 import ./main { play }
-import ./people { id_of, invited }
+import ./people
 import ./roles { Role }
 import ./reset
 import ./state { Name }

@@ -1,7 +1,8 @@
 import test_tabs { css, role }
 import server/scenarios { TestClient }
-import ./account { UserName, signed_in }
-import ./institute { Institute, january }
+import ./account { UserName }
+import ./helpers { january, signed_in }
+import ./institute { Institute }
 import ./main { main_on_lookalike_labs, play, usual_settings }
 import ./people
 

@@ -1,8 +1,7 @@
 import test_tabs { css }
 import server/scenarios { wait }
-import ./account { signed_in }
-import ./carrying { Quarter, quarter }
-import ./institute { Institute, close, february, january, march }
+import ./helpers { close, february, january, march, quarter, signed_in }
+import ./institute { Institute, Quarter }
 import ./main { play }
 import ./reports
 

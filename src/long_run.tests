@@ -6,7 +6,7 @@ import ../share/report { Report }
 import ../share/units { CubicMeters, Liters }
 import ./closing
 import ./dials { Meter, Reading }
-import ./institute { january }
+import ./helpers { january }
 import ./plain_books { PlainBooks, PlainFill, PlainMeter, Span }
 import ./reports
 import ./state { Books, Fill, FillMonths, Lab, RunOut, Stamp, State, Terms }

@@ -2,7 +2,7 @@
 import server/rules
 import server/scenarios
 import server/store
-import ./account { signed_in }  // so that stet eval has it
+import ./helpers { signed_in }  // so that stet eval has it
 import ./state { Lab }
 
 // Starts the server and runs a scene.

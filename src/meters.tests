@@ -1,6 +1,7 @@
 import test_tabs { css, role }
 import server/scenarios
-import ./institute { Institute, add_team }
+import ./helpers { add_team }
+import ./institute { Institute }
 import ./main { play }
 
 with scenarios

@@ -3,15 +3,14 @@ import test_tabs { becomes_true, css, role }
 import time { YearMonth }
 import server/scenarios { TestClient }
 import ../share/units { Liters }
-import ./account { signed_in }
-import ./carrying { Quarter, read_as_liquid }
-import ./institute {
-  Institute, Team, add_team, close, enter_terms, february, january, march, start_books,
+import ./helpers {
+  Team, add_team, close, enter_terms, february, invited, january, march, read_as_liquid, signed_in,
+  start_books,
 }
+import ./institute { Institute, Quarter }
 import ./labs { LabDetails }
 import ./main { play }
 import ./meters { MeterDetails }
-import ./people { invited }
 
 with scenarios
 

@@ -2,8 +2,8 @@ import calls { Edit, Seen }
 import test_tabs { css }
 import server/scenarios { wait }
 import ../share/months { month_after }
-import ./account { signed_in }
-import ./institute { Institute, Team, february, january, march }
+import ./helpers { Team, february, january, march, signed_in }
+import ./institute { Institute }
 import ./main { play }
 import ./meters { MeterDetails }
 import ./checklist

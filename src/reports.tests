@@ -1,8 +1,8 @@
 import calls { Seen }
 import test_tabs { css }
 import server/scenarios
-import ./carrying { Quarter }
-import ./institute { Institute, Team, close, february, january }
+import ./helpers { Team, close, february, january }
+import ./institute { Institute, Quarter }
 import ./main { play }
 import ./meters { MeterDetails }
 import ./fills

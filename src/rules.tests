@@ -7,7 +7,7 @@ import server/saved_state
 import ../share/bill { Bill, Charge }
 import ../share/months { month_before }
 import ./dials { Meter, Reading }
-import ./institute { february, january, march }
+import ./helpers { february, january, march }
 import ./roles { Role }
 import ./state {
   Books, Closing, Dial, Fill, FillMonths, IssuedBill, Lab, Name, Purchase, Reopening, RunOut, Stamp,

@@ -4,12 +4,14 @@ import tasks
 import test_tabs { becomes_true, css, role }
 import server/scenarios { Reply, TestClient, kill, start, wait }
 import ../share/units { Money }
-import ./carrying { Quarter, quarter, read_as_liquid }
 import ./checklist
 import ./closing
 import ./fills { FillDetails, ListedFill }
+import ./helpers {
+  Team, close, february, january, march, quarter, read_as_liquid, reopen, set_limit,
+}
 import ./history
-import ./institute { Team, close, february, january, march, reopen, set_limit }
+import ./institute { Quarter }
 import ./logbook
 import ./main { play }
 import ./meters { MeterDetails }

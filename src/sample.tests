@@ -1,9 +1,7 @@
 import test_tabs { css }
 import server/scenarios
-import ./account { signed_in }
-import ./institute { february, january }
+import ./helpers { february, invited, january, signed_in }
 import ./main { play }
-import ./people { invited }
 import ./reports
 import ./checklist
 import ./labs

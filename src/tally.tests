@@ -2,7 +2,7 @@
 import server/private_rows { Private }
 import ../share/units { CubicMeters, GasPerLiter, Money }
 import ./dials { Meter, Reading }
-import ./institute { february, january, march }
+import ./helpers { february, january, march }
 import ./state { Fill, Lab, Purchase, Stamp, Terms }
 
 type Slot = Int where 0 <= it <= 2

@@ -1,0 +1,155 @@
+// The steps that scenes share. institute.tests has the books that they start from, and main.tests
+// has `play`, which runs one.
+import calls { Edit, ExportCall, Seen }
+import test_tabs { BrowserTab }
+import time { YearMonth }
+import server/scenarios {
+  Checkpoint, TestClient, anonymous, as_user, becomes_true, checkpoint, last_as_reply,
+}
+import ../share/units { CubicMeters }
+import ./account
+import ./books { Settings }
+import ./checklist
+import ./closing
+import ./costs { TermsEntry }
+import ./fills { FillDetails }
+import ./labs { LabDetails }
+import ./logbook { Logbook }
+import ./meters { MeterDetails }
+import ./people
+import ./readings { ReadingEntry }
+import ./reports
+import ./reset
+import ./roles { Role }
+import ./run_outs
+import ./state { Dial, FillMonths, Volume }
+
+// A scene begins on March 1, 2027.
+pub const january = YearMonth { year: 2027, month: 1 }
+pub const february = YearMonth { year: 2027, month: 2 }
+pub const march = YearMonth { year: 2027, month: 3 }
+pub const quarter = [january, february, march]
+
+// Returns the code in the newest mail to them, which starts with that or with a link that ends in
+// it.
+pub fn mailed_code(name: Str, since: Checkpoint) -> Text {
+  to_them: Text = "MAIL {name.lower_ascii()}@example.com"
+  expect becomes_true(20s, () => not since.outgoing_calls(to_them).is_empty())
+  line = copy last_as_reply(since.outgoing_calls(to_them)).body.lines()[0]
+  Text(line.cut('#').1 else line)
+}
+
+// The settings in `play` add an admin, who is `signed_in("admin")`.
+pub fn signed_in(name: Str) -> TestClient {
+  signing_in = Server.account.sign_in("{name}@example.com", "a-password")
+  as_user(name).with_login(anonymous().post_call(signing_in))
+}
+
+pub fn sign_in_by_form(tab: BrowserTab, name: Str, password: Str) {
+  tab.type("Email", "{name}@example.com")
+  tab.type("Password", password)
+  tab.click("Sign in")
+}
+
+// Returns someone whom the facility manager has invited, and their account's id.
+pub fn invited(name: Str, role: Role = :lab_manager) -> (TestClient, Text) {
+  (admin, since) = (signed_in("admin"), checkpoint())
+  _ = admin.send(Server.people.invite(name, "{name}@example.com", role))
+  anonymous().send(Server.reset.set_password(mailed_code(name, since), "a-password"))
+  (signed_in(name), id_of(admin, name))
+}
+
+pub fn id_of(staff: TestClient, name: Str) -> Text {
+  everyone = staff.send(Server.people.list())
+  copy (everyone.first_where(it => it.email == "{name}@example.com") else panic("not listed")).id
+}
+
+pub fn start_books(facility: TestClient, first_month: YearMonth = january) {
+  settings = Settings { first_month, currency: "EUR", time_zone: "UTC" }
+  facility.send(Server.books.start(settings))
+}
+
+// There's no recycling cost, so a month with no other entries can then close.
+pub fn enter_terms(facility: TestClient, month: YearMonth) {
+  blank = TermsEntry { recycling_cost: none, factor: none }
+  terms = TermsEntry { recycling_cost: 0, factor: 0.75 }
+  _ = facility.send(Server.costs.set_terms(month, Edit.of(blank, terms)))
+}
+
+pub fn close(facility: TestClient, month: YearMonth) {
+  facility.send(Server.closing.close(Seen.of(facility.send(Server.reports.one(month)))))
+}
+
+pub fn reopen(facility: TestClient, month: YearMonth) {
+  closed = facility.send(Server.checklist.read(month)).closed else panic("it's closed")
+  facility.send(Server.closing.reopen(month, Seen.of(closed), "A typo"))
+}
+
+// The call from a facility manager's screen, which shows the lab as it is now.
+pub fn limit_call(
+  facility: TestClient,
+  team: Team,
+  fill_limit: FillMonths,
+) -> ExportCall<LabDetails> {
+  all_labs = facility.send(Server.labs.list())
+  saved = all_labs.first_where(lab => lab.id == team.id)?.details else panic("it's listed")
+  Server.labs.update(team.id, Edit.of(saved, LabDetails { ..saved, fill_limit }))
+}
+
+pub fn set_limit(facility: TestClient, team: Team, fill_limit: FillMonths) {
+  _ = facility.send(limit_call(facility, team, fill_limit))
+}
+
+// A lab, its meter, which starts January at 1,000 m³, and a client for its manager.
+pub data Team { id: Text, meter_id: Text, manager: TestClient }
+
+pub fn add_team(facility: TestClient, name: Str, manager_name: Str) -> Team {
+  (manager, manager_id) = invited(manager_name)
+  details = LabDetails { name, account_code: "K-{name}", manager_ids: [manager_id] }
+  id = facility.send(Server.labs.add(details))
+  meter = MeterDetails { name: "{name} hall", start: 1_000, first_month: january }
+  Team { id, meter_id: facility.send(Server.meters.add(id, meter)), manager }
+}
+
+pub fn Team.logbook(self, month: YearMonth) -> Logbook {
+  @manager.send(Server.logbook.read(@id, month))
+}
+
+// The call from a screen that shows no reading yet.
+pub fn Team.first_reading(self, month: YearMonth, dial: Dial) -> ExportCall<ReadingEntry> {
+  Server.readings.enter(
+    @id,
+    @meter_id,
+    month,
+    Edit.of(ReadingEntry { dial: none }, ReadingEntry { dial }),
+  )
+}
+
+// Replaces whatever reading there is.
+pub fn Team.enter_reading(self, month: YearMonth, dial: Dial?) {
+  change = Edit.of(@logbook(month).meters[0].entry, ReadingEntry { dial })
+  _ = @manager.send(Server.readings.enter(@id, @meter_id, month, change))
+}
+
+pub fn Team.add_fill(self, month: YearMonth, liters: Volume, months: FillMonths = 1) {
+  @manager.send(Server.fills.add(@id, FillDetails { date: month.first_day(), liters, months }))
+}
+
+// These two are calls from the month's logbook as it is now, for the first fill that it lists.
+pub fn Team.mark_call(self, month: YearMonth) -> ExportCall<()> {
+  Server.run_outs.mark(@id, month, Seen.of(@logbook(month).lasting[0]))
+}
+
+pub fn Team.undo_call(self, month: YearMonth) -> ExportCall<()> {
+  Server.run_outs.undo(@id, month, Seen.of(@logbook(month).lasting[0]))
+}
+
+pub fn Team.mark(self, month: YearMonth) { @manager.send(@mark_call(month)) }
+pub fn Team.undo(self, month: YearMonth) { @manager.send(@undo_call(month)) }
+
+// Enters the readings that come to these liters in each month, from January on.
+pub fn read_as_liquid(team: Team, returns: [Int]) {
+  for at, month in quarter[..returns.size] {
+    team.enter_reading(month, CubicMeters.units(100_000 + 75 * returns[..=at].sum()))
+  }
+}
