@@ -8,7 +8,7 @@ import ./account
 import ./costs { PurchaseDetails, TermsEntry }
 import ./fills { FillDetails }
 import ./helpers {
-  Team, add_team, close, enter_terms, february, invited, january, march, reopen, set_limit,
+  Team, add_team, buy, close, february, invited, january, march, reopen, set_limit, set_terms,
   signed_in, start_books,
 }
 import ./institute { Institute }
@@ -71,7 +71,7 @@ test "another lab learns what a lab carries on, and not its allowance or how lon
   two_worlds.run(play, worlds => {
     Institute { facility, nmr, epr } = Institute()
     set_limit(facility, nmr, 12)
-    for month in [january, february] { enter_terms(facility, month) }
+    for month in [january, february] { set_terms(facility, month, recycling_cost: 0) }
 
     // The lab carries on 40 L and then none, which is within either allowance.
     nmr.enter_reading(january, 1_195)
@@ -95,7 +95,7 @@ test "another lab can't tell that a fill was marked as run out, if no total chan
   two_worlds.run(play, worlds => {
     Institute { facility, nmr, epr } = Institute()
     set_limit(facility, nmr, 3)
-    for month in [january, february] { enter_terms(facility, month) }
+    for month in [january, february] { set_terms(facility, month, recycling_cost: 0) }
 
     // The lab carries on 40 L, which all comes back in February.
     nmr.add_fill(january, 300, months: 3)
@@ -151,7 +151,7 @@ test "another lab learns a lab's gas, and nothing else about its dials" {
       },
     )
     for person in [nmr.manager, epr.manager] { read_month(person, [nmr, epr], january) }
-    institute.close(january)
+    close(facility, january)
     read_month(epr.manager, [nmr, epr], january)
   })
 }
@@ -242,7 +242,7 @@ fn play_with_books(scene: fn()) {
   play(() => {
     facility = signed_in("admin")
     start_books(facility, first_month: november)
-    for month in [november, december, january] { enter_terms(facility, month) }
+    for month in [november, december, january] { set_terms(facility, month, recycling_cost: 0) }
     close(facility, november)
     scene()
   })
@@ -259,12 +259,7 @@ fn set_up_lab(name: Str) -> Customer {
     note: "For {name}",
   }))
 
-  facility.send(Server.costs.add_purchase(january, PurchaseDetails {
-    supplier: "Boreal",
-    liters: 50,
-    cost: 900,
-  }))
-
+  buy(facility, january, liters: 50, cost: 900)
   read_month(team.manager, [team], january)
 
   (signed_out, _) = invited("old-{name}")

@@ -8,9 +8,9 @@ import ./account { Signature }
 import ./checklist
 import ./closing
 import ./corrections { Reopened }
-import ./costs { PurchaseDetails, TermsEntry }
+import ./costs { PurchaseDetails }
 import ./fills { FillDetails, LastingFill, ListedFill }
-import ./helpers { Team, january, limit_call, quarter }
+import ./helpers { Team, close_call, january, limit_call, quarter, set_terms }
 import ./institute { Institute }
 import ./main { play }
 import ./meters { ListedMeter, MeterDetails }
@@ -53,9 +53,7 @@ data Run { facility: TestClient, teams: List<Team>, books: PlainBooks }
 
 fn Run.new() -> Run {
   Institute { facility, nmr, epr } = Institute()
-  blank = TermsEntry { recycling_cost: none, factor: none }
-  terms = Edit.of(blank, TermsEntry { recycling_cost: 1, factor: 0.5 })
-  for month in quarter { _ = facility.send(Server.costs.set_terms(month, terms)) }
+  for month in quarter { set_terms(facility, month, recycling_cost: 1, factor: 0.5) }
   var run = Run { facility, teams: [epr, nmr], books: PlainBooks {} }
   for lab in 0..2 {
     span = Span { start: 1_000, first: 0, last: none }
@@ -136,9 +134,8 @@ fn Run.take_step(edit self, step: Step) {
       attempt(@facility, Server.costs.add_purchase(quarter[month], details), is_allowed)
     }
     :close(month) => {
-      seen = Seen.of(@facility.send(Server.reports.one(quarter[month])))
       is_allowed = @books.close(month)
-      attempt(@facility, Server.closing.close(seen), is_allowed)
+      attempt(@facility, close_call(@facility, quarter[month]), is_allowed)
     }
     :reopen(month) => {
       closed = @facility.send(Server.checklist.read(quarter[month])).closed

@@ -1,10 +1,7 @@
-import calls { Seen }
 import test_tabs
 import server/scenarios
 import ./checklist
-import ./closing
-import ./costs { TermsEntry }
-import ./helpers { close, february, january, signed_in, start_books }
+import ./helpers { close, february, january, reopen, set_terms, signed_in, start_books }
 import ./institute { Institute }
 import ./main { play }
 import ./reports
@@ -55,19 +52,16 @@ test "the first month can't move past a month that was reopened, even once that'
   play(() => {
     facility = signed_in("admin")
     start_books(facility)
-    blank = TermsEntry { recycling_cost: none, factor: none }
-    terms = TermsEntry { recycling_cost: 0, factor: 0.75 }
-    _ = facility.send(Server.costs.set_terms(january, Edit.of(blank, terms)))
+    set_terms(facility, january, recycling_cost: 0)
     close(facility, january)
-    closed = facility.send(Server.checklist.read(january)).closed else panic("it's closed")
-    facility.send(Server.closing.reopen(january, Seen.of(closed), "Billed by mistake"))
-    _ = facility.send(Server.costs.set_terms(january, Edit.of(terms, blank)))
+    reopen(facility, january)
+    set_terms(facility, january, recycling_cost: none, factor: none)
 
     saved = facility.send(Server.books.settings())
     later = Edit.of(saved, Settings { ..saved, first_month: february })
     expect facility.send(Server.books.update(later)) fails e
       and e.message == "January 2027 has been reopened, and the record of that has to stay."
-    expect facility.send(Server.checklist.read(january)).reopenings[0].reason == "Billed by mistake"
+    expect facility.send(Server.checklist.read(january)).reopenings[0].reason == "A typo"
 
     // It can still move back, and then forward again as far as that month.
     earlier = Settings { ..saved, first_month: YearMonth { year: 2026, month: 6 } }

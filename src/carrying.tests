@@ -1,17 +1,17 @@
 // Fills that last several months, with figures that were worked out by hand.
-import calls { Edit, Seen }
+import calls { Edit }
 import tasks
-import server/scenarios { TestClient, kill, start }
+import server/scenarios { kill, start }
 import ../share/units { Liters }
 import ./checklist
-import ./costs { TermsEntry }
 import ./fills { FillDetails, ListedFill }
-import ./helpers { close, february, january, quarter, read_as_liquid, reopen, set_limit }
+import ./helpers {
+  close, close_call, february, january, quarter, read_as_liquid, reopen, set_limit, set_terms,
+}
 import ./history
 import ./institute { Quarter }
 import ./main { play }
 import ./reports
-import ./closing
 
 with scenarios
 
@@ -120,7 +120,7 @@ test "a fill that's shortened as its month closes doesn't part February from Jan
   play(() => {
     books = Quarter.steady()
     Quarter { facility, alpha, .. } = books
-    closing_call = Server.closing.close(Seen.of(facility.send(Server.reports.one(january))))
+    closing_call = close_call(facility, january)
     ListedFill { id, details, .. } = copy alpha.logbook(january).fills[0]
     shorter = Edit.of(details, FillDetails { ..details, months: 2 })
     shortening = Server.fills.update(alpha.id, january, id, shorter)
@@ -157,19 +157,14 @@ test "a month with no factor carries on by the one that it borrows" {
     books = Quarter()
     books.alpha.add_fill(january, 300, months: 3)
     read_as_liquid(books.alpha, [150, 100, 0])
-    set_factor(books.facility, january, 0.9)
-    set_factor(books.facility, february, none)
+    set_terms(books.facility, january, recycling_cost: 200, factor: 0.9)
+    set_terms(books.facility, february, recycling_cost: 200, factor: none)
 
     // At 0.9 m³ per liter, the gas comes to 125 L and 83.3 L.
     expect books.alpha_rows().map(row => row.brought_in) == [:known(0), :known(175), :known(91.7)]
 
     // At 0.757 it comes to 148.6 L and 99.1 L.
-    set_factor(books.facility, january, none)
+    set_terms(books.facility, january, recycling_cost: 200, factor: none)
     expect books.figures() == ["no charge", "no charge", "52.3 0.0 52.3 52.3 792.05"]
   })
-}
-
-fn set_factor(facility: TestClient, month: YearMonth, factor: Factor?) {
-  saved = facility.send(Server.costs.read(month)).terms
-  _ = facility.send(Server.costs.set_terms(month, Edit.of(saved, TermsEntry { ..saved, factor })))
 }

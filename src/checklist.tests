@@ -1,7 +1,7 @@
 import calls { Seen }
 import test_tabs { css }
 import server/scenarios { becomes_true }
-import ./helpers { february, january, march, quarter }
+import ./helpers { buy, close, february, january, march, quarter, set_terms }
 import ./institute { Institute, Quarter, Trio }
 import ./main { play }
 
@@ -56,7 +56,7 @@ test "a reading that arrives after the closing is refused, and the logbook locks
     tab.type("At the end (m³)", "1070")
     tab.set_network(:late_request(2s))
     tab.click("Save EPR hall")
-    institute.close(january)
+    close(institute.facility, january)
     expect becomes_true(10s, () => tab.has_text(css("body"), "January 2027 is closed."))
     expect tab.texts(css(".meter dd")) == ["1,000.00 m³", "1,030.00 m³", "30.00 m³"]
     expect not tab.is_visible("Add fill") and not tab.is_visible("Edit the 100.0 L of Jan 1")
@@ -68,7 +68,7 @@ test "only the facility manager reopens, and only the closing that's latest and 
     institute = Institute()
     Institute { facility, nmr, epr } = institute
     institute.complete_january()
-    institute.close(january)
+    close(facility, january)
     closed = facility.send(Server.checklist.read(january)).closed else panic("it's closed")
     reopening = Server.closing.reopen(january, Seen.of(closed), "A typo")
     expect nmr.manager.send(reopening) fails e and e.kind is :forbidden
@@ -76,12 +76,13 @@ test "only the facility manager reopens, and only the closing that's latest and 
     expect facility.send(reopening) fails e and e.message == "January 2027 is already open."
 
     scenarios.wait(1m)
-    institute.close(january)
+    close(facility, january)
     expect facility.send(reopening) fails e and e.code == "changed_elsewhere"
 
     for team in [nmr, epr] { team.enter_reading(february, 1_300) }
-    institute.enter_costs(february, helium: 0, recycling: 0)
-    institute.close(february)
+    buy(facility, february, liters: 100, cost: 0)
+    set_terms(facility, february, recycling_cost: 0)
+    close(facility, february)
     earlier = facility.send(Server.checklist.read(january))
     expect not earlier.may_reopen
     too_early =

@@ -4,7 +4,7 @@ import server/scenarios { kill, start }
 import ./books { Settings }
 import ./costs { TermsEntry }
 import ./fills { FillDetails }
-import ./helpers { february, january }
+import ./helpers { buy, close, close_call, february, january, set_terms }
 import ./institute { Institute }
 import ./labs { LabDetails }
 import ./main { play }
@@ -16,20 +16,20 @@ const is_closed = "January 2027 is closed. A facility manager would have to reop
 
 test "a month closes only in its turn, with every reading and figure in" {
   play(() => {
-    institute = Institute()
-    Institute { nmr, epr, .. } = institute
+    Institute { facility, nmr, epr } = Institute()
     nmr.enter_reading(january, 1_000)
-    expect institute.close(january) fails e
+    expect close(facility, january) fails e
       and e.message == "January 2027 can't close with a reading missing."
     epr.enter_reading(january, 1_000)
-    expect institute.close(january) fails e and e.message.contains("Enter the recycling cost")
-    institute.enter_costs(january, helium: 100, recycling: 0)
-    expect institute.close(january) fails e and e.message.contains("No lab used any liquid")
+    expect close(facility, january) fails e and e.message.contains("Enter the recycling cost")
+    buy(facility, january, liters: 100, cost: 100)
+    set_terms(facility, january, recycling_cost: 0)
+    expect close(facility, january) fails e and e.message.contains("No lab used any liquid")
     nmr.add_fill(january, 10)
-    expect institute.close(february) fails e and e.message == "Close January 2027 first."
-    expect nmr.manager.send(institute.close_call(january)) fails e and e.kind is :forbidden
-    institute.close(january)
-    expect institute.close(january) fails e and e.message == "January 2027 has already been closed."
+    expect close(facility, february) fails e and e.message == "Close January 2027 first."
+    expect nmr.manager.send(close_call(facility, january)) fails e and e.kind is :forbidden
+    close(facility, january)
+    expect close(facility, january) fails e and e.message == "January 2027 has already been closed."
   })
 }
 
@@ -39,7 +39,7 @@ test "nobody can change a closed month's fills or readings" {
     institute.complete_january()
     Institute { facility, nmr, .. } = institute
     nmr.add_fill(february, 50)
-    institute.close(january)
+    close(facility, january)
 
     (fixed, later) = (copy nmr.logbook(january).fills[0], copy nmr.logbook(february).fills[0])
     moving_out = Edit.of(fixed.details, FillDetails { ..fixed.details, date: later.details.date })
@@ -60,7 +60,7 @@ test "the facility manager can't change a closed month's costs, meters or curren
   play(() => {
     institute = Institute()
     institute.complete_january()
-    institute.close(january)
+    close(institute.facility, january)
     Institute { facility, nmr, .. } = institute
 
     entered = facility.send(Server.costs.read(january))
@@ -91,7 +91,7 @@ test "a closed bill stays as it was through a lab's renaming and a restart" {
     institute.complete_january()
     Institute { facility, epr, .. } = institute
     approved = facility.send(Server.reports.one(january))
-    institute.close(january)
+    close(facility, january)
     details = copy facility.send(Server.labs.list())[0].details
     _ = facility.send(Server.labs.update(epr.id, Edit.of(details, LabDetails {
       ..details,
@@ -109,7 +109,7 @@ test "if a lab adds a fill as the month is closed, exactly one of them succeeds"
     institute = Institute()
     institute.complete_january()
     Institute { facility, nmr, .. } = institute
-    closing = institute.close_call(january)
+    closing = close_call(facility, january)
     adding = Server.fills.add(nmr.id, FillDetails { date: january.last_day(), liters: 50 })
     replies = simulate(only: [], () => tasks.map_index(2, i => {
       if i == 0 { facility.post_call(closing) } else { nmr.manager.post_call(adding) }
@@ -125,7 +125,7 @@ test "a month is closed once, even if the server crashes or its disk fails" {
   play(() => {
     institute = Institute()
     institute.complete_january()
-    closing = institute.close_call(january)
+    closing = close_call(institute.facility, january)
     same_call = institute.facility.with_header("idempotency-key", "closing")
     _ = simulate(() => same_call.post_call(closing))
     same_call.send(closing)

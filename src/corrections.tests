@@ -3,7 +3,7 @@ import test_tabs { BrowserTab, css }
 import server/scenarios { kill, start }
 import ../share/bill { Bill, Charge }
 import ./books { Settings }
-import ./helpers { close, january, reopen }
+import ./helpers { close, january, reopen, set_terms }
 import ./institute { Trio }
 import ./labs { LabDetails }
 import ./main { play }
@@ -50,7 +50,7 @@ test "each reopening sets the bill that it took back beside the very next one" w
 
     reopen(facility, january)
     rename(trio, beta, from: "Beta", to: "Delta")
-    trio.set_recycling_cost(300)
+    set_terms(facility, january, recycling_cost: 300)
     tab.reload()
     expect lines(tab, 1) == first and lines(tab, 2) == ["Alpha €500.00", "Beta €900.00"]
     close(facility, january)
@@ -109,10 +109,10 @@ test "bills in two currencies are each shown in their own, with no difference" w
     tab = facility.open_tab("/months/2027-01")
     expect lines(tab, 1) == ["Alpha €300.00", "Beta €1,100.00"]
 
-    trio.set_recycling_cost(300)
+    set_terms(facility, january, recycling_cost: 300)
     close(facility, january)
     reopen(facility, january)
-    trio.set_recycling_cost(200)
+    set_terms(facility, january, recycling_cost: 200)
     close(facility, january)
     tab.reload()
     expect lines(tab, 1) == ["Alpha €300.00 $350.00", "Beta €1,100.00 $1,150.00"]

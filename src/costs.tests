@@ -1,6 +1,6 @@
 import test_tabs { css, role }
 import server/scenarios
-import ./helpers { february, invited, january, march }
+import ./helpers { buy, february, invited, january, march, set_terms }
 import ./institute { Institute }
 import ./main { play }
 
@@ -45,7 +45,8 @@ test "the facility manager enters a month's costs, and a lab manager reads them"
 test "a lab manager can't change costs, and someone with no lab can't see them" {
   play(() => {
     institute = Institute()
-    institute.enter_costs(january, helium: 4_000, recycling: 800)
+    buy(institute.facility, january, liters: 100, cost: 4_000)
+    set_terms(institute.facility, january, recycling_cost: 800)
     ann = institute.nmr.manager
     entered = ann.send(Server.costs.read(january))
     cheaper = Edit.of(entered.terms, TermsEntry { recycling_cost: 0, factor: 0.5 })

@@ -1,17 +1,20 @@
 // The steps that scenes share. institute.tests has the books that they start from, and main.tests
 // has `play`, which runs one.
+//
+// A helper whose name ends in `_call` returns the call that a screen would make now, without
+// sending it. That's for a test that sends it late, as someone else, or in a race.
 import calls { Edit, ExportCall, Seen }
 import test_tabs { BrowserTab }
 import time { YearMonth }
 import server/scenarios {
   Checkpoint, TestClient, anonymous, as_user, becomes_true, checkpoint, last_as_reply,
 }
-import ../share/units { CubicMeters }
+import ../share/units { CubicMeters, Factor }
 import ./account
 import ./books { Settings }
 import ./checklist
 import ./closing
-import ./costs { TermsEntry }
+import ./costs { PurchaseDetails, TermsEntry }
 import ./fills { FillDetails }
 import ./labs { LabDetails }
 import ./logbook { Logbook }
@@ -22,7 +25,7 @@ import ./reports
 import ./reset
 import ./roles { Role }
 import ./run_outs
-import ./state { Dial, FillMonths, Volume }
+import ./state { Cost, Dial, FillMonths, Volume }
 
 // A scene begins on March 1, 2027.
 pub const january = YearMonth { year: 2027, month: 1 }
@@ -69,16 +72,28 @@ pub fn start_books(facility: TestClient, first_month: YearMonth = january) {
   facility.send(Server.books.start(settings))
 }
 
-// There's no recycling cost, so a month with no other entries can then close.
-pub fn enter_terms(facility: TestClient, month: YearMonth) {
-  blank = TermsEntry { recycling_cost: none, factor: none }
-  terms = TermsEntry { recycling_cost: 0, factor: 0.75 }
-  _ = facility.send(Server.costs.set_terms(month, Edit.of(blank, terms)))
+// Replaces whatever terms the month has.
+pub fn set_terms(
+  facility: TestClient,
+  month: YearMonth,
+  recycling_cost: Cost?,
+  factor: Factor? = 0.75,
+) {
+  saved = facility.send(Server.costs.read(month)).terms
+  change = Edit.of(saved, TermsEntry { recycling_cost, factor })
+  _ = facility.send(Server.costs.set_terms(month, change))
 }
 
-pub fn close(facility: TestClient, month: YearMonth) {
-  facility.send(Server.closing.close(Seen.of(facility.send(Server.reports.one(month)))))
+pub fn buy(facility: TestClient, month: YearMonth, liters: Volume, cost: Cost) {
+  purchase = PurchaseDetails { supplier: "Boreal", liters, cost }
+  facility.send(Server.costs.add_purchase(month, purchase))
 }
+
+pub fn close_call(facility: TestClient, month: YearMonth) -> ExportCall<()> {
+  Server.closing.close(Seen.of(facility.send(Server.reports.one(month))))
+}
+
+pub fn close(facility: TestClient, month: YearMonth) { facility.send(close_call(facility, month)) }
 
 pub fn reopen(facility: TestClient, month: YearMonth) {
   closed = facility.send(Server.checklist.read(month)).closed else panic("it's closed")

@@ -1,6 +1,6 @@
 import test_tabs { css }
 import server/scenarios
-import ./helpers { february, january, march }
+import ./helpers { close, february, january, march }
 import ./institute { Institute, Quarter }
 import ./main { play }
 
@@ -10,7 +10,7 @@ test "every month is listed, for the institute and for one lab" with test_tabs {
   play(() => {
     institute = Institute()
     institute.complete_january()
-    institute.close(january)
+    close(institute.facility, january)
     Institute { nmr, epr, .. } = institute
     nmr.add_fill(february, 200)
     nmr.enter_reading(february, 1_330)

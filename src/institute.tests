@@ -4,21 +4,19 @@
 // - `Quarter` has three months that have ended, for fills that last.
 //
 // helpers.tests has the steps to take in them.
-import calls { Edit, ExportCall, Seen }
+import calls { Edit, Seen }
 import time { YearMonth }
 import server/scenarios { TestClient, wait }
 import ../share/bill { Recovery }
 import ../share/report { Row }
-import ./costs { PurchaseDetails, TermsEntry }
 import ./fills { FillDetails }
 import ./helpers {
-  Team, add_team, close, february, january, march, quarter, read_as_liquid, set_limit, signed_in,
-  start_books,
+  Team, add_team, buy, close, february, january, march, quarter, read_as_liquid, set_limit,
+  set_terms, signed_in, start_books,
 }
 import ./labs { LabDetails }
 import ./meters { MeterDetails }
-import ./state { Cost, Dial, FillMonths, Volume }
-import ./closing
+import ./state { Dial, FillMonths, Volume }
 import ./reports
 
 pub data Institute { facility: TestClient, nmr: Team, epr: Team }
@@ -41,29 +39,14 @@ pub fn Institute.complete_january(self) {
   @nmr.enter_reading(january, 1_210)
   @epr.add_fill(january, 100)
   @epr.enter_reading(january, 1_030)
-  @enter_costs(january, helium: 4_000, recycling: 800)
+  buy(@facility, january, liters: 100, cost: 4_000)
+  set_terms(@facility, january, recycling_cost: 800)
 }
-
-// The call from a screen that shows the month as it is now.
-pub fn Institute.close_call(self, month: YearMonth) -> ExportCall<()> {
-  Server.closing.close(Seen.of(@facility.send(Server.reports.one(month))))
-}
-
-pub fn Institute.close(self, month: YearMonth) { @facility.send(@close_call(month)) }
 
 pub fn Institute.retire_meter(self, team: Team, last_month: YearMonth?) {
   saved = copy @facility.send(Server.meters.list(team.id))[0].details
   change = Edit.of(saved, MeterDetails { ..saved, last_month })
   _ = @facility.send(Server.meters.update(team.id, team.meter_id, change))
-}
-
-// The factor is 0.75 m³ per liter.
-pub fn Institute.enter_costs(self, month: YearMonth, helium: Cost, recycling: Cost) {
-  purchase = PurchaseDetails { supplier: "Boreal", liters: 100, cost: helium }
-  @facility.send(Server.costs.add_purchase(month, purchase))
-  blank = TermsEntry { recycling_cost: none, factor: none }
-  terms = TermsEntry { recycling_cost: recycling, factor: 0.75 }
-  _ = @facility.send(Server.costs.set_terms(month, Edit.of(blank, terms)))
 }
 
 // Another institute, in which only Alpha has a meter and a manager. The others are just labs' ids.
@@ -83,9 +66,8 @@ pub fn Trio.new() -> Trio {
 
   for lab_id in [trio.alpha.id, trio.beta] { trio.add_fill(lab_id, 100) }
   trio.alpha.enter_reading(january, 1_060)
-  purchase = PurchaseDetails { supplier: "Boreal", liters: 120, cost: 1_200 }
-  facility.send(Server.costs.add_purchase(january, purchase))
-  trio.set_recycling_cost(200)
+  buy(facility, january, liters: 120, cost: 1_200)
+  set_terms(facility, january, recycling_cost: 200)
   trio
 }
 
@@ -104,12 +86,6 @@ pub fn Trio.add_meter(self, lab_id: Text, passing: Dial) {
   team.enter_reading(january, passing)
 }
 
-pub fn Trio.set_recycling_cost(self, recycling_cost: Cost) {
-  saved = @facility.send(Server.costs.read(january)).terms
-  change = Edit.of(saved, TermsEntry { recycling_cost, factor: 0.75 })
-  _ = @facility.send(Server.costs.set_terms(january, change))
-}
-
 pub data Quarter { facility: TestClient, alpha: Team, beta: Team }
 
 // January to March have ended. Each has a factor of 0.75, purchases of €1,000 and a recycling cost
@@ -121,12 +97,9 @@ pub fn Quarter.new(first_purchase: YearMonth = january) -> Quarter {
   start_books(facility)
   (alpha, beta) = (add_team(facility, "Alpha", "ann"), add_team(facility, "Beta", "bo"))
   set_limit(facility, alpha, 3)
-  blank = TermsEntry { recycling_cost: none, factor: none }
-  terms = Edit.of(blank, TermsEntry { recycling_cost: 200, factor: 0.75 })
-  purchase = PurchaseDetails { supplier: "Boreal", liters: 30, cost: 1_000 }
   for month in quarter {
-    _ = facility.send(Server.costs.set_terms(month, terms))
-    if month >= first_purchase { facility.send(Server.costs.add_purchase(month, purchase)) }
+    set_terms(facility, month, recycling_cost: 200)
+    if month >= first_purchase { buy(facility, month, liters: 30, cost: 1_000) }
     beta.add_fill(month, 100)
   }
 

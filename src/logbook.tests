@@ -25,7 +25,7 @@ test "a lab's statement shows how its charge comes about" with test_tabs {
     expect tab.attribute(css(".gauge .recovered"), "stroke-dasharray") == "93.3 100"
     expect tab.has_text(css(".saving"), "€2,000.00 less")
 
-    institute.close(january)
+    close(institute.facility, january)
     other = epr.manager.open_tab("/labs/{epr.id}?month=2027-01")
     expect other.texts(css(".ledger .total")) == ["Lost 60.0 L", "Charge €3,200.00"]
     expect other.has_text(css(".saving"), "€2,000.00 more")

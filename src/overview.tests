@@ -4,8 +4,8 @@ import time { YearMonth }
 import server/scenarios { TestClient }
 import ../share/units { Liters }
 import ./helpers {
-  Team, add_team, close, enter_terms, february, invited, january, march, read_as_liquid, signed_in,
-  start_books,
+  Team, add_team, buy, close, february, invited, january, march, read_as_liquid, set_terms,
+  signed_in, start_books,
 }
 import ./institute { Institute, Quarter }
 import ./labs { LabDetails }
@@ -18,7 +18,7 @@ with scenarios
 fn two_months() -> Institute {
   institute = Institute()
   institute.complete_january()
-  institute.close(january)
+  close(institute.facility, january)
   institute.nmr.add_fill(february, 200)
   institute.nmr.enter_reading(february, 1_285)
   institute.epr.add_fill(february, 70)
@@ -63,7 +63,8 @@ test "the totals count only months that are read, and only closed months' charge
     ]
 
     institute.epr.enter_reading(february, 1_030)
-    institute.enter_costs(february, helium: 900, recycling: 100)
+    buy(institute.facility, february, liters: 100, cost: 900)
+    set_terms(institute.facility, february, recycling_cost: 100)
     tab.reload()
     expect tab.texts(css("tbody tr"))
       == ["NMR 500.0 L 120.0 L 76.0% €1,600.00", "EPR 170.0 L 130.0 L 23.5% €3,200.00"]
@@ -224,7 +225,7 @@ fn behind_with(months: [YearMonth], backlog: Backlog) -> (TestClient, Team) {
 
   for month in months[..backlog.read] { nmr.enter_reading(month, 0) }
   if backlog.has_terms {
-    for month in months { enter_terms(facility, month) }
+    for month in months { set_terms(facility, month, recycling_cost: 0) }
   }
 
   for month in months[..backlog.closed] { close(facility, month) }

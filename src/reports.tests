@@ -1,7 +1,7 @@
 import calls { Seen }
 import test_tabs { css }
 import server/scenarios
-import ./helpers { Team, close, february, january }
+import ./helpers { Team, buy, close, february, january, set_terms }
 import ./institute { Institute, Quarter }
 import ./main { play }
 import ./meters { MeterDetails }
@@ -91,7 +91,7 @@ test "only a closed month can be downloaded" with test_tabs {
     institute.complete_january()
     tab = institute.facility.open_tab("/months/2027-01")
     expect not tab.is_visible("Download CSV")
-    institute.close(january)
+    close(institute.facility, january)
     tab.reload()
     tab.click("Download CSV")
     file = copy tab.downloads()[0]
@@ -108,9 +108,10 @@ test "a complete month isn't ready until the one before it is closed" {
     institute = Institute()
     institute.complete_january()
     for team in [institute.nmr, institute.epr] { team.enter_reading(february, 1_300) }
-    institute.enter_costs(february, helium: 0, recycling: 0)
+    buy(institute.facility, february, liters: 100, cost: 0)
+    set_terms(institute.facility, february, recycling_cost: 0)
     expect institute.facility.send(Server.reports.one(february)).stage is :waiting
-    institute.close(january)
+    close(institute.facility, january)
     expect institute.facility.send(Server.reports.one(february)).stage is :ready
   })
 }

@@ -5,10 +5,9 @@ import test_tabs { becomes_true, css, role }
 import server/scenarios { Reply, TestClient, kill, start, wait }
 import ../share/units { Money }
 import ./checklist
-import ./closing
 import ./fills { FillDetails, ListedFill }
 import ./helpers {
-  Team, close, february, january, march, quarter, read_as_liquid, reopen, set_limit,
+  Team, close, close_call, february, january, march, quarter, read_as_liquid, reopen, set_limit,
 }
 import ./history
 import ./institute { Quarter }
@@ -399,7 +398,7 @@ test "a fill that's marked as its month closes is either on the bill that was se
   play(() => {
     books = quenched()
     Quarter { facility, alpha, .. } = books
-    closing_call = Server.closing.close(Seen.of(facility.send(Server.reports.one(january))))
+    closing_call = close_call(facility, january)
     marking = alpha.mark_call(january)
     saved = race(() => facility.post_call(closing_call), () => alpha.manager.post_call(marking))
     expect saved[0] != saved[1]
