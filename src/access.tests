@@ -8,7 +8,7 @@ import ./account
 import ./costs { PurchaseDetails, TermsEntry }
 import ./fills { FillDetails }
 import ./helpers {
-  Team, add_team, buy, close, february, invited, january, march, reopen, set_limit, set_terms,
+  Team, add_team, buy, close, edit_lab, february, invited, january, march, reopen, set_terms,
   signed_in, start_books,
 }
 import ./institute { Institute }
@@ -70,7 +70,7 @@ test "another lab learns what a lab carries on, and not its allowance or how lon
   set_time_limit(5m)
   two_worlds.run(play, worlds => {
     Institute { facility, nmr, epr } = Institute()
-    set_limit(facility, nmr, 12)
+    edit_lab(facility, nmr.id, lab => lab.fill_limit = 12)
     for month in [january, february] { set_terms(facility, month, recycling_cost: 0) }
 
     // The lab carries on 40 L and then none, which is within either allowance.
@@ -94,7 +94,7 @@ test "another lab can't tell that a fill was marked as run out, if no total chan
   set_time_limit(5m)
   two_worlds.run(play, worlds => {
     Institute { facility, nmr, epr } = Institute()
-    set_limit(facility, nmr, 3)
+    edit_lab(facility, nmr.id, lab => lab.fill_limit = 3)
     for month in [january, february] { set_terms(facility, month, recycling_cost: 0) }
 
     // The lab carries on 40 L, which all comes back in February.
@@ -216,12 +216,7 @@ test "only a facility manager can tell what someone's email address is" {
 test "someone who is taken off a lab can no longer read it or add to it" {
   play(() => {
     Institute { facility, epr, .. } = Institute()
-    details = copy facility.send(Server.labs.list())[0].details
-    _ = facility.send(Server.labs.update(epr.id, Edit.of(details, LabDetails {
-      ..details,
-      manager_ids: [],
-    })))
-
+    edit_lab(facility, epr.id, lab => lab.manager_ids = [])
     expect epr.logbook(january) fails e and e.message == "That isn't one of your labs."
     expect epr.add_fill(january, 5) fails e and e.message == "That isn't one of your labs."
     expect epr.manager.send(Server.reports.one(january)) fails e and e.kind is :forbidden
@@ -309,7 +304,7 @@ fn correct_fills(facility: TestClient, team: Team) {
   team.manager.send(Server.fills.delete(Seen.of(team.logbook(february).fills[1])))
 
   // This leaves one fill to mark, and one mark to undo.
-  set_limit(facility, team, 2)
+  edit_lab(facility, team.id, lab => lab.fill_limit = 2)
   for liters in [6, 7] { team.add_fill(february, Liters(liters), months: 2) }
   team.mark(february)
   team.undo(february)

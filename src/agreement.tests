@@ -10,7 +10,7 @@ import ./closing
 import ./corrections { Reopened }
 import ./costs { PurchaseDetails }
 import ./fills { FillDetails, LastingFill, ListedFill }
-import ./helpers { Team, close_call, january, limit_call, quarter, set_terms }
+import ./helpers { Team, close_call, edit_lab_call, january, quarter, set_terms }
 import ./institute { Institute }
 import ./main { play }
 import ./meters { ListedMeter, MeterDetails }
@@ -102,7 +102,7 @@ fn Run.take_step(edit self, step: Step) {
       @take_step(:edit_fill(:own_manager, lab, month, to, amount, months))
     }
     :set_limit(who, lab, limit) => {
-      call = limit_call(@facility, @teams[lab], limit)
+      call = edit_lab_call(@facility, @teams[lab].id, details => details.fill_limit = limit)
       if who is :facility_manager {
         @books.limits[lab] = limit
         _ = @facility.send(call)

@@ -6,7 +6,7 @@ import ../share/units { Liters }
 import ./checklist
 import ./fills { FillDetails, ListedFill }
 import ./helpers {
-  close, close_call, february, january, quarter, read_as_liquid, reopen, set_limit, set_terms,
+  close, close_call, edit_lab, february, january, quarter, read_as_liquid, reopen, set_terms,
 }
 import ./history
 import ./institute { Quarter }
@@ -85,7 +85,7 @@ test "a lab with no meter is on the bill for as long as it brings anything in" {
 test "a lower limit leaves the figures alone" {
   play(() => {
     books = Quarter.steady()
-    set_limit(books.facility, books.alpha, 1)
+    edit_lab(books.facility, books.alpha.id, lab => lab.fill_limit = 1)
     books.expect_figures(steady_figures)
   })
 }

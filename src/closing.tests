@@ -4,9 +4,8 @@ import server/scenarios { kill, start }
 import ./books { Settings }
 import ./costs { TermsEntry }
 import ./fills { FillDetails }
-import ./helpers { buy, close, close_call, february, january, set_terms }
+import ./helpers { buy, close, close_call, edit_lab, february, january, set_terms }
 import ./institute { Institute }
-import ./labs { LabDetails }
 import ./main { play }
 import ./meters { MeterDetails }
 
@@ -92,12 +91,7 @@ test "a closed bill stays as it was through a lab's renaming and a restart" {
     Institute { facility, epr, .. } = institute
     approved = facility.send(Server.reports.one(january))
     close(facility, january)
-    details = copy facility.send(Server.labs.list())[0].details
-    _ = facility.send(Server.labs.update(epr.id, Edit.of(details, LabDetails {
-      ..details,
-      name: "Spin",
-    })))
-
+    edit_lab(facility, epr.id, lab => lab.name = "Spin")
     kill()
     start([])
     expect epr.manager.send(Server.reports.one(january)) == Report { ..approved, stage: :closed }

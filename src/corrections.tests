@@ -3,24 +3,19 @@ import test_tabs { BrowserTab, css }
 import server/scenarios { kill, start }
 import ../share/bill { Bill, Charge }
 import ./books { Settings }
-import ./helpers { close, january, reopen, set_terms }
+import ./helpers { close, edit_lab, january, reopen, set_terms }
 import ./institute { Trio }
-import ./labs { LabDetails }
 import ./main { play }
-import ./state { Books, Closing, Name, Reopening, Stamp }
+import ./state { Books, Closing, Reopening, Stamp }
 import ./logbook
 import ./fills
+import ./labs
 
 with scenarios
 
 // The lines of one reopening's table. The first reopening is number 1.
 fn lines(tab: BrowserTab, number: Int) -> List<Text> {
   tab.texts(css(".reopening:nth-of-type({number}) tbody tr"))
-}
-
-fn rename(trio: Trio, lab_id: Text, from: Name, to: Name) {
-  change = Edit.of(LabDetails { name: from }, LabDetails { name: to })
-  _ = trio.facility.send(Server.labs.update(lab_id, change))
 }
 
 test "each reopening sets the bill that it took back beside the very next one" with test_tabs {
@@ -49,7 +44,7 @@ test "each reopening sets the bill that it took back beside the very next one" w
     }
 
     reopen(facility, january)
-    rename(trio, beta, from: "Beta", to: "Delta")
+    edit_lab(facility, beta, lab => lab.name = "Delta")
     set_terms(facility, january, recycling_cost: 300)
     tab.reload()
     expect lines(tab, 1) == first and lines(tab, 2) == ["Alpha €500.00", "Beta €900.00"]
@@ -83,7 +78,7 @@ test "a deleted lab keeps its line, apart from the lab that took its name" with 
     fill = copy facility.send(Server.logbook.read(beta, january)).fills[0]
     facility.send(Server.fills.delete(Seen.of(fill)))
     facility.send(Server.labs.delete(Seen.of(facility.send(Server.labs.list())[1])))
-    rename(trio, gamma, from: "Gamma", to: "Beta")
+    edit_lab(facility, gamma, lab => lab.name = "Beta")
     trio.add_fill(gamma, 100)
     close(facility, january)
     expect lines(facility.open_tab("/months/2027-01"), 1) == [

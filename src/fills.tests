@@ -2,7 +2,7 @@ import calls { ExportCall }
 import tasks
 import test_tabs { BrowserTab, css, role }
 import server/scenarios { TestClient, kill, start, wait }
-import ./helpers { february, january, limit_call, march, set_limit }
+import ./helpers { edit_lab, edit_lab_call, february, january, march }
 import ./institute { Institute }
 import ./main { play }
 import ./logbook
@@ -140,7 +140,7 @@ fn status_with<T: Owned>(person: TestClient, call: ExportCall<T>, field: Str, nu
 test "nobody goes over a lab's limit, and its own manager can't change it" {
   play(() => {
     Institute { facility, nmr, epr } = Institute()
-    set_limit(facility, nmr, 3)
+    edit_lab(facility, nmr.id, lab => lab.fill_limit = 3)
     fill = FillDetails { date: january.first_day(), liters: 300, months: 3 }
     for (team, months) in [(nmr, 4), (epr, 2)] {
       for person in [team.manager, facility] {
@@ -150,11 +150,13 @@ test "nobody goes over a lab's limit, and its own manager can't change it" {
     }
 
     expect status_with(facility, Server.fills.add(nmr.id, fill), "months", 0) == 400
+    raising = edit_lab_call(facility, epr.id, lab => lab.fill_limit = 3)
     for limit in [0, 13] {
-      expect status_with(facility, limit_call(facility, epr, 3), "fill_limit", limit) == 400
+      expect status_with(facility, raising, "fill_limit", limit) == 400
     }
 
-    expect nmr.manager.send(limit_call(facility, nmr, each(2, 4))) fails e and e.kind is :forbidden
+    changing = edit_lab_call(facility, nmr.id, lab => lab.fill_limit = each(2, 4))
+    expect nmr.manager.send(changing) fails e and e.kind is :forbidden
     expect [nmr, epr].map(team => team.logbook(january).fill_limit) == [3, 1]
     expect [nmr, epr].all(team => team.logbook(january).fills.is_empty())
   })
@@ -163,9 +165,9 @@ test "nobody goes over a lab's limit, and its own manager can't change it" {
 test "a fill that's over a lowered limit can be edited, but only with its months unchanged" {
   play(() => {
     Institute { facility, nmr, .. } = Institute()
-    set_limit(facility, nmr, 3)
+    edit_lab(facility, nmr.id, lab => lab.fill_limit = 3)
     nmr.add_fill(january, 300, months: 3)
-    set_limit(facility, nmr, 1)
+    edit_lab(facility, nmr.id, lab => lab.fill_limit = 1)
     ListedFill { id, details, .. } = copy nmr.logbook(january).fills[0]
     shortened = Edit.of(details, FillDetails { ..details, months: 2 })
     expect nmr.manager.send(Server.fills.update(nmr.id, january, id, shortened)) fails e
@@ -181,8 +183,8 @@ test "a fill that's over a lowered limit can be edited, but only with its months
 test "a fill that's sent as the limit is lowered is either saved whole, or refused" {
   play(() => {
     Institute { facility, nmr, .. } = Institute()
-    set_limit(facility, nmr, 3)
-    lowering = limit_call(facility, nmr, 1)
+    edit_lab(facility, nmr.id, lab => lab.fill_limit = 3)
+    lowering = edit_lab_call(facility, nmr.id, lab => lab.fill_limit = 1)
     adding = Server.fills.add(nmr.id, FillDetails { date: march.first_day(), liters: 9, months: 3 })
     replies = simulate(only: [], () => tasks.map_index(2, i => {
       if i == 0 { facility.post_call(lowering) } else { nmr.manager.post_call(adding) }

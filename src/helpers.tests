@@ -100,19 +100,20 @@ pub fn reopen(facility: TestClient, month: YearMonth) {
   facility.send(Server.closing.reopen(month, Seen.of(closed), "A typo"))
 }
 
-// The call from a facility manager's screen, which shows the lab as it is now.
-pub fn limit_call(
+pub fn edit_lab_call(
   facility: TestClient,
-  team: Team,
-  fill_limit: FillMonths,
+  lab_id: Text,
+  change: fn(edit LabDetails),
 ) -> ExportCall<LabDetails> {
   all_labs = facility.send(Server.labs.list())
-  saved = all_labs.first_where(lab => lab.id == team.id)?.details else panic("it's listed")
-  Server.labs.update(team.id, Edit.of(saved, LabDetails { ..saved, fill_limit }))
+  saved = all_labs.first_where(lab => lab.id == lab_id)?.details else panic("it's listed")
+  var edited = copy saved
+  change(edit edited)
+  Server.labs.update(lab_id, Edit.of(saved, edited))
 }
 
-pub fn set_limit(facility: TestClient, team: Team, fill_limit: FillMonths) {
-  _ = facility.send(limit_call(facility, team, fill_limit))
+pub fn edit_lab(facility: TestClient, lab_id: Text, change: fn(edit LabDetails)) {
+  _ = facility.send(edit_lab_call(facility, lab_id, change))
 }
 
 // A lab, its meter, which starts January at 1,000 m³, and a client for its manager.

@@ -11,7 +11,7 @@ import ../share/bill { Recovery }
 import ../share/report { Row }
 import ./fills { FillDetails }
 import ./helpers {
-  Team, add_team, buy, close, february, january, march, quarter, read_as_liquid, set_limit,
+  Team, add_team, buy, close, edit_lab, february, january, march, quarter, read_as_liquid,
   set_terms, signed_in, start_books,
 }
 import ./labs { LabDetails }
@@ -96,7 +96,7 @@ pub fn Quarter.new(first_purchase: YearMonth = january) -> Quarter {
   facility = signed_in("admin")
   start_books(facility)
   (alpha, beta) = (add_team(facility, "Alpha", "ann"), add_team(facility, "Beta", "bo"))
-  set_limit(facility, alpha, 3)
+  edit_lab(facility, alpha.id, lab => lab.fill_limit = 3)
   for month in quarter {
     set_terms(facility, month, recycling_cost: 200)
     if month >= first_purchase { buy(facility, month, liters: 30, cost: 1_000) }

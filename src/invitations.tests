@@ -1,10 +1,10 @@
 // What becomes of an invitation that's sent again, or whose sender is no longer a facility manager.
-import calls { Edit, ExportCall }
+import calls { ExportCall }
 import tasks
 import test_tabs { BrowserTab, css }
 import server/scenarios { TestClient, anonymous, becomes_true, checkpoint, kill, start, wait }
 import ./account
-import ./helpers { Team, id_of, invited, january, mailed_code, signed_in }
+import ./helpers { Team, edit_lab, id_of, invited, january, mailed_code, signed_in }
 import ./institute { Quarter }
 import ./labs { LabDetails }
 import ./main { play }
@@ -40,15 +40,6 @@ fn invite_by_form(tab: BrowserTab, name: Str, lab: Str, role: Role = :lab_manage
   tab.texts(css("[data-kind]"))
 }
 
-// Adds someone to a lab's managers, as under Labs, or takes them off it.
-fn set_manages(staff: TestClient, lab_id: Text, person_id: Text, manages: Bool) {
-  all_labs = staff.send(Server.labs.list())
-  saved = all_labs.first_where(lab => lab.id == lab_id)?.details else panic("it's listed")
-  var manager_ids = saved.manager_ids.filter(id => id != person_id)
-  if manages { manager_ids.push(person_id) }
-  _ = staff.send(Server.labs.update(lab_id, Edit.of(saved, LabDetails { ..saved, manager_ids })))
-}
-
 fn managers_by_lab(staff: TestClient) -> List<Text> {
   staff.send(Server.labs.list()).map(lab => "{lab.details.name}: {lab.managers}")
 }
@@ -78,14 +69,14 @@ test "a new invitation takes away the labs given before it, and not those given 
     Quarter { facility, beta, .. } = Quarter()
     (tab, since) = (facility.open_tab("/"), checkpoint())
     expect invite_by_form(tab, "e", "Alpha", :facility_manager).is_empty()
-    set_manages(facility, beta.id, id_of(facility, "e"), true)
+    edit_lab(facility, beta.id, lab => lab.manager_ids.push(id_of(facility, "e")))
     told = invite_by_form(tab, "e", "None for now")
     expect managers_by_lab(facility) == ["Alpha: ann", "Beta: bo"]
     expect told == [
       "Invited e@example.com again. Labs taken away: Alpha, Beta. Role changed from facility manager to lab manager. ×",
     ]
 
-    set_manages(facility, beta.id, id_of(facility, "e"), true)
+    edit_lab(facility, beta.id, lab => lab.manager_ids.push(id_of(facility, "e")))
     code = mailed_code("e", since)
     kill()
     start([])
@@ -324,7 +315,11 @@ fn Roster.take_step(edit self, step: Step) {
     }
     :set_manages(by, at, lab, manages) => {
       (caller, id) = @acting_on(by, at) else return
-      set_manages(caller, @lab_ids[lab], id, manages)
+      edit_lab(caller, @lab_ids[lab], details => {
+        details.manager_ids.retain(other => other != id)
+        if manages { details.manager_ids.push(id) }
+      })
+
       @edit_account(at, account => {
         account.labs.retain(other => other != lab)
         if manages { account.labs.push(lab) }

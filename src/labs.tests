@@ -1,7 +1,7 @@
 import test_tabs { css, role }
-import server/scenarios { TestClient }
+import server/scenarios
 import ./account { UserName }
-import ./helpers { january, signed_in }
+import ./helpers { edit_lab, january, signed_in }
 import ./institute { Institute }
 import ./main { main_on_lookalike_labs, play, usual_settings }
 import ./people
@@ -28,12 +28,6 @@ test "labs are listed by name, and no two share one" with test_tabs {
 
 const duplicate = "There's already a lab with that name."
 
-fn rename(facility: TestClient, id: Text, name: Name) {
-  all_labs = facility.send(Server.labs.list())
-  saved = all_labs.first_where(lab => lab.id == id)?.details else panic("it's listed")
-  _ = facility.send(Server.labs.update(id, Edit.of(saved, LabDetails { ..saved, name })))
-}
-
 test "a name that differs from another lab's only by invisible characters is refused" {
   play(() => {
     facility = signed_in("admin")
@@ -41,13 +35,15 @@ test "a name that differs from another lab's only by invisible characters is ref
     beta = facility.send(Server.labs.add(LabDetails { name: "Beta" }))
     expect facility.send(Server.labs.add(LabDetails { name: "Al\u{200b}pha" })) fails e
       and e.message == duplicate
-    expect rename(facility, beta, "alpha\u{2060}") fails e and e.message == duplicate
-    expect rename(facility, beta, "Al\u{ad}pha") fails e and e.message == duplicate
+    expect edit_lab(facility, beta, lab => lab.name = "alpha\u{2060}") fails e
+      and e.message == duplicate
+    expect edit_lab(facility, beta, lab => lab.name = "Al\u{ad}pha") fails e
+      and e.message == duplicate
 
     // The last of these begins with a Greek capital.
     accepted: List<Name> = ["Alpha 2", "Älpha", "\u{391}lpha"]
     for name in accepted { _ = facility.send(Server.labs.add(LabDetails { name })) }
-    rename(facility, alpha, "Al\u{200b}pha")
+    edit_lab(facility, alpha, lab => lab.name = "Al\u{200b}pha")
     expect facility.send(Server.labs.list()).size == 5
   })
 }
@@ -66,9 +62,11 @@ test "two such names that were already saved still open, and either lab can be e
     expect facility.send(Server.labs.list())
         .map(lab => "{lab.details.name} {lab.details.account_code}")
       == ["Alpha K-1", "Al\u{200b}pha K-2"]
-    expect rename(facility, "2", "Al\u{200c}pha") fails e and e.message == duplicate
-    rename(facility, "2", "Beta")
-    expect rename(facility, "2", "Al\u{200b}pha") fails e and e.message == duplicate
+    expect edit_lab(facility, "2", lab => lab.name = "Al\u{200c}pha") fails e
+      and e.message == duplicate
+    edit_lab(facility, "2", lab => lab.name = "Beta")
+    expect edit_lab(facility, "2", lab => lab.name = "Al\u{200b}pha") fails e
+      and e.message == duplicate
   })
 }
 

@@ -7,7 +7,7 @@ import ../share/units { Money }
 import ./checklist
 import ./fills { FillDetails, ListedFill }
 import ./helpers {
-  Team, close, close_call, february, january, march, quarter, read_as_liquid, reopen, set_limit,
+  Team, close, close_call, edit_lab, february, january, march, quarter, read_as_liquid, reopen,
 }
 import ./history
 import ./institute { Quarter }
@@ -179,7 +179,7 @@ test "a fill can be marked whatever the lab's limit, but not by another lab" {
   play(() => {
     books = quenched()
     Quarter { facility, alpha, beta } = books
-    set_limit(facility, alpha, 1)
+    edit_lab(facility, alpha.id, lab => lab.fill_limit = 1)
     person = each(alpha.manager, facility)
     expect beta.manager.send(alpha.mark_call(february)) fails e and e.kind is :not_found
     person.send(alpha.mark_call(february))
@@ -272,7 +272,7 @@ test "each marked fill has a warning of its own, even if two read the same" with
   play(() => {
     Quarter { facility, alpha, beta } = quenched()
     alpha.add_fill(january, 300, months: 3)
-    set_limit(facility, beta, 12)
+    edit_lab(facility, beta.id, lab => lab.fill_limit = 12)
     long = FillDetails { date: february.last_day(), liters: 12.5, months: 12 }
     beta.manager.send(Server.fills.add(beta.id, long))
     close(facility, january)
