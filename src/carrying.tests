@@ -1,12 +1,11 @@
 // Fills that last several months, with figures that were worked out by hand.
 import calls { Edit }
-import tasks
 import server/scenarios { kill, start }
 import ../share/units { Liters }
 import ./checklist
 import ./fills { FillDetails, ListedFill }
 import ./helpers {
-  close, close_call, edit_lab, february, january, quarter, read_as_liquid, reopen, set_terms,
+  close, close_call, edit_lab, february, january, quarter, race, read_as_liquid, reopen, set_terms,
 }
 import ./history
 import ./institute { Quarter }
@@ -124,10 +123,8 @@ test "a fill that's shortened as its month closes doesn't part February from Jan
     ListedFill { id, details, .. } = copy alpha.logbook(january).fills[0]
     shorter = Edit.of(details, FillDetails { ..details, months: 2 })
     shortening = Server.fills.update(alpha.id, january, id, shorter)
-    replies = simulate(only: [], () => tasks.map_index(2, i => {
-      if i == 0 { facility.post_call(closing_call) } else { alpha.manager.post_call(shortening) }
-    }))
-
+    replies =
+      race(() => facility.post_call(closing_call), () => alpha.manager.post_call(shortening))
     is_closed = replies[0].status() == 200
     expect (replies[1].status() == 200) != is_closed
     carried: Liters = if is_closed { 200 } else { 150 }

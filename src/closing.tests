@@ -1,10 +1,9 @@
 import calls { Edit }
-import tasks
 import server/scenarios { kill, start }
 import ./books { Settings }
 import ./costs { TermsEntry }
 import ./fills { FillDetails }
-import ./helpers { buy, close, close_call, edit_lab, february, january, set_terms }
+import ./helpers { buy, close, close_call, edit_lab, february, january, race, set_terms }
 import ./institute { Institute }
 import ./main { play }
 import ./meters { MeterDetails }
@@ -105,10 +104,7 @@ test "if a lab adds a fill as the month is closed, exactly one of them succeeds"
     Institute { facility, nmr, .. } = institute
     closing = close_call(facility, january)
     adding = Server.fills.add(nmr.id, FillDetails { date: january.last_day(), liters: 50 })
-    replies = simulate(only: [], () => tasks.map_index(2, i => {
-      if i == 0 { facility.post_call(closing) } else { nmr.manager.post_call(adding) }
-    }))
-
+    replies = race(() => facility.post_call(closing), () => nmr.manager.post_call(adding))
     expect replies.count(reply => reply.status() == 200) == 1
     after = facility.send(Server.reports.one(january))
     expect after.taken() == (if after.stage is :closed { 400 } else { 450 })

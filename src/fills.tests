@@ -1,8 +1,7 @@
 import calls { ExportCall }
-import tasks
 import test_tabs { BrowserTab, css, role }
 import server/scenarios { TestClient, kill, start, wait }
-import ./helpers { edit_lab, edit_lab_call, february, january, march }
+import ./helpers { edit_lab, edit_lab_call, february, january, march, race }
 import ./institute { Institute }
 import ./main { play }
 import ./logbook
@@ -186,10 +185,7 @@ test "a fill that's sent as the limit is lowered is either saved whole, or refus
     edit_lab(facility, nmr.id, lab => lab.fill_limit = 3)
     lowering = edit_lab_call(facility, nmr.id, lab => lab.fill_limit = 1)
     adding = Server.fills.add(nmr.id, FillDetails { date: march.first_day(), liters: 9, months: 3 })
-    replies = simulate(only: [], () => tasks.map_index(2, i => {
-      if i == 0 { facility.post_call(lowering) } else { nmr.manager.post_call(adding) }
-    }))
-
+    replies = race(() => facility.post_call(lowering), () => nmr.manager.post_call(adding))
     expect replies[0].status() == 200 and replies[1].status() is 200 | 400
     book = nmr.logbook(march)
     expect book.fill_limit == 1

@@ -4,10 +4,11 @@
 // A helper whose name ends in `_call` returns the call that a screen would make now, without
 // sending it. That's for a test that sends it late, as someone else, or in a race.
 import calls { Edit, ExportCall, Seen }
+import tasks
 import test_tabs { BrowserTab }
 import time { YearMonth }
 import server/scenarios {
-  Checkpoint, TestClient, anonymous, as_user, becomes_true, checkpoint, last_as_reply,
+  Checkpoint, Reply, TestClient, anonymous, as_user, becomes_true, checkpoint, last_as_reply,
 }
 import ../share/units { CubicMeters, Factor }
 import ./account
@@ -168,4 +169,13 @@ pub fn read_as_liquid(team: Team, returns: [Int]) {
   for at, month in quarter[..returns.size] {
     team.enter_reading(month, CubicMeters.units(100_000 + 75 * returns[..=at].sum()))
   }
+}
+
+// Sends two calls at once, and returns their replies. The scene is played several times, with the
+// server's work in different orders. Either call may be refused, but neither may get a 500.
+pub fn race(first: fn() -> Reply, second: fn() -> Reply) -> List<Reply> {
+  replies =
+    simulate(only: [], () => tasks.map_index(2, i => if i == 0 { first() } else { second() }))
+  expect replies.all(reply => reply.status() < 500)
+  replies
 }

@@ -1,10 +1,9 @@
 // What becomes of an invitation that's sent again, or whose sender is no longer a facility manager.
 import calls { ExportCall }
-import tasks
 import test_tabs { BrowserTab, css }
 import server/scenarios { TestClient, anonymous, becomes_true, checkpoint, kill, start, wait }
 import ./account
-import ./helpers { Team, edit_lab, id_of, invited, january, mailed_code, signed_in }
+import ./helpers { Team, edit_lab, id_of, invited, january, mailed_code, race, signed_in }
 import ./institute { Quarter }
 import ./labs { LabDetails }
 import ./main { play }
@@ -195,10 +194,7 @@ test "someone who invites as they're being disabled or demoted leaves no invitat
     (first, (second, second_id)) = (signed_in("admin"), invited("fay", :facility_manager))
     inviting = Server.people.invite("a", "a@example.com", :facility_manager)
     ending = ending_access(second_id, is_disabled)
-    replies = simulate(only: [], () => tasks.map_index(2, i => {
-      if i == 0 { first.post_call(ending) } else { second.post_call(inviting) }
-    }))
-
+    replies = race(() => first.post_call(ending), () => second.post_call(inviting))
     expect replies[0].status() == 200 and replies[1].status() is 200 | 401 | 403
     expect replies[0].contains("a@example.com") == (replies[1].status() == 200)
     expect first.send(Server.people.list()).size == 2
@@ -210,10 +206,7 @@ test "someone who accepts as their sender is disabled either gets in, or is name
     (first, (second, second_id)) = (signed_in("admin"), invited("fay", :facility_manager))
     accepting = Server.reset.set_password(invite(second, "a"), "a-password")
     ending = Server.people.set_disabled(second_id, true)
-    replies = simulate(only: [], () => tasks.map_index(2, i => {
-      if i == 0 { first.post_call(ending) } else { anonymous().post_call(accepting) }
-    }))
-
+    replies = race(() => first.post_call(ending), () => anonymous().post_call(accepting))
     is_in = replies[1].status() == 200
     expect replies[0].status() == 200 and replies[0].contains("a@example.com") != is_in
     expect first.send(Server.people.list()).size == (if is_in { 3 } else { 2 })
@@ -226,13 +219,9 @@ test "someone who accepts as they're invited again has the lab of the invitation
     accepting =
       Server.reset.set_password(invite(facility, "d", :lab_manager, alpha.id), "a-password")
     correcting = Server.people.invite("d", "d@example.com", :lab_manager, beta.id)
-    replies = simulate(only: [], () => tasks.map_index(2, i => {
-      if i == 0 { facility.post_call(correcting) } else { anonymous().post_call(accepting) }
-    }))
-
+    replies = race(() => facility.post_call(correcting), () => anonymous().post_call(accepting))
     is_corrected = replies[0].status() == 200
-    expect replies.all(reply => reply.status() < 500)
-      and (replies[1].status() == 200) != is_corrected
+    expect (replies[1].status() == 200) != is_corrected
     expect managers_by_lab(facility)
       == (if is_corrected { ["Alpha: ann", "Beta: bo, d"] } else { ["Alpha: ann, d", "Beta: bo"] })
   })

@@ -1,13 +1,13 @@
 // Fills that run out early, with figures that were worked out by hand.
 import calls { Edit, Seen }
-import tasks
 import test_tabs { becomes_true, css, role }
-import server/scenarios { Reply, TestClient, kill, start, wait }
+import server/scenarios { TestClient, kill, start, wait }
 import ../share/units { Money }
 import ./checklist
 import ./fills { FillDetails, ListedFill }
 import ./helpers {
-  Team, close, close_call, edit_lab, february, january, march, quarter, read_as_liquid, reopen,
+  Team, close, close_call, edit_lab, february, january, march, quarter, race, read_as_liquid,
+  reopen,
 }
 import ./history
 import ./institute { Quarter }
@@ -386,21 +386,14 @@ test "two people who each press Ran out don't undo each other" with test_tabs {
   })
 }
 
-// Returns whether each of two calls that are sent at once was saved.
-fn race(first: fn() -> Reply, second: fn() -> Reply) -> List<Bool> {
-  replies =
-    simulate(only: [], () => tasks.map_index(2, i => if i == 0 { first() } else { second() }))
-  expect replies.all(reply => reply.status() < 500)
-  replies.map(reply => reply.status() == 200)
-}
-
 test "a fill that's marked as its month closes is either on the bill that was seen, or refused" {
   play(() => {
     books = quenched()
     Quarter { facility, alpha, .. } = books
     closing_call = close_call(facility, january)
     marking = alpha.mark_call(january)
-    saved = race(() => facility.post_call(closing_call), () => alpha.manager.post_call(marking))
+    replies = race(() => facility.post_call(closing_call), () => alpha.manager.post_call(marking))
+    saved = replies.map(reply => reply.status() == 200)
     expect saved[0] != saved[1]
     expect books.figures() == (if saved[1] { marked_in_january } else { unmarked })
   })
@@ -411,7 +404,8 @@ test "of two marks that are made at once, only one is saved" {
     books = quenched()
     Quarter { facility, alpha, .. } = books
     (earlier, later) = (alpha.mark_call(january), alpha.mark_call(february))
-    saved = race(() => facility.post_call(earlier), () => alpha.manager.post_call(later))
+    replies = race(() => facility.post_call(earlier), () => alpha.manager.post_call(later))
+    saved = replies.map(reply => reply.status() == 200)
     expect saved[0] != saved[1]
     expect books.figures() == (if saved[0] { marked_in_january } else { marked_in_february })
   })
