@@ -8,8 +8,8 @@ import ./account
 import ./costs { PurchaseDetails, TermsEntry }
 import ./fills { FillDetails }
 import ./helpers {
-  Team, add_team, buy, close, edit_lab, february, invited, january, march, reopen, set_terms,
-  signed_in, start_books,
+  Team, add_meter, add_team, buy, close, edit_lab, february, invited, january, march, reopen,
+  set_terms, signed_in, start_books,
 }
 import ./institute { Institute }
 import ./labs { LabDetails }
@@ -157,9 +157,7 @@ test "another lab learns a lab's gas, and nothing else about its dials" {
 }
 
 fn read_new_meter(facility: TestClient, team: Team, start: Dial, end: Dial) -> Reply {
-  details = MeterDetails { name: "Cellar", start, first_month: january }
-  meter_id = facility.send(Server.meters.add(team.id, details))
-  team.manager.post_call(Team { ..team, meter_id }.first_reading(january, end))
+  team.manager.post_call(add_meter(facility, team, january, start).first_reading_call(january, end))
 }
 
 test "another lab can't tell who read a lab's meter, or on what day" {

@@ -1,7 +1,7 @@
 import calls { Seen }
 import test_tabs { css }
 import server/scenarios { becomes_true }
-import ./helpers { buy, close, february, january, march, quarter, set_terms }
+import ./helpers { add_meter, buy, close, february, january, march, quarter, set_terms }
 import ./institute { Institute, Quarter, Trio }
 import ./main { play }
 
@@ -130,9 +130,9 @@ test "a lab that took liquid and has no meter is named, and the month still clos
 
 test "a meter that's in use ends that warning, even if it passed nothing" {
   play(() => {
-    trio = Trio()
-    trio.add_meter(trio.beta, passing: each(0, 45))
-    expect trio.facility.send(Server.checklist.read(january)).warnings.is_empty()
+    Trio { facility, beta, .. } = Trio()
+    add_meter(facility, beta, january).enter_reading(january, each(0, 45))
+    expect facility.send(Server.checklist.read(january)).warnings.is_empty()
   })
 }
 

@@ -3,7 +3,9 @@ import server/scenarios { kill, start }
 import ./books { Settings }
 import ./costs { TermsEntry }
 import ./fills { FillDetails }
-import ./helpers { buy, close, close_call, edit_lab, february, january, race, set_terms }
+import ./helpers {
+  buy, close, close_call, edit_lab, february, january, race, retire_meter, set_terms,
+}
 import ./institute { Institute }
 import ./main { play }
 import ./meters { MeterDetails }
@@ -43,7 +45,7 @@ test "nobody can change a closed month's fills or readings" {
     moving_out = Edit.of(fixed.details, FillDetails { ..fixed.details, date: later.details.date })
     moving_in = Edit.of(later.details, fixed.details)
     for person in [nmr.manager, facility] {
-      expect person.send(nmr.first_reading(january, 1_300)) fails e and e.message == is_closed
+      expect person.send(nmr.first_reading_call(january, 1_300)) fails e and e.message == is_closed
       expect person.send(Server.fills.add(nmr.id, fixed.details)) fails e and e.message == is_closed
       expect person.send(Server.fills.delete(Seen.of(fixed))) fails e and e.message == is_closed
       expect person.send(Server.fills.update(nmr.id, january, fixed.id, moving_out)) fails e
@@ -75,7 +77,7 @@ test "the facility manager can't change a closed month's costs, meters or curren
     expect facility.send(Server.meters.add(nmr.id, meter)) fails e and e.message == is_closed
     expect facility.send(Server.meters.update(nmr.id, nmr.meter_id, wound_back)) fails e
       and e.message == is_closed
-    institute.retire_meter(nmr, january)
+    retire_meter(facility, nmr, january)
 
     settings = facility.send(Server.books.settings())
     in_dollars = Edit.of(settings, Settings { ..settings, currency: "USD" })

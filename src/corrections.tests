@@ -3,11 +3,10 @@ import test_tabs { BrowserTab, css }
 import server/scenarios { kill, start }
 import ../share/bill { Bill, Charge }
 import ./books { Settings }
-import ./helpers { close, edit_lab, january, reopen, set_terms }
+import ./helpers { add_meter, close, edit_lab, january, reopen, set_terms }
 import ./institute { Trio }
 import ./main { play }
 import ./state { Books, Closing, Reopening, Stamp }
-import ./logbook
 import ./fills
 import ./labs
 
@@ -20,14 +19,13 @@ fn lines(tab: BrowserTab, number: Int) -> List<Text> {
 
 test "each reopening sets the bill that it took back beside the very next one" with test_tabs {
   play(() => {
-    trio = Trio()
-    Trio { facility, alpha, beta, gamma } = trio
+    Trio { facility, alpha, beta, gamma } = Trio()
     close(facility, january)
     tab = facility.open_tab("/months/2027-01")
     expect not tab.is_visible("Reopenings")
 
     reopen(facility, january)
-    trio.add_meter(beta, passing: 45)
+    add_meter(facility, beta, january).enter_reading(january, 45)
     tab.reload()
     expect tab.texts(css(".reopening p")) == ["Reopened by Facility manager on Mar 1, 2027: A typo"]
     expect lines(tab, 1) == ["Alpha €300.00", "Beta €1,100.00"]
@@ -44,7 +42,7 @@ test "each reopening sets the bill that it took back beside the very next one" w
     }
 
     reopen(facility, january)
-    edit_lab(facility, beta, lab => lab.name = "Delta")
+    edit_lab(facility, beta.id, lab => lab.name = "Delta")
     set_terms(facility, january, recycling_cost: 300)
     tab.reload()
     expect lines(tab, 1) == first and lines(tab, 2) == ["Alpha €500.00", "Beta €900.00"]
@@ -57,7 +55,7 @@ test "each reopening sets the bill that it took back beside the very next one" w
     expect lines(tab, 1) == first and lines(tab, 2) == second
 
     reopen(facility, january)
-    trio.add_fill(gamma, 100)
+    gamma.add_fill(january, 100)
     close(facility, january)
     tab.reload()
     expect lines(tab, 1) == first and lines(tab, 2) == second
@@ -71,15 +69,14 @@ test "each reopening sets the bill that it took back beside the very next one" w
 
 test "a deleted lab keeps its line, apart from the lab that took its name" with test_tabs {
   play(() => {
-    trio = Trio()
-    Trio { facility, beta, gamma, .. } = trio
+    Trio { facility, beta, gamma, .. } = Trio()
     close(facility, january)
     reopen(facility, january)
-    fill = copy facility.send(Server.logbook.read(beta, january)).fills[0]
+    fill = copy beta.logbook(january).fills[0]
     facility.send(Server.fills.delete(Seen.of(fill)))
     facility.send(Server.labs.delete(Seen.of(facility.send(Server.labs.list())[1])))
-    edit_lab(facility, gamma, lab => lab.name = "Beta")
-    trio.add_fill(gamma, 100)
+    edit_lab(facility, gamma.id, lab => lab.name = "Beta")
+    gamma.add_fill(january, 100)
     close(facility, january)
     expect lines(facility.open_tab("/months/2027-01"), 1) == [
       "Alpha €300.00 €300.00 €0.00",
@@ -91,8 +88,7 @@ test "a deleted lab keeps its line, apart from the lab that took its name" with 
 
 test "bills in two currencies are each shown in their own, with no difference" with test_tabs {
   play(() => {
-    trio = Trio()
-    facility = trio.facility
+    Trio { facility, .. } = Trio()
     close(facility, january)
     reopen(facility, january)
     settings = facility.send(Server.books.settings())

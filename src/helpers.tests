@@ -117,9 +117,10 @@ pub fn edit_lab(facility: TestClient, lab_id: Text, change: fn(edit LabDetails))
   _ = facility.send(edit_lab_call(facility, lab_id, change))
 }
 
-// A lab, its meter, which starts January at 1,000 m³, and a client for its manager.
-pub data Team { id: Text, meter_id: Text, manager: TestClient }
+// A lab, the meter that its readings go to if it has one, and whoever keeps its logbook.
+pub data Team { id: Text, meter_id: Text = "", manager: TestClient }
 
+// The lab has a manager of its own, and a meter that starts January at 1,000 m³.
 pub fn add_team(facility: TestClient, name: Str, manager_name: Str) -> Team {
   (manager, manager_id) = invited(manager_name)
   details = LabDetails { name, account_code: "K-{name}", manager_ids: [manager_id] }
@@ -128,12 +129,35 @@ pub fn add_team(facility: TestClient, name: Str, manager_name: Str) -> Team {
   Team { id, meter_id: facility.send(Server.meters.add(id, meter)), manager }
 }
 
+// The lab has no meter, and the facility manager keeps its logbook.
+pub fn add_lab(facility: TestClient, details: LabDetails) -> Team {
+  Team { id: facility.send(Server.labs.add(details)), manager: facility }
+}
+
+// Returns the same team, with its readings going to the new meter.
+pub fn add_meter(
+  facility: TestClient,
+  team: Team,
+  first_month: YearMonth,
+  start: Dial = 0,
+) -> Team {
+  meter = MeterDetails { name: "Cellar", start, first_month }
+  Team { ..team, meter_id: facility.send(Server.meters.add(team.id, meter)) }
+}
+
+pub fn retire_meter(facility: TestClient, team: Team, last_month: YearMonth) {
+  all_meters = facility.send(Server.meters.list(team.id))
+  saved = all_meters.first_where(it => it.id == team.meter_id)?.details else panic("it's listed")
+  change = Edit.of(saved, MeterDetails { ..saved, last_month })
+  _ = facility.send(Server.meters.update(team.id, team.meter_id, change))
+}
+
 pub fn Team.logbook(self, month: YearMonth) -> Logbook {
   @manager.send(Server.logbook.read(@id, month))
 }
 
 // The call from a screen that shows no reading yet.
-pub fn Team.first_reading(self, month: YearMonth, dial: Dial) -> ExportCall<ReadingEntry> {
+pub fn Team.first_reading_call(self, month: YearMonth, dial: Dial) -> ExportCall<ReadingEntry> {
   Server.readings.enter(
     @id,
     @meter_id,
@@ -144,7 +168,9 @@ pub fn Team.first_reading(self, month: YearMonth, dial: Dial) -> ExportCall<Read
 
 // Replaces whatever reading there is.
 pub fn Team.enter_reading(self, month: YearMonth, dial: Dial?) {
-  change = Edit.of(@logbook(month).meters[0].entry, ReadingEntry { dial })
+  book = @logbook(month)
+  saved = book.meters.first_where(meter => meter.id == @meter_id)?.entry else panic("it's in use")
+  change = Edit.of(saved, ReadingEntry { dial })
   _ = @manager.send(Server.readings.enter(@id, @meter_id, month, change))
 }
 
@@ -164,7 +190,8 @@ pub fn Team.undo_call(self, month: YearMonth) -> ExportCall<()> {
 pub fn Team.mark(self, month: YearMonth) { @manager.send(@mark_call(month)) }
 pub fn Team.undo(self, month: YearMonth) { @manager.send(@undo_call(month)) }
 
-// Enters the readings that come to these liters in each month, from January on.
+// Enters the readings that come to these liters in each month from January on, for the meter that
+// `add_team` gives and a factor of 0.75.
 pub fn read_as_liquid(team: Team, returns: [Int]) {
   for at, month in quarter[..returns.size] {
     team.enter_reading(month, CubicMeters.units(100_000 + 75 * returns[..=at].sum()))

@@ -4,19 +4,18 @@
 // - `Quarter` has three months that have ended, for fills that last.
 //
 // helpers.tests has the steps to take in them.
-import calls { Edit, Seen }
+import calls { Seen }
 import time { YearMonth }
 import server/scenarios { TestClient, wait }
 import ../share/bill { Recovery }
 import ../share/report { Row }
-import ./fills { FillDetails }
 import ./helpers {
-  Team, add_team, buy, close, edit_lab, february, january, march, quarter, read_as_liquid,
-  set_terms, signed_in, start_books,
+  Team, add_lab, add_meter, add_team, buy, close, edit_lab, february, january, march, quarter,
+  read_as_liquid, retire_meter, set_terms, signed_in, start_books,
 }
 import ./labs { LabDetails }
-import ./meters { MeterDetails }
-import ./state { Dial, FillMonths, Volume }
+import ./meters
+import ./state { FillMonths }
 import ./reports
 
 pub data Institute { facility: TestClient, nmr: Team, epr: Team }
@@ -43,14 +42,8 @@ pub fn Institute.complete_january(self) {
   set_terms(@facility, january, recycling_cost: 800)
 }
 
-pub fn Institute.retire_meter(self, team: Team, last_month: YearMonth?) {
-  saved = copy @facility.send(Server.meters.list(team.id))[0].details
-  change = Edit.of(saved, MeterDetails { ..saved, last_month })
-  _ = @facility.send(Server.meters.update(team.id, team.meter_id, change))
-}
-
-// Another institute, in which only Alpha has a meter and a manager. The others are just labs' ids.
-pub data Trio { facility: TestClient, alpha: Team, beta: Text, gamma: Text }
+// Only Alpha has a meter and a manager.
+pub data Trio { facility: TestClient, alpha: Team, beta: Team, gamma: Team }
 
 // In January, Alpha and Beta each take 100 L, and Alpha's meter passes 60 m³ at 0.75 m³ per liter.
 // 120 L are bought for €1,200, and recycling costs €200.
@@ -60,30 +53,15 @@ pub fn Trio.new() -> Trio {
   trio = Trio {
     facility,
     alpha: add_team(facility, "Alpha", "ann"),
-    beta: facility.send(Server.labs.add(LabDetails { name: "Beta" })),
-    gamma: facility.send(Server.labs.add(LabDetails { name: "Gamma" })),
+    beta: add_lab(facility, LabDetails { name: "Beta" }),
+    gamma: add_lab(facility, LabDetails { name: "Gamma" }),
   }
 
-  for lab_id in [trio.alpha.id, trio.beta] { trio.add_fill(lab_id, 100) }
+  for team in [trio.alpha, trio.beta] { team.add_fill(january, 100) }
   trio.alpha.enter_reading(january, 1_060)
   buy(facility, january, liters: 120, cost: 1_200)
   set_terms(facility, january, recycling_cost: 200)
   trio
-}
-
-pub fn Trio.add_fill(self, lab_id: Text, liters: Volume) {
-  @facility.send(Server.fills.add(lab_id, FillDetails { date: january.first_day(), liters }))
-}
-
-pub fn Trio.add_meter(self, lab_id: Text, passing: Dial) {
-  meter = MeterDetails { name: "Cellar", start: 0, first_month: january }
-  team = Team {
-    id: lab_id,
-    meter_id: @facility.send(Server.meters.add(lab_id, meter)),
-    manager: @facility,
-  }
-
-  team.enter_reading(january, passing)
 }
 
 pub data Quarter { facility: TestClient, alpha: Team, beta: Team }
@@ -150,11 +128,8 @@ pub fn Quarter.unread(months: FillMonths) -> Quarter {
   books = Quarter()
   Quarter { facility, alpha, .. } = books
   alpha.add_fill(january, 300, months)
-  first = copy facility.send(Server.meters.list(alpha.id))[0].details
-  ended = Edit.of(first, MeterDetails { ..first, last_month: january })
-  _ = facility.send(Server.meters.update(alpha.id, alpha.meter_id, ended))
-  next = MeterDetails { name: "Cellar", start: 0, first_month: february }
-  refitted = Team { ..alpha, meter_id: facility.send(Server.meters.add(alpha.id, next)) }
+  retire_meter(facility, alpha, january)
+  refitted = add_meter(facility, alpha, february)
   refitted.enter_reading(february, 71.25)
   refitted.enter_reading(march, 142.5)
   books

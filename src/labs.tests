@@ -1,7 +1,7 @@
 import test_tabs { css, role }
 import server/scenarios
 import ./account { UserName }
-import ./helpers { edit_lab, january, signed_in }
+import ./helpers { edit_lab, january, retire_meter, signed_in }
 import ./institute { Institute }
 import ./main { main_on_lookalike_labs, play, usual_settings }
 import ./people
@@ -147,8 +147,8 @@ test "whatever people call themselves, a lab goes to the one whose address was c
 
 test "a retired meter isn't counted as in use" {
   play(() => {
-    institute = Institute()
-    institute.retire_meter(institute.epr, january)
-    expect institute.facility.send(Server.labs.list()).map(lab => lab.meter_count) == [0, 1]
+    Institute { facility, epr, .. } = Institute()
+    retire_meter(facility, epr, january)
+    expect facility.send(Server.labs.list()).map(lab => lab.meter_count) == [0, 1]
   })
 }

@@ -4,8 +4,8 @@ import time { YearMonth }
 import server/scenarios { TestClient }
 import ../share/units { Liters }
 import ./helpers {
-  Team, add_team, buy, close, february, invited, january, march, read_as_liquid, set_terms,
-  signed_in, start_books,
+  Team, add_meter, add_team, buy, close, february, invited, january, march, read_as_liquid,
+  set_terms, signed_in, start_books,
 }
 import ./institute { Institute, Quarter }
 import ./labs { LabDetails }
@@ -160,8 +160,7 @@ test "the reminders reach back further than the chart does" with test_tabs {
     (facility, june) = (signed_in("admin"), YearMonth { year: 2025, month: 6 })
     start_books(facility, first_month: june)
     nmr = add_team(facility, "NMR", "ann")
-    old_meter = MeterDetails { name: "Cellar", start: 0, first_month: june }
-    _ = facility.send(Server.meters.add(nmr.id, old_meter))
+    _ = add_meter(facility, nmr, june)
 
     reminders = css(".reminder span")
     expect nmr.manager.open_tab("/").texts(reminders)
@@ -216,7 +215,7 @@ fn behind_with(months: [YearMonth], backlog: Backlog) -> (TestClient, Team) {
   start_books(facility, first_month: months[0])
   (manager, manager_id) = invited("ann")
   id = facility.send(Server.labs.add(LabDetails { name: "NMR", manager_ids: [manager_id] }))
-  var nmr = Team { id, meter_id: "", manager }
+  var nmr = Team { id, manager }
   if backlog.metered > 0 {
     last_month = copy months.get(backlog.metered - 1)
     meter = MeterDetails { name: "Cellar", start: 0, first_month: months[0], last_month }

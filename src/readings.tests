@@ -2,7 +2,7 @@ import calls { Edit, Seen }
 import test_tabs { css }
 import server/scenarios { wait }
 import ../share/months { month_after }
-import ./helpers { Team, february, january, march, signed_in }
+import ./helpers { Team, add_meter, february, january, march, retire_meter, signed_in }
 import ./institute { Institute }
 import ./main { play }
 import ./meters { MeterDetails }
@@ -44,7 +44,7 @@ test "readings go in order, and only the latest can be taken back" {
     expect nmr.enter_reading(january, 1_200.01) fails e and e.message.contains("more than the next")
     nmr.enter_reading(january, 1_200)
     expect nmr.enter_reading(january, none) fails e and e.message.contains("can't be left blank")
-    expect nmr.manager.send(nmr.first_reading(month_after(march), 1_300)) fails e
+    expect nmr.manager.send(nmr.first_reading_call(month_after(march), 1_300)) fails e
       and e.message == "April 2027 hasn't begun yet."
     nmr.enter_reading(february, none)
     nmr.enter_reading(january, none)
@@ -54,11 +54,12 @@ test "readings go in order, and only the latest can be taken back" {
 test "a lab manager can't read another lab's meter, even through their own lab" {
   play(() => {
     Institute { facility, nmr, epr } = Institute()
-    expect epr.manager.send(nmr.first_reading(january, 1_100)) fails e
+    expect epr.manager.send(nmr.first_reading_call(january, 1_100)) fails e
       and e.message == "That isn't one of your labs."
     mixed = Team { ..epr, meter_id: nmr.meter_id }
-    expect mixed.manager.send(mixed.first_reading(january, 1_100)) fails e and e.kind is :not_found
-    _ = facility.send(nmr.first_reading(january, 1_100))
+    expect mixed.manager.send(mixed.first_reading_call(january, 1_100)) fails e
+      and e.kind is :not_found
+    _ = facility.send(nmr.first_reading_call(january, 1_100))
   })
 }
 
@@ -105,9 +106,8 @@ test "a reading from early in the month is flagged until it's saved again" with 
 
 test "a replaced meter's final reading isn't early, though its successor's is" with test_tabs {
   play(() => {
-    institute = Institute()
-    Institute { facility, nmr, .. } = institute
-    institute.retire_meter(nmr, march)
+    Institute { facility, nmr, .. } = Institute()
+    retire_meter(facility, nmr, march)
 
     // This goes to March 9.
     wait(24h * 8)
@@ -118,9 +118,7 @@ test "a replaced meter's final reading isn't early, though its successor's is" w
     tab = nmr.manager.open_tab("/labs/{nmr.id}")
     expect tab.count(css(".meter")) == 1 and tab.count(css(".meter .alert")) == 0
 
-    successor = MeterDetails { name: "Cellar", start: 0, first_month: march }
-    meter_id = facility.send(Server.meters.add(nmr.id, successor))
-    _ = nmr.manager.send(Team { ..nmr, meter_id }.first_reading(march, 5))
+    add_meter(facility, nmr, march).enter_reading(march, 5)
     for person in [nmr.manager, facility] { expect person.send(reading).warnings.has(warning) }
     tab.reload()
     expect tab.texts(css(".meter:has(.alert) h3")) == ["Cellar"]
@@ -149,7 +147,7 @@ test "a reading is called early just where its meter ran on for over three days 
       last_month = if life.is_retired_when_read { some(march) } else { none }
       details = MeterDetails { name: "Cellar", start: 0, first_month: march, last_month }
       meter_id = facility.send(Server.meters.add(nmr.id, details))
-      _ = facility.send(Team { ..nmr, meter_id }.first_reading(march, 5))
+      _ = facility.send(Team { ..nmr, meter_id }.first_reading_call(march, 5))
       added.push((meter_id, details))
     }
 

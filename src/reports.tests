@@ -1,10 +1,9 @@
 import calls { Seen }
 import test_tabs { css }
 import server/scenarios
-import ./helpers { Team, buy, close, february, january, set_terms }
+import ./helpers { add_meter, buy, close, february, january, retire_meter, set_terms }
 import ./institute { Institute, Quarter }
 import ./main { play }
-import ./meters { MeterDetails }
 import ./fills
 
 with scenarios
@@ -69,15 +68,14 @@ test "when a meter is replaced both count, and later only the new one is asked f
     institute = Institute()
     institute.complete_january()
     Institute { facility, nmr, epr } = institute
-    for team in [nmr, epr] { institute.retire_meter(team, january) }
-    spare = MeterDetails { name: "Spare", start: 5, first_month: january }
-    refitted = Team { ..nmr, meter_id: facility.send(Server.meters.add(nmr.id, spare)) }
+    for team in [nmr, epr] { retire_meter(facility, team, january) }
+    refitted = add_meter(facility, nmr, january, start: 5)
     expect facility.send(Server.reports.one(january)).rows[1].recovery is none
-    _ = nmr.manager.send(refitted.first_reading(january, 12.5))
+    refitted.enter_reading(january, 12.5)
     expect facility.send(Server.reports.one(january)).rows[1].recovery?.credited == some(290)
 
     // EPR has no meter now, so it's only listed once it takes something, and then loses it all.
-    _ = nmr.manager.send(refitted.first_reading(february, 87.5))
+    refitted.enter_reading(february, 87.5)
     expect facility.send(Server.reports.one(february)).rows.map(row => row.recovery?.returned)
       == [some(100)]
     epr.add_fill(february, 30)

@@ -6,14 +6,13 @@ import ../share/units { Money }
 import ./checklist
 import ./fills { FillDetails, ListedFill }
 import ./helpers {
-  Team, close, close_call, edit_lab, february, january, march, quarter, race, read_as_liquid,
-  reopen,
+  add_meter, close, close_call, edit_lab, february, january, march, quarter, race, read_as_liquid,
+  reopen, retire_meter,
 }
 import ./history
 import ./institute { Quarter }
 import ./logbook
 import ./main { play }
-import ./meters { MeterDetails }
 import ./reports
 
 with scenarios
@@ -343,14 +342,8 @@ test "a fill can be marked before its month is read, which ends the next one's w
     Quarter { facility, alpha, beta } = books
     alpha.add_fill(january, 300, months: 3)
     read_as_liquid(alpha, [95])
-    first = copy facility.send(Server.meters.list(alpha.id))[0].details
-    ended = Edit.of(first, MeterDetails { ..first, last_month: february })
-    _ = facility.send(Server.meters.update(alpha.id, alpha.meter_id, ended))
-    next = MeterDetails { name: "Cellar", start: 0, first_month: march }
-    Team { ..alpha, meter_id: facility.send(Server.meters.add(alpha.id, next)) }.enter_reading(
-      march,
-      0,
-    )
+    retire_meter(facility, alpha, february)
+    add_meter(facility, alpha, march).enter_reading(march, 0)
 
     bill = beta.manager.open_tab("/months/2027-03")
     expect bill.texts(css(".waits")) == ["March 2027 waits for Alpha's February 2027 reading."]
