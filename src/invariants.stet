@@ -1,7 +1,9 @@
 // What's true of the saved rows at all times. It's proved that every change keeps `hold` true, and
 // a release tests it with `first_broken` on the rows that it starts with.
+//
+// What's true of labs' names is in lab_names.stet. It's proved apart from `hold`, since a proof
+// doesn't know that `name_key` always returns.
 import time { YearMonth }
-import unicode { name_key }
 import server/private_rows { Private }
 import ../share/months { month_after }
 import ./dials
@@ -72,17 +74,6 @@ spec fn mark_fits_fill(db: State, key: FillKey) -> Bool {
   }
 }
 
-// This is proved apart from `hold`, since a proof doesn't know that `name_key` always returns.
-pub spec fn lab_names_differ(db: State) -> Bool {
-  every id: Text {
-    every other_id: Text {
-      if id != other_id and db.labs.row(id) is some(lab) and db.labs.row(other_id) is some(other) {
-        name_key(lab.name) != name_key(other.name)
-      }
-    }
-  }
-}
-
 pub type Invariant = meters_in_step | entries_have_labs | fills_filed | entries_in_books | marks_fit
 
 // This reads every row.
@@ -113,27 +104,6 @@ pub fn keeps_meters_in_step(before: State, after: State) -> Bool {
     and after.meters.all_changes(before.meters, (meter_key, _, _) => {
       after.readings.all().under(meter_key).keys().all(key => is_in_step(after, key))
     })
-}
-
-pub fn keeps_lab_names_apart(before: State, after: State) -> Bool {
-  claim if lab_names_differ(after) { result }
-
-  after.labs.all_changes(
-    before.labs,
-    (id, was, now) => now?.name == was?.name or has_own_name(after, id),
-  )
-}
-
-fn has_own_name(db: State, id: Text) -> Bool {
-  claim if db.labs.row(id) is none or lab_names_differ(db) { result }
-
-  lab = db.labs.get(id) else return true
-  for (other_id, other) in db.labs.all().to_list() {
-    prove db.labs.row(other_id) == other and db.labs.row(id) == lab
-    if other_id != id and name_key(other.name) == name_key(lab.name) { return false }
-  }
-
-  true
 }
 
 fn is_in_step(db: State, key: ReadingKey) -> Bool {

@@ -19,11 +19,13 @@ test "invisible characters don't make a new name, wherever they are" (
     if after is some(at) { disguised.add(hidden[at]) }
   }
 
-  expect are_same(plain, disguised) and are_same(disguised, plain)
+  expect are_same(plain, disguised, :ignoring_invisibles)
+  expect are_same(disguised, plain, :ignoring_invisibles)
 }
 
 test "an invisible character can't shield a space, or part a letter from its accent" {
   mark = hidden[each(0..hidden.size)]
-  expect are_same("Älpha", "{mark} a{mark}\u{308}lpha {mark}")
-  expect not are_same("Alpha", each("Älpha{mark}", "Al {mark}pha", "Alph{mark}"))
+  expect are_same("Älpha", "{mark} a{mark}\u{308}lpha {mark}", :ignoring_invisibles)
+  different = each("Älpha{mark}", "Al {mark}pha", "Alph{mark}")
+  expect not are_same("Alpha", different, :ignoring_invisibles)
 }

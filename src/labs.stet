@@ -4,7 +4,6 @@ import fields
 import server/backend { Staff, Tx }
 import ./account
 import ./lab_names
-import ./rules
 import ./state { AccountCode, FillMonths, Lab, Name, State }
 
 pub data LabDetails {
@@ -59,12 +58,14 @@ fn listed(db: State, id: Str, lab: Lab) -> ListedLab {
 }
 
 pub fn save(edit db: State, id: Str, details: LabDetails) {
-  claim if rules.no_name_is_taken(old db) { rules.no_name_is_taken(db) }
+  claim if lab_names.all_differ(old db, :ignoring_invisibles) {
+    lab_names.all_differ(db, :ignoring_invisibles)
+  }
 
   LabDetails { name, account_code, manager_ids, fill_limit } = details
-  is_taken = db.labs.all()
-    .to_list()
-    .any(((other_id, other)) => { other_id != id and lab_names.are_same(other.name, name) })
+  is_taken = db.labs.all().to_list().any(((other_id, other)) => {
+    other_id != id and lab_names.are_same(other.name, name, :ignoring_invisibles)
+  })
 
   // A lab may keep its name, since earlier releases saved some that differ only invisibly.
   if is_taken and name != db.labs.get(id)?.name {

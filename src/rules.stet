@@ -1,5 +1,5 @@
 // The rules that every change has to follow. Each compares the State before a change with the one
-// after it, and state.stet enforces them.
+// after it, and state.stet enforces them. The one on labs' names is in lab_names.stet.
 import time { YearMonth }
 import server/members { Members }
 import server/private_rows { Private }
@@ -8,7 +8,6 @@ import ../share/months { month_after, month_before }
 import ../share/units { Liters }
 import ./dials
 import ./invariants { has_begun }
-import ./lab_names
 import ./ledger
 import ./roles { Role }
 import ./state { Fill, FillKey, RunOut, State }
@@ -47,38 +46,6 @@ pub fn changes_only_own_labs(before: State, after: State, user_id: Str) -> Bool 
 
 fn manages(db: State, user_id: Str, lab_id: Str) -> Bool {
   db.labs.get(lab_id) is some(lab) and lab.manager_ids.has(user_id)
-}
-
-// This isn't an invariant, since earlier releases saved names that differ only invisibly.
-pub fn gives_no_lab_a_taken_name(before: State, after: State) -> Bool {
-  claim if no_name_is_taken(after) { result }
-
-  after.labs.all_changes(
-    before.labs,
-    (id, was, now) => now?.name == was?.name or not has_taken_name(after, id),
-  )
-}
-
-fn has_taken_name(db: State, id: Text) -> Bool {
-  claim if db.labs.row(id) is none or no_name_is_taken(db) { not result }
-
-  lab = db.labs.get(id) else return false
-  for (other_id, other) in db.labs.all().to_list() {
-    prove db.labs.row(other_id) == other and db.labs.row(id) == lab
-    if other_id != id and lab_names.are_same(other.name, lab.name) { return true }
-  }
-
-  false
-}
-
-pub spec fn no_name_is_taken(db: State) -> Bool {
-  every id: Text {
-    every other_id: Text {
-      if id != other_id and db.labs.row(id) is some(lab) and db.labs.row(other_id) is some(other) {
-        not lab_names.are_same(other.name, lab.name)
-      }
-    }
-  }
 }
 
 pub fn keeps_fills_within_limits(before: State, after: State) -> Bool {

@@ -8,6 +8,7 @@ import ../share/bill { Bill, Charge }
 import ../share/months { month_before }
 import ./dials { Meter, Reading }
 import ./helpers { february, january, march }
+import ./lab_names
 import ./roles { Role }
 import ./state {
   Books, Closing, Dial, Fill, FillMonths, IssuedBill, Lab, Name, Purchase, Reopening, RunOut, Stamp,
@@ -173,9 +174,9 @@ test "no lab is given a name that another has" {
 test "no two labs have the same name, apart from a saved pair that differs invisibly" {
   var saved = sample_state()
   saved.labs.put("new", lab_named("N\u{200b}MR"))
-  expect invariants.keeps_lab_names_apart(State {}, saved)
+  expect lab_names.gives_no_taken_name(State {}, saved, :counting_invisibles)
   saved.labs.put("new", lab_named(each("NMR", " nmr")))
-  expect not invariants.keeps_lab_names_apart(State {}, saved)
+  expect not lab_names.gives_no_taken_name(State {}, saved, :counting_invisibles)
 }
 
 fn lab_named(name: Name) -> Lab { Lab { name, account_code: "", manager_ids: [] } }

@@ -10,11 +10,11 @@ import ./calendar
 import ./closing
 import ./fills { FillDetails }
 import ./invariants
+import ./lab_names
 import ./labs { LabDetails }
 import ./ledger
 import ./meters { MeterDetails }
 import ./readings
-import ./rules
 import ./state { Books, Dial, FillKey, Purchase, Stamp, State, Terms }
 
 // Each lab's recovery drifts over the year, from `from_percent` to `to_percent`.
@@ -39,8 +39,8 @@ export mutation load(staff: Staff, edit db: State, edit tx: Tx) {
   db.books = Books { first_month: first, currency: "EUR", time_zone: "UTC" }
   for lab in SampleLab.all {
     invariant if was_valid { invariants.hold(db) }
-    invariant invariants.lab_names_differ(db)
-    invariant rules.no_name_is_taken(db)
+    invariant lab_names.all_differ(db, :counting_invisibles)
+    invariant lab_names.all_differ(db, :ignoring_invisibles)
     invariant adds_one_month_fills(old db, db)
 
     lab_id = tx.new_id()

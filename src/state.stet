@@ -14,6 +14,7 @@ import ../share/months { month_before }
 import ../share/units { CubicMeters, Factor, Liters, Money }
 import ./dials { Meter, Reading }
 import ./invariants
+import ./lab_names
 import ./ledger
 import ./roles { Role }
 import ./rules
@@ -87,11 +88,11 @@ pub State is saved_state.Stored {
     )
     proved require kept_own_labs
 
-    kept_names = tx.keeps_rule(
+    kept_names_visibly_apart = tx.keeps_rule(
       "no lab is given a name that another has",
-      rules.gives_no_lab_a_taken_name(before, after),
+      lab_names.gives_no_taken_name(before, after, :ignoring_invisibles),
     )
-    proved require kept_names
+    proved require kept_names_visibly_apart
 
     kept_limits = tx.keeps_rule(
       "no fill is given more months than its lab's limit",
@@ -155,11 +156,11 @@ pub State is saved_state.Stored {
 
   // These run after every change too, and on all the rows when a new release starts.
   fn invariants(before: State, after: State, edit checks: saved_state.Checks) {
-    kept_names = checks.keeps_rule(
+    kept_saved_names_apart = checks.keeps_rule(
       "no two labs have the same name",
-      invariants.keeps_lab_names_apart(before, after),
+      lab_names.gives_no_taken_name(before, after, :counting_invisibles),
     )
-    proved require kept_names
+    proved require kept_saved_names_apart
 
     // A start begins from an empty State. Any other change is covered by the proof in `rules`.
     broken = if before.books is none { invariants.first_broken(after) } else { none }
