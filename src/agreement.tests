@@ -9,7 +9,7 @@ import ./checklist
 import ./closing
 import ./corrections { Reopened }
 import ./costs { PurchaseDetails }
-import ./fills { FillDetails, LastingFill, ListedFill }
+import ./fills { FillDetails, ListedFill }
 import ./helpers { Team, close_call, edit_lab_call, january, quarter, set_terms }
 import ./institute { Institute }
 import ./main { play }
@@ -17,7 +17,7 @@ import ./meters { ListedMeter, MeterDetails }
 import ./plain_books { PlainBooks, PlainFill, PlainMeter, Span }
 import ./readings { ReadingEntry }
 import ./reports
-import ./run_outs
+import ./run_outs { LastingFill }
 import ./state { FillMonths }
 
 type Lab = Int where 0 <= it <= 1

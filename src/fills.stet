@@ -4,15 +4,13 @@ import fields
 import time { Date, YearMonth }
 import server/backend { Now, Tx, User }
 import server/private_rows { Private }
-import ../share/months { months_back }
-import ../share/units { Liters }
 import ./access { OwnLab }
-import ./account { Signature }
+import ./account
 import ./calendar
 import ./invariants
 import ./ledger
-import ./run_outs
-import ./state { Fill, FillMonths, Note, Stamp, State, Volume, spent_age }
+import ./marks
+import ./state { Fill, FillMonths, Note, Stamp, State, Volume }
 
 pub data FillDetails { date: Date, liters: Volume, note: Note = "", months: FillMonths = 1 }
 
@@ -24,64 +22,12 @@ pub data ListedFill {
   ran_out: YearMonth?,
 }
 
-// One fill's part of its lab's allowance in some month. `marked_by` is none unless it ran out in
-// that very month.
-pub data LastingFill {
-  key id: Text,
-  details: FillDetails,
-  months_left: Int,
-  allowance: Liters,
-  ran_out: YearMonth?,
-  marked_by: Signature?,
-}
-
 pub FillDetails is fields.Fields
 pub ListedFill is fields.Fields
-pub LastingFill is fields.Fields
 
 pub fn list(db: State, lab: OwnLab, month: YearMonth) -> List<ListedFill> {
   keys = db.fills.all().under((lab.id, month)).keys()
   keys.map(key => listed(db, lab, month, key.2)).sorted_by(fill => fill.details.date)
-}
-
-// The fills that would last beyond this month, and didn't run out before it, by date.
-pub fn lasting(db: State, lab: OwnLab, month: YearMonth) -> List<LastingFill> {
-  var found = List<LastingFill>()
-  for age in 0..spent_age {
-    filled = months_back(month, age)
-    for ((_, _, id), _) in db.fills_of(lab.id, filled) {
-      if as_lasting(db, lab, filled, id, month) is some(fill) { found.push(fill) }
-    }
-  }
-
-  found.sorted_by(fill => fill.details.date)
-}
-
-// This is none unless `month` lists the fill. `filled` is the fill's own month.
-pub fn as_lasting(
-  db: State,
-  lab: OwnLab,
-  filled: YearMonth,
-  id: Str,
-  month: YearMonth,
-) -> LastingFill? {
-  fill = try lab.fill(db, filled, id)
-  if not fill.lasts_beyond(month) { return none }
-  age = filled.months_until(month)
-  run_out = lab.run_out(db, filled, id)
-  still_lasting = LastingFill {
-    id,
-    details: details_of(fill),
-    months_left: fill.months_left(age),
-    allowance: fill.allowance(age),
-    ran_out: run_out?.month,
-    marked_by: none,
-  }
-
-  mark = run_out else return still_lasting
-  if month < mark.month { return still_lasting }
-  if month > mark.month { return none }
-  LastingFill { ..still_lasting, allowance: 0, marked_by: account.signature(db, mark.marked) }
 }
 
 export mutation add(user: User, edit db: State, edit tx: Tx, lab_id: Text, details: FillDetails) {
@@ -118,7 +64,7 @@ export mutation update(
   remove(edit db, tx.now, lab, month, id)
   save(edit db, lab, id, details, Stamp { user_id: user.id, at: tx.now })
   if run_out is some(mark) {
-    run_outs.keep_if_it_fits(edit db, lab, details.date.year_month(), id, mark)
+    marks.keep_if_it_fits(edit db, lab, details.date.year_month(), id, mark)
   }
 
   details
@@ -147,7 +93,7 @@ fn listed(db: State, lab: OwnLab, month: YearMonth, id: Str) -> ListedFill {
   ListedFill { id, lab_id: lab.id, details: details_of(fill), entered_by, ran_out }
 }
 
-fn details_of(fill: Fill) -> FillDetails {
+pub fn details_of(fill: Fill) -> FillDetails {
   Fill { date, liters, note, months, entered: _ } = fill
   FillDetails { date, liters, note, months }
 }
@@ -182,6 +128,6 @@ pub fn save(edit db: State, lab: OwnLab, id: Str, details: FillDetails, entered:
 
 fn remove(edit db: State, now: Moment, lab: OwnLab, month: YearMonth, id: Str) {
   calendar.check_open(db, now, month)
-  run_outs.remove(edit db, lab, month, id)
+  marks.remove(edit db, lab, month, id)
   db.fills.remove((lab.id, month, id))
 }

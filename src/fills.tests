@@ -5,6 +5,7 @@ import ./helpers { edit_lab, edit_lab_call, february, january, march, race }
 import ./institute { Institute }
 import ./main { play }
 import ./logbook
+import ../share/units { Liters }
 
 with scenarios
 

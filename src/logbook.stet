@@ -4,8 +4,9 @@ import server/backend { Now, User }
 import ./access { OwnLab }
 import ./account { Signature }
 import ./calendar
-import ./fills { LastingFill, ListedFill }
+import ./fills { ListedFill }
 import ./readings { ReadingEntry }
+import ./run_outs { LastingFill }
 import ./state { Dial, FillMonths, State }
 
 // One meter in one month. `start` is none until the month before has been read.
@@ -47,7 +48,7 @@ export query read(user: User, db: State, now: Now, lab_id: Text, wanted: YearMon
     is_open: not db.is_closed(month),
     overdue: overdue_month(db, lab, now),
     fills: fills.list(db, lab, month),
-    lasting: fills.lasting(db, lab, month),
+    lasting: run_outs.lasting(db, lab, month),
     fill_limit: lab.saved.fill_limit,
     meters: meter_months(db, lab, month),
     may_set_up_meters: access.runs_facility(user),

@@ -1,15 +1,71 @@
-// Marking a fill as having run out before it was due to, as when a magnet quenches.
+// The fills that last beyond a month, and marking one as having run out before it was due to, as
+// when a magnet quenches.
 import calls { Seen }
+import fields
 import time { YearMonth }
 import server/backend { Now, Tx, User }
-import server/private_rows { Private }
-import ../share/months { month_name }
+import ../share/months { month_name, months_back }
+import ../share/units { Liters }
 import ./access { OwnLab }
+import ./account { Signature }
 import ./calendar
-import ./fills { LastingFill }
-import ./invariants
+import ./fills { FillDetails }
 import ./ledger
-import ./state { FillKey, RunOut, Stamp, State }
+import ./marks { changes_just_mark }
+import ./state { RunOut, Stamp, State, spent_age }
+
+// One fill's part of its lab's allowance in some month. `marked_by` is none unless it ran out in
+// that very month.
+pub data LastingFill {
+  key id: Text,
+  details: FillDetails,
+  months_left: Int,
+  allowance: Liters,
+  ran_out: YearMonth?,
+  marked_by: Signature?,
+}
+
+pub LastingFill is fields.Fields
+
+// The fills that would last beyond this month, and didn't run out before it, by date.
+pub fn lasting(db: State, lab: OwnLab, month: YearMonth) -> List<LastingFill> {
+  var found = List<LastingFill>()
+  for age in 0..spent_age {
+    filled = months_back(month, age)
+    for ((_, _, id), _) in db.fills_of(lab.id, filled) {
+      if as_lasting(db, lab, filled, id, month) is some(fill) { found.push(fill) }
+    }
+  }
+
+  found.sorted_by(fill => fill.details.date)
+}
+
+// This is none unless `month` lists the fill. `filled` is the fill's own month.
+fn as_lasting(
+  db: State,
+  lab: OwnLab,
+  filled: YearMonth,
+  id: Str,
+  month: YearMonth,
+) -> LastingFill? {
+  fill = try lab.fill(db, filled, id)
+  if not fill.lasts_beyond(month) { return none }
+  age = filled.months_until(month)
+  run_out = lab.run_out(db, filled, id)
+  still_lasting = LastingFill {
+    id,
+    details: fills.details_of(fill),
+    months_left: fill.months_left(age),
+    allowance: fill.allowance(age),
+    ran_out: run_out?.month,
+    marked_by: none,
+  }
+
+  mark = run_out else return still_lasting
+  if month < mark.month { return still_lasting }
+  if month > mark.month { return none }
+  LastingFill { ..still_lasting, allowance: 0, marked_by: account.signature(db, mark.marked) }
+}
 
 // This replaces a mark in a later month.
 export mutation mark(
@@ -34,7 +90,7 @@ export mutation mark(
   }
 
   marked = Stamp { user_id: user.id, at: tx.now }
-  save(edit db, lab, details.date.year_month(), id, RunOut { month, marked })
+  marks.save(edit db, lab, details.date.year_month(), id, RunOut { month, marked })
 }
 
 export mutation undo(
@@ -58,19 +114,7 @@ export mutation undo(
     fail calls.invalid("That fill didn't run out in {month_name(month)}.")
   }
 
-  remove(edit db, lab, details.date.year_month(), id)
-}
-
-spec fn changes_just_mark(before: State, after: State, key: FillKey) -> Bool {
-  identical(after, State { ..before, run_outs: after.run_outs })
-    and after.run_outs.differs_only_at(before.run_outs, key)
-}
-
-// Any mark that it replaces is in an open month.
-spec fn puts_mark(before: State, after: State, key: FillKey, month: YearMonth) -> Bool {
-  changes_just_mark(before, after, key)
-    and ledger.of(after).ran_out_in(key) == month
-    and if ledger.of(before).ran_out_in(key) is some(was) { not before.is_closed(was) }
+  marks.remove(edit db, lab, details.date.year_month(), id)
 }
 
 // Refuses a press unless the month is open, and its logbook still shows the fill as it was seen.
@@ -83,51 +127,8 @@ fn still_listed(
 ) -> LastingFill {
   calendar.check_open(db, now, month)
   LastingFill { id, details, .. } = seen.value
-  listed = fills.as_lasting(db, lab, details.date.year_month(), id, month)
+  listed = as_lasting(db, lab, details.date.year_month(), id, month)
     else fail calls.not_found("This lab has no such fill that lasts beyond {month_name(month)}.")
   seen.check_unchanged(listed)
   listed
-}
-
-// Gives an edited fill its mark back. Here and below, `filled` is the fill's own month.
-pub fn keep_if_it_fits(edit db: State, lab: OwnLab, filled: YearMonth, id: Str, run_out: RunOut) {
-  spec key = (lab.id, filled, id)
-  spec fits = (old db).fills.row(key) is some(stored)
-    and ledger.would_last_beyond(filled, ledger.months_in(stored), run_out.month)
-  claim if succeeds and invariants.hold(old db) and fits {
-    ledger.of(db).ran_out_in(key) == run_out.month
-  }
-
-  claim if succeeds and invariants.hold(old db) and not fits { identical(db, old db) }
-  claim if succeeds {
-    identical(db, old db) or puts_mark(old db, db, key, run_out.month)
-  }
-
-  fill = lab.fill(db, filled, id) else panic("it was just saved")
-  if fill.lasts_beyond(run_out.month) { save(edit db, lab, filled, id, run_out) }
-}
-
-fn save(edit db: State, lab: OwnLab, filled: YearMonth, id: Str, run_out: RunOut) {
-  claim if succeeds { puts_mark(old db, db, (lab.id, filled, id), run_out.month) }
-
-  remove(edit db, lab, filled, id)
-  db.run_outs.insert((lab.id, filled, id), Private(lab.id, run_out))
-}
-
-pub fn remove(edit db: State, lab: OwnLab, filled: YearMonth, id: Str) {
-  spec key = (lab.id, filled, id)
-  claim changes_just_mark(old db, db, key)
-  claim identical(db, old db)
-    or (db.run_outs.row(key) is none
-      and ledger.of(old db).ran_out_in(key) is some(was)
-      and not db.is_closed(was))
-  claim if succeeds and lab.run_out(old db, filled, id) is some(was) {
-    db.run_outs.row(key) is none and not db.is_closed(was.month)
-  }
-
-  RunOut { month, .. } = lab.run_out(db, filled, id) else return
-
-  // A caller's own month is open, and so are all later ones, but the proofs don't know that.
-  if db.is_closed(month) { fail calendar.closed_refusal(month) }
-  db.run_outs.remove((lab.id, filled, id))
 }

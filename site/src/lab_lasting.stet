@@ -2,9 +2,8 @@
 import calls
 import extra/data_table
 import ../../share/months { month_name }
-import ../../src/fills { LastingFill }
 import ../../src/logbook { Logbook }
-import ../../src/run_outs
+import ../../src/run_outs { LastingFill }
 import ./lab_fills { Amount }
 import ./parts { one_page }
 import ./show

@@ -3,7 +3,8 @@ import ../../share/bill { Charge, Recovery }
 import ../../share/months { month_name }
 import ../../share/report { Report }
 import ../../share/units { Liters, Money }
-import ../../src/fills { FillDetails, LastingFill }
+import ../../src/fills { FillDetails }
+import ../../src/run_outs { LastingFill }
 import ./parts { Entry, StageBadge, Waits }
 import ./show
 
