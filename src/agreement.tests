@@ -239,7 +239,7 @@ fn Run.expect_same_lasting_fills(self, lab: Int, month: Int) {
   expected = @books.fills.filter(fill => fill.lab == lab and fill.is_listed_in(month))
   expect shown.size == expected.size
   expect shown.all(fill => shown.count(it => it == fill) == expected.count(it => it == fill))
-  expect lasting.all(fill => (fill.marked_by is not none) == (fill.ran_out == quarter[month]))
+  expect lasting.all(fill => fill.ran_out_this_month() == (fill.ran_out == quarter[month]))
   expect lasting.sum(fill => fill.allowance).units == @books.allowance(lab, month)
 }
 

@@ -123,7 +123,7 @@ fn from_logbooks(db: State, user: User, month: YearMonth) -> List<Text> {
 
 // A mark moves a loss into its month, which can shift costs to the other labs in later ones.
 fn marks(db: State, lab: OwnLab, month: YearMonth) -> List<Text> {
-  run_outs.lasting(db, lab, month).filter(fill => fill.marked_by is not none).map(fill => {
+  run_outs.lasting(db, lab, month).filter(fill => fill.ran_out_this_month()).map(fill => {
     FillDetails { date, liters, .. } = fill.details
     last = month.plus_months(fill.months_left) else panic("the books don't reach the year 9999")
     "{lab.saved.name} has a fill marked as run out: the {liters} L of {day_name(date)}, which was due to last through {month_name(last)}."

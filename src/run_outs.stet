@@ -14,8 +14,8 @@ import ./ledger
 import ./marks { changes_just_mark }
 import ./state { RunOut, Stamp, State, spent_age }
 
-// One fill's part of its lab's allowance in some month. `marked_by` is none unless it ran out in
-// that very month.
+// A fill as one month lists it, with its part of the lab's allowance. `ran_out` is the month of its
+// mark, which may be a later one. Only the marked month is told who made it.
 pub data LastingFill {
   key id: Text,
   details: FillDetails,
@@ -26,6 +26,9 @@ pub data LastingFill {
 }
 
 pub LastingFill is fields.Fields
+
+// The page can't call a server type's methods, so site/src/lab_lasting.stet has this too.
+pub fn LastingFill.ran_out_this_month(self) -> Bool { @marked_by is not none }
 
 // The fills that would last beyond this month, and didn't run out before it, by date.
 pub fn lasting(db: State, lab: OwnLab, month: YearMonth) -> List<LastingFill> {
@@ -48,6 +51,8 @@ fn as_lasting(
   id: Str,
   month: YearMonth,
 ) -> LastingFill? {
+  claim if result is some(listed) { listed.ran_out_this_month() == (listed.ran_out == month) }
+
   fill = try lab.fill(db, filled, id)
   if not fill.lasts_beyond(month) { return none }
   age = filled.months_until(month)
@@ -84,13 +89,13 @@ export mutation mark(
   claim if succeeds and ledger.of(old db).ran_out_in(key) is some(was) { month < was }
 
   lab = access.lab(db, user, lab_id)
-  LastingFill { id, details, marked_by, .. } = still_listed(db, tx.now, lab, month, seen)
-  if marked_by is not none {
+  fill = still_listed(db, tx.now, lab, month, seen)
+  if fill.ran_out_this_month() {
     fail calls.invalid("That fill is already marked as run out.")
   }
 
   marked = Stamp { user_id: user.id, at: tx.now }
-  marks.save(edit db, lab, details.date.year_month(), id, RunOut { month, marked })
+  marks.save(edit db, lab, fill.details.date.year_month(), fill.id, RunOut { month, marked })
 }
 
 export mutation undo(
@@ -109,12 +114,12 @@ export mutation undo(
   claim if succeeds { changes_just_mark(old db, db, key) }
 
   lab = access.lab(db, user, lab_id)
-  LastingFill { id, details, marked_by, .. } = still_listed(db, now, lab, month, seen)
-  if marked_by is none {
+  fill = still_listed(db, now, lab, month, seen)
+  if not fill.ran_out_this_month() {
     fail calls.invalid("That fill didn't run out in {month_name(month)}.")
   }
 
-  marks.remove(edit db, lab, details.date.year_month(), id)
+  marks.remove(edit db, lab, fill.details.date.year_month(), fill.id)
 }
 
 // Refuses a press unless the month is open, and its logbook still shows the fill as it was seen.

@@ -145,7 +145,7 @@ test "a fill that's moved keeps its mark, unless it then begins too late or ends
     edit_fill(books, february, fill => { fill.date = to.last_day() })
     edit_fill(books, to, fill => { fill.date = february.last_day() })
     is_dropped = (marked, to) == (february, march) or (marked, to) == (march, january)
-    expect (books.alpha.logbook(marked).lasting[0].marked_by is none) == is_dropped
+    expect books.alpha.logbook(marked).lasting[0].ran_out_this_month() != is_dropped
   })
 }
 

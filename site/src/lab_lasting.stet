@@ -8,6 +8,9 @@ import ./lab_fills { Amount }
 import ./parts { one_page }
 import ./show
 
+// This is the page's `LastingFill.ran_out_this_month`, since that method stays on the server.
+pub fn ran_out_this_month(fill: LastingFill) -> Bool { fill.marked_by is not none }
+
 pub view LastingFills(book: Logbook) {
   live columns = [
     data_table.column("details.date", "Date"),
@@ -44,10 +47,12 @@ pub view LastingFills(book: Logbook) {
 }
 
 view Status(fill: LastingFill) {
-  if fill.marked_by is some(signed) {
+  if ran_out_this_month(fill) {
     <div>
       <span class="badge warning">"Run out"</span>
-      <small class="muted fine-print">"Marked by {show.signature(signed)}"</small>
+      if fill.marked_by is some(signed) {
+        <small class="muted fine-print">"Marked by {show.signature(signed)}"</small>
+      }
     </div>
   } else {
     "In use"
@@ -58,7 +63,7 @@ view Status(fill: LastingFill) {
 view MarkButton(book: Logbook, fill: LastingFill) {
   live decision = calls.deciding_on(fill)
   live what = "the {show.liters(fill.details.liters)} of {show.day(fill.details.date)}"
-  live is_marked = fill.marked_by is not none
+  live is_marked = ran_out_this_month(fill)
 
   <button
     class="small screen-only"

@@ -5,6 +5,7 @@ import ../../share/report { Report }
 import ../../share/units { Liters, Money }
 import ../../src/fills { FillDetails }
 import ../../src/run_outs { LastingFill }
+import ./lab_lasting { ran_out_this_month }
 import ./parts { Entry, StageBadge, Waits }
 import ./show
 
@@ -63,7 +64,7 @@ view Gauge(rate: F64?) {
 }
 
 view Balance(month: Report, recovery: Recovery, lasting: List<LastingFill>) {
-  live is_plain = recovery.brought_in == 0 and lasting.all(fill => fill.marked_by is not none)
+  live is_plain = recovery.brought_in == 0 and lasting.all(ran_out_this_month)
 
   <dl class="ledger">
     if not @is_plain {
@@ -115,7 +116,7 @@ view CarryingSteps(recovery: Recovery, lasting: List<LastingFill>) {
 
 fn allowance_working(fill: LastingFill) -> Text {
   FillDetails { date, liters, months, .. } = fill.details
-  if fill.marked_by is not none { return "{show.day(date)}: {show.liters(liters)} ran out" }
+  if ran_out_this_month(fill) { return "{show.day(date)}: {show.liters(liters)} ran out" }
   "{show.day(date)}: {show.liters(liters)} × {fill.months_left} of {months} months left = {show.liters(fill.allowance)}"
 }
 
