@@ -35,8 +35,8 @@ pub fn Row.has_carry(self) -> Bool {
   @brought_in != :known(0) or (@recovery?.carried_on else 0) > 0
 }
 
-// The most that its credit can be, as in "It returned 5 L more than it took."
-pub fn Row.credit_limit(self) -> Str {
+// The words for the most that its credit can be, as in "It returned 5 L more than it took."
+pub fn Row.credit_limit_in_words(self) -> Str {
   if @brought_in == :known(0) { "it took" } else { "it brought in and took" }
 }
 

@@ -21,7 +21,7 @@ data Figures {
   recycling: Money?,
   total: Money?,
   excess: Liters = 0,
-  credit_limit: Text = "",
+  credit_limit_in_words: Text = "",
 }
 
 Figures is fields.Fields
@@ -41,7 +41,7 @@ fn lab_figures(row: Row) -> Figures {
     recycling: row.charge?.recycling,
     total: row.charge?.total(),
     excess: row.recovery?.excess() else 0,
-    credit_limit: row.credit_limit(),
+    credit_limit_in_words: row.credit_limit_in_words(),
   }
 }
 
@@ -152,7 +152,7 @@ view Figure(figures: Figures, field: Str, currency: Str) {
         <span
           class="badge"
           tabindex="0"
-          data-tip="It returned {show.liters(figures.excess)} more than {figures.credit_limit}."
+          data-tip="It returned {show.liters(figures.excess)} more than {figures.credit_limit_in_words}."
         >
           "Capped"
         </span>

@@ -44,6 +44,7 @@ pub fn used_or_taken(has_carry: Bool) -> Str {
   if has_carry { "used" } else { "taken" }
 }
 
+// This follows the reader's locale. The server doesn't know that, so its warnings use `day_name`.
 pub fn day(date: time.Date) -> Text { locale.date(date, :month_and_day) }
 
 pub fn signature(signed: Signature) -> Text { "{signed.name} on {locale.moment_date(signed.at)}" }
