@@ -6,6 +6,7 @@ import server/backend { Staff, User }
 import server/private_rows { Reader }
 import ../share/months { months_back }
 import ../share/units { CubicMeters, Liters }
+import ./allowance_proof
 import ./dials
 import ./ledger
 import ./roles { Role }
@@ -109,20 +110,20 @@ pub fn total_allowance(db: State, lab_id: Str, month: YearMonth) -> Liters {
 
   var total = Liters(0)
   for age in 0..spent_age {
-    invariant total.units == ledger.of(db).allowance_under_age(lab_id, month, age)
+    invariant total.units == allowance_proof.allowance_under_age(ledger.of(db), lab_id, month, age)
 
     filled = months_back(month, age)
-    proof ledger.allowance_grows_by_month(ledger.of(db), lab_id, month, filled)
+    proof allowance_proof.allowance_grows_by_month(ledger.of(db), lab_id, month, filled)
     total += allowance_from_month(db, lab_id, filled, month)
   }
 
-  proof ledger.older_fills_add_nothing(ledger.of(db), lab_id, month)
+  proof allowance_proof.older_fills_add_nothing(ledger.of(db), lab_id, month)
   total
 }
 
 fn allowance_from_month(db: State, lab_id: Str, filled: YearMonth, month: YearMonth) -> Liters {
   proved require filled.months_until(month) >= 0
-  claim result.units == ledger.of(db).allowance_from_month(lab_id, filled, month)
+  claim result.units == allowance_proof.allowance_from_month(ledger.of(db), lab_id, filled, month)
 
   var total = Liters(0)
   own = db.fills_of(lab_id, filled)

@@ -10,6 +10,7 @@ import ./carrying { Carries }
 import ./costs
 import ./invariants { has_begun }
 import ./ledger
+import ./ledger_lemmas
 import ./state { State }
 import ./tally
 
@@ -95,7 +96,7 @@ fn report_with(db: State, now: Moment, month: YearMonth, brought: Carries) -> Re
 
   factor = complete?.factor else costs.working_factor(db, month)
   rows = complete?.lines.map(billed_row) else tally.rows(db, month, factor, brought)
-  proof ledger.own_factor_comes_first(ledger.of(db), month)
+  proof ledger_lemmas.own_factor_comes_first(ledger.of(db), month)
   prove if not db.is_closed(month) { factor == ledger.of(db).factor(month) }
   prove every row in rows {
     if not db.is_closed(month) and row.recovery is some(recovery) {
@@ -110,7 +111,7 @@ fn report_with(db: State, now: Moment, month: YearMonth, brought: Carries) -> Re
     }
   } by {
     if row.recovery is some(shown) {
-      ledger.carries_on_as_shown(ledger.of(db), row.lab_id, month, shown)
+      ledger_lemmas.carries_on_as_shown(ledger.of(db), row.lab_id, month, shown)
     }
   }
 

@@ -8,6 +8,7 @@ import ./access
 import ./billing
 import ./carrying { Carries }
 import ./ledger { Ledger }
+import ./ledger_lemmas
 import ./state { Lab, State }
 
 // One for each lab that took liquid, had a meter or may bring some in, by name. They have no
@@ -170,11 +171,11 @@ pub fn bill_with(db: State, month: YearMonth, brought: Carries) -> Bill? {
   var recoveries = List<Recovery>()
   for lab in labs { recoveries.push(try lab.recovery) }
 
-  proof ledger.own_factor_comes_first(ledger.of(db), month)
+  proof ledger_lemmas.own_factor_comes_first(ledger.of(db), month)
   prove every i in 0..labs.size {
     ledger.uses_any(db, labs[i].lab_id, month) == (billing.used_by(recoveries[i]) > 0)
   } by {
-    ledger.carries_on_as_shown(ledger.of(db), labs[i].lab_id, month, recoveries[i])
+    ledger_lemmas.carries_on_as_shown(ledger.of(db), labs[i].lab_id, month, recoveries[i])
   }
 
   prove every (lab_id, _) in db.labs.entries() {
