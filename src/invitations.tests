@@ -1,10 +1,11 @@
-// What becomes of an invitation that's sent again, or whose sender is no longer a facility manager.
+// What becomes of an invitation that's withdrawn or sent again, or whose sender is no longer a
+// facility manager.
 import calls { ExportCall }
 import test_tabs { BrowserTab, css }
 import server/scenarios { TestClient, anonymous, becomes_true, checkpoint, kill, start, wait }
 import ./account
 import ./helpers { Team, edit_lab, id_of, invited, january, mailed_code, race, signed_in }
-import ./institute { Quarter }
+import ./institute { Institute, Quarter }
 import ./labs { LabDetails }
 import ./main { play }
 import ./people
@@ -41,6 +42,28 @@ fn invite_by_form(tab: BrowserTab, name: Str, lab: Str, role: Role = :lab_manage
 
 fn managers_by_lab(staff: TestClient) -> List<Text> {
   staff.send(Server.labs.list()).map(lab => "{lab.details.name}: {lab.managers}")
+}
+
+test "an invitation gives someone a lab, until it's withdrawn" with test_tabs {
+  play(() => {
+    Institute { facility, .. } = Institute()
+    tab = facility.open_tab("/people")
+    tab.click("Invite someone")
+    tab.type("Their name", "cy")
+    tab.type("Their email", "cy@example.com")
+    tab.type("Their lab", "NMR")
+    tab.click("Invite")
+    expect facility.send(Server.labs.list())[1].managers == "ann, cy"
+    rows = tab.texts(css("tbody tr"))
+    expect rows.size == 4
+    expect rows[1].ends_with(" bo bo@example.com Lab manager EPR")
+    expect rows[2].ends_with(" cy Invited cy@example.com Lab manager NMR")
+    expect rows[3].ends_with(" admin@example.com Facility manager")
+
+    tab.click("Change cy@example.com")
+    tab.click("Withdraw invitation")
+    expect facility.send(Server.labs.list())[1].managers == "ann"
+  })
 }
 
 test "someone who is invited again has just the lab that the new invitation names" with test_tabs {

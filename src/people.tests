@@ -1,8 +1,6 @@
-import test_tabs { css }
+import test_tabs
 import server/scenarios { anonymous, checkpoint }
 import ./helpers { id_of, invited, mailed_code, signed_in }
-import ./institute { Institute }
-import ./labs
 import ./main { play }
 import ./people
 import ./reset
@@ -47,27 +45,5 @@ test "a facility manager can disable another, even the first, but not themselves
     _ = ann.send(Server.people.set_disabled(id_of(ann, "admin"), true))
     expect first.send(Server.people.list()) fails e and e.kind is :signed_out
     expect ann.send(Server.people.set_disabled(ann_id, true)) fails e and e.kind is :forbidden
-  })
-}
-
-test "an invitation gives someone a lab, until it's withdrawn" with scenarios, test_tabs {
-  play(() => {
-    Institute { facility, .. } = Institute()
-    tab = facility.open_tab("/people")
-    tab.click("Invite someone")
-    tab.type("Their name", "cy")
-    tab.type("Their email", "cy@example.com")
-    tab.type("Their lab", "NMR")
-    tab.click("Invite")
-    expect facility.send(Server.labs.list())[1].managers == "ann, cy"
-    rows = tab.texts(css("tbody tr"))
-    expect rows.size == 4
-    expect rows[1].ends_with(" bo bo@example.com Lab manager EPR")
-    expect rows[2].ends_with(" cy Invited cy@example.com Lab manager NMR")
-    expect rows[3].ends_with(" admin@example.com Facility manager")
-
-    tab.click("Change cy@example.com")
-    tab.click("Withdraw invitation")
-    expect facility.send(Server.labs.list())[1].managers == "ann"
   })
 }

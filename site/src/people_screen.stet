@@ -4,8 +4,9 @@ import icons { Icon }
 import extra/data_table
 import widgets/menus { Menu, MenuItem }
 import widgets/toasts
+import ../../src/invitations { Replaced }
 import ../../src/labs
-import ../../src/people { Person, Replaced }
+import ../../src/people { Person }
 import ../../src/roles { Role }
 import ./layout { Shell }
 import ./parts { Field, FormButtons, FormDialog }
