@@ -8,7 +8,7 @@ test "new helium goes by loss, and recycling by use" {
   expect share_out(charged(4_000, 800), labs) == some([charged(1_000, 600), charged(3_000, 200)])
 }
 
-test "gas beyond what a lab took earns it nothing, and doesn't hide another's loss" {
+test "a lab's extra gas earns it nothing, and doesn't hide another's loss" {
   labs = [Recovery(100, 150, 0.75), Recovery(100, 60, 0.75)]
   expect labs[0].returned == 200 and labs[0].credited == 100
   expect share_out(charged(900, 100), labs) == some([charged(0, 50), charged(900, 50)])
@@ -26,7 +26,7 @@ test "labs that tie differ by a cent at most" {
     == some([charged(33.34, 0.01), charged(33.33, 0.01), charged(33.33, 0)])
 }
 
-test "costs can't be shared if no lab took anything" {
+test "costs can't be shared if no lab used anything" {
   idle = [Recovery(0, 5, 0.75)]
   expect share_out(charged(0, 1), idle) is none and share_out(charged(1, 0), []) is none
   expect share_out(charged(0, 0), idle) == some([charged(0, 0)])

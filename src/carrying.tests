@@ -59,7 +59,7 @@ test "gas beyond what was brought in and taken earns nothing, then or later" {
   })
 }
 
-test "the allowance is a sum over the fills that haven't run out" {
+test "the allowance is a sum over the fills that last beyond the month" {
   play(() => {
     Quarter.with_three_fills().expect_figures([
       "0.0 200.0 160.0 40.0 789.75",

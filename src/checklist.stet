@@ -1,4 +1,4 @@
-// What a month still needs before it can close, and who has closed or reopened it.
+// What a month still needs before it can close, its warnings, and who has closed or reopened it.
 import time { YearMonth }
 import server/backend { Now, User }
 import ../share/months { month_after, month_before, month_name }

@@ -162,7 +162,7 @@ test "nobody goes over a lab's limit, and its own manager can't change it" {
   })
 }
 
-test "a fill that's over a lowered limit can be edited, but only with its months unchanged" {
+test "a fill that's over a lowered limit can be edited, but not given other months over it" {
   play(() => {
     Institute { facility, nmr, .. } = Institute()
     edit_lab(facility, nmr.id, lab => lab.fill_limit = 3)

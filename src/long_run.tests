@@ -1,5 +1,5 @@
-// Compares sixteen months of drawn entries with the plain books, so that fills of every length run
-// out. There's no server here, which leaves time for many more draws.
+// Compares sixteen months of drawn entries with the plain books, so that fills of every length
+// reach their last month. There's no server here, which leaves time for many more draws.
 import time { YearMonth }
 import server/private_rows { Private }
 import ../share/report { Report }

@@ -50,7 +50,8 @@ test "the chart has a point for each rate that's known, at the right height" wit
   })
 }
 
-test "the totals count only months that are read, and only closed months' charges" with test_tabs {
+test "the totals count only figures that are known, and only closed months' charges"
+    with test_tabs {
   play(() => {
     institute = two_months()
     tab = institute.facility.open_tab("/")

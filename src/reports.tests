@@ -34,7 +34,7 @@ test "a month's screen shows each lab's figures, and their totals" with test_tab
   })
 }
 
-test "credit stops at what was taken, and with no loss the purchases go by use" with test_tabs {
+test "a capped credit is flagged, and with no loss the purchases go by use" with test_tabs {
   play(() => {
     institute = Institute()
     institute.complete_january()
