@@ -1,6 +1,6 @@
-// The books as NOTES.md describes them, kept in plain lists. Labs and months are numbered from 0,
-// and each change returns whether it's allowed. A fill is in whole liters, and what's worked out
-// from the fills is in tenths.
+// The books as NOTES.md and README.md describe them, kept in plain lists. Labs and months are
+// numbered from 0, and each change returns whether it's allowed. A fill is in whole liters, and
+// what's worked out from the fills is in tenths.
 import time { YearMonth }
 import ../share/bill { Charge }
 import ../share/report { Row }
