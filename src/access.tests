@@ -301,11 +301,15 @@ fn correct_fills(facility: TestClient, team: Team) {
   facility.send(Server.fills.add(team.id, fill.details))
   team.manager.send(Server.fills.delete(Seen.of(team.logbook(february).fills[1])))
 
-  // This leaves one fill to mark, and one mark to undo.
+  // This leaves one fill to mark, and one mark to undo. The fill that's left is the first to be
+  // marked, so that the search can replay that.
   edit_lab(facility, team.id, lab => lab.fill_limit = 2)
   for liters in [6, 7] { team.add_fill(february, Liters(liters), months: 2) }
-  team.mark(february)
-  team.undo(february)
+  for at in [1, 0] {
+    team.mark(february, at)
+    team.undo(february, at)
+  }
+
   team.mark(february)
   _ = team.logbook(february)
 }

@@ -178,17 +178,17 @@ pub fn Team.add_fill(self, month: YearMonth, liters: Volume, months: FillMonths 
   @manager.send(Server.fills.add(@id, FillDetails { date: month.first_day(), liters, months }))
 }
 
-// These two are calls from the month's logbook as it is now, for the first fill that it lists.
-pub fn Team.mark_call(self, month: YearMonth) -> ExportCall<()> {
-  Server.run_outs.mark(@id, month, Seen.of(@logbook(month).lasting[0]))
+// In these four, `at` is the fill's place among the lasting fills that the month's logbook lists.
+pub fn Team.mark_call(self, month: YearMonth, at: Int = 0) -> ExportCall<()> {
+  Server.run_outs.mark(@id, month, Seen.of(@logbook(month).lasting[at]))
 }
 
-pub fn Team.undo_call(self, month: YearMonth) -> ExportCall<()> {
-  Server.run_outs.undo(@id, month, Seen.of(@logbook(month).lasting[0]))
+pub fn Team.undo_call(self, month: YearMonth, at: Int = 0) -> ExportCall<()> {
+  Server.run_outs.undo(@id, month, Seen.of(@logbook(month).lasting[at]))
 }
 
-pub fn Team.mark(self, month: YearMonth) { @manager.send(@mark_call(month)) }
-pub fn Team.undo(self, month: YearMonth) { @manager.send(@undo_call(month)) }
+pub fn Team.mark(self, month: YearMonth, at: Int = 0) { @manager.send(@mark_call(month, at)) }
+pub fn Team.undo(self, month: YearMonth, at: Int = 0) { @manager.send(@undo_call(month, at)) }
 
 // Enters the readings that come to these liters in each month from January on, for the meter that
 // `add_team` gives and a factor of 0.75.
